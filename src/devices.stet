@@ -1,0 +1,47 @@
+// The words in which a game describes its devices and their input.
+
+// The platform's number for a connected device. It may be used again after a disconnect, so it says
+// nothing about which device it is.
+pub type DeviceId = distinct Int
+
+// Face buttons are named by where they are, since their labels differ from one maker to the next.
+pub type Button =
+  | south
+  | east
+  | west
+  | north
+  | up
+  | down
+  | left
+  | right
+  | left_shoulder
+  | right_shoulder
+  | left_stick
+  | right_stick
+  | start
+  | select
+  | other(Int)
+
+pub type Axis = left_x | left_y | right_x | right_y | left_trigger | right_trigger | other(Int)
+
+pub type Control = button(Button) | axis(Axis)
+
+// An axis rests at 0, even if it's a trigger.
+pub type Input = pressed(Button) | released(Button) | moved(Axis, i16)
+
+pub fn Input.control(self) -> Control {
+  match self {
+    :pressed(button) | :released(button) => :button(button)
+    :moved(axis, _) => :axis(axis)
+  }
+}
+
+// The input that says this control has been let go.
+pub fn Control.release(self) -> Input {
+  match self {
+    :button(button) => :released(button)
+    :axis(axis) => :moved(axis, 0)
+  }
+}
+
+pub fn Input.is_release(self) -> Bool { self is :released(_) | :moved(_, 0) }
