@@ -16,6 +16,7 @@ pub type Control = devices.Control
 pub type DeviceId = devices.DeviceId
 pub type Input = devices.Input
 pub type Event = events.Event
+pub type PauseReason = events.PauseReason
 pub type Joining = roster.Joining
 pub type Player = roster.Player
 pub type Refusal = roster.Refusal
@@ -42,8 +43,18 @@ pub fn Session.take_events(edit self) -> List<Event> { replace(edit @events, [])
 // The players, in order.
 pub fn Session.players(self) -> List<Player> { @roster.players() }
 
+// The players whose device has gone, in order. Most games stay paused until there are none.
+pub fn Session.missing_players(self) -> List<Player> { @roster.missing_players() }
+
 // Reports a device, including one that was there when the game started.
 pub fn Session.connect(edit self, id: DeviceId) { @change((edit next) => next.connect(id)) }
+
+// Reports that a device has gone. All that it was holding is released, and its player's place is
+// kept.
+pub fn Session.disconnect(edit self, id: DeviceId) {
+  @gestures.forget(id)
+  @change((edit next) => next.disconnect(id))
+}
 
 // Reports raw input. It may be only the changes, or every control on every frame. Input from a
 // device that isn't connected is ignored, since platforms deliver some after a disconnect.
@@ -58,6 +69,14 @@ pub fn Session.report(edit self, id: DeviceId, input: Input) {
     }
     else => @pass_on(id, input)
   }
+}
+
+// Releases everything on every device. Call it when the window loses focus, since the platform
+// won't report the buttons that come up after that.
+pub fn Session.release_all(edit self) {
+  @gestures.forget_buttons()
+  for (_, control), hold in @holds { @events.push(:input(hold.player, control.release())) }
+  @holds.clear()
 }
 
 // Says which presses on a free controller add a player.

@@ -2,7 +2,14 @@
 import ./devices { Input }
 import ./roster { Player, Roster }
 
-pub type Event = input(Player, Input) | joined(Player) | left(Player)
+pub type PauseReason = disconnected
+
+pub type Event =
+  | input(Player, Input)
+  | joined(Player)
+  | left(Player)
+  | missing(Player)  // Their device has gone, and their place is kept.
+  | pause_requested(Player, PauseReason)
 
 // The events that describe a change. They come from comparing the two rosters, so that no way of
 // changing one can forget to report it.
@@ -13,7 +20,12 @@ pub fn changes(before: Roster, after: Roster) -> List<Event> {
   }
 
   for player in after.players() {
-    if not before.seats.has(player) { events.push(:joined(player)) }
+    if not before.seats.has(player) {
+      events.push(:joined(player))
+    } else if before.is_present(player) and after.is_missing(player) {
+      events.push(:missing(player))
+      events.push(:pause_requested(player, :disconnected))
+    }
   }
 
   events

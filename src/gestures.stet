@@ -20,3 +20,7 @@ pub fn Gestures.observe(edit self, id: DeviceId, input: Input) -> Gesture {
     :moved(_, _) => :incidental
   }
 }
+
+pub fn Gestures.forget(edit self, id: DeviceId) { @down.retain(((device, _)) => device != id) }
+
+pub fn Gestures.forget_buttons(edit self) { @down.clear() }

@@ -20,11 +20,13 @@ Refusal is Shown {
   }
 }
 
+pub type Seat = present(DeviceId) | missing
+
 pub type Roster {
   settings: Settings,
   joining: Joining,
   devices: Set<DeviceId>,
-  pub readonly seats: Map<Player, DeviceId>,
+  pub readonly seats: Map<Player, Seat>,
 }
 
 pub fn Roster.new(settings: Settings) -> Roster {
@@ -33,11 +35,19 @@ pub fn Roster.new(settings: Settings) -> Roster {
 
 pub fn Roster.players(self) -> List<Player> { @seats.keys().sorted() }
 
+pub fn Roster.is_present(self, player: Player) -> Bool { @seats.get(player) is some(:present(_)) }
+
+pub fn Roster.is_missing(self, player: Player) -> Bool { @seats.get(player) is some(:missing) }
+
+pub fn Roster.missing_players(self) -> List<Player> {
+  @players().filter(player => @is_missing(player))
+}
+
 pub fn Roster.is_connected(self, id: DeviceId) -> Bool { @devices.has(id) }
 
 pub fn Roster.holder(self, id: DeviceId) -> Player? {
-  for player, held in @seats {
-    if held == id { return player }
+  for player, seat in @seats {
+    if seat == :present(id) { return player }
   }
 
   none
@@ -57,13 +67,18 @@ pub fn Roster.set_joining(edit self, take joining: Joining) { @joining = joining
 
 pub fn Roster.connect(edit self, id: DeviceId) { @devices.add(id) }
 
+pub fn Roster.disconnect(edit self, id: DeviceId) {
+  @devices.swap_remove(id)
+  if @holder(id) is some(player) { @seats[player] = :missing }
+}
+
 // Seats a new player under the lowest number that's free.
 pub fn Roster.join(edit self, id: DeviceId) -> Player {
   require @has_room() and @holder(id) is none
 
   var player: Player = 1
   while @seats.has(player) { player += 1 }
-  @seats[player] = id
+  @seats[player] = :present(id)
   player
 }
 
