@@ -13,7 +13,12 @@ import ./src/roster { Roster }
 pub type Axis = devices.Axis
 pub type Button = devices.Button
 pub type Control = devices.Control
+pub type Controller = devices.Controller
+pub type Device = devices.Device
 pub type DeviceId = devices.DeviceId
+pub type Family = devices.Family
+pub type Kind = devices.Kind
+pub type Part = devices.Part
 pub type Input = devices.Input
 pub type Event = events.Event
 pub type PauseReason = events.PauseReason
@@ -46,8 +51,20 @@ pub fn Session.players(self) -> List<Player> { @roster.players() }
 // The players whose device has gone, in order. Most games stay paused until there are none.
 pub fn Session.missing_players(self) -> List<Player> { @roster.missing_players() }
 
-// Reports a device, including one that was there when the game started.
-pub fn Session.connect(edit self, id: DeviceId) { @change((edit next) => next.connect(id)) }
+// What a player holds, or none if they're missing or there's no such player.
+pub fn Session.controller_of(self, player: Player) -> Controller? { @roster.controller_of(player) }
+
+// The player that a physical control belongs to.
+pub fn Session.owner(self, id: DeviceId, control: Control) -> Player? { @roster.owner(id, control) }
+
+// Reports a device, including one that was there when the game started. Reporting it again
+// changes nothing. A different device under the same id means that the first has disconnected.
+pub fn Session.connect(edit self, id: DeviceId, device: Device) {
+  if @roster.device(id) == device { return }
+
+  @disconnect(id)
+  @change((edit next) => next.connect(id, device))
+}
 
 // Reports that a device has gone. All that it was holding is released, and its player's place is
 // kept.
@@ -59,13 +76,13 @@ pub fn Session.disconnect(edit self, id: DeviceId) {
 // Reports raw input. It may be only the changes, or every control on every frame. Input from a
 // device that isn't connected is ignored, since platforms deliver some after a disconnect.
 pub fn Session.report(edit self, id: DeviceId, input: Input) {
-  if not @roster.is_connected(id) { return }
+  controller = @roster.controller_with(id, input.control()) else return
 
   match @gestures.observe(id, input) {
     :repeat => {}
     // The press that joins isn't passed on, or it would also pick the lobby's first item.
-    :press(button) if @roster.holder(id) is none and @roster.admits(button) => {
-      @change((edit next) => _ = next.join(id))
+    :press(button) if @roster.holder(controller) is none and @roster.admits(button) => {
+      @change((edit next) => _ = next.join(controller))
     }
     else => @pass_on(id, input)
   }
@@ -91,7 +108,7 @@ pub fn Session.leave(edit self, player: Player) fails Refusal {
 
 // Sends input to whoever has its control, unless it tells them nothing new.
 fn Session.pass_on(edit self, id: DeviceId, input: Input) {
-  player = @roster.holder(id) else return
+  player = @roster.owner(id, input.control()) else return
   key = (id, input.control())
   is_news = if input.is_release() {
     @holds.swap_remove(key) is not none
@@ -110,10 +127,12 @@ fn Session.change<E>(edit self, apply: fn(edit Roster) fails E) fails E {
   apply(edit next)
 
   for (id, control), hold in @holds {
-    if next.holder(id) != hold.player { @events.push(:input(hold.player, control.release())) }
+    if next.owner(id, control) != hold.player {
+      @events.push(:input(hold.player, control.release()))
+    }
   }
 
-  @holds.retain(((id, _), hold) => next.holder(id) == hold.player)
+  @holds.retain(((id, control), hold) => next.owner(id, control) == hold.player)
   @events.append(events.changes(@roster, next))
   @roster = next
 }

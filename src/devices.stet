@@ -1,8 +1,21 @@
 // The words in which a game describes its devices and their input.
+import ../keys { Key }
 
 // The platform's number for a connected device. It may be used again after a disconnect, so it says
 // nothing about which device it is.
 pub type DeviceId = distinct Int
+
+// Whose labels a gamepad's buttons have.
+pub type Family = xbox | playstation | nintendo | generic
+
+pub type Kind = keyboard | gamepad(Family)
+
+pub data Device { kind: Kind }
+
+pub type Part = whole | left_half | right_half
+
+// What one player can hold: a device, or half of a keyboard.
+pub data Controller { id: DeviceId, part: Part = :whole }
 
 // Face buttons are named by where they are, since their labels differ from one maker to the next.
 pub type Button =
@@ -20,6 +33,7 @@ pub type Button =
   | right_stick
   | start
   | select
+  | key(Key)
   | other(Int)
 
 pub type Axis = left_x | left_y | right_x | right_y | left_trigger | right_trigger | other(Int)

@@ -1,10 +1,17 @@
 // Who is playing, and on what. A Roster knows nothing of events or of which buttons are down.
-import ./devices { Button, DeviceId }
+import ../keys { Key }
+import ./devices { Button, Control, Controller, Device, DeviceId, Part }
 
 // Players are numbered from 1, and keep their number until they leave.
 pub type Player = Int where it >= 1
 
-pub data Settings { max_players: Int = 4 } where max_players >= 1
+pub data Settings {
+  max_players: Int = 4,
+  // Whether two players may share a keyboard.
+  split_keyboards: Bool = true,
+  // The left half of a split keyboard. All else that it reports is on the right.
+  left_keys: List<Key> = keys.left_half,
+} where max_players >= 1
 
 // Which presses on a free controller add a player.
 pub type Joining = any_button | only(List<Button>) | closed
@@ -20,17 +27,17 @@ Refusal is Shown {
   }
 }
 
-pub type Seat = present(DeviceId) | missing
+pub type Seat = present(Controller) | missing
 
 pub type Roster {
   settings: Settings,
   joining: Joining,
-  devices: Set<DeviceId>,
+  devices: Map<DeviceId, Device>,
   pub readonly seats: Map<Player, Seat>,
 }
 
-pub fn Roster.new(settings: Settings) -> Roster {
-  Roster { settings, joining: :any_button, devices: Set(), seats: Map() }
+pub fn Roster.new(take settings: Settings) -> Roster {
+  Roster { settings, joining: :any_button, devices: Map(), seats: Map() }
 }
 
 pub fn Roster.players(self) -> List<Player> { @seats.keys().sorted() }
@@ -43,11 +50,34 @@ pub fn Roster.missing_players(self) -> List<Player> {
   @players().filter(player => @is_missing(player))
 }
 
-pub fn Roster.is_connected(self, id: DeviceId) -> Bool { @devices.has(id) }
+pub fn Roster.device(self, id: DeviceId) -> Device? { @devices.get(id) }
 
-pub fn Roster.holder(self, id: DeviceId) -> Player? {
+pub fn Roster.controller_of(self, player: Player) -> Controller? {
+  if @seats.get(player) is some(:present(controller)) { controller } else { none }
+}
+
+fn Roster.parts_of(self, device: Device) -> List<Part> {
+  is_split = device.kind == :keyboard and @settings.split_keyboards
+  if is_split { [:left_half, :right_half] } else { [:whole] }
+}
+
+// The controller that a physical control is on, or none if its device isn't connected.
+pub fn Roster.controller_with(self, id: DeviceId, control: Control) -> Controller? {
+  device = try @devices.get(id)
+  if device.kind != :keyboard or not @settings.split_keyboards { return Controller { id } }
+
+  is_left = control is :button(:key(key)) and @settings.left_keys.has(key)
+  Controller { id, part: if is_left { :left_half } else { :right_half } }
+}
+
+// The player who gets a physical control's input.
+pub fn Roster.owner(self, id: DeviceId, control: Control) -> Player? {
+  @holder(try @controller_with(id, control))
+}
+
+pub fn Roster.holder(self, controller: Controller) -> Player? {
   for player, seat in @seats {
-    if seat == :present(id) { return player }
+    if seat == :present(controller) { return player }
   }
 
   none
@@ -65,20 +95,22 @@ pub fn Roster.admits(self, button: Button) -> Bool {
 
 pub fn Roster.set_joining(edit self, take joining: Joining) { @joining = joining }
 
-pub fn Roster.connect(edit self, id: DeviceId) { @devices.add(id) }
+pub fn Roster.connect(edit self, id: DeviceId, device: Device) { @devices[id] = device }
 
 pub fn Roster.disconnect(edit self, id: DeviceId) {
-  @devices.swap_remove(id)
-  if @holder(id) is some(player) { @seats[player] = :missing }
+  device = @devices.swap_remove(id) else return
+  for part in @parts_of(device) {
+    if @holder(Controller { id, part }) is some(player) { @seats[player] = :missing }
+  }
 }
 
 // Seats a new player under the lowest number that's free.
-pub fn Roster.join(edit self, id: DeviceId) -> Player {
-  require @has_room() and @holder(id) is none
+pub fn Roster.join(edit self, controller: Controller) -> Player {
+  require @has_room() and @holder(controller) is none
 
   var player: Player = 1
   while @seats.has(player) { player += 1 }
-  @seats[player] = :present(id)
+  @seats[player] = :present(controller)
   player
 }
 

@@ -1,5 +1,5 @@
 import controllers { Settings }
-import ./helpers { pad_a, pad_b, pad_c, tap, with_players }
+import ./helpers { keyboard, pad_a, pad_b, pad_c, tap, with_players, xbox_pad }
 
 test "a disconnect releases what that device held, and then asks to pause" {
   var session = with_players(2)
@@ -52,4 +52,19 @@ test "a button that came up while the window had no focus works the next time" {
   session.release_all()
   expect session.take_events() == [:input(1, :pressed(:south)), :input(1, :released(:south))]
   expect tap(edit session, pad_a) == [:input(1, :pressed(:south)), :input(1, :released(:south))]
+}
+
+test "a device that's reported twice stays with its player" {
+  var session = with_players(2)
+  session.connect(pad_a, xbox_pad)
+  expect session.take_events() == []
+}
+
+test "a different device under the same id means that the first has gone" {
+  var session = with_players(2)
+  session.report(pad_a, :pressed(:south))
+  _ = session.take_events()
+  session.connect(pad_a, keyboard)
+  expect session.take_events()
+    == [:input(1, :released(:south)), :missing(1), :pause_requested(1, :disconnected)]
 }

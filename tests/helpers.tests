@@ -1,8 +1,16 @@
-import controllers { Button, DeviceId, Event, Session, Settings }
+import controllers { Button, Device, DeviceId, Event, Session, Settings }
+import ../keys
 
 pub const pad_a = DeviceId(10)
 pub const pad_b = DeviceId(20)
 pub const pad_c = DeviceId(30)
+pub const board = DeviceId(40)
+
+pub const xbox_pad = Device { kind: :gamepad(:xbox) }
+pub const keyboard = Device { kind: :keyboard }
+
+pub const left_key: Button = :key(keys.letter('w'))
+pub const right_key: Button = :key(keys.up_arrow)
 
 // Presses and releases a button, and returns all the events that were waiting.
 pub fn tap(edit session: Session, id: DeviceId, button: Button = :south) -> List<Event> {
@@ -11,11 +19,12 @@ pub fn tap(edit session: Session, id: DeviceId, button: Button = :south) -> List
   session.take_events()
 }
 
-// A session with three pads connected, of which the first few have joined.
+// A session with a keyboard and three identical pads, of which the first few have joined.
 pub fn with_players(count: Int, settings: Settings = Settings {}) -> Session {
   var session = Session.new(settings)
+  session.connect(board, keyboard)
   for index, id in [pad_a, pad_b, pad_c] {
-    session.connect(id)
+    session.connect(id, xbox_pad)
     if index < count { _ = tap(edit session, id) }
   }
 
