@@ -8,7 +8,7 @@ pub module
 import ./src/devices
 import ./src/events
 import ./src/gestures { Gestures }
-import ./src/roster { Roster }
+import ./src/roster { Meaning, Recipient, Roster }
 
 pub type Axis = devices.Axis
 pub type Button = devices.Button
@@ -28,7 +28,7 @@ pub type Refusal = roster.Refusal
 pub type Settings = roster.Settings
 
 // A control that the game believes is down or off center: who was told, and what they last heard.
-type Hold { player: Player, input: Input }
+type Hold { recipient: Recipient, input: Input }
 
 pub type Session {
   roster: Roster,
@@ -57,6 +57,12 @@ pub fn Session.controller_of(self, player: Player) -> Controller? { @roster.cont
 // The player that a physical control belongs to.
 pub fn Session.owner(self, id: DeviceId, control: Control) -> Player? { @roster.owner(id, control) }
 
+// The connected controllers that nobody holds.
+pub fn Session.free_controllers(self) -> List<Controller> { @roster.free_controllers() }
+
+// The claims that are waiting for an answer, each with the players that it may be for.
+pub fn Session.claims(self) -> Map<Controller, List<Player>> { @roster.claims }
+
 // Reports a device, including one that was there when the game started. Reporting it again
 // changes nothing. A different device under the same id means that the first has disconnected.
 pub fn Session.connect(edit self, id: DeviceId, device: Device) {
@@ -78,13 +84,17 @@ pub fn Session.disconnect(edit self, id: DeviceId) {
 pub fn Session.report(edit self, id: DeviceId, input: Input) {
   controller = @roster.controller_with(id, input.control()) else return
 
-  match @gestures.observe(id, input) {
-    :repeat => {}
-    // The press that joins isn't passed on, or it would also pick the lobby's first item.
-    :press(button) if @roster.holder(controller) is none and @roster.admits(button) => {
-      @change((edit next) => _ = next.join(controller))
-    }
-    else => @pass_on(id, input)
+  meaning: Meaning = match @gestures.observe(id, input) {
+    :repeat => return
+    :press(button) => @roster.meaning_of_press(controller, button)
+    :incidental => :plain_input
+  }
+
+  // A press that joins or asks isn't passed on, or it would also pick the next screen's first item.
+  match meaning {
+    :plain_input => @pass_on(id, input)
+    :join => _ = @join(controller) catch e { panic("a press was admitted, but {e}") }
+    :ask => @change((edit next) => next.ask_about_spare(controller))
   }
 }
 
@@ -92,13 +102,33 @@ pub fn Session.report(edit self, id: DeviceId, input: Input) {
 // won't report the buttons that come up after that.
 pub fn Session.release_all(edit self) {
   @gestures.forget_buttons()
-  for (_, control), hold in @holds { @events.push(:input(hold.player, control.release())) }
+  for (_, control), hold in @holds {
+    @events.push(events.delivery(hold.recipient, control.release()))
+  }
+
   @holds.clear()
 }
 
 // Says which presses on a free controller add a player.
 pub fn Session.set_joining(edit self, joining: Joining) {
   @change((edit next) => next.set_joining(joining))
+}
+
+// Gives a free controller to a player, in place of any that they have. This answers a claim, and
+// also suits a screen where players choose their controllers.
+pub fn Session.assign(edit self, player: Player, controller: Controller) fails Refusal {
+  @change((edit next) => next.assign(player, controller))
+}
+
+// Adds a player on a free controller, even while joining is closed. This answers a claim with "I'm
+// someone new".
+pub fn Session.join(edit self, controller: Controller) -> Player fails Refusal {
+  @change((edit next) => next.join(controller))
+}
+
+// Ends a controller's claim, if it has one, and leaves it free. Its next press asks again.
+pub fn Session.dismiss_claim(edit self, controller: Controller) {
+  @change((edit next) => next.dismiss_claim(controller))
 }
 
 // Removes a player, and frees their number and their controller.
@@ -108,31 +138,32 @@ pub fn Session.leave(edit self, player: Player) fails Refusal {
 
 // Sends input to whoever has its control, unless it tells them nothing new.
 fn Session.pass_on(edit self, id: DeviceId, input: Input) {
-  player = @roster.owner(id, input.control()) else return
+  recipient = @roster.recipient(id, input.control()) else return
   key = (id, input.control())
   is_news = if input.is_release() {
     @holds.swap_remove(key) is not none
   } else {
-    hold = Hold { player, input }
+    hold = Hold { recipient, input }
     @holds.put(key, hold) != hold
   }
 
-  if is_news { @events.push(:input(player, input)) }
+  if is_news { @events.push(events.delivery(recipient, input)) }
 }
 
 // Every change to the roster goes through here. The releases come before the news, so that a game
 // never gets input for a player who has left.
-fn Session.change<E>(edit self, apply: fn(edit Roster) fails E) fails E {
+fn Session.change<T, E>(edit self, apply: fn(edit Roster) -> T fails E) -> T fails E {
   var next = copy @roster
-  apply(edit next)
+  answer = apply(edit next)
 
   for (id, control), hold in @holds {
-    if next.owner(id, control) != hold.player {
-      @events.push(:input(hold.player, control.release()))
+    if next.recipient(id, control) != hold.recipient {
+      @events.push(events.delivery(hold.recipient, control.release()))
     }
   }
 
-  @holds.retain(((id, control), hold) => next.owner(id, control) == hold.player)
+  @holds.retain(((id, control), hold) => next.recipient(id, control) == hold.recipient)
   @events.append(events.changes(@roster, next))
   @roster = next
+  answer
 }

@@ -1,6 +1,6 @@
 // What a game is told.
-import ./devices { Input }
-import ./roster { Player, Roster }
+import ./devices { Controller, Input }
+import ./roster { Player, Recipient, Roster }
 
 pub type PauseReason = disconnected
 
@@ -8,12 +8,29 @@ pub type Event =
   | input(Player, Input)
   | joined(Player)
   | left(Player)
-  | missing(Player)  // Their device has gone, and their place is kept.
+  | missing(Player)   // Their device has gone, and their place is kept.
+  | returned(Player)  // They were missing, and have a controller again.
+  | switched(Player)  // They moved from one controller to another.
   | pause_requested(Player, PauseReason)
+  // Ask who has this controller. It comes again whenever the list gets shorter.
+  | claim_needed(Controller, List<Player>)
+  | claim_input(Controller, Input)  // For the prompt that asks.
+  | claim_ended(Controller)
+
+pub fn delivery(recipient: Recipient, input: Input) -> Event {
+  match recipient {
+    :game(player) => :input(player, input)
+    :claim_prompt(controller) => :claim_input(controller, input)
+  }
+}
 
 // The events that describe a change. They come from comparing the two rosters, so that no way of
 // changing one can forget to report it.
 pub fn changes(before: Roster, after: Roster) -> List<Event> {
+  seat_changes(before, after) + claim_changes(before, after)
+}
+
+fn seat_changes(before: Roster, after: Roster) -> List<Event> {
   var events = List<Event>()
   for player in before.players() {
     if not after.seats.has(player) { events.push(:left(player)) }
@@ -25,6 +42,25 @@ pub fn changes(before: Roster, after: Roster) -> List<Event> {
     } else if before.is_present(player) and after.is_missing(player) {
       events.push(:missing(player))
       events.push(:pause_requested(player, :disconnected))
+    } else if before.is_missing(player) and after.is_present(player) {
+      events.push(:returned(player))
+    } else if before.controller_of(player) != after.controller_of(player) {
+      events.push(:switched(player))
+    }
+  }
+
+  events
+}
+
+fn claim_changes(before: Roster, after: Roster) -> List<Event> {
+  var events = List<Event>()
+  for controller, _ in before.claims {
+    if not after.claims.has(controller) { events.push(:claim_ended(controller)) }
+  }
+
+  for controller, candidates in after.claims {
+    if before.claims.get(controller) != candidates {
+      events.push(:claim_needed(controller, candidates))
     }
   }
 

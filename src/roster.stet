@@ -17,27 +17,38 @@ pub data Settings {
 pub type Joining = any_button | only(List<Button>) | closed
 
 // Why a request from the game was refused. A refused request changes nothing.
-pub type Refusal = no_such_player
+pub type Refusal = no_such_player | no_such_controller | controller_taken | full
 
 Refusal is Shown {
   fn text(self) -> Text {
     match self {
       :no_such_player => "there is no such player"
+      :no_such_controller => "there is no such controller"
+      :controller_taken => "another player holds that controller"
+      :full => "the session already has max_players players"
     }
   }
 }
 
 pub type Seat = present(Controller) | missing
 
+pub type Meaning = plain_input | join | ask
+
+// Where a control's input goes.
+pub type Recipient = game(Player) | claim_prompt(Controller)
+
 pub type Roster {
   settings: Settings,
   joining: Joining,
   devices: Map<DeviceId, Device>,
   pub readonly seats: Map<Player, Seat>,
+  // The free controllers that are waiting for an answer, and the missing players that each may be
+  // for.
+  pub readonly claims: Map<Controller, List<Player>>,
 }
 
 pub fn Roster.new(take settings: Settings) -> Roster {
-  Roster { settings, joining: :any_button, devices: Map(), seats: Map() }
+  Roster { settings, joining: :any_button, devices: Map(), seats: Map(), claims: Map() }
 }
 
 pub fn Roster.players(self) -> List<Player> { @seats.keys().sorted() }
@@ -75,6 +86,13 @@ pub fn Roster.owner(self, id: DeviceId, control: Control) -> Player? {
   @holder(try @controller_with(id, control))
 }
 
+pub fn Roster.recipient(self, id: DeviceId, control: Control) -> Recipient? {
+  if @owner(id, control) is some(player) { return :game(player) }
+
+  controller = try @controller_with(id, control)
+  if @claims.has(controller) { :claim_prompt(controller) } else { none }
+}
+
 pub fn Roster.holder(self, controller: Controller) -> Player? {
   for player, seat in @seats {
     if seat == :present(controller) { return player }
@@ -83,14 +101,38 @@ pub fn Roster.holder(self, controller: Controller) -> Player? {
   none
 }
 
-pub fn Roster.has_room(self) -> Bool { @seats.size < @settings.max_players }
+fn Roster.has_controller(self, controller: Controller) -> Bool {
+  @devices.get(controller.id) is some(device) and @parts_of(device).has(controller.part)
+}
 
-pub fn Roster.admits(self, button: Button) -> Bool {
+// The controllers that nobody holds.
+pub fn Roster.free_controllers(self) -> List<Controller> {
+  var free = List<Controller>()
+  for id, device in @devices {
+    for part in @parts_of(device) {
+      controller = Controller { id, part }
+      if @holder(controller) is none { free.push(controller) }
+    }
+  }
+
+  free
+}
+
+fn Roster.has_room(self) -> Bool { @seats.size < @settings.max_players }
+
+fn Roster.admits(self, button: Button) -> Bool {
   @has_room() and match @joining {
     :any_button => true
     :only(buttons) => buttons.has(button)
     :closed => false
   }
+}
+
+// What a fresh press does. While someone is missing it may be them, so it never simply joins.
+pub fn Roster.meaning_of_press(self, controller: Controller, button: Button) -> Meaning {
+  if @holder(controller) is not none or @claims.has(controller) { return :plain_input }
+  if @seats.any((_, seat) => seat is :missing) { return :ask }
+  if @admits(button) { :join } else { :plain_input }
 }
 
 pub fn Roster.set_joining(edit self, take joining: Joining) { @joining = joining }
@@ -99,21 +141,52 @@ pub fn Roster.connect(edit self, id: DeviceId, device: Device) { @devices[id] = 
 
 pub fn Roster.disconnect(edit self, id: DeviceId) {
   device = @devices.swap_remove(id) else return
+  @claims.retain((controller, _) => controller.id != id)
   for part in @parts_of(device) {
     if @holder(Controller { id, part }) is some(player) { @seats[player] = :missing }
   }
 }
 
+// Asks which missing player, if any, has picked up a spare controller.
+pub fn Roster.ask_about_spare(edit self, controller: Controller) {
+  @claims[controller] = @missing_players()
+}
+
+pub fn Roster.dismiss_claim(edit self, controller: Controller) { @claims.swap_remove(controller) }
+
 // Seats a new player under the lowest number that's free.
-pub fn Roster.join(edit self, controller: Controller) -> Player {
-  require @has_room() and @holder(controller) is none
+pub fn Roster.join(edit self, controller: Controller) -> Player fails Refusal {
+  if not @has_room() { fail :full }
 
   var player: Player = 1
   while @seats.has(player) { player += 1 }
-  @seats[player] = :present(controller)
+  @seat(player, controller)
   player
+}
+
+pub fn Roster.assign(edit self, player: Player, controller: Controller) fails Refusal {
+  if not @seats.has(player) { fail :no_such_player }
+  @seat(player, controller)
 }
 
 pub fn Roster.leave(edit self, player: Player) fails Refusal {
   if @seats.swap_remove(player) is none { fail :no_such_player }
+  @withdraw_from_claims(player)
+}
+
+// This is the only way that a player gets a controller.
+fn Roster.seat(edit self, player: Player, controller: Controller) fails Refusal {
+  if not @has_controller(controller) { fail :no_such_controller }
+  if @holder(controller) is some(holder) and holder != player { fail :controller_taken }
+
+  @claims.swap_remove(controller)
+  @seats[player] = :present(controller)
+  @withdraw_from_claims(player)
+}
+
+// A claim that's left with one player stays open, since the controller may well have belonged to
+// the one who was withdrawn.
+fn Roster.withdraw_from_claims(edit self, player: Player) {
+  for _, edit candidates in @claims { candidates.retain(candidate => candidate != player) }
+  @claims.retain((_, candidates) => not candidates.is_empty())
 }
