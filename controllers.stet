@@ -63,8 +63,11 @@ pub fn Session.free_controllers(self) -> List<Controller> { @roster.free_control
 // The claims that are waiting for an answer, each with the players that it may be for.
 pub fn Session.claims(self) -> Map<Controller, List<Player>> { @roster.claims }
 
-// Reports a device, including one that was there when the game started. Reporting it again
-// changes nothing. A different device under the same id means that the first has disconnected.
+// Reports a device, including one that was there when the game started. If it can only be a
+// device that a missing player lost, they get it back. If it could be several, a claim is needed.
+//
+// Reporting it again changes nothing, and a different device under the same id means that the first
+// has disconnected.
 pub fn Session.connect(edit self, id: DeviceId, device: Device) {
   if @roster.device(id) == device { return }
 

@@ -10,7 +10,16 @@ pub type Family = xbox | playstation | nintendo | generic
 
 pub type Kind = keyboard | gamepad(Family)
 
-pub data Device { kind: Kind }
+// What the platform knows of a device. Leave a hint empty if it's unknown.
+pub data Device {
+  kind: Kind,
+  // A serial number or a Bluetooth address. Cheap pads may all have the same one.
+  serial: Text = "",
+  // Whatever all devices of one model share, such as the vendor and product ids.
+  model: Text = "",
+  // Where it's attached, such as a USB path or a wireless slot.
+  socket: Text = "",
+}
 
 pub type Part = whole | left_half | right_half
 

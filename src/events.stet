@@ -12,7 +12,8 @@ pub type Event =
   | returned(Player)  // They were missing, and have a controller again.
   | switched(Player)  // They moved from one controller to another.
   | pause_requested(Player, PauseReason)
-  // Ask who has this controller. It comes again whenever the list gets shorter.
+  // Ask which of these players has this controller. The likeliest is first. It comes again
+  // whenever the list gets shorter.
   | claim_needed(Controller, List<Player>)
   | claim_input(Controller, Input)  // For the prompt that asks.
   | claim_ended(Controller)

@@ -1,6 +1,7 @@
 // Who is playing, and on what. A Roster knows nothing of events or of which buttons are down.
 import ../keys { Key }
 import ./devices { Button, Control, Controller, Device, DeviceId, Part }
+import ./identity { likeness, rank }
 
 // Players are numbered from 1, and keep their number until they leave.
 pub type Player = Int where it >= 1
@@ -30,7 +31,10 @@ Refusal is Shown {
   }
 }
 
-pub type Seat = present(Controller) | missing
+// What a missing player was holding. Two players who shared a keyboard have the same number.
+pub data Loss { number: Int, device: Device, part: Part }
+
+pub type Seat = present(Controller) | missing(Loss)
 
 pub type Meaning = plain_input | join | ask
 
@@ -45,6 +49,7 @@ pub type Roster {
   // The free controllers that are waiting for an answer, and the missing players that each may be
   // for.
   pub readonly claims: Map<Controller, List<Player>>,
+  disconnects: Int = 0,
 }
 
 pub fn Roster.new(take settings: Settings) -> Roster {
@@ -55,7 +60,7 @@ pub fn Roster.players(self) -> List<Player> { @seats.keys().sorted() }
 
 pub fn Roster.is_present(self, player: Player) -> Bool { @seats.get(player) is some(:present(_)) }
 
-pub fn Roster.is_missing(self, player: Player) -> Bool { @seats.get(player) is some(:missing) }
+pub fn Roster.is_missing(self, player: Player) -> Bool { @seats.get(player) is some(:missing(_)) }
 
 pub fn Roster.missing_players(self) -> List<Player> {
   @players().filter(player => @is_missing(player))
@@ -131,25 +136,62 @@ fn Roster.admits(self, button: Button) -> Bool {
 // What a fresh press does. While someone is missing it may be them, so it never simply joins.
 pub fn Roster.meaning_of_press(self, controller: Controller, button: Button) -> Meaning {
   if @holder(controller) is not none or @claims.has(controller) { return :plain_input }
-  if @seats.any((_, seat) => seat is :missing) { return :ask }
+  if @seats.any((_, seat) => seat is :missing(_)) { return :ask }
   if @admits(button) { :join } else { :plain_input }
 }
 
 pub fn Roster.set_joining(edit self, take joining: Joining) { @joining = joining }
 
-pub fn Roster.connect(edit self, id: DeviceId, device: Device) { @devices[id] = device }
+// Every missing player, starting with the one whose device was most like this one.
+fn Roster.losses_by_likeness(self, device: Device) -> List<(Player, Loss)> {
+  var losses = List<(Player, Loss)>()
+  for player, seat in @seats {
+    if seat is :missing(loss) { losses.push((player, loss)) }
+  }
+
+  losses.sorted_by(((player, loss)) => (rank(loss.device, device), player))
+}
+
+// The missing players whose device this could be. A matching serial rules out mere lookalikes.
+fn Roster.possible_owners(self, device: Device) -> List<(Player, Loss)> {
+  losses = @losses_by_likeness(device)
+  same = losses.filter(((_, loss)) => likeness(loss.device, device) == :same)
+  if not same.is_empty() { return same }
+  losses.filter(((_, loss)) => likeness(loss.device, device) == :possible)
+}
+
+// Gives a device back if it can only be one that was lost, and asks if it could be several.
+pub fn Roster.connect(edit self, id: DeviceId, device: Device) {
+  require not @devices.has(id)
+
+  @devices[id] = device
+  owners = @possible_owners(device)
+  is_one_device = owners.all(((_, loss)) => loss.number == owners[0].1.number)
+  for (player, loss) in owners {
+    controller = Controller { id, part: loss.part }
+    if is_one_device {
+      @seat(player, controller) catch e { panic("a returning device is free, but {e}") }
+    } else {
+      @claims.get_or_insert(controller, []).push(player)
+    }
+  }
+}
 
 pub fn Roster.disconnect(edit self, id: DeviceId) {
   device = @devices.swap_remove(id) else return
   @claims.retain((controller, _) => controller.id != id)
+  @disconnects += 1
   for part in @parts_of(device) {
-    if @holder(Controller { id, part }) is some(player) { @seats[player] = :missing }
+    if @holder(Controller { id, part }) is some(player) {
+      @seats[player] = :missing(Loss { number: @disconnects, device, part })
+    }
   }
 }
 
 // Asks which missing player, if any, has picked up a spare controller.
 pub fn Roster.ask_about_spare(edit self, controller: Controller) {
-  @claims[controller] = @missing_players()
+  losses = @losses_by_likeness(@devices[controller.id])
+  @claims[controller] = losses.map(((player, _)) => player)
 }
 
 pub fn Roster.dismiss_claim(edit self, controller: Controller) { @claims.swap_remove(controller) }

@@ -1,0 +1,39 @@
+// Judges from imperfect hints whether a device that has just connected is one that was lost.
+import ./devices { Device, Kind }
+
+// The likeliest comes first.
+pub type Likeness = same | possible | different
+
+type Agreement = agree | unknown | conflict
+
+fn compare_hints(a: Str, b: Str) -> Agreement {
+  if a.is_empty() or b.is_empty() { :unknown } else if a == b { :agree } else { :conflict }
+}
+
+// A driver that doesn't recognize a pad calls it generic, so that rules out no family.
+fn families_conflict(a: Kind, b: Kind) -> Bool {
+  a != b and a != :gamepad(:generic) and b != :gamepad(:generic)
+}
+
+table weigh(serials: Agreement, makes_conflict: Bool) -> Likeness {
+  :conflict | _     => :different
+  :agree    | false => :same
+  // One pad can be a different model by cable and by radio, but two makers can also both use "0".
+  :agree    | true  => :possible
+  :unknown  | false => :possible
+  :unknown  | true  => :different
+}
+
+pub fn likeness(lost: Device, found: Device) -> Likeness {
+  if (lost.kind == :keyboard) != (found.kind == :keyboard) { return :different }
+
+  models_conflict = compare_hints(lost.model, found.model) == :conflict
+  makes_conflict = models_conflict or families_conflict(lost.kind, found.kind)
+  weigh(compare_hints(lost.serial, found.serial), makes_conflict)
+}
+
+// Sorts the likeliest match first. The socket counts only here, because people swap sockets and
+// platforms hand out wireless slots in the order that pads wake up.
+pub fn rank(lost: Device, found: Device) -> (Int, Bool) {
+  (Int(likeness(lost, found)), compare_hints(lost.socket, found.socket) != :agree)
+}

@@ -1,0 +1,120 @@
+import controllers { Controller, Device, DeviceId, Session }
+import ./helpers { board, keyboard, left_key, pad_a, pad_b, right_key, tap, with_players, xbox_pad }
+
+const back = DeviceId(50)
+const returning = Controller { id: back }
+
+// Each of these devices has been a player's, in order, and has disconnected.
+fn after_losing(devices: [Device]) -> Session {
+  var session = Session.new()
+  for index, device in devices {
+    session.connect(DeviceId(index), device)
+    _ = tap(edit session, DeviceId(index))
+  }
+
+  for index in 0..devices.size { session.disconnect(DeviceId(index)) }
+  _ = session.take_events()
+  session
+}
+
+fn pad(serial: Str = "", model: Str = "", socket: Str = "") -> Device {
+  Device { kind: :gamepad(:xbox), serial, model, socket }
+}
+
+test "the only missing pad goes back to its player, even with no hints" {
+  var session = with_players(2)
+  session.report(pad_b, :pressed(:south))
+  session.disconnect(pad_b)
+  _ = session.take_events()
+
+  id = each(pad_b, back)
+  session.connect(id, xbox_pad)
+  expect tap(edit session, id)
+    == [:returned(2), :input(2, :pressed(:south)), :input(2, :released(:south))]
+}
+
+test "a serial or a model tells two missing pads apart" {
+  (first, second) = each(
+    (pad(serial: "1"), pad(serial: "2")),
+    (pad(), pad(serial: "2")),
+    (pad(model: "old"), pad(model: "new")),
+    (pad("0", "old"), pad("0", "new")),
+    (Device { kind: :gamepad(:nintendo) }, pad()),
+  )
+
+  var session = after_losing([first, second])
+  session.connect(back, second)
+  expect session.take_events() == [:returned(2)]
+}
+
+test "a pad that could be either player's needs a claim" {
+  (first, second, found) = each(
+    (pad(), pad(), pad()),
+    (pad("clone", "x"), pad("clone", "x"), pad("clone", "x")),
+    (pad("1", "x"), pad("2", "x"), pad(model: "x")),
+    (pad(), pad(model: "x"), pad(model: "x")),
+    (Device { kind: :gamepad(:generic) }, pad(), pad()),
+  )
+
+  var session = after_losing([first, second])
+  session.connect(back, found)
+  expect session.take_events() == [:claim_needed(returning, [1, 2])]
+  expect session.missing_players() == [1, 2]
+}
+
+test "a socket orders the candidates, and doesn't decide" {
+  var session = after_losing([pad(socket: "1"), pad(socket: "2"), pad(model: "other")])
+  session.connect(back, pad(model: "x", socket: "2"))
+  expect session.take_events() == [:claim_needed(returning, [2, 1])]
+}
+
+test "a pad that comes back on a cable is known by its serial" {
+  var session = after_losing([pad("1", "radio"), pad("2", "radio")])
+  session.connect(back, pad("2", "cable"))
+  expect session.take_events() == [:returned(2)]
+}
+
+test "a stranger's device isn't given to a missing player" {
+  var session = after_losing([pad("1", "x")])
+  session.connect(back, each(pad("2", "x"), pad(model: "y"), keyboard))
+  expect session.take_events() == []
+}
+
+test "answering one claim narrows the other, and doesn't settle it" {
+  var session = after_losing([pad(), pad()])
+  session.connect(pad_a, pad())
+  session.connect(back, pad())
+  _ = session.take_events()
+
+  session.assign(2, Controller { id: pad_a })
+  expect session.take_events()
+    == [:returned(2), :claim_ended(Controller { id: pad_a }), :claim_needed(returning, [1])]
+}
+
+test "a shared keyboard goes back to both of its players" {
+  var session = with_players(0)
+  _ = tap(edit session, board, right_key)
+  _ = tap(edit session, board, left_key)
+  session.disconnect(board)
+  _ = session.take_events()
+
+  session.connect(back, keyboard)
+  expect session.take_events() == [:returned(1), :returned(2)]
+  expect session.controller_of(1) == Controller { id: back, part: :right_half }
+}
+
+test "players who had halves of two keyboards aren't put on one" {
+  var session = with_players(0)
+  session.connect(back, keyboard)
+  _ = tap(edit session, board, left_key)
+  _ = tap(edit session, back, right_key)
+  session.disconnect(board)
+  session.disconnect(back)
+  _ = session.take_events()
+
+  session.connect(back, keyboard)
+  expect session.take_events() == [
+    :claim_needed(Controller { id: back, part: :left_half }, [1]),
+    :claim_needed(Controller { id: back, part: :right_half }, [2]),
+  ]
+}
