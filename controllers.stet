@@ -8,7 +8,9 @@ pub module
 import ./src/devices
 import ./src/events
 import ./src/gestures { Gestures }
-import ./src/roster { Meaning, Recipient, Roster }
+import ./src/roster { Recipient, Roster }
+
+pub type Threshold = gestures.Threshold
 
 pub type Axis = devices.Axis
 pub type Button = devices.Button
@@ -39,7 +41,12 @@ pub type Session {
 
 // Starts with no devices and no players, and lets any button join.
 pub fn Session.new(settings: Settings = Settings {}) -> Session {
-  Session { roster: Roster.new(settings), gestures: Gestures.new(), holds: Map(), events: [] }
+  Session {
+    roster: Roster.new(settings),
+    gestures: Gestures.new(settings.push_threshold),
+    holds: Map(),
+    events: [],
+  }
 }
 
 // Returns what has happened since the last call, oldest first.
@@ -87,15 +94,16 @@ pub fn Session.disconnect(edit self, id: DeviceId) {
 pub fn Session.report(edit self, id: DeviceId, input: Input) {
   controller = @roster.controller_with(id, input.control()) else return
 
-  meaning: Meaning = match @gestures.observe(id, input) {
-    :repeat => return
-    :press(button) => @roster.meaning_of_press(controller, button)
-    :incidental => :plain_input
-  }
+  gesture = @gestures.observe(id, input)
+  if gesture is :repeat { return }
 
-  // A press that joins or asks isn't passed on, or it would also pick the next screen's first item.
-  match meaning {
+  match @roster.meaning(controller, gesture) {
     :plain_input => @pass_on(id, input)
+    :switch(player) => {
+      @assign(player, controller) catch e { panic("a switch was allowed, but {e}") }
+      @pass_on(id, input)
+    }
+    // These presses aren't passed on, or they would also pick the next screen's first item.
     :join => _ = @join(controller) catch e { panic("a press was admitted, but {e}") }
     :ask => @change((edit next) => next.ask_about_spare(controller))
   }
@@ -112,7 +120,8 @@ pub fn Session.release_all(edit self) {
   @holds.clear()
 }
 
-// Says which presses on a free controller add a player.
+// Says which presses on a free controller add a player. A lone player switches devices by any
+// other press, so close joining, or keep it to a few buttons, when the lobby is over.
 pub fn Session.set_joining(edit self, joining: Joining) {
   @change((edit next) => next.set_joining(joining))
 }

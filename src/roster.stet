@@ -1,6 +1,7 @@
 // Who is playing, and on what. A Roster knows nothing of events or of which buttons are down.
 import ../keys { Key }
 import ./devices { Button, Control, Controller, Device, DeviceId, Part }
+import ./gestures { Gesture, Threshold }
 import ./identity { likeness, rank }
 
 // Players are numbered from 1, and keep their number until they leave.
@@ -12,6 +13,9 @@ pub data Settings {
   split_keyboards: Bool = true,
   // The left half of a split keyboard. All else that it reports is on the right.
   left_keys: List<Key> = keys.left_half,
+  // How far a stick or a trigger has to go, out of 32,767, to switch a lone player to its pad.
+  // Anything less may be drift.
+  push_threshold: Threshold = 20_000,
 } where max_players >= 1
 
 // Which presses on a free controller add a player.
@@ -36,7 +40,8 @@ pub data Loss { number: Int, device: Device, part: Part }
 
 pub type Seat = present(Controller) | missing(Loss)
 
-pub type Meaning = plain_input | join | ask
+// What a gesture does.
+pub type Meaning = plain_input | join | ask | switch(Player)
 
 // Where a control's input goes.
 pub type Recipient = game(Player) | claim_prompt(Controller)
@@ -86,9 +91,24 @@ pub fn Roster.controller_with(self, id: DeviceId, control: Control) -> Controlle
   Controller { id, part: if is_left { :left_half } else { :right_half } }
 }
 
+// The only player, unless any other controller is there for a second player to join on.
+fn Roster.lone_player(self) -> Player? {
+  if @seats.size != 1 or (@joining is :any_button and @has_room()) { return none }
+  @seats.key_at(0)
+}
+
+// The player who gets a controller's input. A lone player on a keyboard gets both of its halves.
+fn Roster.user(self, controller: Controller) -> Player? {
+  if @lone_player() is some(player) and @controller_of(player)?.id == controller.id {
+    return player
+  }
+
+  @holder(controller)
+}
+
 // The player who gets a physical control's input.
 pub fn Roster.owner(self, id: DeviceId, control: Control) -> Player? {
-  @holder(try @controller_with(id, control))
+  @user(try @controller_with(id, control))
 }
 
 pub fn Roster.recipient(self, id: DeviceId, control: Control) -> Recipient? {
@@ -133,11 +153,18 @@ fn Roster.admits(self, button: Button) -> Bool {
   }
 }
 
-// What a fresh press does. While someone is missing it may be them, so it never simply joins.
-pub fn Roster.meaning_of_press(self, controller: Controller, button: Button) -> Meaning {
+pub fn Roster.meaning(self, controller: Controller, gesture: Gesture) -> Meaning {
+  if gesture is :repeat | :incidental { return :plain_input }
   if @holder(controller) is not none or @claims.has(controller) { return :plain_input }
-  if @seats.any((_, seat) => seat is :missing(_)) { return :ask }
-  if @admits(button) { :join } else { :plain_input }
+
+  // While someone is missing it may be them, so a press never simply joins.
+  is_anyone_missing = @seats.any((_, seat) => seat is :missing(_))
+  if gesture is :press(button) and @admits(button) {
+    return if is_anyone_missing { :ask } else { :join }
+  }
+
+  if @lone_player() is some(player) and @user(controller) is none { return :switch(player) }
+  if gesture is :press(_) and is_anyone_missing { :ask } else { :plain_input }
 }
 
 pub fn Roster.set_joining(edit self, take joining: Joining) { @joining = joining }

@@ -1,0 +1,82 @@
+import controllers { Axis, Controller, Session, Settings }
+import ./helpers { board, left_key, pad_a, pad_b, right_key, tap, with_players }
+
+fn playing_alone() -> Session {
+  var session = with_players(1)
+  session.set_joining(:closed)
+  session
+}
+
+fn sweep(edit session: Session, axis: Axis, values: [i16]) {
+  for value in values { session.report(pad_b, :moved(axis, value)) }
+}
+
+test "a lone player switches by a press, which counts, and the old pad lets go" {
+  var session = if each(true, false) {
+    playing_alone()
+  } else {
+    with_players(1, Settings { max_players: 1 })
+  }
+
+  session.report(pad_a, :pressed(:south))
+  _ = session.take_events()
+  session.report(pad_b, :pressed(:south))
+  session.report(pad_a, :released(:south))
+  expect session.take_events()
+    == [:input(1, :released(:south)), :switched(1), :input(1, :pressed(:south))]
+
+  session.disconnect(pad_a)
+  expect session.take_events() == []
+}
+
+test "a lone player switches by pushing a stick or a trigger" {
+  var session = playing_alone()
+  (axis, value): (Axis, i16) = each((:left_x, -32768), (:right_y, 20_000), (:left_trigger, 32767))
+  sweep(edit session, axis, [500, 15_000, value])
+  expect session.take_events() == [:switched(1), :input(1, :moved(axis, value))]
+}
+
+test "drift, a stuck stick and a motion sensor switch nobody" {
+  var session = playing_alone()
+  sweep(edit session, :left_x, [0, 9000, -19_999, 19_999, 0])
+  sweep(edit session, :left_y, [19_000, 21_000, 19_000, 32767])
+  sweep(edit session, :left_trigger, [0, -32768])
+  sweep(edit session, :other(0), [0, 32767])
+  expect session.take_events() == []
+}
+
+test "a stick that's left pushed doesn't take the player back" {
+  var session = playing_alone()
+  sweep(edit session, :left_x, [0, 30_000])
+  _ = tap(edit session, pad_a)
+  sweep(edit session, :left_x, [19_000, 31_000])
+  expect session.controller_of(1) == Controller { id: pad_a }
+}
+
+test "nobody switches in a lobby that's waiting for more, or among several players" {
+  var session = with_players(1)
+  sweep(edit session, :left_x, [0, 32767])
+  expect tap(edit session, pad_b) == [:joined(2)]
+
+  session.set_joining(:closed)
+  expect tap(edit session, board, left_key) == []
+}
+
+test "a lone player whose battery died just picks up something else" {
+  var session = playing_alone()
+  session.disconnect(pad_a)
+  _ = session.take_events()
+  expect tap(edit session, pad_b)[0] == :returned(1)
+}
+
+test "a lone player has the whole keyboard until a friend drops in" {
+  var session = with_players(0)
+  _ = tap(edit session, board, left_key)
+  session.set_joining(:only([:start]))
+  session.report(board, :pressed(left_key))
+  session.report(board, :pressed(right_key))
+  expect session.take_events() == [:input(1, :pressed(left_key)), :input(1, :pressed(right_key))]
+
+  expect tap(edit session, pad_a, :start) == [:input(1, :released(right_key)), :joined(2)]
+  expect session.owner(board, :button(left_key)) == 1
+}
