@@ -70,6 +70,11 @@ pub fn Session.free_controllers(self) -> List<Controller> { @roster.free_control
 // The claims that are waiting for an answer, each with the players that it may be for.
 pub fn Session.claims(self) -> Map<Controller, List<Player>> { @roster.claims }
 
+pub fn Session.is_menu_open(self) -> Bool { @roster.is_menu_open }
+
+// The player who drives the shared menu. It's none if the menu is closed or nobody is present.
+pub fn Session.menu_owner(self) -> Player? { @roster.menu_owner }
+
 // Reports a device, including one that was there when the game started. If it can only be a
 // device that a missing player lost, they get it back. If it could be several, a claim is needed.
 //
@@ -148,6 +153,15 @@ pub fn Session.leave(edit self, player: Player) fails Refusal {
   @change((edit next) => next.leave(player))
 }
 
+// Opens the shared menu for a player, whose input then comes as `menu_input`. If they're missing,
+// or go missing later, it passes to the first player who is present. A menu that's already open
+// keeps its owner, so the first of two requests in one frame wins.
+pub fn Session.open_menu(edit self, player: Player) fails Refusal {
+  @change((edit next) => next.open_menu(player))
+}
+
+pub fn Session.close_menu(edit self) { @change((edit next) => next.close_menu()) }
+
 // Sends input to whoever has its control, unless it tells them nothing new.
 fn Session.pass_on(edit self, id: DeviceId, input: Input) {
   recipient = @roster.recipient(id, input.control()) else return
@@ -159,7 +173,12 @@ fn Session.pass_on(edit self, id: DeviceId, input: Input) {
     @holds.put(key, hold) != hold
   }
 
-  if is_news { @events.push(events.delivery(recipient, input)) }
+  if not is_news { return }
+  @events.push(events.delivery(recipient, input))
+  is_pause_button = input is :pressed(button) and @roster.settings.pause_buttons.has(button)
+  if is_pause_button and recipient is :game(player) {
+    @events.push(:pause_requested(player, :pause_button))
+  }
 }
 
 // Every change to the roster goes through here. The releases come before the news, so that a game

@@ -2,16 +2,18 @@
 import ./devices { Controller, Input }
 import ./roster { Player, Recipient, Roster }
 
-pub type PauseReason = disconnected
+pub type PauseReason = disconnected | pause_button
 
 pub type Event =
   | input(Player, Input)
+  | menu_input(Player, Input)  // In place of `input`, from the owner of the shared menu.
   | joined(Player)
   | left(Player)
   | missing(Player)   // Their device has gone, and their place is kept.
   | returned(Player)  // They were missing, and have a controller again.
   | switched(Player)  // They moved from one controller to another.
   | pause_requested(Player, PauseReason)
+  | menu_owner_changed(Player?)
   // Ask which of these players has this controller. The likeliest is first. It comes again
   // whenever the list gets shorter.
   | claim_needed(Controller, List<Player>)
@@ -21,6 +23,7 @@ pub type Event =
 pub fn delivery(recipient: Recipient, input: Input) -> Event {
   match recipient {
     :game(player) => :input(player, input)
+    :menu(player) => :menu_input(player, input)
     :claim_prompt(controller) => :claim_input(controller, input)
   }
 }
@@ -28,7 +31,9 @@ pub fn delivery(recipient: Recipient, input: Input) -> Event {
 // The events that describe a change. They come from comparing the two rosters, so that no way of
 // changing one can forget to report it.
 pub fn changes(before: Roster, after: Roster) -> List<Event> {
-  seat_changes(before, after) + claim_changes(before, after)
+  var events = seat_changes(before, after) + claim_changes(before, after)
+  if before.menu_owner != after.menu_owner { events.push(:menu_owner_changed(after.menu_owner)) }
+  events
 }
 
 fn seat_changes(before: Roster, after: Roster) -> List<Event> {

@@ -16,6 +16,8 @@ pub data Settings {
   // How far a stick or a trigger has to go, out of 32,767, to switch a lone player to its pad.
   // Anything less may be drift.
   push_threshold: Threshold = 20_000,
+  // The buttons that ask to pause. The default has one on each half of a keyboard.
+  pause_buttons: List<Button> = [:start, :key(keys.escape), :key(keys.pause)],
 } where max_players >= 1
 
 // Which presses on a free controller add a player.
@@ -44,10 +46,10 @@ pub type Seat = present(Controller) | missing(Loss)
 pub type Meaning = plain_input | join | ask | switch(Player)
 
 // Where a control's input goes.
-pub type Recipient = game(Player) | claim_prompt(Controller)
+pub type Recipient = game(Player) | menu(Player) | claim_prompt(Controller)
 
 pub type Roster {
-  settings: Settings,
+  pub readonly settings: Settings,
   joining: Joining,
   devices: Map<DeviceId, Device>,
   pub readonly seats: Map<Player, Seat>,
@@ -55,6 +57,8 @@ pub type Roster {
   // for.
   pub readonly claims: Map<Controller, List<Player>>,
   disconnects: Int = 0,
+  pub readonly is_menu_open: Bool = false,
+  pub readonly menu_owner: Player? = none,
 }
 
 pub fn Roster.new(take settings: Settings) -> Roster {
@@ -112,7 +116,9 @@ pub fn Roster.owner(self, id: DeviceId, control: Control) -> Player? {
 }
 
 pub fn Roster.recipient(self, id: DeviceId, control: Control) -> Recipient? {
-  if @owner(id, control) is some(player) { return :game(player) }
+  if @owner(id, control) is some(player) {
+    return if @menu_owner == player { :menu(player) } else { :game(player) }
+  }
 
   controller = try @controller_with(id, control)
   if @claims.has(controller) { :claim_prompt(controller) } else { none }
@@ -213,6 +219,8 @@ pub fn Roster.disconnect(edit self, id: DeviceId) {
       @seats[player] = :missing(Loss { number: @disconnects, device, part })
     }
   }
+
+  @keep_menu_driven()
 }
 
 // Asks which missing player, if any, has picked up a spare controller.
@@ -241,6 +249,27 @@ pub fn Roster.assign(edit self, player: Player, controller: Controller) fails Re
 pub fn Roster.leave(edit self, player: Player) fails Refusal {
   if @seats.swap_remove(player) is none { fail :no_such_player }
   @withdraw_from_claims(player)
+  @keep_menu_driven()
+}
+
+pub fn Roster.open_menu(edit self, player: Player) fails Refusal {
+  if not @seats.has(player) { fail :no_such_player }
+  if @is_menu_open { return }
+
+  @is_menu_open = true
+  @menu_owner = player
+  @keep_menu_driven()
+}
+
+pub fn Roster.close_menu(edit self) {
+  @is_menu_open = false
+  @menu_owner = none
+}
+
+// Passes an open menu to the first player who is present, if its owner isn't.
+fn Roster.keep_menu_driven(edit self) {
+  if not @is_menu_open or (@menu_owner is some(owner) and @is_present(owner)) { return }
+  @menu_owner = @players().first_where(player => @is_present(player))
 }
 
 // This is the only way that a player gets a controller.
@@ -251,6 +280,7 @@ fn Roster.seat(edit self, player: Player, controller: Controller) fails Refusal 
   @claims.swap_remove(controller)
   @seats[player] = :present(controller)
   @withdraw_from_claims(player)
+  @keep_menu_driven()
 }
 
 // A claim that's left with one player stays open, since the controller may well have belonged to

@@ -1,0 +1,69 @@
+import controllers { Settings }
+import ./helpers { pad_a, pad_b, pad_c, tap, with_players, xbox_pad }
+
+test "a pause button asks to pause, and then belongs to the menu" {
+  var session = with_players(2)
+  session.report(pad_b, :pressed(:start))
+  expect session.take_events() == [:input(2, :pressed(:start)), :pause_requested(2, :pause_button)]
+
+  // Start is still down, and mustn't close the menu that it opened.
+  session.open_menu(2)
+  session.report(pad_b, :pressed(:start))
+  session.report(pad_b, :released(:start))
+  expect session.take_events() == [:input(2, :released(:start)), :menu_owner_changed(2)]
+  expect tap(edit session, pad_b, :start)
+    == [:menu_input(2, :pressed(:start)), :menu_input(2, :released(:start))]
+}
+
+test "joining with Start doesn't pause, and a game can choose other buttons" {
+  var session = with_players(0, Settings { pause_buttons: [:start, :select] })
+  expect tap(edit session, pad_a, :start) == [:joined(1)]
+  expect tap(edit session, pad_a, :select).has(:pause_requested(1, :pause_button))
+}
+
+test "the first of two requests gets the menu, and the other player can't drive it" {
+  var session = with_players(2)
+  session.open_menu(2)
+  session.open_menu(1)
+  expect session.take_events() == [:menu_owner_changed(2)]
+  expect tap(edit session, pad_a) == [:input(1, :pressed(:south)), :input(1, :released(:south))]
+  expect session.open_menu(3) fails :no_such_player
+}
+
+test "the press that closes the menu doesn't reach the game" {
+  var session = with_players(1)
+  session.open_menu(1)
+  session.report(pad_a, :pressed(:south))
+  _ = session.take_events()
+  session.close_menu()
+  session.report(pad_a, :released(:south))
+  expect session.take_events() == [:menu_input(1, :released(:south)), :menu_owner_changed(none)]
+  expect not session.is_menu_open()
+}
+
+test "the menu passes on when its owner goes, and isn't snatched back" {
+  var session = with_players(3)
+  session.open_menu(1)
+  session.disconnect(pad_a)
+  expect session.menu_owner() == 2
+  session.connect(pad_a, xbox_pad)
+  expect session.menu_owner() == 2
+  session.leave(2)
+  expect session.menu_owner() == 1
+}
+
+test "a menu that's opened for a missing player goes to someone who can drive it" {
+  var session = with_players(3)
+  session.disconnect(pad_c)
+  session.open_menu(3)
+  expect session.menu_owner() == 1
+}
+
+test "with nobody present, the menu waits for the first to return" {
+  var session = with_players(1)
+  session.disconnect(pad_a)
+  session.open_menu(1)
+  expect session.is_menu_open() and session.menu_owner() is none
+  session.connect(pad_a, xbox_pad)
+  expect session.take_events().last() == :menu_owner_changed(1)
+}
