@@ -21,6 +21,7 @@ pub type DeviceId = devices.DeviceId
 pub type Family = devices.Family
 pub type Kind = devices.Kind
 pub type Part = devices.Part
+pub type Style = devices.Style
 pub type Input = devices.Input
 pub type Event = events.Event
 pub type PauseReason = events.PauseReason
@@ -60,6 +61,9 @@ pub fn Session.missing_players(self) -> List<Player> { @roster.missing_players()
 
 // What a player holds, or none if they're missing or there's no such player.
 pub fn Session.controller_of(self, player: Player) -> Controller? { @roster.controller_of(player) }
+
+// Which button pictures to show a player, or none if there's no such player.
+pub fn Session.style(self, player: Player) -> Style? { @roster.style(player) }
 
 // The player that a physical control belongs to.
 pub fn Session.owner(self, id: DeviceId, control: Control) -> Player? { @roster.owner(id, control) }

@@ -68,3 +68,6 @@ pub fn Control.release(self) -> Input {
 }
 
 pub fn Input.is_release(self) -> Bool { self is :released(_) | :moved(_, 0) }
+
+// Which button pictures to show.
+pub type Style = gamepad(Family) | keyboard(Part)

@@ -1,5 +1,5 @@
 // What a game is told.
-import ./devices { Controller, Input }
+import ./devices { Controller, Input, Style }
 import ./roster { Player, Recipient, Roster }
 
 pub type PauseReason = disconnected | pause_button
@@ -9,9 +9,10 @@ pub type Event =
   | menu_input(Player, Input)  // In place of `input`, from the owner of the shared menu.
   | joined(Player)
   | left(Player)
-  | missing(Player)   // Their device has gone, and their place is kept.
-  | returned(Player)  // They were missing, and have a controller again.
-  | switched(Player)  // They moved from one controller to another.
+  | missing(Player)               // Their device has gone, and their place is kept.
+  | returned(Player)              // They were missing, and have a controller again.
+  | switched(Player)              // They moved from one controller to another.
+  | style_changed(Player, Style)  // This also follows `joined`.
   | pause_requested(Player, PauseReason)
   | menu_owner_changed(Player?)
   // Ask which of these players has this controller. The likeliest is first. It comes again
@@ -52,6 +53,10 @@ fn seat_changes(before: Roster, after: Roster) -> List<Event> {
       events.push(:returned(player))
     } else if before.controller_of(player) != after.controller_of(player) {
       events.push(:switched(player))
+    }
+
+    if after.style(player) is some(style) and before.style(player) != style {
+      events.push(:style_changed(player, style))
     }
   }
 

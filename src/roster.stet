@@ -1,6 +1,6 @@
 // Who is playing, and on what. A Roster knows nothing of events or of which buttons are down.
 import ../keys { Key }
-import ./devices { Button, Control, Controller, Device, DeviceId, Part }
+import ./devices { Button, Control, Controller, Device, DeviceId, Part, Style }
 import ./gestures { Gesture, Threshold }
 import ./identity { likeness, rank }
 
@@ -113,6 +113,19 @@ fn Roster.user(self, controller: Controller) -> Player? {
 // The player who gets a physical control's input.
 pub fn Roster.owner(self, id: DeviceId, control: Control) -> Player? {
   @user(try @controller_with(id, control))
+}
+
+// A missing player keeps the pictures of what they lost.
+pub fn Roster.style(self, player: Player) -> Style? {
+  (kind, part) = match try @seats.get(player) {
+    :present(controller) => (@devices[controller.id].kind, controller.part)
+    :missing(loss) => (loss.device.kind, loss.part)
+  }
+
+  match kind {
+    :gamepad(family) => :gamepad(family)
+    :keyboard => :keyboard(if @lone_player() == player { :whole } else { part })
+  }
 }
 
 pub fn Roster.recipient(self, id: DeviceId, control: Control) -> Recipient? {

@@ -1,5 +1,5 @@
 import controllers { Controller, DeviceId, Session, Settings }
-import ./helpers { board, pad_a, pad_b, pad_c, tap, with_players }
+import ./helpers { board, joins, pad_a, pad_b, pad_c, tap, with_players }
 
 const spare = Controller { id: pad_c }
 
@@ -30,7 +30,7 @@ test "a spare drives its own prompt, and the press that answers doesn't reach th
 test "whoever picked up the spare may be someone new" {
   var session = asking()
   expect session.join(spare) == 3
-  expect session.take_events() == [:joined(3), :claim_ended(spare)]
+  expect session.take_events() == joins(3) + [:claim_ended(spare)]
   expect session.missing_players() == [2]
 }
 

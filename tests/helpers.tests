@@ -1,4 +1,4 @@
-import controllers { Button, Device, DeviceId, Event, Session, Settings }
+import controllers { Button, Device, DeviceId, Event, Player, Session, Settings, Style }
 import ../keys
 
 pub const pad_a = DeviceId(10)
@@ -29,4 +29,9 @@ pub fn with_players(count: Int, settings: Settings = Settings {}) -> Session {
   }
 
   session
+}
+
+// The events of a player's joining.
+pub fn joins(player: Player, style: Style = :gamepad(:xbox)) -> List<Event> {
+  [:joined(player), :style_changed(player, style)]
 }

@@ -1,10 +1,10 @@
 import controllers { Axis, DeviceId, Settings }
-import ./helpers { pad_a, pad_b, pad_c, tap, with_players }
+import ./helpers { joins, pad_a, pad_b, pad_c, tap, with_players }
 
 test "a press joins, and only later presses reach the game" {
   var session = with_players(0)
-  expect tap(edit session, pad_b) == [:joined(1)]
-  expect tap(edit session, pad_a) == [:joined(2)]
+  expect tap(edit session, pad_b) == joins(1)
+  expect tap(edit session, pad_a) == joins(2)
   expect tap(edit session, pad_a) == [:input(2, :pressed(:south)), :input(2, :released(:south))]
   expect session.players() == [1, 2]
 }
@@ -28,7 +28,7 @@ test "joining can be kept to certain buttons" {
   var session = with_players(2)
   session.set_joining(:only([:start]))
   expect tap(edit session, pad_c, :south) == []
-  expect tap(edit session, pad_c, :start) == [:joined(3)]
+  expect tap(edit session, pad_c, :start) == joins(3)
 }
 
 test "a player who leaves lets go first, and the next to join gets their number" {
@@ -40,7 +40,7 @@ test "a player who leaves lets go first, and the next to join gets their number"
 
   // The button that they left with is still down, and mustn't join them again.
   session.report(pad_a, :pressed(:east))
-  expect tap(edit session, pad_c) == [:joined(1)]
+  expect tap(edit session, pad_c) == joins(1)
   expect session.players() == [1, 2]
   expect session.leave(3) fails :no_such_player
 }

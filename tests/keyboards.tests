@@ -1,11 +1,11 @@
 import controllers { Controller, Settings }
 import ../keys
-import ./helpers { board, left_key, right_key, tap, with_players }
+import ./helpers { board, joins, left_key, right_key, tap, with_players }
 
 test "two players share a keyboard" {
   var session = with_players(0)
-  expect tap(edit session, board, right_key) == [:joined(1)]
-  expect tap(edit session, board, left_key) == [:joined(2)]
+  expect tap(edit session, board, right_key) == joins(1, :keyboard(:right_half))
+  expect tap(edit session, board, left_key) == joins(2, :keyboard(:left_half))
   expect session.controller_of(2) == Controller { id: board, part: :left_half }
 
   session.report(board, :pressed(left_key))
@@ -41,7 +41,7 @@ test "a game can draw the line elsewhere" {
 
 test "a keyboard that isn't split has one player" {
   var session = with_players(1, Settings { split_keyboards: false })
-  expect tap(edit session, board, left_key) == [:joined(2)]
+  expect tap(edit session, board, left_key) == joins(2, :keyboard(:whole))
   expect tap(edit session, board, right_key)
     == [:input(2, :pressed(right_key)), :input(2, :released(right_key))]
 }

@@ -1,5 +1,5 @@
 import controllers { Settings }
-import ./helpers { pad_a, pad_b, pad_c, tap, with_players, xbox_pad }
+import ./helpers { joins, pad_a, pad_b, pad_c, tap, with_players, xbox_pad }
 
 test "a pause button asks to pause, and then belongs to the menu" {
   var session = with_players(2)
@@ -17,7 +17,7 @@ test "a pause button asks to pause, and then belongs to the menu" {
 
 test "joining with Start doesn't pause, and a game can choose other buttons" {
   var session = with_players(0, Settings { pause_buttons: [:start, :select] })
-  expect tap(edit session, pad_a, :start) == [:joined(1)]
+  expect tap(edit session, pad_a, :start) == joins(1)
   expect tap(edit session, pad_a, :select).has(:pause_requested(1, :pause_button))
 }
 

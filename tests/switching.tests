@@ -1,5 +1,5 @@
 import controllers { Axis, Controller, Session, Settings }
-import ./helpers { board, left_key, pad_a, pad_b, right_key, tap, with_players }
+import ./helpers { board, joins, left_key, pad_a, pad_b, right_key, tap, with_players }
 
 fn playing_alone() -> Session {
   var session = with_players(1)
@@ -56,7 +56,7 @@ test "a stick that's left pushed doesn't take the player back" {
 test "nobody switches in a lobby that's waiting for more, or among several players" {
   var session = with_players(1)
   sweep(edit session, :left_x, [0, 32767])
-  expect tap(edit session, pad_b) == [:joined(2)]
+  expect tap(edit session, pad_b) == joins(2)
 
   session.set_joining(:closed)
   expect tap(edit session, board, left_key) == []
@@ -73,10 +73,18 @@ test "a lone player has the whole keyboard until a friend drops in" {
   var session = with_players(0)
   _ = tap(edit session, board, left_key)
   session.set_joining(:only([:start]))
+  expect session.take_events() == [:style_changed(1, :keyboard(:whole))]
+
   session.report(board, :pressed(left_key))
   session.report(board, :pressed(right_key))
   expect session.take_events() == [:input(1, :pressed(left_key)), :input(1, :pressed(right_key))]
 
-  expect tap(edit session, pad_a, :start) == [:input(1, :released(right_key)), :joined(2)]
+  expect tap(edit session, pad_a, :start) == [
+    :input(1, :released(right_key)),
+    :style_changed(1, :keyboard(:left_half)),
+    :joined(2),
+    :style_changed(2, :gamepad(:xbox)),
+  ]
+
   expect session.owner(board, :button(left_key)) == 1
 }

@@ -1,0 +1,31 @@
+import controllers { Controller, Device }
+import ./helpers { board, joins, left_key, pad_a, pad_c, tap, with_players }
+
+const sony_pad = Device { kind: :gamepad(:playstation) }
+
+test "each player sees their own pad's pictures, even while it's gone" {
+  var session = with_players(1)
+  session.connect(pad_c, sony_pad)
+  expect tap(edit session, pad_c) == joins(2, :gamepad(:playstation))
+
+  session.disconnect(pad_c)
+  expect session.style(1) == :gamepad(:xbox) and session.style(2) == :gamepad(:playstation)
+  expect session.style(3) is none
+}
+
+test "the pictures follow a lone player, and change before the press arrives" {
+  var session = with_players(1)
+  session.set_joining(:closed)
+  session.report(board, :pressed(left_key))
+  expect session.take_events()
+    == [:switched(1), :style_changed(1, :keyboard(:whole)), :input(1, :pressed(left_key))]
+}
+
+test "the pictures follow a player to a spare" {
+  var session = with_players(2)
+  session.connect(pad_c, sony_pad)
+  session.disconnect(pad_a)
+  _ = session.take_events()
+  session.assign(1, Controller { id: pad_c })
+  expect session.take_events() == [:returned(1), :style_changed(1, :gamepad(:playstation))]
+}
