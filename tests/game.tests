@@ -1,0 +1,64 @@
+// A game that learns everything from events, and objects to any event that makes no sense.
+import controllers { Control, Controller, Event, Input, Player, Style }
+
+pub type Listener = game(Player) | menu(Player) | prompt(Controller)
+
+pub data Game {
+  players: Set<Player> = Set(),
+  missing: Set<Player> = Set(),
+  styles: Map<Player, Style> = Map(),
+  claims: Map<Controller, List<Player>> = Map(),
+  menu_owner: Player? = none,
+  held: Set<(Listener, Control)> = Set(),
+}
+
+pub fn Game.hear(edit self, event: Event) {
+  match event {
+    :input(player, input) => {
+      expect @is_present(player) and @menu_owner != player
+      @hear_input(:game(player), input)
+    }
+    :menu_input(player, input) => {
+      expect @is_present(player) and @menu_owner == player
+      @hear_input(:menu(player), input)
+    }
+    :claim_input(controller, input) => {
+      expect @claims.has(controller)
+      @hear_input(:prompt(controller), input)
+    }
+    :joined(player) => expect @players.add(player)
+    :left(player) => {
+      expect @players.swap_remove(player) and @holds_nothing(player)
+      @missing.swap_remove(player)
+      @styles.swap_remove(player)
+    }
+    :missing(player) => expect @missing.add(player) and @holds_nothing(player)
+    :returned(player) => expect @missing.swap_remove(player)
+    :switched(player) => expect @is_present(player)
+    :style_changed(player, style) => expect @styles.put(player, style) != style
+    :pause_requested(player, reason) => expect @missing.has(player) == (reason == :disconnected)
+    :menu_owner_changed(owner) => expect replace(edit @menu_owner, owner) != owner
+    :claim_needed(controller, candidates) => {
+      expect not candidates.is_empty() and candidates.all(player => @missing.has(player))
+      @claims[controller] = candidates
+    }
+    :claim_ended(controller) => expect @claims.swap_remove(controller) is not none
+  }
+}
+
+pub fn Game.is_present(self, player: Player) -> Bool {
+  @players.has(player) and not @missing.has(player)
+}
+
+fn Game.holds_nothing(self, player: Player) -> Bool {
+  @held.all(((listener, _)) => listener != :game(player) and listener != :menu(player))
+}
+
+fn Game.hear_input(edit self, listener: Listener, input: Input) {
+  match input {
+    :pressed(button) => expect @held.add((listener, :button(button)))
+    :released(button) => expect @held.swap_remove((listener, :button(button)))
+    :moved(axis, 0) => expect @held.swap_remove((listener, :axis(axis)))
+    :moved(axis, _) => @held.add((listener, :axis(axis)))
+  }
+}
