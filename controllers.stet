@@ -9,26 +9,31 @@ import ./src/devices
 import ./src/events
 import ./src/gestures { Gestures }
 import ./src/roster { Recipient, Roster }
+import ./src/seats
 
-pub type Threshold = gestures.Threshold
-
+// What the platform reports.
 pub type Axis = devices.Axis
 pub type Button = devices.Button
 pub type Control = devices.Control
-pub type Controller = devices.Controller
 pub type Device = devices.Device
 pub type DeviceId = devices.DeviceId
 pub type Family = devices.Family
-pub type Kind = devices.Kind
-pub type Part = devices.Part
-pub type Style = devices.Style
 pub type Input = devices.Input
-pub type Event = events.Event
-pub type PauseReason = events.PauseReason
+pub type Kind = devices.Kind
+
+// What the game chooses.
 pub type Joining = roster.Joining
-pub type Player = roster.Player
-pub type Refusal = roster.Refusal
 pub type Settings = roster.Settings
+pub type Threshold = gestures.Threshold
+
+// What the game is told.
+pub type Controller = devices.Controller
+pub type Event = events.Event
+pub type Part = devices.Part
+pub type PauseReason = events.PauseReason
+pub type Player = seats.Player
+pub type Refusal = roster.Refusal
+pub type Style = devices.Style
 
 // A control that the game believes is down or off center: who was told, and what they last heard.
 type Hold { recipient: Recipient, input: Input }

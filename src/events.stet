@@ -1,6 +1,7 @@
 // What a game is told.
 import ./devices { Controller, Input, Style }
-import ./roster { Player, Recipient, Roster }
+import ./roster { Recipient, Roster }
+import ./seats { Player }
 
 pub type PauseReason = disconnected | pause_button
 

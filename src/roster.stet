@@ -2,10 +2,7 @@
 import ../keys { Key }
 import ./devices { Button, Control, Controller, Device, DeviceId, Part, Style }
 import ./gestures { Gesture, Threshold }
-import ./identity { likeness, rank }
-
-// Players are numbered from 1, and keep their number until they leave.
-pub type Player = Int where it >= 1
+import ./seats { Loss, Player, Seats, losses_by_likeness, possible_owners, stand_in }
 
 pub data Settings {
   max_players: Int = 4,
@@ -37,11 +34,6 @@ Refusal is Shown {
   }
 }
 
-// What a missing player was holding. Two players who shared a keyboard have the same number.
-pub data Loss { number: Int, device: Device, part: Part }
-
-pub type Seat = present(Controller) | missing(Loss)
-
 // What a gesture does.
 pub type Meaning = plain_input | join | ask | switch(Player)
 
@@ -52,7 +44,7 @@ pub type Roster {
   pub readonly settings: Settings,
   joining: Joining,
   devices: Map<DeviceId, Device>,
-  pub readonly seats: Map<Player, Seat>,
+  pub readonly seats: Seats,
   // The free controllers that are waiting for an answer, and the missing players that each may be
   // for.
   pub readonly claims: Map<Controller, List<Player>>,
@@ -188,30 +180,12 @@ pub fn Roster.meaning(self, controller: Controller, gesture: Gesture) -> Meaning
 
 pub fn Roster.set_joining(edit self, take joining: Joining) { @joining = joining }
 
-// Every missing player, starting with the one whose device was most like this one.
-fn Roster.losses_by_likeness(self, device: Device) -> List<(Player, Loss)> {
-  var losses = List<(Player, Loss)>()
-  for player, seat in @seats {
-    if seat is :missing(loss) { losses.push((player, loss)) }
-  }
-
-  losses.sorted_by(((player, loss)) => (rank(loss.device, device), player))
-}
-
-// The missing players whose device this could be. A matching serial rules out mere lookalikes.
-fn Roster.possible_owners(self, device: Device) -> List<(Player, Loss)> {
-  losses = @losses_by_likeness(device)
-  same = losses.filter(((_, loss)) => likeness(loss.device, device) == :same)
-  if not same.is_empty() { return same }
-  losses.filter(((_, loss)) => likeness(loss.device, device) == :possible)
-}
-
 // Gives a device back if it can only be one that was lost, and asks if it could be several.
 pub fn Roster.connect(edit self, id: DeviceId, device: Device) {
   require not @devices.has(id)
 
   @devices[id] = device
-  owners = @possible_owners(device)
+  owners = possible_owners(@seats, device)
   is_one_device = owners.all(((_, loss)) => loss.number == owners[0].1.number)
   for (player, loss) in owners {
     controller = Controller { id, part: loss.part }
@@ -227,18 +201,18 @@ pub fn Roster.disconnect(edit self, id: DeviceId) {
   device = @devices.swap_remove(id) else return
   @claims.retain((controller, _) => controller.id != id)
   @disconnects += 1
-  for part in @parts_of(device) {
-    if @holder(Controller { id, part }) is some(player) {
-      @seats[player] = :missing(Loss { number: @disconnects, device, part })
+  for _, edit seat in @seats {
+    if seat is :present(controller) and controller.id == id {
+      seat = :missing(Loss { number: @disconnects, device, part: controller.part })
     }
   }
 
-  @keep_menu_driven()
+  if @is_menu_open { @menu_owner = stand_in(@seats, @menu_owner) }
 }
 
 // Asks which missing player, if any, has picked up a spare controller.
 pub fn Roster.ask_about_spare(edit self, controller: Controller) {
-  losses = @losses_by_likeness(@devices[controller.id])
+  losses = losses_by_likeness(@seats, @devices[controller.id])
   @claims[controller] = losses.map(((player, _)) => player)
 }
 
@@ -261,8 +235,8 @@ pub fn Roster.assign(edit self, player: Player, controller: Controller) fails Re
 
 pub fn Roster.leave(edit self, player: Player) fails Refusal {
   if @seats.swap_remove(player) is none { fail :no_such_player }
-  @withdraw_from_claims(player)
-  @keep_menu_driven()
+  withdraw(edit @claims, player)
+  if @is_menu_open { @menu_owner = stand_in(@seats, @menu_owner) }
 }
 
 pub fn Roster.open_menu(edit self, player: Player) fails Refusal {
@@ -270,19 +244,12 @@ pub fn Roster.open_menu(edit self, player: Player) fails Refusal {
   if @is_menu_open { return }
 
   @is_menu_open = true
-  @menu_owner = player
-  @keep_menu_driven()
+  @menu_owner = stand_in(@seats, player)
 }
 
 pub fn Roster.close_menu(edit self) {
   @is_menu_open = false
   @menu_owner = none
-}
-
-// Passes an open menu to the first player who is present, if its owner isn't.
-fn Roster.keep_menu_driven(edit self) {
-  if not @is_menu_open or (@menu_owner is some(owner) and @is_present(owner)) { return }
-  @menu_owner = @players().first_where(player => @is_present(player))
 }
 
 // This is the only way that a player gets a controller.
@@ -292,13 +259,13 @@ fn Roster.seat(edit self, player: Player, controller: Controller) fails Refusal 
 
   @claims.swap_remove(controller)
   @seats[player] = :present(controller)
-  @withdraw_from_claims(player)
-  @keep_menu_driven()
+  withdraw(edit @claims, player)
+  if @is_menu_open { @menu_owner = stand_in(@seats, @menu_owner) }
 }
 
 // A claim that's left with one player stays open, since the controller may well have belonged to
 // the one who was withdrawn.
-fn Roster.withdraw_from_claims(edit self, player: Player) {
-  for _, edit candidates in @claims { candidates.retain(candidate => candidate != player) }
-  @claims.retain((_, candidates) => not candidates.is_empty())
+fn withdraw(edit claims: Map<Controller, List<Player>>, player: Player) {
+  for _, edit candidates in claims { candidates.retain(candidate => candidate != player) }
+  claims.retain((_, candidates) => not candidates.is_empty())
 }

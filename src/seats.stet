@@ -1,0 +1,37 @@
+// Each player's place, and the questions that need only those places.
+import ./devices { Controller, Device, Part }
+import ./identity { likeness, rank }
+
+// Players are numbered from 1, and keep their number until they leave.
+pub type Player = Int where it >= 1
+
+// What a missing player was holding. Two players who shared a keyboard have the same number.
+pub data Loss { number: Int, device: Device, part: Part }
+
+pub type Seat = present(Controller) | missing(Loss)
+
+pub type Seats = Map<Player, Seat>
+
+// The preferred player if they're present, or else the first who is.
+pub fn stand_in(seats: Seats, preferred: Player?) -> Player? {
+  if preferred is some(player) and seats.get(player) is some(:present(_)) { return player }
+  seats.keys().filter(each_player => seats[each_player] is :present(_)).min()
+}
+
+// Every missing player, starting with the one whose device was most like this one.
+pub fn losses_by_likeness(seats: Seats, device: Device) -> List<(Player, Loss)> {
+  var losses = List<(Player, Loss)>()
+  for player, seat in seats {
+    if seat is :missing(loss) { losses.push((player, loss)) }
+  }
+
+  losses.sorted_by(((player, loss)) => (rank(loss.device, device), player))
+}
+
+// The missing players whose device this could be. A matching serial rules out mere lookalikes.
+pub fn possible_owners(seats: Seats, device: Device) -> List<(Player, Loss)> {
+  losses = losses_by_likeness(seats, device)
+  same = losses.filter(((_, loss)) => likeness(loss.device, device) == :same)
+  if not same.is_empty() { return same }
+  losses.filter(((_, loss)) => likeness(loss.device, device) == :possible)
+}
