@@ -52,6 +52,27 @@ pub type Roster {
   pub readonly is_menu_open: Bool = false,
   pub readonly menu_owner: Player? = none,
 }
+  // No two players hold the same controller.
+  claim every player, seat in @seats {
+    every other, other_seat in @seats {
+      seat is :missing(_) or seat != other_seat or player == other
+    }
+  }
+
+  // Every controller that's held is connected, and a keyboard is held whole or in halves, not both.
+  claim every _, seat in @seats {
+    if seat is :present(controller) {
+      @devices.get(controller.id) is some(device)
+        and (controller.part != :whole) == (device.kind == :keyboard and @settings.split_keyboards)
+    }
+  }
+
+  // The menu's owner is present, and an open menu has an owner if anyone is.
+  claim if @menu_owner is some(owner) {
+    @is_menu_open and @seats.get(owner) is some(:present(_))
+  } else {
+    not @is_menu_open or every _, seat in @seats { seat is :missing(_) }
+  }
 
 pub fn Roster.new(take settings: Settings) -> Roster {
   Roster { settings, joining: :any_button, devices: Map(), seats: Map(), claims: Map() }
@@ -104,6 +125,16 @@ fn Roster.user(self, controller: Controller) -> Player? {
 
 // The player who gets a physical control's input.
 pub fn Roster.owner(self, id: DeviceId, control: Control) -> Player? {
+  // It goes to whoever has it in their hands. So no two players do.
+  claim every player, _ in @seats {
+    if @has_in_hand(player, id, control) { result == player }
+  }
+
+  // It only goes to anyone else if they're alone on that device.
+  claim if result is some(player) {
+    @controller_of(player)?.id == id and (@has_in_hand(player, id, control) or @seats.size == 1)
+  }
+
   @user(try @controller_with(id, control))
 }
 
@@ -130,6 +161,11 @@ pub fn Roster.recipient(self, id: DeviceId, control: Control) -> Recipient? {
 }
 
 pub fn Roster.holder(self, controller: Controller) -> Player? {
+  claim if result is some(player) { @seats.get(player) == :present(controller) }
+  claim every player, seat in @seats {
+    if seat == :present(controller) { result == player }
+  }
+
   for player, seat in @seats {
     if seat == :present(controller) { return player }
   }
@@ -268,4 +304,16 @@ fn Roster.seat(edit self, player: Player, controller: Controller) fails Refusal 
 fn withdraw(edit claims: Map<Controller, List<Player>>, player: Player) {
   for _, edit candidates in claims { candidates.retain(candidate => candidate != player) }
   claims.retain((_, candidates) => not candidates.is_empty())
+}
+
+// Whether a physical control is on the device, or the half, that a player holds.
+spec fn Roster.has_in_hand(self, player: Player, id: DeviceId, control: Control) -> Bool {
+  is_left = control is :button(:key(key)) and @settings.left_keys.has(key)
+  @seats.get(player) is some(:present(controller))
+    and controller.id == id
+    and match controller.part {
+      :whole => true
+      :left_half => is_left
+      :right_half => not is_left
+    }
 }

@@ -14,6 +14,13 @@ pub type Seats = Map<Player, Seat>
 
 // The preferred player if they're present, or else the first who is.
 pub fn stand_in(seats: Seats, preferred: Player?) -> Player? {
+  claim if preferred is some(player) and seats.get(player) is some(:present(_)) { result == player }
+  claim if result is some(player) {
+    seats.get(player) is some(:present(_))
+  } else {
+    every _, seat in seats { seat is :missing(_) }
+  }
+
   if preferred is some(player) and seats.get(player) is some(:present(_)) { return player }
   seats.keys().filter(each_player => seats[each_player] is :present(_)).min()
 }
