@@ -44,6 +44,8 @@ pub type Session {
   holds: Map<(DeviceId, Control), Hold>,
   events: List<Event>,
 }
+  // Nobody is left holding a control that's no longer theirs.
+  claim every (id, control), hold in @holds { @roster.recipient(id, control) == hold.recipient }
 
 // Starts with no devices and no players, and lets any button join.
 pub fn Session.new(settings: Settings = Settings {}) -> Session {
@@ -90,6 +92,8 @@ pub fn Session.menu_owner(self) -> Player? { @roster.menu_owner }
 // Reporting it again changes nothing, and a different device under the same id means that the first
 // has disconnected.
 pub fn Session.connect(edit self, id: DeviceId, device: Device) {
+  claim every player: Player { @roster.seats.has(player) == (old @roster).seats.has(player) }
+
   if @roster.device(id) == device { return }
 
   @disconnect(id)
@@ -99,6 +103,15 @@ pub fn Session.connect(edit self, id: DeviceId, device: Device) {
 // Reports that a device has gone. All that it was holding is released, and its player's place is
 // kept.
 pub fn Session.disconnect(edit self, id: DeviceId) {
+  claim every (device, control), hold in old @holds {
+    if device == id {
+      @events[old @events.size..].has(events.delivery(hold.recipient, control.release()))
+    }
+  }
+
+  claim every (device, _), _ in @holds { device != id }
+  claim every player: Player { @roster.seats.has(player) == (old @roster).seats.has(player) }
+
   @gestures.forget(id)
   @change((edit next) => next.disconnect(id))
 }
@@ -106,6 +119,20 @@ pub fn Session.disconnect(edit self, id: DeviceId) {
 // Reports raw input. It may be only the changes, or every control on every frame. Input from a
 // device that isn't connected is ignored, since platforms deliver some after a disconnect.
 pub fn Session.report(edit self, id: DeviceId, input: Input) {
+  // Input removes nobody, and only a press adds anyone.
+  claim every player, _ in (old @roster).seats { @roster.seats.has(player) }
+  claim every player, _ in @roster.seats { input is :pressed(_) or (old @roster).seats.has(player) }
+
+  // Drift changes nothing about who holds what.
+  claim if input is :moved(_, value) and Int(value).abs() < old @gestures.threshold {
+    identical(@roster, old @roster)
+  }
+
+  // Among several players, input never gives away a place, or moves anyone.
+  claim if (old @roster).seats.size > 1 {
+    every player, seat in (old @roster).seats { @roster.seats.get(player) == seat }
+  }
+
   controller = @roster.controller_with(id, input.control()) else return
 
   gesture = @gestures.observe(id, input)
@@ -190,20 +217,30 @@ fn Session.pass_on(edit self, id: DeviceId, input: Input) {
   }
 }
 
-// Every change to the roster goes through here. The releases come before the news, so that a game
-// never gets input for a player who has left.
+// Every change to the roster goes through here. It's made to a copy, so one that fails has no
+// effect.
 fn Session.change<T, E>(edit self, apply: fn(edit Roster) -> T fails E) -> T fails E {
   var next = copy @roster
   answer = apply(edit next)
+  @adopt(next)
+  answer
+}
 
-  for (id, control), hold in @holds {
-    if next.recipient(id, control) != hold.recipient {
-      @events.push(events.delivery(hold.recipient, control.release()))
-    }
+// The releases come before the news, so that a game never gets input for a player who has left.
+fn Session.adopt(edit self, take next: Roster) {
+  claim identical(@roster, old next) and identical(@gestures, old @gestures)
+  claim @events.size >= old @events.size
+  claim every (id, control), hold in old @holds {
+    @roster.recipient(id, control) == hold.recipient
+      or @events[old @events.size..].has(events.delivery(hold.recipient, control.release()))
   }
 
+  releases = @holds.filter_map(((id, control), hold) => {
+    if next.recipient(id, control) == hold.recipient { return none }
+    events.delivery(hold.recipient, control.release())
+  })
+
   @holds.retain(((id, control), hold) => next.recipient(id, control) == hold.recipient)
-  @events.append(events.changes(@roster, next))
+  @events.append(releases + events.changes(@roster, next))
   @roster = next
-  answer
 }

@@ -220,10 +220,14 @@ pub fn Roster.set_joining(edit self, take joining: Joining) { @joining = joining
 pub fn Roster.connect(edit self, id: DeviceId, device: Device) {
   require not @devices.has(id)
 
+  claim every player: Player { @seats.has(player) == (old @seats).has(player) }
+
   @devices[id] = device
   owners = possible_owners(@seats, device)
   is_one_device = owners.all(((_, loss)) => loss.number == owners[0].1.number)
   for (player, loss) in owners {
+    invariant every other: Player { @seats.has(other) == (old @seats).has(other) }
+
     controller = Controller { id, part: loss.part }
     if is_one_device {
       @seat(player, controller) catch e { panic("a returning device is free, but {e}") }
@@ -290,6 +294,16 @@ pub fn Roster.close_menu(edit self) {
 
 // This is the only way that a player gets a controller.
 fn Roster.seat(edit self, player: Player, controller: Controller) fails Refusal {
+  claim if succeeds {
+    @seats.get(player) == :present(controller)
+  } else {
+    identical(self, old self)
+  }
+
+  claim every other: Player {
+    other == player or @seats.get(other) == (old @seats).get(other)
+  }
+
   if not @has_controller(controller) { fail :no_such_controller }
   if @holder(controller) is some(holder) and holder != player { fail :controller_taken }
 

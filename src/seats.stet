@@ -27,6 +27,11 @@ pub fn stand_in(seats: Seats, preferred: Player?) -> Player? {
 
 // Every missing player, starting with the one whose device was most like this one.
 pub fn losses_by_likeness(seats: Seats, device: Device) -> List<(Player, Loss)> {
+  claim every (player, loss) in result { seats.get(player) == :missing(loss) }
+  claim every player, seat in seats {
+    if seat is :missing(loss) { result.has((player, loss)) }
+  }
+
   var losses = List<(Player, Loss)>()
   for player, seat in seats {
     if seat is :missing(loss) { losses.push((player, loss)) }
@@ -37,8 +42,27 @@ pub fn losses_by_likeness(seats: Seats, device: Device) -> List<(Player, Loss)> 
 
 // The missing players whose device this could be. A matching serial rules out mere lookalikes.
 pub fn possible_owners(seats: Seats, device: Device) -> List<(Player, Loss)> {
+  claim every (player, loss) in result {
+    seats.get(player) == :missing(loss) and could_be(seats, loss, device)
+  }
+
+  claim every player, seat in seats {
+    if seat is :missing(loss) and could_be(seats, loss, device) { result.has((player, loss)) }
+  }
+
   losses = losses_by_likeness(seats, device)
   same = losses.filter(((_, loss)) => likeness(loss.device, device) == :same)
   if not same.is_empty() { return same }
   losses.filter(((_, loss)) => likeness(loss.device, device) == :possible)
+}
+
+// Whether a device could be one that was lost, given all the others that are.
+pub spec fn could_be(seats: Seats, loss: Loss, device: Device) -> Bool {
+  match likeness(loss.device, device) {
+    :same => true
+    :possible => every _, seat in seats {
+      if seat is :missing(rival) { likeness(rival.device, device) != :same }
+    }
+    :different => false
+  }
 }
