@@ -25,6 +25,17 @@ table weigh(serials: Agreement, makes_conflict: Bool) -> Likeness {
 }
 
 pub fn likeness(lost: Device, found: Device) -> Likeness {
+  // A device is never taken for a stranger, whichever of its hints are left out.
+  claim if lost.kind == found.kind
+      and is_compatible(lost.serial, found.serial)
+      and is_compatible(lost.model, found.model) {
+    result != :different
+  }
+
+  // Only a serial makes a match certain, and a different one always rules it out.
+  claim if result == :same { lost.serial == found.serial and not lost.serial.is_empty() }
+  claim is_compatible(lost.serial, found.serial) or result == :different
+
   if (lost.kind == :keyboard) != (found.kind == :keyboard) { return :different }
 
   models_conflict = compare_hints(lost.model, found.model) == :conflict
@@ -37,3 +48,5 @@ pub fn likeness(lost: Device, found: Device) -> Likeness {
 pub fn rank(lost: Device, found: Device) -> (Int, Bool) {
   (Int(likeness(lost, found)), compare_hints(lost.socket, found.socket) != :agree)
 }
+
+spec fn is_compatible(a: Str, b: Str) -> Bool { a == "" or b == "" or a == b }

@@ -2,7 +2,9 @@
 import ../keys { Key }
 import ./devices { Button, Control, Controller, Device, DeviceId, Part, Style }
 import ./gestures { Gesture, Threshold }
-import ./seats { Loss, Player, Seats, losses_by_likeness, possible_owners, stand_in }
+import ./seats {
+  Loss, Player, Seats, could_be, is_only_match, losses_by_likeness, possible_owners, stand_in,
+}
 
 pub data Settings {
   max_players: Int = 4,
@@ -40,14 +42,16 @@ pub type Meaning = plain_input | join | ask | switch(Player)
 // Where a control's input goes.
 pub type Recipient = game(Player) | menu(Player) | claim_prompt(Controller)
 
+// The free controllers that are waiting for an answer, and the missing players that each may be
+// for.
+pub type Claims = Map<Controller, List<Player>>
+
 pub type Roster {
   pub readonly settings: Settings,
   joining: Joining,
   devices: Map<DeviceId, Device>,
   pub readonly seats: Seats,
-  // The free controllers that are waiting for an answer, and the missing players that each may be
-  // for.
-  pub readonly claims: Map<Controller, List<Player>>,
+  pub readonly claims: Claims,
   disconnects: Int = 0,
   pub readonly is_menu_open: Bool = false,
   pub readonly menu_owner: Player? = none,
@@ -222,17 +226,46 @@ pub fn Roster.connect(edit self, id: DeviceId, device: Device) {
 
   claim every player: Player { @seats.has(player) == (old @seats).has(player) }
 
+  // Only a player whose device this could be is affected, and only if it could be no other.
+  claim every player, seat in old @seats {
+    @seats.get(player) == seat
+      or (seat is :missing(loss) and is_only_match(old @seats, loss, device))
+  }
+
+  // Such a player gets it back, or else is named in a claim.
+  claim every player, seat in old @seats {
+    if seat is :missing(loss) and could_be(old @seats, loss, device) {
+      if is_only_match(old @seats, loss, device) {
+        @controller_of(player)?.id == id
+      } else {
+        is_named(@claims, Controller { id, part: loss.part }, player)
+      }
+    }
+  }
+
   @devices[id] = device
   owners = possible_owners(@seats, device)
-  is_one_device = owners.all(((_, loss)) => loss.number == owners[0].1.number)
-  for (player, loss) in owners {
-    invariant every other: Player { @seats.has(other) == (old @seats).has(other) }
+  if owners.all(((_, loss)) => loss.number == owners[0].1.number) {
+    @give_back(id, owners)
+  } else {
+    ask(edit @claims, id, owners)
+  }
+}
 
-    controller = Controller { id, part: loss.part }
-    if is_one_device {
-      @seat(player, controller) catch e { panic("a returning device is free, but {e}") }
-    } else {
-      @claims.get_or_insert(controller, []).push(player)
+fn Roster.give_back(edit self, id: DeviceId, owners: [(Player, Loss)]) {
+  claim every (player, _) in owners { @controller_of(player)?.id == id }
+  claim every other: Player {
+    @seats.get(other) == (old @seats).get(other) or owners.any(((player, _)) => player == other)
+  }
+
+  for done, (player, loss) in owners {
+    invariant every (seated, _) in owners[..done] { @controller_of(seated)?.id == id }
+    invariant every other: Player {
+      @seats.get(other) == (old @seats).get(other) or owners.any(((owner, _)) => owner == other)
+    }
+
+    @seat(player, Controller { id, part: loss.part }) catch e {
+      panic("a returning device is free, but {e}")
     }
   }
 }
@@ -313,9 +346,24 @@ fn Roster.seat(edit self, player: Player, controller: Controller) fails Refusal 
   if @is_menu_open { @menu_owner = stand_in(@seats, @menu_owner) }
 }
 
+// Opens a claim on each part of a device, among the players who lost such a part.
+fn ask(edit claims: Claims, id: DeviceId, owners: [(Player, Loss)]) {
+  claim every (player, loss) in owners {
+    is_named(claims, Controller { id, part: loss.part }, player)
+  }
+
+  for done, (player, loss) in owners {
+    invariant every (named, lost) in owners[..done] {
+      is_named(claims, Controller { id, part: lost.part }, named)
+    }
+
+    claims.get_or_insert(Controller { id, part: loss.part }, []).push(player)
+  }
+}
+
 // A claim that's left with one player stays open, since the controller may well have belonged to
 // the one who was withdrawn.
-fn withdraw(edit claims: Map<Controller, List<Player>>, player: Player) {
+fn withdraw(edit claims: Claims, player: Player) {
   for _, edit candidates in claims { candidates.retain(candidate => candidate != player) }
   claims.retain((_, candidates) => not candidates.is_empty())
 }
@@ -330,4 +378,8 @@ spec fn Roster.has_in_hand(self, player: Player, id: DeviceId, control: Control)
       :left_half => is_left
       :right_half => not is_left
     }
+}
+
+spec fn is_named(claims: Claims, controller: Controller, player: Player) -> Bool {
+  claims.get(controller) is some(candidates) and candidates.has(player)
 }

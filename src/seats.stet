@@ -66,3 +66,10 @@ pub spec fn could_be(seats: Seats, loss: Loss, device: Device) -> Bool {
     :different => false
   }
 }
+
+// Whether a device could be this lost one, and no other.
+pub spec fn is_only_match(seats: Seats, loss: Loss, device: Device) -> Bool {
+  could_be(seats, loss, device) and every _, seat in seats {
+    if seat is :missing(rival) and could_be(seats, rival, device) { rival.number == loss.number }
+  }
+}
