@@ -189,10 +189,10 @@ pub fn Session.leave(edit self, player: Player) fails Refusal {
   @change((edit next) => next.leave(player))
 }
 
-// Opens the shared menu for a player, whose input then comes as `menu_input`. If they're missing,
-// or go missing later, it passes to the first player who is present. A menu that's already open
-// keeps its owner, so the first of two requests in one frame wins.
-pub fn Session.open_menu(edit self, player: Player) fails Refusal {
+// Opens the shared menu for a player, whose input then comes as `menu_input`. If they're missing
+// or have left, now or later, it passes to the first player who is present. A menu that's already
+// open keeps its owner, so the first of two requests in one frame wins.
+pub fn Session.open_menu(edit self, player: Player) {
   @change((edit next) => next.open_menu(player))
 }
 

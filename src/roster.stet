@@ -312,8 +312,7 @@ pub fn Roster.leave(edit self, player: Player) fails Refusal {
   if @is_menu_open { @menu_owner = stand_in(@seats, @menu_owner) }
 }
 
-pub fn Roster.open_menu(edit self, player: Player) fails Refusal {
-  if not @seats.has(player) { fail :no_such_player }
+pub fn Roster.open_menu(edit self, player: Player) {
   if @is_menu_open { return }
 
   @is_menu_open = true

@@ -27,7 +27,6 @@ test "the first of two requests gets the menu, and the other player can't drive 
   session.open_menu(1)
   expect session.take_events() == [:menu_owner_changed(2)]
   expect tap(edit session, pad_a) == [:input(1, :pressed(:south)), :input(1, :released(:south))]
-  expect session.open_menu(3) fails :no_such_player
 }
 
 test "the press that closes the menu doesn't reach the game" {
@@ -52,9 +51,9 @@ test "the menu passes on when its owner goes, and isn't snatched back" {
   expect session.menu_owner() == 1
 }
 
-test "a menu that's opened for a missing player goes to someone who can drive it" {
+test "a menu that's opened for a player who has gone goes to someone who can drive it" {
   var session = with_players(3)
-  session.disconnect(pad_c)
+  if each(true, false) { session.disconnect(pad_c) } else { session.leave(3) }
   session.open_menu(3)
   expect session.menu_owner() == 1
 }
