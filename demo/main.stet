@@ -1,0 +1,103 @@
+// Four friends sit down with assorted controllers, and batteries die halfway through. `main` stands
+// in for the platform and the players, and `handle` is what a game would write.
+import controllers { Button, Controller, Device, DeviceId, Event, Player, Session, Style }
+import ../keys
+
+fn confirm_picture(style: Style) -> Str {
+  match style {
+    :gamepad(:playstation) => "Cross"
+    :gamepad(:nintendo) => "B"
+    :gamepad(:xbox) | :gamepad(:generic) => "A"
+    :keyboard(:left_half) => "Space"
+    :keyboard(:right_half) | :keyboard(:whole) => "Enter"
+  }
+}
+
+fn handle(edit session: Session, event: Event) {
+  match event {
+    :input(player, input) => say("P{player} plays: {input}")
+    :joined(player) => say("P{player} joins")
+    :left(player) => say("P{player} leaves")
+    :missing(player) => say("P{player}, reconnect your controller")
+    :returned(player) => say("P{player} is back")
+    :switched(player) => say("P{player} switches devices")
+    :style_changed(player, style) => say("P{player} sees \"{confirm_picture(style)} to confirm\"")
+
+    :pause_requested(player, _) => session.open_menu(player)
+    :menu_owner_changed(some(player)) => say("P{player} drives the pause menu")
+    :menu_owner_changed(none) => say("nobody drives the pause menu")
+    :menu_input(_, :pressed(:start)) if session.missing_players().is_empty() => session.close_menu()
+    :menu_input(_, _) => {}
+
+    :claim_needed(_, players) => say("Who are you? Press {choices(players)}")
+    :claim_input(controller, :pressed(button)) => answer(edit session, controller, button)
+    :claim_input(_, _) | :claim_ended(_) => {}
+  }
+}
+
+// A claim names at most four players here, and each gets a direction on the pad.
+const directions: List<Button> = [:left, :right, :up, :down]
+
+fn choices(players: [Player]) -> Text {
+  List.filled_by(players.size, index => "{directions[index]} for P{players[index]}").join(", ")
+}
+
+// An earlier event of the same frame may have ended the claim, so this asks the session again.
+fn answer(edit session: Session, controller: Controller, button: Button) {
+  candidates = session.claims().get(controller) else return
+  choice = directions.find(button) else return
+  if candidates.get(choice) is some(player) { session.assign(player, controller) }
+}
+
+fn say(text: Str) { Console.print("  {text}") }
+
+// Handling an event can cause more, which a game may as well leave for its next frame.
+fn show(edit session: Session, title: Str) {
+  Console.print(title)
+  loop {
+    events = session.take_events()
+    if events.is_empty() { return }
+    for event in events { handle(edit session, event) }
+  }
+}
+
+fn main() {
+  xbox = Device { kind: :gamepad(:xbox), model: "045e:0b13" }
+  sony = Device { kind: :gamepad(:playstation), model: "054c:0ce6", serial: "a0:5a:5e:11:22:33" }
+
+  var session = Session.new()
+  for number, device in [xbox, xbox, sony, Device { kind: :keyboard }] {
+    session.connect(DeviceId(number), device)
+  }
+
+  session.report(DeviceId(0), :moved(:left_x, 4000))
+  show(edit session, "A worn stick drifts.")
+
+  for number in 0..3 { session.report(DeviceId(number), :pressed(:south)) }
+  session.report(DeviceId(3), :pressed(:key(keys.space)))
+  show(edit session, "Everyone presses a button.")
+
+  session.set_joining(:closed)
+  session.report(DeviceId(2), :moved(:right_trigger, 32767))
+  session.disconnect(DeviceId(2))
+  show(edit session, "The race starts, and P3's battery dies at full throttle.")
+
+  session.connect(DeviceId(4), sony)
+  show(edit session, "P3 finds a cable.")
+
+  session.disconnect(DeviceId(0))
+  session.disconnect(DeviceId(1))
+  show(edit session, "Meanwhile the two identical pads fall asleep.")
+
+  session.connect(DeviceId(5), xbox)
+  show(edit session, "One of them wakes up.")
+
+  session.report(DeviceId(5), :pressed(:right))
+  show(edit session, "Its player presses right.")
+
+  session.connect(DeviceId(6), xbox)
+  show(edit session, "The other can only be P1's.")
+
+  session.report(DeviceId(4), :pressed(:start))
+  show(edit session, "P3 resumes the race.")
+}
