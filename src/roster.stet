@@ -296,7 +296,10 @@ pub fn Roster.join(edit self, controller: Controller) -> Player fails Refusal {
   if not @has_room() { fail :full }
 
   var player: Player = 1
-  while @seats.has(player) { player += 1 }
+  for taken in @players() {
+    if taken == player { player += 1 }
+  }
+
   @seat(player, controller)
   player
 }

@@ -69,3 +69,9 @@ test "the game can move a player to a free controller" {
     Controller { id: pad_a },
   ]
 }
+
+test "events can be printed, for a game's log" {
+  var session = asking()
+  session.dismiss_claim(spare)
+  expect "{session.take_events()[0]}" == "claim_ended(Controller \{ id: 30, part: whole })"
+}
