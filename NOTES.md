@@ -12,3 +12,17 @@
 4. If a returning device could be mine or another missing player's, we're asked, and nobody guesses.
 5. A drifting stick never joins anyone, and never takes me away from the device that I'm using.
 6. Only one player drives a shared menu, and it's never stuck with someone who is missing while another could drive it.
+
+## Other rules that a user would notice
+- Players are numbered from 1. A newcomer gets the lowest free number, and a missing player counts toward `max_players`. A place is kept with no time limit.
+- The press that joins or raises a claim isn't passed on. The press or push that switches a lone player is.
+- When a control changes hands, as when its player opens or closes the menu, it's released first. A button then needs a fresh press, and an axis resumes at its next report.
+- Repeated reports are dropped. Input and disconnects from a device that isn't connected are ignored.
+- A stick or a trigger switches a lone player only by going from under half of `push_threshold` to all of it. An `other` axis never does.
+- A claim that has shrunk to one player stays open until it's answered. It ends by itself when its controller goes or none of its players is still missing.
+- With one device lost, a lookalike that connects is taken for it, even with no hints. The game can correct that with `assign`.
+- A pad that connects again before its old connection is reported gone counts as a spare, so its player presses a button and claims it.
+- A menu that has passed to another player stays with them when its first owner returns.
+- A pause button's press is also passed on as input. From the menu's owner it asks for no pause. The package never resumes a game.
+- A missing player keeps the button pictures of the device that they lost.
+- A keyboard's left half runs up to 5, T, G and B, and has the space bar. Anything that isn't a left key is on the right.
