@@ -5,10 +5,6 @@ import ../keys { Key }
 // nothing about which device it is.
 pub type DeviceId = distinct Int
 
-pub DeviceId is Shown {
-  fn text(self) -> Text { "{Int(self)}" }
-}
-
 // Whose labels a gamepad's buttons have.
 pub type Family = xbox | playstation | nintendo | generic
 

@@ -22,6 +22,30 @@ pub type Event =
   | claim_input(Controller, Input)  // For the prompt that asks.
   | claim_ended(Controller)
 
+// Other packages can't print a variant that holds a list without this.
+pub Event is Shown {
+  fn text(self) -> Text {
+    match self {
+      :input(player, input) => "player {player}: {input}"
+      :menu_input(player, input) => "player {player} in the menu: {input}"
+      :joined(player) => "player {player} joined"
+      :left(player) => "player {player} left"
+      :missing(player) => "player {player} is missing"
+      :returned(player) => "player {player} returned"
+      :switched(player) => "player {player} switched controllers"
+      :style_changed(player, style) => "player {player} has the style {style}"
+      :pause_requested(player, reason) => "player {player} needs a pause: {reason}"
+      :menu_owner_changed(some(player)) => "player {player} owns the menu"
+      :menu_owner_changed(none) => "nobody owns the menu"
+      :claim_needed(controller, players) => "{describe(controller)} may be for players {players}"
+      :claim_input(controller, input) => "{describe(controller)} at its prompt: {input}"
+      :claim_ended(controller) => "{describe(controller)} no longer needs a claim"
+    }
+  }
+}
+
+fn describe(controller: Controller) -> Text { "device {Int(controller.id)} ({controller.part})" }
+
 pub fn delivery(recipient: Recipient, input: Input) -> Event {
   match recipient {
     :game(player) => :input(player, input)

@@ -73,5 +73,5 @@ test "the game can move a player to a free controller" {
 test "events can be printed, for a game's log" {
   var session = asking()
   session.dismiss_claim(spare)
-  expect "{session.take_events()[0]}" == "claim_ended(Controller \{ id: 30, part: whole })"
+  expect "{session.take_events()[0]}" == "device 30 (whole) no longer needs a claim"
 }
