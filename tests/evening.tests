@@ -155,7 +155,9 @@ fn Room.check_rules(edit self, max_players: Int) {
     )
   }
 
-  for _, candidates in @game.claims { expect candidates.all(player => @game.missing.has(player)) }
+  for controller, candidates in @game.claims {
+    expect @plugged.has(controller.id) and candidates.all(player => @game.missing.has(player))
+  }
 
   can_be_driven = @session.is_menu_open() and not taken.is_empty()
   expect can_be_driven == (@game.menu_owner is not none)
