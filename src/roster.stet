@@ -293,10 +293,17 @@ pub fn Roster.dismiss_claim(edit self, controller: Controller) { @claims.swap_re
 
 // Seats a new player under the lowest number that's free.
 pub fn Roster.join(edit self, controller: Controller) -> Player fails Refusal {
+  // A newcomer never takes anyone's place.
+  claim every player, seat in old @seats { @seats.get(player) == seat }
+
   if not @has_room() { fail :full }
 
   var player: Player = 1
-  for taken in @players() {
+  numbers = @players()
+  for done, taken in numbers {
+    invariant not numbers[..done].has(player)
+    invariant player == 1 or numbers[..done].has(player - 1)
+
     if taken == player { player += 1 }
   }
 
