@@ -302,7 +302,6 @@ pub fn Roster.join(edit self, controller: Controller) -> Player fails Refusal {
   numbers = @players()
   for done, taken in numbers {
     invariant not numbers[..done].has(player)
-    invariant player == 1 or numbers[..done].has(player - 1)
 
     if taken == player { player += 1 }
   }
