@@ -88,3 +88,11 @@ test "a lone player has the whole keyboard until a friend drops in" {
 
   expect session.owner(board, :button(left_key)) == 1
 }
+
+test "a game can choose how far a push has to go" {
+  var session = with_players(1, Settings { max_players: 1, push_threshold: 30_000 })
+  sweep(edit session, :left_x, [0, 29_999])
+  expect session.take_events() == []
+  sweep(edit session, :left_x, [30_000])
+  expect session.controller_of(1) == Controller { id: pad_b }
+}
