@@ -25,16 +25,24 @@ table weigh(serials: Agreement, makes_conflict: Bool) -> Likeness {
 }
 
 pub fn likeness(lost: Device, found: Device) -> Likeness {
-  // A device is never taken for a stranger, whichever of its hints are left out.
-  claim if lost.kind == found.kind
-      and is_compatible(lost.serial, found.serial)
-      and is_compatible(lost.model, found.model) {
-    result != :different
-  }
+  spec serials_match = lost.serial == found.serial and not lost.serial.is_empty()
+  spec makes_fit = kinds_fit(lost.kind, found.kind) and is_compatible(lost.model, found.model)
+
+  // A device is never taken for a stranger, whichever of its hints are left out, and whichever
+  // time its driver called it generic.
+  claim if makes_fit and is_compatible(lost.serial, found.serial) { result != :different }
+
+  // A keyboard is never taken for a gamepad, or a gamepad for a keyboard.
+  claim result == :different or (lost.kind is :keyboard) == (found.kind is :keyboard)
 
   // Only a serial makes a match certain, and a different one always rules it out.
-  claim if result == :same { lost.serial == found.serial and not lost.serial.is_empty() }
+  claim (result == :same) == (serials_match and makes_fit)
   claim is_compatible(lost.serial, found.serial) or result == :different
+
+  // Another model or family rules it out too, unless the serials match.
+  claim if not makes_fit and (lost.kind is :keyboard) == (found.kind is :keyboard) {
+    (result == :possible) == serials_match
+  }
 
   if (lost.kind == :keyboard) != (found.kind == :keyboard) { return :different }
 
@@ -50,3 +58,10 @@ pub fn rank(lost: Device, found: Device) -> (Int, Bool) {
 }
 
 spec fn is_compatible(a: Str, b: Str) -> Bool { a == "" or b == "" or a == b }
+
+spec fn kinds_fit(a: Kind, b: Kind) -> Bool {
+  match (a, b) {
+    (:gamepad(:generic), :gamepad(_)) | (:gamepad(_), :gamepad(:generic)) => true
+    else => a == b
+  }
+}

@@ -1,4 +1,4 @@
-import controllers { Controller, Device, DeviceId, Session }
+import controllers { Controller, Device, DeviceId, Family, Session }
 import ./helpers { board, keyboard, left_key, pad_a, pad_b, right_key, tap, with_players, xbox_pad }
 
 const back = DeviceId(50)
@@ -78,6 +78,33 @@ test "a stranger's device isn't given to a missing player" {
   var session = after_losing([pad("1", "x")])
   session.connect(back, each(pad("2", "x"), pad(model: "y"), keyboard))
   expect session.take_events() == []
+}
+
+test "a keyboard is never taken for a pad, even a generic one with the same serial" {
+  serial = each("", "0")
+  gamepad = Device { kind: :gamepad(each(Family.all)), serial }
+  keys = Device { kind: :keyboard, serial }
+  (lost, found) = each((gamepad, keys), (keys, gamepad))
+
+  var session = after_losing([lost])
+  session.connect(back, found)
+  expect session.take_events() == [] and session.missing_players() == [1]
+}
+
+test "another family rules a pad out, unless it was called generic either time" {
+  lost = each(Family.all)
+  found = each(Family.all)
+  var session = after_losing([Device { kind: :gamepad(lost) }])
+  session.connect(back, Device { kind: :gamepad(found) })
+
+  fits = lost == found or lost == :generic or found == :generic
+  expect session.controller_of(1) == if fits { returning } else { none }
+}
+
+test "a pad that comes back as generic could be any family's" {
+  var session = after_losing([pad(), Device { kind: :gamepad(:nintendo) }])
+  session.connect(back, Device { kind: :gamepad(:generic) })
+  expect session.take_events() == [:claim_needed(returning, [1, 2])]
 }
 
 test "answering one claim narrows the other, and doesn't settle it" {
