@@ -7,7 +7,7 @@ pub module
 
 import ./src/devices
 import ./src/events
-import ./src/gestures { Gestures }
+import ./src/gestures { Gestures, is_pushed }
 import ./src/roster { Recipient, Roster }
 import ./src/seats
 
@@ -47,8 +47,18 @@ pub type Session {
   // Nobody is left holding a control that's no longer theirs.
   claim every (id, control), hold in @holds { @roster.recipient(id, control) == hold.recipient }
 
+  // Sticks are judged by the game's own threshold, and its settings never change.
+  claim @gestures.threshold == @roster.settings.push_threshold
+  claim every pub method { identical(@roster.settings, old @roster.settings) }
+
+  // Nothing is remembered of a device that has gone, so the next one with its id starts afresh.
+  claim every (id, _) in @gestures.centered { @roster.device(id) is not none }
+  claim every (id, _) in @gestures.down { @roster.device(id) is not none }
+
 // Starts with no devices and no players, and lets any button join.
 pub fn Session.new(settings: Settings = Settings {}) -> Session {
+  claim identical(result.roster.settings, settings)
+
   Session {
     roster: Roster.new(settings),
     gestures: Gestures.new(settings.push_threshold),
@@ -94,6 +104,11 @@ pub fn Session.menu_owner(self) -> Player? { @roster.menu_owner }
 pub fn Session.connect(edit self, id: DeviceId, device: Device) {
   claim every player: Player { @roster.seats.has(player) == (old @roster).seats.has(player) }
 
+  // A new device's sticks have to be seen near their center before they can be pushed.
+  claim if (old @roster).device(id) != device {
+    every (other, _) in @gestures.centered { other != id }
+  }
+
   if @roster.device(id) == device { return }
 
   @disconnect(id)
@@ -123,9 +138,11 @@ pub fn Session.report(edit self, id: DeviceId, input: Input) {
   claim every player, _ in (old @roster).seats { @roster.seats.has(player) }
   claim every player, _ in @roster.seats { input is :pressed(_) or (old @roster).seats.has(player) }
 
-  // Drift changes nothing about who holds what.
-  claim if input is :moved(_, value) and Int(value).abs() < old @gestures.threshold {
+  // Drift changes nothing about who holds what, and nor does a stick that's stuck far out.
+  claim if input is :moved(axis, value) {
     identical(@roster, old @roster)
+      or (is_pushed(axis, value, @roster.settings.push_threshold)
+        and (old @gestures.centered).has((id, axis)))
   }
 
   // Among several players, input never gives away a place, or moves anyone.
@@ -228,6 +245,10 @@ fn Session.change<T, E>(edit self, apply: fn(edit Roster) -> T fails E) -> T fai
 
 // The releases come before the news, so that a game never gets input for a player who has left.
 fn Session.adopt(edit self, take next: Roster) {
+  proved require identical(next.settings, @roster.settings)
+  proved require every (id, _) in @gestures.centered { next.device(id) is not none }
+  proved require every (id, _) in @gestures.down { next.device(id) is not none }
+
   claim identical(@roster, old next) and identical(@gestures, old @gestures)
   claim @events.size >= old @events.size
   claim every (id, control), hold in old @holds {

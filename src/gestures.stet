@@ -12,10 +12,10 @@ pub type Threshold = Int where 1 <= it <= 32767
 
 pub type Gestures {
   pub readonly threshold: Threshold,
-  down: Set<(DeviceId, Button)>,
+  pub readonly down: Set<(DeviceId, Button)>,
   // The axes that have been near their center since they were last pushed. One that's stuck far
   // out, or trembles around the threshold, doesn't get back in.
-  centered: Set<(DeviceId, Axis)>,
+  pub readonly centered: Set<(DeviceId, Axis)>,
 }
 
 pub fn Gestures.new(threshold: Threshold) -> Gestures {
@@ -32,6 +32,27 @@ fn travel(axis: Axis, value: i16) -> Int {
 }
 
 pub fn Gestures.observe(edit self, id: DeviceId, input: Input) -> Gesture {
+  // A push takes an axis that was centered all the way to the threshold.
+  claim (result is :push)
+    == (input is :moved(axis, value)
+      and (old @centered).has((id, axis))
+      and is_pushed(axis, value, @threshold))
+
+  // An axis is centered from when it's under half of the threshold until it's pushed.
+  claim if input is :moved(axis, value) and axis is not :other(_) {
+    @centered.has((id, axis))
+      == (is_near_center(axis, value, @threshold)
+        or ((old @centered).has((id, axis)) and not is_pushed(axis, value, @threshold)))
+  }
+
+  // No other axis is affected.
+  claim every device: DeviceId {
+    every axis: Axis {
+      @centered.has((device, axis)) == (old @centered).has((device, axis))
+        or (device == id and input is :moved(moved, _) and moved == axis)
+    }
+  }
+
   match input {
     :pressed(button) => if @down.add((id, button)) { :press(button) } else { :repeat }
     :released(button) => {
@@ -52,3 +73,14 @@ pub fn Gestures.forget(edit self, id: DeviceId) {
 }
 
 pub fn Gestures.forget_buttons(edit self) { @down.clear() }
+
+// A stick can be pushed either way, and a trigger only one way.
+pub spec fn is_pushed(axis: Axis, value: i16, threshold: Int) -> Bool {
+  is_trigger = axis is :left_trigger | :right_trigger
+  axis is not :other(_) and (value >= threshold or (value <= -threshold and not is_trigger))
+}
+
+spec fn is_near_center(axis: Axis, value: i16, threshold: Int) -> Bool {
+  is_trigger = axis is :left_trigger | :right_trigger
+  2 * Int(value) < threshold and (2 * Int(value) > -threshold or is_trigger)
+}

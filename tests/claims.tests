@@ -27,6 +27,15 @@ test "a spare drives its own prompt, and the press that answers doesn't reach th
   expect session.controller_of(2) == spare
 }
 
+test "a stick on a spare raises no claim" {
+  var session = with_players(2)
+  session.disconnect(pad_b)
+  _ = session.take_events()
+  session.report(pad_c, :moved(:left_x, 0))
+  session.report(pad_c, :moved(:left_x, 32767))
+  expect session.take_events() == []
+}
+
 test "whoever picked up the spare may be someone new" {
   var session = asking()
   expect session.join(spare) == 3

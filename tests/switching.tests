@@ -1,5 +1,5 @@
-import controllers { Axis, Controller, Session, Settings }
-import ./helpers { board, joins, left_key, pad_a, pad_b, right_key, tap, with_players }
+import controllers { Axis, Controller, Device, Session, Settings }
+import ./helpers { board, joins, left_key, pad_a, pad_b, pad_c, right_key, tap, with_players }
 
 fn playing_alone() -> Session {
   var session = with_players(1)
@@ -43,6 +43,37 @@ test "drift, a stuck stick and a motion sensor switch nobody" {
   sweep(edit session, :left_trigger, [0, -32768])
   sweep(edit session, :other(0), [0, 32767])
   expect session.take_events() == []
+}
+
+test "a push has to start from under half of the threshold" {
+  push_threshold = each(20_000, 9000)
+  var session = with_players(1, Settings { max_players: 1, push_threshold })
+  half = i16(push_threshold / 2)
+  sign: i16 = each(1, -1)
+  sweep(edit session, :left_x, [sign * half, 32767])
+  expect session.take_events() == []
+
+  sweep(edit session, :left_x, [sign * (half - 1), 32767])
+  expect session.take_events() == [:switched(1), :input(1, :moved(:left_x, 32767))]
+}
+
+test "a new pad inherits nothing from the last one that had its id" {
+  var session = with_players(1)
+  session.report(pad_b, :moved(:left_x, 0))
+  session.set_joining(:closed)
+  if each(true, false) { session.disconnect(pad_b) }
+  session.connect(pad_b, Device { kind: :gamepad(:nintendo) })
+
+  sweep(edit session, :left_x, [32767])  // It's stuck there.
+  expect session.take_events() == []
+}
+
+test "a stick stays centered when some other pad goes" {
+  var session = playing_alone()
+  sweep(edit session, :left_x, [0])
+  session.disconnect(pad_c)
+  sweep(edit session, :left_x, [32767])
+  expect session.controller_of(1) == Controller { id: pad_b }
 }
 
 test "a stick that's left pushed doesn't take the player back" {
