@@ -8,8 +8,8 @@ pub module
 import ./src/devices
 import ./src/events
 import ./src/gestures { Gestures, is_pushed }
-import ./src/roster { Recipient, Roster }
-import ./src/seats
+import ./src/roster { Recipient, Roster, is_named }
+import ./src/seats { could_be, is_one_loss, is_only_match }
 
 // What the platform reports.
 pub type Axis = devices.Axis
@@ -104,8 +104,44 @@ pub fn Session.menu_owner(self) -> Player? { @roster.menu_owner }
 pub fn Session.connect(edit self, id: DeviceId, device: Device) {
   claim every player: Player { @roster.seats.has(player) == (old @roster).seats.has(player) }
 
+  // The seats once any earlier device with this id has gone.
+  spec waiting = (old @roster).without(id).seats
+  spec is_new = (old @roster).device(id) != device
+
+  claim if not is_new { identical(self, old self) }
+
+  // Only a player whose device this could be is affected, and only if it could be no other.
+  claim every player, seat in waiting {
+    if is_new and @roster.seats.get(player) != seat {
+      seat is :missing(loss) and is_only_match(waiting, loss, device)
+    }
+  }
+
+  // Such a player gets it back, or else is named in a claim.
+  claim every player, seat in waiting {
+    if is_new and seat is :missing(loss) and could_be(waiting, loss, device) {
+      if is_only_match(waiting, loss, device) {
+        @roster.controller_of(player)?.id == id
+      } else {
+        is_named(@roster.claims, Controller { id, part: loss.part }, player)
+      }
+    }
+  }
+
+  // However losses are counted, it never picks between two players, unless they had the two halves
+  // of a keyboard.
+  claim every player, seat in waiting {
+    every other, other_seat in waiting {
+      if is_new and player != other and seat is :missing(a) and other_seat is :missing(b) {
+        @roster.is_missing(player)
+          or not could_be(waiting, b, device)
+          or (a.device == b.device and a.part != b.part)
+      }
+    }
+  }
+
   // A new device's sticks have to be seen near their center before they can be pushed.
-  claim if (old @roster).device(id) != device {
+  claim if is_new {
     every (other, _) in @gestures.centered { other != id }
   }
 
@@ -125,6 +161,27 @@ pub fn Session.disconnect(edit self, id: DeviceId) {
   }
 
   claim every (device, _), _ in @holds { device != id }
+
+  // Its players go missing, with a note of what they held, and nobody else is affected.
+  claim every player, seat in (old @roster).seats {
+    if seat is :present(controller) and controller.id == id {
+      @roster.seats.get(player) is some(:missing(loss))
+        and loss.device == (old @roster).device(id)
+        and loss.part == controller.part
+    } else {
+      @roster.seats.get(player) == seat
+    }
+  }
+
+  // They count as having lost one device, which is no other player's.
+  claim every player, _ in @roster.seats {
+    every other, _ in @roster.seats {
+      if (old @roster).controller_of(player)?.id == id {
+        is_one_loss(@roster.seats, player, other) == ((old @roster).controller_of(other)?.id == id)
+      }
+    }
+  }
+
   claim every player: Player { @roster.seats.has(player) == (old @roster).seats.has(player) }
 
   @gestures.forget(id)

@@ -66,8 +66,23 @@ pub type Roster {
   // Every controller that's held is connected, and a keyboard is held whole or in halves, not both.
   claim every _, seat in @seats {
     if seat is :present(controller) {
-      @devices.get(controller.id) is some(device)
-        and (controller.part != :whole) == (device.kind == :keyboard and @settings.split_keyboards)
+      @devices.get(controller.id) is some(device) and has_part(@settings, device, controller.part)
+    }
+  }
+
+  // What a player lost is a part that its device has, and no later disconnect will use its number.
+  claim every _, seat in @seats {
+    if seat is :missing(loss) {
+      loss.number <= @disconnects and has_part(@settings, loss.device, loss.part)
+    }
+  }
+
+  // Players who share a loss had the two halves of a keyboard.
+  claim every player, seat in @seats {
+    every other, other_seat in @seats {
+      if player != other and seat is :missing(a) and other_seat is :missing(b) {
+        a.number != b.number or (a.device == b.device and a.part != b.part)
+      }
     }
   }
 
@@ -283,6 +298,13 @@ pub fn Roster.disconnect(edit self, id: DeviceId) {
   if @is_menu_open { @menu_owner = stand_in(@seats, @menu_owner) }
 }
 
+// This roster after a disconnect, for claims to compare with.
+pub fn Roster.without(self, id: DeviceId) -> Roster {
+  var next = copy self
+  next.disconnect(id)
+  next
+}
+
 // Asks which missing player, if any, has picked up a spare controller.
 pub fn Roster.ask_about_spare(edit self, controller: Controller) {
   losses = losses_by_likeness(@seats, @devices[controller.id])
@@ -388,6 +410,11 @@ spec fn Roster.has_in_hand(self, player: Player, id: DeviceId, control: Control)
     }
 }
 
-spec fn is_named(claims: Claims, controller: Controller, player: Player) -> Bool {
+pub spec fn is_named(claims: Claims, controller: Controller, player: Player) -> Bool {
   claims.get(controller) is some(candidates) and candidates.has(player)
+}
+
+// A split keyboard has two halves, and any other device is whole.
+spec fn has_part(settings: Settings, device: Device, part: Part) -> Bool {
+  (part != :whole) == (device.kind == :keyboard and settings.split_keyboards)
 }

@@ -73,3 +73,10 @@ pub spec fn is_only_match(seats: Seats, loss: Loss, device: Device) -> Bool {
     if seat is :missing(rival) and could_be(seats, rival, device) { rival.number == loss.number }
   }
 }
+
+// Whether two players went missing with the same device, in the same disconnect.
+pub spec fn is_one_loss(seats: Seats, a: Player, b: Player) -> Bool {
+  seats.get(a) is some(:missing(first))
+    and seats.get(b) is some(:missing(second))
+    and first.number == second.number
+}
