@@ -104,6 +104,10 @@ pub fn Session.menu_owner(self) -> Player? { @roster.menu_owner }
 pub fn Session.connect(edit self, id: DeviceId, device: Device) {
   claim every player: Player { @roster.seats.has(player) == (old @roster).seats.has(player) }
 
+  // A returning device always finds its controllers free. Only the count of disconnects can
+  // overflow.
+  claim never panics except [Roster.disconnect]
+
   // The seats once any earlier device with this id has gone.
   spec waiting = (old @roster).without(id).seats
   spec is_new = (old @roster).device(id) != device
@@ -161,6 +165,7 @@ pub fn Session.disconnect(edit self, id: DeviceId) {
   }
 
   claim every (device, _), _ in @holds { device != id }
+  claim @roster.device(id) is none
 
   // Its players go missing, with a note of what they held, and nobody else is affected.
   claim every player, seat in (old @roster).seats {
@@ -191,6 +196,9 @@ pub fn Session.disconnect(edit self, id: DeviceId) {
 // Reports raw input. It may be only the changes, or every control on every frame. Input from a
 // device that isn't connected is ignored, since platforms deliver some after a disconnect.
 pub fn Session.report(edit self, id: DeviceId, input: Input) {
+  // A join or a switch always finds its controller free.
+  claim never panics
+
   // Input removes nobody, and only a press adds anyone.
   claim every player, _ in (old @roster).seats { @roster.seats.has(player) }
   claim every player, _ in @roster.seats { input is :pressed(_) or (old @roster).seats.has(player) }

@@ -220,6 +220,10 @@ fn Roster.admits(self, button: Button) -> Bool {
 }
 
 pub fn Roster.meaning(self, controller: Controller, gesture: Gesture) -> Meaning {
+  claim result is :plain_input or every _, seat in @seats { seat != :present(controller) }
+  claim if result is :join { gesture is :press(_) and @seats.size < @settings.max_players }
+  claim if result is :switch(player) { @seats.has(player) and @seats.size == 1 }
+
   if gesture is :repeat | :incidental { return :plain_input }
   if @holder(controller) is not none or @claims.has(controller) { return :plain_input }
 
@@ -268,12 +272,22 @@ pub fn Roster.connect(edit self, id: DeviceId, device: Device) {
 }
 
 fn Roster.give_back(edit self, id: DeviceId, owners: [(Player, Loss)]) {
+  proved require every (player, loss) in owners {
+    @is_open_to(player, Controller { id, part: loss.part })
+      and every (other, lost) in owners { other == player or lost.part != loss.part }
+  }
+
+  claim never panics
   claim every (player, _) in owners { @controller_of(player)?.id == id }
   claim every other: Player {
     @seats.get(other) == (old @seats).get(other) or owners.any(((player, _)) => player == other)
   }
 
   for done, (player, loss) in owners {
+    invariant every (owner, lost) in owners {
+      @is_open_to(owner, Controller { id, part: lost.part })
+    }
+
     invariant every (seated, _) in owners[..done] { @controller_of(seated)?.id == id }
     invariant every other: Player {
       @seats.get(other) == (old @seats).get(other) or owners.any(((owner, _)) => owner == other)
@@ -357,6 +371,7 @@ pub fn Roster.close_menu(edit self) {
 
 // This is the only way that a player gets a controller.
 fn Roster.seat(edit self, player: Player, controller: Controller) fails Refusal {
+  claim succeeds == (old self).is_open_to(player, controller)
   claim if succeeds {
     @seats.get(player) == :present(controller)
   } else {
@@ -366,6 +381,8 @@ fn Roster.seat(edit self, player: Player, controller: Controller) fails Refusal 
   claim every other: Player {
     other == player or @seats.get(other) == (old @seats).get(other)
   }
+
+  claim identical(@devices, old @devices) and identical(@settings, old @settings)
 
   if not @has_controller(controller) { fail :no_such_controller }
   if @holder(controller) is some(holder) and holder != player { fail :controller_taken }
@@ -408,6 +425,13 @@ spec fn Roster.has_in_hand(self, player: Player, id: DeviceId, control: Control)
       :left_half => is_left
       :right_half => not is_left
     }
+}
+
+// Whether a controller is connected, and no other player holds it.
+spec fn Roster.is_open_to(self, player: Player, controller: Controller) -> Bool {
+  @devices.get(controller.id) is some(device)
+    and has_part(@settings, device, controller.part)
+    and every other, seat in @seats { other == player or seat != :present(controller) }
 }
 
 pub spec fn is_named(claims: Claims, controller: Controller, player: Player) -> Bool {
