@@ -6,7 +6,7 @@
 pub module
 
 import ./src/devices
-import ./src/events
+import ./src/events { input_in, is_addressed_for }
 import ./src/gestures { Gestures, is_pushed }
 import ./src/roster { Recipient, Roster, is_named }
 import ./src/seats { could_be, is_one_loss, is_only_match }
@@ -47,6 +47,14 @@ pub type Session {
   // Nobody is left holding a control that's no longer theirs.
   claim every (id, control), hold in @holds { @roster.recipient(id, control) == hold.recipient }
 
+  // No event is lost before it's taken, and only `report` makes any input but a release.
+  claim every pub method except [take_events] { (old @events).is_prefix_of(@events) }
+  claim every pub method except [take_events, report] {
+    every event in @events[old @events.size..] {
+      input_in(event) is none or (old self).is_owed(event)
+    }
+  }
+
   // Sticks are judged by the game's own threshold, and its settings never change.
   claim @gestures.threshold == @roster.settings.push_threshold
   claim every pub method { identical(@roster.settings, old @roster.settings) }
@@ -68,7 +76,11 @@ pub fn Session.new(settings: Settings = Settings {}) -> Session {
 }
 
 // Returns what has happened since the last call, oldest first.
-pub fn Session.take_events(edit self) -> List<Event> { replace(edit @events, []) }
+pub fn Session.take_events(edit self) -> List<Event> {
+  claim result == old @events and @events.is_empty() and identical(@holds, old @holds)
+
+  replace(edit @events, [])
+}
 
 // The players, in order.
 pub fn Session.players(self) -> List<Player> { @roster.players() }
@@ -199,6 +211,15 @@ pub fn Session.report(edit self, id: DeviceId, input: Input) {
   // A join or a switch always finds its controller free.
   claim never panics
 
+  // Input goes to its control's owner and nobody else. Any other that's sent is a release
+  // that was owed.
+  claim every event in @events[old @events.size..] {
+    if input_in(event) is some(heard) {
+      (heard == input and is_addressed_for(event, @roster, id, input.control()))
+        or (old self).is_owed(event)
+    }
+  }
+
   // Input removes nobody, and only a press adds anyone.
   claim every player, _ in (old @roster).seats { @roster.seats.has(player) }
   claim every player, _ in @roster.seats { input is :pressed(_) or (old @roster).seats.has(player) }
@@ -301,7 +322,7 @@ fn Session.pass_on(edit self, id: DeviceId, input: Input) {
 
 // Every change to the roster goes through here. It's made to a copy, so one that fails has no
 // effect.
-fn Session.change<T, E>(edit self, apply: fn(edit Roster) -> T fails E) -> T fails E {
+inline fn Session.change<T, E>(edit self, apply: fn(edit Roster) -> T fails E) -> T fails E {
   var next = copy @roster
   answer = apply(edit next)
   @adopt(next)
@@ -315,7 +336,12 @@ fn Session.adopt(edit self, take next: Roster) {
   proved require every (id, _) in @gestures.down { next.device(id) is not none }
 
   claim identical(@roster, old next) and identical(@gestures, old @gestures)
-  claim @events.size >= old @events.size
+  claim every key, hold in @holds { (old @holds).get(key) == hold }
+  claim (old @events).is_prefix_of(@events)
+  claim every event in @events[old @events.size..] {
+    input_in(event) is none or (old self).is_owed(event)
+  }
+
   claim every (id, control), hold in old @holds {
     @roster.recipient(id, control) == hold.recipient
       or @events[old @events.size..].has(events.delivery(hold.recipient, control.release()))
@@ -329,4 +355,9 @@ fn Session.adopt(edit self, take next: Roster) {
   @holds.retain(((id, control), hold) => next.recipient(id, control) == hold.recipient)
   @events.append(releases + events.changes(@roster, next))
   @roster = next
+}
+
+// Whether an event releases a control that's held, and goes to the one who has it.
+spec fn Session.is_owed(self, event: Event) -> Bool {
+  any (_, control), hold in @holds { event == events.delivery(hold.recipient, control.release()) }
 }

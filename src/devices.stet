@@ -61,6 +61,8 @@ pub fn Input.control(self) -> Control {
 
 // The input that says this control has been let go.
 pub fn Control.release(self) -> Input {
+  claim result is :released(_) | :moved(_, 0) and result.control() == self
+
   match self {
     :button(button) => :released(button)
     :axis(axis) => :moved(axis, 0)

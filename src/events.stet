@@ -1,5 +1,5 @@
 // What a game is told.
-import ./devices { Controller, Input, Style }
+import ./devices { Control, Controller, DeviceId, Input, Style }
 import ./roster { Recipient, Roster }
 import ./seats { Player }
 
@@ -47,6 +47,8 @@ pub Event is Shown {
 fn describe(controller: Controller) -> Text { "device {Int(controller.id)} ({controller.part})" }
 
 pub fn delivery(recipient: Recipient, input: Input) -> Event {
+  claim input_in(result) == input
+
   match recipient {
     :game(player) => :input(player, input)
     :menu(player) => :menu_input(player, input)
@@ -57,6 +59,8 @@ pub fn delivery(recipient: Recipient, input: Input) -> Event {
 // The events that describe a change. They come from comparing the two rosters, so that no way of
 // changing one can forget to report it.
 pub fn changes(before: Roster, after: Roster) -> List<Event> {
+  claim every event in result { input_in(event) is none }
+
   var events = seat_changes(before, after) + claim_changes(before, after)
   if before.menu_owner != after.menu_owner { events.push(:menu_owner_changed(after.menu_owner)) }
   events
@@ -101,4 +105,34 @@ fn claim_changes(before: Roster, after: Roster) -> List<Event> {
   }
 
   events
+}
+
+pub spec fn input_in(event: Event) -> Input? {
+  match event {
+    :input(_, input) | :menu_input(_, input) | :claim_input(_, input) => input
+    else => none
+  }
+}
+
+// Whether an event is labeled as a physical control's input should be: with its owner, and for the
+// menu just if they drive it. A control that's nobody's can only drive its own claim's prompt.
+pub spec fn is_addressed_for(event: Event, roster: Roster, id: DeviceId, control: Control) -> Bool {
+  owner = roster.owner(id, control)
+  match event {
+    :input(player, _) => owner == player and roster.menu_owner != player
+    :menu_input(player, _) => owner == player and roster.menu_owner == player
+    :claim_input(controller, _) => owner is none
+      and roster.controller_with(id, control) == controller
+      and roster.claims.has(controller)
+    else => false
+  }
+}
+
+// Whatever is sent to a control's recipient is labeled with its owner. That covers the releases.
+pub proof fn delivery_is_labeled(roster: Roster, id: DeviceId, control: Control, input: Input) {
+  claim if roster.recipient(id, control) is some(recipient) {
+    is_addressed_for(delivery(recipient, input), roster, id, control)
+  } else {
+    roster.owner(id, control) is none
+  }
 }
