@@ -55,6 +55,14 @@ pub type Session {
     }
   }
 
+  // A control is never dropped or handed over without a release for the one who had it.
+  claim every pub method except [take_events] {
+    every (id, control), hold in old @holds {
+      @holds.get((id, control))?.recipient == hold.recipient
+        or @events[old @events.size..].has(events.delivery(hold.recipient, control.release()))
+    }
+  }
+
   // Sticks are judged by the game's own threshold, and its settings never change.
   claim @gestures.threshold == @roster.settings.push_threshold
   claim every pub method { identical(@roster.settings, old @roster.settings) }
@@ -220,6 +228,26 @@ pub fn Session.report(edit self, id: DeviceId, input: Input) {
     }
   }
 
+  // Whatever the game is told is down is recorded, so that it will be released.
+  claim every event in @events[old @events.size..] {
+    if input_in(event) is some(heard) and heard is not :released(_) | :moved(_, 0) {
+      @holds.get((id, heard.control()))?.input == heard
+    }
+  }
+
+  // The owner hears of each change, apart from a press that was already down or has just joined.
+  claim if @roster.owner(id, input.control()) is not none
+      and @roster.seats.size == (old @roster).seats.size
+      and not (input is :pressed(button) and (old @gestures.down).has((id, button)))
+      and (old self).is_news(id, input) {
+    any event in @events[old @events.size..] { input_in(event) == input }
+  }
+
+  // A button that has come up is ready for its next press.
+  claim if input is :released(button) {
+    not @gestures.down.has((id, button)) and not @holds.has((id, :button(button)))
+  }
+
   // Input removes nobody, and only a press adds anyone.
   claim every player, _ in (old @roster).seats { @roster.seats.has(player) }
   claim every player, _ in @roster.seats { input is :pressed(_) or (old @roster).seats.has(player) }
@@ -256,6 +284,8 @@ pub fn Session.report(edit self, id: DeviceId, input: Input) {
 // Releases everything on every device. Call it when the window loses focus, since the platform
 // won't report the buttons that come up after that.
 pub fn Session.release_all(edit self) {
+  claim @holds.is_empty() and @gestures.down.is_empty()
+
   @gestures.forget_buttons()
   for (_, control), hold in @holds {
     @events.push(events.delivery(hold.recipient, control.release()))
@@ -303,6 +333,12 @@ pub fn Session.close_menu(edit self) { @change((edit next) => next.close_menu())
 
 // Sends input to whoever has its control, unless it tells them nothing new.
 fn Session.pass_on(edit self, id: DeviceId, input: Input) {
+  claim identical(@roster, old @roster) and identical(@gestures, old @gestures)
+  claim (old @events).is_prefix_of(@events)
+  claim if @roster.owner(id, input.control()) is not none and (old self).is_news(id, input) {
+    @events.size > old @events.size and input_in(@events[old @events.size]) == input
+  }
+
   recipient = @roster.recipient(id, input.control()) else return
   key = (id, input.control())
   is_news = if input.is_release() {
@@ -343,7 +379,7 @@ fn Session.adopt(edit self, take next: Roster) {
   }
 
   claim every (id, control), hold in old @holds {
-    @roster.recipient(id, control) == hold.recipient
+    (@roster.recipient(id, control) == hold.recipient and @holds.get((id, control)) == hold)
       or @events[old @events.size..].has(events.delivery(hold.recipient, control.release()))
   }
 
@@ -360,4 +396,9 @@ fn Session.adopt(edit self, take next: Roster) {
 // Whether an event releases a control that's held, and goes to the one who has it.
 spec fn Session.is_owed(self, event: Event) -> Bool {
   any (_, control), hold in @holds { event == events.delivery(hold.recipient, control.release()) }
+}
+
+// Whether input differs from the last that the game heard of its control.
+spec fn Session.is_news(self, id: DeviceId, input: Input) -> Bool {
+  input != (@holds.get((id, input.control()))?.input else input.control().release())
 }
