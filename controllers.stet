@@ -63,6 +63,22 @@ pub type Session {
     }
   }
 
+  // Only the game removes a player. The calls that may change a place each say how.
+  claim every pub method except [leave] {
+    every player, _ in (old @roster).seats { @roster.seats.has(player) }
+  }
+
+  claim every pub method except [connect, disconnect, report, assign, join, leave] {
+    identical(@roster.seats, old @roster.seats)
+  }
+
+  // Nobody takes the menu from an owner who is present, unless the game closes it.
+  claim every pub method except [close_menu, connect] {
+    if (old @roster).menu_owner is some(owner) and @roster.is_present(owner) {
+      @roster.menu_owner == owner
+    }
+  }
+
   // Sticks are judged by the game's own threshold, and its settings never change.
   claim @gestures.threshold == @roster.settings.push_threshold
   claim every pub method { identical(@roster.settings, old @roster.settings) }
@@ -164,6 +180,12 @@ pub fn Session.connect(edit self, id: DeviceId, device: Device) {
     }
   }
 
+  // The menu stays with its owner, unless it was their device that had this id.
+  claim if (old @roster).menu_owner is some(owner)
+      and (old @roster).controller_of(owner)?.id != id {
+    @roster.menu_owner == owner
+  }
+
   // A new device's sticks have to be seen near their center before they can be pushed.
   claim if is_new {
     every (other, _) in @gestures.centered { other != id }
@@ -172,7 +194,13 @@ pub fn Session.connect(edit self, id: DeviceId, device: Device) {
   if @roster.device(id) == device { return }
 
   @disconnect(id)
+  spec between = self
   @change((edit next) => next.connect(id, device))
+
+  // Each of the two changes only sends releases that were owed at the start.
+  prove every event in @events[between.events.size..] {
+    input_in(event) is none or (old self).is_owed(event)
+  }
 }
 
 // Reports that a device has gone. All that it was holding is released, and its player's place is
@@ -184,7 +212,10 @@ pub fn Session.disconnect(edit self, id: DeviceId) {
     }
   }
 
-  claim every (device, _), _ in @holds { device != id }
+  claim every (device, control), hold in @holds {
+    device != id and (old @holds).get((device, control)) == hold
+  }
+
   claim @roster.device(id) is none
 
   // Its players go missing, with a note of what they held, and nobody else is affected.
@@ -248,8 +279,7 @@ pub fn Session.report(edit self, id: DeviceId, input: Input) {
     not @gestures.down.has((id, button)) and not @holds.has((id, :button(button)))
   }
 
-  // Input removes nobody, and only a press adds anyone.
-  claim every player, _ in (old @roster).seats { @roster.seats.has(player) }
+  // Only a press adds anyone.
   claim every player, _ in @roster.seats { input is :pressed(_) or (old @roster).seats.has(player) }
 
   // Drift changes nothing about who holds what, and nor does a stick that's stuck far out.
@@ -303,12 +333,28 @@ pub fn Session.set_joining(edit self, joining: Joining) {
 // Gives a free controller to a player, in place of any that they have. This answers a claim, and
 // also suits a screen where players choose their controllers.
 pub fn Session.assign(edit self, player: Player, controller: Controller) fails Refusal {
+  claim if succeeds {
+    @roster.controller_of(player) == controller
+  } else {
+    identical(self, old self)
+  }
+
+  claim @keeps_others(old self, player)
+
   @change((edit next) => next.assign(player, controller))
 }
 
 // Adds a player on a free controller, even while joining is closed. This answers a claim with "I'm
 // someone new".
 pub fn Session.join(edit self, controller: Controller) -> Player fails Refusal {
+  claim if succeeds {
+    @roster.controller_of(result) == controller
+      and not (old @roster).seats.has(result)
+      and @keeps_others(old self, result)
+  } else {
+    identical(self, old self)
+  }
+
   @change((edit next) => next.join(controller))
 }
 
@@ -319,6 +365,10 @@ pub fn Session.dismiss_claim(edit self, controller: Controller) {
 
 // Removes a player, and frees their number and their controller.
 pub fn Session.leave(edit self, player: Player) fails Refusal {
+  claim succeeds == (old @roster).seats.has(player)
+  claim if succeeds { not @roster.seats.has(player) } else { identical(self, old self) }
+  claim @keeps_others(old self, player)
+
   @change((edit next) => next.leave(player))
 }
 
@@ -326,6 +376,11 @@ pub fn Session.leave(edit self, player: Player) fails Refusal {
 // or have left, now or later, it passes to the first player who is present. A menu that's already
 // open keeps its owner, so the first of two requests in one frame wins.
 pub fn Session.open_menu(edit self, player: Player) {
+  claim @roster.is_menu_open
+  claim if not (old @roster).is_menu_open and @roster.is_present(player) {
+    @roster.menu_owner == player
+  }
+
   @change((edit next) => next.open_menu(player))
 }
 
@@ -401,4 +456,11 @@ spec fn Session.is_owed(self, event: Event) -> Bool {
 // Whether input differs from the last that the game heard of its control.
 spec fn Session.is_news(self, id: DeviceId, input: Input) -> Bool {
   input != (@holds.get((id, input.control()))?.input else input.control().release())
+}
+
+// Whether all the other players' places are as they were.
+spec fn Session.keeps_others(self, before: Session, player: Player) -> Bool {
+  every other: Player {
+    other == player or @roster.seats.get(other) == before.roster.seats.get(other)
+  }
 }

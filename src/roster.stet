@@ -56,6 +56,8 @@ pub type Roster {
   pub readonly is_menu_open: Bool = false,
   pub readonly menu_owner: Player? = none,
 }
+  claim @seats.size <= @settings.max_players
+
   // No two players hold the same controller.
   claim every player, seat in @seats {
     every other, other_seat in @seats {
@@ -243,6 +245,8 @@ pub fn Roster.set_joining(edit self, take joining: Joining) { @joining = joining
 pub fn Roster.connect(edit self, id: DeviceId, device: Device) {
   require not @devices.has(id)
 
+  claim never panics
+  claim old @menu_owner is none or @menu_owner == old @menu_owner
   claim every player: Player { @seats.has(player) == (old @seats).has(player) }
 
   // Only a player whose device this could be is affected, and only if it could be no other.
@@ -273,11 +277,13 @@ pub fn Roster.connect(edit self, id: DeviceId, device: Device) {
 
 fn Roster.give_back(edit self, id: DeviceId, owners: [(Player, Loss)]) {
   proved require every (player, loss) in owners {
-    @is_open_to(player, Controller { id, part: loss.part })
+    @seats.has(player)
+      and @is_open_to(player, Controller { id, part: loss.part })
       and every (other, lost) in owners { other == player or lost.part != loss.part }
   }
 
   claim never panics
+  claim old @menu_owner is none or @menu_owner == old @menu_owner
   claim every (player, _) in owners { @controller_of(player)?.id == id }
   claim every other: Player {
     @seats.get(other) == (old @seats).get(other) or owners.any(((player, _)) => player == other)
@@ -285,9 +291,10 @@ fn Roster.give_back(edit self, id: DeviceId, owners: [(Player, Loss)]) {
 
   for done, (player, loss) in owners {
     invariant every (owner, lost) in owners {
-      @is_open_to(owner, Controller { id, part: lost.part })
+      @seats.has(owner) and @is_open_to(owner, Controller { id, part: lost.part })
     }
 
+    invariant old @menu_owner is none or @menu_owner == old @menu_owner
     invariant every (seated, _) in owners[..done] { @controller_of(seated)?.id == id }
     invariant every other: Player {
       @seats.get(other) == (old @seats).get(other) or owners.any(((owner, _)) => owner == other)
@@ -371,6 +378,8 @@ pub fn Roster.close_menu(edit self) {
 
 // This is the only way that a player gets a controller.
 fn Roster.seat(edit self, player: Player, controller: Controller) fails Refusal {
+  proved require @seats.has(player) or @has_room()
+
   claim succeeds == (old self).is_open_to(player, controller)
   claim if succeeds {
     @seats.get(player) == :present(controller)
@@ -383,6 +392,7 @@ fn Roster.seat(edit self, player: Player, controller: Controller) fails Refusal 
   }
 
   claim identical(@devices, old @devices) and identical(@settings, old @settings)
+  claim old @menu_owner is none or @menu_owner == old @menu_owner
 
   if not @has_controller(controller) { fail :no_such_controller }
   if @holder(controller) is some(holder) and holder != player { fail :controller_taken }
