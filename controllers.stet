@@ -6,7 +6,7 @@
 pub module
 
 import ./src/devices
-import ./src/events { input_in, is_addressed_for }
+import ./src/events { input_in, is_addressed_for, tells_of, tells_of_loss }
 import ./src/gestures { Gestures, is_pushed }
 import ./src/roster { Recipient, Roster, is_named }
 import ./src/seats { could_be, is_one_loss, is_only_match }
@@ -168,6 +168,13 @@ pub fn Session.connect(edit self, id: DeviceId, device: Device) {
     }
   }
 
+  // The game is told of that claim.
+  claim every controller, candidates in @roster.claims {
+    if is_new and controller.id == id {
+      @events[old @events.size..].has(:claim_needed(controller, candidates))
+    }
+  }
+
   // However losses are counted, it never picks between two players, unless they had the two halves
   // of a keyboard.
   claim every player, seat in waiting {
@@ -226,6 +233,13 @@ pub fn Session.disconnect(edit self, id: DeviceId) {
         and loss.part == controller.part
     } else {
       @roster.seats.get(player) == seat
+    }
+  }
+
+  // The game is told, and asked to pause.
+  claim every player, _ in (old @roster).seats {
+    if (old @roster).controller_of(player)?.id == id {
+      tells_of_loss(@events[old @events.size..], player)
     }
   }
 
@@ -427,6 +441,7 @@ fn Session.adopt(edit self, take next: Roster) {
   proved require every (id, _) in @gestures.down { next.device(id) is not none }
 
   claim identical(@roster, old next) and identical(@gestures, old @gestures)
+  claim tells_of(@events[old @events.size..], old @roster, @roster)
   claim every key, hold in @holds { (old @holds).get(key) == hold }
   claim (old @events).is_prefix_of(@events)
   claim every event in @events[old @events.size..] {

@@ -60,6 +60,7 @@ pub fn delivery(recipient: Recipient, input: Input) -> Event {
 // changing one can forget to report it.
 pub fn changes(before: Roster, after: Roster) -> List<Event> {
   claim every event in result { input_in(event) is none }
+  claim tells_of(result, before, after)
 
   var events = seat_changes(before, after) + claim_changes(before, after)
   if before.menu_owner != after.menu_owner { events.push(:menu_owner_changed(after.menu_owner)) }
@@ -67,12 +68,22 @@ pub fn changes(before: Roster, after: Roster) -> List<Event> {
 }
 
 fn seat_changes(before: Roster, after: Roster) -> List<Event> {
+  claim every event in result { input_in(event) is none }
+  claim every player, _ in after.seats {
+    if before.is_present(player) and after.is_missing(player) { tells_of_loss(result, player) }
+  }
+
   var events = List<Event>()
   for player in before.players() {
     if not after.seats.has(player) { events.push(:left(player)) }
   }
 
-  for player in after.players() {
+  players = after.players()
+  for done, player in players {
+    invariant every earlier in players[..done] {
+      if before.is_present(earlier) and after.is_missing(earlier) { tells_of_loss(events, earlier) }
+    }
+
     if not before.seats.has(player) {
       events.push(:joined(player))
     } else if before.is_present(player) and after.is_missing(player) {
@@ -93,6 +104,11 @@ fn seat_changes(before: Roster, after: Roster) -> List<Event> {
 }
 
 fn claim_changes(before: Roster, after: Roster) -> List<Event> {
+  claim every event in result { input_in(event) is none }
+  claim every controller, candidates in after.claims {
+    before.claims.get(controller) == candidates or result.has(:claim_needed(controller, candidates))
+  }
+
   var events = List<Event>()
   for controller, _ in before.claims {
     if not after.claims.has(controller) { events.push(:claim_ended(controller)) }
@@ -126,6 +142,21 @@ pub spec fn is_addressed_for(event: Event, roster: Roster, id: DeviceId, control
       and roster.claims.has(controller)
     else => false
   }
+}
+
+// Whether events tell of each player who has gone missing, and each claim that's new or shorter.
+pub spec fn tells_of(events: [Event], before: Roster, after: Roster) -> Bool {
+  (every player, _ in after.seats {
+    if before.is_present(player) and after.is_missing(player) { tells_of_loss(events, player) }
+  })
+    and every controller, candidates in after.claims {
+      before.claims.get(controller) == candidates
+        or events.has(:claim_needed(controller, candidates))
+    }
+}
+
+pub spec fn tells_of_loss(events: [Event], player: Player) -> Bool {
+  events.has(:missing(player)) and events.has(:pause_requested(player, :disconnected))
 }
 
 // Whatever is sent to a control's recipient is labeled with its owner. That covers the releases.

@@ -88,6 +88,9 @@ pub type Roster {
     }
   }
 
+  // No claim outlasts its device.
+  claim every controller, _ in @claims { @devices.has(controller.id) }
+
   // The menu's owner is present, and an open menu has an owner if anyone is.
   claim if @menu_owner is some(owner) {
     @is_menu_open and @seats.get(owner) is some(:present(_))
