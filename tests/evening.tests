@@ -4,7 +4,7 @@ import controllers { Button, Control, Controller, Device, DeviceId, Event, Input
 import controllers { Joining, Session, Settings }
 import random { Rng }
 import ./game { Game }
-import ./helpers { keyboard, left_key, right_key, xbox_pad }
+import ./helpers { keyboard, left_key, pick, right_key, xbox_pad }
 
 // The real devices in the room. The first two pairs can't be told apart.
 const hardware: List<Device> = [
@@ -27,8 +27,6 @@ type Room {
   last_held: Map<Player, Int> = Map(),
   down: Set<(DeviceId, Control)> = Set(),
 }
-
-fn pick<T: Copy>(edit rng: Rng, choices: [T]) -> T { choices[rng.below(choices.size)] }
 
 fn Room.hear(edit self) -> List<Event> {
   events = @session.take_events()

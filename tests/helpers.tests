@@ -1,4 +1,5 @@
 import controllers { Button, Device, DeviceId, Event, Player, Session, Settings, Style }
+import random { Rng }
 import ../keys
 
 pub const pad_a = DeviceId(10)
@@ -35,3 +36,5 @@ pub fn with_players(count: Int, settings: Settings = Settings {}) -> Session {
 pub fn joins(player: Player, style: Style = :gamepad(:xbox)) -> List<Event> {
   [:joined(player), :style_changed(player, style)]
 }
+
+pub fn pick<T: Copy>(edit rng: Rng, choices: [T]) -> T { choices[rng.below(choices.size)] }

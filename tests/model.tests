@@ -1,0 +1,276 @@
+// A slow, plain session, written from README.md and NOTES.md. It shares no code with the package,
+// and has to stay that way. Of the events, it only works out input and pause requests.
+import controllers { Axis, Button, Control, Controller, Device, DeviceId, Event, Input, Joining }
+import controllers { Part, Player, Refusal, Settings, Style }
+import ./game { Listener }
+
+// `connection` is different each time that a device is plugged in, even under the same id.
+data Plugged { device: Device, connection: Int }
+data Place { controller: Controller, on: Plugged, is_missing: Bool = false }
+
+pub type Model {
+  settings: Settings,
+  pub joining: Joining = :any_button,
+  connections: Int = 0,
+  plugged: Map<DeviceId, Plugged> = Map(),
+  places: Map<Player, Place> = Map(),
+  pub claims: Map<Controller, List<Player>> = Map(),
+  pub is_menu_open: Bool = false,
+  pub menu_owner: Player? = none,
+  down: Set<(DeviceId, Button)> = Set(),
+  centered: Set<(DeviceId, Axis)> = Set(),
+  heard: Map<(DeviceId, Control), (Listener, Input)> = Map(),
+  pub events: List<Event> = [],
+}
+
+pub fn Model.new(take settings: Settings) -> Model { Model { settings } }
+
+pub fn Model.players(self) -> List<Player> { @places.keys().sorted() }
+
+pub fn Model.missing(self) -> List<Player> {
+  @players().filter(player => @places[player].is_missing)
+}
+
+pub fn Model.controller_of(self, player: Player) -> Controller? {
+  place = try @places.get(player)
+  if place.is_missing { none } else { place.controller }
+}
+
+fn Model.holder(self, controller: Controller) -> Player? {
+  @players().first_where(player => @controller_of(player) == controller)
+}
+
+fn Model.has_room(self) -> Bool { @places.size < @settings.max_players }
+
+fn Model.is_alone(self) -> Bool {
+  @places.size == 1 and not (@joining == :any_button and @has_room())
+}
+
+fn Model.is_split(self, id: DeviceId) -> Bool {
+  @settings.split_keyboards and @plugged[id].device.kind == :keyboard
+}
+
+fn Model.controller_at(self, id: DeviceId, control: Control) -> Controller {
+  if not @is_split(id) { return Controller { id } }
+  is_left = @settings.left_keys.any(key => control == :button(:key(key)))
+  Controller { id, part: if is_left { :left_half } else { :right_half } }
+}
+
+pub fn Model.owner(self, id: DeviceId, control: Control) -> Player? {
+  if not @plugged.has(id) { return none }
+  if @is_alone() {
+    return @players().first_where(player => @controller_of(player)?.id == id)
+  }
+
+  @holder(@controller_at(id, control))
+}
+
+pub fn Model.style(self, player: Player) -> Style? {
+  place = try @places.get(player)
+  if place.on.device.kind is :gamepad(family) { return :gamepad(family) }
+  :keyboard(if @is_alone() { :whole } else { place.controller.part })
+}
+
+fn Model.listener(self, id: DeviceId, control: Control) -> Listener? {
+  if @owner(id, control) is some(player) {
+    return if @menu_owner == player { :menu(player) } else { :game(player) }
+  }
+
+  if not @plugged.has(id) or not @claims.has(@controller_at(id, control)) { return none }
+  :prompt(@controller_at(id, control))
+}
+
+fn Model.send(edit self, listener: Listener, input: Input) {
+  @events.push(match listener {
+    :game(player) => :input(player, input)
+    :menu(player) => :menu_input(player, input)
+    :prompt(controller) => :claim_input(controller, input)
+  })
+}
+
+fn at_rest(control: Control) -> Input {
+  match control {
+    :button(button) => :released(button)
+    :axis(axis) => :moved(axis, 0)
+  }
+}
+
+// Brings the claims, the menu and what's held into line with the places.
+pub fn Model.settle(edit self) {
+  for controller, candidates in copy @claims {
+    @claims[controller] = candidates.filter(player => @missing().has(player))
+    is_free = @plugged.has(controller.id) and @holder(controller) is none
+    if not is_free or @claims[controller].is_empty() { @claims.swap_remove(controller) }
+  }
+
+  present = @players().filter(player => not @places[player].is_missing)
+  if not @is_menu_open {
+    @menu_owner = none
+  } else if not present.any(player => @menu_owner == player) {
+    @menu_owner = present.first()
+  }
+
+  for (id, control), (listener, _) in copy @heard {
+    if @listener(id, control) == listener { continue }
+    @send(listener, at_rest(control))
+    @heard.swap_remove((id, control))
+  }
+}
+
+fn hints_differ(a: Str, b: Str) -> Bool { a != "" and b != "" and a != b }
+
+// 0 for the very device, 1 for a lookalike and 2 for a stranger.
+fn distance(lost: Device, found: Device) -> Int {
+  kinds = [lost.kind, found.kind]
+  if kinds.count(kind => kind == :keyboard) == 1 or hints_differ(lost.serial, found.serial) {
+    return 2
+  }
+
+  families_differ = lost.kind != found.kind and not kinds.has(:gamepad(:generic))
+  is_another_make = families_differ or hints_differ(lost.model, found.model)
+  has_no_serial = lost.serial == "" or found.serial == ""
+  [is_another_make, has_no_serial].count(doubt => doubt)
+}
+
+fn Model.likeliest_first(self, found: Device) -> List<Player> {
+  @missing().sorted_by(player => {
+    lost = @places[player].on.device
+    (distance(lost, found), found.socket == "" or lost.socket != found.socket)
+  })
+}
+
+pub fn Model.connect(edit self, id: DeviceId, device: Device) {
+  if @plugged.get(id)?.device == device { return }
+  @disconnect(id)
+  @connections += 1
+  @plugged[id] = Plugged { device, connection: @connections }
+
+  best = @missing().map(player => distance(@places[player].on.device, device)).min() else return
+  if best == 2 { return }
+
+  owners =
+    @likeliest_first(device).filter(player => distance(@places[player].on.device, device) == best)
+  lost_devices = Set.of(owners.map(player => @places[player].on.connection))
+  for player in owners {
+    controller = Controller { id, part: @places[player].controller.part }
+    if lost_devices.size == 1 {
+      @places[player] = Place { controller, on: @plugged[id] }
+    } else {
+      @claims.get_or_insert(controller, []).push(player)
+    }
+  }
+
+  @settle()
+}
+
+pub fn Model.disconnect(edit self, id: DeviceId) {
+  holders = @players().filter(player => @controller_of(player)?.id == id)
+  for player in holders {
+    @places[player].is_missing = true
+    @events.push(:pause_requested(player, :disconnected))
+  }
+
+  @plugged.swap_remove(id)
+  @down.retain(((device, _)) => device != id)
+  @centered.retain(((device, _)) => device != id)
+  @settle()
+}
+
+pub fn Model.press(edit self, id: DeviceId, button: Button) {
+  if not @plugged.has(id) or not @down.add((id, button)) { return }
+
+  controller = @controller_at(id, :button(button))
+  if @holder(controller) is none and not @claims.has(controller) {
+    may_join = @has_room()
+      and (@joining == :any_button or (@joining is :only(buttons) and buttons.has(button)))
+    if not may_join and @is_alone() {
+      @pick_up(id, :button(button))
+    } else if not @missing().is_empty() {
+      @claims[controller] = @likeliest_first(@plugged[id].device)
+      return
+    } else if may_join {
+      expect @join(controller) succeeds
+      return
+    }
+  }
+
+  @pass_on(id, :button(button), :pressed(button))
+  if @listener(id, :button(button)) is some(:game(player)) and @settings.pause_buttons.has(button) {
+    @events.push(:pause_requested(player, :pause_button))
+  }
+}
+
+pub fn Model.release(edit self, id: DeviceId, button: Button) {
+  @down.swap_remove((id, button))
+  @pass_on(id, :button(button), :released(button))
+}
+
+pub fn Model.move(edit self, id: DeviceId, axis: Axis, value: i16) {
+  if not @plugged.has(id) { return }
+
+  is_trigger = axis == :left_trigger or axis == :right_trigger
+  reach =
+    F64(if is_trigger { Int(value) } else { Int(value).abs() }) / F64(@settings.push_threshold)
+  if reach < 0.5 { @centered.add((id, axis)) }
+  if reach >= 1.0 and @centered.swap_remove((id, axis)) and axis is not :other(_) {
+    @pick_up(id, :axis(axis))
+  }
+
+  @pass_on(id, :axis(axis), :moved(axis, value))
+}
+
+// A lone player moves to a control that's in nobody's use.
+fn Model.pick_up(edit self, id: DeviceId, control: Control) {
+  if @is_alone() and @listener(id, control) is none {
+    expect @assign(@players()[0], @controller_at(id, control)) succeeds
+  }
+}
+
+fn Model.pass_on(edit self, id: DeviceId, control: Control, input: Input) {
+  listener = @listener(id, control) else return
+  last = if @heard.get((id, control)) is some((_, held)) { held } else { at_rest(control) }
+  if input == last { return }
+
+  @send(listener, input)
+  @heard[(id, control)] = (listener, input)
+  if input == at_rest(control) { @heard.swap_remove((id, control)) }
+}
+
+pub fn Model.release_all(edit self) {
+  for (id, control), _ in copy @heard { @pass_on(id, control, at_rest(control)) }
+  @down.clear()
+}
+
+fn Model.put(edit self, player: Player, controller: Controller) fails Refusal {
+  if not @plugged.has(controller.id) or @is_split(controller.id) == (controller.part == :whole) {
+    fail :no_such_controller
+  }
+
+  if (@holder(controller) else player) != player { fail :controller_taken }
+  @places[player] = Place { controller, on: @plugged[controller.id] }
+  @settle()
+}
+
+pub fn Model.assign(edit self, player: Player, controller: Controller) fails Refusal {
+  if not @places.has(player) { fail :no_such_player }
+  @put(player, controller)
+}
+
+pub fn Model.join(edit self, controller: Controller) -> Player fails Refusal {
+  if not @has_room() { fail :full }
+  var player: Player = 1
+  while @places.has(player) { player += 1 }
+  @put(player, controller)
+  player
+}
+
+pub fn Model.leave(edit self, player: Player) fails Refusal {
+  if @places.swap_remove(player) is none { fail :no_such_player }
+  @settle()
+}
+
+pub fn Model.open_menu(edit self, player: Player) {
+  if not @is_menu_open { @menu_owner = player }
+  @is_menu_open = true
+  @settle()
+}
