@@ -1,5 +1,5 @@
 import controllers { Axis, DeviceId, Settings }
-import ./helpers { joins, pad_a, pad_b, pad_c, tap, with_players }
+import ./helpers { board, joins, left_key, pad_a, pad_b, pad_c, right_key, tap, with_players }
 
 test "a press joins, and only later presses reach the game" {
   var session = with_players(0)
@@ -22,6 +22,12 @@ test "nobody joins a full or closed session" {
   var closed = with_players(each(0, 2))
   closed.set_joining(:closed)
   expect tap(edit closed, pad_c) == []
+}
+
+test "four may join, unless the game says otherwise" {
+  var session = with_players(3)
+  _ = tap(edit session, board, left_key)
+  expect tap(edit session, board, right_key) == [] and session.players() == [1, 2, 3, 4]
 }
 
 test "joining can be kept to certain buttons" {

@@ -1,4 +1,4 @@
-import controllers { Controller, Settings }
+import controllers { Controller, Player, Settings }
 import ../keys
 import ./helpers { board, joins, left_key, right_key, tap, with_players }
 
@@ -26,6 +26,24 @@ test "the halves meet between T and Y" {
   expect session.owner(board, :button(:key(keys.letter(each('y', 'h', 'n', 'l'))))) == 2
   expect session.owner(board, :button(:key(keys.space))) == 1
   expect session.owner(board, :button(:key(keys.enter))) == 2
+}
+
+test "the left half is just the keys that a left hand covers" {
+  expect keys.left_half.sorted() == [
+    4, 5, 6, 7, 8, 9, 10, 20, 21, 22, 23, 25, 26, 27, 29,  // A to G, Q to T, V to X, and Z
+    30, 31, 32, 33, 34,  // 1 to 5
+    41, 43, 44, 53, 57,  // Escape, Tab, Space, the backtick and Caps Lock
+    58, 59, 60, 61, 62,  // F1 to F5
+    100, 224, 225, 226, 227,  // The key beside an ISO left Shift, and the left modifiers
+  ]
+}
+
+test "each half has a key that asks to pause" {
+  var session = with_players(0)
+  _ = tap(edit session, board, left_key)
+  _ = tap(edit session, board, right_key)
+  (key, player): (keys.Key, Player) = each((keys.escape, 1), (keys.pause, 2))
+  expect tap(edit session, board, :key(key)).has(:pause_requested(player, :pause_button))
 }
 
 test "letters have their USB numbers" {
