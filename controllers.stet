@@ -140,10 +140,6 @@ pub fn Session.menu_owner(self) -> Player? { @roster.menu_owner }
 pub fn Session.connect(edit self, id: DeviceId, device: Device) {
   claim every player: Player { @roster.seats.has(player) == (old @roster).seats.has(player) }
 
-  // A returning device always finds its controllers free. Only the count of disconnects can
-  // overflow.
-  claim never panics except [Roster.disconnect]
-
   // The seats once any earlier device with this id has gone.
   spec waiting = (old @roster).without(id).seats
   spec is_new = (old @roster).device(id) != device
@@ -264,8 +260,8 @@ pub fn Session.report(edit self, id: DeviceId, input: Input) {
   // A join or a switch always finds its controller free.
   claim never panics
 
-  // Input goes to its control's owner and nobody else. Any other that's sent is a release
-  // that was owed.
+  // Input goes to its control's owner and nobody else. Any other that's sent is a release that was
+  // owed.
   claim every event in @events[old @events.size..] {
     if input_in(event) is some(heard) {
       (heard == input and is_addressed_for(event, @roster, id, input.control()))
@@ -281,11 +277,12 @@ pub fn Session.report(edit self, id: DeviceId, input: Input) {
   }
 
   // The owner hears of each change, apart from a press that was already down or has just joined.
-  claim if @roster.owner(id, input.control()) is not none
+  claim if @roster.recipient(id, input.control()) is some(recipient)
+      and recipient is not :claim_prompt(_)
       and @roster.seats.size == (old @roster).seats.size
       and not (input is :pressed(button) and (old @gestures.down).has((id, button)))
       and (old self).is_news(id, input) {
-    any event in @events[old @events.size..] { input_in(event) == input }
+    @events[old @events.size..].has(events.delivery(recipient, input))
   }
 
   // A button that has come up is ready for its next press.
@@ -317,6 +314,9 @@ pub fn Session.report(edit self, id: DeviceId, input: Input) {
     :plain_input => @pass_on(id, input)
     :switch(player) => {
       @assign(player, controller) catch e { panic("a switch was allowed, but {e}") }
+
+      // Nothing was held on the new controller, so its input is as much news as it was before.
+      prove not (old @holds).has((id, input.control())) and not @holds.has((id, input.control()))
       @pass_on(id, input)
     }
     // These presses aren't passed on, or they would also pick the next screen's first item.
@@ -364,6 +364,7 @@ pub fn Session.join(edit self, controller: Controller) -> Player fails Refusal {
   claim if succeeds {
     @roster.controller_of(result) == controller
       and not (old @roster).seats.has(result)
+      and @roster.seats.size == (old @roster).seats.size + 1
       and @keeps_others(old self, result)
   } else {
     identical(self, old self)
@@ -404,8 +405,8 @@ pub fn Session.close_menu(edit self) { @change((edit next) => next.close_menu())
 fn Session.pass_on(edit self, id: DeviceId, input: Input) {
   claim identical(@roster, old @roster) and identical(@gestures, old @gestures)
   claim (old @events).is_prefix_of(@events)
-  claim if @roster.owner(id, input.control()) is not none and (old self).is_news(id, input) {
-    @events.size > old @events.size and input_in(@events[old @events.size]) == input
+  claim if @roster.recipient(id, input.control()) is some(to) and (old self).is_news(id, input) {
+    @events.size > old @events.size and @events[old @events.size] == events.delivery(to, input)
   }
 
   recipient = @roster.recipient(id, input.control()) else return

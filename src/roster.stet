@@ -247,8 +247,11 @@ pub fn Roster.set_joining(edit self, take joining: Joining) { @joining = joining
 // Gives a device back if it can only be one that was lost, and asks if it could be several.
 pub fn Roster.connect(edit self, id: DeviceId, device: Device) {
   require not @devices.has(id)
+  proved require not @devices.has(id)
 
+  // A returning device always finds its controllers free.
   claim never panics
+
   claim old @menu_owner is none or @menu_owner == old @menu_owner
   claim every player: Player { @seats.has(player) == (old @seats).has(player) }
 
@@ -394,6 +397,7 @@ fn Roster.seat(edit self, player: Player, controller: Controller) fails Refusal 
     other == player or @seats.get(other) == (old @seats).get(other)
   }
 
+  claim if succeeds and not (old @seats).has(player) { @seats.size == old @seats.size + 1 }
   claim identical(@devices, old @devices) and identical(@settings, old @settings)
   claim old @menu_owner is none or @menu_owner == old @menu_owner
 
