@@ -7,7 +7,7 @@ pub module
 
 import ./src/devices
 import ./src/events { input_in, is_addressed_for, tells_of, tells_of_loss }
-import ./src/gestures { Gestures, is_pushed }
+import ./src/gestures { Gestures, is_near_center, is_pushed }
 import ./src/roster { Recipient, Roster, is_named }
 import ./src/seats { could_be, is_one_loss, is_only_match }
 
@@ -82,6 +82,11 @@ pub type Session {
   // Sticks are judged by the game's own threshold, and its settings never change.
   claim @gestures.threshold == @roster.settings.push_threshold
   claim every pub method { identical(@roster.settings, old @roster.settings) }
+
+  // Only a report can show that an axis is centered.
+  claim every pub method except [report] {
+    every key in @gestures.centered { (old @gestures.centered).has(key) }
+  }
 
   // Nothing is remembered of a device that has gone, so the next one with its id starts afresh.
   claim every (id, _) in @gestures.centered { @roster.device(id) is not none }
@@ -298,6 +303,15 @@ pub fn Session.report(edit self, id: DeviceId, input: Input) {
     identical(@roster, old @roster)
       or (is_pushed(axis, value, @roster.settings.push_threshold)
         and (old @gestures.centered).has((id, axis)))
+  }
+
+  // A stick only counts as centered once it has been reported under half of the threshold.
+  claim every (device, axis) in @gestures.centered {
+    (old @gestures.centered).has((device, axis))
+      or (device == id
+        and input is :moved(moved, value)
+        and moved == axis
+        and (axis is :other(_) or is_near_center(axis, value, @roster.settings.push_threshold)))
   }
 
   // Among several players, input never gives away a place, or moves anyone.

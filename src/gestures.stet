@@ -80,7 +80,7 @@ pub spec fn is_pushed(axis: Axis, value: i16, threshold: Int) -> Bool {
   axis is not :other(_) and (value >= threshold or (value <= -threshold and not is_trigger))
 }
 
-spec fn is_near_center(axis: Axis, value: i16, threshold: Int) -> Bool {
+pub spec fn is_near_center(axis: Axis, value: i16, threshold: Int) -> Bool {
   is_trigger = axis is :left_trigger | :right_trigger
   2 * Int(value) < threshold and (2 * Int(value) > -threshold or is_trigger)
 }
