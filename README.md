@@ -48,18 +48,36 @@ An axis runs from -32,768 to 32,767 and rests at 0, triggers included. Values ar
 
 **Playing alone.** Unless any button would add a second player, a lone player moves to whichever device they press or push a stick on, and has both halves of a keyboard. **So call `set_joining` when your lobby ends,** or set `max_players` to 1.
 
-**Returning devices.** Give `connect` whichever of `serial`, `model` and `socket` you know. A different serial rules a missing player out, and so does a different model or family unless the serials match. If serial and model both fit, that beats any mere lookalike. If one lost device is left, its players get it back. If several are, you get `claim_needed`, with the likeliest player first. The socket only affects that order.
+**Returning devices.** Give `connect` whichever of `serial`, `model` and `socket` you know. A different serial rules a missing player out, and so does a different model or family unless the serials match. A generic pad fits any family, and a keyboard never fits a pad. If serial and model both fit, that beats any mere lookalike. If one lost device is left, its players get it back. If several are, you get `claim_needed`, with the likeliest player first. The socket only affects that order.
 
 **Spares.** While someone is missing, a press on any other free controller also gives `claim_needed`, unless it switches a lone player. Until you answer, that controller's input comes as `claim_input`.
 
 **Menus.** The owner's input comes as `menu_input`. Everyone else's still comes as `input`, which a paused game ignores. If the owner goes, the menu passes to the first player who is present.
 
 ## What's proved
-- No two players hold the same controller, and a physical control belongs to the player whose device or half it's on. It belongs to nobody else, apart from a lone player's other half.
-- A disconnect sends a release for everything that the session has recorded as held on that device, and no record outlasts its control's change of hands. That each press is recorded is only tested.
-- Connecting, disconnecting and input never remove a player. Among several players, input never moves one or gives away their place.
-- A returning device goes to a missing player only if the hints fit no other lost device, and otherwise each player that they fit is named in a claim. Leaving hints out never makes a device look like a stranger. The rest of how hints are weighed, and the event that announces the claim, are only tested.
-- No stick or trigger joins anyone, and one that's short of `push_threshold` changes nothing about who holds what.
-- The menu's owner is always present, and an open menu has one whenever anyone is present.
+These hold for any calls, in any order.
 
-All else is only tested, including joining, switching, button pictures, pauses, whose input reaches the menu, and the order of events. Besides examples, the tests play long random evenings against a game that knows only the events. That a join, a switch or a return always finds its controller free is checked at run time.
+**Ownership.** No two players hold the same controller, and there are never more than `max_players`. A physical control belongs to the player whose device or half it's on, and to nobody else, apart from a lone player's other half.
+
+**Input.** Input is labeled with its control's owner, and is `menu_input` just when they own the menu. The owner hears every change, apart from a press that adds a player and a press of a button that the session has recorded as down. A release clears that record. That nothing but a press sets it is only tested. The only input that the package makes up is a release, for whoever was holding that control.
+
+**Nothing sticks.** Each press or movement that the game is told of is recorded, and no call drops that record or hands the control over without sending its release. A disconnect releases all that's recorded on its device, and `release_all` releases everything.
+
+**Places.** Only `leave` removes a player, and just the one that it names. A disconnect makes that device's players missing, and nobody else, and `disconnect` sends `missing` and a pause request for each. Among several players, input never moves one or gives away their place. `assign` and `join` touch no other player's place, and a refused request changes nothing.
+
+**Returning devices.** `connect` gives a device to a missing player if the hints fit their lost device and no other, and only then. If they fit several, each of those players is named in a `claim_needed`. Two players count as having lost one device only if they had the halves of one keyboard when it went. Hints rule a device in or out as "How it decides" says. The order of the players in a claim is only tested.
+
+**Drift.** No stick or trigger joins anyone. One changes who holds what only by reaching the `push_threshold` that you gave, after it was reported under half of that on the same connection. An `other` axis never does.
+
+**Menus.** The menu's owner is always present, and an open menu has one whenever anyone is present. Opening a closed one for a player who is present gives it to them, and it's theirs until it's closed or they go.
+
+**No clashes.** `report` never panics, and a returning device always finds its controllers free.
+
+## What's only tested
+The proofs are about the session's state, and the events named above. These are only tested:
+- That a press does join, switch a lone player or raise a claim on a spare, that a push does switch, and when `assign` and `join` are accepted.
+- How claims shrink and end, and that a prompt gets its controller's input.
+- Which keys are on the left, button pictures, pause buttons, and who gets the menu when its owner goes.
+- The other events, the order of events, and the queries under "Ask".
+
+Besides examples, two tests make long runs of random calls. One checks the rules in NOTES.md with a game that knows only the events. The other compares the session's state, input and pause requests with a plain model, tests/model.tests, so change that too when a rule changes. Nothing has been tried with real controllers.
