@@ -27,6 +27,13 @@ test "a spare drives its own prompt, and the press that answers doesn't reach th
   expect session.controller_of(2) == spare
 }
 
+test "a player who goes missing later may claim the spare too" {
+  var session = asking()
+  session.disconnect(pad_a)
+  expect session.take_events()
+    == [:missing(1), :pause_requested(1, :disconnected), :claim_needed(spare, [1, 2])]
+}
+
 test "a stick on a spare raises no claim" {
   var session = with_players(2)
   session.disconnect(pad_b)

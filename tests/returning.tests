@@ -1,5 +1,6 @@
 import controllers { Controller, Device, DeviceId, Family, Session }
-import ./helpers { board, keyboard, left_key, pad_a, pad_b, right_key, tap, with_players, xbox_pad }
+import ./helpers { board, keyboard, left_key, pad_a, pad_b, pad_c, right_key, tap, with_players }
+import ./helpers { xbox_pad }
 
 const back = DeviceId(50)
 const returning = Controller { id: back }
@@ -116,6 +117,18 @@ test "answering one claim narrows the other, and doesn't settle it" {
   session.assign(2, Controller { id: pad_a })
   expect session.take_events()
     == [:returned(2), :claim_ended(Controller { id: pad_a }), :claim_needed(returning, [1])]
+}
+
+test "a pad that's back before it's reported gone can be claimed by its player" {
+  var session = with_players(2)
+  session.connect(pad_c, pad("3", "radio"))
+  _ = tap(edit session, pad_c)
+  session.disconnect(pad_a)
+  session.disconnect(pad_b)
+
+  session.connect(back, pad("3", "radio"))
+  session.disconnect(pad_c)
+  expect session.take_events().last() == :claim_needed(returning, [3, 1, 2])
 }
 
 test "a shared keyboard goes back to both of its players" {
