@@ -79,6 +79,11 @@ pub type Session {
     }
   }
 
+  // No call leaves a missing player out of an open claim, unless they were out of it already.
+  claim every pub method except [connect] {
+    every controller, _ in @roster.claims { @roster.overlooks_nobody(old @roster, controller) }
+  }
+
   // Sticks are judged by the game's own threshold, and its settings never change.
   claim @gestures.threshold == @roster.settings.push_threshold
   claim every pub method { identical(@roster.settings, old @roster.settings) }
@@ -169,7 +174,12 @@ pub fn Session.connect(edit self, id: DeviceId, device: Device) {
     }
   }
 
-  // The game is told of that claim.
+  // Nobody is left out of another device's claim, even if it was their device that had this id.
+  claim every controller, _ in @roster.claims {
+    controller.id == id or @roster.overlooks_nobody(old @roster, controller)
+  }
+
+  // The game is told of this device's claims.
   claim every controller, candidates in @roster.claims {
     if is_new and controller.id == id {
       @events[old @events.size..].has(:claim_needed(controller, candidates))

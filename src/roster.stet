@@ -272,6 +272,10 @@ pub fn Roster.connect(edit self, id: DeviceId, device: Device) {
     }
   }
 
+  claim every controller, _ in @claims {
+    controller.id == id or @overlooks_nobody(old self, controller)
+  }
+
   @devices[id] = device
   owners = possible_owners(@seats, device)
   if owners.all(((_, loss)) => loss.number == owners[0].1.number) {
@@ -295,7 +299,10 @@ fn Roster.give_back(edit self, id: DeviceId, owners: [(Player, Loss)]) {
     @seats.get(other) == (old @seats).get(other) or owners.any(((player, _)) => player == other)
   }
 
+  claim every controller, _ in @claims { @overlooks_nobody(old self, controller) }
+
   for done, (player, loss) in owners {
+    invariant every controller, _ in @claims { @overlooks_nobody(old self, controller) }
     invariant every (owner, lost) in owners {
       @seats.has(owner) and @is_open_to(owner, Controller { id, part: lost.part })
     }
@@ -400,6 +407,7 @@ fn Roster.seat(edit self, player: Player, controller: Controller) fails Refusal 
   claim if succeeds and not (old @seats).has(player) { @seats.size == old @seats.size + 1 }
   claim identical(@devices, old @devices) and identical(@settings, old @settings)
   claim old @menu_owner is none or @menu_owner == old @menu_owner
+  claim every claimed, _ in @claims { @overlooks_nobody(old self, claimed) }
 
   if not @has_controller(controller) { fail :no_such_controller }
   if @holder(controller) is some(holder) and holder != player { fail :controller_taken }
@@ -416,6 +424,10 @@ fn ask(edit claims: Claims, id: DeviceId, owners: [(Player, Loss)]) {
     is_named(claims, Controller { id, part: loss.part }, player)
   }
 
+  claim every controller, candidates in claims {
+    controller.id == id or (old claims).get(controller) == candidates
+  }
+
   for done, (player, loss) in owners {
     invariant every (named, lost) in owners[..done] {
       is_named(claims, Controller { id, part: lost.part }, named)
@@ -428,6 +440,12 @@ fn ask(edit claims: Claims, id: DeviceId, owners: [(Player, Loss)]) {
 // A claim that's left with one player stays open, since the controller may well have belonged to
 // the one who was withdrawn.
 fn withdraw(edit claims: Claims, player: Player) {
+  claim every controller, candidates in claims {
+    (old claims).get(controller) is some(earlier)
+      and (every other in earlier { other == player or candidates.has(other) })
+      and every other in candidates { other != player and earlier.has(other) }
+  }
+
   for _, edit candidates in claims { candidates.retain(candidate => candidate != player) }
   claims.retain((_, candidates) => not candidates.is_empty())
 }
@@ -449,6 +467,18 @@ spec fn Roster.is_open_to(self, player: Player, controller: Controller) -> Bool 
   @devices.get(controller.id) is some(device)
     and has_part(@settings, device, controller.part)
     and every other, seat in @seats { other == player or seat != :present(controller) }
+}
+
+// Whether a claim names every missing player, apart from any whom it had already left out while
+// they were missing.
+pub spec fn Roster.overlooks_nobody(self, before: Roster, controller: Controller) -> Bool {
+  every player, seat in @seats {
+    seat is :present(_)
+      or is_named(@claims, controller, player)
+      or (before.is_missing(player)
+        and before.claims.has(controller)
+        and not is_named(before.claims, controller, player))
+  }
 }
 
 pub spec fn is_named(claims: Claims, controller: Controller, player: Player) -> Bool {

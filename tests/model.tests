@@ -174,6 +174,11 @@ pub fn Model.disconnect(edit self, id: DeviceId) {
   @down.retain(((device, _)) => device != id)
   @centered.retain(((device, _)) => device != id)
   @settle()
+
+  for controller, candidates in copy @claims {
+    everyone = @likeliest_first(@plugged[controller.id].device)
+    @claims[controller] = everyone.filter(player => (candidates + holders).has(player))
+  }
 }
 
 pub fn Model.press(edit self, id: DeviceId, button: Button) {
