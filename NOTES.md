@@ -19,7 +19,7 @@
 - When a control changes hands, as when its player opens or closes the menu, it's released first. A button then needs a fresh press, and an axis resumes at its next report.
 - Repeated reports are dropped. Input and disconnects from a device that isn't connected are ignored.
 - A stick or a trigger switches a lone player only by going from under half of `push_threshold` to all of it. An `other` axis never does. A device that has just connected has to report under half first.
-- A claim never grows. A player who goes missing after it was raised isn't added to it, though the game may still `assign` them its controller.
+- A player who goes missing is added to every open claim, whatever the hints say, since they may pick up its controller. `claim_needed` comes again with the new list.
 - A claim that has shrunk to one player stays open until it's answered. It ends by itself when its controller goes or none of its players is still missing.
 - With one device lost, a lookalike that connects is taken for it, even with no hints. The game can correct that with `assign`.
 - A pad that connects again before its old connection is reported gone counts as a spare, so its player presses a button and claims it.

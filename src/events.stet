@@ -17,7 +17,7 @@ pub type Event =
   | pause_requested(Player, PauseReason)
   | menu_owner_changed(Player?)
   // Ask which of these players has this controller. The likeliest is first. It comes again
-  // whenever the list gets shorter.
+  // whenever the list changes.
   | claim_needed(Controller, List<Player>)
   | claim_input(Controller, Input)  // For the prompt that asks.
   | claim_ended(Controller)
@@ -144,7 +144,7 @@ pub spec fn is_addressed_for(event: Event, roster: Roster, id: DeviceId, control
   }
 }
 
-// Whether events tell of each player who has gone missing, and each claim that's new or shorter.
+// Whether events tell of each player who has gone missing, and each claim that's new or changed.
 pub spec fn tells_of(events: [Event], before: Roster, after: Roster) -> Bool {
   (every player, _ in after.seats {
     if before.is_present(player) and after.is_missing(player) { tells_of_loss(events, player) }

@@ -329,6 +329,7 @@ pub fn Roster.disconnect(edit self, id: DeviceId) {
     }
   }
 
+  widen(edit @claims, @seats, @devices, @disconnects)
   if @is_menu_open { @menu_owner = stand_in(@seats, @menu_owner) }
 }
 
@@ -435,6 +436,34 @@ fn ask(edit claims: Claims, id: DeviceId, owners: [(Player, Loss)]) {
 
     claims.get_or_insert(Controller { id, part: loss.part }, []).push(player)
   }
+}
+
+// Adds the players who went missing in one disconnect to each open claim, since they may have its
+// controller or pick it up. The likeliest stays first.
+fn widen(edit claims: Claims, seats: Seats, devices: Map<DeviceId, Device>, loss_number: Int) {
+  claim every controller, candidates in claims {
+    (old claims).get(controller) is some(earlier) and every player, seat in seats {
+      if seat is :missing(loss) and (earlier.has(player) or loss.number == loss_number) {
+        candidates.has(player)
+      }
+    }
+  }
+
+  for controller, edit candidates in claims {
+    candidates = widened(candidates, seats, devices[controller.id], loss_number)
+  }
+}
+
+fn widened(candidates: [Player], seats: Seats, device: Device, loss_number: Int) -> List<Player> {
+  claim every player, seat in seats {
+    if seat is :missing(loss) and (candidates.has(player) or loss.number == loss_number) {
+      result.has(player)
+    }
+  }
+
+  losses_by_likeness(seats, device)
+    .filter(((player, loss)) => candidates.has(player) or loss.number == loss_number)
+    .map(((player, _)) => player)
 }
 
 // A claim that's left with one player stays open, since the controller may well have belonged to
