@@ -37,3 +37,35 @@ test "everyone gets their own controller back" {
       nobody drives the pause menu
     """
 }
+
+const pad = Device { kind: :gamepad(:xbox) }
+
+// Runs a frame of the game, and returns what it showed.
+fn frame(edit session: Session) -> Text {
+  var stdout = FakeStdout.new()
+  with Console = edit stdout { show(edit session, "") }
+  stdout.out.utf8_lossy()
+}
+
+// Each player joined on the device with their number. All of those have gone, and are back.
+fn all_woken(count: Int, device: Device, button: Button) -> Session {
+  var session = Session.new()
+  for number in 1..=count {
+    session.connect(DeviceId(number), device)
+    session.report(DeviceId(number), :pressed(button))
+  }
+
+  for number in 1..=count { session.disconnect(DeviceId(number)) }
+  for number in 1..=count { session.connect(DeviceId(number), device) }
+  session
+}
+
+test "two players who answer in one frame each get their own place" {
+  var session = all_woken(3, pad, :south)
+  expect frame(edit session).contains("Press left for P1, right for P2, up for P3")
+
+  session.report(DeviceId(1), :pressed(:left))
+  session.report(DeviceId(2), :pressed(:right))
+  _ = frame(edit session)
+  expect session.controller_of(2)?.id == DeviceId(2) and session.missing_players() == [3]
+}
