@@ -1,3 +1,4 @@
+import random
 import system { FakeLog, FakeStdout }
 
 test "everyone gets their own controller back" {
@@ -68,4 +69,29 @@ test "two players who answer in one frame each get their own place" {
   session.report(DeviceId(2), :pressed(:right))
   _ = frame(edit session)
   expect session.controller_of(2)?.id == DeviceId(2) and session.missing_players() == [3]
+}
+
+// What a person presses, given the last prompt that they've read.
+fn button_for(player: Int, shown: Str) -> Button {
+  prompt = shown.lines().last_where(line => line.contains("Who are you?")) else panic("no prompt")
+  names: List<(Text, Button)> = [("left", :left), ("right", :right), ("up", :up), ("down", :down)]
+  named = names.first_where(((name, _)) => prompt.contains("{name} for P{player}"))
+  (named else panic("the prompt leaves out P{player}")).1
+}
+
+test "whoever presses what a prompt said gets their own place, however late" (seed: Int) {
+  var rng = random.new(seed)
+  count = 2 + rng.below(3)
+  var session = all_woken(count, pad, :south)
+  var screens: List<Text> = [frame(edit session)]
+  var order = List.filled_by(count, index => index + 1)
+  rng.shuffle(edit order)
+  for player in order {
+    seen = screens[rng.below(screens.size)]
+    session.report(DeviceId(player), :pressed(button_for(player, seen)))
+    if rng.below(2) == 0 { screens.push(frame(edit session)) }
+  }
+
+  _ = frame(edit session)
+  expect order.all(player => session.controller_of(Player(player))?.id == DeviceId(player))
 }
