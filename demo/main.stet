@@ -35,18 +35,19 @@ fn handle(edit session: Session, event: Event) {
   }
 }
 
-// A claim names at most four players here, and each gets a direction on the pad.
+// Each of the four players has a direction of their own. A claim's list can change between a prompt
+// and its answer, so a position in that list could come to mean someone else.
 const directions: List<Button> = [:left, :right, :up, :down]
 
 fn choices(players: [Player]) -> Text {
-  List.filled_by(players.size, index => "{directions[index]} for P{players[index]}").join(", ")
+  players.map(player => "{directions[player - 1]} for P{player}").join(", ")
 }
 
 // An earlier event of the same frame may have ended the claim, so this asks the session again.
 fn answer(edit session: Session, controller: Controller, button: Button) {
   candidates = session.claims().get(controller) else return
-  choice = directions.find(button) else return
-  if candidates.get(choice) is some(player) { session.assign(player, controller) }
+  player = candidates.first_where(candidate => directions[candidate - 1] == button) else return
+  session.assign(player, controller)
 }
 
 fn say(text: Str) { Console.print("  {text}") }
