@@ -40,6 +40,7 @@ test "everyone gets their own controller back" {
 }
 
 const pad = Device { kind: :gamepad(:xbox) }
+const keyboard = Device { kind: :keyboard }
 
 // Runs a frame of the game, and returns what it showed.
 fn frame(edit session: Session) -> Text {
@@ -94,4 +95,25 @@ test "whoever presses what a prompt said gets their own place, however late" (se
 
   _ = frame(edit session)
   expect order.all(player => session.controller_of(Player(player))?.id == DeviceId(player))
+}
+
+test "a keyboard can answer its prompt" {
+  var session = all_woken(2, keyboard, :key(keys.enter))
+  expect frame(edit session).contains("Press left for P1, right for P2")
+
+  session.report(DeviceId(2), :pressed(:key(keys.right_arrow)))
+  _ = frame(edit session)
+  expect session.missing_players() == [1]
+}
+
+test "a player who paused with Escape can resume with it" {
+  var session = all_woken(1, keyboard, :key(keys.space))
+  _ = frame(edit session)
+  session.close_menu()
+  for is_paused in [true, false] {
+    session.report(DeviceId(1), :pressed(:key(keys.escape)))
+    session.report(DeviceId(1), :released(:key(keys.escape)))
+    _ = frame(edit session)
+    expect session.is_menu_open() == is_paused
+  }
 }
