@@ -1,3 +1,4 @@
+import controllers { Settings }
 import random
 import system { FakeLog, FakeStdout }
 
@@ -72,25 +73,48 @@ test "two players who answer in one frame each get their own place" {
   expect session.controller_of(2)?.id == DeviceId(2) and session.missing_players() == [3]
 }
 
+// Each kind of controller: its device, a button that joins on it, and what its buttons are called.
+data Gear { device: Device, join: Button, names: List<(Text, Button)> }
+
+const gears: List<Gear> = [
+  Gear {
+    device: pad,
+    join: :south,
+    names: [("left", :left), ("right", :right), ("up", :up), ("down", :down)],
+  },
+  Gear {
+    device: keyboard,
+    join: :key(keys.space),
+    names: [("A", :key(4)), ("D", :key(7)), ("W", :key(26)), ("S", :key(22))],
+  },
+  Gear {
+    device: keyboard,
+    join: :key(keys.enter),
+    names: [("left", :key(80)), ("right", :key(79)), ("up", :key(82)), ("down", :key(81))],
+  },
+]
+
 // What a person presses, given the last prompt that they've read.
-fn button_for(player: Int, shown: Str) -> Button {
+fn Gear.button_for(self, player: Int, shown: Str) -> Button {
   prompt = shown.lines().last_where(line => line.contains("Who are you?")) else panic("no prompt")
-  names: List<(Text, Button)> = [("left", :left), ("right", :right), ("up", :up), ("down", :down)]
-  named = names.first_where(((name, _)) => prompt.contains("{name} for P{player}"))
-  (named else panic("the prompt leaves out P{player}")).1
+  named = @names.first_where(((name, _)) => prompt.contains(" {name} for P{player}"))
+  (named else panic("the prompt gives P{player} no button that they have")).1
 }
 
 test "whoever presses what a prompt said gets their own place, however late" (seed: Int) {
   var rng = random.new(seed)
+  gear = gears[rng.below(gears.size)]
   count = 2 + rng.below(3)
-  var session = all_woken(count, pad, :south)
+  var session = all_woken(count, gear.device, gear.join)
   var screens: List<Text> = [frame(edit session)]
   var order = List.filled_by(count, index => index + 1)
   rng.shuffle(edit order)
   for player in order {
     seen = screens[rng.below(screens.size)]
-    session.report(DeviceId(player), :pressed(button_for(player, seen)))
-    if rng.below(2) == 0 { screens.push(frame(edit session)) }
+    session.report(DeviceId(player), :pressed(gear.button_for(player, seen)))
+    if rng.below(2) == 0 {
+      screens.push(screens[screens.size - 1] + frame(edit session))
+    }
   }
 
   _ = frame(edit session)
@@ -106,13 +130,14 @@ test "a keyboard can answer its prompt" {
   expect session.missing_players() == [1]
 }
 
-test "a player who paused with Escape can resume with it" {
-  var session = all_woken(1, keyboard, :key(keys.space))
+test "a player can resume with whichever button they paused with" {
+  button = each(Settings {}.pause_buttons)
+  var session = all_woken(1, if button is :key(_) { keyboard } else { pad }, button)
   _ = frame(edit session)
   session.close_menu()
   for is_paused in [true, false] {
-    session.report(DeviceId(1), :pressed(:key(keys.escape)))
-    session.report(DeviceId(1), :released(:key(keys.escape)))
+    session.report(DeviceId(1), :pressed(button))
+    session.report(DeviceId(1), :released(button))
     _ = frame(edit session)
     expect session.is_menu_open() == is_paused
   }
