@@ -1,7 +1,10 @@
 // Four friends sit down with assorted controllers, and batteries die halfway through. `main` stands
 // in for the platform and the players, and `handle` is what a game would write.
-import controllers { Button, Controller, Device, DeviceId, Event, Player, Session, Style }
+import controllers { Button, Controller, Device, DeviceId, Event, Part, Player, Session }
+import controllers { Settings, Style }
 import ../keys
+
+const settings = Settings {}
 
 fn confirm_picture(style: Style) -> Str {
   match style {
@@ -26,10 +29,14 @@ fn handle(edit session: Session, event: Event) {
     :pause_requested(player, _) => session.open_menu(player)
     :menu_owner_changed(some(player)) => say("P{player} drives the pause menu")
     :menu_owner_changed(none) => say("nobody drives the pause menu")
-    :menu_input(_, :pressed(:start)) if session.missing_players().is_empty() => session.close_menu()
+    :menu_input(_, :pressed(button)) if settings.pause_buttons.has(button) => {
+      if session.missing_players().is_empty() { session.close_menu() }
+    }
     :menu_input(_, _) => {}
 
-    :claim_needed(_, players) => say("Who are you? Press {choices(players)}")
+    :claim_needed(controller, players) => {
+      say("Who are you? Press {choices(players, controller.part)}")
+    }
     :claim_input(controller, :pressed(button)) => answer(edit session, controller, button)
     :claim_input(_, _) | :claim_ended(_) => {}
   }
@@ -37,17 +44,32 @@ fn handle(edit session: Session, event: Event) {
 
 // Each of the four players has a direction of their own. A claim's list can change between a prompt
 // and its answer, so a position in that list could come to mean someone else.
-const directions: List<Button> = [:left, :right, :up, :down]
+fn choice(player: Player, part: Part) -> (Text, Button) {
+  directions: List<(Text, Button)> = match part {
+    :whole => [("left", :left), ("right", :right), ("up", :up), ("down", :down)]
+    :left_half => [("A", letter('a')), ("D", letter('d')), ("W", letter('w')), ("S", letter('s'))]
+    :right_half => [
+      ("left", :key(keys.left_arrow)),
+      ("right", :key(keys.right_arrow)),
+      ("up", :key(keys.up_arrow)),
+      ("down", :key(keys.down_arrow)),
+    ]
+  }
 
-fn choices(players: [Player]) -> Text {
-  players.map(player => "{directions[player - 1]} for P{player}").join(", ")
+  directions[player - 1]
+}
+
+fn letter(name: u8) -> Button { :key(keys.letter(name)) }
+
+fn choices(players: [Player], part: Part) -> Text {
+  players.map(player => "{choice(player, part).0} for P{player}").join(", ")
 }
 
 // An earlier event of the same frame may have ended the claim, so this asks the session again.
 fn answer(edit session: Session, controller: Controller, button: Button) {
   candidates = session.claims().get(controller) else return
-  player = candidates.first_where(candidate => directions[candidate - 1] == button) else return
-  session.assign(player, controller)
+  chosen = candidates.first_where(player => choice(player, controller.part).1 == button) else return
+  session.assign(chosen, controller)
 }
 
 fn say(text: Str) { Console.print("  {text}") }
@@ -66,7 +88,7 @@ fn main() {
   xbox = Device { kind: :gamepad(:xbox), model: "045e:0b13" }
   sony = Device { kind: :gamepad(:playstation), model: "054c:0ce6", serial: "a0:5a:5e:11:22:33" }
 
-  var session = Session.new()
+  var session = Session.new(settings)
   for number, device in [xbox, xbox, sony, Device { kind: :keyboard }] {
     session.connect(DeviceId(number), device)
   }

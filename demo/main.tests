@@ -1,4 +1,3 @@
-import controllers { Settings }
 import random
 import system { FakeLog, FakeStdout }
 
@@ -131,7 +130,7 @@ test "a keyboard can answer its prompt" {
 }
 
 test "a player can resume with whichever button they paused with" {
-  button = each(Settings {}.pause_buttons)
+  button = each(settings.pause_buttons)
   var session = all_woken(1, if button is :key(_) { keyboard } else { pad }, button)
   _ = frame(edit session)
   session.close_menu()
