@@ -65,7 +65,7 @@ These hold for any calls, in any order.
 
 **Places.** Only `leave` removes a player, and just the one that it names. A disconnect makes that device's players missing, and nobody else, and `disconnect` sends `missing` and a pause request for each. Among several players, input never moves one or gives away their place. `assign` and `join` touch no other player's place, and a refused request changes nothing.
 
-**Returning devices.** `connect` gives a device to a missing player if the hints fit their lost device and no other, and only then. If they fit several, each of those players is named in a `claim_needed`. Two players count as having lost one device only if they had the halves of one keyboard when it went. Hints rule a device in or out as "How it decides" says.
+**Returning devices.** `connect` gives a device to a missing player if the hints fit their lost device and no other, and only then. On a shared keyboard, each gets the half that they had. If the hints fit several, each of those players is named in a `claim_needed`. Two players count as having lost one device only if they had the halves of one keyboard when it went. Hints rule a device in or out as "How it decides" says.
 
 **Claims.** A claim on a spare names every missing player, and a player who goes missing later is added to every open claim. Nobody is taken off an open claim while they're missing. The order of its players is only tested.
 

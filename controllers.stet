@@ -167,7 +167,7 @@ pub fn Session.connect(edit self, id: DeviceId, device: Device) {
   claim every player, seat in waiting {
     if is_new and seat is :missing(loss) and could_be(waiting, loss, device) {
       if is_only_match(waiting, loss, device) {
-        @roster.controller_of(player)?.id == id
+        @roster.controller_of(player) == Controller { id, part: loss.part }
       } else {
         is_named(@roster.claims, Controller { id, part: loss.part }, player)
       }

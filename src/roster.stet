@@ -265,7 +265,7 @@ pub fn Roster.connect(edit self, id: DeviceId, device: Device) {
   claim every player, seat in old @seats {
     if seat is :missing(loss) and could_be(old @seats, loss, device) {
       if is_only_match(old @seats, loss, device) {
-        @controller_of(player)?.id == id
+        @controller_of(player) == Controller { id, part: loss.part }
       } else {
         is_named(@claims, Controller { id, part: loss.part }, player)
       }
@@ -289,12 +289,15 @@ fn Roster.give_back(edit self, id: DeviceId, owners: [(Player, Loss)]) {
   proved require every (player, loss) in owners {
     @seats.has(player)
       and @is_open_to(player, Controller { id, part: loss.part })
-      and every (other, lost) in owners { other == player or lost.part != loss.part }
+      and every (other, lost) in owners { (other == player) == (lost.part == loss.part) }
   }
 
   claim never panics
   claim old @menu_owner is none or @menu_owner == old @menu_owner
-  claim every (player, _) in owners { @controller_of(player)?.id == id }
+  claim every (player, loss) in owners {
+    @controller_of(player) == Controller { id, part: loss.part }
+  }
+
   claim every other: Player {
     @seats.get(other) == (old @seats).get(other) or owners.any(((player, _)) => player == other)
   }
@@ -308,7 +311,10 @@ fn Roster.give_back(edit self, id: DeviceId, owners: [(Player, Loss)]) {
     }
 
     invariant old @menu_owner is none or @menu_owner == old @menu_owner
-    invariant every (seated, _) in owners[..done] { @controller_of(seated)?.id == id }
+    invariant every (seated, lost) in owners[..done] {
+      @controller_of(seated) == Controller { id, part: lost.part }
+    }
+
     invariant every other: Player {
       @seats.get(other) == (old @seats).get(other) or owners.any(((owner, _)) => owner == other)
     }
