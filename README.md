@@ -59,7 +59,7 @@ These hold for any calls, in any order.
 
 **Ownership.** No two players hold the same controller, and there are never more than `max_players`. A physical control belongs to the player whose device or half it's on, and to nobody else, apart from a lone player's other half.
 
-**Input.** Input is labeled with its control's owner, and is `menu_input` just when they own the menu. The owner hears every change, apart from a press that adds a player and a press of a button that the session has recorded as down. A release clears that record. That nothing but a press sets it is only tested. The only input that the package makes up is a release, for whoever was holding that control.
+**Input.** Input is labeled with its control's owner, and is `menu_input` just when they own the menu. The owner hears every change, apart from a press that adds a player and a second press of a button that hasn't been released. The only input that the package makes up is a release, for whoever was holding that control.
 
 **Nothing sticks.** Each press or movement that the game is told of is recorded, and no call drops that record or hands the control over without sending its release. A disconnect releases all that's recorded on its device, and `release_all` releases everything.
 

@@ -63,6 +63,11 @@ pub type Session {
     }
   }
 
+  // Only a report adds to the record of what's held.
+  claim every pub method except [report] {
+    every key, hold in @holds { (old @holds).get(key) == hold }
+  }
+
   // Only the game removes a player. The calls that may change a place each say how.
   claim every pub method except [leave] {
     every player, _ in (old @roster).seats { @roster.seats.has(player) }
@@ -91,6 +96,11 @@ pub type Session {
   // Only a report can show that an axis is centered.
   claim every pub method except [report] {
     every key in @gestures.centered { (old @gestures.centered).has(key) }
+  }
+
+  // Only a report can show that a button is down.
+  claim every pub method except [report] {
+    every key in @gestures.down { (old @gestures.down).has(key) }
   }
 
   // Nothing is remembered of a device that has gone, so the next one with its id starts afresh.
@@ -300,9 +310,21 @@ pub fn Session.report(edit self, id: DeviceId, input: Input) {
     @events[old @events.size..].has(events.delivery(recipient, input))
   }
 
-  // A button that has come up is ready for its next press.
-  claim if input is :released(button) {
-    not @gestures.down.has((id, button)) and not @holds.has((id, :button(button)))
+  // A control that has been let go is ready for its next use.
+  claim if input is :released(button) { not @gestures.down.has((id, button)) }
+  claim if input is :released(_) | :moved(_, 0) { not @holds.has((id, input.control())) }
+
+  // Only its own press makes a button count as down, so no other is dropped as a repeat.
+  claim every (device, button) in @gestures.down {
+    (old @gestures.down).has((device, button)) or (device == id and input == :pressed(button))
+  }
+
+  // Nothing is recorded that the game wasn't told, so no later change is mistaken for old news.
+  claim every key, hold in @holds {
+    (old @holds).get(key) == hold
+      or (key == (id, input.control())
+        and hold.input == input
+        and @events[old @events.size..].has(events.delivery(hold.recipient, input)))
   }
 
   // Only a press adds anyone.
