@@ -67,7 +67,7 @@ These hold for any calls, in any order.
 
 **Returning devices.** `connect` gives a device to a missing player if the hints fit their lost device and no other, and only then. On a shared keyboard, each gets the half that they had. If the hints fit several, each of those players is named in a `claim_needed`. Two players count as having lost one device only if they had the halves of one keyboard when it went. Hints rule a device in or out as "How it decides" says.
 
-**Claims.** A claim on a spare names every missing player, and a player who goes missing later is added to every open claim. Nobody is taken off an open claim while they're missing. The order of its players is only tested.
+**Claims.** A claim on a spare names every missing player, and a player who goes missing later is added to every open claim. Nobody is taken off an open claim while they're missing. A claim only names missing players, and is never for a controller that someone holds. The order of its players is only tested.
 
 **Drift.** No stick or trigger joins anyone. One changes who holds what only by reaching the `push_threshold` that you gave, after it was reported under half of that on the same connection. An `other` axis never does.
 
@@ -78,7 +78,7 @@ These hold for any calls, in any order.
 ## What's only tested
 The proofs are about the session's state, and the events named above. These are only tested:
 - That a press does join, switch a lone player or raise a claim on a spare, that a push does switch, and when `assign` and `join` are accepted.
-- How claims shrink and end, and that a prompt gets its controller's input.
+- When a claim ends, and that a prompt gets its controller's input.
 - Which keys are on the left, button pictures, pause buttons, and who gets the menu when its owner goes.
 - The other events, the order of events, and the queries under "Ask".
 

@@ -356,9 +356,16 @@ pub fn Session.report(edit self, id: DeviceId, input: Input) {
   gesture = @gestures.observe(id, input)
   if gesture is :repeat { return }
 
+  prove @roster.is_connected(controller)
+  prove input is :pressed(_) or gesture is not :press(_)
   match @roster.meaning(controller, gesture) {
     :plain_input => @pass_on(id, input)
     :switch(player) => {
+      prove if input is :moved(axis, value) {
+        is_pushed(axis, value, @roster.settings.push_threshold)
+          and (old @gestures.centered).has((id, axis))
+      }
+
       @assign(player, controller) catch e { panic("a switch was allowed, but {e}") }
 
       // Nothing was held on the new controller, so its input is as much news as it was before.
@@ -367,7 +374,11 @@ pub fn Session.report(edit self, id: DeviceId, input: Input) {
     }
     // These presses aren't passed on, or they would also pick the next screen's first item.
     :join => _ = @join(controller) catch e { panic("a press was admitted, but {e}") }
-    :ask => @change((edit next) => next.ask_about_spare(controller))
+    :ask => {
+      prove @roster.owner(id, input.control()) is none
+      @change((edit next) => next.ask_about_spare(controller))
+      prove @roster.owner(id, input.control()) is none
+    }
   }
 }
 

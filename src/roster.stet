@@ -91,6 +91,15 @@ pub type Roster {
   // No claim outlasts its device.
   claim every controller, _ in @claims { @devices.has(controller.id) }
 
+  // A prompt never offers the place of someone who is playing, or a controller that's in use.
+  claim every _, candidates in @claims {
+    every player in candidates { @seats.get(player) is some(:missing(_)) }
+  }
+
+  claim every _, seat in @seats {
+    if seat is :present(controller) { not @claims.has(controller) }
+  }
+
   // The menu's owner is present, and an open menu has an owner if anyone is.
   claim if @menu_owner is some(owner) {
     @is_menu_open and @seats.get(owner) is some(:present(_))
@@ -226,8 +235,16 @@ fn Roster.admits(self, button: Button) -> Bool {
 
 pub fn Roster.meaning(self, controller: Controller, gesture: Gesture) -> Meaning {
   claim result is :plain_input or every _, seat in @seats { seat != :present(controller) }
-  claim if result is :join { gesture is :press(_) and @seats.size < @settings.max_players }
-  claim if result is :switch(player) { @seats.has(player) and @seats.size == 1 }
+  claim result is :plain_input
+    or gesture is :press(_)
+    or (gesture is :push and result is :switch(_))
+  claim if result is :join { @seats.size < @settings.max_players }
+  claim if result is :switch(player) {
+    @seats.has(player)
+      and @seats.size == 1
+      and @controller_of(player)?.id != controller.id
+      and not @claims.has(controller)
+  }
 
   if gesture is :repeat | :incidental { return :plain_input }
   if @holder(controller) is not none or @claims.has(controller) { return :plain_input }
@@ -348,6 +365,8 @@ pub fn Roster.without(self, id: DeviceId) -> Roster {
 
 // Asks which missing player, if any, has picked up a spare controller.
 pub fn Roster.ask_about_spare(edit self, controller: Controller) {
+  proved require every _, seat in @seats { seat != :present(controller) }
+
   losses = losses_by_likeness(@seats, @devices[controller.id])
   @claims[controller] = losses.map(((player, _)) => player)
 }
@@ -358,6 +377,12 @@ pub fn Roster.dismiss_claim(edit self, controller: Controller) { @claims.swap_re
 pub fn Roster.join(edit self, controller: Controller) -> Player fails Refusal {
   // A newcomer never takes anyone's place.
   claim every player, seat in old @seats { @seats.get(player) == seat }
+
+  claim if (old self).has_room()
+      and (old self).is_connected(controller)
+      and (every _, seat in old @seats { seat != :present(controller) }) {
+    succeeds
+  }
 
   if not @has_room() { fail :full }
 
@@ -435,6 +460,12 @@ fn ask(edit claims: Claims, id: DeviceId, owners: [(Player, Loss)]) {
     controller.id == id or (old claims).get(controller) == candidates
   }
 
+  claim every controller, candidates in claims {
+    every named in candidates {
+      is_named(old claims, controller, named) or owners.any(((player, _)) => player == named)
+    }
+  }
+
   for done, (player, loss) in owners {
     invariant every (named, lost) in owners[..done] {
       is_named(claims, Controller { id, part: lost.part }, named)
@@ -455,6 +486,10 @@ fn widen(edit claims: Claims, seats: Seats, devices: Map<DeviceId, Device>, loss
     }
   }
 
+  claim every _, candidates in claims {
+    every player in candidates { seats.get(player) is some(:missing(_)) }
+  }
+
   for controller, edit candidates in claims {
     candidates = widened(candidates, seats, devices[controller.id], loss_number)
   }
@@ -466,6 +501,8 @@ fn widened(candidates: [Player], seats: Seats, device: Device, loss_number: Int)
       result.has(player)
     }
   }
+
+  claim every player in result { seats.get(player) is some(:missing(_)) }
 
   losses_by_likeness(seats, device)
     .filter(((player, loss)) => candidates.has(player) or loss.number == loss_number)
@@ -497,10 +534,13 @@ spec fn Roster.has_in_hand(self, player: Player, id: DeviceId, control: Control)
     }
 }
 
+pub spec fn Roster.is_connected(self, controller: Controller) -> Bool {
+  @devices.get(controller.id) is some(device) and has_part(@settings, device, controller.part)
+}
+
 // Whether a controller is connected, and no other player holds it.
 spec fn Roster.is_open_to(self, player: Player, controller: Controller) -> Bool {
-  @devices.get(controller.id) is some(device)
-    and has_part(@settings, device, controller.part)
+  @is_connected(controller)
     and every other, seat in @seats { other == player or seat != :present(controller) }
 }
 
