@@ -361,6 +361,7 @@ pub fn Session.report(edit self, id: DeviceId, input: Input) {
   match @roster.meaning(controller, gesture) {
     :plain_input => @pass_on(id, input)
     :switch(player) => {
+      // An axis only gets this far by a push.
       prove if input is :moved(axis, value) {
         is_pushed(axis, value, @roster.settings.push_threshold)
           and (old @gestures.centered).has((id, axis))
@@ -375,9 +376,9 @@ pub fn Session.report(edit self, id: DeviceId, input: Input) {
     // These presses aren't passed on, or they would also pick the next screen's first item.
     :join => _ = @join(controller) catch e { panic("a press was admitted, but {e}") }
     :ask => {
+      // No player is owed this press.
       prove @roster.owner(id, input.control()) is none
       @change((edit next) => next.ask_about_spare(controller))
-      prove @roster.owner(id, input.control()) is none
     }
   }
 }
