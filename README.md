@@ -79,7 +79,7 @@ These hold for any calls, in any order.
 The proofs are about the session's state, and the events named above. These are only tested:
 - That a press does join, switch a lone player or raise a claim on a spare, that a push does switch, and when `assign` and `join` are accepted.
 - When a claim ends, and that a prompt gets its controller's input.
-- Which keys are on the left, button pictures, pause buttons, and who gets the menu when its owner goes.
+- Which keys are on the left, button pictures, pause buttons, closing the menu, and who gets it when its owner goes.
 - The other events, the order of events, and the queries under "Ask".
 
 Besides examples, two tests make long runs of random calls. One checks the rules in NOTES.md with a game that knows only the events. The other compares the session's state, input and pause requests with a plain model, tests/model.tests, so change that too when a rule changes. Nothing has been tried with real controllers.
