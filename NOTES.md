@@ -1,14 +1,8 @@
 # Notes
 
 ## Open questions about the spec
-- **Does a press on an unused controller add a player, or switch the lone one to it?** The spec wants both, and the press looks the same. The game decides, by `set_joining`. A press that may join does, and any other switches.
-- **Who answers a claim?** The game does. The package lists the players that the controller may belong to, and passes on that controller's input so that it can drive a "Who are you?" prompt.
-- **May a missing player carry on with a spare controller?** Yes, by a claim, even if they're the only one missing, since whoever picked it up may be someone else.
 - **What if a pad connects again before its old connection is reported gone,** as when its cable is plugged in? It counts as another pad, even with the same serial, since cheap pads share theirs. If it looks like a missing player's, it's given to them, and its own player is left without one. If joining is open, a press on it adds a player. We could ask whenever a new device has the serial of one that's in use.
-- **Should we ask even when only one lost device fits?** We don't. So if a friend's identical pad wakes first, it takes my place, and my own pad is then just a free one. Asking would cost a prompt on every return without a serial.
-- **How far should hints be trusted when two players are missing?** As README.md says. So my pad goes to the other player unasked if it comes back by radio, with no serial, as the model that they lost. It also does if I lost it with no serial, and it comes back with the one that their cheap pad has too. The alternative is to always ask when several are missing.
 - **Is a stick that wanders past `push_threshold` drifting?** We take it as a push, so a badly worn spare can take a lone player from the pad that they're using. It still joins nobody. We could offer switching by buttons alone.
-- **Should two players be able to swap controllers?** `assign` refuses a controller that's held, so undoing a wrong answer to a claim may take a free controller, or `leave` and `join`. It could swap them instead.
 - **Should a stick or a trigger that's held through a pause resume by itself?** It doesn't. If the platform reports only changes, the menu's owner has no throttle until they move it again. We could send its last position when it changes hands.
 
 ## Rules that must always hold
@@ -21,13 +15,17 @@
 
 ## Other rules that a user would notice
 - Players are numbered from 1. A newcomer gets the lowest free number, and a missing player counts toward `max_players`. A place is kept with no time limit.
+- The game chooses between joining and switching, by `set_joining`. A press that may join does, and any other switches a lone player.
+- The game answers claims. The package only lists the players, and passes on that controller's input for a prompt.
+- A spare needs a claim, even if only one player is missing, since whoever picked it up may be someone else.
+- `assign` refuses a controller that's held, so two players can only swap by way of a free controller, or `leave` and `join`.
 - The press that joins or raises a claim isn't passed on. The press or push that switches a lone player is.
 - When a control changes hands, as when its player opens or closes the menu, it's released first. A button then needs a fresh press, and an axis resumes at its next report.
 - Repeated reports are dropped. Input and disconnects from a device that isn't connected are ignored.
 - A stick or a trigger switches a lone player only by going from under half of `push_threshold` to all of it. An `other` axis never does. A device that has just connected has to report under half first.
 - A player who goes missing is added to every open claim, whatever the hints say, since they may pick up its controller. `claim_needed` comes again with the new list.
 - A claim that has shrunk to one player stays open until it's answered. It ends by itself when its controller goes or none of its players is still missing.
-- With one device lost, a lookalike that connects is taken for it, even with no hints. The game can correct that with `assign`, once the right one is connected and free.
+- A device that fits only one lost device is given back unasked, even with no hints. Hints are trusted as README.md says, and it says when that picks the wrong player.
 - A pad that connects again before its old connection is reported gone isn't given back by itself. If it's still free once its player is missing, they can claim it.
 - A claim that `connect` raises leaves out the missing players whose hints rule that device out. After `dismiss_claim`, a press on it asks about them all.
 - After `release_all`, a button that's reported as down counts as a fresh press, even if it never came up.

@@ -50,6 +50,11 @@ An axis runs from -32,768 to 32,767 and rests at 0, triggers included. Values ar
 
 **Returning devices.** Give `connect` whichever of `serial`, `model` and `socket` you know. A different serial rules a missing player out, and so does a different model or family unless the serials match. A generic pad fits any family, and a keyboard never fits a pad. If serial and model both fit, that beats any mere lookalike. If one lost device is left, its players get it back. If several are, you get `claim_needed`, with the likeliest player first. The socket only affects that order.
 
+Trusting the hints picks the wrong player, unasked, in these cases. The game can correct it with `assign`, given a free controller.
+- Mine is the only pad that's lost, and a friend's identical one wakes first. It takes my place, and mine is then just a free one.
+- We've both lost our pads, and mine comes back with no serial, as the model that they lost and not the one that I did.
+- We've both lost our pads, mine with no serial, and it comes back with the serial that their cheap pad has too.
+
 **Spares.** While someone is missing, a press on any other free controller also gives `claim_needed`, unless it switches a lone player. Until you answer, that controller's input comes as `claim_input`. A claim's list can change while your prompt is up, so tie each choice to a player, and not to a position in the list.
 
 **Menus.** The owner's input comes as `menu_input`. Everyone else's still comes as `input`, which a paused game ignores. If the owner goes, the menu passes to the first player who is present.
