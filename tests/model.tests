@@ -13,6 +13,9 @@ pub type Model {
   pub joining: Joining = :any_button,
   connections: Int = 0,
   plugged: Map<DeviceId, Plugged> = Map(),
+  // For each second connection, the `connection` of its first.
+  first_of: Map<DeviceId, Int> = Map(),
+  ever_held: Set<Int> = Set(),
   places: Map<Player, Place> = Map(),
   pub claims: Map<Controller, List<Player>> = Map(),
   pub is_menu_open: Bool = false,
@@ -97,6 +100,7 @@ fn at_rest(control: Control) -> Input {
 
 // Brings the claims, the menu and what's held into line with the places.
 pub fn Model.settle(edit self) {
+  for _, place in @places { @ever_held.add(place.on.connection) }
   for controller, candidates in copy @claims {
     @claims[controller] = candidates.filter(player => @missing().has(player))
     is_free = @plugged.has(controller.id) and @holder(controller) is none
@@ -139,12 +143,27 @@ fn Model.likeliest_first(self, found: Device) -> List<Player> {
   })
 }
 
+fn share_a_serial(a: Device, b: Device) -> Bool {
+  a.kind != :keyboard and b.kind != :keyboard and a.serial != "" and a.serial == b.serial
+}
+
 pub fn Model.connect(edit self, id: DeviceId, device: Device) {
   if @plugged.get(id)?.device == device { return }
   @disconnect(id)
+  namesakes = @plugged.values().filter(other => share_a_serial(other.device, device))
   @connections += 1
   @plugged[id] = Plugged { device, connection: @connections }
 
+  alike = @places.values().filter(place => share_a_serial(place.on.device, device))
+  if namesakes.size == 1 and alike.size == 1 and alike[0].on == namesakes[0] {
+    @first_of[id] = namesakes[0].connection
+  } else {
+    @welcome_back(id)
+  }
+}
+
+fn Model.welcome_back(edit self, id: DeviceId) {
+  device = @plugged[id].device
   best = @missing().map(player => distance(@places[player].on.device, device)).min() else return
   if best == 2 { return }
 
@@ -170,7 +189,8 @@ pub fn Model.disconnect(edit self, id: DeviceId) {
     @events.push(:pause_requested(player, :disconnected))
   }
 
-  @plugged.swap_remove(id)
+  gone = @plugged.swap_remove(id) else return
+  @first_of.swap_remove(id)
   @down.retain(((device, _)) => device != id)
   @centered.retain(((device, _)) => device != id)
   @settle()
@@ -178,6 +198,12 @@ pub fn Model.disconnect(edit self, id: DeviceId) {
   for controller, candidates in copy @claims {
     everyone = @likeliest_first(@plugged[controller.id].device)
     @claims[controller] = everyone.filter(player => (candidates + holders).has(player))
+  }
+
+  for second, first in copy @first_of {
+    was_held = @ever_held.has(@plugged[second].connection)
+    is_skipped = was_held or @claims.has(Controller { id: second }) or holders.is_empty()
+    if first == gone.connection and not is_skipped { @welcome_back(second) }
   }
 }
 
