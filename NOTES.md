@@ -1,7 +1,8 @@
 # Notes
 
 ## Open questions about the spec
-- **What if a pad connects again before its old connection is reported gone,** as when its cable is plugged in? It counts as another pad, even with the same serial, since cheap pads share theirs. If it looks like a missing player's, it's given to them, and its own player is left without one. If joining is open, a press on it adds a player. We could ask whenever a new device has the serial of one that's in use.
+- **What if nobody holds a pad's first connection when it goes,** because its player has left or been assigned elsewhere? The second isn't matched, and stays free. Matching it could only give it another player's place, against rule 7.
+- **Should a third connection count as a second one?** It doesn't, since exactly one other pad has to have the serial. So if a cable is plugged in twice before either earlier connection is reported gone, the serial is taken for a shared one, and the pad can go to a missing lookalike's player.
 - **Is a stick that wanders past `push_threshold` drifting?** We take it as a push, so a badly worn spare can take a lone player from the pad that they're using. It still joins nobody. We could offer switching by buttons alone.
 - **Should a stick or a trigger that's held through a pause resume by itself?** It doesn't. If the platform reports only changes, the menu's owner has no throttle until they move it again. We could send its last position when it changes hands.
 
@@ -12,6 +13,7 @@
 4. If a returning device could be mine or another missing player's, we're asked, and nobody guesses.
 5. A drifting stick never joins anyone. Short of `push_threshold`, it never takes me away from the device that I'm using.
 6. Only one player drives a shared menu, and it's never stuck with someone who is missing while another could drive it.
+7. If my pad reports a serial of its own, plugging it in never gives it another missing player's place unasked.
 
 ## Other rules that a user would notice
 - Players are numbered from 1. A newcomer gets the lowest free number, and a missing player counts toward `max_players`. A place is kept with no time limit.
@@ -26,10 +28,9 @@
 - A player who goes missing is added to every open claim, whatever the hints say, since they may pick up its controller. `claim_needed` comes again with the new list.
 - A claim that has shrunk to one player stays open until it's answered. It ends by itself when its controller goes or none of its players is still missing.
 - A device that fits only one lost device is given back unasked, even with no hints. Hints are trusted as README.md says, and it says when that picks the wrong player.
-- A pad that connects again before its old connection is reported gone isn't given back by itself. If it's still free once its player is missing, they can claim it.
 - A claim that `connect` raises leaves out the missing players whose hints rule that device out. After `dismiss_claim`, a press on it asks about them all.
 - After `release_all`, a button that's reported as down counts as a fresh press, even if it never came up.
-- A menu that has passed to another player stays with them when its first owner returns.
+- A menu that has passed to another player stays with them when its first owner returns, even if a second connection brings them back in the same call.
 - A pause button's press is also passed on as input. From the menu's owner it asks for no pause. The package never resumes a game.
 - A missing player keeps the button pictures of the device that they lost.
 - A keyboard's left half runs up to 5, T, G and B, and has the space bar. Anything that isn't a left key is on the right.

@@ -55,6 +55,10 @@ Trusting the hints picks the wrong player, unasked, in these cases. The game can
 - We've both lost our pads, and mine comes back with no serial, as the model that they lost and not the one that I did.
 - We've both lost our pads, mine with no serial, and it comes back with the serial that their cheap pad has too.
 
+**Cables.** A pad that's plugged in may connect again before its old connection is reported gone. It's a second connection if exactly one other connected pad has its serial, a player holds that one, and no missing player lost a pad with that serial. Models may differ. Connecting gives it to nobody and raises no claim, but it's a free controller, so a press on it may still join, switch or raise one.
+
+When the first connection goes, its player goes missing and a pause is requested. Then, in the same call, the second is matched like any returning device. That's skipped if anyone has held it, if it has a claim open, or if nobody held the first any more. Cheap pads share serials, so this can pick a friend's idle pad.
+
 **Spares.** While someone is missing, a press on any other free controller also gives `claim_needed`, unless it switches a lone player. Until you answer, that controller's input comes as `claim_input`. A claim's list can change while your prompt is up, so tie each choice to a player, and not to a position in the list.
 
 **Menus.** The owner's input comes as `menu_input`. Everyone else's still comes as `input`, which a paused game ignores. If the owner goes, the menu passes to the first player who is present.

@@ -154,6 +154,7 @@ pub fn Session.menu_owner(self) -> Player? { @roster.menu_owner }
 
 // Reports a device, including one that was there when the game started. If it can only be a
 // device that a missing player lost, they get it back. If it could be several, a claim is needed.
+// A second connection of a pad that a player holds stays free until the first one goes.
 //
 // Reporting it again changes nothing, and a different device under the same id means that the first
 // has disconnected.
@@ -232,7 +233,7 @@ pub fn Session.connect(edit self, id: DeviceId, device: Device) {
 }
 
 // Reports that a device has gone. All that it was holding is released, and its player's place is
-// kept.
+// kept. If their pad has a second connection, that's then treated as a returning device.
 pub fn Session.disconnect(edit self, id: DeviceId) {
   claim every (device, control), hold in old @holds {
     if device == id {
@@ -275,8 +276,12 @@ pub fn Session.disconnect(edit self, id: DeviceId) {
 
   claim every player: Player { @roster.seats.has(player) == (old @roster).seats.has(player) }
 
+  successor = @roster.successor(id)
   @gestures.forget(id)
   @change((edit next) => next.disconnect(id))
+
+  // This is a change of its own, so that the game hears of the loss first.
+  if successor is some(second) { @change((edit next) => next.match_returning(second)) }
 }
 
 // Reports raw input. It may be only the changes, or every control on every frame. Input from a

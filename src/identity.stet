@@ -57,6 +57,11 @@ pub fn rank(lost: Device, found: Device) -> (Int, Bool) {
   (Int(likeness(lost, found)), compare_hints(lost.socket, found.socket) != :agree)
 }
 
+// Whether two pads report the same serial, whatever their models.
+pub fn share_a_serial(a: Device, b: Device) -> Bool {
+  a.kind != :keyboard and b.kind != :keyboard and compare_hints(a.serial, b.serial) == :agree
+}
+
 spec fn is_compatible(a: Str, b: Str) -> Bool { a == "" or b == "" or a == b }
 
 spec fn kinds_fit(a: Kind, b: Kind) -> Bool {

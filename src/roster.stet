@@ -2,6 +2,7 @@
 import ../keys { Key }
 import ./devices { Button, Control, Controller, Device, DeviceId, Part, Style }
 import ./gestures { Gesture, Threshold }
+import ./identity { share_a_serial }
 import ./seats {
   Loss, Player, Seats, could_be, is_only_match, losses_by_likeness, possible_owners, stand_in,
 }
@@ -50,6 +51,8 @@ pub type Roster {
   pub readonly settings: Settings,
   joining: Joining,
   devices: Map<DeviceId, Device>,
+  // The second connections that nobody has held yet, each under the id of its first.
+  second_connections: Map<DeviceId, DeviceId> = Map(),
   pub readonly seats: Seats,
   pub readonly claims: Claims,
   disconnects: Int = 0,
@@ -261,10 +264,37 @@ pub fn Roster.meaning(self, controller: Controller, gesture: Gesture) -> Meaning
 
 pub fn Roster.set_joining(edit self, take joining: Joining) { @joining = joining }
 
-// Gives a device back if it can only be one that was lost, and asks if it could be several.
+// A second connection waits for its first to go. Any other device may be one that was lost.
 pub fn Roster.connect(edit self, id: DeviceId, device: Device) {
   require not @devices.has(id)
   proved require not @devices.has(id)
+
+  first = @first_connection(device)
+  @devices[id] = device
+  if first is some(held) { @second_connections[held] = id } else { @match_returning(id) }
+}
+
+// The connection that a player already has, if this device seems to be their pad over again.
+fn Roster.first_connection(self, device: Device) -> DeviceId? {
+  if @seats.any((_, seat) => seat is :missing(loss) and share_a_serial(loss.device, device)) {
+    return none
+  }
+
+  [first] = @devices.keys().filter(id => share_a_serial(@devices[id], device)) else return none
+  if @holder(Controller { id: first }) is none { none } else { first }
+}
+
+// The second connection to match against the missing players when this one goes. There's none if
+// nobody holds this one, since the pad could then only be given someone else's place.
+pub fn Roster.successor(self, id: DeviceId) -> DeviceId? {
+  second = try @second_connections.get(id)
+  if @holder(Controller { id }) is none or @claims.has(Controller { id: second }) { return none }
+  second
+}
+
+// Gives a device back if it can only be one that was lost, and asks if it could be several.
+pub fn Roster.match_returning(edit self, id: DeviceId) {
+  spec device = old @devices[id]
 
   // A returning device always finds its controllers free.
   claim never panics
@@ -293,8 +323,7 @@ pub fn Roster.connect(edit self, id: DeviceId, device: Device) {
     controller.id == id or @overlooks_nobody(old self, controller)
   }
 
-  @devices[id] = device
-  owners = possible_owners(@seats, device)
+  owners = possible_owners(@seats, @devices[id])
   if owners.all(((_, loss)) => loss.number == owners[0].1.number) {
     @give_back(id, owners)
   } else {
@@ -345,6 +374,7 @@ fn Roster.give_back(edit self, id: DeviceId, owners: [(Player, Loss)]) {
 pub fn Roster.disconnect(edit self, id: DeviceId) {
   device = @devices.swap_remove(id) else return
   @claims.retain((controller, _) => controller.id != id)
+  @second_connections.retain((first, second) => first != id and second != id)
   @disconnects += 1
   for _, edit seat in @seats {
     if seat is :present(controller) and controller.id == id {
@@ -360,6 +390,7 @@ pub fn Roster.disconnect(edit self, id: DeviceId) {
 pub fn Roster.without(self, id: DeviceId) -> Roster {
   var next = copy self
   next.disconnect(id)
+  if @successor(id) is some(second) { next.match_returning(second) }
   next
 }
 
@@ -445,6 +476,7 @@ fn Roster.seat(edit self, player: Player, controller: Controller) fails Refusal 
   if @holder(controller) is some(holder) and holder != player { fail :controller_taken }
 
   @claims.swap_remove(controller)
+  @second_connections.retain((_, second) => second != controller.id)
   @seats[player] = :present(controller)
   withdraw(edit @claims, player)
   if @is_menu_open { @menu_owner = stand_in(@seats, @menu_owner) }

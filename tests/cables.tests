@@ -45,6 +45,89 @@ test "a pad that a cable turns into the model of another lost one needs a claim"
   expect session.missing_players() == [1, 2]
 }
 
+test "a serial that a missing player lost too is a returning pad's" {
+  var session = after_a_loss(pad("0"), pad("0"))
+  session.connect(pad_c, pad("0"))
+  expect session.take_events() == [:returned(2)]
+}
+
+test "a serial that two connected pads have, or only a free one, is a returning pad's" {
+  var session = after_a_loss(pad(each("0", "A")), pad())
+  session.connect(DeviceId(1), pad("0", "N"))
+  session.connect(pad_c, pad("0"))
+  expect session.take_events() == [:returned(2)]
+}
+
+test "a keyboard has no second connection" {
+  var session = Session.new()
+  session.connect(board, Device { kind: :keyboard, serial: "K" })
+  _ = tap(edit session, board)
+  session.connect(pad_c, Device { kind: :keyboard, serial: "K" })
+  session.disconnect(board)
+  expect session.missing_players() == [1]
+}
+
+test "a second connection that someone has held isn't matched" {
+  var session = Session.new()
+  session.connect(pad_a, pad("0"))
+  _ = tap(edit session, pad_a)
+  session.connect(pad_c, pad("0"))
+  expect tap(edit session, pad_c)[0] == :joined(2)
+  session.leave(2)
+
+  session.disconnect(pad_a)
+  expect session.missing_players() == [1] and session.free_controllers() == [cable]
+  expect session.claims().is_empty()
+}
+
+test "a second connection isn't matched while its claim is open" {
+  var session = after_a_loss(pad("A"), pad())
+  session.connect(pad_c, pad("A"))
+  expect tap(edit session, pad_c) == [:claim_needed(cable, [2])]
+
+  is_dismissed = each(true, false)
+  if is_dismissed { session.dismiss_claim(cable) }
+  session.disconnect(pad_a)
+  expect session.take_events().last()
+    == if is_dismissed { :returned(1) } else { :claim_needed(cable, [1, 2]) }
+}
+
+test "a second connection stays free if nobody holds the first when it goes" {
+  var session = after_a_loss(pad("A"), pad())
+  session.connect(pad_c, pad("A"))
+  session.leave(1)
+  session.disconnect(pad_a)
+  expect session.take_events() == [:left(1)] and session.free_controllers() == [cable]
+}
+
+test "a pad that takes a second connection's id isn't matched in its stead" {
+  var session = after_a_loss(pad("A"), pad("B"))
+  session.connect(pad_c, pad("A"))
+  session.connect(pad_c, pad())
+  expect session.take_events() == [:returned(2)]
+
+  session.disconnect(pad_a)
+  expect session.missing_players() == [1] and session.controller_of(2) == cable
+}
+
+test "the first connection lets go, and passes the menu on, before the second takes over" {
+  var session = after_a_loss(pad("A"), pad())
+  session.connect(pad_b, pad())
+  session.open_menu(1)
+  session.report(pad_a, :pressed(:south))
+  session.connect(pad_c, pad("A"))
+  _ = session.take_events()
+
+  if each(true, false) { session.disconnect(pad_a) } else { session.connect(pad_a, keyboard) }
+  expect session.take_events() == [
+    :menu_input(1, :released(:south)),
+    :missing(1),
+    :pause_requested(1, :disconnected),
+    :menu_owner_changed(2),
+    :returned(1),
+  ]
+}
+
 fn any_pad(edit rng: Rng, serial: Str) -> Device {
   Device {
     kind: :gamepad(pick(edit rng, Family.all)),

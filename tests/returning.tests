@@ -127,6 +127,7 @@ test "a pad that's back before it's reported gone can be claimed by its player" 
   session.disconnect(pad_b)
 
   session.connect(back, pad("3", "radio"))
+  _ = tap(edit session, back)
   session.disconnect(pad_c)
   expect session.take_events().last() == :claim_needed(returning, [3, 1, 2])
 }
