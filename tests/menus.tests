@@ -1,4 +1,4 @@
-import controllers { Settings }
+import controllers { Event, Session, Settings }
 import ./helpers { joins, pad_a, pad_b, pad_c, tap, with_players, xbox_pad }
 
 test "a pause button asks to pause, and then belongs to the menu" {
@@ -65,4 +65,44 @@ test "with nobody present, the menu waits for the first to return" {
   expect session.is_menu_open() and session.menu_owner() is none
   session.connect(pad_a, xbox_pad)
   expect session.take_events().last() == :menu_owner_changed(1)
+}
+
+// Player 1 paused at full throttle with south down, and has moved the stick in the menu.
+fn paused_mid_race() -> Session {
+  var session = with_players(1)
+  session.set_joining(:closed)
+  session.report(pad_a, :moved(:right_trigger, 32767))
+  session.report(pad_a, :moved(:left_x, 9000))
+  session.report(pad_a, :pressed(:south))
+  session.open_menu(1)
+  session.report(pad_a, :moved(:left_x, 0))
+  session.report(pad_a, :moved(:left_y, -12_000))
+  _ = session.take_events()
+  session
+}
+
+fn is_in_either_order(events: [Event], a: Event, b: Event) -> Bool {
+  events == [a, b] or events == [b, a]
+}
+
+test "closing the menu resumes its owner's axes, and not their buttons" {
+  var session = paused_mid_race()
+  session.close_menu()
+  events = session.take_events()
+  expect events[..2] == [:menu_input(1, :moved(:left_y, 0)), :menu_owner_changed(none)]
+  expect is_in_either_order(
+    events[2..],
+    :input(1, :moved(:right_trigger, 32767)),
+    :input(1, :moved(:left_y, -12_000)),
+  )
+
+  session.report(pad_a, :moved(:right_trigger, 32767))
+  expect session.take_events() == []
+
+  session.disconnect(pad_a)
+  expect is_in_either_order(
+    session.take_events()[..2],
+    :input(1, :moved(:right_trigger, 0)),
+    :input(1, :moved(:left_y, 0)),
+  )
 }
