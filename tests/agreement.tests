@@ -81,7 +81,7 @@ fn Pair.game_step(edit self, edit rng: Rng, id: DeviceId) {
     }
     2 => {
       @session.close_menu()
-      @model.is_menu_open = false
+      @model.close_menu()
     }
     3 => {
       @session.dismiss_claim(controller)

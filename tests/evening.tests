@@ -25,7 +25,7 @@ type Room {
   game: Game = Game {},
   plugged: Map<DeviceId, Int> = Map(),  // Positions in `hardware`.
   last_held: Map<Player, Int> = Map(),
-  down: Set<(DeviceId, Control)> = Set(),
+  down: Map<(DeviceId, Control), Input> = Map(),
 }
 
 fn Room.hear(edit self) -> List<Event> {
@@ -58,7 +58,7 @@ fn Room.plug(edit self, id: DeviceId, real: Int, has_hints: Bool) {
 fn Room.unplug(edit self, id: DeviceId) {
   holders = @game.players.filter(player => @session.controller_of(player)?.id == id)
   @plugged.swap_remove(id)
-  @down.retain(((device, _)) => device != id)
+  @down.retain(((device, _), _) => device != id)
   @session.disconnect(id)
   events = @hear()
   for player in holders { expect events.has(:pause_requested(player, :disconnected)) }
@@ -66,7 +66,7 @@ fn Room.unplug(edit self, id: DeviceId) {
 
 fn Room.touch(edit self, id: DeviceId, control: Control, input: Input) {
   is_release = input is :released(_) | :moved(_, 0)
-  is_fresh = @plugged.has(id) and not is_release and @down.add((id, control))
+  is_fresh = @plugged.has(id) and not is_release and @down.put((id, control), input) is none
   if is_release { @down.swap_remove((id, control)) }
 
   players_before = @session.players()
@@ -86,6 +86,22 @@ fn Room.touch(edit self, id: DeviceId, control: Control, input: Input) {
   }
 }
 
+// Whoever had the menu is back in the game with each stick where it really is.
+fn Room.close_menu(edit self) {
+  owner = @game.menu_owner
+  @session.close_menu()
+  resumed = @hear().filter(event => event is :input(_, _))
+
+  var really_held = List<Event>()
+  for (id, control), input in @down {
+    if owner is some(player) and control is :axis(_) and @session.owner(id, control) == player {
+      really_held.push(:input(player, input))
+    }
+  }
+
+  expect resumed == really_held
+}
+
 // The game's own requests are often ones that have to be refused.
 fn Room.request(edit self, edit rng: Rng, id: DeviceId) {
   player = Player(1 + rng.below(4))
@@ -93,7 +109,7 @@ fn Room.request(edit self, edit rng: Rng, id: DeviceId) {
   match rng.below(10) {
     0 => @session.set_joining(pick(edit rng, joinings))
     1 => @session.open_menu(player)
-    2 => @session.close_menu()
+    2 => @close_menu()
     3 => @session.dismiss_claim(controller)
     4 => _ = @session.join(controller)
     5 => {
@@ -146,7 +162,7 @@ fn Room.check_rules(edit self, max_players: Int) {
   // Whatever the game thinks is held really is, on a device that's still that listener's.
   for (listener, control) in @game.held {
     expect @down.any(
-      ((id, really_down)) => really_down == control and match listener {
+      ((id, really_down), _) => really_down == control and match listener {
         :game(player) | :menu(player) => @session.owner(id, control) == player
         :prompt(controller) => controller.id == id and @game.claims.has(controller)
       }

@@ -22,6 +22,8 @@ pub type Model {
   pub menu_owner: Player? = none,
   down: Set<(DeviceId, Button)> = Set(),
   centered: Set<(DeviceId, Axis)> = Set(),
+  // By `connection`.
+  positions: Map<(Int, Axis), i16> = Map(),
   heard: Map<(DeviceId, Control), (Listener, Input)> = Map(),
   pub events: List<Event> = [],
 }
@@ -239,6 +241,7 @@ pub fn Model.release(edit self, id: DeviceId, button: Button) {
 pub fn Model.move(edit self, id: DeviceId, axis: Axis, value: i16) {
   if not @plugged.has(id) { return }
 
+  @positions[(@plugged[id].connection, axis)] = value
   is_trigger = axis == :left_trigger or axis == :right_trigger
   reach =
     F64(if is_trigger { Int(value) } else { Int(value).abs() }) / F64(@settings.push_threshold)
@@ -270,6 +273,7 @@ fn Model.pass_on(edit self, id: DeviceId, control: Control, input: Input) {
 pub fn Model.release_all(edit self) {
   for (id, control), _ in copy @heard { @pass_on(id, control, at_rest(control)) }
   @down.clear()
+  @positions.clear()
 }
 
 fn Model.put(edit self, player: Player, controller: Controller) fails Refusal {
@@ -304,4 +308,19 @@ pub fn Model.open_menu(edit self, player: Player) {
   if not @is_menu_open { @menu_owner = player }
   @is_menu_open = true
   @settle()
+}
+
+pub fn Model.close_menu(edit self) {
+  owner = @menu_owner
+  @is_menu_open = false
+  @settle()
+
+  for id, plugged in copy @plugged {
+    for (connection, axis), value in copy @positions {
+      is_theirs = owner is not none and @owner(id, :axis(axis)) == owner
+      if is_theirs and connection == plugged.connection {
+        @pass_on(id, :axis(axis), :moved(axis, value))
+      }
+    }
+  }
 }
