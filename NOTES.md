@@ -4,7 +4,6 @@
 - **What if nobody holds a pad's first connection when it goes,** because its player has left or been assigned elsewhere? The second isn't matched, and stays free. Matching it could only give it another player's place, against rule 7.
 - **Should a third connection count as a second one?** It doesn't, since exactly one other pad has to have the serial. So if a cable is plugged in twice before either earlier connection is reported gone, the serial is taken for a shared one, and the pad can go to a missing lookalike's player.
 - **Is a stick that wanders past `push_threshold` drifting?** We take it as a push, so a badly worn spare can take a lone player from the pad that they're using. It still joins nobody. We could offer switching by buttons alone.
-- **Should a stick or a trigger that's held through a pause resume by itself?** It doesn't. If the platform reports only changes, the menu's owner has no throttle until they move it again. We could send its last position when it changes hands.
 
 ## Rules that must always hold
 1. No button, key or stick belongs to two players.
@@ -14,6 +13,7 @@
 5. A drifting stick never joins anyone. Short of `push_threshold`, it never takes me away from the device that I'm using.
 6. Only one player drives a shared menu, and it's never stuck with someone who is missing while another could drive it.
 7. If my pad reports a serial of its own, plugging it in never gives it another missing player's place unasked.
+8. Apart from releases, the only input that the package makes is an axis's true last position, for its owner. That's released like any other.
 
 ## Other rules that a user would notice
 - Players are numbered from 1. A newcomer gets the lowest free number, and a missing player counts toward `max_players`. A place is kept with no time limit.
@@ -22,7 +22,7 @@
 - A spare needs a claim, even if only one player is missing, since whoever picked it up may be someone else.
 - `assign` refuses a controller that's held, so two players can only swap by way of a free controller, or `leave` and `join`.
 - The press that joins or raises a claim isn't passed on. The press or push that switches a lone player is.
-- When a control changes hands, as when its player opens or closes the menu, it's released first. A button then needs a fresh press, and an axis resumes at its next report.
+- When a control changes hands, as when its player opens or closes the menu, it's released first. A button then needs a fresh press, and an axis resumes at its next report, unless `close_menu` sends it again.
 - Repeated reports are dropped. Input and disconnects from a device that isn't connected are ignored.
 - A stick or a trigger switches a lone player only by going from under half of `push_threshold` to all of it. An `other` axis never does. A device that has just connected has to report under half first.
 - A player who goes missing is added to every open claim, whatever the hints say, since they may pick up its controller. `claim_needed` comes again with the new list.

@@ -63,6 +63,8 @@ When the first connection goes, its player goes missing and a pause is requested
 
 **Menus.** The owner's input comes as `menu_input`. Everyone else's still comes as `input`, which a paused game ignores. If the owner goes, the menu passes to the first player who is present.
 
+When `close_menu` takes the menu from its owner, each of their axes is sent again as `input`, at its last reported value on that connection, after that call's other events. An axis is left out if that's 0, or if `release_all` has come since. Buttons need a fresh press, and no other change of hands sends anything again.
+
 ## What's proved
 These hold for any calls, in any order.
 

@@ -393,7 +393,7 @@ pub fn Session.report(edit self, id: DeviceId, input: Input) {
 pub fn Session.release_all(edit self) {
   claim @holds.is_empty() and @gestures.down.is_empty()
 
-  @gestures.forget_buttons()
+  @gestures.forget_held()
   for (_, control), hold in @holds {
     @events.push(events.delivery(hold.recipient, control.release()))
   }
@@ -462,7 +462,17 @@ pub fn Session.open_menu(edit self, player: Player) {
   @change((edit next) => next.open_menu(player))
 }
 
-pub fn Session.close_menu(edit self) { @change((edit next) => next.close_menu()) }
+// Closes the shared menu. Its owner's axes are then sent again as `input`, where they were last
+// reported, since the platform may not report them until they move. Buttons need a fresh press.
+pub fn Session.close_menu(edit self) {
+  owner = @roster.menu_owner
+  @change((edit next) => next.close_menu())
+  if owner is none { return }
+
+  for (id, axis), value in copy @gestures.positions {
+    if @roster.owner(id, :axis(axis)) == owner { @pass_on(id, :moved(axis, value)) }
+  }
+}
 
 // Sends input to whoever has its control, unless it tells them nothing new.
 fn Session.pass_on(edit self, id: DeviceId, input: Input) {

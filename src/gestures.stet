@@ -16,10 +16,12 @@ pub type Gestures {
   // The axes that have been near their center since they were last pushed. One that's stuck far
   // out, or trembles around the threshold, doesn't get back in.
   pub readonly centered: Set<(DeviceId, Axis)>,
+  // Where each axis that's away from 0 was last reported, whoever heard of it.
+  pub readonly positions: Map<(DeviceId, Axis), i16>,
 }
 
 pub fn Gestures.new(threshold: Threshold) -> Gestures {
-  Gestures { threshold, down: Set(), centered: Set() }
+  Gestures { threshold, down: Set(), centered: Set(), positions: Map() }
 }
 
 // Other axes never count, since they may be motion sensors or throttles that rest anywhere.
@@ -60,6 +62,8 @@ pub fn Gestures.observe(edit self, id: DeviceId, input: Input) -> Gesture {
       :incidental
     }
     :moved(axis, value) => {
+      if value == 0 { @positions.swap_remove((id, axis)) } else { @positions[(id, axis)] = value }
+
       distance = travel(axis, value)
       if distance * 2 < @threshold { @centered.add((id, axis)) }
       if distance >= @threshold and @centered.swap_remove((id, axis)) { :push } else { :incidental }
@@ -70,9 +74,13 @@ pub fn Gestures.observe(edit self, id: DeviceId, input: Input) -> Gesture {
 pub fn Gestures.forget(edit self, id: DeviceId) {
   @down.retain(((device, _)) => device != id)
   @centered.retain(((device, _)) => device != id)
+  @positions.retain(((device, _), _) => device != id)
 }
 
-pub fn Gestures.forget_buttons(edit self) { @down.clear() }
+pub fn Gestures.forget_held(edit self) {
+  @down.clear()
+  @positions.clear()
+}
 
 // A stick can be pushed either way, and a trigger only one way.
 pub spec fn is_pushed(axis: Axis, value: i16, threshold: Int) -> Bool {

@@ -1,4 +1,4 @@
-import controllers { Event, Session, Settings }
+import controllers { Controller, Event, Session, Settings }
 import ./helpers { joins, pad_a, pad_b, pad_c, tap, with_players, xbox_pad }
 
 test "a pause button asks to pause, and then belongs to the menu" {
@@ -105,4 +105,44 @@ test "closing the menu resumes its owner's axes, and not their buttons" {
     :input(1, :moved(:right_trigger, 0)),
     :input(1, :moved(:left_y, 0)),
   )
+}
+
+test "an axis isn't resumed after release_all, or from an earlier connection" {
+  var session = paused_mid_race()
+  if each(true, false) {
+    session.release_all()
+  } else {
+    session.disconnect(pad_a)
+    session.connect(pad_a, xbox_pad)
+  }
+
+  _ = session.take_events()
+  session.close_menu()
+  expect session.take_events() == [:menu_owner_changed(none)]
+}
+
+test "an axis is resumed whatever its kind, even if nobody heard it move" {
+  var session = with_players(2)
+  session.report(pad_c, :moved(:other(3), -5))
+  session.report(pad_b, :moved(:left_x, 100))
+  session.open_menu(1)
+  session.assign(1, Controller { id: pad_c })
+  _ = session.take_events()
+
+  session.close_menu()
+  session.close_menu()
+  expect session.take_events() == [:menu_owner_changed(none), :input(1, :moved(:other(3), -5))]
+}
+
+test "no other change of hands sends an axis again" {
+  var session = with_players(2)
+  session.report(pad_b, :moved(:left_x, 100))
+  session.report(pad_c, :moved(:left_x, 200))
+  session.open_menu(1)
+  _ = session.take_events()
+
+  session.assign(1, Controller { id: pad_c })
+  session.leave(1)
+  expect session.take_events()
+    == [:switched(1), :input(2, :moved(:left_x, 0)), :left(1), :menu_owner_changed(2)]
 }
