@@ -127,3 +127,32 @@ test "a game can choose how far a push has to go" {
   sweep(edit session, :left_x, [30_000])
   expect session.controller_of(1) == Controller { id: pad_b }
 }
+
+test "a worn spare doesn't take a lone player who is holding a key, and its push is spent" {
+  var session = with_players(0)
+  _ = tap(edit session, board, left_key)
+  session.set_joining(:closed)
+  session.report(board, :pressed(left_key))
+  _ = session.take_events()
+
+  sweep(edit session, :left_x, [0, 21_000])
+  expect session.take_events() == []
+
+  session.report(board, :released(left_key))
+  sweep(edit session, :left_x, [22_000])
+  expect session.take_events() == [:input(1, :released(left_key))]
+
+  sweep(edit session, :left_x, [0, 21_000])
+  expect session.take_events()
+    == [:switched(1), :style_changed(1, :gamepad(:xbox)), :input(1, :moved(:left_x, 21_000))]
+}
+
+test "a stick that's at the threshold keeps its player from a push, but not from a press" {
+  var session = playing_alone()
+  session.report(pad_a, :moved(:left_x, 20_000))
+  _ = session.take_events()
+
+  sweep(edit session, :left_x, [0, 21_000])
+  expect session.take_events() == []
+  expect tap(edit session, pad_b).has(:switched(1))
+}
