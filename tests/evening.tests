@@ -64,6 +64,13 @@ fn Room.unplug(edit self, id: DeviceId) {
   for player in holders { expect events.has(:pause_requested(player, :disconnected)) }
 }
 
+fn Room.is_holding_something(self, player: Player) -> Bool {
+  @down.any(((id, control), input) => {
+    is_slight = input is :moved(_, value) and -20_000 < value < 20_000
+    @session.owner(id, control) == player and not is_slight
+  })
+}
+
 fn Room.touch(edit self, id: DeviceId, control: Control, input: Input) {
   is_release = input is :released(_) | :moved(_, 0)
   is_fresh = @plugged.has(id) and not is_release and @down.put((id, control), input) is none
@@ -71,10 +78,15 @@ fn Room.touch(edit self, id: DeviceId, control: Control, input: Input) {
 
   players_before = @session.players()
   owner_before = @session.owner(id, control)
+  in_use = @session.players().filter(player => @is_holding_something(player))
   @session.report(id, input)
   events = @hear()
 
-  if input is not :pressed(_) { expect @session.players() == players_before }
+  if input is not :pressed(_) {
+    expect @session.players() == players_before
+    expect in_use.all(player => not events.has(:switched(player)))
+  }
+
   if input is :moved(_, value) and -20_000 < value < 20_000 {
     expect events.all(event => event is :input(_, _) | :menu_input(_, _) | :claim_input(_, _))
   }

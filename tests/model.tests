@@ -242,15 +242,29 @@ pub fn Model.move(edit self, id: DeviceId, axis: Axis, value: i16) {
   if not @plugged.has(id) { return }
 
   @positions[(@plugged[id].connection, axis)] = value
-  is_trigger = axis == :left_trigger or axis == :right_trigger
-  reach =
-    F64(if is_trigger { Int(value) } else { Int(value).abs() }) / F64(@settings.push_threshold)
+  reach = @reach(axis, value)
   if reach < 0.5 { @centered.add((id, axis)) }
   if reach >= 1.0 and @centered.swap_remove((id, axis)) and axis is not :other(_) {
-    @pick_up(id, :axis(axis))
+    if not @is_anyone_holding_something() { @pick_up(id, :axis(axis)) }
   }
 
   @pass_on(id, :axis(axis), :moved(axis, value))
+}
+
+fn Model.reach(self, axis: Axis, value: i16) -> F64 {
+  is_trigger = axis == :left_trigger or axis == :right_trigger
+  F64(if is_trigger { Int(value) } else { Int(value).abs() }) / F64(@settings.push_threshold)
+}
+
+fn Model.is_anyone_holding_something(self) -> Bool {
+  if @down.any(((id, button)) => @owner(id, :button(button)) is not none) { return true }
+
+  @positions.any(((connection, axis), value) => {
+    is_owned = @plugged.any(
+      (id, plugged) => plugged.connection == connection and @owner(id, :axis(axis)) is not none
+    )
+    is_owned and axis is not :other(_) and @reach(axis, value) >= 1.0
+  })
 }
 
 // A lone player moves to a control that's in nobody's use.
