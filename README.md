@@ -48,6 +48,8 @@ An axis runs from -32,768 to 32,767 and rests at 0, triggers included. Values ar
 
 **Playing alone.** Unless any button would add a second player, a lone player moves to whichever device they press or push a stick on, and has both halves of a keyboard. **So call `set_joining` when your lobby ends,** or set `max_players` to 1.
 
+A push doesn't switch them while their own device has a button down, or a stick or a trigger at `push_threshold`, in play or in the menu. A press still does. While they hold nothing, a worn stick that drifts from under half of `push_threshold` to all of it counts as a push.
+
 **Returning devices.** Give `connect` whichever of `serial`, `model` and `socket` you know. A different serial rules a missing player out, and so does a different model or family unless the serials match. A generic pad fits any family, and a keyboard never fits a pad. If serial and model both fit, that beats any mere lookalike. If one lost device is left, its players get it back. If several are, you get `claim_needed`, with the likeliest player first. The socket only affects that order.
 
 Trusting the hints picks the wrong player, unasked, in these cases. The game can correct it with `assign`, given a free controller.

@@ -365,6 +365,8 @@ pub fn Session.report(edit self, id: DeviceId, input: Input) {
   prove input is :pressed(_) or gesture is not :press(_)
   match @roster.meaning(controller, gesture) {
     :plain_input => @pass_on(id, input)
+    // This is taken for drift. The push is spent, so its axis has to go under half again.
+    :switch(player) if gesture is :push and @is_holding_something(player) => {}
     :switch(player) => {
       // An axis only gets this far by a push.
       prove if input is :moved(axis, value) {
@@ -472,6 +474,12 @@ pub fn Session.close_menu(edit self) {
   for (id, axis), value in copy @gestures.positions {
     if @roster.owner(id, :axis(axis)) == owner { @pass_on(id, :moved(axis, value)) }
   }
+}
+
+// This goes by what was reported, and not by `holds`. A trigger that's held through a pause has
+// been released to the game, but it's still in the player's hand.
+fn Session.is_holding_something(self, player: Player) -> Bool {
+  @roster.controller_of(player) is some(controller) and @gestures.is_in_use(controller.id)
 }
 
 // Sends input to whoever has its control, unless it tells them nothing new.

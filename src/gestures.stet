@@ -71,6 +71,12 @@ pub fn Gestures.observe(edit self, id: DeviceId, input: Input) -> Gesture {
   }
 }
 
+// Whether a device has a button down, or a stick or a trigger pushed to the threshold.
+pub fn Gestures.is_in_use(self, id: DeviceId) -> Bool {
+  @down.any(((device, _)) => device == id)
+    or @positions.any(((device, axis), value) => device == id and travel(axis, value) >= @threshold)
+}
+
 pub fn Gestures.forget(edit self, id: DeviceId) {
   @down.retain(((device, _)) => device != id)
   @centered.retain(((device, _)) => device != id)

@@ -1,4 +1,4 @@
-import controllers { Axis, Controller, Device, Session, Settings }
+import controllers { Axis, Controller, Device, Input, Session, Settings }
 import ./helpers { board, joins, left_key, pad_a, pad_b, pad_c, right_key, tap, with_players }
 
 fn playing_alone() -> Session {
@@ -155,4 +155,33 @@ test "a stick that's at the threshold keeps its player from a push, but not from
   sweep(edit session, :left_x, [0, 21_000])
   expect session.take_events() == []
   expect tap(edit session, pad_b).has(:switched(1))
+}
+
+test "what's held in the menu, or through its opening, keeps a player from a push" {
+  var session = playing_alone()
+  held: Input = each(:pressed(:south), :moved(:right_trigger, 32767), :moved(:left_y, -20_000))
+  if each(true, false) { session.open_menu(1) }
+  session.report(pad_a, held)
+  session.open_menu(1)
+  _ = session.take_events()
+
+  sweep(edit session, :left_x, [0, 21_000])
+  expect session.take_events() == []
+}
+
+test "a slight tilt, a resting trigger or a motion sensor keeps nobody from a push" {
+  var session = playing_alone()
+  (axis, value): (Axis, i16) = each((:left_x, 19_999), (:left_trigger, -32768), (:other(0), 32767))
+  session.report(pad_a, :moved(axis, value))
+  sweep(edit session, :left_x, [0, 21_000])
+  expect session.controller_of(1) == Controller { id: pad_b }
+}
+
+test "after release_all, a player holds nothing" {
+  var session = playing_alone()
+  session.report(pad_a, :pressed(:south))
+  session.report(pad_a, :moved(:left_x, 32767))
+  session.release_all()
+  sweep(edit session, :left_x, [0, 21_000])
+  expect session.controller_of(1) == Controller { id: pad_b }
 }
