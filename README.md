@@ -72,13 +72,15 @@ These hold for any calls, in any order.
 
 **Ownership.** No two players hold the same controller, and there are never more than `max_players`. A physical control belongs to the player whose device or half it's on, and to nobody else, apart from a lone player's other half.
 
-**Input.** Input is labeled with its control's owner, and is `menu_input` just when they own the menu. The owner hears every change, apart from a press that adds a player and a second press of a button that hasn't been released. The only input that the package makes up is a release, for whoever was holding that control.
+**Input.** Input is labeled with its control's owner, and is `menu_input` just when they own the menu. The owner hears every change, apart from a press that adds a player and a second press of a button that hasn't been released. The only input that the package makes up is a release, for whoever was holding that control, and the positions that `close_menu` sends. Those are just the last positions of the menu owner's axes, and each of them is sent.
 
 **Nothing sticks.** Each press or movement that the game is told of is recorded, and no call drops that record or hands the control over without sending its release. A disconnect releases all that's recorded on its device, and `release_all` releases everything.
 
-**Places.** Only `leave` removes a player, and just the one that it names. A disconnect makes that device's players missing, and nobody else, and `disconnect` sends `missing` and a pause request for each. Among several players, input never moves one or gives away their place. `assign` and `join` touch no other player's place, and a refused request changes nothing.
+**Places.** Only `leave` removes a player, and just the one that it names. A disconnect makes that device's players missing, and nobody else, before any second connection is matched. `disconnect` sends `missing` and a pause request for each. Among several players, input never moves one or gives away their place. `assign` and `join` touch no other player's place, and a refused request changes nothing.
 
-**Returning devices.** `connect` gives a device to a missing player if the hints fit their lost device and no other, and only then. On a shared keyboard, each gets the half that they had. If the hints fit several, each of those players is named in a `claim_needed`. Two players count as having lost one device only if they had the halves of one keyboard when it went. Hints rule a device in or out as "How it decides" says.
+**Returning devices.** Unless it's a second connection, `connect` gives a device to a missing player if the hints fit their lost device and no other, and only then. On a shared keyboard, each gets the half that they had. If the hints fit several, each of those players is named in a `claim_needed`. Two players count as having lost one device only if they had the halves of one keyboard when it went. Hints rule a device in or out as "How it decides" says.
+
+**Cables.** `connect` takes a pad for a second connection just when "How it decides" says so, and then gives it to nobody and raises no claim. When a disconnect matches one, it's by the rules for a returning device.
 
 **Claims.** A claim on a spare names every missing player, and a player who goes missing later is added to every open claim. Nobody is taken off an open claim while they're missing. A claim only names missing players, and is never for a controller that someone holds. The order of its players is only tested.
 
@@ -91,8 +93,9 @@ These hold for any calls, in any order.
 ## What's only tested
 The proofs are about the session's state, and the events named above. These are only tested:
 - That a press does join, switch a lone player or raise a claim on a spare, that a push does switch, and when `assign` and `join` are accepted.
+- That a second connection is matched when its first goes, and when that's skipped.
 - When a claim ends, and that a prompt gets its controller's input.
-- Which keys are on the left, button pictures, pause buttons, closing the menu, and who gets it when its owner goes.
+- Which keys are on the left, button pictures, pause buttons, and who gets the menu when its owner goes.
 - The other events, the order of events, and the queries under "Ask".
 
 Besides examples, two tests make long runs of random calls. One checks the rules in NOTES.md with a game that knows only the events. The other compares the session's state, input and pause requests with a plain model, tests/model.tests, so change that too when a rule changes. Nothing has been tried with real controllers.

@@ -8,8 +8,8 @@ pub module
 import ./src/devices
 import ./src/events { input_in, is_addressed_for, tells_of, tells_of_loss }
 import ./src/gestures { Gestures, is_near_center, is_pushed }
-import ./src/roster { Recipient, Roster, is_named }
-import ./src/seats { could_be, is_one_loss, is_only_match }
+import ./src/roster { Recipient, Roster }
+import ./src/seats { could_be }
 
 // What the platform reports.
 pub type Axis = devices.Axis
@@ -47,9 +47,10 @@ pub type Session {
   // Nobody is left holding a control that's no longer theirs.
   claim every (id, control), hold in @holds { @roster.recipient(id, control) == hold.recipient }
 
-  // No event is lost before it's taken, and only `report` makes any input but a release.
+  // No event is lost before it's taken. Only `report` and `close_menu` make any input but a
+  // release.
   claim every pub method except [take_events] { (old @events).is_prefix_of(@events) }
-  claim every pub method except [take_events, report] {
+  claim every pub method except [take_events, report, close_menu] {
     every event in @events[old @events.size..] {
       input_in(event) is none or (old self).is_owed(event)
     }
@@ -63,8 +64,8 @@ pub type Session {
     }
   }
 
-  // Only a report adds to the record of what's held.
-  claim every pub method except [report] {
+  // Only those two add to the record of what's held.
+  claim every pub method except [report, close_menu] {
     every key, hold in @holds { (old @holds).get(key) == hold }
   }
 
@@ -78,14 +79,14 @@ pub type Session {
   }
 
   // Nobody takes the menu from an owner who is present, unless the game closes it.
-  claim every pub method except [close_menu, connect] {
+  claim every pub method except [close_menu, connect, disconnect] {
     if (old @roster).menu_owner is some(owner) and @roster.is_present(owner) {
       @roster.menu_owner == owner
     }
   }
 
   // No call leaves a missing player out of an open claim, unless they were out of it already.
-  claim every pub method except [connect] {
+  claim every pub method except [connect, disconnect] {
     every controller, _ in @roster.claims { @roster.overlooks_nobody(old @roster, controller) }
   }
 
@@ -103,9 +104,17 @@ pub type Session {
     every key in @gestures.down { (old @gestures.down).has(key) }
   }
 
+  // An axis's position comes only from a report, and is kept until its device goes or all is
+  // released.
+  claim every _, value in @gestures.positions { value != 0 }
+  claim every pub method except [report, connect, disconnect, release_all] {
+    identical(@gestures.positions, old @gestures.positions)
+  }
+
   // Nothing is remembered of a device that has gone, so the next one with its id starts afresh.
   claim every (id, _) in @gestures.centered { @roster.device(id) is not none }
   claim every (id, _) in @gestures.down { @roster.device(id) is not none }
+  claim every (id, _), _ in @gestures.positions { @roster.device(id) is not none }
 
 // Starts with no devices and no players, and lets any button join.
 pub fn Session.new(settings: Settings = Settings {}) -> Session {
@@ -161,33 +170,29 @@ pub fn Session.menu_owner(self) -> Player? { @roster.menu_owner }
 pub fn Session.connect(edit self, id: DeviceId, device: Device) {
   claim every player: Player { @roster.seats.has(player) == (old @roster).seats.has(player) }
 
-  // The seats once any earlier device with this id has gone.
-  spec waiting = (old @roster).without(id).seats
+  // The roster once any earlier device with this id has gone.
+  spec before = (old @roster).after_handover(id)
+  spec waiting = before.seats
   spec is_new = (old @roster).device(id) != device
 
   claim if not is_new { identical(self, old self) }
 
-  // Only a player whose device this could be is affected, and only if it could be no other.
-  claim every player, seat in waiting {
-    if is_new and @roster.seats.get(player) != seat {
-      seat is :missing(loss) and is_only_match(waiting, loss, device)
-    }
-  }
-
-  // Such a player gets it back, or else is named in a claim.
-  claim every player, seat in waiting {
-    if is_new and seat is :missing(loss) and could_be(waiting, loss, device) {
-      if is_only_match(waiting, loss, device) {
-        @roster.controller_of(player) == Controller { id, part: loss.part }
-      } else {
-        is_named(@roster.claims, Controller { id, part: loss.part }, player)
-      }
+  // A second connection goes to nobody and raises no claim. Any other device is matched.
+  claim if is_new {
+    if before.first_connection(device) is some(first) {
+      identical(@roster.seats, waiting)
+        and identical(@roster.claims, before.claims)
+        and @roster.second_connections.get(first) == id
+    } else {
+      @roster.has_matched(waiting, id, device)
     }
   }
 
   // Nobody is left out of another device's claim, even if it was their device that had this id.
   claim every controller, _ in @roster.claims {
-    controller.id == id or @roster.overlooks_nobody(old @roster, controller)
+    controller.id == id
+      or (old @roster).successor(id) == controller.id
+      or @roster.overlooks_nobody(old @roster, controller)
   }
 
   // The game is told of this device's claims.
@@ -247,15 +252,30 @@ pub fn Session.disconnect(edit self, id: DeviceId) {
 
   claim @roster.device(id) is none
 
-  // Its players go missing, with a note of what they held, and nobody else is affected.
-  claim every player, seat in (old @roster).seats {
-    if seat is :present(controller) and controller.id == id {
-      @roster.seats.get(player) is some(:missing(loss))
-        and loss.device == (old @roster).device(id)
-        and loss.part == controller.part
+  spec waiting = (old @roster).without(id).seats
+
+  // Its players go missing, as `without` says, and any second connection is then matched.
+  claim if (old @roster).successor(id) is some(second) {
+    (old @roster).device(second) is some(device) and @roster.has_matched(waiting, second, device)
+  } else {
+    identical(@roster.seats, waiting)
+  }
+
+  claim identical(@roster, (old @roster).after_handover(id))
+
+  // Nobody is left out of a claim, unless it's the second connection's and its hints rule them out.
+  claim every controller, candidates in @roster.claims {
+    if (old @roster).successor(id) == controller.id {
+      @events[old @events.size..].has(:claim_needed(controller, candidates))
     } else {
-      @roster.seats.get(player) == seat
+      @roster.overlooks_nobody(old @roster, controller)
     }
+  }
+
+  // The menu stays with its owner, unless this was their device.
+  claim if (old @roster).menu_owner is some(owner)
+      and (old @roster).controller_of(owner)?.id != id {
+    @roster.menu_owner == owner
   }
 
   // The game is told, and asked to pause.
@@ -265,23 +285,27 @@ pub fn Session.disconnect(edit self, id: DeviceId) {
     }
   }
 
-  // They count as having lost one device, which is no other player's.
-  claim every player, _ in @roster.seats {
-    every other, _ in @roster.seats {
-      if (old @roster).controller_of(player)?.id == id {
-        is_one_loss(@roster.seats, player, other) == ((old @roster).controller_of(other)?.id == id)
-      }
-    }
-  }
-
   claim every player: Player { @roster.seats.has(player) == (old @roster).seats.has(player) }
 
   successor = @roster.successor(id)
   @gestures.forget(id)
   @change((edit next) => next.disconnect(id))
+  spec between = self
+  prove every controller, _ in @roster.claims { @roster.overlooks_nobody(old @roster, controller) }
+  prove successor is none or every controller, _ in @roster.claims { successor != controller.id }
+  prove every player, _ in (old @roster).seats {
+    if (old @roster).controller_of(player)?.id == id {
+      tells_of_loss(@events[old @events.size..], player)
+    }
+  }
 
   // This is a change of its own, so that the game hears of the loss first.
   if successor is some(second) { @change((edit next) => next.match_returning(second)) }
+  prove @events[old @events.size..]
+    == between.events[old @events.size..] + @events[between.events.size..]
+  prove every event in @events[between.events.size..] {
+    input_in(event) is none or (old self).is_owed(event)
+  }
 }
 
 // Reports raw input. It may be only the changes, or every control on every frame. Input from a
@@ -393,7 +417,7 @@ pub fn Session.report(edit self, id: DeviceId, input: Input) {
 // Releases everything on every device. Call it when the window loses focus, since the platform
 // won't report the buttons that come up after that.
 pub fn Session.release_all(edit self) {
-  claim @holds.is_empty() and @gestures.down.is_empty()
+  claim @holds.is_empty() and @gestures.down.is_empty() and @gestures.positions.is_empty()
 
   @gestures.forget_held()
   for (_, control), hold in @holds {
@@ -467,11 +491,52 @@ pub fn Session.open_menu(edit self, player: Player) {
 // Closes the shared menu. Its owner's axes are then sent again as `input`, where they were last
 // reported, since the platform may not report them until they move. Buttons need a fresh press.
 pub fn Session.close_menu(edit self) {
+  claim not @roster.is_menu_open
+
+  // Apart from releases, it sends just the last positions of the owner's axes.
+  claim every event in @events[old @events.size..] {
+    input_in(event) is none
+      or (old self).is_owed(event)
+      or any (id, axis), value in @gestures.positions {
+        event is :input(player, input)
+          and input == :moved(axis, value)
+          and (old @roster).menu_owner == player
+          and @roster.owner(id, :axis(axis)) == player
+      }
+  }
+
+  // Each of those is sent, and recorded so that it will be released.
+  claim every (id, axis), value in @gestures.positions {
+    if (old @roster).menu_owner is some(player) and @roster.owner(id, :axis(axis)) == player {
+      @events[old @events.size..].has(:input(player, :moved(axis, value)))
+        and @holds.get((id, :axis(axis)))?.input == :moved(axis, value)
+    }
+  }
+
+  // Nothing is recorded that the game wasn't told.
+  claim every key, hold in @holds {
+    (old @holds).get(key) == hold
+      or @events[old @events.size..].has(events.delivery(hold.recipient, hold.input))
+  }
+
   owner = @roster.menu_owner
   @change((edit next) => next.close_menu())
   if owner is none { return }
 
-  for (id, axis), value in copy @gestures.positions {
+  prove every (id, control), _ in @holds { @roster.owner(id, control) != owner }
+  positions = copy @gestures.positions
+  for (id, axis), value in positions {
+    invariant every (device, moved), position in @gestures.positions {
+      if owner is some(player) and @roster.owner(device, :axis(moved)) == player {
+        if _rest.has((device, moved)) {
+          not @holds.has((device, :axis(moved)))
+        } else {
+          @events[old @events.size..].has(:input(player, :moved(moved, position)))
+            and @holds.get((device, :axis(moved)))?.input == :moved(moved, position)
+        }
+      }
+    }
+
     if @roster.owner(id, :axis(axis)) == owner { @pass_on(id, :moved(axis, value)) }
   }
 }
@@ -521,6 +586,7 @@ fn Session.adopt(edit self, take next: Roster) {
   proved require identical(next.settings, @roster.settings)
   proved require every (id, _) in @gestures.centered { next.device(id) is not none }
   proved require every (id, _) in @gestures.down { next.device(id) is not none }
+  proved require every (id, _), _ in @gestures.positions { next.device(id) is not none }
 
   claim identical(@roster, old next) and identical(@gestures, old @gestures)
   claim tells_of(@events[old @events.size..], old @roster, @roster)

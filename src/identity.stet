@@ -59,6 +59,9 @@ pub fn rank(lost: Device, found: Device) -> (Int, Bool) {
 
 // Whether two pads report the same serial, whatever their models.
 pub fn share_a_serial(a: Device, b: Device) -> Bool {
+  claim result
+    == (a.kind is :gamepad(_) and b.kind is :gamepad(_) and a.serial == b.serial and a.serial != "")
+
   a.kind != :keyboard and b.kind != :keyboard and compare_hints(a.serial, b.serial) == :agree
 }
 

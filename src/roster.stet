@@ -4,7 +4,8 @@ import ./devices { Button, Control, Controller, Device, DeviceId, Part, Style }
 import ./gestures { Gesture, Threshold }
 import ./identity { share_a_serial }
 import ./seats {
-  Loss, Player, Seats, could_be, is_only_match, losses_by_likeness, possible_owners, stand_in,
+  Loss, Player, Seats, could_be, is_one_loss, is_only_match, losses_by_likeness, possible_owners,
+  stand_in,
 }
 
 pub data Settings {
@@ -52,7 +53,7 @@ pub type Roster {
   joining: Joining,
   devices: Map<DeviceId, Device>,
   // The second connections that nobody has held yet, each under the id of its first.
-  second_connections: Map<DeviceId, DeviceId> = Map(),
+  pub readonly second_connections: Map<DeviceId, DeviceId> = Map(),
   pub readonly seats: Seats,
   pub readonly claims: Claims,
   disconnects: Int = 0,
@@ -91,8 +92,22 @@ pub type Roster {
     }
   }
 
+  // A second connection has the serial of its first, and nobody holds it.
+  claim every first, second in @second_connections {
+    first != second
+      and @devices.get(first) is some(a)
+      and @devices.get(second) is some(b)
+      and share_a_serial(a, b)
+  }
+
+  claim every _, second in @second_connections {
+    every _, seat in @seats {
+      if seat is :present(controller) { controller.id != second }
+    }
+  }
+
   // No claim outlasts its device.
-  claim every controller, _ in @claims { @devices.has(controller.id) }
+  claim every controller, _ in @claims { @is_connected(controller) }
 
   // A prompt never offers the place of someone who is playing, or a controller that's in use.
   claim every _, candidates in @claims {
@@ -269,13 +284,33 @@ pub fn Roster.connect(edit self, id: DeviceId, device: Device) {
   require not @devices.has(id)
   proved require not @devices.has(id)
 
+  claim never panics
+  claim old @menu_owner is none or @menu_owner == old @menu_owner
+  claim every player: Player { @seats.has(player) == (old @seats).has(player) }
+  claim every controller, _ in @claims {
+    controller.id == id or @overlooks_nobody(old self, controller)
+  }
+
+  claim if (old self).first_connection(device) is some(first) {
+    identical(@seats, old @seats)
+      and identical(@claims, old @claims)
+      and @second_connections.get(first) == id
+  } else {
+    @has_matched(old @seats, id, device)
+  }
+
   first = @first_connection(device)
   @devices[id] = device
   if first is some(held) { @second_connections[held] = id } else { @match_returning(id) }
 }
 
 // The connection that a player already has, if this device seems to be their pad over again.
-fn Roster.first_connection(self, device: Device) -> DeviceId? {
+pub fn Roster.first_connection(self, device: Device) -> DeviceId? {
+  claim if result is some(first) { @is_second_of(first, device) }
+  claim every id, _ in @devices {
+    if @is_second_of(id, device) { result == id }
+  }
+
   if @seats.any((_, seat) => seat is :missing(loss) and share_a_serial(loss.device, device)) {
     return none
   }
@@ -294,6 +329,11 @@ pub fn Roster.successor(self, id: DeviceId) -> DeviceId? {
 
 // Gives a device back if it can only be one that was lost, and asks if it could be several.
 pub fn Roster.match_returning(edit self, id: DeviceId) {
+  proved require @devices.has(id)
+  proved require every _, seat in @seats {
+    if seat is :present(controller) { controller.id != id }
+  }
+
   spec device = old @devices[id]
 
   // A returning device always finds its controllers free.
@@ -302,23 +342,7 @@ pub fn Roster.match_returning(edit self, id: DeviceId) {
   claim old @menu_owner is none or @menu_owner == old @menu_owner
   claim every player: Player { @seats.has(player) == (old @seats).has(player) }
 
-  // Only a player whose device this could be is affected, and only if it could be no other.
-  claim every player, seat in old @seats {
-    @seats.get(player) == seat
-      or (seat is :missing(loss) and is_only_match(old @seats, loss, device))
-  }
-
-  // Such a player gets it back, or else is named in a claim.
-  claim every player, seat in old @seats {
-    if seat is :missing(loss) and could_be(old @seats, loss, device) {
-      if is_only_match(old @seats, loss, device) {
-        @controller_of(player) == Controller { id, part: loss.part }
-      } else {
-        is_named(@claims, Controller { id, part: loss.part }, player)
-      }
-    }
-  }
-
+  claim @has_matched(old @seats, id, device)
   claim every controller, _ in @claims {
     controller.id == id or @overlooks_nobody(old self, controller)
   }
@@ -386,16 +410,43 @@ pub fn Roster.disconnect(edit self, id: DeviceId) {
   if @is_menu_open { @menu_owner = stand_in(@seats, @menu_owner) }
 }
 
-// This roster after a disconnect, for claims to compare with.
+// This roster once a device has gone, for claims to compare with.
 pub fn Roster.without(self, id: DeviceId) -> Roster {
+  // Its players go missing, with a note of what they held, and nobody else is affected.
+  claim every player, seat in @seats {
+    if seat is :present(controller) and controller.id == id {
+      result.seats.get(player) is some(:missing(loss))
+        and loss.device == @device(id)
+        and loss.part == controller.part
+    } else {
+      result.seats.get(player) == seat
+    }
+  }
+
+  // They count as having lost one device, which is no other player's.
+  claim every player, _ in @seats {
+    every other, _ in @seats {
+      if @controller_of(player)?.id == id {
+        is_one_loss(result.seats, player, other) == (@controller_of(other)?.id == id)
+      }
+    }
+  }
+
   var next = copy self
   next.disconnect(id)
+  next
+}
+
+// The same, once any second connection has been matched too.
+pub fn Roster.after_handover(self, id: DeviceId) -> Roster {
+  var next = @without(id)
   if @successor(id) is some(second) { next.match_returning(second) }
   next
 }
 
 // Asks which missing player, if any, has picked up a spare controller.
 pub fn Roster.ask_about_spare(edit self, controller: Controller) {
+  proved require @is_connected(controller)
   proved require every _, seat in @seats { seat != :present(controller) }
 
   losses = losses_by_likeness(@seats, @devices[controller.id])
@@ -576,6 +627,32 @@ spec fn Roster.is_open_to(self, player: Player, controller: Controller) -> Bool 
     and every other, seat in @seats { other == player or seat != :present(controller) }
 }
 
+// Whether just one connected pad has a device's serial, a player holds it, and nobody lost another.
+spec fn Roster.is_second_of(self, first: DeviceId, device: Device) -> Bool {
+  @devices.has(first)
+    and (every id, other in @devices { share_a_serial(other, device) == (id == first) })
+    and (any _, seat in @seats { seat == :present(Controller { id: first }) })
+    and every _, seat in @seats {
+      if seat is :missing(loss) { not share_a_serial(loss.device, device) }
+    }
+}
+
+// Whether a returning device has been dealt with, given the seats that were waiting for it. A
+// player whose device it could be has it back if it could be no other, or else is named in a claim.
+// Nobody else is affected.
+pub spec fn Roster.has_matched(self, waiting: Seats, id: DeviceId, device: Device) -> Bool {
+  every player, seat in waiting {
+    if seat is :missing(loss) and is_only_match(waiting, loss, device) {
+      @controller_of(player) == Controller { id, part: loss.part }
+    } else {
+      @seats.get(player) == seat
+        and if seat is :missing(loss) and could_be(waiting, loss, device) {
+          is_named(@claims, Controller { id, part: loss.part }, player)
+        }
+    }
+  }
+}
+
 // Whether a claim names every missing player, apart from any whom it had already left out while
 // they were missing.
 pub spec fn Roster.overlooks_nobody(self, before: Roster, controller: Controller) -> Bool {
@@ -588,7 +665,7 @@ pub spec fn Roster.overlooks_nobody(self, before: Roster, controller: Controller
   }
 }
 
-pub spec fn is_named(claims: Claims, controller: Controller, player: Player) -> Bool {
+spec fn is_named(claims: Claims, controller: Controller, player: Player) -> Bool {
   claims.get(controller) is some(candidates) and candidates.has(player)
 }
 
