@@ -8,6 +8,7 @@ pub module
 import ./src/devices
 import ./src/events { input_in, is_addressed_for, tells_of, tells_of_loss }
 import ./src/gestures { Gestures, is_near_center, is_pushed }
+import ./src/identity { share_a_serial }
 import ./src/roster { Recipient, Roster }
 import ./src/seats { could_be }
 
@@ -188,6 +189,13 @@ pub fn Session.connect(edit self, id: DeviceId, device: Device) {
     }
   }
 
+  // A pad with one player's serial never takes the place of a player who didn't lose that serial.
+  claim every player, seat in waiting {
+    if is_new and before.knows_serial_of(device) and seat is :missing(loss) {
+      @roster.is_missing(player) or share_a_serial(loss.device, device)
+    }
+  }
+
   // Nobody is left out of another device's claim, even if it was their device that had this id.
   claim every controller, _ in @roster.claims {
     controller.id == id
@@ -262,6 +270,15 @@ pub fn Session.disconnect(edit self, id: DeviceId) {
   }
 
   claim identical(@roster, (old @roster).after_handover(id))
+
+  // No other player is affected, unless they lost a pad with this one's serial.
+  claim every player, seat in (old @roster).seats {
+    (old @roster).controller_of(player)?.id == id
+      or @roster.seats.get(player) == seat
+      or (seat is :missing(loss)
+        and (old @roster).device(id) is some(gone)
+        and share_a_serial(loss.device, gone))
+  }
 
   // Nobody is left out of a claim, unless it's the second connection's and its hints rule them out.
   claim every controller, candidates in @roster.claims {

@@ -637,6 +637,18 @@ spec fn Roster.is_second_of(self, first: DeviceId, device: Device) -> Bool {
     }
 }
 
+// Whether a player lost a pad with a device's serial, or holds the only connected one that has it.
+pub spec fn Roster.knows_serial_of(self, device: Device) -> Bool {
+  any _, seat in @seats {
+    match seat {
+      :missing(loss) => share_a_serial(loss.device, device)
+      :present(controller) => every id, other in @devices {
+        share_a_serial(other, device) == (id == controller.id)
+      }
+    }
+  }
+}
+
 // Whether a returning device has been dealt with, given the seats that were waiting for it. A
 // player whose device it could be has it back if it could be no other, or else is named in a claim.
 // Nobody else is affected.
