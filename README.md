@@ -84,7 +84,7 @@ These hold for any calls, in any order.
 
 **Claims.** A claim on a spare names every missing player, and a player who goes missing later is added to every open claim. Nobody is taken off an open claim while they're missing. A claim only names missing players, and is never for a controller that someone holds. The order of its players is only tested.
 
-**Drift.** No stick or trigger joins anyone. One changes who holds what only by reaching the `push_threshold` that you gave, after it was reported under half of that on the same connection. An `other` axis never does.
+**Drift.** No stick or trigger joins anyone. One changes who holds what only by reaching the `push_threshold` that you gave, after it was reported under half of that on the same connection. An `other` axis never does. However far one goes, it takes nobody from a device on which a button was last reported down, or a stick or a trigger at `push_threshold`, unless `release_all` has come since.
 
 **Menus.** The menu's owner is always present, and an open menu has one whenever anyone is present. Opening a closed one for a player who is present gives it to them, and it's theirs until it's closed or they go.
 
@@ -92,7 +92,7 @@ These hold for any calls, in any order.
 
 ## What's only tested
 The proofs are about the session's state, and the events named above. These are only tested:
-- That a press does join, switch a lone player or raise a claim on a spare, that a push does switch, and when `assign` and `join` are accepted.
+- That a press does join, switch a lone player or raise a claim on a spare, that a push does switch one who holds nothing, that an ignored push is spent, and when `assign` and `join` are accepted.
 - That a second connection is matched when its first goes, and when that's skipped.
 - When a claim ends, and that a prompt gets its controller's input.
 - Which keys are on the left, button pictures, pause buttons, and who gets the menu when its owner goes.

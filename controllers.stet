@@ -105,11 +105,10 @@ pub type Session {
     every key in @gestures.down { (old @gestures.down).has(key) }
   }
 
-  // An axis's position comes only from a report, and is kept until its device goes or all is
-  // released.
+  // What was last reported of a control is kept until its device goes or all is released.
   claim every _, value in @gestures.positions { value != 0 }
   claim every pub method except [report, connect, disconnect, release_all] {
-    identical(@gestures.positions, old @gestures.positions)
+    identical(@gestures, old @gestures)
   }
 
   // Nothing is remembered of a device that has gone, so the next one with its id starts afresh.
@@ -233,6 +232,8 @@ pub fn Session.connect(edit self, id: DeviceId, device: Device) {
     every (other, _) in @gestures.centered { other != id }
   }
 
+  claim if is_new { @gestures.has_forgotten_just(id, old @gestures) }
+
   if @roster.device(id) == device { return }
 
   @disconnect(id)
@@ -258,7 +259,7 @@ pub fn Session.disconnect(edit self, id: DeviceId) {
     device != id and (old @holds).get((device, control)) == hold
   }
 
-  claim @roster.device(id) is none
+  claim @roster.device(id) is none and @gestures.has_forgotten_just(id, old @gestures)
 
   spec waiting = (old @roster).without(id).seats
 
@@ -365,6 +366,13 @@ pub fn Session.report(edit self, id: DeviceId, input: Input) {
     (old @gestures.down).has((device, button)) or (device == id and input == :pressed(button))
   }
 
+  // Each control is remembered as it was last reported, whoever heard of it.
+  claim if (old @roster).device(id) is none {
+    identical(@gestures, old @gestures)
+  } else {
+    @gestures.has_recorded(id, input, old @gestures)
+  }
+
   // Nothing is recorded that the game wasn't told, so no later change is mistaken for old news.
   claim every key, hold in @holds {
     (old @holds).get(key) == hold
@@ -381,6 +389,13 @@ pub fn Session.report(edit self, id: DeviceId, input: Input) {
     identical(@roster, old @roster)
       or (is_pushed(axis, value, @roster.settings.push_threshold)
         and (old @gestures.centered).has((id, axis)))
+  }
+
+  // However far it goes, it takes nobody from a device on which they're holding something.
+  claim every _, seat in (old @roster).seats {
+    if input is :moved(_, _) and seat is :present(held) and (old @gestures).is_held(held.id) {
+      identical(@roster, old @roster)
+    }
   }
 
   // A stick only counts as centered once it has been reported under half of the threshold.

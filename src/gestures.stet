@@ -1,5 +1,5 @@
 // Tells what a person did on purpose from the rest of a device's reports.
-import ./devices { Axis, Button, DeviceId, Input }
+import ./devices { Axis, Button, Control, DeviceId, Input }
 
 pub type Gesture =
   | press(Button)
@@ -55,6 +55,8 @@ pub fn Gestures.observe(edit self, id: DeviceId, input: Input) -> Gesture {
     }
   }
 
+  claim @has_recorded(id, input, old self)
+
   match input {
     :pressed(button) => if @down.add((id, button)) { :press(button) } else { :repeat }
     :released(button) => {
@@ -73,6 +75,8 @@ pub fn Gestures.observe(edit self, id: DeviceId, input: Input) -> Gesture {
 
 // Whether a device has a button down, or a stick or a trigger pushed to the threshold.
 pub fn Gestures.is_in_use(self, id: DeviceId) -> Bool {
+  claim result == @is_held(id)
+
   @down.any(((device, _)) => device == id)
     or @positions.any(((device, axis), value) => device == id and travel(axis, value) >= @threshold)
 }
@@ -86,6 +90,40 @@ pub fn Gestures.forget(edit self, id: DeviceId) {
 pub fn Gestures.forget_held(edit self) {
   @down.clear()
   @positions.clear()
+}
+
+// Whether one input's control is now as it was reported, and every other is as it was before.
+pub spec fn Gestures.has_recorded(self, id: DeviceId, input: Input, before: Gestures) -> Bool {
+  every device: DeviceId {
+    every control: Control {
+      is_reported = device == id and control == input.control()
+      @last_report(device, control)
+        == if is_reported { input } else { before.last_report(device, control) }
+    }
+  }
+}
+
+// Whether one device's controls are now at rest, and every other's are as they were before.
+pub spec fn Gestures.has_forgotten_just(self, id: DeviceId, before: Gestures) -> Bool {
+  every device: DeviceId {
+    every control: Control {
+      @last_report(device, control)
+        == if device == id { control.release() } else { before.last_report(device, control) }
+    }
+  }
+}
+
+spec fn Gestures.last_report(self, id: DeviceId, control: Control) -> Input {
+  match control {
+    :button(button) => if @down.has((id, button)) { :pressed(button) } else { :released(button) }
+    :axis(axis) => :moved(axis, @positions.get((id, axis)) else 0)
+  }
+}
+
+pub spec fn Gestures.is_held(self, id: DeviceId) -> Bool {
+  (any (device, _) in @down { device == id }) or any (device, axis), value in @positions {
+    device == id and is_pushed(axis, value, @threshold)
+  }
 }
 
 // A stick can be pushed either way, and a trigger only one way.
