@@ -309,6 +309,8 @@ pub fn Session.disconnect(edit self, id: DeviceId) {
   @gestures.forget(id)
   @change((edit next) => next.disconnect(id))
   spec between = self
+
+  // The first change deals with the loss.
   prove every controller, _ in @roster.claims { @roster.overlooks_nobody(old @roster, controller) }
   prove successor is none or every controller, _ in @roster.claims { successor != controller.id }
   prove every player, _ in (old @roster).seats {
@@ -319,10 +321,21 @@ pub fn Session.disconnect(edit self, id: DeviceId) {
 
   // This is a change of its own, so that the game hears of the loss first.
   if successor is some(second) { @change((edit next) => next.match_returning(second)) }
+
+  // Each of the two changes only sends releases that were owed at the start, and none is left out.
   prove @events[old @events.size..]
     == between.events[old @events.size..] + @events[between.events.size..]
+  prove every event in between.events[old @events.size..] {
+    input_in(event) is none or (old self).is_owed(event)
+  }
+
   prove every event in @events[between.events.size..] {
     input_in(event) is none or (old self).is_owed(event)
+  }
+
+  prove every (device, control), hold in old @holds {
+    @holds.get((device, control)) == hold
+      or @events[old @events.size..].has(events.delivery(hold.recipient, control.release()))
   }
 }
 
