@@ -28,7 +28,7 @@
 - A player who goes missing is added to every open claim, whatever the hints say, since they may pick up its controller. `claim_needed` comes again with the new list.
 - A claim that has shrunk to one player stays open until it's answered. It ends by itself when its controller goes or none of its players is still missing.
 - A device that fits only one lost device is given back unasked, even with no hints. Hints are trusted as README.md says, and it says when that picks the wrong player.
-- A claim that `connect` raises leaves out the missing players whose hints rule that device out. After `dismiss_claim`, a press on it asks about them all.
+- A claim that comes from matching a returning device, or a second connection, leaves out the missing players whose hints rule that device out. After `dismiss_claim`, a press on it asks about them all.
 - After `release_all`, a button that's reported as down counts as a fresh press, even if it never came up.
 - A menu that has passed to another player stays with them when its first owner returns, even if a second connection brings them back in the same call.
 - A pause button's press is also passed on as input. From the menu's owner it asks for no pause. The package never resumes a game.

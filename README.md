@@ -56,6 +56,7 @@ Trusting the hints picks the wrong player, unasked, in these cases. The game can
 - Mine is the only pad that's lost, and a friend's identical one wakes first. It takes my place, and mine is then just a free one.
 - We've both lost our pads, and mine comes back with no serial, as the model that they lost and not the one that I did.
 - We've both lost our pads, mine with no serial, and it comes back with the serial that their cheap pad has too.
+- Their pad is lost, and I plug in my lookalike, which connects again before its old connection is reported gone. It takes their place unless its serial makes it a second connection, as below.
 
 **Cables.** A pad that's plugged in may connect again before its old connection is reported gone. It's a second connection if exactly one other connected pad has its serial, a player holds that one, and no missing player lost a pad with that serial. Models may differ. Connecting gives it to nobody and raises no claim, but it's a free controller, so a press on it may still join, switch or raise one.
 
@@ -80,7 +81,7 @@ These hold for any calls, in any order.
 
 **Returning devices.** Unless it's a second connection, `connect` gives a device to a missing player if the hints fit their lost device and no other, and only then. On a shared keyboard, each gets the half that they had. If the hints fit several, each of those players is named in a `claim_needed`. Two players count as having lost one device only if they had the halves of one keyboard when it went. Hints rule a device in or out as "How it decides" says.
 
-**Cables.** `connect` takes a pad for a second connection just when "How it decides" says so, and then gives it to nobody and raises no claim. When a disconnect matches one, it's by the rules for a returning device. If I've lost a pad, or hold the only connected one with its serial, a pad that connects with that serial takes nobody else's place unasked, then or when my first connection goes, unless they lost a pad with that serial too.
+**Cables.** `connect` takes a pad for a second connection just when "How it decides" says so, and then gives it to nobody and raises no claim. When `disconnect` matches one, it's by the rules for a returning device. If I've lost a pad, or hold the only connected one with its serial, a pad that connects with that serial takes nobody else's place unasked, then or when my first connection goes, unless they lost a pad with that serial too.
 
 **Claims.** A claim on a spare names every missing player, and a player who goes missing later is added to every open claim. Nobody is taken off an open claim while they're missing. A claim only names missing players, and is never for a controller that someone holds. The order of its players is only tested.
 
