@@ -319,8 +319,29 @@ pub fn Session.disconnect(edit self, id: DeviceId) {
     }
   }
 
+  // The pad that was just lost has its second connection's serial.
+  prove if successor is some(second) {
+    @roster.device(second) is some(device)
+      and (old @roster).device(id) is some(gone)
+      and share_a_serial(gone, device)
+      and @roster.has_lost_serial_of(device)
+  }
+
+  prove every player, seat in (old @roster).seats {
+    (old @roster).controller_of(player)?.id == id or @roster.seats.get(player) == seat
+  }
+
   // This is a change of its own, so that the game hears of the loss first.
   if successor is some(second) { @change((edit next) => next.match_returning(second)) }
+
+  // The match leaves nobody out of another device's claim.
+  prove every controller, _ in @roster.claims {
+    successor == controller.id or @roster.overlooks_nobody(between.roster, controller)
+  }
+
+  prove every player, _ in @roster.seats {
+    @roster.is_present(player) or between.roster.is_missing(player)
+  }
 
   // Each of the two changes only sends releases that were owed at the start, and none is left out.
   prove @events[old @events.size..]

@@ -322,6 +322,9 @@ pub fn Roster.first_connection(self, device: Device) -> DeviceId? {
 // The second connection to match against the missing players when this one goes. There's none if
 // nobody holds this one, since the pad could then only be given someone else's place.
 pub fn Roster.successor(self, id: DeviceId) -> DeviceId? {
+  // A prompt that's up is never overruled.
+  claim every controller, _ in @claims { result != controller.id }
+
   second = try @second_connections.get(id)
   if @holder(Controller { id }) is none or @claims.has(Controller { id: second }) { return none }
   second
@@ -343,6 +346,14 @@ pub fn Roster.match_returning(edit self, id: DeviceId) {
   claim every player: Player { @seats.has(player) == (old @seats).has(player) }
 
   claim @has_matched(old @seats, id, device)
+
+  // If anyone lost a pad with this serial, it's given to nobody who didn't.
+  claim every player, seat in old @seats {
+    if (old self).has_lost_serial_of(device) and @seats.get(player) != seat {
+      seat is :missing(loss) and share_a_serial(loss.device, device)
+    }
+  }
+
   claim every controller, _ in @claims {
     controller.id == id or @overlooks_nobody(old self, controller)
   }
@@ -635,6 +646,12 @@ spec fn Roster.is_second_of(self, first: DeviceId, device: Device) -> Bool {
     and every _, seat in @seats {
       if seat is :missing(loss) { not share_a_serial(loss.device, device) }
     }
+}
+
+pub spec fn Roster.has_lost_serial_of(self, device: Device) -> Bool {
+  any _, seat in @seats {
+    seat is :missing(loss) and share_a_serial(loss.device, device)
+  }
 }
 
 // Whether a player lost a pad with a device's serial, or holds the only connected one that has it.
