@@ -1,19 +1,20 @@
 # Notes
 
 ## Open questions about the spec
-- **Does a lone player hold something that the game hasn't been told of,** such as a trigger that's still down after the menu opened, or the press that joined? We say yes, so a push doesn't switch them. Going only by what the game has been told would let drift take them during a pause, against rule 5.
-- **What if nobody holds a pad's first connection when it goes,** because its player has left or been assigned elsewhere? The second isn't matched, and stays free. Matching it could only give it another player's place, against rule 7.
-- **Should a third connection count as a second one?** It doesn't, since exactly one other pad has to have the serial. So if a cable is plugged in twice before either earlier connection is reported gone, the serial is taken for a shared one, and the pad can go to a missing lookalike's player.
+- **Should a spare's claim end once nobody on it is missing?** A lost extra alone never opens one, but a player stays on a claim while they have a lost extra. So we keep it open, and a press on that spare goes to the prompt, and joins nobody, until the game answers or dismisses it.
+- **Should a keyboard's claim name a player who has only lost an extra?** It does, since they're added to every open claim and any later spare's. A keyboard can't be attached, so the game can only answer for them by assigning it.
 
 ## Rules that must always hold
 1. No button, key or stick belongs to two players.
-2. Nothing stays stuck down. When a device disconnects or changes hands, everything that it was holding is released.
+2. Nothing stays stuck down. When a device disconnects or changes hands, it lets go of all that it was holding, and once all of my devices have let go of a control, it's released.
 3. My place is kept while my controller is gone. Only the game can remove me.
-4. If a returning device could be mine or another missing player's, we're asked, and nobody guesses.
+4. If a returning device could be mine or another player's, as a main controller or as an extra, we're asked, and nobody guesses.
 5. A drifting stick never joins anyone. Drift never takes me from a device on which I'm holding something, and short of `push_threshold` it never takes me at all.
 6. Only one player drives a shared menu, and it's never stuck with someone who is missing while another could drive it.
 7. If my pad reports a serial of its own, plugging it in never gives it another missing player's place unasked.
 8. Apart from releases, the only input that the package makes is an axis's true last position, for its owner. That's released like any other.
+9. Letting go on one device never lets go of what I'm holding on another.
+10. An extra belongs to one player, and while it's connected, only the game takes it from them.
 
 ## Other rules that a user would notice
 - Players are numbered from 1. A newcomer gets the lowest free number, and a missing player counts toward `max_players`. A place is kept with no time limit.
@@ -22,13 +23,19 @@
 - A spare needs a claim, even if only one player is missing, since whoever picked it up may be someone else.
 - `assign` refuses a controller that's held, so two players can only swap by way of a free controller, or `leave` and `join`.
 - The press that joins or raises a claim isn't passed on. The press or push that switches a lone player is.
-- When a control changes hands, as when its player opens or closes the menu, it's released first. A button then needs a fresh press, and an axis resumes at its next report, unless `close_menu` sends it again.
+- When a control changes hands, as when its player opens or closes the menu, it's released first. A button then needs a fresh press, and an axis resumes at its next report, unless `close_menu` sends it again. Until then it has no share in what its player's devices add up to.
 - Repeated reports are dropped. Input and disconnects from a device that isn't connected are ignored.
 - A stick or a trigger switches a lone player only by going from under half of `push_threshold` to all of it. An `other` axis never does. A device that has just connected has to report under half first. A push that's ignored because the player is holding something is spent, so its axis has to go under half again.
-- A player who goes missing is added to every open claim, whatever the hints say, since they may pick up its controller. `claim_needed` comes again with the new list.
-- A claim that has shrunk to one player stays open until it's answered. It ends by itself when its controller goes or none of its players is still missing.
-- A device that fits only one lost device is given back unasked, even with no hints. Hints are trusted as README.md says, and it says when that picks the wrong player.
-- A claim that comes from matching a returning device, or a second connection, leaves out the missing players whose hints rule that device out. After `dismiss_claim`, a press on it asks about them all.
+- A lone player holds something even if the game hasn't been told of it, such as a trigger that's still down after the menu opened, or the press that joined. What's held on an extra counts, even while they're missing.
+- A second connection stays free if nobody holds the first when it goes.
+- A third connection with one serial isn't a second one, so it can go to a missing lookalike's player.
+- A player who goes missing or loses an extra is added to every open claim, whatever the hints say, since they may pick up its controller. `claim_needed` comes again with the new list.
+- A claim that has shrunk to one player stays open until it's answered. It ends by itself when its controller goes or none of its players is still missing or has a lost extra.
+- A claim's players are ordered by the likeliest device that each still lacks, and then by number. So the order can change when one of them gets a device back.
+- A device that fits only one lost device, or only one player's, is given back unasked, even with no hints. Hints are trusted as README.md says, and it says when that picks the wrong player.
+- A claim that comes from matching a returning device, or a second connection, leaves out the players whose hints rule that device out. After `dismiss_claim`, a press on it asks about them all, if anyone is missing.
+- A lost extra is remembered with no time limit. `assign` never replaces one, even in answer to a claim.
+- Detaching a device that isn't an extra does nothing, and so does forgetting the lost extras of a player who has none or isn't there.
 - After `release_all`, a button that's reported as down counts as a fresh press, even if it never came up.
 - A menu that has passed to another player stays with them when its first owner returns, even if a second connection brings them back in the same call.
 - A pause button's press is also passed on as input. From the menu's owner it asks for no pause. The package never resumes a game.
