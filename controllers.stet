@@ -8,6 +8,7 @@ pub module
 import ./src/devices
 import ./src/events { input_in, is_addressed_for, tells_of, tells_of_loss }
 import ./src/gestures { Gestures, is_near_center, is_pushed }
+import ./src/holds { Hold, Holds }
 import ./src/identity { share_a_serial }
 import ./src/roster { Recipient, Roster }
 import ./src/seats { could_be }
@@ -36,15 +37,7 @@ pub type Player = seats.Player
 pub type Refusal = roster.Refusal
 pub type Style = devices.Style
 
-// A control that the game believes is down or off center: who was told, and what they last heard.
-type Hold { recipient: Recipient, input: Input }
-
-pub type Session {
-  roster: Roster,
-  gestures: Gestures,
-  holds: Map<(DeviceId, Control), Hold>,
-  events: List<Event>,
-}
+pub type Session { roster: Roster, gestures: Gestures, holds: Holds, events: List<Event> }
   // Nobody is left holding a control that's no longer theirs.
   claim every (id, control), hold in @holds { @roster.recipient(id, control) == hold.recipient }
 
@@ -486,10 +479,7 @@ pub fn Session.release_all(edit self) {
   claim @holds.is_empty() and @gestures.down.is_empty() and @gestures.positions.is_empty()
 
   @gestures.forget_held()
-  for (_, control), hold in @holds {
-    @events.push(events.delivery(hold.recipient, control.release()))
-  }
-
+  @events.append(holds.changes(@holds, Holds()))
   @holds.clear()
 }
 
@@ -587,24 +577,17 @@ pub fn Session.close_menu(edit self) {
 
   owner = @roster.menu_owner
   @change((edit next) => next.close_menu())
-  if owner is none { return }
+  player = owner else return
 
-  prove every (id, control), _ in @holds { @roster.owner(id, control) != owner }
-  positions = copy @gestures.positions
-  for (id, axis), value in positions {
-    invariant every (device, moved), position in @gestures.positions {
-      if owner is some(player) and @roster.owner(device, :axis(moved)) == player {
-        if _rest.has((device, moved)) {
-          not @holds.has((device, :axis(moved)))
-        } else {
-          @events[old @events.size..].has(:input(player, :moved(moved, position)))
-            and @holds.get((device, :axis(moved)))?.input == :moved(moved, position)
-        }
-      }
+  var resumed = copy @holds
+  for (id, axis), value in @gestures.positions {
+    if @roster.owner(id, :axis(axis)) == player {
+      resumed[(id, :axis(axis))] = Hold { recipient: :game(player), input: :moved(axis, value) }
     }
-
-    if @roster.owner(id, :axis(axis)) == owner { @pass_on(id, :moved(axis, value)) }
   }
+
+  @events.append(holds.changes(@holds, resumed))
+  @holds = resumed
 }
 
 // This goes by what was reported, and not by `holds`. A trigger that's held through a pause has
@@ -667,13 +650,13 @@ fn Session.adopt(edit self, take next: Roster) {
       or @events[old @events.size..].has(events.delivery(hold.recipient, control.release()))
   }
 
-  releases = @holds.filter_map(((id, control), hold) => {
-    if next.recipient(id, control) == hold.recipient { return none }
-    events.delivery(hold.recipient, control.release())
-  })
+  if @holds.any(((id, control), hold) => next.recipient(id, control) != hold.recipient) {
+    kept = @holds.filter(((id, control), hold) => next.recipient(id, control) == hold.recipient)
+    @events.append(holds.changes(@holds, kept))
+    @holds = kept
+  }
 
-  @holds.retain(((id, control), hold) => next.recipient(id, control) == hold.recipient)
-  @events.append(releases + events.changes(@roster, next))
+  @events.append(events.changes(@roster, next))
   @roster = next
 }
 
