@@ -134,8 +134,11 @@ pub fn Session.players(self) -> List<Player> { @roster.players() }
 // The players whose device has gone, in order. Most games stay paused until there are none.
 pub fn Session.missing_players(self) -> List<Player> { @roster.missing_players() }
 
-// What a player holds, or none if they're missing or there's no such player.
+// A player's main controller, or none if they're missing or there's no such player.
 pub fn Session.controller_of(self, player: Player) -> Controller? { @roster.controller_of(player) }
+
+// A player's extras, in the order they were attached.
+pub fn Session.extras_of(self, player: Player) -> List<DeviceId> { @roster.extras_of(player) }
 
 // Which button pictures to show a player, or none if there's no such player.
 pub fn Session.style(self, player: Player) -> Style? { @roster.style(player) }
@@ -518,12 +521,21 @@ pub fn Session.join(edit self, controller: Controller) -> Player fails Refusal {
   @change((edit next) => next.join(controller))
 }
 
+// Gives a free gamepad to a player, present or missing, besides their main controller. Its input is
+// then combined with that of their other devices.
+pub fn Session.attach(edit self, player: Player, id: DeviceId) fails Refusal {
+  @change((edit next) => next.attach(player, id))
+}
+
+// Frees a device, if it's an extra.
+pub fn Session.detach(edit self, id: DeviceId) { @change((edit next) => next.detach(id)) }
+
 // Ends a controller's claim, if it has one, and leaves it free. Its next press asks again.
 pub fn Session.dismiss_claim(edit self, controller: Controller) {
   @change((edit next) => next.dismiss_claim(controller))
 }
 
-// Removes a player, and frees their number and their controller.
+// Removes a player, and frees their number, their controller and their extras.
 pub fn Session.leave(edit self, player: Player) fails Refusal {
   claim succeeds == (old @roster).seats.has(player)
   claim if succeeds { not @roster.seats.has(player) } else { identical(self, old self) }
@@ -593,10 +605,12 @@ pub fn Session.close_menu(edit self) {
 // This goes by what was reported, and not by `holds`. A trigger that's held through a pause has
 // been released to the game, but it's still in the player's hand.
 fn Session.is_holding_something(self, player: Player) -> Bool {
-  @roster.controller_of(player) is some(controller) and @gestures.is_in_use(controller.id)
+  (@roster.controller_of(player) is some(controller) and @gestures.is_in_use(controller.id))
+    or @roster.extras.any((id, holder) => holder == player and @gestures.is_in_use(id))
 }
 
-// Sends input to whoever has its control, unless it tells them nothing new.
+// Sends input to whoever has its control, combined with their other devices', unless it tells them
+// nothing new.
 fn Session.pass_on(edit self, id: DeviceId, input: Input) {
   claim identical(@roster, old @roster) and identical(@gestures, old @gestures)
   claim (old @events).is_prefix_of(@events)
@@ -605,17 +619,10 @@ fn Session.pass_on(edit self, id: DeviceId, input: Input) {
   }
 
   recipient = @roster.recipient(id, input.control()) else return
-  key = (id, input.control())
-  is_news = if input.is_release() {
-    @holds.swap_remove(key) is not none
-  } else {
-    hold = Hold { recipient, input }
-    @holds.put(key, hold) != hold
-  }
-
-  if not is_news { return }
-  @events.push(events.delivery(recipient, input))
-  is_pause_button = input is :pressed(button) and @roster.settings.pause_buttons.has(button)
+  partners = @roster.partners(id, recipient)
+  heard = holds.record(edit @holds, id, Hold { recipient, input }, partners) else return
+  @events.push(events.delivery(recipient, heard))
+  is_pause_button = heard is :pressed(button) and @roster.settings.pause_buttons.has(button)
   if is_pause_button and recipient is :game(player) {
     @events.push(:pause_requested(player, :pause_button))
   }

@@ -25,6 +25,9 @@ fn handle(edit session: Session, event: Event) {
     :returned(player) => say("P{player} is back")
     :switched(player) => say("P{player} switches devices")
     :style_changed(player, style) => say("P{player} sees \"{confirm_picture(style)} to confirm\"")
+    :extra_attached(player, _) => say("P{player} has pedals")
+    :extra_detached(player, _) => say("P{player} puts the pedals away")
+    :extra_lost(player, _) => say("P{player}, reconnect your pedals")
 
     :pause_requested(player, _) => session.open_menu(player)
     :menu_owner_changed(some(player)) => say("P{player} drives the pause menu")

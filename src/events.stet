@@ -14,6 +14,9 @@ pub type Event =
   | returned(Player)              // They were missing, and have a controller again.
   | switched(Player)              // They moved from one controller to another.
   | style_changed(Player, Style)  // This also follows `joined`.
+  | extra_attached(Player, DeviceId)
+  | extra_detached(Player, DeviceId)
+  | extra_lost(Player, DeviceId)  // It has disconnected, which doesn't make them missing.
   | pause_requested(Player, PauseReason)
   | menu_owner_changed(Player?)
   // Ask which of these players has this controller. The likeliest is first. It comes again
@@ -34,6 +37,9 @@ pub Event is Shown {
       :returned(player) => "player {player} returned"
       :switched(player) => "player {player} switched controllers"
       :style_changed(player, style) => "player {player} has the style {style}"
+      :extra_attached(player, id) => "player {player} has device {Int(id)} as an extra"
+      :extra_detached(player, id) => "player {player} no longer has device {Int(id)} as an extra"
+      :extra_lost(player, id) => "player {player} lost their extra, device {Int(id)}"
       :pause_requested(player, reason) => "player {player} needs a pause: {reason}"
       :menu_owner_changed(some(player)) => "player {player} owns the menu"
       :menu_owner_changed(none) => "nobody owns the menu"
@@ -62,7 +68,8 @@ pub fn changes(before: Roster, after: Roster) -> List<Event> {
   claim every event in result { input_in(event) is none }
   claim tells_of(result, before, after)
 
-  var events = seat_changes(before, after) + claim_changes(before, after)
+  var events =
+    seat_changes(before, after) + extra_changes(before, after) + claim_changes(before, after)
   if before.menu_owner != after.menu_owner { events.push(:menu_owner_changed(after.menu_owner)) }
   events
 }
@@ -98,6 +105,29 @@ fn seat_changes(before: Roster, after: Roster) -> List<Event> {
     if after.style(player) is some(style) and before.style(player) != style {
       events.push(:style_changed(player, style))
     }
+  }
+
+  events
+}
+
+fn extra_changes(before: Roster, after: Roster) -> List<Event> {
+  claim every event in result { input_in(event) is none }
+
+  var events = List<Event>()
+  for id, player in before.extras {
+    // A player who leaves gives up their extras without an event for each.
+    if after.extras.has(id) or not after.seats.has(player) { continue }
+
+    if after.device(id) is none {
+      events.push(:extra_lost(player, id))
+      events.push(:pause_requested(player, :disconnected))
+    } else {
+      events.push(:extra_detached(player, id))
+    }
+  }
+
+  for id, player in after.extras {
+    if not before.extras.has(id) { events.push(:extra_attached(player, id)) }
   }
 
   events

@@ -21,6 +21,24 @@ fn stronger(a: Input, b: Input) -> Input {
   if weight(a) >= weight(b) { a } else { b }
 }
 
+// Records one device's input, and returns what the game should hear if that changes the control.
+// `partners` are the recipient's other devices.
+pub fn record(edit holds: Holds, id: DeviceId, hold: Hold, partners: [DeviceId]) -> Input? {
+  control = hold.input.control()
+  var others = control.release()
+  for partner in partners {
+    if holds.get((partner, control)) is some(share) and share.recipient == hold.recipient {
+      others = stronger(others, share.input)
+    }
+  }
+
+  key = (id, control)
+  previous = if hold.input.is_release() { holds.swap_remove(key) } else { holds.put(key, hold) }
+  was = stronger(others, previous?.input else control.release())
+  now = stronger(others, hold.input)
+  if now == was { none } else { now }
+}
+
 // What each recipient should have last heard of each control that isn't at rest.
 fn combine(holds: Holds) -> Map<(Recipient, Control), Input> {
   var combined = Map<(Recipient, Control), Input>()

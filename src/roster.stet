@@ -32,7 +32,7 @@ Refusal is Shown {
     match self {
       :no_such_player => "there is no such player"
       :no_such_controller => "there is no such controller"
-      :controller_taken => "another player holds that controller"
+      :controller_taken => "a player already holds that controller"
       :full => "the session already has max_players players"
     }
   }
@@ -55,6 +55,8 @@ pub type Roster {
   // The second connections that nobody has held yet, each under the id of its first.
   pub readonly second_connections: Map<DeviceId, DeviceId> = Map(),
   pub readonly seats: Seats,
+  // The pads that players have besides their main controllers, in the order they were attached.
+  pub readonly extras: Map<DeviceId, Player> = Map(),
   pub readonly claims: Claims,
   disconnects: Int = 0,
   pub readonly is_menu_open: Bool = false,
@@ -145,6 +147,21 @@ pub fn Roster.controller_of(self, player: Player) -> Controller? {
   if @seats.get(player) is some(:present(controller)) { controller } else { none }
 }
 
+pub fn Roster.extras_of(self, player: Player) -> List<DeviceId> {
+  @extras.filter_map((id, holder) => if holder == player { id } else { none })
+}
+
+// The other devices whose input goes to the same player as this one's.
+pub fn Roster.partners(self, id: DeviceId, recipient: Recipient) -> List<DeviceId> {
+  if @extras.is_empty() { return [] }
+
+  :game(player) | :menu(player) = recipient else return []
+  var devices = @extras_of(player)
+  if @controller_of(player) is some(controller) { devices.push(controller.id) }
+  devices.retain(other => other != id)
+  devices
+}
+
 fn Roster.parts_of(self, device: Device) -> List<Part> {
   is_split = device.kind == :keyboard and @settings.split_keyboards
   if is_split { [:left_half, :right_half] } else { [:whole] }
@@ -211,6 +228,7 @@ pub fn Roster.recipient(self, id: DeviceId, control: Control) -> Recipient? {
   if @claims.has(controller) { :claim_prompt(controller) } else { none }
 }
 
+// The player who has a controller, as their main one or as an extra.
 pub fn Roster.holder(self, controller: Controller) -> Player? {
   claim if result is some(player) { @seats.get(player) == :present(controller) }
   claim every player, seat in @seats {
@@ -221,7 +239,7 @@ pub fn Roster.holder(self, controller: Controller) -> Player? {
     if seat == :present(controller) { return player }
   }
 
-  none
+  @extras.get(controller.id)
 }
 
 fn Roster.has_controller(self, controller: Controller) -> Bool {
@@ -407,6 +425,7 @@ fn Roster.give_back(edit self, id: DeviceId, owners: [(Player, Loss)]) {
 }
 
 pub fn Roster.disconnect(edit self, id: DeviceId) {
+  @detach(id)
   device = @devices.swap_remove(id) else return
   @claims.retain((controller, _) => controller.id != id)
   @second_connections.retain((first, second) => first != id and second != id)
@@ -496,8 +515,22 @@ pub fn Roster.assign(edit self, player: Player, controller: Controller) fails Re
   @seat(player, controller)
 }
 
+pub fn Roster.attach(edit self, player: Player, id: DeviceId) fails Refusal {
+  if not @seats.has(player) { fail :no_such_player }
+  if @devices.get(id)?.kind is not some(:gamepad(_)) { fail :no_such_controller }
+  if @extras.get(id) == player { return }
+  if @holder(Controller { id }) is not none { fail :controller_taken }
+
+  @claims.swap_remove(Controller { id })
+  @second_connections.retain((_, second) => second != id)
+  @extras[id] = player
+}
+
+pub fn Roster.detach(edit self, id: DeviceId) { @extras.retain((extra, _) => extra != id) }
+
 pub fn Roster.leave(edit self, player: Player) fails Refusal {
   if @seats.swap_remove(player) is none { fail :no_such_player }
+  @extras.retain((_, holder) => holder != player)
   withdraw(edit @claims, player)
   if @is_menu_open { @menu_owner = stand_in(@seats, @menu_owner) }
 }
@@ -536,6 +569,7 @@ fn Roster.seat(edit self, player: Player, controller: Controller) fails Refusal 
 
   if not @has_controller(controller) { fail :no_such_controller }
   if @holder(controller) is some(holder) and holder != player { fail :controller_taken }
+  if @extras.has(controller.id) { fail :controller_taken }
 
   @claims.swap_remove(controller)
   @second_connections.retain((_, second) => second != controller.id)

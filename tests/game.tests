@@ -1,11 +1,12 @@
 // A game that learns everything from events, and objects to any event that makes no sense.
-import controllers { Control, Controller, Event, Input, Player, Style }
+import controllers { Control, Controller, DeviceId, Event, Input, Player, Style }
 
 pub type Listener = game(Player) | menu(Player) | prompt(Controller)
 
 pub data Game {
   players: Set<Player> = Set(),
   missing: Set<Player> = Set(),
+  extras: Map<DeviceId, Player> = Map(),
   styles: Map<Player, Style> = Map(),
   claims: Map<Controller, List<Player>> = Map(),
   menu_owner: Player? = none,
@@ -31,11 +32,15 @@ pub fn Game.hear(edit self, event: Event) {
       expect @players.swap_remove(player) and @holds_nothing(player)
       @missing.swap_remove(player)
       @styles.swap_remove(player)
+      @extras.retain((_, holder) => holder != player)
     }
     :missing(player) => expect @missing.add(player) and @holds_nothing(player)
     :returned(player) => expect @missing.swap_remove(player)
     :switched(player) => expect @is_present(player)
     :style_changed(player, style) => expect @styles.put(player, style) != style
+    :extra_attached(player, id) => expect @players.has(player) and @extras.put(id, player) is none
+    :extra_detached(player, id) | :extra_lost(player, id) =>
+      expect @extras.swap_remove(id) == player
     :pause_requested(player, reason) => expect @missing.has(player) == (reason == :disconnected)
     :menu_owner_changed(owner) => expect replace(edit @menu_owner, owner) != owner
     :claim_needed(controller, candidates) => {

@@ -38,3 +38,27 @@ pub fn joins(player: Player, style: Style = :gamepad(:xbox)) -> List<Event> {
 }
 
 pub fn pick<T: Copy>(edit rng: Rng, choices: [T]) -> T { choices[rng.below(choices.size)] }
+
+pub fn is_in_either_order(events: [Event], a: Event, b: Event) -> Bool {
+  events == [a, b] or events == [b, a]
+}
+
+// A PlayStation pad.
+pub fn sony_pad(serial: Str = "", model: Str = "M", socket: Str = "") -> Device {
+  Device { kind: :gamepad(:playstation), serial, model, socket }
+}
+
+// Player 1 is on pad 1 with pad 2 as an extra, any player 2 is on pad 3, and joining is closed.
+pub fn with_an_extra(players: Int, extra: Device = sony_pad()) -> Session {
+  var session = Session.new()
+  for number in [1, 3][..players] {
+    session.connect(DeviceId(number), sony_pad())
+    _ = tap(edit session, DeviceId(number))
+  }
+
+  session.set_joining(:closed)
+  session.connect(DeviceId(2), extra)
+  session.attach(1, DeviceId(2))
+  _ = session.take_events()
+  session
+}

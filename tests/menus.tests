@@ -1,5 +1,5 @@
-import controllers { Controller, Event, Session, Settings }
-import ./helpers { joins, pad_a, pad_b, pad_c, tap, with_players, xbox_pad }
+import controllers { Controller, Session, Settings }
+import ./helpers { is_in_either_order, joins, pad_a, pad_b, pad_c, tap, with_players, xbox_pad }
 
 test "a pause button asks to pause, and then belongs to the menu" {
   var session = with_players(2)
@@ -79,10 +79,6 @@ fn paused_mid_race() -> Session {
   session.report(pad_a, :moved(:left_y, -12_000))
   _ = session.take_events()
   session
-}
-
-fn is_in_either_order(events: [Event], a: Event, b: Event) -> Bool {
-  events == [a, b] or events == [b, a]
 }
 
 test "closing the menu resumes its owner's axes, and not their buttons" {
