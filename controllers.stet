@@ -140,6 +140,11 @@ pub fn Session.controller_of(self, player: Player) -> Controller? { @roster.cont
 // A player's extras, in the order they were attached.
 pub fn Session.extras_of(self, player: Player) -> List<DeviceId> { @roster.extras_of(player) }
 
+// A player's extras that have disconnected and haven't been replaced, earliest first.
+pub fn Session.lost_extras_of(self, player: Player) -> List<Device> {
+  @roster.lost_extras.get(player) else []
+}
+
 // Which button pictures to show a player, or none if there's no such player.
 pub fn Session.style(self, player: Player) -> Style? { @roster.style(player) }
 
@@ -522,13 +527,19 @@ pub fn Session.join(edit self, controller: Controller) -> Player fails Refusal {
 }
 
 // Gives a free gamepad to a player, present or missing, besides their main controller. Its input is
-// then combined with that of their other devices.
+// then combined with that of their other devices. It replaces the lost extra of theirs that it's
+// likeliest to be, if any, so this also answers a claim.
 pub fn Session.attach(edit self, player: Player, id: DeviceId) fails Refusal {
   @change((edit next) => next.attach(player, id))
 }
 
 // Frees a device, if it's an extra.
 pub fn Session.detach(edit self, id: DeviceId) { @change((edit next) => next.detach(id)) }
+
+// Stops waiting for a player's lost extras to come back.
+pub fn Session.forget_lost_extras(edit self, player: Player) {
+  @change((edit next) => next.forget_lost_extras(player))
+}
 
 // Ends a controller's claim, if it has one, and leaves it free. Its next press asks again.
 pub fn Session.dismiss_claim(edit self, controller: Controller) {

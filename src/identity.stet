@@ -57,6 +57,8 @@ pub fn rank(lost: Device, found: Device) -> (Int, Bool) {
   (Int(likeness(lost, found)), compare_hints(lost.socket, found.socket) != :agree)
 }
 
+pub const worst_rank: (Int, Bool) = (Int(Likeness.different), true)
+
 // Whether two pads report the same serial, whatever their models.
 pub fn share_a_serial(a: Device, b: Device) -> Bool {
   claim result

@@ -4,8 +4,8 @@ import ./devices { Button, Control, Controller, Device, DeviceId, Part, Style }
 import ./gestures { Gesture, Threshold }
 import ./identity { share_a_serial }
 import ./seats {
-  Loss, Player, Seats, could_be, is_one_loss, is_only_match, losses_by_likeness, possible_owners,
-  stand_in,
+  Loss, LostExtras, Player, Seats, could_be, is_one_loss, is_only_match, is_waiting,
+  likeliest_first, possible_owners, replace_lost_extra, stand_in,
 }
 
 pub data Settings {
@@ -44,8 +44,7 @@ pub type Meaning = plain_input | join | ask | switch(Player)
 // Where a control's input goes.
 pub type Recipient = game(Player) | menu(Player) | claim_prompt(Controller)
 
-// The free controllers that are waiting for an answer, and the missing players that each may be
-// for.
+// The free controllers that are waiting for an answer, and the players that each may be for.
 pub type Claims = Map<Controller, List<Player>>
 
 pub type Roster {
@@ -57,6 +56,7 @@ pub type Roster {
   pub readonly seats: Seats,
   // The pads that players have besides their main controllers, in the order they were attached.
   pub readonly extras: Map<DeviceId, Player> = Map(),
+  pub readonly lost_extras: LostExtras = Map(),
   pub readonly claims: Claims,
   disconnects: Int = 0,
   pub readonly is_menu_open: Bool = false,
@@ -111,9 +111,9 @@ pub type Roster {
   // No claim outlasts its device.
   claim every controller, _ in @claims { @is_connected(controller) }
 
-  // A prompt never offers the place of someone who is playing, or a controller that's in use.
+  // A prompt never names someone who has lost nothing, or offers a controller that's in use.
   claim every _, candidates in @claims {
-    every player in candidates { @seats.get(player) is some(:missing(_)) }
+    every player in candidates { is_waiting(@seats, @lost_extras, player) }
   }
 
   claim every _, seat in @seats {
@@ -145,6 +145,11 @@ pub fn Roster.device(self, id: DeviceId) -> Device? { @devices.get(id) }
 
 pub fn Roster.controller_of(self, player: Player) -> Controller? {
   if @seats.get(player) is some(:present(controller)) { controller } else { none }
+}
+
+// Whether a player's main controller is on a device, or it's their extra.
+pub fn Roster.has_device(self, player: Player, id: DeviceId) -> Bool {
+  @controller_of(player)?.id == id or @extras.get(id) == player
 }
 
 pub fn Roster.extras_of(self, player: Player) -> List<DeviceId> {
@@ -425,8 +430,10 @@ fn Roster.give_back(edit self, id: DeviceId, owners: [(Player, Loss)]) {
 }
 
 pub fn Roster.disconnect(edit self, id: DeviceId) {
-  @detach(id)
+  holders = @seats.keys().filter(player => @has_device(player, id))
   device = @devices.swap_remove(id) else return
+  if @extras.get(id) is some(player) { @lost_extras.get_or_insert(player, []).push(device) }
+  @extras.retain((extra, _) => extra != id)
   @claims.retain((controller, _) => controller.id != id)
   @second_connections.retain((first, second) => first != id and second != id)
   @disconnects += 1
@@ -436,7 +443,8 @@ pub fn Roster.disconnect(edit self, id: DeviceId) {
     }
   }
 
-  widen(edit @claims, @seats, @devices, @disconnects)
+  // They may have an open claim's controller, or pick it up.
+  revise(edit @claims, @seats, @lost_extras, @devices, holders)
   if @is_menu_open { @menu_owner = stand_in(@seats, @menu_owner) }
 }
 
@@ -474,13 +482,13 @@ pub fn Roster.after_handover(self, id: DeviceId) -> Roster {
   next
 }
 
-// Asks which missing player, if any, has picked up a spare controller.
+// Asks which of the players who have lost a device, if any, has picked up a spare controller.
 pub fn Roster.ask_about_spare(edit self, controller: Controller) {
   proved require @is_connected(controller)
   proved require every _, seat in @seats { seat != :present(controller) }
 
-  losses = losses_by_likeness(@seats, @devices[controller.id])
-  @claims[controller] = losses.map(((player, _)) => player)
+  device = @devices[controller.id]
+  @claims[controller] = likeliest_first(@seats.keys(), @seats, @lost_extras, device)
 }
 
 pub fn Roster.dismiss_claim(edit self, controller: Controller) { @claims.swap_remove(controller) }
@@ -524,14 +532,22 @@ pub fn Roster.attach(edit self, player: Player, id: DeviceId) fails Refusal {
   @claims.swap_remove(Controller { id })
   @second_connections.retain((_, second) => second != id)
   @extras[id] = player
+  replace_lost_extra(edit @lost_extras, player, @devices[id])
+  revise(edit @claims, @seats, @lost_extras, @devices)
 }
 
 pub fn Roster.detach(edit self, id: DeviceId) { @extras.retain((extra, _) => extra != id) }
 
+pub fn Roster.forget_lost_extras(edit self, player: Player) {
+  @lost_extras.swap_remove(player)
+  revise(edit @claims, @seats, @lost_extras, @devices)
+}
+
 pub fn Roster.leave(edit self, player: Player) fails Refusal {
   if @seats.swap_remove(player) is none { fail :no_such_player }
   @extras.retain((_, holder) => holder != player)
-  withdraw(edit @claims, player)
+  @lost_extras.swap_remove(player)
+  revise(edit @claims, @seats, @lost_extras, @devices)
   if @is_menu_open { @menu_owner = stand_in(@seats, @menu_owner) }
 }
 
@@ -574,7 +590,7 @@ fn Roster.seat(edit self, player: Player, controller: Controller) fails Refusal 
   @claims.swap_remove(controller)
   @second_connections.retain((_, second) => second != controller.id)
   @seats[player] = :present(controller)
-  withdraw(edit @claims, player)
+  revise(edit @claims, @seats, @lost_extras, @devices)
   if @is_menu_open { @menu_owner = stand_in(@seats, @menu_owner) }
 }
 
@@ -603,50 +619,32 @@ fn ask(edit claims: Claims, id: DeviceId, owners: [(Player, Loss)]) {
   }
 }
 
-// Adds the players who went missing in one disconnect to each open claim, since they may have its
-// controller or pick it up. The likeliest stays first.
-fn widen(edit claims: Claims, seats: Seats, devices: Map<DeviceId, Device>, loss_number: Int) {
+// Adds players to each open claim, takes off those who are no longer waiting, and keeps the
+// likeliest first. A claim that's left with one player stays open, since the controller may well
+// have belonged to one who was taken off.
+fn revise(
+  edit claims: Claims,
+  seats: Seats,
+  lost_extras: LostExtras,
+  devices: Map<DeviceId, Device>,
+  added: [Player] = [],
+) {
   claim every controller, candidates in claims {
-    (old claims).get(controller) is some(earlier) and every player, seat in seats {
-      if seat is :missing(loss) and (earlier.has(player) or loss.number == loss_number) {
-        candidates.has(player)
+    (old claims).get(controller) is some(earlier)
+      and (every player in candidates { is_waiting(seats, lost_extras, player) })
+      and (every player in earlier {
+        if is_waiting(seats, lost_extras, player) { candidates.has(player) }
+      })
+      and every player in added {
+        if is_waiting(seats, lost_extras, player) { candidates.has(player) }
       }
-    }
-  }
-
-  claim every _, candidates in claims {
-    every player in candidates { seats.get(player) is some(:missing(_)) }
   }
 
   for controller, edit candidates in claims {
-    candidates = widened(candidates, seats, devices[controller.id], loss_number)
-  }
-}
-
-fn widened(candidates: [Player], seats: Seats, device: Device, loss_number: Int) -> List<Player> {
-  claim every player, seat in seats {
-    if seat is :missing(loss) and (candidates.has(player) or loss.number == loss_number) {
-      result.has(player)
-    }
+    for player in added { candidates.push_unique(player) }
+    candidates = likeliest_first(candidates, seats, lost_extras, devices[controller.id])
   }
 
-  claim every player in result { seats.get(player) is some(:missing(_)) }
-
-  losses_by_likeness(seats, device)
-    .filter(((player, loss)) => candidates.has(player) or loss.number == loss_number)
-    .map(((player, _)) => player)
-}
-
-// A claim that's left with one player stays open, since the controller may well have belonged to
-// the one who was withdrawn.
-fn withdraw(edit claims: Claims, player: Player) {
-  claim every controller, candidates in claims {
-    (old claims).get(controller) is some(earlier)
-      and (every other in earlier { other == player or candidates.has(other) })
-      and every other in candidates { other != player and earlier.has(other) }
-  }
-
-  for _, edit candidates in claims { candidates.retain(candidate => candidate != player) }
   claims.retain((_, candidates) => not candidates.is_empty())
 }
 

@@ -1,6 +1,6 @@
 // Each player's place, and the questions that need only those places.
 import ./devices { Controller, Device, Part }
-import ./identity { likeness, rank }
+import ./identity { likeness, rank, worst_rank }
 
 // Players are numbered from 1, and keep their number until they leave.
 pub type Player = Int where it >= 1
@@ -11,6 +11,9 @@ pub data Loss { number: Int, device: Device, part: Part }
 pub type Seat = present(Controller) | missing(Loss)
 
 pub type Seats = Map<Player, Seat>
+
+// The extras that have disconnected, earliest first. A player who has lost none has no entry.
+pub type LostExtras = Map<Player, List<Device>>
 
 // The preferred player if they're present, or else the first who is.
 pub fn stand_in(seats: Seats, preferred: Player?) -> Player? {
@@ -23,6 +26,51 @@ pub fn stand_in(seats: Seats, preferred: Player?) -> Player? {
 
   if preferred is some(player) and seats.get(player) is some(:present(_)) { return player }
   seats.keys().filter(each_player => seats[each_player] is :present(_)).min()
+}
+
+// Whether a player is missing or has a lost extra, which is what keeps them on a claim.
+pub fn is_waiting(seats: Seats, lost_extras: LostExtras, player: Player) -> Bool {
+  seats.get(player) is some(:missing(_)) or lost_extras.has(player)
+}
+
+// Those of the players who are waiting, starting with the one who lost what's most like a device.
+pub fn likeliest_first(
+  players: [Player],
+  seats: Seats,
+  lost_extras: LostExtras,
+  device: Device,
+) -> List<Player> {
+  claim every player in result {
+    players.has(player) and is_waiting(seats, lost_extras, player)
+  }
+
+  claim every player in players {
+    if is_waiting(seats, lost_extras, player) { result.has(player) }
+  }
+
+  players
+    .filter(player => is_waiting(seats, lost_extras, player))
+    .sorted_by(player => (best_rank(seats, lost_extras, player, device), player))
+}
+
+fn best_rank(seats: Seats, lost_extras: LostExtras, player: Player, device: Device) -> (Int, Bool) {
+  var best = worst_rank
+  if seats.get(player) is some(:missing(loss)) { best = rank(loss.device, device) }
+  if lost_extras.get(player) is some(extras) {
+    for lost in extras { best = min(best, rank(lost, device)) }
+  }
+
+  best
+}
+
+// Forgets the lost extra that a newly attached pad is likeliest to be, unless it can be none.
+pub fn replace_lost_extra(edit lost_extras: LostExtras, player: Player, device: Device) {
+  edit extras = lost_extras.get(player) else return
+  likeliest = extras.find_min_by(lost => rank(lost, device)) else return
+  if likeness(extras[likeliest], device) == :different { return }
+
+  extras.remove(likeliest)
+  if extras.is_empty() { lost_extras.swap_remove(player) }
 }
 
 // Every missing player, starting with the one whose device was most like this one.

@@ -1,16 +1,7 @@
 // A player can have gamepads besides their main controller, and the game sees them all as one.
-import controllers { Controller, Device, DeviceId, Event, Input, Session }
-import ./helpers { board, is_in_either_order, keyboard, sony_pad, tap, with_an_extra }
-
-const pad_1 = DeviceId(1)
-const pad_2 = DeviceId(2)
-const pad_3 = DeviceId(3)
-const pad_4 = DeviceId(4)
-
-fn heard(edit session: Session, id: DeviceId, input: Input) -> List<Event> {
-  session.report(id, input)
-  session.take_events()
-}
+import controllers { Controller, Device, Input, Session }
+import ./helpers { board, heard, is_in_either_order, keyboard, pad_1, pad_2, pad_3, pad_4 }
+import ./helpers { sony_pad, tap, with_an_extra }
 
 test "an extra is its player's, and nobody can have it until it's detached" {
   var session = Session.new()

@@ -1,4 +1,4 @@
-import controllers { Button, Device, DeviceId, Event, Player, Session, Settings, Style }
+import controllers { Button, Device, DeviceId, Event, Input, Player, Session, Settings, Style }
 import random { Rng }
 import ../keys
 
@@ -6,6 +6,12 @@ pub const pad_a = DeviceId(10)
 pub const pad_b = DeviceId(20)
 pub const pad_c = DeviceId(30)
 pub const board = DeviceId(40)
+
+pub const pad_1 = DeviceId(1)
+pub const pad_2 = DeviceId(2)
+pub const pad_3 = DeviceId(3)
+pub const pad_4 = DeviceId(4)
+pub const pad_5 = DeviceId(5)
 
 pub const xbox_pad = Device { kind: :gamepad(:xbox) }
 pub const keyboard = Device { kind: :keyboard }
@@ -17,6 +23,12 @@ pub const right_key: Button = :key(keys.up_arrow)
 pub fn tap(edit session: Session, id: DeviceId, button: Button = :south) -> List<Event> {
   session.report(id, :pressed(button))
   session.report(id, :released(button))
+  session.take_events()
+}
+
+// Reports input, and returns all the events that were waiting.
+pub fn heard(edit session: Session, id: DeviceId, input: Input) -> List<Event> {
+  session.report(id, input)
   session.take_events()
 }
 
@@ -51,14 +63,14 @@ pub fn sony_pad(serial: Str = "", model: Str = "M", socket: Str = "") -> Device 
 // Player 1 is on pad 1 with pad 2 as an extra, any player 2 is on pad 3, and joining is closed.
 pub fn with_an_extra(players: Int, extra: Device = sony_pad()) -> Session {
   var session = Session.new()
-  for number in [1, 3][..players] {
-    session.connect(DeviceId(number), sony_pad())
-    _ = tap(edit session, DeviceId(number))
+  for id in [pad_1, pad_3][..players] {
+    session.connect(id, sony_pad())
+    _ = tap(edit session, id)
   }
 
   session.set_joining(:closed)
-  session.connect(DeviceId(2), extra)
-  session.attach(1, DeviceId(2))
+  session.connect(pad_2, extra)
+  session.attach(1, pad_2)
   _ = session.take_events()
   session
 }

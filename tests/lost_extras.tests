@@ -1,0 +1,119 @@
+// An extra that disconnects is remembered, so that it can go back to its player.
+import controllers { Controller, Device, DeviceId, Session }
+import ./helpers { heard, joins, pad_1, pad_2, pad_3, pad_4, pad_5, sony_pad, tap, with_an_extra }
+
+const fourth = Controller { id: pad_4 }
+const fifth = Controller { id: pad_5 }
+
+test "an extra that disconnects lets go of only its own share" {
+  var session = with_an_extra(1)
+  for id in [pad_1, pad_2] { _ = heard(edit session, id, :pressed(:south)) }
+  expect heard(edit session, pad_1, :moved(:left_x, 10_000)) == [:input(1, :moved(:left_x, 10_000))]
+  expect heard(edit session, pad_2, :moved(:left_x, -4000)) == []
+  expect heard(edit session, pad_2, :moved(:left_x, -10_000)) == []
+  expect heard(edit session, pad_2, :moved(:left_x, -30_000))
+    == [:input(1, :moved(:left_x, -30_000))]
+
+  session.disconnect(pad_2)
+  expect session.take_events() == [
+    :input(1, :moved(:left_x, 10_000)),
+    :extra_lost(1, pad_2),
+    :pause_requested(1, :disconnected),
+  ]
+
+  expect session.missing_players() == [] and session.extras_of(1) == []
+  expect session.lost_extras_of(1) == [sony_pad()]
+}
+
+test "losing an extra doesn't take the menu from its player" {
+  var session = with_an_extra(2)
+  session.open_menu(1)
+  session.disconnect(pad_2)
+  expect session.menu_owner() == 1
+}
+
+test "an extra stays with a player who switches, and its loss stops nobody joining" {
+  var session = with_an_extra(1)
+  _ = heard(edit session, pad_2, :moved(:right_trigger, 20_000))
+  session.connect(pad_3, sony_pad())
+  for x in [0, 21_000] {
+    expect heard(edit session, pad_3, :moved(:left_x, i16(x))) == []
+  }
+
+  expect heard(edit session, pad_3, :pressed(:south)) == [:switched(1), :input(1, :pressed(:south))]
+  expect session.extras_of(1) == [pad_2]
+
+  session.set_joining(:any_button)
+  session.disconnect(pad_2)
+  _ = session.take_events()
+  expect tap(edit session, pad_1) == joins(2, :gamepad(:playstation))
+
+  session.forget_lost_extras(1)
+  session.connect(pad_4, sony_pad())
+  expect session.take_events() == [] and session.free_controllers() == [fourth]
+}
+
+test "losing an extra adds its player to an open claim, and to a later spare's" {
+  var session = with_an_extra(2)
+  for id in [pad_4, pad_5] { session.connect(id, sony_pad()) }
+  session.disconnect(pad_3)
+  expect tap(edit session, pad_4).last() == :claim_needed(fourth, [2])
+
+  session.disconnect(pad_2)
+  expect session.take_events()
+    == [:extra_lost(1, pad_2), :pause_requested(1, :disconnected), :claim_needed(fourth, [1, 2])]
+  expect tap(edit session, pad_5) == [:claim_needed(fifth, [1, 2])]
+
+  session.assign(2, fifth)
+  expect session.take_events() == [:returned(2), :claim_ended(fifth), :claim_needed(fourth, [1])]
+  session.forget_lost_extras(1)
+  expect session.take_events() == [:claim_ended(fourth)]
+}
+
+test "a lost extra alone doesn't make a spare need a claim" {
+  var session = with_an_extra(2)
+  session.connect(pad_4, sony_pad())
+  session.disconnect(pad_2)
+  _ = session.take_events()
+  expect tap(edit session, pad_4) == []
+}
+
+test "a player who returns stays on a claim for their lost extra, in its order" {
+  var session = with_an_extra(2, sony_pad(model: "pedals"))
+  for id in [pad_4, pad_5] { session.connect(id, sony_pad()) }
+  for id in [pad_1, pad_2, pad_3] { session.disconnect(id) }
+  expect tap(edit session, pad_4).last() == :claim_needed(fourth, [1, 2])
+
+  session.assign(1, fifth)
+  expect session.take_events() == [:returned(1), :claim_needed(fourth, [2, 1])]
+  expect session.lost_extras_of(1).size == 1
+}
+
+test "an attached pad replaces the likeliest lost extra, the earliest on a tie, or none" {
+  lost = [sony_pad(socket: "1"), sony_pad(socket: "2"), sony_pad("A", socket: "3")]
+  (found, kept): (Device, List<Int>) = each(
+    (sony_pad(), [1, 2]),
+    (sony_pad(socket: "2"), [0, 2]),
+    (sony_pad("A", socket: "1"), [0, 1]),
+    (sony_pad(model: "N"), [0, 1, 2]),
+  )
+
+  var session = with_an_extra(1)
+  session.connect(pad_4, found)
+  for index, device in lost {
+    session.connect(DeviceId(10 + index), device)
+    session.attach(1, DeviceId(10 + index))
+  }
+
+  for index in 0..lost.size { session.disconnect(DeviceId(10 + index)) }
+  session.attach(1, pad_2)  // It's theirs already, so it replaces nothing.
+  session.attach(1, pad_4)
+  expect session.lost_extras_of(1) == kept.map(index => lost[index])
+}
+
+test "a newcomer doesn't inherit the lost extras of whoever had their number" {
+  var session = with_an_extra(2)
+  session.disconnect(pad_2)
+  session.leave(1)
+  expect session.join(Controller { id: pad_1 }) == 1 and session.lost_extras_of(1) == []
+}
