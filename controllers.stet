@@ -162,8 +162,9 @@ pub fn Session.is_menu_open(self) -> Bool { @roster.is_menu_open }
 // The player who drives the shared menu. It's none if the menu is closed or nobody is present.
 pub fn Session.menu_owner(self) -> Player? { @roster.menu_owner }
 
-// Reports a device, including one that was there when the game started. If it can only be a
-// device that a missing player lost, they get it back. If it could be several, a claim is needed.
+// Reports a device, including one that was there when the game started. If it can only be one
+// player's lost controller or extra, they get it back. If it could be several players', a claim is
+// needed.
 // A second connection of a pad that a player holds stays free until the first one goes.
 //
 // Reporting it again changes nothing, and a different device under the same id means that the first
@@ -185,7 +186,7 @@ pub fn Session.connect(edit self, id: DeviceId, device: Device) {
         and identical(@roster.claims, before.claims)
         and @roster.second_connections.get(first) == id
     } else {
-      @roster.has_matched(waiting, id, device)
+      @roster.has_matched(before, id, device)
     }
   }
 
@@ -216,7 +217,7 @@ pub fn Session.connect(edit self, id: DeviceId, device: Device) {
     every other, other_seat in waiting {
       if is_new and player != other and seat is :missing(a) and other_seat is :missing(b) {
         @roster.is_missing(player)
-          or not could_be(waiting, b, device)
+          or not could_be(waiting, before.lost_extras, b.device, device)
           or (a.device == b.device and a.part != b.part)
       }
     }
@@ -247,8 +248,9 @@ pub fn Session.connect(edit self, id: DeviceId, device: Device) {
   }
 }
 
-// Reports that a device has gone. All that it was holding is released, and its player's place is
-// kept. If their pad has a second connection, that's then treated as a returning device.
+// Reports that a device has gone. It lets go of all that it was holding, and its player's place is
+// kept, or it becomes their lost extra. If it has a second connection, that's then treated as a
+// returning device.
 pub fn Session.disconnect(edit self, id: DeviceId) {
   claim every (device, control), hold in old @holds {
     if device == id {
@@ -262,13 +264,13 @@ pub fn Session.disconnect(edit self, id: DeviceId) {
 
   claim @roster.device(id) is none and @gestures.has_forgotten_just(id, old @gestures)
 
-  spec waiting = (old @roster).without(id).seats
+  spec waiting = (old @roster).without(id)
 
   // Its players go missing, as `without` says, and any second connection is then matched.
   claim if (old @roster).successor(id) is some(second) {
     (old @roster).device(second) is some(device) and @roster.has_matched(waiting, second, device)
   } else {
-    identical(@roster.seats, waiting)
+    identical(@roster.seats, waiting.seats)
   }
 
   claim identical(@roster, (old @roster).after_handover(id))

@@ -4,7 +4,7 @@ import ./devices { Button, Control, Controller, Device, DeviceId, Part, Style }
 import ./gestures { Gesture, Threshold }
 import ./identity { share_a_serial }
 import ./seats {
-  Loss, LostExtras, Player, Seats, could_be, is_one_loss, is_only_match, is_waiting,
+  Loss, LostExtras, Player, Seats, could_own, fitting_loss, is_one_loss, is_only_match, is_waiting,
   likeliest_first, possible_owners, replace_lost_extra, stand_in,
 }
 
@@ -319,7 +319,7 @@ pub fn Roster.connect(edit self, id: DeviceId, device: Device) {
       and identical(@claims, old @claims)
       and @second_connections.get(first) == id
   } else {
-    @has_matched(old @seats, id, device)
+    @has_matched(old self, id, device)
   }
 
   first = @first_connection(device)
@@ -338,11 +338,15 @@ pub fn Roster.first_connection(self, device: Device) -> DeviceId? {
     return none
   }
 
+  if @lost_extras.any((_, extras) => extras.any(lost => share_a_serial(lost, device))) {
+    return none
+  }
+
   [first] = @devices.keys().filter(id => share_a_serial(@devices[id], device)) else return none
   if @holder(Controller { id: first }) is none { none } else { first }
 }
 
-// The second connection to match against the missing players when this one goes. There's none if
+// The second connection to match against the lost devices when this one goes. There's none if
 // nobody holds this one, since the pad could then only be given someone else's place.
 pub fn Roster.successor(self, id: DeviceId) -> DeviceId? {
   // A prompt that's up is never overruled.
@@ -353,7 +357,7 @@ pub fn Roster.successor(self, id: DeviceId) -> DeviceId? {
   second
 }
 
-// Gives a device back if it can only be one that was lost, and asks if it could be several.
+// Gives a device back if it can only be one player's, or one shared keyboard, and otherwise asks.
 pub fn Roster.match_returning(edit self, id: DeviceId) {
   proved require @devices.has(id)
   proved require every _, seat in @seats {
@@ -368,7 +372,7 @@ pub fn Roster.match_returning(edit self, id: DeviceId) {
   claim old @menu_owner is none or @menu_owner == old @menu_owner
   claim every player: Player { @seats.has(player) == (old @seats).has(player) }
 
-  claim @has_matched(old @seats, id, device)
+  claim @has_matched(old self, id, device)
 
   // If anyone lost a pad with this serial, it's given to nobody who didn't.
   claim every player, seat in old @seats {
@@ -381,9 +385,12 @@ pub fn Roster.match_returning(edit self, id: DeviceId) {
     controller.id == id or @overlooks_nobody(old self, controller)
   }
 
-  owners = possible_owners(@seats, @devices[id])
-  if owners.all(((_, loss)) => loss.number == owners[0].1.number) {
-    @give_back(id, owners)
+  owners = possible_owners(@seats, @lost_extras, @devices[id])
+  (likeliest, its_loss) = owners.first() else return
+  if its_loss is some(lost) and owners.all(((_, loss)) => loss?.number == lost.number) {
+    @give_back(id, owners.filter_map(((player, loss)) => (player, try loss)))
+  } else if its_loss is none and owners.all(((player, _)) => player == likeliest) {
+    @attach(likeliest, id) catch e { panic("a returning extra is free, but {e}") }
   } else {
     ask(edit @claims, id, owners)
   }
@@ -595,9 +602,9 @@ fn Roster.seat(edit self, player: Player, controller: Controller) fails Refusal 
 }
 
 // Opens a claim on each part of a device, among the players who lost such a part.
-fn ask(edit claims: Claims, id: DeviceId, owners: [(Player, Loss)]) {
+fn ask(edit claims: Claims, id: DeviceId, owners: [(Player, Loss?)]) {
   claim every (player, loss) in owners {
-    is_named(claims, Controller { id, part: loss.part }, player)
+    is_named(claims, Controller { id, part: loss?.part else :whole }, player)
   }
 
   claim every controller, candidates in claims {
@@ -612,10 +619,10 @@ fn ask(edit claims: Claims, id: DeviceId, owners: [(Player, Loss)]) {
 
   for done, (player, loss) in owners {
     invariant every (named, lost) in owners[..done] {
-      is_named(claims, Controller { id, part: lost.part }, named)
+      is_named(claims, Controller { id, part: lost?.part else :whole }, named)
     }
 
-    claims.get_or_insert(Controller { id, part: loss.part }, []).push(player)
+    claims.get_or_insert(Controller { id, part: loss?.part else :whole }, []).push(player)
   }
 }
 
@@ -698,18 +705,23 @@ pub spec fn Roster.knows_serial_of(self, device: Device) -> Bool {
   }
 }
 
-// Whether a returning device has been dealt with, given the seats that were waiting for it. A
-// player whose device it could be has it back if it could be no other, or else is named in a claim.
-// Nobody else is affected.
-pub spec fn Roster.has_matched(self, waiting: Seats, id: DeviceId, device: Device) -> Bool {
-  every player, seat in waiting {
-    if seat is :missing(loss) and is_only_match(waiting, loss, device) {
-      @controller_of(player) == Controller { id, part: loss.part }
-    } else {
+// Whether a returning device has been dealt with, given the roster that was waiting for it. A
+// player whose device it could be has it back if it could be nobody else's, as their main
+// controller if it fits that, or else is named in a claim. Nobody else is affected.
+pub spec fn Roster.has_matched(self, waiting: Roster, id: DeviceId, device: Device) -> Bool {
+  every player, seat in waiting.seats {
+    loss = fitting_loss(waiting.seats, waiting.lost_extras, player, device)
+    controller = Controller { id, part: loss?.part else :whole }
+    if not is_only_match(waiting.seats, waiting.lost_extras, player, device) {
       @seats.get(player) == seat
-        and if seat is :missing(loss) and could_be(waiting, loss, device) {
-          is_named(@claims, Controller { id, part: loss.part }, player)
+        and @extras.get(id) != player
+        and if could_own(waiting.seats, waiting.lost_extras, player, device) {
+          is_named(@claims, controller, player)
         }
+    } else if loss is none {
+      @seats.get(player) == seat and @extras.get(id) == player
+    } else {
+      @controller_of(player) == controller
     }
   }
 }

@@ -1,6 +1,6 @@
 // Each player's place, and the questions that need only those places.
 import ./devices { Controller, Device, Part }
-import ./identity { likeness, rank, worst_rank }
+import ./identity { Likeness, likeness, rank, worst_rank }
 
 // Players are numbered from 1, and keep their number until they leave.
 pub type Player = Int where it >= 1
@@ -73,52 +73,121 @@ pub fn replace_lost_extra(edit lost_extras: LostExtras, player: Player, device: 
   if extras.is_empty() { lost_extras.swap_remove(player) }
 }
 
-// Every missing player, starting with the one whose device was most like this one.
-pub fn losses_by_likeness(seats: Seats, device: Device) -> List<(Player, Loss)> {
-  claim every (player, loss) in result { seats.get(player) == :missing(loss) }
-  claim every player, seat in seats {
-    if seat is :missing(loss) { result.has((player, loss)) }
+// The players whose device this could be, likeliest first. Each comes with the main controller that
+// they lost, or with none if it could only be their extra.
+pub fn possible_owners(
+  seats: Seats,
+  lost_extras: LostExtras,
+  device: Device,
+) -> List<(Player, Loss?)> {
+  claim every (player, loss) in result {
+    seats.has(player)
+      and loss == fitting_loss(seats, lost_extras, player, device)
+      and (loss is not none or could_be_extra(seats, lost_extras, player, device))
   }
 
-  var losses = List<(Player, Loss)>()
-  for player, seat in seats {
-    if seat is :missing(loss) { losses.push((player, loss)) }
+  claim every player, _ in seats {
+    loss = fitting_loss(seats, lost_extras, player, device)
+    if loss is not none or could_be_extra(seats, lost_extras, player, device) {
+      result.has((player, loss))
+    }
   }
 
-  losses.sorted_by(((player, loss)) => (rank(loss.device, device), player))
+  wanted = required_likeness(seats, lost_extras, device)
+  var owners = List<(Player, Loss?)>()
+  for player in likeliest_first(seats.keys(), seats, lost_extras, device) {
+    if seats[player] is :missing(loss) and likeness(loss.device, device) == wanted {
+      owners.push((player, loss))
+    } else if lost_extras.get(player) is some(extras) and has_one_like(extras, device, wanted) {
+      owners.push((player, none))
+    }
+  }
+
+  owners
 }
 
-// The missing players whose device this could be. A matching serial rules out mere lookalikes.
-pub fn possible_owners(seats: Seats, device: Device) -> List<(Player, Loss)> {
-  claim every (player, loss) in result {
-    seats.get(player) == :missing(loss) and could_be(seats, loss, device)
-  }
+// A matching serial rules out mere lookalikes.
+fn required_likeness(seats: Seats, lost_extras: LostExtras, device: Device) -> Likeness {
+  claim result == if has_only_lookalikes(seats, lost_extras, device) { :possible } else { :same }
 
-  claim every player, seat in seats {
-    if seat is :missing(loss) and could_be(seats, loss, device) { result.has((player, loss)) }
-  }
+  is_known = seats.any(
+    (_, seat) => seat is :missing(loss) and likeness(loss.device, device) == :same
+  ) or lost_extras.any((_, extras) => has_one_like(extras, device, :same))
+  if is_known { :same } else { :possible }
+}
 
-  losses = losses_by_likeness(seats, device)
-  same = losses.filter(((_, loss)) => likeness(loss.device, device) == :same)
-  if not same.is_empty() { return same }
-  losses.filter(((_, loss)) => likeness(loss.device, device) == :possible)
+fn has_one_like(extras: [Device], device: Device, wanted: Likeness) -> Bool {
+  extras.any(lost => likeness(lost, device) == wanted)
+}
+
+// Whether nothing that was lost is known by its serial to be this very device.
+pub spec fn has_only_lookalikes(seats: Seats, lost_extras: LostExtras, device: Device) -> Bool {
+  (every _, seat in seats {
+    if seat is :missing(loss) { likeness(loss.device, device) != :same }
+  })
+    and every _, extras in lost_extras {
+      every lost in extras { likeness(lost, device) != :same }
+    }
 }
 
 // Whether a device could be one that was lost, given all the others that are.
-pub spec fn could_be(seats: Seats, loss: Loss, device: Device) -> Bool {
-  match likeness(loss.device, device) {
+pub spec fn could_be(seats: Seats, lost_extras: LostExtras, lost: Device, device: Device) -> Bool {
+  match likeness(lost, device) {
     :same => true
-    :possible => every _, seat in seats {
-      if seat is :missing(rival) { likeness(rival.device, device) != :same }
-    }
+    :possible => has_only_lookalikes(seats, lost_extras, device)
     :different => false
   }
 }
 
-// Whether a device could be this lost one, and no other.
-pub spec fn is_only_match(seats: Seats, loss: Loss, device: Device) -> Bool {
-  could_be(seats, loss, device) and every _, seat in seats {
-    if seat is :missing(rival) and could_be(seats, rival, device) { rival.number == loss.number }
+// The main controller that a player lost, if a device could be it.
+pub spec fn fitting_loss(
+  seats: Seats,
+  lost_extras: LostExtras,
+  player: Player,
+  device: Device,
+) -> Loss? {
+  if seats.get(player) is some(:missing(loss))
+      and could_be(seats, lost_extras, loss.device, device) {
+    loss
+  } else {
+    none
+  }
+}
+
+pub spec fn could_be_extra(
+  seats: Seats,
+  lost_extras: LostExtras,
+  player: Player,
+  device: Device,
+) -> Bool {
+  lost_extras.get(player) is some(extras)
+    and any lost in extras { could_be(seats, lost_extras, lost, device) }
+}
+
+// Whether a device could be a player's, as their main controller or as an extra.
+pub spec fn could_own(
+  seats: Seats,
+  lost_extras: LostExtras,
+  player: Player,
+  device: Device,
+) -> Bool {
+  fitting_loss(seats, lost_extras, player, device) is not none
+    or could_be_extra(seats, lost_extras, player, device)
+}
+
+// Whether a device could be this player's, and nobody else's unless they lost it together.
+pub spec fn is_only_match(
+  seats: Seats,
+  lost_extras: LostExtras,
+  player: Player,
+  device: Device,
+) -> Bool {
+  could_own(seats, lost_extras, player, device) and every rival, _ in seats {
+    if rival != player and could_own(seats, lost_extras, rival, device) {
+      fitting_loss(seats, lost_extras, player, device) is some(mine)
+        and fitting_loss(seats, lost_extras, rival, device) is some(theirs)
+        and mine.number == theirs.number
+    }
   }
 }
 

@@ -5,7 +5,7 @@ import ./helpers { heard, joins, pad_1, pad_2, pad_3, pad_4, pad_5, sony_pad, ta
 const fourth = Controller { id: pad_4 }
 const fifth = Controller { id: pad_5 }
 
-test "an extra that disconnects lets go of only its own share" {
+test "an extra that disconnects lets go of only its own share, and comes back unasked" {
   var session = with_an_extra(1)
   for id in [pad_1, pad_2] { _ = heard(edit session, id, :pressed(:south)) }
   expect heard(edit session, pad_1, :moved(:left_x, 10_000)) == [:input(1, :moved(:left_x, 10_000))]
@@ -23,6 +23,9 @@ test "an extra that disconnects lets go of only its own share" {
 
   expect session.missing_players() == [] and session.extras_of(1) == []
   expect session.lost_extras_of(1) == [sony_pad()]
+
+  session.connect(pad_4, sony_pad())
+  expect session.take_events() == [:extra_attached(1, pad_4)] and session.lost_extras_of(1) == []
 }
 
 test "losing an extra doesn't take the menu from its player" {
@@ -116,4 +119,86 @@ test "a newcomer doesn't inherit the lost extras of whoever had their number" {
   session.disconnect(pad_2)
   session.leave(1)
   expect session.join(Controller { id: pad_1 }) == 1 and session.lost_extras_of(1) == []
+}
+
+test "a pad that could be my extra or their controller needs a claim" {
+  var session = with_an_extra(2)
+  for id in [pad_2, pad_3] { session.disconnect(id) }
+  _ = session.take_events()
+  session.connect(pad_4, sony_pad())
+  expect session.take_events() == [:claim_needed(fourth, [1, 2])]
+
+  session.attach(1, pad_4)
+  expect session.take_events() == [:extra_attached(1, pad_4), :claim_ended(fourth)]
+  expect session.lost_extras_of(1) == []
+
+  session.connect(pad_5, sony_pad())
+  expect session.take_events() == [:returned(2)]
+}
+
+test "a claim names each player once, by the likeliest device that they lost" {
+  var session = with_an_extra(2)
+  session.connect(pad_5, sony_pad(socket: "S"))
+  session.attach(2, pad_5)
+  for id in [pad_1, pad_2, pad_3, pad_5] { session.disconnect(id) }
+  _ = session.take_events()
+  session.connect(pad_4, sony_pad(socket: "S"))
+  expect session.take_events() == [:claim_needed(fourth, [2, 1])]
+}
+
+test "a missing player's extra still plays, and their main controller comes back first" {
+  var session = with_an_extra(2)
+  session.disconnect(pad_1)
+  expect session.take_events() == [:missing(1), :pause_requested(1, :disconnected)]
+  expect tap(edit session, pad_2) == [:input(1, :pressed(:south)), :input(1, :released(:south))]
+  session.open_menu(1)
+  expect session.take_events() == [:menu_owner_changed(2)]
+
+  session.disconnect(pad_2)
+  _ = session.take_events()
+  session.connect(pad_4, sony_pad())
+  expect session.take_events() == [:returned(1)]
+  session.connect(pad_5, sony_pad())
+  expect session.take_events() == [:extra_attached(1, pad_5)]
+}
+
+test "an extra that's known by its serial beats every lookalike, even its own player's" {
+  var session = with_an_extra(2, sony_pad("A"))
+  for id in [pad_1, pad_2, pad_3] { session.disconnect(id) }
+  _ = session.take_events()
+  session.connect(pad_4, sony_pad("A"))
+  expect session.take_events() == [:extra_attached(1, pad_4)]
+}
+
+test "an extra that's plugged in stays with its player, though a lookalike is lost" {
+  var session = with_an_extra(2, sony_pad("A"))
+  session.disconnect(pad_3)
+  _ = session.take_events()
+  session.connect(pad_4, sony_pad("A"))
+  expect session.take_events() == [] and session.free_controllers() == [fourth]
+
+  session.disconnect(pad_2)
+  expect session.take_events()
+    == [:extra_lost(1, pad_2), :pause_requested(1, :disconnected), :extra_attached(1, pad_4)]
+  expect session.missing_players() == [2] and session.claims().is_empty()
+}
+
+test "pedals that share their wheel's serial aren't taken for its second connection" {
+  var session = Session.new()
+  session.connect(pad_1, sony_pad("A"))
+  _ = tap(edit session, pad_1)
+  session.connect(pad_2, sony_pad("A"))
+  session.attach(1, pad_2)
+  session.disconnect(pad_2)
+  session.connect(pad_4, sony_pad("A"))
+  expect session.extras_of(1) == [pad_4]
+}
+
+test "a second connection that has been an extra isn't matched" {
+  var session = with_an_extra(1, sony_pad("A"))
+  session.connect(pad_4, sony_pad("A"))
+  session.attach(1, pad_4)
+  session.detach(pad_4)
+  session.disconnect(pad_2)
+  expect session.free_controllers() == [fourth]
 }
