@@ -101,6 +101,24 @@ fn Pair.game_step(edit self, edit rng: Rng, id: DeviceId) {
   @model.settle()
 }
 
+fn Pair.extras_step(edit self, edit rng: Rng, id: DeviceId) {
+  player = Player(1 + rng.below(3))
+  match rng.below(10) {
+    0 => {
+      @session.detach(id)
+      @model.extras.retain((extra, _) => extra != id)
+    }
+    1 => {
+      @session.forget_lost_extras(player)
+      @model.forget_lost_extras(player)
+    }
+    else =>
+      expect refusal(() => @session.attach(player, id)) == refusal(() => @model.attach(player, id))
+  }
+
+  @model.settle()
+}
+
 fn Pair.compare(edit self) {
   // The model doesn't order its events, but the game objects to an order that makes no sense.
   events = @session.take_events()
@@ -117,7 +135,12 @@ fn Pair.compare(edit self) {
   for player in @model.players() {
     expect @session.controller_of(player) == @model.controller_of(player)
     expect @game.styles.get(player) == @model.style(player)
+    expect @session.extras_of(player)
+      == @model.extras.filter((_, holder) => holder == player).keys()
+    expect @session.lost_extras_of(player) == @model.lost_extras_of(player)
   }
+
+  expect @game.extras == @model.extras
 
   for number in 0..id_count {
     for key in [left_key, right_key] {
@@ -138,10 +161,13 @@ test "a session agrees with the plain model" (seed: Int) {
     pause_buttons: [pick(edit rng, buttons)],
   }
 
+  has_extras = each(false, true)
   var pair = Pair { session: Session.new(settings), model: Model.new(settings) }
   for _ in 0..300 {
     id = DeviceId(rng.below(id_count))
-    if rng.below(5) == 0 {
+    if has_extras and rng.below(5) == 0 {
+      pair.extras_step(edit rng, id)
+    } else if rng.below(5) == 0 {
       pair.game_step(edit rng, id)
     } else {
       pair.platform_step(edit rng, id, settings.push_threshold)

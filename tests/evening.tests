@@ -172,7 +172,7 @@ fn Room.check_rules(edit self, max_players: Int) {
   }
 
   // Whatever the game thinks is held really is, on a device that's still that listener's.
-  for (listener, control) in @game.held {
+  for (listener, control), _ in @game.held {
     expect @down.any(
       ((id, really_down), _) => really_down == control and match listener {
         :game(player) | :menu(player) => @session.owner(id, control) == player

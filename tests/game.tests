@@ -7,16 +7,18 @@ pub data Game {
   players: Set<Player> = Set(),
   missing: Set<Player> = Set(),
   extras: Map<DeviceId, Player> = Map(),
+  have_lost_extras: Set<Player> = Set(),  // At any time since they joined.
+  last_event: Event? = none,
   styles: Map<Player, Style> = Map(),
   claims: Map<Controller, List<Player>> = Map(),
   menu_owner: Player? = none,
-  held: Set<(Listener, Control)> = Set(),
+  held: Map<(Listener, Control), Input> = Map(),
 }
 
 pub fn Game.hear(edit self, event: Event) {
   match event {
     :input(player, input) => {
-      expect @is_present(player) and @menu_owner != player
+      expect @has_a_device(player) and @menu_owner != player
       @hear_input(:game(player), input)
     }
     :menu_input(player, input) => {
@@ -32,38 +34,53 @@ pub fn Game.hear(edit self, event: Event) {
       expect @players.swap_remove(player) and @holds_nothing(player)
       @missing.swap_remove(player)
       @styles.swap_remove(player)
+      @have_lost_extras.swap_remove(player)
       @extras.retain((_, holder) => holder != player)
     }
-    :missing(player) => expect @missing.add(player) and @holds_nothing(player)
+    :missing(player) =>
+      expect @missing.add(player) and (@holds_nothing(player) or @has_a_device(player))
     :returned(player) => expect @missing.swap_remove(player)
     :switched(player) => expect @is_present(player)
     :style_changed(player, style) => expect @styles.put(player, style) != style
     :extra_attached(player, id) => expect @players.has(player) and @extras.put(id, player) is none
-    :extra_detached(player, id) | :extra_lost(player, id) =>
+    :extra_detached(player, id) => expect @extras.swap_remove(id) == player
+    :extra_lost(player, id) => {
       expect @extras.swap_remove(id) == player
-    :pause_requested(player, reason) => expect @missing.has(player) == (reason == :disconnected)
+      @have_lost_extras.add(player)
+    }
+    :pause_requested(player, :pause_button) => expect @has_a_device(player)
+    :pause_requested(player, :disconnected) => {
+      expect @last_event is some(:missing(loser) | :extra_lost(loser, _)) and loser == player
+    }
     :menu_owner_changed(owner) => expect replace(edit @menu_owner, owner) != owner
     :claim_needed(controller, candidates) => {
-      expect not candidates.is_empty() and candidates.all(player => @missing.has(player))
+      expect not candidates.is_empty() and Set.of(candidates).size == candidates.size
+      expect candidates.all(player => @missing.has(player) or @have_lost_extras.has(player))
       @claims[controller] = candidates
     }
     :claim_ended(controller) => expect @claims.swap_remove(controller) is not none
   }
+
+  @last_event = event
 }
 
 pub fn Game.is_present(self, player: Player) -> Bool {
   @players.has(player) and not @missing.has(player)
 }
 
+fn Game.has_a_device(self, player: Player) -> Bool {
+  @is_present(player) or @extras.values().has(player)
+}
+
 fn Game.holds_nothing(self, player: Player) -> Bool {
-  @held.all(((listener, _)) => listener != :game(player) and listener != :menu(player))
+  @held.all(((listener, _), _) => listener != :game(player) and listener != :menu(player))
 }
 
 fn Game.hear_input(edit self, listener: Listener, input: Input) {
   match input {
-    :pressed(button) => expect @held.add((listener, :button(button)))
-    :released(button) => expect @held.swap_remove((listener, :button(button)))
-    :moved(axis, 0) => expect @held.swap_remove((listener, :axis(axis)))
-    :moved(axis, _) => @held.add((listener, :axis(axis)))
+    :pressed(button) => expect @held.put((listener, :button(button)), input) is none
+    :released(button) => expect @held.swap_remove((listener, :button(button))) is not none
+    :moved(axis, 0) => expect @held.swap_remove((listener, :axis(axis))) is not none
+    :moved(axis, _) => expect @held.put((listener, :axis(axis)), input) != input
   }
 }

@@ -17,6 +17,8 @@ pub type Model {
   first_of: Map<DeviceId, Int> = Map(),
   ever_held: Set<Int> = Set(),
   places: Map<Player, Place> = Map(),
+  pub extras: Map<DeviceId, Player> = Map(),
+  lost_extras: List<(Player, Plugged)> = [],
   pub claims: Map<Controller, List<Player>> = Map(),
   pub is_menu_open: Bool = false,
   pub menu_owner: Player? = none,
@@ -24,7 +26,8 @@ pub type Model {
   centered: Set<(DeviceId, Axis)> = Set(),
   // By `connection`.
   positions: Map<(Int, Axis), i16> = Map(),
-  heard: Map<(DeviceId, Control), (Listener, Input)> = Map(),
+  shares: Map<(DeviceId, Control), (Listener, Input)> = Map(),
+  heard: Map<(Listener, Control), Input> = Map(),
   pub events: List<Event> = [],
 }
 
@@ -41,7 +44,17 @@ pub fn Model.controller_of(self, player: Player) -> Controller? {
   if place.is_missing { none } else { place.controller }
 }
 
+pub fn Model.lost_extras_of(self, player: Player) -> List<Device> {
+  @lost_extras.filter(((loser, _)) => loser == player).map(((_, extra)) => extra.device)
+}
+
+// Every device that's lost, with the main controllers first.
+fn Model.losses(self) -> List<(Player, Plugged)> {
+  @missing().map(player => (player, @places[player].on)) + @lost_extras
+}
+
 fn Model.holder(self, controller: Controller) -> Player? {
+  if @extras.has(controller.id) { return @extras[controller.id] }
   @players().first_where(player => @controller_of(player) == controller)
 }
 
@@ -63,7 +76,7 @@ fn Model.controller_at(self, id: DeviceId, control: Control) -> Controller {
 
 pub fn Model.owner(self, id: DeviceId, control: Control) -> Player? {
   if not @plugged.has(id) { return none }
-  if @is_alone() {
+  if @is_alone() and not @extras.has(id) {
     return @players().first_where(player => @controller_of(player)?.id == id)
   }
 
@@ -103,10 +116,13 @@ fn at_rest(control: Control) -> Input {
 // Brings the claims, the menu and what's held into line with the places.
 pub fn Model.settle(edit self) {
   for _, place in @places { @ever_held.add(place.on.connection) }
+  for id, _ in @extras { @ever_held.add(@plugged[id].connection) }
   for controller, candidates in copy @claims {
-    @claims[controller] = candidates.filter(player => @missing().has(player))
-    is_free = @plugged.has(controller.id) and @holder(controller) is none
-    if not is_free or @claims[controller].is_empty() { @claims.swap_remove(controller) }
+    @claims.swap_remove(controller)
+    if not @plugged.has(controller.id) or @holder(controller) is not none { continue }
+
+    left = @likeliest_first(@plugged[controller.id].device).filter(player => candidates.has(player))
+    if not left.is_empty() { @claims[controller] = left }
   }
 
   present = @players().filter(player => not @places[player].is_missing)
@@ -116,10 +132,33 @@ pub fn Model.settle(edit self) {
     @menu_owner = present.first()
   }
 
-  for (id, control), (listener, _) in copy @heard {
-    if @listener(id, control) == listener { continue }
-    @send(listener, at_rest(control))
-    @heard.swap_remove((id, control))
+  @shares = @shares.filter(((id, control), (listener, _)) => @listener(id, control) == listener)
+  @tell()
+}
+
+// Tells each listener whatever has changed in the sum of their devices.
+fn Model.tell(edit self) {
+  shared = @shares.map(((_, control), (listener, _)) => (listener, control))
+  for (listener, control) in @heard.keys() + shared {
+    inputs = @shares.values()
+      .filter(((to, input)) => to == listener and input.control() == control)
+      .map(((_, input)) => input)
+    now = inputs.max_by(input => if input is :moved(_, v) {
+      (Int(v).abs(), Int(v))
+    } else {
+      (0, 0)
+    })
+
+    if now == @heard.get((listener, control)) { continue }
+
+    @send(listener, now else at_rest(control))
+    @heard.swap_remove((listener, control))
+    if now is some(input) { @heard[(listener, control)] = input }
+    if now is some(:pressed(button)) and listener is :game(player) {
+      if @settings.pause_buttons.has(button) {
+        @events.push(:pause_requested(player, :pause_button))
+      }
+    }
   }
 }
 
@@ -138,11 +177,17 @@ fn distance(lost: Device, found: Device) -> Int {
   [is_another_make, has_no_serial].count(doubt => doubt)
 }
 
+fn doubts(lost: Device, found: Device) -> (Int, Bool) {
+  (distance(lost, found), found.socket == "" or lost.socket != found.socket)
+}
+
 fn Model.likeliest_first(self, found: Device) -> List<Player> {
-  @missing().sorted_by(player => {
-    lost = @places[player].on.device
-    (distance(lost, found), found.socket == "" or lost.socket != found.socket)
-  })
+  var players = List<Player>()
+  for (player, _) in @losses().sorted_by(((player, lost)) => (doubts(lost.device, found), player)) {
+    players.push_unique(player)
+  }
+
+  players
 }
 
 fn share_a_serial(a: Device, b: Device) -> Bool {
@@ -156,8 +201,11 @@ pub fn Model.connect(edit self, id: DeviceId, device: Device) {
   @connections += 1
   @plugged[id] = Plugged { device, connection: @connections }
 
-  alike = @places.values().filter(place => share_a_serial(place.on.device, device))
-  if namesakes.size == 1 and alike.size == 1 and alike[0].on == namesakes[0] {
+  theirs = @places.values().map(place => place.on)
+    + @extras.keys().map(extra => @plugged[extra])
+    + @lost_extras.map(((_, extra)) => extra)
+  alike = theirs.filter(other => share_a_serial(other.device, device))
+  if namesakes.size == 1 and alike == namesakes {
     @first_of[id] = namesakes[0].connection
   } else {
     @welcome_back(id)
@@ -166,18 +214,25 @@ pub fn Model.connect(edit self, id: DeviceId, device: Device) {
 
 fn Model.welcome_back(edit self, id: DeviceId) {
   device = @plugged[id].device
-  best = @missing().map(player => distance(@places[player].on.device, device)).min() else return
+  best = @losses().map(((_, lost)) => distance(lost.device, device)).min() else return
   if best == 2 { return }
 
-  owners =
-    @likeliest_first(device).filter(player => distance(@places[player].on.device, device) == best)
-  lost_devices = Set.of(owners.map(player => @places[player].on.connection))
+  fits = @losses().filter(((_, lost)) => distance(lost.device, device) == best)
+  owners = Set.of(fits.map(((player, _)) => player))
+  lost_devices = Set.of(fits.map(((_, lost)) => lost.connection))
   for player in owners {
-    controller = Controller { id, part: @places[player].controller.part }
-    if lost_devices.size == 1 {
+    is_main = @places[player].is_missing and fits.has((player, @places[player].on))
+    controller = Controller {
+      id,
+      part: if is_main { @places[player].controller.part } else { :whole },
+    }
+
+    if owners.size > 1 and lost_devices.size > 1 {
+      @claims.get_or_insert(controller, []).push(player)
+    } else if is_main {
       @places[player] = Place { controller, on: @plugged[id] }
     } else {
-      @claims.get_or_insert(controller, []).push(player)
+      expect @attach(player, id) succeeds
     }
   }
 
@@ -185,13 +240,20 @@ fn Model.welcome_back(edit self, id: DeviceId) {
 }
 
 pub fn Model.disconnect(edit self, id: DeviceId) {
-  holders = @players().filter(player => @controller_of(player)?.id == id)
+  var holders = @players().filter(player => @controller_of(player)?.id == id)
   for player in holders {
     @places[player].is_missing = true
     @events.push(:pause_requested(player, :disconnected))
   }
 
   gone = @plugged.swap_remove(id) else return
+  if @extras.get(id) is some(player) {
+    @extras.retain((extra, _) => extra != id)
+    holders.push(player)
+    @lost_extras.push((player, gone))
+    @events.push(:pause_requested(player, :disconnected))
+  }
+
   @first_of.swap_remove(id)
   @down.retain(((device, _)) => device != id)
   @centered.retain(((device, _)) => device != id)
@@ -228,9 +290,6 @@ pub fn Model.press(edit self, id: DeviceId, button: Button) {
   }
 
   @pass_on(id, :button(button), :pressed(button))
-  if @listener(id, :button(button)) is some(:game(player)) and @settings.pause_buttons.has(button) {
-    @events.push(:pause_requested(player, :pause_button))
-  }
 }
 
 pub fn Model.release(edit self, id: DeviceId, button: Button) {
@@ -275,17 +334,19 @@ fn Model.pick_up(edit self, id: DeviceId, control: Control) {
 }
 
 fn Model.pass_on(edit self, id: DeviceId, control: Control, input: Input) {
-  listener = @listener(id, control) else return
-  last = if @heard.get((id, control)) is some((_, held)) { held } else { at_rest(control) }
-  if input == last { return }
+  @share(id, control, input)
+  @tell()
+}
 
-  @send(listener, input)
-  @heard[(id, control)] = (listener, input)
-  if input == at_rest(control) { @heard.swap_remove((id, control)) }
+fn Model.share(edit self, id: DeviceId, control: Control, input: Input) {
+  listener = @listener(id, control) else return
+  @shares[(id, control)] = (listener, input)
+  if input == at_rest(control) { @shares.swap_remove((id, control)) }
 }
 
 pub fn Model.release_all(edit self) {
-  for (id, control), _ in copy @heard { @pass_on(id, control, at_rest(control)) }
+  @shares.clear()
+  @tell()
   @down.clear()
   @positions.clear()
 }
@@ -296,6 +357,7 @@ fn Model.put(edit self, player: Player, controller: Controller) fails Refusal {
   }
 
   if (@holder(controller) else player) != player { fail :controller_taken }
+  if @extras.has(controller.id) { fail :controller_taken }
   @places[player] = Place { controller, on: @plugged[controller.id] }
   @settle()
 }
@@ -313,8 +375,30 @@ pub fn Model.join(edit self, controller: Controller) -> Player fails Refusal {
   player
 }
 
+pub fn Model.attach(edit self, player: Player, id: DeviceId) fails Refusal {
+  if not @places.has(player) { fail :no_such_player }
+  if not @plugged.has(id) or @plugged[id].device.kind == :keyboard { fail :no_such_controller }
+  if @extras.get(id) == player { return }
+  if @holder(Controller { id }) is not none { fail :controller_taken }
+
+  @extras[id] = player
+  found = @plugged[id].device
+  replaced = @lost_extras
+    .filter(((loser, lost)) => loser == player and distance(lost.device, found) < 2)
+    .sorted_by(((_, lost)) => doubts(lost.device, found))
+    .first_items(1)
+  @lost_extras = @lost_extras.filter(loss => not replaced.has(loss))
+  @settle()
+}
+
+pub fn Model.forget_lost_extras(edit self, player: Player) {
+  @lost_extras.retain(((loser, _)) => loser != player)
+}
+
 pub fn Model.leave(edit self, player: Player) fails Refusal {
   if @places.swap_remove(player) is none { fail :no_such_player }
+  @extras.retain((_, holder) => holder != player)
+  @forget_lost_extras(player)
   @settle()
 }
 
@@ -333,8 +417,10 @@ pub fn Model.close_menu(edit self) {
     for (connection, axis), value in copy @positions {
       is_theirs = owner is not none and @owner(id, :axis(axis)) == owner
       if is_theirs and connection == plugged.connection {
-        @pass_on(id, :axis(axis), :moved(axis, value))
+        @share(id, :axis(axis), :moved(axis, value))
       }
     }
   }
+
+  @tell()
 }
