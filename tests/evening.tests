@@ -3,7 +3,7 @@
 import controllers { Button, Control, Controller, Device, DeviceId, Event, Input, Part, Player }
 import controllers { Joining, Session, Settings }
 import random { Rng }
-import ./game { Game }
+import ./game { Game, Listener }
 import ./helpers { keyboard, left_key, pick, right_key, xbox_pad }
 
 // The real devices in the room. The first two pairs can't be told apart.
@@ -25,7 +25,10 @@ type Room {
   game: Game = Game {},
   plugged: Map<DeviceId, Int> = Map(),  // Positions in `hardware`.
   last_held: Map<Player, Int> = Map(),
+  lost_extras: List<(Player, Int)> = [],  // Some may since have been replaced.
   down: Map<(DeviceId, Control), Input> = Map(),
+  // What a player has pressed or moved since it last changed hands, and not let go.
+  in_hand: Map<(DeviceId, Control), Listener> = Map(),
 }
 
 fn Room.hear(edit self) -> List<Event> {
@@ -37,7 +40,16 @@ fn Room.hear(edit self) -> List<Event> {
 fn Room.plug(edit self, id: DeviceId, real: Int, has_hints: Bool) {
   if @plugged.has(id) or @plugged.values().has(real) { return }
 
-  owners = @game.missing.filter(player => @last_held[player] == real)
+  var owners = @game.missing.filter(player => @last_held[player] == real)
+  var is_awaited = not owners.is_empty()
+  for (player, lost) in @lost_extras {
+    if lost != real { continue }
+
+    owners.add(player)
+    losses = @lost_extras.count(((loser, _)) => loser == player)
+    if @session.lost_extras_of(player).size == losses { is_awaited = true }
+  }
+
   @plugged[id] = real
   @session.connect(
     id,
@@ -46,17 +58,23 @@ fn Room.plug(edit self, id: DeviceId, real: Int, has_hints: Bool) {
   events = @hear()
 
   // A lost device is never handed to someone else, and one of its owners gets it or is asked.
-  if owners.is_empty() { return }
+  if not is_awaited { return }
   expect events.all(event => event is not :returned(player) or owners.has(player))
+  expect events.all(event => event is not :extra_attached(player, _) or owners.has(player))
   expect events.any(event => match event {
-    :returned(_) => true
+    :returned(_) | :extra_attached(_, _) => true
     :claim_needed(_, candidates) => candidates.any(player => owners.has(player))
     else => false
   })
 }
 
 fn Room.unplug(edit self, id: DeviceId) {
-  holders = @game.players.filter(player => @session.controller_of(player)?.id == id)
+  var holders = @game.players.filter(player => @session.controller_of(player)?.id == id)
+  if @game.extras.get(id) is some(player) {
+    holders.add(player)
+    @lost_extras.push((player, @plugged[id]))
+  }
+
   @plugged.swap_remove(id)
   @down.retain(((device, _), _) => device != id)
   @session.disconnect(id)
@@ -69,6 +87,11 @@ fn Room.is_holding_something(self, player: Player) -> Bool {
     is_slight = input is :moved(_, value) and -20_000 < value < 20_000
     @session.owner(id, control) == player and not is_slight
   })
+}
+
+fn Room.listener(self, id: DeviceId, control: Control) -> Listener? {
+  player = try @session.owner(id, control)
+  if @game.menu_owner == player { :menu(player) } else { :game(player) }
 }
 
 fn Room.touch(edit self, id: DeviceId, control: Control, input: Input) {
@@ -91,27 +114,45 @@ fn Room.touch(edit self, id: DeviceId, control: Control, input: Input) {
     expect events.all(event => event is :input(_, _) | :menu_input(_, _) | :claim_input(_, _))
   }
 
-  // Fresh input on a player's control reaches that player once, and nobody else.
+  // Fresh input on a player's control reaches that player once, and nobody else, unless they're
+  // holding it on another device too.
   if is_fresh and owner_before is some(owner) and @session.players() == players_before {
+    listener = @listener(id, control) else panic("the control has an owner")
+    is_shared = @in_hand.any(((_, held), to) => held == control and to == listener)
     delivered = events.filter(event => event is :input(_, _) | :menu_input(_, _))
-    expect delivered == [:input(owner, input)] or delivered == [:menu_input(owner, input)]
+    expect delivered == [:input(owner, input)]
+      or delivered == [:menu_input(owner, input)]
+      or (is_shared and delivered == [])
+  }
+
+  counts = if input is :moved(_, _) { not is_release } else { is_fresh }
+  if counts and @session.players() == players_before and @listener(id, control) is some(listener) {
+    @in_hand[(id, control)] = listener
   }
 }
 
-// Whoever had the menu is back in the game with each stick where it really is.
+// Whoever had the menu is back in the game with the stick where the farthest one really is.
 fn Room.close_menu(edit self) {
   owner = @game.menu_owner
   @session.close_menu()
   resumed = @hear().filter(event => event is :input(_, _))
 
-  var really_held = List<Event>()
+  player = owner else {
+    expect resumed == []
+    return
+  }
+
+  var really_held = List<i16>()
   for (id, control), input in @down {
-    if owner is some(player) and control is :axis(_) and @session.owner(id, control) == player {
-      really_held.push(:input(player, input))
+    if input is :moved(_, value) and @session.owner(id, control) == player {
+      really_held.push(value)
+      @in_hand[(id, control)] = :game(player)
     }
   }
 
-  expect resumed == really_held
+  really_held.sort_by(value => -Int(value).abs())
+  expect resumed
+    == really_held.first_items(1).map(value => Event.input(player, :moved(:left_x, value)))
 }
 
 // The game's own requests are often ones that have to be refused.
@@ -137,10 +178,24 @@ fn Room.request(edit self, edit rng: Rng, id: DeviceId) {
   }
 }
 
+fn Room.request_about_extras(edit self, edit rng: Rng, id: DeviceId) {
+  player = Player(1 + rng.below(3))
+  match rng.below(10) {
+    0 => @session.detach(id)
+    1 => @session.forget_lost_extras(player)
+    else => @session.attach(player, id)
+  }
+
+  for event in @hear() {
+    if event is :extra_detached(_, detached) { expect detached == id }
+  }
+}
+
 fn Room.step(edit self, edit rng: Rng) {
   id = DeviceId(rng.below(4))
   button = pick(edit rng, buttons)
   players_before = @session.players()
+  extras_before = copy @game.extras
   match rng.below(16) {
     0..=2 => @plug(id, rng.below(hardware.size), rng.below(3) > 0)
     3 => @unplug(id)
@@ -153,8 +208,11 @@ fn Room.step(edit self, edit rng: Rng) {
     }
   }
 
-  // Nothing that a device does removes a player.
+  // Nothing that a device does removes a player, or takes an extra that's still connected.
   expect players_before.all(player => @game.players.has(player))
+  expect extras_before.all(
+    (extra, player) => @game.extras.get(extra) == player or not @plugged.has(extra)
+  )
 }
 
 fn Room.check_rules(edit self, max_players: Int) {
@@ -171,10 +229,30 @@ fn Room.check_rules(edit self, max_players: Int) {
     @last_held[player] = @plugged[controller.id]
   }
 
+  can_be_driven = @session.is_menu_open() and not taken.is_empty()
+  expect can_be_driven == (@game.menu_owner is not none)
+  if @game.menu_owner is some(owner) { expect @game.is_present(owner) }
+
+  for player in @game.players {
+    for id in @session.extras_of(player) {
+      expect @game.extras.get(id) == player and @plugged.has(id)
+      expect taken.add(Controller { id }) and not @game.claims.has(Controller { id })
+    }
+  }
+
+  @lost_extras =
+    @lost_extras.filter(((player, _)) => not @session.lost_extras_of(player).is_empty())
+
+  // Whatever a player is holding is down, whatever their other devices have done.
+  @in_hand = @in_hand.filter(
+    ((id, control), listener) => @down.has((id, control)) and @listener(id, control) == listener
+  )
+  expect @in_hand.all(((_, control), listener) => @game.held.has((listener, control)))
+
   // Whatever the game thinks is held really is, on a device that's still that listener's.
-  for (listener, control), _ in @game.held {
+  for (listener, control), input in @game.held {
     expect @down.any(
-      ((id, really_down), _) => really_down == control and match listener {
+      ((id, _), reported) => reported == input and match listener {
         :game(player) | :menu(player) => @session.owner(id, control) == player
         :prompt(controller) => controller.id == id and @game.claims.has(controller)
       }
@@ -182,21 +260,28 @@ fn Room.check_rules(edit self, max_players: Int) {
   }
 
   for controller, candidates in @game.claims {
-    expect @plugged.has(controller.id) and candidates.all(player => @game.missing.has(player))
+    expect @plugged.has(controller.id)
+    for player in candidates {
+      expect @game.missing.has(player) or not @session.lost_extras_of(player).is_empty()
+    }
   }
-
-  can_be_driven = @session.is_menu_open() and not taken.is_empty()
-  expect can_be_driven == (@game.menu_owner is not none)
-  if @game.menu_owner is some(owner) { expect @game.is_present(owner) }
 }
 
 test "the rules hold all evening" (seed: Int) {
   var rng = random.new(seed)
   max_players = 1 + rng.below(4)
   settings = Settings { max_players, split_keyboards: rng.below(4) > 0 }
+  has_extras = each(false, true)
   var room = Room { session: Session.new(settings) }
   for _ in 0..500 {
-    room.step(edit rng)
+    if has_extras and rng.below(6) == 0 {
+      room.request_about_extras(edit rng, DeviceId(rng.below(4))) catch _ {
+        expect room.hear() == []
+      }
+    } else {
+      room.step(edit rng)
+    }
+
     room.check_rules(max_players)
   }
 }
