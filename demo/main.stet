@@ -72,7 +72,13 @@ fn choices(players: [Player], part: Part) -> Text {
 fn answer(edit session: Session, controller: Controller, button: Button) {
   candidates = session.claims().get(controller) else return
   chosen = candidates.first_where(player => choice(player, controller.part).1 == button) else return
-  session.assign(chosen, controller)
+
+  // A player who still has their main controller is only waiting for their pedals.
+  if session.controller_of(chosen) is not none and controller.part == :whole {
+    session.attach(chosen, controller.id)
+  } else {
+    session.assign(chosen, controller)
+  }
 }
 
 fn say(text: Str) { Console.print("  {text}") }
@@ -126,4 +132,21 @@ fn main() {
 
   session.report(DeviceId(4), :pressed(:start))
   show(edit session, "P3 resumes the race.")
+
+  pedals = Device { kind: :gamepad(:generic), model: "0eb7:183b" }
+  session.connect(DeviceId(7), pedals)
+  session.attach(1, DeviceId(7))
+  show(edit session, "P1 plugs in pedals, and picks them in the game's options.")
+
+  session.report(DeviceId(6), :moved(:left_x, -12_000))
+  session.report(DeviceId(7), :moved(:right_trigger, 32767))
+  session.report(DeviceId(6), :moved(:right_trigger, 5000))
+  show(edit session, "P1 steers with the pedal down, and brushes the pad's trigger.")
+
+  session.disconnect(DeviceId(7))
+  show(edit session, "Someone trips on the pedals' cable.")
+
+  session.connect(DeviceId(8), pedals)
+  session.report(DeviceId(6), :pressed(:start))
+  show(edit session, "They're plugged back in, and P1 resumes.")
 }

@@ -36,6 +36,22 @@ test "everyone gets their own controller back" {
       P1 is back
     P3 resumes the race.
       nobody drives the pause menu
+    P1 plugs in pedals, and picks them in the game's options.
+      P1 has pedals
+    P1 steers with the pedal down, and brushes the pad's trigger.
+      P1 plays: moved(left_x, -12000)
+      P1 plays: moved(right_trigger, 32767)
+    Someone trips on the pedals' cable.
+      P1 plays: moved(right_trigger, 5000)
+      P1, reconnect your pedals
+      P1 plays: moved(left_x, 0)
+      P1 plays: moved(right_trigger, 0)
+      P1 drives the pause menu
+    They're plugged back in, and P1 resumes.
+      P1 has pedals
+      nobody drives the pause menu
+      P1 plays: moved(left_x, -12000)
+      P1 plays: moved(right_trigger, 5000)
     """
 }
 
@@ -70,6 +86,20 @@ test "two players who answer in one frame each get their own place" {
   session.report(DeviceId(2), :pressed(:right))
   _ = frame(edit session)
   expect session.controller_of(2)?.id == DeviceId(2) and session.missing_players() == [3]
+}
+
+test "a player who answers for their pedals keeps their main controller" {
+  var session = Session.new()
+  for number in 1..=3 { session.connect(DeviceId(number), pad) }
+  for number in 1..=2 { session.report(DeviceId(number), :pressed(:south)) }
+  session.attach(1, DeviceId(3))
+  for number in 2..=3 { session.disconnect(DeviceId(number)) }
+  session.connect(DeviceId(4), pad)
+  expect frame(edit session).contains("Press left for P1, right for P2")
+
+  session.report(DeviceId(4), :pressed(:left))
+  _ = frame(edit session)
+  expect session.controller_of(1)?.id == DeviceId(1) and session.extras_of(1) == [DeviceId(4)]
 }
 
 // Each kind of controller: its device, a button that joins on it, and what its buttons are called.
