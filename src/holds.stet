@@ -25,17 +25,16 @@ fn stronger(a: Input, b: Input) -> Input {
 // `partners` are the recipient's other devices.
 pub fn record(edit holds: Holds, id: DeviceId, hold: Hold, partners: [DeviceId]) -> Input? {
   control = hold.input.control()
-  var others = control.release()
+  key = (id, control)
+  previous = if hold.input.is_release() { holds.swap_remove(key) } else { holds.put(key, hold) }
+  var was = previous?.input else control.release(), now = hold.input
   for partner in partners {
     if holds.get((partner, control)) is some(share) and share.recipient == hold.recipient {
-      others = stronger(others, share.input)
+      was = stronger(was, share.input)
+      now = stronger(now, share.input)
     }
   }
 
-  key = (id, control)
-  previous = if hold.input.is_release() { holds.swap_remove(key) } else { holds.put(key, hold) }
-  was = stronger(others, previous?.input else control.release())
-  now = stronger(others, hold.input)
   if now == was { none } else { now }
 }
 
