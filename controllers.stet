@@ -6,12 +6,16 @@
 pub module
 
 import ./src/devices
-import ./src/events { input_in, is_addressed_for, tells_of, tells_of_loss }
+import ./src/events {
+  input_in, is_addressed_for, recipient_of, tells_of, tells_of_loss, tells_of_lost_extra,
+}
 import ./src/gestures { Gestures, is_near_center, is_pushed }
-import ./src/holds { Hold, Holds }
-import ./src/identity { share_a_serial }
+import ./src/holds {
+  Hold, Holds, has_share, is_combined, is_covered, is_outweighed, is_owed, only_lets_go,
+  releases_the_rest, spares_what_is_held, tells_changes,
+}
 import ./src/roster { Recipient, Roster }
-import ./src/seats { could_be }
+import ./src/seats { could_be, could_be_extra, could_own }
 
 // What the platform reports.
 pub type Axis = devices.Axis
@@ -40,27 +44,23 @@ pub type Style = devices.Style
 pub type Session { roster: Roster, gestures: Gestures, holds: Holds, events: List<Event> }
   // Nobody is left holding a control that's no longer theirs.
   claim every (id, control), hold in @holds { @roster.recipient(id, control) == hold.recipient }
+  claim holds.is_well_formed(@holds)
 
-  // No event is lost before it's taken. Only `report` and `close_menu` make any input but a
-  // release.
+  // No event is lost before it's taken.
   claim every pub method except [take_events] { (old @events).is_prefix_of(@events) }
+
+  // Only `report` and `close_menu` add to the record of what's held. Any other call just lets go,
+  // and tells the game what that changes.
   claim every pub method except [take_events, report, close_menu] {
-    every event in @events[old @events.size..] {
-      input_in(event) is none or (old self).is_owed(event)
-    }
+    only_lets_go(@events[old @events.size..], old @holds, @holds)
   }
 
-  // A control is never dropped or handed over without a release for the one who had it.
+  // Those two also tell of every change to a combined control. They never drop or hand over the
+  // last share of one without a release, or let go of what another device is holding.
   claim every pub method except [take_events] {
-    every (id, control), hold in old @holds {
-      @holds.get((id, control))?.recipient == hold.recipient
-        or @events[old @events.size..].has(events.delivery(hold.recipient, control.release()))
-    }
-  }
-
-  // Only those two add to the record of what's held.
-  claim every pub method except [report, close_menu] {
-    every key, hold in @holds { (old @holds).get(key) == hold }
+    tells_changes(@events[old @events.size..], old @holds, @holds)
+      and releases_the_rest(@events[old @events.size..], old @holds, @holds)
+      and spares_what_is_held(@events[old @events.size..], old @holds, @holds)
   }
 
   // Only the game removes a player. The calls that may change a place each say how.
@@ -72,6 +72,15 @@ pub type Session { roster: Roster, gestures: Gestures, holds: Holds, events: Lis
     identical(@roster.seats, old @roster.seats)
   }
 
+  // Extras come and go by these calls alone, which each say how.
+  claim every pub method except [connect, disconnect, attach, detach, leave] {
+    identical(@roster.extras, old @roster.extras)
+  }
+
+  claim every pub method except [connect, disconnect, attach, forget_lost_extras, leave] {
+    identical(@roster.lost_extras, old @roster.lost_extras)
+  }
+
   // Nobody takes the menu from an owner who is present, unless the game closes it.
   claim every pub method except [close_menu, connect, disconnect] {
     if (old @roster).menu_owner is some(owner) and @roster.is_present(owner) {
@@ -79,7 +88,8 @@ pub type Session { roster: Roster, gestures: Gestures, holds: Holds, events: Lis
     }
   }
 
-  // No call leaves a missing player out of an open claim, unless they were out of it already.
+  // No call leaves a player who is missing or has a lost extra out of an open claim, unless they
+  // were out of it already.
   claim every pub method except [connect, disconnect] {
     every controller, _ in @roster.claims { @roster.overlooks_nobody(old @roster, controller) }
   }
@@ -183,6 +193,7 @@ pub fn Session.connect(edit self, id: DeviceId, device: Device) {
   claim if is_new {
     if before.first_connection(device) is some(first) {
       identical(@roster.seats, waiting)
+        and identical(@roster.extras, before.extras)
         and identical(@roster.claims, before.claims)
         and @roster.second_connections.get(first) == id
     } else {
@@ -190,10 +201,29 @@ pub fn Session.connect(edit self, id: DeviceId, device: Device) {
     }
   }
 
-  // A pad with one player's serial never takes the place of a player who didn't lose that serial.
+  claim if is_new { @roster.keeps_other_extras(before, id) }
+
+  // Nobody loses an extra, unless it was their device that had this id.
+  claim every extra, player in (old @roster).extras {
+    extra == id or @roster.extras.get(extra) == player
+  }
+
+  // A pad with one player's serial never goes to a player who didn't lose that serial.
   claim every player, seat in waiting {
-    if is_new and before.knows_serial_of(device) and seat is :missing(loss) {
-      @roster.is_missing(player) or share_a_serial(loss.device, device)
+    if is_new and before.knows_serial_of(device) and not before.lost_serial_of(player, device) {
+      @roster.seats.get(player) == seat and @roster.extras.get(id) != player
+    }
+  }
+
+  // If it could be one player's extra or another's device, nobody is given it.
+  claim every player, _ in waiting {
+    every other, _ in waiting {
+      if is_new
+          and player != other
+          and could_be_extra(waiting, before.lost_extras, player, device)
+          and could_own(waiting, before.lost_extras, other, device) {
+        not @roster.has_device(player, id) and not @roster.has_device(other, id)
+      }
     }
   }
 
@@ -241,27 +271,14 @@ pub fn Session.connect(edit self, id: DeviceId, device: Device) {
   @disconnect(id)
   spec between = self
   @change((edit next) => next.connect(id, device))
-
-  // Each of the two changes only sends releases that were owed at the start.
-  prove every event in @events[between.events.size..] {
-    input_in(event) is none or (old self).is_owed(event)
-  }
+  proof letting_go_twice(old self, between, self)
 }
 
 // Reports that a device has gone. It lets go of all that it was holding, and its player's place is
 // kept, or it becomes their lost extra. If it has a second connection, that's then treated as a
 // returning device.
 pub fn Session.disconnect(edit self, id: DeviceId) {
-  claim every (device, control), hold in old @holds {
-    if device == id {
-      @events[old @events.size..].has(events.delivery(hold.recipient, control.release()))
-    }
-  }
-
-  claim every (device, control), hold in @holds {
-    device != id and (old @holds).get((device, control)) == hold
-  }
-
+  claim every (device, _), _ in @holds { device != id }
   claim @roster.device(id) is none and @gestures.has_forgotten_just(id, old @gestures)
 
   spec waiting = (old @roster).without(id)
@@ -276,13 +293,7 @@ pub fn Session.disconnect(edit self, id: DeviceId) {
   claim identical(@roster, (old @roster).after_handover(id))
 
   // No other player is affected, unless they lost a pad with this one's serial.
-  claim every player, seat in (old @roster).seats {
-    (old @roster).controller_of(player)?.id == id
-      or @roster.seats.get(player) == seat
-      or (seat is :missing(loss)
-        and (old @roster).device(id) is some(gone)
-        and share_a_serial(loss.device, gone))
-  }
+  claim @roster.spares_the_others(old @roster, id)
 
   // Nobody is left out of a claim, unless it's the second connection's and its hints rule them out.
   claim every controller, candidates in @roster.claims {
@@ -306,6 +317,10 @@ pub fn Session.disconnect(edit self, id: DeviceId) {
     }
   }
 
+  claim if (old @roster).extras.get(id) is some(player) {
+    tells_of_lost_extra(@events[old @events.size..], player, id)
+  }
+
   claim every player: Player { @roster.seats.has(player) == (old @roster).seats.has(player) }
 
   successor = @roster.successor(id)
@@ -314,53 +329,36 @@ pub fn Session.disconnect(edit self, id: DeviceId) {
   spec between = self
 
   // The first change deals with the loss.
-  prove every controller, _ in @roster.claims { @roster.overlooks_nobody(old @roster, controller) }
+  prove identical(@roster, waiting)
+  prove tells_of(@events[old @events.size..], old @roster, @roster)
   prove successor is none or every controller, _ in @roster.claims { successor != controller.id }
+  prove every player, _ in (old @roster).seats {
+    if (old @roster).controller_of(player)?.id == id {
+      (old @roster).is_present(player) and @roster.is_missing(player)
+    }
+  }
+
   prove every player, _ in (old @roster).seats {
     if (old @roster).controller_of(player)?.id == id {
       tells_of_loss(@events[old @events.size..], player)
     }
   }
 
-  // The pad that was just lost has its second connection's serial.
-  prove if successor is some(second) {
-    @roster.device(second) is some(device)
-      and (old @roster).device(id) is some(gone)
-      and share_a_serial(gone, device)
-      and @roster.has_lost_serial_of(device)
-  }
-
-  prove every player, seat in (old @roster).seats {
-    (old @roster).controller_of(player)?.id == id or @roster.seats.get(player) == seat
+  prove if (old @roster).extras.get(id) is some(player) {
+    tells_of_lost_extra(@events[old @events.size..], player, id)
   }
 
   // This is a change of its own, so that the game hears of the loss first.
-  if successor is some(second) { @change((edit next) => next.match_returning(second)) }
-
-  // The match leaves nobody out of another device's claim.
-  prove every controller, _ in @roster.claims {
-    successor == controller.id or @roster.overlooks_nobody(between.roster, controller)
+  if successor is some(second) {
+    @change((edit next) => next.match_returning(second))
+    proof letting_go_twice(old self, between, self)
+    prove every controller, candidates in @roster.claims {
+      second != controller.id
+        or @events[between.events.size..].has(:claim_needed(controller, candidates))
+    }
   }
 
-  prove every player, _ in @roster.seats {
-    @roster.is_present(player) or between.roster.is_missing(player)
-  }
-
-  // Each of the two changes only sends releases that were owed at the start, and none is left out.
-  prove @events[old @events.size..]
-    == between.events[old @events.size..] + @events[between.events.size..]
-  prove every event in between.events[old @events.size..] {
-    input_in(event) is none or (old self).is_owed(event)
-  }
-
-  prove every event in @events[between.events.size..] {
-    input_in(event) is none or (old self).is_owed(event)
-  }
-
-  prove every (device, control), hold in old @holds {
-    @holds.get((device, control)) == hold
-      or @events[old @events.size..].has(events.delivery(hold.recipient, control.release()))
-  }
+  prove identical(@roster, (old @roster).after_handover(id))
 }
 
 // Reports raw input. It may be only the changes, or every control on every frame. Input from a
@@ -369,29 +367,45 @@ pub fn Session.report(edit self, id: DeviceId, input: Input) {
   // A join or a switch always finds its controller free.
   claim never panics
 
-  // Input goes to its control's owner and nobody else. Any other that's sent is a release that was
-  // owed.
+  // Input goes to its control's owner and nobody else, as what their devices now add up to. Any
+  // other that's sent was owed by a device that let go.
   claim every event in @events[old @events.size..] {
-    if input_in(event) is some(heard) {
-      (heard == input and is_addressed_for(event, @roster, id, input.control()))
-        or (old self).is_owed(event)
+    if input_in(event) is some(heard) and recipient_of(event) is some(recipient) {
+      (heard.control() == input.control()
+          and is_addressed_for(event, @roster, id, input.control())
+          and is_combined(@holds, recipient, heard))
+        or is_owed(old @holds, event)
     }
   }
 
   // Whatever the game is told is down is recorded, so that it will be released.
   claim every event in @events[old @events.size..] {
-    if input_in(event) is some(heard) and heard is not :released(_) | :moved(_, 0) {
-      @holds.get((id, heard.control()))?.input == heard
+    if input_in(event) is some(heard) and recipient_of(event) is some(recipient) {
+      heard is :released(_) | :moved(_, 0) or has_share(@holds, recipient, heard)
     }
   }
 
-  // The owner hears of each change, apart from a press that was already down or has just joined.
+  // Each change counts, apart from a press that was already down or has just joined. The owner
+  // hears of it, unless another of their devices covers it.
   claim if @roster.recipient(id, input.control()) is some(recipient)
       and recipient is not :claim_prompt(_)
       and @roster.seats.size == (old @roster).seats.size
       and not (input is :pressed(button) and (old @gestures.down).has((id, button)))
       and (old self).is_news(id, input) {
-    @events[old @events.size..].has(events.delivery(recipient, input))
+    not @is_news(id, input)
+      and (@events[old @events.size..].has(events.delivery(recipient, input))
+        or is_covered(@holds, id, recipient, input))
+  }
+
+  // An extra never joins or switches anyone, or raises a claim.
+  claim if (old @roster).extras.has(id) { identical(@roster, old @roster) }
+
+  // A player's own controls only send changes.
+  claim every event in @events[old @events.size..] {
+    if input_in(event) is some(heard) and recipient_of(event) is some(recipient) {
+      (old @roster).owner(id, input.control()) is none
+        or not is_combined(old @holds, recipient, heard)
+    }
   }
 
   // A control that has been let go is ready for its next use.
@@ -410,12 +424,14 @@ pub fn Session.report(edit self, id: DeviceId, input: Input) {
     @gestures.has_recorded(id, input, old @gestures)
   }
 
-  // Nothing is recorded that the game wasn't told, so no later change is mistaken for old news.
+  // Nothing is recorded that the game wasn't told, unless another device covers it, so no later
+  // change is mistaken for old news.
   claim every key, hold in @holds {
     (old @holds).get(key) == hold
       or (key == (id, input.control())
         and hold.input == input
-        and @events[old @events.size..].has(events.delivery(hold.recipient, input)))
+        and (@events[old @events.size..].has(events.delivery(hold.recipient, input))
+          or is_covered(@holds, id, hold.recipient, input)))
   }
 
   // Only a press adds anyone.
@@ -433,6 +449,10 @@ pub fn Session.report(edit self, id: DeviceId, input: Input) {
     if input is :moved(_, _) and seat is :present(held) and (old @gestures).is_held(held.id) {
       identical(@roster, old @roster)
     }
+  }
+
+  claim every extra, _ in (old @roster).extras {
+    if input is :moved(_, _) and (old @gestures).is_held(extra) { identical(@roster, old @roster) }
   }
 
   // A stick only counts as centered once it has been reported under half of the threshold.
@@ -467,11 +487,26 @@ pub fn Session.report(edit self, id: DeviceId, input: Input) {
           and (old @gestures.centered).has((id, axis))
       }
 
+      prove every extra, holder in @roster.extras {
+        holder == player
+          and extra != id
+          and (old @gestures).is_held(extra) == @gestures.is_held(extra)
+      }
+
       @assign(player, controller) catch e { panic("a switch was allowed, but {e}") }
+      spec switched = self
 
       // Nothing was held on the new controller, so its input is as much news as it was before.
       prove not (old @holds).has((id, input.control())) and not @holds.has((id, input.control()))
       @pass_on(id, input)
+      prove @events[old @events.size..]
+        == switched.events[old @events.size..] + @events[switched.events.size..]
+      prove every key, hold in switched.holds { @holds.get(key) == hold }
+      prove every event in switched.events[old @events.size..] {
+        if input_in(event) is some(heard) and recipient_of(event) is some(recipient) {
+          heard is :released(_) | :moved(_, 0) or has_share(switched.holds, recipient, heard)
+        }
+      }
     }
     // These presses aren't passed on, or they would also pick the next screen's first item.
     :join => _ = @join(controller) catch e { panic("a press was admitted, but {e}") }
@@ -532,14 +567,24 @@ pub fn Session.join(edit self, controller: Controller) -> Player fails Refusal {
 // then combined with that of their other devices. It replaces the lost extra of theirs that it's
 // likeliest to be, if any, so this also answers a claim.
 pub fn Session.attach(edit self, player: Player, id: DeviceId) fails Refusal {
+  claim succeeds == (old @roster).can_attach(player, id)
+  claim if succeeds { @roster.extras.get(id) == player } else { identical(self, old self) }
+  claim @roster.keeps_other_extras(old @roster, id)
+
   @change((edit next) => next.attach(player, id))
 }
 
 // Frees a device, if it's an extra.
-pub fn Session.detach(edit self, id: DeviceId) { @change((edit next) => next.detach(id)) }
+pub fn Session.detach(edit self, id: DeviceId) {
+  claim not @roster.extras.has(id) and @roster.keeps_other_extras(old @roster, id)
+
+  @change((edit next) => next.detach(id))
+}
 
 // Stops waiting for a player's lost extras to come back.
 pub fn Session.forget_lost_extras(edit self, player: Player) {
+  claim not @roster.lost_extras.has(player) and @keeps_others(old self, player)
+
   @change((edit next) => next.forget_lost_extras(player))
 }
 
@@ -553,6 +598,10 @@ pub fn Session.leave(edit self, player: Player) fails Refusal {
   claim succeeds == (old @roster).seats.has(player)
   claim if succeeds { not @roster.seats.has(player) } else { identical(self, old self) }
   claim @keeps_others(old self, player)
+  claim every id: DeviceId {
+    holder = (old @roster).extras.get(id)
+    @roster.extras.get(id) == if holder == player { none } else { holder }
+  }
 
   @change((edit next) => next.leave(player))
 }
@@ -574,35 +623,67 @@ pub fn Session.open_menu(edit self, player: Player) {
 pub fn Session.close_menu(edit self) {
   claim not @roster.is_menu_open
 
-  // Apart from releases, it sends just the last positions of the owner's axes.
+  // Apart from releases, it sends just the farthest last position of each of the owner's axes.
   claim every event in @events[old @events.size..] {
     input_in(event) is none
-      or (old self).is_owed(event)
+      or is_owed(old @holds, event)
       or any (id, axis), value in @gestures.positions {
         event is :input(player, input)
           and input == :moved(axis, value)
           and (old @roster).menu_owner == player
           and @roster.owner(id, :axis(axis)) == player
+          and not is_outweighed(@holds, :game(player), input)
       }
   }
 
-  // Each of those is sent, and recorded so that it will be released.
+  // Each position is recorded, so that it will be released, and sent unless another is farther.
   claim every (id, axis), value in @gestures.positions {
     if (old @roster).menu_owner is some(player) and @roster.owner(id, :axis(axis)) == player {
-      @events[old @events.size..].has(:input(player, :moved(axis, value)))
+      (@events[old @events.size..].has(:input(player, :moved(axis, value)))
+          or is_outweighed(@holds, :game(player), :moved(axis, value)))
         and @holds.get((id, :axis(axis)))?.input == :moved(axis, value)
     }
   }
 
-  // Nothing is recorded that the game wasn't told.
+  // Nothing else is recorded that the game wasn't told.
   claim every key, hold in @holds {
     (old @holds).get(key) == hold
       or @events[old @events.size..].has(events.delivery(hold.recipient, hold.input))
+      or (key.1 is :axis(axis)
+        and @gestures.positions.get((key.0, axis)) is some(value)
+        and hold.input == :moved(axis, value)
+        and is_outweighed(@holds, hold.recipient, hold.input))
   }
 
   owner = @roster.menu_owner
   @change((edit next) => next.close_menu())
   player = owner else return
+
+  prove every _, hold in @holds { hold.recipient != :game(player) }
+  resumed = @with_axes_of(player)
+  @events.append(holds.changes(@holds, resumed))
+  @holds = resumed
+}
+
+// What's held once each of a player's axes counts in play, where it was last reported.
+fn Session.with_axes_of(self, player: Player) -> Holds {
+  claim every (id, axis), value in @gestures.positions {
+    if @roster.owner(id, :axis(axis)) == player {
+      result.get((id, :axis(axis))) == Hold { recipient: :game(player), input: :moved(axis, value) }
+    }
+  }
+
+  claim every (id, control), hold in @holds {
+    @roster.owner(id, control) == player or result.get((id, control)) == hold
+  }
+
+  claim every (id, control), hold in result {
+    @holds.get((id, control)) == hold
+      or (control is :axis(axis)
+        and @gestures.positions.get((id, axis)) is some(value)
+        and @roster.owner(id, control) == player
+        and hold == Hold { recipient: :game(player), input: :moved(axis, value) })
+  }
 
   var resumed = copy @holds
   for (id, axis), value in @gestures.positions {
@@ -611,8 +692,7 @@ pub fn Session.close_menu(edit self) {
     }
   }
 
-  @events.append(holds.changes(@holds, resumed))
-  @holds = resumed
+  resumed
 }
 
 // This goes by what was reported, and not by `holds`. A trigger that's held through a pause has
@@ -627,9 +707,30 @@ fn Session.is_holding_something(self, player: Player) -> Bool {
 fn Session.pass_on(edit self, id: DeviceId, input: Input) {
   claim identical(@roster, old @roster) and identical(@gestures, old @gestures)
   claim (old @events).is_prefix_of(@events)
-  claim if @roster.recipient(id, input.control()) is some(to) and (old self).is_news(id, input) {
-    @events.size > old @events.size and @events[old @events.size] == events.delivery(to, input)
+  claim every key: (DeviceId, Control) {
+    key == (id, input.control()) or @holds.get(key) == (old @holds).get(key)
   }
+
+  claim if @roster.recipient(id, input.control()) is some(to) {
+    @holds.get((id, input.control()))
+        == (if input.is_release() { none } else { Hold { recipient: to, input } })
+      and if (old self).is_news(id, input) and not is_covered(@holds, id, to, input) {
+        @events.size > old @events.size and @events[old @events.size] == events.delivery(to, input)
+      }
+  }
+
+  claim every event in @events[old @events.size..] {
+    if input_in(event) is some(heard) and recipient_of(event) is some(to) {
+      heard.control() == input.control()
+        and @roster.recipient(id, input.control()) == to
+        and is_combined(@holds, to, heard)
+        and not is_combined(old @holds, to, heard)
+    }
+  }
+
+  claim tells_changes(@events[old @events.size..], old @holds, @holds)
+  claim releases_the_rest(@events[old @events.size..], old @holds, @holds)
+  claim spares_what_is_held(@events[old @events.size..], old @holds, @holds)
 
   recipient = @roster.recipient(id, input.control()) else return
   partners = @roster.partners(id, recipient)
@@ -659,15 +760,16 @@ fn Session.adopt(edit self, take next: Roster) {
 
   claim identical(@roster, old next) and identical(@gestures, old @gestures)
   claim tells_of(@events[old @events.size..], old @roster, @roster)
-  claim every key, hold in @holds { (old @holds).get(key) == hold }
   claim (old @events).is_prefix_of(@events)
-  claim every event in @events[old @events.size..] {
-    input_in(event) is none or (old self).is_owed(event)
+  claim only_lets_go(@events[old @events.size..], old @holds, @holds)
+  claim every (id, control), hold in old @holds {
+    @roster.recipient(id, control) != hold.recipient or @holds.get((id, control)) == hold
   }
 
-  claim every (id, control), hold in old @holds {
-    (@roster.recipient(id, control) == hold.recipient and @holds.get((id, control)) == hold)
-      or @events[old @events.size..].has(events.delivery(hold.recipient, control.release()))
+  claim every event in @events[old @events.size..] {
+    if input_in(event) is some(heard) and recipient_of(event) is some(to) {
+      is_combined(@holds, to, heard)
+    }
   }
 
   if @holds.any(((id, control), hold) => next.recipient(id, control) != hold.recipient) {
@@ -678,21 +780,39 @@ fn Session.adopt(edit self, take next: Roster) {
 
   @events.append(events.changes(@roster, next))
   @roster = next
+  proof holds.dropping_lets_go(@events[old @events.size..], old @holds, @holds)
 }
 
-// Whether an event releases a control that's held, and goes to the one who has it.
-spec fn Session.is_owed(self, event: Event) -> Bool {
-  any (_, control), hold in @holds { event == events.delivery(hold.recipient, control.release()) }
+proof fn letting_go_twice(a: Session, b: Session, c: Session) {
+  require a.events.is_prefix_of(b.events), b.events.is_prefix_of(c.events)
+  require only_lets_go(b.events[a.events.size..], a.holds, b.holds)
+  require only_lets_go(c.events[b.events.size..], b.holds, c.holds)
+
+  claim only_lets_go(c.events[a.events.size..], a.holds, c.holds)
+  claim every event in b.events[a.events.size..] { c.events[a.events.size..].has(event) }
+  claim every event in c.events[b.events.size..] { c.events[a.events.size..].has(event) }
+
+  prove c.events[a.events.size..] == b.events[a.events.size..] + c.events[b.events.size..]
+
+  holds.letting_go_twice(
+    b.events[a.events.size..],
+    c.events[b.events.size..],
+    a.holds,
+    b.holds,
+    c.holds,
+  )
 }
 
-// Whether input differs from the last that the game heard of its control.
+// Whether input differs from its device's share of that control.
 spec fn Session.is_news(self, id: DeviceId, input: Input) -> Bool {
   input != (@holds.get((id, input.control()))?.input else input.control().release())
 }
 
-// Whether all the other players' places are as they were.
+// Whether all the other players' places and lost extras are as they were.
 spec fn Session.keeps_others(self, before: Session, player: Player) -> Bool {
   every other: Player {
-    other == player or @roster.seats.get(other) == before.roster.seats.get(other)
+    other == player
+      or (@roster.seats.get(other) == before.roster.seats.get(other)
+        and @roster.lost_extras.get(other) == before.roster.lost_extras.get(other))
   }
 }

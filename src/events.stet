@@ -53,7 +53,7 @@ pub Event is Shown {
 fn describe(controller: Controller) -> Text { "device {Int(controller.id)} ({controller.part})" }
 
 pub fn delivery(recipient: Recipient, input: Input) -> Event {
-  claim input_in(result) == input
+  claim input_in(result) == input and recipient_of(result) == recipient
 
   match recipient {
     :game(player) => :input(player, input)
@@ -112,6 +112,11 @@ fn seat_changes(before: Roster, after: Roster) -> List<Event> {
 
 fn extra_changes(before: Roster, after: Roster) -> List<Event> {
   claim every event in result { input_in(event) is none }
+  claim every id, player in before.extras {
+    if after.device(id) is none and after.seats.has(player) {
+      tells_of_lost_extra(result, player, id)
+    }
+  }
 
   var events = List<Event>()
   for id, player in before.extras {
@@ -160,6 +165,15 @@ pub spec fn input_in(event: Event) -> Input? {
   }
 }
 
+pub spec fn recipient_of(event: Event) -> Recipient? {
+  match event {
+    :input(player, _) => :game(player)
+    :menu_input(player, _) => :menu(player)
+    :claim_input(controller, _) => :claim_prompt(controller)
+    else => none
+  }
+}
+
 // Whether an event is labeled as a physical control's input should be: with its owner, and for the
 // menu just if they drive it. A control that's nobody's can only drive its own claim's prompt.
 pub spec fn is_addressed_for(event: Event, roster: Roster, id: DeviceId, control: Control) -> Bool {
@@ -174,11 +188,17 @@ pub spec fn is_addressed_for(event: Event, roster: Roster, id: DeviceId, control
   }
 }
 
-// Whether events tell of each player who has gone missing, and each claim that's new or changed.
+// Whether events tell of each player who has gone missing, each extra that's lost, and each claim
+// that's new or changed.
 pub spec fn tells_of(events: [Event], before: Roster, after: Roster) -> Bool {
   (every player, _ in after.seats {
     if before.is_present(player) and after.is_missing(player) { tells_of_loss(events, player) }
   })
+    and (every id, player in before.extras {
+      if after.device(id) is none and after.seats.has(player) {
+        tells_of_lost_extra(events, player, id)
+      }
+    })
     and every controller, candidates in after.claims {
       before.claims.get(controller) == candidates
         or events.has(:claim_needed(controller, candidates))
@@ -187,6 +207,10 @@ pub spec fn tells_of(events: [Event], before: Roster, after: Roster) -> Bool {
 
 pub spec fn tells_of_loss(events: [Event], player: Player) -> Bool {
   events.has(:missing(player)) and events.has(:pause_requested(player, :disconnected))
+}
+
+pub spec fn tells_of_lost_extra(events: [Event], player: Player, id: DeviceId) -> Bool {
+  events.has(:extra_lost(player, id)) and events.has(:pause_requested(player, :disconnected))
 }
 
 // Whatever is sent to a control's recipient is labeled with its owner. That covers the releases.

@@ -78,6 +78,23 @@ pub type Roster {
     }
   }
 
+  // An extra is a player's connected gamepad. It has no claim, and is nobody's main controller.
+  claim every id, player in @extras {
+    @seats.has(player)
+      and @devices.get(id) is some(device)
+      and device.kind != :keyboard
+      and not @claims.has(Controller { id })
+  }
+
+  claim every _, seat in @seats {
+    if seat is :present(controller) { not @extras.has(controller.id) }
+  }
+
+  // Lost extras are gamepads, and don't outlast their player.
+  claim every player, extras in @lost_extras {
+    @seats.has(player) and not extras.is_empty() and every lost in extras { lost.kind != :keyboard }
+  }
+
   // What a player lost is a part that its device has, and no later disconnect will use its number.
   claim every _, seat in @seats {
     if seat is :missing(loss) {
@@ -103,7 +120,7 @@ pub type Roster {
   }
 
   claim every _, second in @second_connections {
-    every _, seat in @seats {
+    not @extras.has(second) and every _, seat in @seats {
       if seat is :present(controller) { controller.id != second }
     }
   }
@@ -153,11 +170,24 @@ pub fn Roster.has_device(self, player: Player, id: DeviceId) -> Bool {
 }
 
 pub fn Roster.extras_of(self, player: Player) -> List<DeviceId> {
+  claim every id: DeviceId { result.has(id) == (@extras.get(id) == player) }
+
   @extras.filter_map((id, holder) => if holder == player { id } else { none })
 }
 
 // The other devices whose input goes to the same player as this one's.
 pub fn Roster.partners(self, id: DeviceId, recipient: Recipient) -> List<DeviceId> {
+  claim not result.has(id)
+  claim every other: DeviceId {
+    every control: Control {
+      if other != id
+          and @recipient(id, control) == recipient
+          and @recipient(other, control) == recipient {
+        result.has(other)
+      }
+    }
+  }
+
   if @extras.is_empty() { return [] }
 
   :game(player) | :menu(player) = recipient else return []
@@ -203,8 +233,10 @@ pub fn Roster.owner(self, id: DeviceId, control: Control) -> Player? {
     if @has_in_hand(player, id, control) { result == player }
   }
 
+  claim if @extras.has(id) { result == @extras.get(id) }
+
   // It only goes to anyone else if they're alone on that device.
-  claim if result is some(player) {
+  claim if result is some(player) and not @extras.has(id) {
     @controller_of(player)?.id == id and (@has_in_hand(player, id, control) or @seats.size == 1)
   }
 
@@ -235,7 +267,11 @@ pub fn Roster.recipient(self, id: DeviceId, control: Control) -> Recipient? {
 
 // The player who has a controller, as their main one or as an extra.
 pub fn Roster.holder(self, controller: Controller) -> Player? {
-  claim if result is some(player) { @seats.get(player) == :present(controller) }
+  claim if result is some(player) {
+    @seats.get(player) == :present(controller) or @extras.get(controller.id) == player
+  }
+
+  claim if @extras.has(controller.id) { result == @extras.get(controller.id) }
   claim every player, seat in @seats {
     if seat == :present(controller) { result == player }
   }
@@ -276,6 +312,7 @@ fn Roster.admits(self, button: Button) -> Bool {
 
 pub fn Roster.meaning(self, controller: Controller, gesture: Gesture) -> Meaning {
   claim result is :plain_input or every _, seat in @seats { seat != :present(controller) }
+  claim result is :plain_input or not @extras.has(controller.id)
   claim result is :plain_input
     or gesture is :press(_)
     or (gesture is :push and result is :switch(_))
@@ -314,8 +351,16 @@ pub fn Roster.connect(edit self, id: DeviceId, device: Device) {
     controller.id == id or @overlooks_nobody(old self, controller)
   }
 
+  claim @keeps_other_extras(old self, id)
+  claim every player, seat in old @seats {
+    if (old self).knows_serial_of(device) and not (old self).lost_serial_of(player, device) {
+      @seats.get(player) == seat and @extras.get(id) != player
+    }
+  }
+
   claim if (old self).first_connection(device) is some(first) {
     identical(@seats, old @seats)
+      and identical(@extras, old @extras)
       and identical(@claims, old @claims)
       and @second_connections.get(first) == id
   } else {
@@ -351,6 +396,9 @@ pub fn Roster.first_connection(self, device: Device) -> DeviceId? {
 pub fn Roster.successor(self, id: DeviceId) -> DeviceId? {
   // A prompt that's up is never overruled.
   claim every controller, _ in @claims { result != controller.id }
+  claim if result is some(second) {
+    @second_connections.get(id) == second and any player, _ in @seats { @has_device(player, id) }
+  }
 
   second = try @second_connections.get(id)
   if @holder(Controller { id }) is none or @claims.has(Controller { id: second }) { return none }
@@ -359,7 +407,7 @@ pub fn Roster.successor(self, id: DeviceId) -> DeviceId? {
 
 // Gives a device back if it can only be one player's, or one shared keyboard, and otherwise asks.
 pub fn Roster.match_returning(edit self, id: DeviceId) {
-  proved require @devices.has(id)
+  proved require @devices.has(id) and not @extras.has(id)
   proved require every _, seat in @seats {
     if seat is :present(controller) { controller.id != id }
   }
@@ -373,11 +421,12 @@ pub fn Roster.match_returning(edit self, id: DeviceId) {
   claim every player: Player { @seats.has(player) == (old @seats).has(player) }
 
   claim @has_matched(old self, id, device)
+  claim @keeps_other_extras(old self, id)
 
   // If anyone lost a pad with this serial, it's given to nobody who didn't.
   claim every player, seat in old @seats {
-    if (old self).has_lost_serial_of(device) and @seats.get(player) != seat {
-      seat is :missing(loss) and share_a_serial(loss.device, device)
+    if (old self).has_lost_serial_of(device) and not (old self).lost_serial_of(player, device) {
+      @seats.get(player) == seat and @extras.get(id) != player
     }
   }
 
@@ -387,6 +436,10 @@ pub fn Roster.match_returning(edit self, id: DeviceId) {
 
   owners = possible_owners(@seats, @lost_extras, @devices[id])
   (likeliest, its_loss) = owners.first() else return
+  prove every (_, loss) in owners {
+    @is_connected(Controller { id, part: loss?.part else :whole })
+  }
+
   if its_loss is some(lost) and owners.all(((_, loss)) => loss?.number == lost.number) {
     @give_back(id, owners.filter_map(((player, loss)) => (player, try loss)))
   } else if its_loss is none and owners.all(((player, _)) => player == likeliest) {
@@ -405,6 +458,7 @@ fn Roster.give_back(edit self, id: DeviceId, owners: [(Player, Loss)]) {
 
   claim never panics
   claim old @menu_owner is none or @menu_owner == old @menu_owner
+  claim identical(@extras, old @extras) and identical(@lost_extras, old @lost_extras)
   claim every (player, loss) in owners {
     @controller_of(player) == Controller { id, part: loss.part }
   }
@@ -437,6 +491,20 @@ fn Roster.give_back(edit self, id: DeviceId, owners: [(Player, Loss)]) {
 }
 
 pub fn Roster.disconnect(edit self, id: DeviceId) {
+  claim every controller, _ in @claims { @overlooks_nobody(old self, controller) }
+  claim not @extras.has(id) and @keeps_other_extras(old self, id)
+  claim every player, seat in old @seats {
+    (old self).has_device(player, id) or @seats.get(player) == seat
+  }
+
+  // Whoever had it has now lost a pad with its serial.
+  claim every player, _ in old @seats {
+    if (old self).has_device(player, id) and (old self).device(id) is some(gone) {
+      (@seats.get(player) is some(:missing(loss)) and loss.device == gone)
+        or (@lost_extras.get(player) is some(extras) and extras.has(gone))
+    }
+  }
+
   holders = @seats.keys().filter(player => @has_device(player, id))
   device = @devices.swap_remove(id) else return
   if @extras.get(id) is some(player) { @lost_extras.get_or_insert(player, []).push(device) }
@@ -468,6 +536,21 @@ pub fn Roster.without(self, id: DeviceId) -> Roster {
     }
   }
 
+  // If it was an extra, it's now the last of its player's lost extras.
+  claim not result.extras.has(id) and result.keeps_other_extras(self, id)
+  claim if @extras.get(id) is some(player) {
+    result.lost_extras.get(player) is some(extras)
+      and extras.last() == @device(id)
+      and extras[..extras.size - 1] == (@lost_extras.get(player) else [])
+  }
+
+  // Its players are on every open claim.
+  claim every controller, _ in result.claims {
+    every player, _ in @seats {
+      if @has_device(player, id) { is_named(result.claims, controller, player) }
+    }
+  }
+
   // They count as having lost one device, which is no other player's.
   claim every player, _ in @seats {
     every other, _ in @seats {
@@ -484,14 +567,36 @@ pub fn Roster.without(self, id: DeviceId) -> Roster {
 
 // The same, once any second connection has been matched too.
 pub fn Roster.after_handover(self, id: DeviceId) -> Roster {
+  claim result.spares_the_others(self, id)
+  claim every controller, _ in result.claims {
+    @successor(id) == controller.id or result.overlooks_nobody(self, controller)
+  }
+
+  claim every player: Player { result.seats.has(player) == @seats.has(player) }
+
   var next = @without(id)
-  if @successor(id) is some(second) { next.match_returning(second) }
+  second = @successor(id) else return next
+
+  // The pad that was just lost has its second connection's serial.
+  spec device = next.devices[second]
+  spec gone = @devices[id]
+  prove share_a_serial(gone, device)
+  prove every player, _ in @seats {
+    if @has_device(player, id) {
+      next.lost_serial_of(player, device)
+    } else {
+      not next.lost_serial_of(player, device) or @lost_serial_of(player, gone)
+    }
+  }
+
+  prove next.has_lost_serial_of(device)
+  next.match_returning(second)
   next
 }
 
 // Asks which of the players who have lost a device, if any, has picked up a spare controller.
 pub fn Roster.ask_about_spare(edit self, controller: Controller) {
-  proved require @is_connected(controller)
+  proved require @is_connected(controller) and not @extras.has(controller.id)
   proved require every _, seat in @seats { seat != :present(controller) }
 
   device = @devices[controller.id]
@@ -507,6 +612,7 @@ pub fn Roster.join(edit self, controller: Controller) -> Player fails Refusal {
 
   claim if (old self).has_room()
       and (old self).is_connected(controller)
+      and not (old @extras).has(controller.id)
       and (every _, seat in old @seats { seat != :present(controller) }) {
     succeeds
   }
@@ -531,6 +637,13 @@ pub fn Roster.assign(edit self, player: Player, controller: Controller) fails Re
 }
 
 pub fn Roster.attach(edit self, player: Player, id: DeviceId) fails Refusal {
+  claim succeeds == (old self).can_attach(player, id)
+  claim if succeeds { @extras.get(id) == player }
+  claim if fails or (old @extras).has(id) { identical(self, old self) }
+  claim identical(@seats, old @seats) and @menu_owner == old @menu_owner
+  claim @keeps_other_extras(old self, id)
+  claim every claimed, _ in @claims { @overlooks_nobody(old self, claimed) }
+
   if not @seats.has(player) { fail :no_such_player }
   if @devices.get(id)?.kind is not some(:gamepad(_)) { fail :no_such_controller }
   if @extras.get(id) == player { return }
@@ -587,6 +700,7 @@ fn Roster.seat(edit self, player: Player, controller: Controller) fails Refusal 
 
   claim if succeeds and not (old @seats).has(player) { @seats.size == old @seats.size + 1 }
   claim identical(@devices, old @devices) and identical(@settings, old @settings)
+  claim identical(@extras, old @extras) and identical(@lost_extras, old @lost_extras)
   claim old @menu_owner is none or @menu_owner == old @menu_owner
   claim every claimed, _ in @claims { @overlooks_nobody(old self, claimed) }
 
@@ -609,6 +723,12 @@ fn ask(edit claims: Claims, id: DeviceId, owners: [(Player, Loss?)]) {
 
   claim every controller, candidates in claims {
     controller.id == id or (old claims).get(controller) == candidates
+  }
+
+  claim every controller, _ in claims {
+    (old claims).has(controller) or any (_, loss) in owners {
+      controller == Controller { id, part: loss?.part else :whole }
+    }
   }
 
   claim every controller, candidates in claims {
@@ -636,6 +756,9 @@ fn revise(
   devices: Map<DeviceId, Device>,
   added: [Player] = [],
 ) {
+  proved require every controller, _ in claims { devices.has(controller.id) }
+
+  claim never panics
   claim every controller, candidates in claims {
     (old claims).get(controller) is some(earlier)
       and (every player in candidates { is_waiting(seats, lost_extras, player) })
@@ -648,11 +771,30 @@ fn revise(
   }
 
   for controller, edit candidates in claims {
-    for player in added { candidates.push_unique(player) }
-    candidates = likeliest_first(candidates, seats, lost_extras, devices[controller.id])
+    candidates = revised(candidates, added, seats, lost_extras, devices[controller.id])
   }
 
   claims.retain((_, candidates) => not candidates.is_empty())
+}
+
+fn revised(
+  candidates: [Player],
+  added: [Player],
+  seats: Seats,
+  lost_extras: LostExtras,
+  device: Device,
+) -> List<Player> {
+  claim every player in result { is_waiting(seats, lost_extras, player) }
+  claim every player in candidates {
+    if is_waiting(seats, lost_extras, player) { result.has(player) }
+  }
+
+  claim every player in added {
+    if is_waiting(seats, lost_extras, player) { result.has(player) }
+  }
+
+  newcomers = added.filter(player => not candidates.has(player))
+  likeliest_first(candidates + newcomers, seats, lost_extras, device)
 }
 
 // Whether a physical control is on the device, or the half, that a player holds.
@@ -671,9 +813,10 @@ pub spec fn Roster.is_connected(self, controller: Controller) -> Bool {
   @devices.get(controller.id) is some(device) and has_part(@settings, device, controller.part)
 }
 
-// Whether a controller is connected, and no other player holds it.
+// Whether a controller is connected, isn't an extra, and no other player holds it.
 spec fn Roster.is_open_to(self, player: Player, controller: Controller) -> Bool {
   @is_connected(controller)
+    and not @extras.has(controller.id)
     and every other, seat in @seats { other == player or seat != :present(controller) }
 }
 
@@ -681,27 +824,64 @@ spec fn Roster.is_open_to(self, player: Player, controller: Controller) -> Bool 
 spec fn Roster.is_second_of(self, first: DeviceId, device: Device) -> Bool {
   @devices.has(first)
     and (every id, other in @devices { share_a_serial(other, device) == (id == first) })
-    and (any _, seat in @seats { seat == :present(Controller { id: first }) })
-    and every _, seat in @seats {
-      if seat is :missing(loss) { not share_a_serial(loss.device, device) }
+    and (@extras.has(first) or any _, seat in @seats { seat == :present(Controller { id: first }) })
+    and not @has_lost_serial_of(device)
+}
+
+// Whether a gamepad is connected, and either free or already this player's extra.
+pub spec fn Roster.can_attach(self, player: Player, id: DeviceId) -> Bool {
+  @seats.has(player)
+    and @devices.get(id) is some(device)
+    and device.kind is :gamepad(_)
+    and (@extras.get(id) else player) == player
+    and every _, seat in @seats { seat != :present(Controller { id }) }
+}
+
+// Whether every other device is the same player's extra as before, or nobody's, and every other
+// player has the same lost extras.
+pub spec fn Roster.keeps_other_extras(self, before: Roster, id: DeviceId) -> Bool {
+  (every other: DeviceId {
+    other == id or @extras.get(other) == before.extras.get(other)
+  })
+    and every player: Player {
+      @extras.get(id) == player
+        or before.extras.get(id) == player
+        or @lost_extras.get(player) == before.lost_extras.get(player)
     }
 }
 
+// Whether a device's going has left every other extra with its player, and has given nothing to a
+// player who didn't have it, and taken nothing, unless they lost a pad with its serial.
+pub spec fn Roster.spares_the_others(self, before: Roster, id: DeviceId) -> Bool {
+  opaque
+
+  (every extra, player in before.extras { extra == id or @extras.get(extra) == player })
+    and every player, seat in before.seats {
+      before.has_device(player, id)
+        or (before.device(id) is some(gone) and before.lost_serial_of(player, gone))
+        or (@seats.get(player) == seat and every extra, holder in @extras {
+          holder != player or before.extras.get(extra) == player
+        })
+    }
+}
+
+// Whether a player lost a pad with a device's serial, as their main controller or as an extra.
+pub spec fn Roster.lost_serial_of(self, player: Player, device: Device) -> Bool {
+  (@seats.get(player) is some(:missing(loss)) and share_a_serial(loss.device, device))
+    or (@lost_extras.get(player) is some(extras)
+      and any lost in extras { share_a_serial(lost, device) })
+}
+
 pub spec fn Roster.has_lost_serial_of(self, device: Device) -> Bool {
-  any _, seat in @seats {
-    seat is :missing(loss) and share_a_serial(loss.device, device)
-  }
+  any player, _ in @seats { @lost_serial_of(player, device) }
 }
 
 // Whether a player lost a pad with a device's serial, or holds the only connected one that has it.
 pub spec fn Roster.knows_serial_of(self, device: Device) -> Bool {
-  any _, seat in @seats {
-    match seat {
-      :missing(loss) => share_a_serial(loss.device, device)
-      :present(controller) => every id, other in @devices {
-        share_a_serial(other, device) == (id == controller.id)
-      }
-    }
+  @has_lost_serial_of(device) or any held, _ in @devices {
+    (@extras.has(held)
+        or any _, seat in @seats { seat is :present(controller) and controller.id == held })
+      and every id, other in @devices { share_a_serial(other, device) == (id == held) }
   }
 }
 
@@ -709,6 +889,8 @@ pub spec fn Roster.knows_serial_of(self, device: Device) -> Bool {
 // player whose device it could be has it back if it could be nobody else's, as their main
 // controller if it fits that, or else is named in a claim. Nobody else is affected.
 pub spec fn Roster.has_matched(self, waiting: Roster, id: DeviceId, device: Device) -> Bool {
+  opaque
+
   every player, seat in waiting.seats {
     loss = fitting_loss(waiting.seats, waiting.lost_extras, player, device)
     controller = Controller { id, part: loss?.part else :whole }
@@ -726,13 +908,14 @@ pub spec fn Roster.has_matched(self, waiting: Roster, id: DeviceId, device: Devi
   }
 }
 
-// Whether a claim names every missing player, apart from any whom it had already left out while
-// they were missing.
+// Whether a claim names every player who is missing or has a lost extra, apart from any whom it had
+// already left out while they did.
 pub spec fn Roster.overlooks_nobody(self, before: Roster, controller: Controller) -> Bool {
   every player, seat in @seats {
-    seat is :present(_)
-      or is_named(@claims, controller, player)
-      or (before.is_missing(player)
+    is_named(@claims, controller, player)
+      or (seat is :present(_) and not @lost_extras.has(player))
+      or ((seat is :present(_) or before.is_missing(player))
+        and (not @lost_extras.has(player) or before.lost_extras.has(player))
         and before.claims.has(controller)
         and not is_named(before.claims, controller, player))
   }

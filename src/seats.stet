@@ -65,6 +65,21 @@ fn best_rank(seats: Seats, lost_extras: LostExtras, player: Player, device: Devi
 
 // Forgets the lost extra that a newly attached pad is likeliest to be, unless it can be none.
 pub fn replace_lost_extra(edit lost_extras: LostExtras, player: Player, device: Device) {
+  claim every other: Player {
+    other == player or lost_extras.get(other) == (old lost_extras).get(other)
+  }
+
+  claim if lost_extras.get(player) is some(extras) {
+    (old lost_extras).get(player) is some(earlier)
+      and (earlier.is_empty() or not extras.is_empty())
+      and every lost in extras { earlier.has(lost) }
+  }
+
+  claim if (old lost_extras).get(player) is some(earlier) {
+    is_replaced = any lost in earlier { likeness(lost, device) != :different }
+    (lost_extras.get(player)?.size else 0) == earlier.size - if is_replaced { 1 } else { 0 }
+  }
+
   edit extras = lost_extras.get(player) else return
   likeliest = extras.find_min_by(lost => rank(lost, device)) else return
   if likeness(extras[likeliest], device) == :different { return }
@@ -95,7 +110,14 @@ pub fn possible_owners(
 
   wanted = required_likeness(seats, lost_extras, device)
   var owners = List<(Player, Loss?)>()
-  for player in likeliest_first(seats.keys(), seats, lost_extras, device) {
+  waiting = likeliest_first(seats.keys(), seats, lost_extras, device)
+  for done, player in waiting {
+    invariant every earlier in waiting[..done] {
+      if could_own(seats, lost_extras, earlier, device) {
+        owners.has((earlier, fitting_loss(seats, lost_extras, earlier, device)))
+      }
+    }
+
     if seats[player] is :missing(loss) and likeness(loss.device, device) == wanted {
       owners.push((player, loss))
     } else if lost_extras.get(player) is some(extras) and has_one_like(extras, device, wanted) {
