@@ -63,6 +63,12 @@ pub type Session { roster: Roster, gestures: Gestures, holds: Holds, events: Lis
       and spares_what_is_held(@events[old @events.size..], old @holds, @holds)
   }
 
+  // A share is only dropped if its own control changes hands. The calls that are left out each say
+  // when else.
+  claim every pub method except [connect, disconnect, report, release_all] {
+    every key, hold in old @holds { @holds.get(key) == hold or changes_hands(key, hold, @roster) }
+  }
+
   // Only the game removes a player. The calls that may change a place each say how.
   claim every pub method except [leave] {
     every player, _ in (old @roster).seats { @roster.seats.has(player) }
@@ -189,6 +195,14 @@ pub fn Session.connect(edit self, id: DeviceId, device: Device) {
 
   claim if not is_new { identical(self, old self) }
 
+  // A share is only dropped if its own control changes hands on the way.
+  claim every key, hold in old @holds {
+    @holds.get(key) == hold
+      or changes_hands(key, hold, (old @roster).without(id))
+      or changes_hands(key, hold, before)
+      or changes_hands(key, hold, @roster)
+  }
+
   // A second connection goes to nobody and raises no claim. Any other device is matched.
   claim if is_new {
     if before.first_connection(device) is some(first) {
@@ -282,6 +296,13 @@ pub fn Session.disconnect(edit self, id: DeviceId) {
   claim @roster.device(id) is none and @gestures.has_forgotten_just(id, old @gestures)
 
   spec waiting = (old @roster).without(id)
+
+  // It lets go of only its own share, unless another control changes hands on the way.
+  claim every key, hold in old @holds {
+    @holds.get(key) == hold
+      or changes_hands(key, hold, waiting)
+      or changes_hands(key, hold, @roster)
+  }
 
   // Its players go missing, as `without` says, and any second connection is then matched.
   claim if (old @roster).successor(id) is some(second) {
@@ -406,6 +427,11 @@ pub fn Session.report(edit self, id: DeviceId, input: Input) {
       (old @roster).owner(id, input.control()) is none
         or not is_combined(old @holds, recipient, heard)
     }
+  }
+
+  // No other share is dropped, unless its control changes hands.
+  claim every key, hold in old @holds {
+    key == (id, input.control()) or @holds.get(key) == hold or changes_hands(key, hold, @roster)
   }
 
   // A control that has been let go is ready for its next use.
@@ -762,8 +788,8 @@ fn Session.adopt(edit self, take next: Roster) {
   claim tells_of(@events[old @events.size..], old @roster, @roster)
   claim (old @events).is_prefix_of(@events)
   claim only_lets_go(@events[old @events.size..], old @holds, @holds)
-  claim every (id, control), hold in old @holds {
-    @roster.recipient(id, control) != hold.recipient or @holds.get((id, control)) == hold
+  claim every key, hold in old @holds {
+    @holds.get(key) == hold or changes_hands(key, hold, @roster)
   }
 
   claim every event in @events[old @events.size..] {
@@ -801,6 +827,11 @@ proof fn letting_go_twice(a: Session, b: Session, c: Session) {
     b.holds,
     c.holds,
   )
+}
+
+// Whether a held control's input no longer goes to the same recipient.
+spec fn changes_hands(key: (DeviceId, Control), hold: Hold, after: Roster) -> Bool {
+  after.recipient(key.0, key.1) != hold.recipient
 }
 
 // Whether input differs from its device's share of that control.

@@ -130,7 +130,9 @@ pub type Roster {
 
   // A prompt never names someone who has lost nothing, or offers a controller that's in use.
   claim every _, candidates in @claims {
-    every player in candidates { is_waiting(@seats, @lost_extras, player) }
+    every player in candidates {
+      @seats.get(player) is some(:missing(_)) or @lost_extras.has(player)
+    }
   }
 
   claim every _, seat in @seats {
