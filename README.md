@@ -1,5 +1,5 @@
 # controllers
-Who holds which controller, for games with local players. You report device connections and raw input. The package lets people join by pressing a button, holds a missing player's place, matches returning devices and lets a lone player switch devices. You get input labeled by player, the owner of the shared menu, each player's button pictures and requests to pause. It does no I/O and reads no clock.
+Who holds which controller, for games with local players. You report device connections and raw input. The package lets people join by pressing a button, holds a missing player's place, matches returning devices, lets a lone player switch devices and lets one player hold several. You get input labeled by player, the owner of the shared menu, each player's button pictures and requests to pause. It does no I/O and reads no clock.
 
 Add it to a Stet program with `stet add PATH/TO/THIS/FOLDER local/controllers`.
 
@@ -27,7 +27,7 @@ fn main() {
   }
 }
 ```
-demo/main.stet handles every event, including a "Who are you?" prompt. Run it with `stet run demo/main.stet`.
+demo/main.stet handles every event, including pedals and a "Who are you?" prompt. Run it with `stet run demo/main.stet`.
 
 ## Calls
 | To | Call |
@@ -35,11 +35,12 @@ demo/main.stet handles every event, including a "Who are you?" prompt. Run it wi
 | Report the platform's news | `connect`, `disconnect`, `report`, and `release_all` when the window loses focus |
 | Hear what happened | `take_events`. src/events.stet lists them |
 | Run a lobby | `set_joining`, `leave` |
-| Answer a claim | `assign` (it's this player), `join` (it's someone new), `dismiss_claim` |
+| Give a player more devices | `attach`, `detach`, `forget_lost_extras` |
+| Answer a claim | `assign` (it's this player's main controller), `attach` (it's their extra), `join` (it's someone new), `dismiss_claim` |
 | Run a shared menu | `open_menu`, `close_menu` |
-| Ask | `players`, `missing_players`, `style`, `menu_owner`, `is_menu_open`, `claims`, `controller_of`, `owner`, `free_controllers` |
+| Ask | `players`, `missing_players`, `style`, `menu_owner`, `is_menu_open`, `claims`, `controller_of`, `extras_of`, `lost_extras_of`, `owner`, `free_controllers` |
 
-`assign`, `join` and `leave` can fail with a `Refusal`, and then change nothing. `Session.new` takes `Settings`, with `max_players` (4), `split_keyboards` (true), `left_keys`, `pause_buttons` (Start, Escape and Pause) and `push_threshold` (20,000).
+`assign`, `attach`, `join` and `leave` can fail with a `Refusal`, and then change nothing. `Session.new` takes `Settings`, with `max_players` (4), `split_keyboards` (true), `left_keys`, `pause_buttons` (Start, Escape and Pause) and `push_threshold` (20,000).
 
 An axis runs from -32,768 to 32,767 and rests at 0, triggers included. Values are passed on as they are, so apply your own dead zone. A key is `:key(n)`, where n is its USB usage or SDL scancode, and `local/controllers/keys` names the common ones.
 
@@ -48,44 +49,55 @@ An axis runs from -32,768 to 32,767 and rests at 0, triggers included. Values ar
 
 **Playing alone.** Unless any button would add a second player, a lone player moves to whichever device they press or push a stick on, and has both halves of a keyboard. **So call `set_joining` when your lobby ends,** or set `max_players` to 1.
 
-A push doesn't switch them while their own device has a button down, or a stick or a trigger at `push_threshold`, in play or in the menu. A press still does. While they hold nothing, a worn stick that drifts from under half of `push_threshold` to all of it counts as a push.
+A push doesn't switch them while their own device or an extra has a button down, or a stick or a trigger at `push_threshold`, in play or in the menu. A press still does. While they hold nothing, a worn stick that drifts from under half of `push_threshold` to all of it counts as a push.
 
-**Returning devices.** Give `connect` whichever of `serial`, `model` and `socket` you know. A different serial rules a missing player out, and so does a different model or family unless the serials match. A generic pad fits any family, and a keyboard never fits a pad. If serial and model both fit, that beats any mere lookalike. If one lost device is left, its players get it back. If several are, you get `claim_needed`, with the likeliest player first. The socket only affects that order.
+**Extras.** `attach` gives a player, present or missing, any number of gamepads besides their main controller, such as pedals, a second Joy-Con or a helper's pad. It refuses a keyboard, and a pad that's anyone's main controller or another player's extra. An extra isn't free, so it never joins or switches anyone, and can't be assigned. It stays with its player until it's detached, it disconnects or they leave. Its input still comes while they're missing, though they can't drive the menu. Button pictures follow the main controller.
+
+You see one controller for each player. A button is down from the first press on any of their devices until the last of those lets go. An axis has the value farthest from 0, and the positive one on a tie. Only changes are sent, and only a press that's sent asks for a pause. A device that disconnects or changes hands lets go of only its own share.
+
+When an extra disconnects, you get any change of input, `extra_lost` and a pause request. Its player isn't missing, and keeps the menu. It's their lost extra until they leave, you call `forget_lost_extras`, or a pad is attached in its place. Each pad that's attached replaces the likeliest, or the earliest lost on a tie, unless its hints rule them all out.
+
+**Returning devices.** Give `connect` whichever of `serial`, `model` and `socket` you know. A pad is matched against missing players' devices and lost extras together. A different serial rules one out, and so does a different model or family unless the serials match. A generic pad fits any family, and a keyboard never fits a pad. If serial and model both fit, that beats any mere lookalike. If one lost device is left, its players get it back. If all that are left were one player's, they get it, as their main controller if it fits that and otherwise as an extra. If they were several players', you get `claim_needed`, which names each once, likeliest first. The socket only affects that order.
 
 Trusting the hints picks the wrong player, unasked, in these cases. The game can correct it with `assign`, given a free controller.
 - Mine is the only pad that's lost, and a friend's identical one wakes first. It takes my place, and mine is then just a free one.
+- I've lost an extra, and a friend connects its lookalike in order to join. It's attached to me, until the game detaches it.
 - We've both lost our pads, and mine comes back with no serial, as the model that they lost and not the one that I did.
 - We've both lost our pads, mine with no serial, and it comes back with the serial that their cheap pad has too.
 - Their pad is lost, and I plug in my lookalike, which connects again before its old connection is reported gone. It takes their place unless its serial makes it a second connection, as below.
 
-**Cables.** A pad that's plugged in may connect again before its old connection is reported gone. It's a second connection if exactly one other connected pad has its serial, a player holds that one, and no missing player lost a pad with that serial. Models may differ. Connecting gives it to nobody and raises no claim, but it's a free controller, so a press on it may still join, switch or raise one.
+**Cables.** A pad that's plugged in may connect again before its old connection is reported gone. It's a second connection if exactly one other connected pad has its serial, a player holds that one, even as an extra, and no missing player's pad or lost extra has that serial. Models may differ. Connecting gives it to nobody and raises no claim, but it's a free controller, so a press on it may still join, switch or raise one.
 
-When the first connection goes, its player goes missing and a pause is requested. Then, in the same call, the second is matched like any returning device. That's skipped if anyone has held it, if it has a claim open, or if nobody held the first any more. Cheap pads share serials, so this can pick a friend's idle pad.
+When the first connection goes, its player goes missing or loses that extra, and a pause is requested. Then, in the same call, the second is matched like any returning device. That's skipped if anyone has held it, if it has a claim open, or if nobody held the first any more. Cheap pads share serials, so this can pick a friend's idle pad.
 
-**Spares.** While someone is missing, a press on any other free controller also gives `claim_needed`, unless it switches a lone player. Until you answer, that controller's input comes as `claim_input`. A claim's list can change while your prompt is up, so tie each choice to a player, and not to a position in the list.
+**Spares.** While someone is missing, a press on any other free controller also gives `claim_needed`, unless it switches a lone player. That also names whoever has a lost extra, though a lost extra alone raises no claim on a spare. Until you answer, that controller's input comes as `claim_input`. A claim's list can change while your prompt is up, so tie each choice to a player, and not to a position in the list.
 
 **Menus.** The owner's input comes as `menu_input`. Everyone else's still comes as `input`, which a paused game ignores. If the owner goes, the menu passes to the first player who is present.
 
-When `close_menu` takes the menu from its owner, each of their axes is sent again as `input`, at its last reported value on that connection, after that call's other events. An axis is left out if that's 0, or if `release_all` has come since. Buttons need a fresh press, and no other change of hands sends anything again.
+When `close_menu` takes the menu from its owner, each of their axes is sent again as `input`, once, at the farthest of its last reported values on their connected devices, after that call's other events. An axis is left out if that's 0, or if `release_all` has come since. Buttons need a fresh press, and no other change of hands sends anything again.
 
 ## What's proved
 These hold for any calls, in any order.
 
-**Ownership.** No two players hold the same controller, and there are never more than `max_players`. A physical control belongs to the player whose device or half it's on, and to nobody else, apart from a lone player's other half.
+**Ownership.** No two players hold the same controller, and there are never more than `max_players`. A physical control belongs to the player whose device, half or extra it's on, and to nobody else, apart from a lone player's other half.
 
-**Input.** Input is labeled with its control's owner, and is `menu_input` just when they own the menu. The owner hears every change, apart from a press that adds a player and a second press of a button that hasn't been released. The only input that the package makes up is a release, for whoever was holding that control, and the positions that `close_menu` sends. Those are just the last positions of the menu owner's axes, and each of them is sent.
+**Extras.** An extra is one player's connected gamepad, is nobody's main controller and has no claim. Only `detach`, its player's `leave` or its own disconnect takes it from them, and its input changes nothing about who holds what. `attach` is accepted just when "How it decides" says so. When an extra disconnects, it's recorded as lost, `extra_lost` and a pause request are sent, and its player keeps their place and the menu.
 
-**Nothing sticks.** Each press or movement that the game is told of is recorded, and no call drops that record or hands the control over without sending its release. A disconnect releases all that's recorded on its device, and `release_all` releases everything.
+**Input.** Input is labeled with its control's owner, and is `menu_input` just when they own the menu. Every report on a player's control counts as that device's share, apart from a press that adds a player and a second press of a button that hasn't been released. The game hears every change to what those shares add up to, by the rules for buttons and axes above, and a report on a player's own control sends only such a change. The only input that the package makes up is a release, for whoever was holding that control, a share of theirs that a stronger one was hiding, and the positions that `close_menu` sends. Those are just the farthest last position of each of the menu owner's axes, and each of them is sent.
 
-**Places.** Only `leave` removes a player, and just the one that it names. A disconnect makes that device's players missing, and nobody else, before any second connection is matched. `disconnect` sends `missing` and a pause request for each. Among several players, input never moves one or gives away their place. `assign` and `join` touch no other player's place, and a refused request changes nothing.
+**Nothing sticks.** Each press or movement that the game is told of is recorded, and no call drops a player's last share of a control, or hands it over, without sending its release. A disconnect drops all that's recorded on its device, and `release_all` releases everything.
 
-**Returning devices.** Unless it's a second connection, `connect` gives a device to a missing player if the hints fit their lost device and no other, and only then. On a shared keyboard, each gets the half that they had. If the hints fit several, each of those players is named in a `claim_needed`. Two players count as having lost one device only if they had the halves of one keyboard when it went. Hints rule a device in or out as "How it decides" says.
+**Nothing slips.** A share is only dropped by its own device's report, its control changing hands or `release_all`. While it's kept, nothing is sent that would release that control or bring it nearer to 0.
 
-**Cables.** `connect` takes a pad for a second connection just when "How it decides" says so, and then gives it to nobody and raises no claim. When `disconnect` matches one, it's by the rules for a returning device. If I've lost a pad, or hold the only connected one with its serial, a pad that connects with that serial takes nobody else's place unasked, then or when my first connection goes, unless they lost a pad with that serial too.
+**Places.** Only `leave` removes a player, and just the one that it names. A disconnect makes the players whose main controller it was missing, and nobody else, before any second connection is matched. `disconnect` sends `missing` and a pause request for each. Among several players, input never moves one or gives away their place. `assign` and `join` touch no other player's place, and a refused request changes nothing.
 
-**Claims.** A claim on a spare names every missing player, and a player who goes missing later is added to every open claim. Nobody is taken off an open claim while they're missing. A claim only names missing players, and is never for a controller that someone holds. The order of its players is only tested.
+**Returning devices.** Unless it's a second connection, `connect` gives a device to a player if the hints fit something that they lost and nothing that anyone else did, and only then. It's their main controller if it fits that, and otherwise an extra. On a shared keyboard, each gets the half that they had. If the hints fit several players' devices, extras included, nobody is given it, and each of those players is named in a `claim_needed`. Two players count as having lost one device only if they had the halves of one keyboard when it went. Hints rule a device in or out as "How it decides" says.
 
-**Drift.** No stick or trigger joins anyone. One changes who holds what only by reaching the `push_threshold` that you gave, after it was reported under half of that on the same connection. An `other` axis never does. However far one goes, it takes nobody from a device on which a button was last reported down, or a stick or a trigger at `push_threshold`, unless `release_all` has come since.
+**Cables.** `connect` takes a pad for a second connection just when "How it decides" says so, and then gives it to nobody and raises no claim. When `disconnect` matches one, it's by the rules for a returning device. If I've lost a pad, or hold the only connected one with its serial, a pad that connects with that serial takes nobody else's place and becomes nobody else's extra unasked, then or when my first connection goes, unless they lost a pad with that serial too. Extras count as pads here.
+
+**Claims.** A claim on a spare names every player who is missing or has a lost extra, and a player who goes missing or loses an extra later is added to every open claim. Nobody is taken off an open claim while they're missing or have a lost extra. A claim names nobody else, and is never for a controller that someone holds. The order of its players, and that each is named once, are only tested.
+
+**Drift.** No stick or trigger joins anyone. One changes who holds what only by reaching the `push_threshold` that you gave, after it was reported under half of that on the same connection. An `other` axis never does. However far one goes, it switches nobody whose device or extra has a button that was last reported down, or a stick or a trigger at `push_threshold`, unless `release_all` has come since.
 
 **Menus.** The menu's owner is always present, and an open menu has one whenever anyone is present. Opening a closed one for a player who is present gives it to them, and it's theirs until it's closed or they go.
 
@@ -95,8 +107,9 @@ These hold for any calls, in any order.
 The proofs are about the session's state, and the events named above. These are only tested:
 - That a press does join, switch a lone player or raise a claim on a spare, that a push does switch one who holds nothing, that an ignored push is spent, and when `assign` and `join` are accepted.
 - That a second connection is matched when its first goes, and when that's skipped.
+- Which lost extra a pad replaces, that a lost extra alone raises no claim on a spare, and that no call sends the same input twice for a player's several devices.
 - When a claim ends, and that a prompt gets its controller's input.
 - Which keys are on the left, button pictures, pause buttons, and who gets the menu when its owner goes.
 - The other events, the order of events, and the queries under "Ask".
 
-Besides examples, two tests make long runs of random calls. One checks the rules in NOTES.md with a game that knows only the events. The other compares the session's state, input and pause requests with a plain model, tests/model.tests, so change that too when a rule changes. Nothing has been tried with real controllers.
+Besides examples, two tests make long runs of random calls, with and without extras. One checks the rules in NOTES.md with a game that knows only the events. The other compares the session's state, input and pause requests with a plain model, tests/model.tests, so change that too when a rule changes. Nothing has been tried with real controllers.
