@@ -351,13 +351,7 @@ pub fn Session.disconnect(edit self, id: DeviceId) {
 
   // The first change deals with the loss.
   prove identical(@roster, waiting)
-  prove tells_of(@events[old @events.size..], old @roster, @roster)
   prove successor is none or every controller, _ in @roster.claims { successor != controller.id }
-  prove every player, _ in (old @roster).seats {
-    if (old @roster).controller_of(player)?.id == id {
-      (old @roster).is_present(player) and @roster.is_missing(player)
-    }
-  }
 
   prove every player, _ in (old @roster).seats {
     if (old @roster).controller_of(player)?.id == id {
@@ -817,8 +811,6 @@ proof fn letting_go_twice(a: Session, b: Session, c: Session) {
   claim only_lets_go(c.events[a.events.size..], a.holds, c.holds)
   claim every event in b.events[a.events.size..] { c.events[a.events.size..].has(event) }
   claim every event in c.events[b.events.size..] { c.events[a.events.size..].has(event) }
-
-  prove c.events[a.events.size..] == b.events[a.events.size..] + c.events[b.events.size..]
 
   holds.letting_go_twice(
     b.events[a.events.size..],

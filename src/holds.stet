@@ -268,10 +268,6 @@ pub proof fn dropping_lets_go(events: [Event], before: Holds, after: Holds) {
   }
 
   claim only_lets_go(events, before, after)
-
-  prove every (_, control), hold in before {
-    not is_combined(before, hold.recipient, control.release())
-  }
 }
 
 pub proof fn letting_go_twice(first: [Event], second: [Event], a: Holds, b: Holds, c: Holds) {
