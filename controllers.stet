@@ -180,8 +180,7 @@ pub fn Session.menu_owner(self) -> Player? { @roster.menu_owner }
 
 // Reports a device, including one that was there when the game started. If it can only be one
 // player's lost controller or extra, they get it back. If it could be several players', a claim is
-// needed.
-// A second connection of a pad that a player holds stays free until the first one goes.
+// needed. A second connection of a pad that a player holds stays free until the first one goes.
 //
 // Reporting it again changes nothing, and a different device under the same id means that the first
 // has disconnected.
@@ -419,7 +418,7 @@ pub fn Session.report(edit self, id: DeviceId, input: Input) {
   claim every event in @events[old @events.size..] {
     if input_in(event) is some(heard) and recipient_of(event) is some(recipient) {
       (old @roster).owner(id, input.control()) is none
-        or not is_combined(old @holds, recipient, heard)
+        or (is_combined(@holds, recipient, heard) and not is_combined(old @holds, recipient, heard))
     }
   }
 
@@ -505,6 +504,11 @@ pub fn Session.report(edit self, id: DeviceId, input: Input) {
       prove if input is :moved(axis, value) {
         is_pushed(axis, value, @roster.settings.push_threshold)
           and (old @gestures.centered).has((id, axis))
+      }
+
+      // The report is from another device, so theirs are holding what they were before it.
+      prove if @roster.controller_of(player) is some(held) and (old @gestures).is_held(held.id) {
+        @gestures.is_held(held.id)
       }
 
       prove every extra, holder in @roster.extras {

@@ -496,7 +496,13 @@ pub fn Roster.disconnect(edit self, id: DeviceId) {
   claim every controller, _ in @claims { @overlooks_nobody(old self, controller) }
   claim not @extras.has(id) and @keeps_other_extras(old self, id)
   claim every player, seat in old @seats {
-    (old self).has_device(player, id) or @seats.get(player) == seat
+    if seat is :present(controller) and controller.id == id {
+      @seats.get(player) is some(:missing(loss))
+        and loss.device == (old self).device(id)
+        and loss.part == controller.part
+    } else {
+      @seats.get(player) == seat
+    }
   }
 
   // Whoever had it has now lost a pad with its serial.
@@ -592,7 +598,33 @@ pub fn Roster.after_handover(self, id: DeviceId) -> Roster {
   }
 
   prove next.has_lost_serial_of(device)
+  spec waiting = next
   next.match_returning(second)
+
+  // Neither the loss nor the match leaves anyone out of another device's claim.
+  prove every controller, _ in next.claims {
+    if controller.id != second { next.overlooks_nobody(self, controller) }
+  } by {
+    overlooks_nobody_twice(self, waiting, next, controller)
+  }
+
+  // It only goes to someone who had that pad, or had lost one with its serial.
+  prove every player, seat in @seats {
+    @has_device(player, id)
+      or @lost_serial_of(player, gone)
+      or (waiting.seats.get(player) == seat and not waiting.lost_serial_of(player, device))
+  }
+
+  prove every player, seat in @seats {
+    @has_device(player, id)
+      or @lost_serial_of(player, gone)
+      or (next.seats.get(player) == seat and next.extras.get(second) != player)
+  }
+
+  prove not @extras.has(second) and every other: DeviceId {
+    other == id or other == second or next.extras.get(other) == @extras.get(other)
+  }
+
   next
 }
 
@@ -763,7 +795,9 @@ fn revise(
   claim never panics
   claim every controller, candidates in claims {
     (old claims).get(controller) is some(earlier)
-      and (every player in candidates { is_waiting(seats, lost_extras, player) })
+      and (every player in candidates {
+        is_waiting(seats, lost_extras, player) and (earlier.has(player) or added.has(player))
+      })
       and (every player in earlier {
         if is_waiting(seats, lost_extras, player) { candidates.has(player) }
       })
@@ -786,7 +820,10 @@ fn revised(
   lost_extras: LostExtras,
   device: Device,
 ) -> List<Player> {
-  claim every player in result { is_waiting(seats, lost_extras, player) }
+  claim every player in result {
+    is_waiting(seats, lost_extras, player) and (candidates.has(player) or added.has(player))
+  }
+
   claim every player in candidates {
     if is_waiting(seats, lost_extras, player) { result.has(player) }
   }
@@ -921,6 +958,13 @@ pub spec fn Roster.overlooks_nobody(self, before: Roster, controller: Controller
         and before.claims.has(controller)
         and not is_named(before.claims, controller, player))
   }
+}
+
+proof fn overlooks_nobody_twice(a: Roster, b: Roster, c: Roster, controller: Controller) {
+  require not b.claims.has(controller) or b.overlooks_nobody(a, controller)
+  require c.overlooks_nobody(b, controller)
+
+  claim c.overlooks_nobody(a, controller)
 }
 
 spec fn is_named(claims: Claims, controller: Controller, player: Player) -> Bool {
