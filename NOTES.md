@@ -1,8 +1,7 @@
 # Notes
 
 ## Open questions about the spec
-- **Should a spare's claim end once nobody on it is missing?** A lost extra alone never opens one, but a player stays on a claim while they have a lost extra. So we keep it open, and a press on that spare goes to the prompt, and joins nobody, until the game answers or dismisses it.
-- **Should a keyboard's claim name a player who has only lost an extra?** It does, since they're added to every open claim and any later spare's. A keyboard can't be attached, so the game can only answer for them by assigning it.
+- **Which open claims name two missing players once they've swapped?** All of them. Each waits for the other's controller "as if they had lost it themselves", and whoever loses one is added to every open claim, whatever the hints say. So a prompt that had left either of them out comes again with both, and swapping back doesn't take them off.
 
 ## Rules that must always hold
 1. No button, key or stick belongs to two players.
@@ -15,13 +14,17 @@
 8. Apart from releases, the only input that the package makes is an axis's true last position, for its owner. That's released like any other.
 9. Letting go on one device never lets go of what I'm holding on another.
 10. An extra belongs to one player, and while it's connected, only the game takes it from them.
+11. A swap never gives a controller to anyone but its two players, or takes one from anyone else.
+12. Swapping the same two again gives each the controller that they had, or were waiting for.
 
 ## Other rules that a user would notice
 - Players are numbered from 1. A newcomer gets the lowest free number, and a missing player counts toward `max_players`. A place is kept with no time limit.
 - The game chooses between joining and switching, by `set_joining`. A press that may join does, and any other switches a lone player.
 - The game answers claims. The package only lists the players, and passes on that controller's input for a prompt.
 - A spare needs a claim, even if only one player is missing, since whoever picked it up may be someone else.
-- `assign` refuses a controller that's held, so two players can only swap by way of a free controller, or `leave` and `join`.
+- `assign` refuses a controller that's held. Two players trade main controllers by `swap`, even if they're missing, and a lost controller then counts as lost by whoever got it.
+- Whoever is missing after a swap is added to every open claim. Whoever gets a controller by one comes off them, unless they have a lost extra.
+- If a swap leaves the menu's owner missing, the menu passes on as for a disconnect, and swapping back doesn't return it.
 - The press that joins or raises a claim isn't passed on. The press or push that switches a lone player is.
 - When a control changes hands, as when its player opens or closes the menu, it's released first. A button then needs a fresh press, and an axis resumes at its next report, unless `close_menu` sends it again. Until then it has no share in what its player's devices add up to.
 - Repeated reports are dropped. Input and disconnects from a device that isn't connected are ignored.
@@ -31,6 +34,8 @@
 - A third connection with one serial isn't a second one, so it can go to a missing lookalike's player.
 - A player who goes missing or loses an extra is added to every open claim, whatever the hints say, since they may pick up its controller. `claim_needed` comes again with the new list.
 - A claim that has shrunk to one player stays open until it's answered. It ends by itself when its controller goes or none of its players is still missing or has a lost extra.
+- A spare's claim stays open while anyone on it has a lost extra, even once nobody on it is missing. A press on that spare goes to the prompt, and joins nobody, until the game answers or dismisses it.
+- A keyboard's claim can name a player who has only lost an extra. A keyboard can't be attached, so the game can only answer for them by assigning it.
 - A claim's players are ordered by the likeliest device that each still lacks, and then by number. So the order can change when one of them gets a device back.
 - A device that fits only one lost device, or only one player's, is given back unasked, even with no hints. Hints are trusted as README.md says, and it says when that picks the wrong player.
 - A claim that comes from matching a returning device, or a second connection, leaves out the players whose hints rule that device out. After `dismiss_claim`, a press on it asks about them all, if anyone is missing.
@@ -39,5 +44,5 @@
 - After `release_all`, a button that's reported as down counts as a fresh press, even if it never came up.
 - A menu that has passed to another player stays with them when its first owner returns, even if a second connection brings them back in the same call.
 - A pause button's press is also passed on as input. From the menu's owner it asks for no pause. The package never resumes a game.
-- A missing player keeps the button pictures of the device that they lost.
+- A missing player keeps the button pictures of the device that they're waiting for.
 - A keyboard's left half runs up to 5, T, G and B, and has the space bar. Anything that isn't a left key is on the right.
