@@ -74,7 +74,7 @@ pub type Session { roster: Roster, gestures: Gestures, holds: Holds, events: Lis
     every player, _ in (old @roster).seats { @roster.seats.has(player) }
   }
 
-  claim every pub method except [connect, disconnect, report, assign, join, leave] {
+  claim every pub method except [connect, disconnect, report, assign, swap, join, leave] {
     identical(@roster.seats, old @roster.seats)
   }
 
@@ -559,7 +559,7 @@ pub fn Session.set_joining(edit self, joining: Joining) {
 }
 
 // Gives a free controller to a player, in place of any that they have. This answers a claim, and
-// also suits a screen where players choose their controllers.
+// also suits a screen where players choose their controllers. For one that's held, see `swap`.
 pub fn Session.assign(edit self, player: Player, controller: Controller) fails Refusal {
   claim if succeeds {
     @roster.controller_of(player) == controller
@@ -570,6 +570,24 @@ pub fn Session.assign(edit self, player: Player, controller: Controller) fails R
   claim @keeps_others(old self, player)
 
   @change((edit next) => next.assign(player, controller))
+}
+
+// Gives each of two players the other's main controller, which corrects a wrong guess or a wrong
+// answer to a claim. A missing player hands over the one that they were waiting for, and the other
+// then waits for it. Each keeps their number, their extras and their lost extras.
+pub fn Session.swap(edit self, a: Player, b: Player) fails Refusal {
+  claim if succeeds {
+    @roster.seats.get(a) == (old @roster).seats.get(b)
+      and @roster.seats.get(b) == (old @roster).seats.get(a)
+  } else {
+    identical(self, old self)
+  }
+
+  claim every other: Player {
+    other == a or other == b or @roster.seats.get(other) == (old @roster).seats.get(other)
+  }
+
+  @change((edit next) => next.swap(a, b))
 }
 
 // Adds a player on a free controller, even while joining is closed. This answers a claim with "I'm

@@ -670,6 +670,21 @@ pub fn Roster.assign(edit self, player: Player, controller: Controller) fails Re
   @seat(player, controller)
 }
 
+// A missing player hands over their loss, so the other waits for that controller in their place.
+pub fn Roster.swap(edit self, a: Player, b: Player) fails Refusal {
+  seat_of_a = @seats.get(a) else fail :no_such_player
+  seat_of_b = @seats.get(b) else fail :no_such_player
+  if a == b { return }
+
+  @seats[a] = seat_of_b
+  @seats[b] = seat_of_a
+
+  // As after a disconnect, they may have an open claim's controller, or pick it up.
+  missing = [a, b].filter(player => @seats[player] is :missing(_))
+  revise(edit @claims, @seats, @lost_extras, @devices, missing)
+  if @is_menu_open { @menu_owner = stand_in(@seats, @menu_owner) }
+}
+
 pub fn Roster.attach(edit self, player: Player, id: DeviceId) fails Refusal {
   claim succeeds == (old self).can_attach(player, id)
   claim if succeeds { @extras.get(id) == player }
@@ -717,7 +732,7 @@ pub fn Roster.close_menu(edit self) {
   @menu_owner = none
 }
 
-// This is the only way that a player gets a controller.
+// This is the only way that a player gets a free controller.
 fn Roster.seat(edit self, player: Player, controller: Controller) fails Refusal {
   proved require @seats.has(player) or @has_room()
 

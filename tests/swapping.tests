@@ -1,0 +1,143 @@
+// Two players can trade their main controllers, whether they're present or missing.
+import controllers { Button, Controller, Device, Event, Session }
+import ../keys
+import ./helpers { board, heard, is_in_either_order, keyboard, left_key, pad_1, pad_2, pad_3 }
+import ./helpers { pad_4, sony_pad, tap }
+
+const xbox = Device { kind: :gamepad(:xbox), model: "X" }
+const both_switched: List<Event> = [:switched(1), :switched(2)]
+
+// Player 1 is on pad 1, player 2 is on pad 2, and joining is closed.
+fn two_players(second: Device = sony_pad()) -> Session {
+  var session = Session.new()
+  for (id, device) in [(pad_1, sony_pad()), (pad_2, second)] {
+    session.connect(id, device)
+    _ = tap(edit session, id)
+  }
+
+  session.set_joining(:closed)
+  _ = session.take_events()
+  session
+}
+
+// Swaps players 1 and 2, in either order, and returns just the events of that.
+fn swapped(edit session: Session) -> List<Event> {
+  _ = session.take_events()
+  if each(true, false) { session.swap(1, 2) } else { session.swap(2, 1) }
+  session.take_events()
+}
+
+test "a swap corrects a claim that was answered wrongly" {
+  var session = two_players()
+  session.disconnect(pad_1)
+  session.disconnect(pad_2)
+  session.connect(pad_3, sony_pad())
+  expect session.claims().has(Controller { id: pad_3 })
+  session.assign(2, Controller { id: pad_3 })
+  session.connect(pad_4, sony_pad())
+  expect session.controller_of(1) == Controller { id: pad_4 }
+  expect session.assign(1, Controller { id: pad_3 }) fails :controller_taken
+
+  expect swapped(edit session) == both_switched
+  expect heard(edit session, pad_3, :pressed(:south)) == [:input(1, :pressed(:south))]
+}
+
+test "both controllers let go first, and the pictures follow them" {
+  var session = two_players(xbox)
+  session.report(pad_1, :pressed(:south))
+  session.report(pad_2, :moved(:left_x, 15_000))
+
+  events = swapped(edit session)
+  expect is_in_either_order(
+    events[..2],
+    :input(1, :released(:south)),
+    :input(2, :moved(:left_x, 0)),
+  )
+  expect events[2..] == [
+    :switched(1),
+    :style_changed(1, :gamepad(:xbox)),
+    :switched(2),
+    :style_changed(2, :gamepad(:playstation)),
+  ]
+
+  expect heard(edit session, pad_1, :released(:south)) == []
+  expect heard(edit session, pad_2, :moved(:left_x, 16_000)) == [:input(1, :moved(:left_x, 16_000))]
+}
+
+test "an extra stays with its player, and keeps its share" {
+  var session = two_players()
+  session.connect(pad_3, sony_pad())
+  session.attach(1, pad_3)
+  session.report(pad_3, :moved(:right_trigger, 32767))
+  session.report(pad_1, :moved(:right_trigger, 5000))
+
+  expect swapped(edit session) == both_switched
+  expect session.extras_of(1) == [pad_3]
+  expect heard(edit session, pad_3, :moved(:right_trigger, 0))
+    == [:input(1, :moved(:right_trigger, 0))]
+}
+
+test "two players can swap the halves of a keyboard" {
+  enter: Button = :key(keys.enter)
+  var session = Session.new()
+  session.connect(board, keyboard)
+  for key in [left_key, enter] { _ = tap(edit session, board, key) }
+
+  expect swapped(edit session) == [
+    :switched(1),
+    :style_changed(1, :keyboard(:right_half)),
+    :switched(2),
+    :style_changed(2, :keyboard(:left_half)),
+  ]
+
+  expect heard(edit session, board, :pressed(left_key)) == [:input(2, :pressed(left_key))]
+  expect heard(edit session, board, :pressed(enter)) == [:input(1, :pressed(enter))]
+}
+
+test "the menu's owner drives it from the controller that they get" {
+  var session = two_players()
+  session.open_menu(1)
+
+  expect swapped(edit session) == both_switched
+  expect heard(edit session, pad_2, :pressed(:south)) == [:menu_input(1, :pressed(:south))]
+  expect heard(edit session, pad_1, :pressed(:south)) == [:input(2, :pressed(:south))]
+}
+
+test "a missing player hands over the controller that they were waiting for" {
+  var session = two_players(xbox)
+  session.disconnect(pad_2)
+
+  expect swapped(edit session) == [
+    :missing(1),
+    :pause_requested(1, :disconnected),
+    :style_changed(1, :gamepad(:xbox)),
+    :returned(2),
+    :style_changed(2, :gamepad(:playstation)),
+  ]
+
+  expect session.controller_of(2) == Controller { id: pad_1 }
+  session.connect(pad_3, xbox)
+  expect session.take_events() == [:returned(1)]
+}
+
+test "two missing players swap what they're waiting for" {
+  var session = two_players(xbox)
+  session.disconnect(pad_1)
+  session.disconnect(pad_2)
+
+  expect swapped(edit session)
+    == [:style_changed(1, :gamepad(:xbox)), :style_changed(2, :gamepad(:playstation))]
+  session.connect(pad_3, sony_pad())
+  expect session.take_events() == [:returned(2)]
+}
+
+test "swapping a player with themselves, or with nobody, changes nothing" {
+  var session = two_players()
+  _ = heard(edit session, pad_1, :pressed(:south))
+  session.swap(1, 1)
+  expect session.swap(1, 3) fails :no_such_player
+  expect session.swap(3, 1) fails :no_such_player
+  expect session.swap(3, 3) fails :no_such_player
+  expect session.take_events() == []
+  expect heard(edit session, pad_1, :released(:south)) == [:input(1, :released(:south))]
+}
