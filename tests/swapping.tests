@@ -2,7 +2,7 @@
 import controllers { Button, Controller, Device, Event, Session }
 import ../keys
 import ./helpers { board, heard, is_in_either_order, keyboard, left_key, pad_1, pad_2, pad_3 }
-import ./helpers { pad_4, sony_pad, tap }
+import ./helpers { pad_4, right_key, sony_pad, tap }
 
 const xbox = Device { kind: :gamepad(:xbox), model: "X" }
 const both_switched: List<Event> = [:switched(1), :switched(2)]
@@ -140,4 +140,85 @@ test "swapping a player with themselves, or with nobody, changes nothing" {
   expect session.swap(3, 3) fails :no_such_player
   expect session.take_events() == []
   expect heard(edit session, pad_1, :released(:south)) == [:input(1, :released(:south))]
+}
+
+test "the menu passes on if a swap leaves its owner missing, and doesn't come back" {
+  var session = two_players()
+  session.disconnect(pad_2)
+  session.open_menu(1)
+  _ = heard(edit session, pad_1, :pressed(:south))
+
+  expect swapped(edit session) == [
+    :menu_input(1, :released(:south)),
+    :missing(1),
+    :pause_requested(1, :disconnected),
+    :returned(2),
+    :menu_owner_changed(2),
+  ]
+
+  session.connect(pad_3, sony_pad())
+  expect swapped(edit session) == both_switched and session.menu_owner() == 2
+}
+
+test "an open claim passes to the player who is now missing" {
+  var session = two_players()
+  session.connect(pad_3, sony_pad())
+  session.disconnect(pad_2)
+  expect tap(edit session, pad_3).last() == :claim_needed(Controller { id: pad_3 }, [2])
+
+  expect swapped(edit session) == [
+    :missing(1),
+    :pause_requested(1, :disconnected),
+    :returned(2),
+    :claim_needed(Controller { id: pad_3 }, [1]),
+  ]
+}
+
+test "a lost extra stays with its player, and keeps them on a claim" {
+  var session = two_players()
+  session.connect(pad_3, xbox)
+  session.attach(2, pad_3)
+  session.connect(pad_4, sony_pad())
+  session.disconnect(pad_3)
+  session.disconnect(pad_2)
+  _ = tap(edit session, pad_4)
+
+  expect swapped(edit session).last() == :claim_needed(Controller { id: pad_4 }, [1, 2])
+  expect session.lost_extras_of(1) == [] and session.lost_extras_of(2) == [xbox]
+  session.connect(pad_3, xbox)
+  expect session.take_events()[0] == :extra_attached(2, pad_3)
+}
+
+test "a missing player whom the hints left out of a claim is added by a swap with another" {
+  var session = two_players(xbox)
+  session.connect(pad_3, sony_pad())
+  expect session.join(Controller { id: pad_3 }) == 3
+  for id in [pad_1, pad_2, pad_3] { session.disconnect(id) }
+  session.connect(pad_4, sony_pad())
+  session.swap(2, 2)
+  expect session.take_events().last() == :claim_needed(Controller { id: pad_4 }, [1, 3])
+
+  expect swapped(edit session).last() == :claim_needed(Controller { id: pad_4 }, [2, 3, 1])
+}
+
+test "a shared keyboard that was lost comes back with its halves swapped" {
+  var session = Session.new()
+  session.connect(board, keyboard)
+  for key in [left_key, right_key] { _ = tap(edit session, board, key) }
+  session.disconnect(board)
+  _ = swapped(edit session)
+
+  session.connect(board, keyboard)
+  expect session.take_events() == [:returned(1), :returned(2)]
+  expect session.controller_of(1)?.part == :right_half
+}
+
+test "a pad's second connection goes to the player who has that pad now" {
+  var session = two_players(sony_pad("A"))
+  session.connect(pad_3, sony_pad("A"))
+  expect swapped(edit session) == both_switched
+
+  session.disconnect(pad_2)
+  expect session.take_events() == [:missing(1), :pause_requested(1, :disconnected), :returned(1)]
+  expect session.controller_of(1) == Controller { id: pad_3 }
 }
