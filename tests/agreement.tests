@@ -70,7 +70,7 @@ fn Pair.platform_step(edit self, edit rng: Rng, id: DeviceId, threshold: Int) {
 fn Pair.game_step(edit self, edit rng: Rng, id: DeviceId) {
   player = Player(1 + rng.below(4))
   controller = Controller { id, part: pick(edit rng, Part.all) }
-  match rng.below(10) {
+  match rng.below(13) {
     0 => {
       @model.joining = pick(edit rng, joinings)
       @session.set_joining(@model.joining)
@@ -94,8 +94,14 @@ fn Pair.game_step(edit self, edit rng: Rng, id: DeviceId) {
     5 => expect refusal(() => { _ = @session.join(controller) })
       == refusal(() => { _ = @model.join(controller) })
     6 | 7 => expect refusal(() => @session.leave(player)) == refusal(() => @model.leave(player))
-    else => expect refusal(() => @session.assign(player, controller))
+    8 | 9 => expect refusal(() => @session.assign(player, controller))
       == refusal(() => @model.assign(player, controller))
+    else => {
+      numbers = @model.players() + [player]
+      a = pick(edit rng, numbers)
+      b = pick(edit rng, numbers)
+      expect refusal(() => @session.swap(a, b)) == refusal(() => @model.swap(a, b))
+    }
   }
 
   @model.settle()
@@ -163,7 +169,7 @@ test "a session agrees with the plain model" (seed: Int) {
 
   has_extras = each(false, true)
   var pair = Pair { session: Session.new(settings), model: Model.new(settings) }
-  for _ in 0..300 {
+  for _ in 0..400 {
     id = DeviceId(rng.below(id_count))
     if has_extras and rng.below(5) == 0 {
       pair.extras_step(edit rng, id)

@@ -258,16 +258,19 @@ pub fn Model.disconnect(edit self, id: DeviceId) {
   @down.retain(((device, _)) => device != id)
   @centered.retain(((device, _)) => device != id)
   @settle()
-
-  for controller, candidates in copy @claims {
-    everyone = @likeliest_first(@plugged[controller.id].device)
-    @claims[controller] = everyone.filter(player => (candidates + holders).has(player))
-  }
+  @add_to_claims(holders)
 
   for second, first in copy @first_of {
     was_held = @ever_held.has(@plugged[second].connection)
     is_skipped = was_held or @claims.has(Controller { id: second }) or holders.is_empty()
     if first == gone.connection and not is_skipped { @welcome_back(second) }
+  }
+}
+
+fn Model.add_to_claims(edit self, losers: [Player]) {
+  for controller, candidates in copy @claims {
+    everyone = @likeliest_first(@plugged[controller.id].device)
+    @claims[controller] = everyone.filter(player => (candidates + losers).has(player))
   }
 }
 
@@ -365,6 +368,22 @@ fn Model.put(edit self, player: Player, controller: Controller) fails Refusal {
 pub fn Model.assign(edit self, player: Player, controller: Controller) fails Refusal {
   if not @places.has(player) { fail :no_such_player }
   @put(player, controller)
+}
+
+pub fn Model.swap(edit self, a: Player, b: Player) fails Refusal {
+  if not @places.has(a) or not @places.has(b) { fail :no_such_player }
+  if a == b { return }
+
+  before = copy @places
+  for (player, other) in [(a, b), (b, a)] {
+    @places[player] = before[other]
+    if before[other].is_missing and not before[player].is_missing {
+      @events.push(:pause_requested(player, :disconnected))
+    }
+  }
+
+  @add_to_claims(@missing().filter(player => player == a or player == b))
+  @settle()
 }
 
 pub fn Model.join(edit self, controller: Controller) -> Player fails Refusal {
