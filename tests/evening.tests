@@ -155,11 +155,51 @@ fn Room.close_menu(edit self) {
     == really_held.first_items(1).map(value => Event.input(player, :moved(:left_x, value)))
 }
 
+// The game hears the releases, then of each of the two players, and then of claims and the menu.
+fn Room.swap(edit self, a: Player, b: Player) {
+  before = copy @session
+  @session.swap(a, b)
+  events = @hear()
+
+  var expected = List<Event>()
+  real_before = copy @last_held
+  for player in before.players() {
+    giver = if player == a { b } else if player == b { a } else { player }
+    expect @session.controller_of(player) == before.controller_of(giver)
+    expect @session.extras_of(player) == before.extras_of(player)
+    expect @session.lost_extras_of(player) == before.lost_extras_of(player)
+    if giver == player { continue }
+
+    @last_held[player] = real_before[giver]
+    match (before.controller_of(player), before.controller_of(giver)) {
+      (some(_), some(_)) => expected.push(:switched(player))
+      (none, some(_)) => expected.push(:returned(player))
+      (some(_), none) => expected += [:missing(player), :pause_requested(player, :disconnected)]
+      (none, none) => {}
+    }
+
+    if before.style(giver) is some(style) and before.style(player) != style {
+      expected.push(:style_changed(player, style))
+    }
+  }
+
+  news = events[events.count(event => event is :input(_, _) | :menu_input(_, _))..]
+  rest = events.filter(event => event is :claim_needed(_, _) | :menu_owner_changed(_))
+  expect news == expected + rest
+
+  var undone = copy @session
+  undone.swap(a, b)
+  for player in before.players() {
+    expect undone.controller_of(player) == before.controller_of(player)
+    expect undone.style(player) == before.style(player)
+  }
+}
+
 // The game's own requests are often ones that have to be refused.
 fn Room.request(edit self, edit rng: Rng, id: DeviceId) {
   player = Player(1 + rng.below(4))
   controller = Controller { id, part: pick(edit rng, Part.all) }
-  match rng.below(10) {
+  match rng.below(13) {
     0 => @session.set_joining(pick(edit rng, joinings))
     1 => @session.open_menu(player)
     2 => @close_menu()
@@ -170,7 +210,11 @@ fn Room.request(edit self, edit rng: Rng, id: DeviceId) {
       @down.clear()
     }
     6 | 7 => @session.leave(player)
-    else => @session.assign(player, controller)
+    8 | 9 => @session.assign(player, controller)
+    else => {
+      numbers = @session.players() + [player]
+      @swap(pick(edit rng, numbers), pick(edit rng, numbers))
+    }
   }
 
   for event in @hear() {
@@ -273,7 +317,7 @@ test "the rules hold all evening" (seed: Int) {
   settings = Settings { max_players, split_keyboards: rng.below(4) > 0 }
   has_extras = each(false, true)
   var room = Room { session: Session.new(settings) }
-  for _ in 0..500 {
+  for _ in 0..650 {
     if has_extras and rng.below(6) == 0 {
       room.request_about_extras(edit rng, DeviceId(rng.below(4))) catch _ {
         expect room.hear() == []
