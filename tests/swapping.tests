@@ -2,7 +2,7 @@
 import controllers { Button, Controller, Device, Event, Session }
 import ../keys
 import ./helpers { board, heard, is_in_either_order, keyboard, left_key, pad_1, pad_2, pad_3 }
-import ./helpers { pad_4, right_key, sony_pad, tap }
+import ./helpers { pad_4, pad_5, right_key, sony_pad, tap }
 
 const xbox = Device { kind: :gamepad(:xbox), model: "X" }
 const both_switched: List<Event> = [:switched(1), :switched(2)]
@@ -221,4 +221,18 @@ test "a pad's second connection goes to the player who has that pad now" {
   session.disconnect(pad_2)
   expect session.take_events() == [:missing(1), :pause_requested(1, :disconnected), :returned(1)]
   expect session.controller_of(1) == Controller { id: pad_3 }
+}
+
+test "a swap adds nobody who is present to a claim, even with a lost extra" {
+  var session = two_players()
+  session.connect(pad_3, xbox)
+  session.attach(1, pad_3)
+  session.connect(pad_4, sony_pad())
+  session.attach(2, pad_4)
+  session.connect(pad_5, sony_pad())
+  expect session.join(Controller { id: pad_5 }) == 3
+  for id in [pad_3, pad_4, pad_5] { session.disconnect(id) }
+  session.connect(pad_5, sony_pad())
+  expect session.claims().get(Controller { id: pad_5 }) == [2, 3]
+  expect swapped(edit session) == both_switched
 }
