@@ -576,15 +576,42 @@ pub fn Session.assign(edit self, player: Player, controller: Controller) fails R
 // answer to a claim. A missing player hands over the one that they were waiting for, and the other
 // then waits for it. Each keeps their number, their extras and their lost extras.
 pub fn Session.swap(edit self, a: Player, b: Player) fails Refusal {
-  claim if succeeds {
-    @roster.seats.get(a) == (old @roster).seats.get(b)
-      and @roster.seats.get(b) == (old @roster).seats.get(a)
-  } else {
-    identical(self, old self)
+  spec before = old @roster
+
+  claim if before.seats.has(a) and before.seats.has(b) { succeeds } else { fails :no_such_player }
+  claim if fails or a == b { identical(self, old self) }
+  claim if succeeds { @roster.is_swap_of(before, a, b) }
+
+  // No control comes to anyone else, or is taken from them, and none of the two players' goes free.
+  claim every id: DeviceId {
+    every control: Control {
+      was = before.owner(id, control)
+      now = @roster.owner(id, control)
+      now == was or (was == a and now == b) or (was == b and now == a)
+    }
   }
 
-  claim every other: Player {
-    other == a or other == b or @roster.seats.get(other) == (old @roster).seats.get(other)
+  // Neither controller is left holding anything.
+  claim every (id, control), _ in @holds {
+    if succeeds and a != b and not before.extras.has(id) {
+      before.owner(id, control) != a and before.owner(id, control) != b
+    }
+  }
+
+  // The game is told if either goes missing, and asked to pause.
+  claim every player, _ in before.seats {
+    if before.is_present(player) and @roster.is_missing(player) {
+      tells_of_loss(@events[old @events.size..], player)
+    }
+  }
+
+  // Whichever of them is missing can answer every prompt that was up.
+  claim every controller, _ in before.claims {
+    every player in [a, b] {
+      if succeeds and a != b and @roster.is_missing(player) {
+        @roster.claims.get(controller) is some(candidates) and candidates.has(player)
+      }
+    }
   }
 
   @change((edit next) => next.swap(a, b))
@@ -801,6 +828,7 @@ fn Session.adopt(edit self, take next: Roster) {
   proved require every (id, _), _ in @gestures.positions { next.device(id) is not none }
 
   claim identical(@roster, old next) and identical(@gestures, old @gestures)
+  claim if identical(old next, old @roster) { identical(self, old self) }
   claim tells_of(@events[old @events.size..], old @roster, @roster)
   claim (old @events).is_prefix_of(@events)
   claim only_lets_go(@events[old @events.size..], old @holds, @holds)
@@ -823,6 +851,19 @@ fn Session.adopt(edit self, take next: Roster) {
   @events.append(events.changes(@roster, next))
   @roster = next
   proof holds.dropping_lets_go(@events[old @events.size..], old @holds, @holds)
+}
+
+// Swapping the same two again, in either order, gives each the controller that they had, or were
+// waiting for.
+fn swapping_twice_restores(take session: Session, a: Player, b: Player, is_reversed: Bool) -> Bool {
+  claim if (old session).roster.seats.has(a) and (old session).roster.seats.has(b) {
+    succeeds and result
+  }
+
+  seats = copy session.roster.seats
+  session.swap(a, b)
+  if is_reversed { session.swap(b, a) } else { session.swap(a, b) }
+  session.roster.seats == seats
 }
 
 proof fn letting_go_twice(a: Session, b: Session, c: Session) {

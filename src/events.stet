@@ -67,6 +67,7 @@ pub fn delivery(recipient: Recipient, input: Input) -> Event {
 pub fn changes(before: Roster, after: Roster) -> List<Event> {
   claim every event in result { input_in(event) is none }
   claim tells_of(result, before, after)
+  claim if identical(before, after) { result.is_empty() }
 
   var events =
     seat_changes(before, after) + extra_changes(before, after) + claim_changes(before, after)

@@ -672,6 +672,17 @@ pub fn Roster.assign(edit self, player: Player, controller: Controller) fails Re
 
 // A missing player hands over their loss, so the other waits for that controller in their place.
 pub fn Roster.swap(edit self, a: Player, b: Player) fails Refusal {
+  claim if (old @seats).has(a) and (old @seats).has(b) { succeeds } else { fails :no_such_player }
+  claim if fails or a == b { identical(self, old self) }
+  claim if succeeds { @is_swap_of(old self, a, b) }
+  claim if old @menu_owner is some(owner) and @is_present(owner) { @menu_owner == owner }
+  claim every claimed, _ in @claims { @overlooks_nobody(old self, claimed) }
+  claim every claimed, _ in old @claims {
+    every player in [a, b] {
+      if succeeds and a != b and @is_missing(player) { is_named(@claims, claimed, player) }
+    }
+  }
+
   seat_of_a = @seats.get(a) else fail :no_such_player
   seat_of_b = @seats.get(b) else fail :no_such_player
   if a == b { return }
@@ -821,6 +832,12 @@ fn revise(
       }
   }
 
+  claim every controller, _ in old claims {
+    every player in added {
+      if is_waiting(seats, lost_extras, player) { claims.has(controller) }
+    }
+  }
+
   for controller, edit candidates in claims {
     candidates = revised(candidates, added, seats, lost_extras, devices[controller.id])
   }
@@ -889,6 +906,15 @@ pub spec fn Roster.can_attach(self, player: Player, id: DeviceId) -> Bool {
     and device.kind is :gamepad(_)
     and (@extras.get(id) else player) == player
     and every _, seat in @seats { seat != :present(Controller { id }) }
+}
+
+// Whether two players each have the other's place, and everyone else has their own.
+pub spec fn Roster.is_swap_of(self, before: Roster, a: Player, b: Player) -> Bool {
+  @seats.get(a) == before.seats.get(b)
+    and @seats.get(b) == before.seats.get(a)
+    and every other: Player {
+      other == a or other == b or @seats.get(other) == before.seats.get(other)
+    }
 }
 
 // Whether every other device is the same player's extra as before, or nobody's, and every other
