@@ -37,10 +37,11 @@ demo/main.stet handles every event, including pedals and a "Who are you?" prompt
 | Run a lobby | `set_joining`, `leave` |
 | Give a player more devices | `attach`, `detach`, `forget_lost_extras` |
 | Answer a claim | `assign` (it's this player's main controller), `attach` (it's their extra), `join` (it's someone new), `dismiss_claim` |
+| Correct a wrong guess or answer | `swap`, or `assign` given a free controller |
 | Run a shared menu | `open_menu`, `close_menu` |
 | Ask | `players`, `missing_players`, `style`, `menu_owner`, `is_menu_open`, `claims`, `controller_of`, `extras_of`, `lost_extras_of`, `owner`, `free_controllers` |
 
-`assign`, `attach`, `join` and `leave` can fail with a `Refusal`, and then change nothing. `Session.new` takes `Settings`, with `max_players` (4), `split_keyboards` (true), `left_keys`, `pause_buttons` (Start, Escape and Pause) and `push_threshold` (20,000).
+`assign`, `attach`, `join`, `leave` and `swap` can fail with a `Refusal`, and then change nothing. `Session.new` takes `Settings`, with `max_players` (4), `split_keyboards` (true), `left_keys`, `pause_buttons` (Start, Escape and Pause) and `push_threshold` (20,000).
 
 An axis runs from -32,768 to 32,767 and rests at 0, triggers included. Values are passed on as they are, so apply your own dead zone. A key is `:key(n)`, where n is its USB usage or SDL scancode, and `local/controllers/keys` names the common ones.
 
@@ -59,7 +60,7 @@ When an extra disconnects, you get any change of input, `extra_lost` and a pause
 
 **Returning devices.** Give `connect` whichever of `serial`, `model` and `socket` you know. A pad is matched against missing players' devices and lost extras together. A different serial rules one out, and so does a different model or family unless the serials match. A generic pad fits any family, and a keyboard never fits a pad. If serial and model both fit, that beats any mere lookalike. If one lost device is left, its players get it back. If all that are left were one player's, they get it, as their main controller if it fits that and otherwise as an extra. If they were several players', you get `claim_needed`, which names each once, likeliest first. The socket only affects that order.
 
-Trusting the hints picks the wrong player, unasked, in these cases. The game can correct it with `assign`, given a free controller.
+Trusting the hints picks the wrong player, unasked, in these cases. The game can correct it with `swap`, or with `assign`, given a free controller. For an extra, use `detach`.
 - Mine is the only pad that's lost, and a friend's identical one wakes first. It takes my place, and mine is then just a free one.
 - I've lost an extra, and a friend connects its lookalike in order to join. It's attached to me, until the game detaches it.
 - We've both lost our pads, and mine comes back with no serial, as the model that they lost and not the one that I did.
@@ -71,6 +72,12 @@ Trusting the hints picks the wrong player, unasked, in these cases. The game can
 When the first connection goes, its player goes missing or loses that extra, and a pause is requested. Then, in the same call, the second is matched like any returning device. That's skipped if anyone has held it, if it has a claim open, or if nobody held the first any more. Cheap pads share serials, so this can pick a friend's idle pad.
 
 **Spares.** While someone is missing, a press on any other free controller also gives `claim_needed`, unless it switches a lone player. That also names whoever has a lost extra, though a lost extra alone raises no claim on a spare. Until you answer, that controller's input comes as `claim_input`. A claim's list can change while your prompt is up, so tie each choice to a player, and not to a position in the list.
+
+**Swapping.** `swap` gives each of two players the other's main controller, whatever joining is set to. Each keeps their number, their extras and their lost extras, and the menu's owner keeps it unless they go missing. Swapping a player with themselves does nothing, and a number that isn't a player's is refused as `no_such_player`.
+
+A missing player hands over the controller that they were waiting for. The other is then missing, and it counts as the one that they lost, here and in "What's proved". Returning devices are matched against its hints, so a pad of theirs that doesn't fit those comes back as a spare.
+
+Both controllers let go first. Then, lower number first, each player gets `switched`, `returned`, or `missing` and a pause request, and then any `style_changed`. Two missing players get only the last. Any change to a claim or to the menu's owner follows.
 
 **Menus.** The owner's input comes as `menu_input`. Everyone else's still comes as `input`, which a paused game ignores. If the owner goes, the menu passes to the first player who is present.
 
@@ -91,7 +98,9 @@ These hold for any calls, in any order.
 
 **Places.** Only `leave` removes a player, and just the one that it names. A disconnect makes the players whose main controller it was missing, and nobody else, before any second connection is matched. `disconnect` sends `missing` and a pause request for each. Among several players, input never moves one or gives away their place. `assign` and `join` touch no other player's place, and a refused request changes nothing.
 
-**Returning devices.** Unless it's a second connection, `connect` gives a device to a player if the hints fit something that they lost and nothing that anyone else did, and only then. It's their main controller if it fits that, and otherwise an extra. On a shared keyboard, each gets the half that they had. If the hints fit several players' devices, extras included, nobody is given it, and each of those players is named in a `claim_needed`. Two players count as having lost one device only if they had the halves of one keyboard when it went. Hints rule a device in or out as "How it decides" says.
+**Swapping.** `swap` is accepted just when both numbers are players'. Each then has the controller that the other had or was waiting for, neither controller is left holding anything, and extras and lost extras stay as they were. No control comes to anyone but those two, or is taken from anyone else. Swapping the same two again gives each what they had or were waiting for. If one goes missing, `missing` and a pause request are sent, and whoever is missing afterward is named in every claim that was open. Swapping a player with themselves changes nothing and sends nothing.
+
+**Returning devices.** Unless it's a second connection, `connect` gives a device to a player if the hints fit something that they lost and nothing that anyone else did, and only then. It's their main controller if it fits that, and otherwise an extra. On a shared keyboard, each gets the half that they lost. If the hints fit several players' devices, extras included, nobody is given it, and each of those players is named in a `claim_needed`. Two players count as having lost one device only if they're waiting for the halves of one keyboard, which were both held when it went. Hints rule a device in or out as "How it decides" says.
 
 **Cables.** `connect` takes a pad for a second connection just when "How it decides" says so, and then gives it to nobody and raises no claim. When `disconnect` matches one, it's by the rules for a returning device. If I've lost a pad, or hold the only connected one with its serial, a pad that connects with that serial takes nobody else's place and becomes nobody else's extra unasked, then or when my first connection goes, unless they lost a pad with that serial too. Extras count as pads here.
 
@@ -99,7 +108,7 @@ These hold for any calls, in any order.
 
 **Drift.** No stick or trigger joins anyone. One changes who holds what only by reaching the `push_threshold` that you gave, after it was reported under half of that on the same connection. An `other` axis never does. However far one goes, it switches nobody whose device or extra has a button that was last reported down, or a stick or a trigger at `push_threshold`, unless `release_all` has come since.
 
-**Menus.** The menu's owner is always present, and an open menu has one whenever anyone is present. Opening a closed one for a player who is present gives it to them, and it's theirs until it's closed or they go.
+**Menus.** The menu's owner is always present, and an open menu has one whenever anyone is present. Opening a closed one for a player who is present gives it to them, and it's theirs until it's closed, or they leave or go missing.
 
 **No clashes.** `report` never panics, and a returning device always finds its controllers free.
 
@@ -112,4 +121,4 @@ The proofs are about the session's state, and the events named above. These are 
 - Which keys are on the left, button pictures, pause buttons, and who gets the menu when its owner goes.
 - The other events, the order of events, and the queries under "Ask".
 
-Besides examples, two tests make long runs of random calls, with and without extras. One checks the rules in NOTES.md with a game that knows only the events. The other compares the session's state, input and pause requests with a plain model, tests/model.tests, so change that too when a rule changes. Nothing has been tried with real controllers.
+Besides examples, two tests make long runs of random calls, swaps included, with and without extras. One checks the rules in NOTES.md with a game that knows only the events. The other compares the session's state, input and pause requests with a plain model, tests/model.tests, so change that too when a rule changes. Nothing has been tried with real controllers.

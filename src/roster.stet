@@ -245,7 +245,7 @@ pub fn Roster.owner(self, id: DeviceId, control: Control) -> Player? {
   @user(try @controller_with(id, control))
 }
 
-// A missing player keeps the pictures of what they lost.
+// A missing player has the pictures of what they're waiting for.
 pub fn Roster.style(self, player: Player) -> Style? {
   (kind, part) = match try @seats.get(player) {
     :present(controller) => (@devices[controller.id].kind, controller.part)

@@ -5,7 +5,7 @@ import ./identity { Likeness, likeness, rank, worst_rank }
 // Players are numbered from 1, and keep their number until they leave.
 pub type Player = Int where it >= 1
 
-// What a missing player was holding. Two players who shared a keyboard have the same number.
+// What a missing player is waiting for. The two halves of a shared keyboard have the same number.
 pub data Loss { number: Int, device: Device, part: Part }
 
 pub type Seat = present(Controller) | missing(Loss)
@@ -213,7 +213,7 @@ pub spec fn is_only_match(
   }
 }
 
-// Whether two players went missing with the same device, in the same disconnect.
+// Whether two players are waiting for the same device, which went in one disconnect.
 pub spec fn is_one_loss(seats: Seats, a: Player, b: Player) -> Bool {
   seats.get(a) is some(:missing(first))
     and seats.get(b) is some(:missing(second))
