@@ -75,38 +75,53 @@ When the first connection goes, its player goes missing or loses that extra, and
 
 **Swapping.** `swap` gives each of two players the other's main controller, whatever joining is set to. Each keeps their number, their extras and their lost extras, and the menu's owner keeps it unless they go missing. Swapping a player with themselves does nothing, and a number that isn't a player's is refused as `no_such_player`.
 
-A missing player hands over the controller that they were waiting for. The other is then missing, and it counts as the one that they lost, here and in "What's proved". Returning devices are matched against its hints, so a pad of theirs that doesn't fit those comes back as a spare.
+A missing player hands over the controller that they were waiting for. The other is then missing, and it counts as the one that they lost. Returning devices are matched against its hints, so a pad of theirs that doesn't fit those comes back as a spare.
 
 Both controllers let go first. Then, lower number first, each player gets `switched`, `returned`, or `missing` and a pause request, and then any `style_changed`. Two missing players get only the last. Any change to a claim or to the menu's owner follows.
 
-**Menus.** The owner's input comes as `menu_input`. Everyone else's still comes as `input`, which a paused game ignores. If the owner goes, the menu passes to the first player who is present.
+**Menus.** The owner's input comes as `menu_input`. Everyone else's still comes as `input`. A paused game shouldn't act on that, but must keep track of what's held, since it isn't sent again. If the owner goes, the menu passes to the first player who is present.
 
 When `close_menu` takes the menu from its owner, each of their axes is sent again as `input`, once, at the farthest of its last reported values on their connected devices, after that call's other events. An axis is left out if that's 0, or if `release_all` has come since. Buttons need a fresh press, and no other change of hands sends anything again.
 
 ## What's proved
-These hold for any calls, in any order.
+These rules hold for any calls, in any order. They share two limits:
+- They know a device only by its id. A pad that's connected twice counts as two devices, so two players can have it at once.
+- What a player "lost" is what they're still waiting for, whoever really owns it. After a swap, that's the controller that they were handed. Once a missing player takes another controller, their old one is nobody's.
 
-**Ownership.** No two players hold the same controller, and there are never more than `max_players`. A physical control belongs to the player whose device, half or extra it's on, and to nobody else, apart from a lone player's other half.
+**Ownership.** No two players hold the same controller, and there are never more than `max_players`. Each button, key or stick belongs to the player who has its device, or its half of the keyboard. If nobody has that, it's nobody's, except that a lone player may get their keyboard's other half.
 
-**Extras.** An extra is one player's connected gamepad, is nobody's main controller and has no claim. Only `detach`, its player's `leave` or its own disconnect takes it from them, and its input changes nothing about who holds what. `attach` is accepted just when "How it decides" says so. When an extra disconnects, it's recorded as lost, `extra_lost` and a pause request are sent, and its player keeps their place and the menu.
+**Extras.** An extra is one player's connected gamepad. It's nobody's main controller, has no claim, and never joins or switches anyone. Only `detach`, its player's `leave` or its own disconnect takes it from them. `attach` is accepted just when "How it decides" says so. `disconnect` records an extra as lost and sends `extra_lost` and a pause request, and its player keeps their place and the menu.
 
-**Input.** Input is labeled with its control's owner, and is `menu_input` just when they own the menu. Every report on a player's control counts as that device's share, apart from a press that adds a player and a second press of a button that hasn't been released. The game hears every change to what those shares add up to, by the rules for buttons and axes above, and a report on a player's own control sends only such a change. The only input that the package makes up is a release, for whoever was holding that control, a share of theirs that a stronger one was hiding, and the positions that `close_menu` sends. Those are just the farthest last position of each of the menu owner's axes, and each of them is sent.
+**Input.**
+- Input is labeled with its control's owner, and is `menu_input` just when they own the menu.
+- Every report on a player's control counts, apart from a press that adds a player and a press of a button that's already down.
+- A player's devices are combined as "How it decides" says, and you hear every change in the result. A report on their own control sends no input unless it changes that.
+- The package makes up only three kinds of input. It releases a control for whoever was holding it. When one of a player's devices eases off an axis or lets go of it, the value that another is still holding takes over. And `close_menu` sends the farthest last position of each of the menu owner's axes.
 
-**Nothing sticks.** Each press or movement that the game is told of is recorded, and no call drops a player's last share of a control, or hands it over, without sending its release. A disconnect drops all that's recorded on its device, and `release_all` releases everything.
+**Nothing sticks.** Whatever you've been told is held is released once the last device that held it lets go, disconnects or changes hands. `release_all` releases everything. A release can come as `input` while the menu is open, so a paused game must still keep track of it.
 
-**Nothing slips.** A share is only dropped by its own device's report, its control changing hands or `release_all`. While it's kept, nothing is sent that would release that control or bring it nearer to 0.
+**Nothing slips.** What a device is holding counts until that device reports otherwise, the control changes hands or you call `release_all`. Until then, nothing is sent that would release that control or bring it nearer to 0.
 
-**Places.** Only `leave` removes a player, and just the one that it names. A disconnect makes the players whose main controller it was missing, and nobody else, before any second connection is matched. `disconnect` sends `missing` and a pause request for each. Among several players, input never moves one or gives away their place. `assign` and `join` touch no other player's place, and a refused request changes nothing.
+**Places.** Only `leave` removes a player, and just the one that it names. `disconnect` makes just the players whose main controller it was go missing, and sends `missing` and a pause request for each, even if a second connection then brings them back. Among several players, input never moves one or gives away their place. `assign` and `join` touch no other player's place, and a refused request changes nothing.
 
-**Swapping.** `swap` is accepted just when both numbers are players'. Each then has the controller that the other had or was waiting for, neither controller is left holding anything, and extras and lost extras stay as they were. No control comes to anyone but those two, or is taken from anyone else. Swapping the same two again gives each what they had or were waiting for. If one goes missing, `missing` and a pause request are sent, and whoever is missing afterward is named in every claim that was open. Swapping a player with themselves changes nothing and sends nothing.
+**Swapping.**
+- `swap` is accepted just when both numbers are players'. Swapping a player with themselves changes nothing and sends nothing.
+- Each of the two gets the controller that the other had or was waiting for, and both controllers let go. Swapping the same two again gives each what they had or were waiting for.
+- No control comes to anyone else or is taken from anyone else, and extras and lost extras stay as they were.
+- If one of the two goes missing, `missing` and a pause request are sent. Whichever of the two is missing afterward is named in every claim that was open.
 
-**Returning devices.** Unless it's a second connection, `connect` gives a device to a player if the hints fit something that they lost and nothing that anyone else did, and only then. It's their main controller if it fits that, and otherwise an extra. On a shared keyboard, each gets the half that they lost. If the hints fit several players' devices, extras included, nobody is given it, and each of those players is named in a `claim_needed`. Two players count as having lost one device only if they're waiting for the halves of one keyboard, which were both held when it went. Hints rule a device in or out as "How it decides" says.
+**Returning devices.** Unless it's a second connection, `connect` matches a device by its hints, as "How it decides" says.
+- If it could be only one player's, they get it: as their main controller if it fits that, and otherwise as an extra.
+- If it could be several players', extras included, nobody gets it, and each of them is named in a `claim_needed`. The one exception is a keyboard that went while both halves were held. If it could be nobody else's, each of its two players gets the half that they lost.
+- If it could be nobody's, nobody gets it.
 
-**Cables.** `connect` takes a pad for a second connection just when "How it decides" says so, and then gives it to nobody and raises no claim. When `disconnect` matches one, it's by the rules for a returning device. If I've lost a pad, or hold the only connected one with its serial, a pad that connects with that serial takes nobody else's place and becomes nobody else's extra unasked, then or when my first connection goes, unless they lost a pad with that serial too. Extras count as pads here.
+**Cables.** `connect` takes a pad for a second connection just when "How it decides" says so, and then gives it to nobody and raises no claim. When `disconnect` matches one, it's by the rules for a returning device.
 
-**Claims.** A claim on a spare names every player who is missing or has a lost extra, and a player who goes missing or loses an extra later is added to every open claim. Nobody is taken off an open claim while they're missing or have a lost extra. A claim names nobody else, and is never for a controller that someone holds. The order of its players, and that each is named once, are only tested.
+Say I'm still waiting for a pad that has a serial, or hold the only connected pad with that serial, even as an extra. A pad that connects with that serial is then given to nobody else unasked, either as it connects or when my first connection goes. The exception is a player who lost a pad with that serial too.
 
-**Drift.** No stick or trigger joins anyone. One changes who holds what only by reaching the `push_threshold` that you gave, after it was reported under half of that on the same connection. An `other` axis never does. However far one goes, it switches nobody whose device or extra has a button that was last reported down, or a stick or a trigger at `push_threshold`, unless `release_all` has come since.
+**Claims.** A claim names only players who are missing or have a lost extra, and a claim on a spare names them all. A player who goes missing or loses an extra later is added to every open claim, and nobody is taken off one while they're missing or have a lost extra. A claim is never for anyone's main controller or extra, but it can be for a lone player's other keyboard half. Its prompt then gets no input, which is a known bug (see REVIEWS.md).
+
+**Drift.** No stick or trigger joins anyone. One switches a player only by reaching your `push_threshold`, after it was reported under half of that on the same connection. An `other` axis never does. Nor does any axis switch a player who is holding something on their device or an extra. That means a button that's down, or a stick or a trigger at `push_threshold`, as last reported since any `release_all`. Holding an `other` axis doesn't count.
 
 **Menus.** The menu's owner is always present, and an open menu has one whenever anyone is present. Opening a closed one for a player who is present gives it to them, and it's theirs until it's closed, or they leave or go missing.
 
@@ -114,11 +129,12 @@ These hold for any calls, in any order.
 
 ## What's only tested
 The proofs are about the session's state, and the events named above. These are only tested:
+- That `connect` records a device with the hints that you gave. The rules on returning devices and cables go by that record.
 - That a press does join, switch a lone player or raise a claim on a spare, that a push does switch one who holds nothing, that an ignored push is spent, and when `assign` and `join` are accepted.
 - That a second connection is matched when its first goes, and when that's skipped.
 - Which lost extra a pad replaces, that a lost extra alone raises no claim on a spare, and that no call sends the same input twice for a player's several devices.
-- When a claim ends, and that a prompt gets its controller's input.
-- Which keys are on the left, button pictures, pause buttons, and who gets the menu when its owner goes.
+- When a claim ends, the order of its players, that each is named once, and that a prompt gets its controller's input.
+- Which keys are on the left, that a lone player does get both halves, button pictures, pause buttons, and who gets the menu when its owner goes.
 - The other events, the order of events, and the queries under "Ask".
 
 Besides examples, two tests make long runs of random calls, swaps included, with and without extras. One checks the rules in NOTES.md with a game that knows only the events. The other compares the session's state, input and pause requests with a plain model, tests/model.tests, so change that too when a rule changes. Nothing has been tried with real controllers.
