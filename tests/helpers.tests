@@ -74,3 +74,40 @@ pub fn with_an_extra(players: Int, extra: Device = sony_pad()) -> Session {
   _ = session.take_events()
   session
 }
+
+// A pad of no known family, such as a wheel, a shifter or pedals.
+pub fn generic_pad(model: Str = "") -> Device { Device { kind: :gamepad(:generic), model } }
+
+// Players 1 and 2 are on pads 1 and 2, and joining is closed. The extras are pads 3 and up.
+pub fn two_players(
+  extras: [(Player, Device)],
+  first: Device = sony_pad(),
+  second: Device = sony_pad(),
+) -> Session {
+  var session = Session.new()
+  for (id, device) in [(pad_1, first), (pad_2, second)] {
+    session.connect(id, device)
+    _ = tap(edit session, id)
+  }
+
+  session.set_joining(:closed)
+  for index, (player, device) in extras {
+    session.connect(DeviceId(3 + index), device)
+    session.attach(player, DeviceId(3 + index))
+  }
+
+  _ = session.take_events()
+  session
+}
+
+// Connects a device, and returns all the events that were waiting.
+pub fn plug(edit session: Session, id: DeviceId, device: Device) -> List<Event> {
+  session.connect(id, device)
+  session.take_events()
+}
+
+// Disconnects devices in order, and returns all the events that were waiting.
+pub fn unplug(edit session: Session, ids: [DeviceId]) -> List<Event> {
+  for id in ids { session.disconnect(id) }
+  session.take_events()
+}
