@@ -67,6 +67,11 @@ pub fn share_a_serial(a: Device, b: Device) -> Bool {
   a.kind != :keyboard and b.kind != :keyboard and compare_hints(a.serial, b.serial) == :agree
 }
 
+// Whether two devices have the very same family, model and serial, blanks included.
+pub spec fn are_twins(a: Device, b: Device) -> Bool {
+  a.kind == b.kind and a.model == b.model and a.serial == b.serial
+}
+
 spec fn is_compatible(a: Str, b: Str) -> Bool { a == "" or b == "" or a == b }
 
 spec fn kinds_fit(a: Kind, b: Kind) -> Bool {

@@ -1,6 +1,6 @@
 // Each player's place, and the questions that need only those places.
 import ./devices { Controller, Device, Part }
-import ./identity { Likeness, likeness, rank, worst_rank }
+import ./identity { Likeness, are_twins, likeness, rank, worst_rank }
 
 // Players are numbered from 1, and keep their number until they leave.
 pub type Player = Int where it >= 1
@@ -80,6 +80,14 @@ pub fn replace_lost_extra(edit lost_extras: LostExtras, player: Player, device: 
     (lost_extras.get(player)?.size else 0) == earlier.size - if is_replaced { 1 } else { 0 }
   }
 
+  // A pad with unchanged hints is taken for itself or its twin, so the others stay listed.
+  claim if lost_twins(old lost_extras, player, device) > 0 {
+    every other: Device {
+      lost_twins(lost_extras, player, other)
+        == lost_twins(old lost_extras, player, other) - if are_twins(device, other) { 1 } else { 0 }
+    }
+  }
+
   edit extras = lost_extras.get(player) else return
   likeliest = extras.find_min_by(lost => rank(lost, device)) else return
   if likeness(extras[likeliest], device) == :different { return }
@@ -140,6 +148,12 @@ fn required_likeness(seats: Seats, lost_extras: LostExtras, device: Device) -> L
 
 fn has_one_like(extras: [Device], device: Device, wanted: Likeness) -> Bool {
   extras.any(lost => likeness(lost, device) == wanted)
+}
+
+// How many of a player's lost extras have a device's very hints.
+pub spec fn lost_twins(lost_extras: LostExtras, player: Player, device: Device) -> Int {
+  extras = lost_extras.get(player) else return 0
+  extras.count(lost => are_twins(lost, device))
 }
 
 // Whether nothing that was lost is known by its serial to be this very device.
