@@ -1,8 +1,11 @@
 // Judges from imperfect hints whether a device that has just connected is one that was lost.
 import ./devices { Device, Kind }
 
-// The likeliest comes first.
+// This decides whose a device could be.
 pub type Likeness = same | possible | different
+
+// This orders the lost devices that it could be. The likeliest comes first.
+pub type Fit = same_hints | same_serial_and_make | same_serial | lookalike | ruled_out
 
 type Agreement = agree | unknown | conflict
 
@@ -51,13 +54,29 @@ pub fn likeness(lost: Device, found: Device) -> Likeness {
   weigh(compare_hints(lost.serial, found.serial), makes_conflict)
 }
 
+pub fn fit(lost: Device, found: Device) -> Fit {
+  claim (result == :same_hints) == are_twins(lost, found)
+  claim (result == :ruled_out) == (likeness(lost, found) == :different)
+
+  if lost.kind == found.kind and lost.model == found.model and lost.serial == found.serial {
+    return :same_hints
+  }
+
+  match likeness(lost, found) {
+    :same => :same_serial_and_make
+    :possible if compare_hints(lost.serial, found.serial) == :agree => :same_serial
+    :possible => :lookalike
+    :different => :ruled_out
+  }
+}
+
 // Sorts the likeliest match first. The socket counts only here, because people swap sockets and
 // platforms hand out wireless slots in the order that pads wake up.
 pub fn rank(lost: Device, found: Device) -> (Int, Bool) {
-  (Int(likeness(lost, found)), compare_hints(lost.socket, found.socket) != :agree)
+  (Int(fit(lost, found)), compare_hints(lost.socket, found.socket) != :agree)
 }
 
-pub const worst_rank: (Int, Bool) = (Int(Likeness.different), true)
+pub const worst_rank: (Int, Bool) = (Int(Fit.ruled_out), true)
 
 // Whether two pads report the same serial, whatever their models.
 pub fn share_a_serial(a: Device, b: Device) -> Bool {

@@ -1,6 +1,8 @@
 // Which of its player's lost devices a returning pad is taken for.
-import controllers { Controller, DeviceId, Session }
-import ./helpers { generic_pad, pad_3, pad_4, pad_5, plug, sony_pad, two_players, unplug }
+import controllers { Controller, Device, DeviceId, Session }
+import ./helpers {
+  generic_pad, pad_1, pad_2, pad_3, pad_4, pad_5, plug, sony_pad, tap, two_players, unplug,
+}
 
 const nameless = generic_pad()
 const shifter = generic_pad("shifter")
@@ -36,4 +38,32 @@ test "an extra that's plugged in as another model is known by its serial" {
     == [:extra_lost(1, pad_4), :pause_requested(1, :disconnected), :extra_attached(1, pad_5)]
   expect session.lost_extras_of(1) == [sony_pad(model: "N")]
   expect plug(edit session, pad_3, sony_pad(model: "N")) == [:extra_attached(1, pad_3)]
+}
+
+const found = sony_pad("A", socket: "S")
+
+// What that could be, from the likeliest to the least likely.
+const steps: List<Device> = [sony_pad("A"), sony_pad("A", ""), sony_pad("A", "N"), sony_pad()]
+
+// Each two of those, the likelier first. The socket favors the other.
+fn each_two_steps() -> (Device, Device) {
+  step = each(0..3)
+  (steps[step], Device { ..steps[each(step + 1..4)], socket: "S" })
+}
+
+test "a pad replaces the lost extra on the earlier step, whether it's attached or given back" {
+  (likelier, other) = each_two_steps()
+  var session = two_players([(1, other), (1, likelier), (2, found)])
+  session.detach(pad_5)
+  _ = unplug(edit session, [pad_3, pad_4])
+  if each(true, false) { session.attach(1, pad_5) } else { session.connect(DeviceId(6), found) }
+  expect session.lost_extras_of(1) == [other]
+}
+
+test "a claim names the player on the earlier step first, whatever the sockets and numbers" {
+  (likelier, other) = each_two_steps()
+  var session = two_players([(1, found)], other, likelier)
+  session.detach(pad_3)
+  _ = unplug(edit session, [pad_1, pad_2])
+  expect tap(edit session, pad_3) == [:claim_needed(Controller { id: pad_3 }, [2, 1])]
 }

@@ -177,8 +177,18 @@ fn distance(lost: Device, found: Device) -> Int {
   [is_another_make, has_no_serial].count(doubt => doubt)
 }
 
+// Which of README.md's four steps a lost device is on, or 5 if it doesn't fit.
+fn step(lost: Device, found: Device) -> Int {
+  if (lost.kind, lost.model, lost.serial) == (found.kind, found.model, found.serial) { return 1 }
+  match distance(lost, found) {
+    0 => 2
+    1 => if lost.serial != "" and lost.serial == found.serial { 3 } else { 4 }
+    else => 5
+  }
+}
+
 fn doubts(lost: Device, found: Device) -> (Int, Bool) {
-  (distance(lost, found), found.socket == "" or lost.socket != found.socket)
+  (step(lost, found), found.socket == "" or lost.socket != found.socket)
 }
 
 fn Model.likeliest_first(self, found: Device) -> List<Player> {

@@ -1,4 +1,4 @@
-import controllers { Controller, Device, DeviceId, Family, Session }
+import controllers { Controller, Device, DeviceId, Family, Player, Session }
 import ./helpers { board, keyboard, left_key, pad_a, pad_b, pad_c, right_key, tap, with_players }
 import ./helpers { xbox_pad }
 
@@ -49,17 +49,17 @@ test "a serial or a model tells two missing pads apart" {
 }
 
 test "a pad that could be either player's needs a claim" {
-  (first, second, found) = each(
-    (pad(), pad(), pad()),
-    (pad("clone", "x"), pad("clone", "x"), pad("clone", "x")),
-    (pad("1", "x"), pad("2", "x"), pad(model: "x")),
-    (pad(), pad(model: "x"), pad(model: "x")),
-    (Device { kind: :gamepad(:generic) }, pad(), pad()),
+  (first, second, found, named): (Device, Device, Device, List<Player>) = each(
+    (pad(), pad(), pad(), [1, 2]),
+    (pad("clone", "x"), pad("clone", "x"), pad("clone", "x"), [1, 2]),
+    (pad("1", "x"), pad("2", "x"), pad(model: "x"), [1, 2]),
+    (pad(), pad(model: "x"), pad(model: "x"), [2, 1]),
+    (Device { kind: :gamepad(:generic) }, pad(), pad(), [2, 1]),
   )
 
   var session = after_losing([first, second])
   session.connect(back, found)
-  expect session.take_events() == [:claim_needed(returning, [1, 2])]
+  expect session.take_events() == [:claim_needed(returning, named)]
   expect session.missing_players() == [1, 2]
 }
 
