@@ -67,3 +67,11 @@ test "a claim names the player on the earlier step first, whatever the sockets a
   _ = unplug(edit session, [pad_1, pad_2])
   expect tap(edit session, pad_3) == [:claim_needed(Controller { id: pad_3 }, [2, 1])]
 }
+
+test "pedals that return first don't take the place of a wheel with no model" {
+  var session = two_players([(1, pedals)], nameless)
+  _ = unplug(edit session, [pad_1, pad_3])
+  expect plug(edit session, pad_3, pedals) == [:extra_attached(1, pad_3)]
+  expect session.missing_players() == [1]
+  expect plug(edit session, pad_1, nameless) == [:returned(1)]
+}
