@@ -216,6 +216,12 @@ pub fn Session.connect(edit self, id: DeviceId, device: Device) {
 
   claim if is_new { @roster.keeps_other_extras(before, id) }
 
+  // A device that comes back with unchanged hints takes its own place, and no other of its
+  // player's.
+  claim every player, _ in waiting {
+    if is_new and @roster.has_device(player, id) { @roster.has_struck_off(before, player, device) }
+  }
+
   // Nobody loses an extra, unless it was their device that had this id.
   claim every extra, player in (old @roster).extras {
     extra == id or @roster.extras.get(extra) == player

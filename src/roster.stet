@@ -2,10 +2,10 @@
 import ../keys { Key }
 import ./devices { Button, Control, Controller, Device, DeviceId, Part, Style }
 import ./gestures { Gesture, Threshold }
-import ./identity { share_a_serial }
+import ./identity { are_twins, share_a_serial }
 import ./seats {
   Loss, LostExtras, Player, Seats, could_own, fitting_loss, is_one_loss, is_only_match, is_waiting,
-  likeliest_first, possible_owners, replace_lost_extra, stand_in,
+  likeliest_first, lost_twins, possible_owners, replace_lost_extra, stand_in,
 }
 
 pub data Settings {
@@ -424,6 +424,9 @@ pub fn Roster.match_returning(edit self, id: DeviceId) {
 
   claim @has_matched(old self, id, device)
   claim @keeps_other_extras(old self, id)
+  claim every player, _ in old @seats {
+    if @has_device(player, id) { @has_struck_off(old self, player, device) }
+  }
 
   // If anyone lost a pad with this serial, it's given to nobody who didn't.
   claim every player, seat in old @seats {
@@ -985,6 +988,21 @@ pub spec fn Roster.has_matched(self, waiting: Roster, id: DeviceId, device: Devi
     } else {
       @controller_of(player) == controller
     }
+  }
+}
+
+// How many of the devices that a player is waiting for have a device's very hints.
+pub spec fn Roster.awaited(self, player: Player, device: Device) -> Int {
+  is_main = @seats.get(player) is some(:missing(loss)) and are_twins(loss.device, device)
+  lost_twins(@lost_extras, player, device) + if is_main { 1 } else { 0 }
+}
+
+// Whether a player who was waiting for a device with these very hints now waits for one fewer of
+// those, and still for all of their others.
+pub spec fn Roster.has_struck_off(self, before: Roster, player: Player, device: Device) -> Bool {
+  before.awaited(player, device) == 0 or every other: Device {
+    @awaited(player, other)
+      == before.awaited(player, other) - if are_twins(device, other) { 1 } else { 0 }
   }
 }
 

@@ -9,7 +9,12 @@ const hints: List<Text> = ["", "", "a", "b"]
 
 data Pad { id: DeviceId, device: Device, player: Player }
 
-type Room { session: Session = Session.new(), pads: List<Pad> = [] }
+type Room {
+  session: Session = Session.new(),
+  pads: List<Pad> = [],
+  // Each player's first main controller.
+  mains: Map<Player, Device> = Map(),
+}
 
 // Each player has a main controller and up to three extras. Any of the pads may share any hints.
 fn Room.new(edit rng: Rng) -> Room {
@@ -20,6 +25,7 @@ fn Room.new(edit rng: Rng) -> Room {
       room.session.connect(pad.id, pad.device)
       if index == 0 {
         expect room.session.join(Controller { id: pad.id }) == pad.player
+        room.mains[pad.player] = without_socket(pad.device)
       } else {
         room.session.attach(pad.player, pad.id)
       }
@@ -46,7 +52,12 @@ fn Room.holder(self, pad: Pad) -> Player? { @session.owner(pad.id, :button(:sout
 fn Room.bring_back(edit self, pad: Pad) {
   if @session.claims().get(Controller { id: pad.id }) is some(candidates) {
     expect candidates.has(pad.player)
-    @session.attach(pad.player, pad.id)
+    if @session.controller_of(pad.player) is none
+        and without_socket(pad.device) == @mains[pad.player] {
+      @session.assign(pad.player, Controller { id: pad.id })
+    } else {
+      @session.attach(pad.player, pad.id)
+    }
   } else {
     @session.connect(pad.id, pad.device)
     expect @holder(pad) is not none or @session.claims().has(Controller { id: pad.id })
@@ -60,23 +71,24 @@ fn Room.check(self) {
     away = @pads.filter(pad => pad.player == player and @holder(pad) is none)
     var unlisted = away.map(pad => without_socket(pad.device))
     for lost in @session.lost_extras_of(player) {
-      at = unlisted.find(without_socket(lost)) else panic("an extra that's back is listed as lost")
+      at = unlisted.find(without_socket(lost)) else panic("a pad that's back is listed as lost")
       unlisted.remove(at)
     }
 
-    expect unlisted.size == if @session.missing_players().has(player) { 1 } else { 0 }
+    is_missing = @session.missing_players().has(player)
+    expect unlisted.size == if is_missing { 1 } else { 0 }
+    expect unlisted.all(device => device == @mains[player])
   }
 }
 
 // Two of a player's pads that differ only by socket may trade places.
 fn without_socket(device: Device) -> Device { Device { ..device, socket: "" } }
 
-test "lost extras that come back in any order are each their player's again" (seed: Int) {
+test "lost pads that come back in any order are each their player's again" (seed: Int) {
   var rng = random.new(seed)
   var room = Room.new(edit rng)
   for _ in 0..3 {
-    var lost = room.pads.filter(pad => room.session.controller_of(pad.player)?.id != pad.id)
-    lost.retain(_ => rng.below(4) > 0)
+    var lost = room.pads.filter(_ => rng.below(4) > 0)
     rng.shuffle(edit lost)
     for pad in lost { room.session.disconnect(pad.id) }
 
