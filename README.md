@@ -58,7 +58,7 @@ You see one controller for each player. A button is down from the first press on
 
 When an extra disconnects, you get any change of input, `extra_lost` and a pause request. Its player isn't missing, and keeps the menu. It's their lost extra until they leave, you call `forget_lost_extras`, or a pad is attached in its place. Each pad that's attached replaces the likeliest, as below, unless its hints rule them all out.
 
-**Returning devices.** Give `connect` whichever of `serial`, `model` and `socket` you know. A pad is matched against missing players' devices and lost extras together. A different serial rules one out, and so does a different model or family unless the serials match. A generic pad fits any family, and a keyboard never fits a pad. If serial and model both fit, that beats any mere lookalike. If one lost device is left, its players get it back. If all that are left were one player's, they get it, as their main controller if it fits that and otherwise as an extra. If they were several players', you get `claim_needed`, which names each once, likeliest first.
+**Returning devices.** Give `connect` whichever of `serial`, `model` and `socket` you know. A pad is matched against missing players' devices and lost extras together. A different serial rules one out, and so does a different model or family unless the serials match. A generic pad fits any family, and a keyboard never fits a pad. If serial and model both fit, that beats any mere lookalike. If one lost device is left, its players get it back. If all that are left were one player's, they get it in the place of the likeliest, main controller or extra. If they were several players', you get `claim_needed`, which names each once, likeliest first.
 
 Among the lost devices that a pad fits, the likeliest is one with:
 1. the very same family, model and serial, blanks included
@@ -66,7 +66,7 @@ Among the lost devices that a pad fits, the likeliest is one with:
 3. the same serial
 4. any other hints.
 
-Ties go by socket, and then to the earliest lost. A claim's players follow those four steps, then socket and number. So a pad with unchanged hints is taken for itself, or for one just like it. **Changed hints can still mislead:** a pad that comes back with other hints may be taken for another of its player's. That one may then go to nobody, or to another player, while the pad that's back stays listed as lost.
+Ties go to the main controller, then by socket, and then to the earliest lost. A claim's players follow those four steps, then socket and number. So a pad with unchanged hints is taken for itself, or for one just like it. **Changed hints can still mislead:** a pad that comes back with other hints may be taken for another of its player's. That one may then go to nobody, or to another player, while the pad that's back stays listed as lost.
 
 Trusting the hints picks the wrong player, unasked, in these cases. The game can correct it with `swap`, or with `assign`, given a free controller. For an extra, use `detach`.
 - Mine is the only pad that's lost, and a friend's identical one wakes first. It takes my place, and mine is then just a free one.
@@ -119,7 +119,7 @@ These rules hold for any calls, in any order. They share two limits:
 - If one of the two goes missing, `missing` and a pause request are sent. Whichever of the two is missing afterward is named in every claim that was open.
 
 **Returning devices.** Unless it's a second connection, `connect` matches a device by its hints, as "How it decides" says.
-- If it could be only one player's, they get it: as their main controller if it fits that, and otherwise as an extra.
+- If it could be only one player's, they get it, as their main controller or as an extra.
 - If it could be several players', extras included, nobody gets it, and each of them is named in a `claim_needed`. The one exception is a keyboard that went while both halves were held. If it could be nobody else's, each of its two players gets the half that they lost.
 - If it could be nobody's, nobody gets it.
 

@@ -180,7 +180,8 @@ pub fn Session.menu_owner(self) -> Player? { @roster.menu_owner }
 
 // Reports a device, including one that was there when the game started. If it can only be one
 // player's lost controller or extra, they get it back. If it could be several players', a claim is
-// needed. A second connection of a pad that a player holds stays free until the first one goes.
+// needed. Hints that have changed since it was lost can mislead. A second connection of a pad that
+// a player holds stays free until the first one goes.
 //
 // Reporting it again changes nothing, and a different device under the same id means that the first
 // has disconnected.

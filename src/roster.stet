@@ -4,8 +4,9 @@ import ./devices { Button, Control, Controller, Device, DeviceId, Part, Style }
 import ./gestures { Gesture, Threshold }
 import ./identity { are_twins, share_a_serial }
 import ./seats {
-  Loss, LostExtras, Player, Seats, could_own, fitting_loss, is_one_loss, is_only_match, is_waiting,
-  likeliest_first, lost_twins, possible_owners, replace_lost_extra, stand_in,
+  Loss, LostExtras, Player, Seats, could_own, fitting_loss, is_likeliest_an_extra, is_one_loss,
+  is_only_match, is_waiting, likeliest_first, lost_twins, possible_owners, replace_lost_extra,
+  stand_in,
 }
 
 pub data Settings {
@@ -445,10 +446,11 @@ pub fn Roster.match_returning(edit self, id: DeviceId) {
     @is_connected(Controller { id, part: loss?.part else :whole })
   }
 
-  if its_loss is some(lost) and owners.all(((_, loss)) => loss?.number == lost.number) {
-    @give_back(id, owners.filter_map(((player, loss)) => (player, try loss)))
-  } else if its_loss is none and owners.all(((player, _)) => player == likeliest) {
+  is_extra = is_likeliest_an_extra(@seats, @lost_extras, likeliest, @devices[id])
+  if is_extra and owners.all(((player, _)) => player == likeliest) {
     @attach(likeliest, id) catch e { panic("a returning extra is free, but {e}") }
+  } else if its_loss is some(lost) and owners.all(((_, loss)) => loss?.number == lost.number) {
+    @give_back(id, owners.filter_map(((player, loss)) => (player, try loss)))
   } else {
     ask(edit @claims, id, owners)
   }
@@ -969,8 +971,8 @@ pub spec fn Roster.knows_serial_of(self, device: Device) -> Bool {
 }
 
 // Whether a returning device has been dealt with, given the roster that was waiting for it. A
-// player whose device it could be has it back if it could be nobody else's, as their main
-// controller if it fits that, or else is named in a claim. Nobody else is affected.
+// player whose device it could be has it back if it could be nobody else's, in the place of
+// their likeliest lost device, or else is named in a claim. Nobody else is affected.
 pub spec fn Roster.has_matched(self, waiting: Roster, id: DeviceId, device: Device) -> Bool {
   opaque
 
@@ -983,7 +985,8 @@ pub spec fn Roster.has_matched(self, waiting: Roster, id: DeviceId, device: Devi
         and if could_own(waiting.seats, waiting.lost_extras, player, device) {
           is_named(@claims, controller, player)
         }
-    } else if loss is none {
+    } else if loss is none
+        or is_likeliest_an_extra(waiting.seats, waiting.lost_extras, player, device) {
       @seats.get(player) == seat and @extras.get(id) == player
     } else {
       @controller_of(player) == controller

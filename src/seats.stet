@@ -1,6 +1,6 @@
 // Each player's place, and the questions that need only those places.
 import ./devices { Controller, Device, Part }
-import ./identity { Likeness, are_twins, likeness, rank, worst_rank }
+import ./identity { Fit, Likeness, are_twins, fit, likeness, rank, worst_rank }
 
 // Players are numbered from 1, and keep their number until they leave.
 pub type Player = Int where it >= 1
@@ -61,6 +61,24 @@ fn best_rank(seats: Seats, lost_extras: LostExtras, player: Player, device: Devi
   }
 
   best
+}
+
+// Whether the likeliest of a player's lost devices that a device fits is an extra. A tie goes to
+// their main controller, whatever the sockets.
+pub fn is_likeliest_an_extra(
+  seats: Seats,
+  lost_extras: LostExtras,
+  player: Player,
+  device: Device,
+) -> Bool {
+  extras = lost_extras.get(player) else return false
+  main = if seats.get(player) is some(:missing(loss)) {
+    fit(loss.device, device)
+  } else {
+    Fit.ruled_out
+  }
+
+  extras.any(lost => Int(fit(lost, device)) < Int(main))
 }
 
 // Forgets the lost extra that a newly attached pad is likeliest to be, unless it can be none.

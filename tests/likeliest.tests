@@ -75,3 +75,20 @@ test "pedals that return first don't take the place of a wheel with no model" {
   expect session.missing_players() == [1]
   expect plug(edit session, pad_1, nameless) == [:returned(1)]
 }
+
+test "a pad takes the place of the device on the earlier step, main controller or extra" {
+  (likelier, other) = each_two_steps()
+  is_main = each(true, false)
+  (main, extra) = if is_main { (likelier, other) } else { (other, likelier) }
+  var session = two_players([(1, extra)], main)
+  _ = unplug(edit session, [pad_1, pad_3])
+  expect plug(edit session, pad_4, found)
+    == if is_main { [:returned(1)] } else { [:extra_attached(1, pad_4)] }
+}
+
+test "a tie goes to the main controller, though the extra had that socket and was lost first" {
+  lost = steps[each(0..4)]
+  var session = two_players([(1, Device { ..lost, socket: "S" })], lost)
+  _ = unplug(edit session, [pad_3, pad_1])
+  expect plug(edit session, pad_4, found) == [:returned(1)]
+}

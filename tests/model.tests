@@ -200,6 +200,13 @@ fn Model.likeliest_first(self, found: Device) -> List<Player> {
   players
 }
 
+// The sort is stable, and `losses` has the main controllers first.
+fn Model.is_taken_for_an_extra(self, player: Player, found: Device) -> Bool {
+  fits = @losses().filter(((loser, lost)) => loser == player and distance(lost.device, found) < 2)
+  likeliest = fits.sorted_by(((_, lost)) => step(lost.device, found)).first_items(1)
+  likeliest.any(loss => @lost_extras.has(loss))
+}
+
 fn share_a_serial(a: Device, b: Device) -> Bool {
   a.kind != :keyboard and b.kind != :keyboard and a.serial != "" and a.serial == b.serial
 }
@@ -239,7 +246,7 @@ fn Model.welcome_back(edit self, id: DeviceId) {
 
     if owners.size > 1 and lost_devices.size > 1 {
       @claims.get_or_insert(controller, []).push(player)
-    } else if is_main {
+    } else if not @is_taken_for_an_extra(player, device) {
       @places[player] = Place { controller, on: @plugged[id] }
     } else {
       expect @attach(player, id) succeeds
