@@ -102,6 +102,32 @@ test "a player who answers for their pedals keeps their main controller" {
   expect session.controller_of(1)?.id == DeviceId(1) and session.extras_of(1) == [DeviceId(4)]
 }
 
+const wheel = Device { kind: :gamepad(:generic), model: "wheel" }
+const pedals = Device { kind: :gamepad(:generic), model: "pedals" }
+
+test "a missing player who answers for their pedals still gets their wheel back" {
+  var session = Session.new()
+  for index, device in [wheel, wheel, pedals, pedals] {
+    session.connect(DeviceId(index + 1), device)
+  }
+
+  for number in 1..=2 {
+    session.report(DeviceId(number), :pressed(:south))
+    session.attach(Player(number), DeviceId(number + 2))
+  }
+
+  for number in [1, 3, 4] { session.disconnect(DeviceId(number)) }
+  session.connect(DeviceId(3), pedals)
+  expect frame(edit session).contains("Press left for P1, right for P2")
+
+  session.report(DeviceId(3), :pressed(:left))
+  _ = frame(edit session)
+  expect session.extras_of(1) == [DeviceId(3)] and session.missing_players() == [1]
+
+  session.connect(DeviceId(1), wheel)
+  expect session.controller_of(1)?.id == DeviceId(1)
+}
+
 // Each kind of controller: its device, a button that joins on it, and what its buttons are called.
 data Gear { device: Device, join: Button, names: List<(Text, Button)> }
 
