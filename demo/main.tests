@@ -176,6 +176,42 @@ test "whoever presses what a prompt said gets their own place, however late" (se
   expect order.all(player => session.controller_of(Player(player))?.id == DeviceId(player))
 }
 
+test "whoever answers truly gets all of their pads back, in any order" (seed: Int) {
+  var rng = random.new(seed)
+  var session = Session.new()
+  var pads = List<(DeviceId, Device, Player)>()
+  for number in 1..=2 + rng.below(3) {
+    for index in 0..=rng.below(3) {
+      id = DeviceId(pads.size)
+      device = [pad, wheel, pedals][rng.below(3)]
+      session.connect(id, device)
+      if index == 0 {
+        _ = session.join(Controller { id })
+      } else {
+        session.attach(Player(number), id)
+      }
+
+      pads.push((id, device, Player(number)))
+    }
+  }
+
+  var lost = pads.filter(_ => rng.below(4) > 0)
+  for (id, _, _) in lost { session.disconnect(id) }
+  rng.shuffle(edit lost)
+  for (id, device, player) in lost {
+    session.connect(id, device)
+    shown = frame(edit session)
+    if shown.contains("Who are you?") {
+      session.report(id, :pressed(gears[0].button_for(player, shown)))
+      _ = frame(edit session)
+    }
+  }
+
+  expect pads.all(((id, _, player)) => session.owner(id, :button(:south)) == player)
+  expect session.missing_players() == []
+  expect session.players().all(player => session.lost_extras_of(player) == [])
+}
+
 test "a keyboard can answer its prompt" {
   var session = all_woken(2, keyboard, :key(keys.enter))
   expect frame(edit session).contains("Press left for P1, right for P2")
