@@ -40,7 +40,7 @@ None.
 - A player who goes missing or loses an extra is added to every open claim, whatever the hints say, since they may pick up its controller. `claim_needed` comes again with the new list.
 - A claim that has shrunk to one player stays open until it's answered. It ends by itself when its controller goes or none of its players is still missing or has a lost extra.
 - A spare's claim stays open while anyone on it has a lost extra, even once nobody on it is missing. A press on that spare goes to the prompt, and joins nobody, until the game answers or dismisses it.
-- A keyboard's claim can name a player who has only lost an extra. A keyboard can't be attached, so the game can only answer for them by assigning it.
+- A keyboard's claim can name a player who has only lost an extra. A keyboard can't be attached, so answering for them assigns it, in place of the controller that they have.
 - A claim's players are ordered by the likeliest device that each still lacks, and then by number. So the order can change when one of them gets a device back.
 - A device that fits only one lost device, or only one player's, is given back unasked, even with no hints. Hints are trusted as README.md says, and it says when that picks the wrong player.
 - A claim that comes from matching a returning device, or a second connection, leaves out the players whose hints rule that device out. After `dismiss_claim`, a press on it asks about them all, if anyone is missing.

@@ -34,14 +34,14 @@ demo/main.stet handles every event, including pedals and a "Who are you?" prompt
 |-|-|
 | Report the platform's news | `connect`, `disconnect`, `report`, and `release_all` when the window loses focus |
 | Hear what happened | `take_events`. src/events.stet lists them |
-| Run a lobby | `set_joining`, `leave` |
+| Run a lobby | `set_joining`, `assign`, `leave` |
 | Give a player more devices | `attach`, `detach`, `forget_lost_extras` |
-| Answer a claim | `assign` (it's this player's main controller), `attach` (it's their extra), `join` (it's someone new), `dismiss_claim` |
+| Answer a claim | `answer_claim` (it's this player's), `join` (it's someone new), `dismiss_claim` |
 | Correct a wrong guess or answer | `swap`, or `assign` given a free controller |
 | Run a shared menu | `open_menu`, `close_menu` |
 | Ask | `players`, `missing_players`, `style`, `menu_owner`, `is_menu_open`, `claims`, `controller_of`, `extras_of`, `lost_extras_of`, `owner`, `free_controllers` |
 
-`assign`, `attach`, `join`, `leave` and `swap` can fail with a `Refusal`, and then change nothing. `Session.new` takes `Settings`, with `max_players` (4), `split_keyboards` (true), `left_keys`, `pause_buttons` (Start, Escape and Pause) and `push_threshold` (20,000).
+`answer_claim`, `assign`, `attach`, `join`, `leave` and `swap` can fail with a `Refusal`, and then change nothing. `Session.new` takes `Settings`, with `max_players` (4), `split_keyboards` (true), `left_keys`, `pause_buttons` (Start, Escape and Pause) and `push_threshold` (20,000).
 
 An axis runs from -32,768 to 32,767 and rests at 0, triggers included. Values are passed on as they are, so apply your own dead zone. A key is `:key(n)`, where n is its USB usage or SDL scancode, and `local/controllers/keys` names the common ones.
 
@@ -80,6 +80,8 @@ Trusting the hints picks the wrong player, unasked, in these cases. The game can
 When the first connection goes, its player goes missing or loses that extra, and a pause is requested. Then, in the same call, the second is matched like any returning device. That's skipped if anyone has held it, if it has a claim open, or if nobody held the first any more. Cheap pads share serials, so this can pick a friend's idle pad.
 
 **Spares.** While someone is missing, a press on any other free controller also gives `claim_needed`, unless it switches a lone player. That also names whoever has a lost extra, though a lost extra alone raises no claim on a spare. Until you answer, that controller's input comes as `claim_input`. A claim's list can change while your prompt is up, so tie each choice to a player, and not to a position in the list.
+
+**Answering.** `answer_claim` names a controller and its player. A pad is attached if they're present, or if their likeliest lost device that it fits is an extra. Anything else is assigned. Events and refusals are those of `attach` or `assign`, and no open claim is needed. A game that knows better can call either of those instead.
 
 **Swapping.** `swap` gives each of two players the other's main controller, whatever joining is set to. Each keeps their number, their extras and their lost extras, and the menu's owner keeps it unless they go missing. Swapping a player with themselves does nothing, and a number that isn't a player's is refused as `no_such_player`.
 

@@ -74,18 +74,30 @@ pub type Session { roster: Roster, gestures: Gestures, holds: Holds, events: Lis
     every player, _ in (old @roster).seats { @roster.seats.has(player) }
   }
 
-  claim every pub method except [connect, disconnect, report, assign, swap, join, leave] {
-    identical(@roster.seats, old @roster.seats)
-  }
+  claim every pub method except [
+    connect,
+    disconnect,
+    report,
+    answer_claim,
+    assign,
+    swap,
+    join,
+    leave,
+  ] { identical(@roster.seats, old @roster.seats) }
 
   // Extras come and go by these calls alone, which each say how.
-  claim every pub method except [connect, disconnect, attach, detach, leave] {
+  claim every pub method except [connect, disconnect, answer_claim, attach, detach, leave] {
     identical(@roster.extras, old @roster.extras)
   }
 
-  claim every pub method except [connect, disconnect, attach, forget_lost_extras, leave] {
-    identical(@roster.lost_extras, old @roster.lost_extras)
-  }
+  claim every pub method except [
+    connect,
+    disconnect,
+    answer_claim,
+    attach,
+    forget_lost_extras,
+    leave,
+  ] { identical(@roster.lost_extras, old @roster.lost_extras) }
 
   // Nobody takes the menu from an owner who is present, unless the game closes it.
   claim every pub method except [close_menu, connect, disconnect] {
@@ -565,8 +577,45 @@ pub fn Session.set_joining(edit self, joining: Joining) {
   @change((edit next) => next.set_joining(joining))
 }
 
-// Gives a free controller to a player, in place of any that they have. This answers a claim, and
-// also suits a screen where players choose their controllers. For one that's held, see `swap`.
+// Says whose a controller is, though it needn't have a claim open. A pad is attached if that player
+// is present, or if their likeliest lost device that it fits is an extra. Anything else is
+// assigned.
+pub fn Session.answer_claim(edit self, controller: Controller, player: Player) fails Refusal {
+  spec before = old @roster
+
+  // Any player may answer an open claim, and the controller is then theirs.
+  claim if before.claims.has(controller) and before.seats.has(player) { succeeds }
+  claim if succeeds {
+    @roster.holder(controller) == player and not @roster.claims.has(controller)
+  } else {
+    identical(self, old self)
+  }
+
+  claim @keeps_others(old self, player) and @roster.keeps_other_extras(before, controller.id)
+  claim every id, holder in before.extras { @roster.extras.get(id) == holder }
+
+  // A pad never takes the place of a main controller that's still there.
+  claim if before.is_present(player) and before.device(controller.id)?.kind != :keyboard {
+    identical(@roster.seats, before.seats)
+  }
+
+  // A device that comes back with unchanged hints takes its own place, and no other of its
+  // player's.
+  claim if succeeds
+      and before.holder(controller) is none
+      and before.device(controller.id) is some(device) {
+    @roster.has_struck_off(before, player, device)
+  }
+
+  if @roster.would_be_extra(controller, player) {
+    @attach(player, controller.id)
+  } else {
+    @assign(player, controller)
+  }
+}
+
+// Gives a free controller to a player, in place of any that they have. This suits a screen where
+// players choose their controllers. For one that's held, see `swap`.
 pub fn Session.assign(edit self, player: Player, controller: Controller) fails Refusal {
   claim if succeeds {
     @roster.controller_of(player) == controller
@@ -641,7 +690,7 @@ pub fn Session.join(edit self, controller: Controller) -> Player fails Refusal {
 
 // Gives a free gamepad to a player, present or missing, besides their main controller. Its input is
 // then combined with that of their other devices. It replaces the lost extra of theirs that it's
-// likeliest to be, if any, so this also answers a claim.
+// likeliest to be, if any.
 pub fn Session.attach(edit self, player: Player, id: DeviceId) fails Refusal {
   claim succeeds == (old @roster).can_attach(player, id)
   claim if succeeds { @roster.extras.get(id) == player } else { identical(self, old self) }

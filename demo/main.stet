@@ -72,13 +72,7 @@ fn choices(players: [Player], part: Part) -> Text {
 fn answer(edit session: Session, controller: Controller, button: Button) {
   candidates = session.claims().get(controller) else return
   chosen = candidates.first_where(player => choice(player, controller.part).1 == button) else return
-
-  // A player who still has their main controller is only waiting for their pedals.
-  if session.controller_of(chosen) is not none and controller.part == :whole {
-    session.attach(chosen, controller.id)
-  } else {
-    session.assign(chosen, controller)
-  }
+  session.answer_claim(controller, chosen)
 }
 
 fn say(text: Str) { Console.print("  {text}") }

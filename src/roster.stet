@@ -642,6 +642,13 @@ pub fn Roster.ask_about_spare(edit self, controller: Controller) {
   @claims[controller] = likeliest_first(@seats.keys(), @seats, @lost_extras, device)
 }
 
+// Whether a controller that's said to be a player's is their extra, and not their main one.
+pub fn Roster.would_be_extra(self, controller: Controller, player: Player) -> Bool {
+  device = @devices.get(controller.id) else return false
+  if device.kind == :keyboard or controller.part != :whole { return false }
+  @is_present(player) or is_likeliest_an_extra(@seats, @lost_extras, player, device)
+}
+
 pub fn Roster.dismiss_claim(edit self, controller: Controller) { @claims.swap_remove(controller) }
 
 // Seats a new player under the lowest number that's free.

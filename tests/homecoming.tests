@@ -52,12 +52,7 @@ fn Room.holder(self, pad: Pad) -> Player? { @session.owner(pad.id, :button(:sout
 fn Room.bring_back(edit self, pad: Pad) {
   if @session.claims().get(Controller { id: pad.id }) is some(candidates) {
     expect candidates.has(pad.player)
-    if @session.controller_of(pad.player) is none
-        and without_socket(pad.device) == @mains[pad.player] {
-      @session.assign(pad.player, Controller { id: pad.id })
-    } else {
-      @session.attach(pad.player, pad.id)
-    }
+    @session.answer_claim(Controller { id: pad.id }, pad.player)
   } else {
     @session.connect(pad.id, pad.device)
     expect @holder(pad) is not none or @session.claims().has(Controller { id: pad.id })
