@@ -109,7 +109,7 @@ fn Pair.game_step(edit self, edit rng: Rng, id: DeviceId) {
 
 fn Pair.extras_step(edit self, edit rng: Rng, id: DeviceId) {
   player = Player(1 + rng.below(3))
-  match rng.below(10) {
+  match rng.below(14) {
     0 => {
       @session.detach(id)
       @model.extras.retain((extra, _) => extra != id)
@@ -117,6 +117,12 @@ fn Pair.extras_step(edit self, edit rng: Rng, id: DeviceId) {
     1 => {
       @session.forget_lost_extras(player)
       @model.forget_lost_extras(player)
+    }
+    2..=5 => {
+      anything = Controller { id, part: pick(edit rng, Part.all) }
+      controller = pick(edit rng, @model.claims.keys() + [anything])
+      expect refusal(() => @session.answer_claim(controller, player))
+        == refusal(() => @model.answer_claim(controller, player))
     }
     else =>
       expect refusal(() => @session.attach(player, id)) == refusal(() => @model.attach(player, id))
@@ -169,9 +175,9 @@ test "a session agrees with the plain model" (seed: Int) {
 
   has_extras = each(false, true)
   var pair = Pair { session: Session.new(settings), model: Model.new(settings) }
-  for _ in 0..400 {
+  for _ in 0..430 {
     id = DeviceId(rng.below(id_count))
-    if has_extras and rng.below(5) == 0 {
+    if has_extras and rng.below(4) == 0 {
       pair.extras_step(edit rng, id)
     } else if rng.below(5) == 0 {
       pair.game_step(edit rng, id)

@@ -224,9 +224,11 @@ fn Room.request(edit self, edit rng: Rng, id: DeviceId) {
 
 fn Room.request_about_extras(edit self, edit rng: Rng, id: DeviceId) {
   player = Player(1 + rng.below(3))
-  match rng.below(10) {
+  match rng.below(12) {
     0 => @session.detach(id)
     1 => @session.forget_lost_extras(player)
+    2 | 3 =>
+      @session.answer_claim(pick(edit rng, @game.claims.keys() + [Controller { id }]), player)
     else => @session.attach(player, id)
   }
 
@@ -317,8 +319,8 @@ test "the rules hold all evening" (seed: Int) {
   settings = Settings { max_players, split_keyboards: rng.below(4) > 0 }
   has_extras = each(false, true)
   var room = Room { session: Session.new(settings) }
-  for _ in 0..650 {
-    if has_extras and rng.below(6) == 0 {
+  for _ in 0..680 {
+    if has_extras and rng.below(5) == 0 {
       room.request_about_extras(edit rng, DeviceId(rng.below(4))) catch _ {
         expect room.hear() == []
       }

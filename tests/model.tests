@@ -427,6 +427,15 @@ pub fn Model.attach(edit self, player: Player, id: DeviceId) fails Refusal {
   @settle()
 }
 
+pub fn Model.answer_claim(edit self, controller: Controller, player: Player) fails Refusal {
+  if @plugged.get(controller.id)?.device is some(found) and found.kind != :keyboard {
+    is_extra = @controller_of(player) is not none or @is_taken_for_an_extra(player, found)
+    if is_extra and controller.part == :whole { return @attach(player, controller.id) }
+  }
+
+  @assign(player, controller)
+}
+
 pub fn Model.forget_lost_extras(edit self, player: Player) {
   @lost_extras.retain(((loser, _)) => loser != player)
 }
