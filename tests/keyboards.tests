@@ -1,6 +1,10 @@
 import controllers { Controller, Player, Settings }
 import ../keys
-import ./helpers { board, joins, left_key, right_key, tap, with_players }
+import ./helpers { board, joins, keyboard, left_key, pad_1, pad_2, pad_3, right_key, sony_pad, tap }
+import ./helpers { two_players, unplug, with_players }
+
+const left_half = Controller { id: board, part: :left_half }
+const right_half = Controller { id: board, part: :right_half }
 
 test "two players share a keyboard" {
   var session = with_players(0)
@@ -62,4 +66,26 @@ test "a keyboard that isn't split has one player" {
   expect tap(edit session, board, left_key) == joins(2, :keyboard(:whole))
   expect tap(edit session, board, right_key)
     == [:input(2, :pressed(right_key)), :input(2, :released(right_key))]
+}
+
+test "a claim on a lone player's other half keeps its keys until it ends" {
+  var session = two_players([(1, sony_pad(model: "pedals"))])
+  session.connect(board, keyboard)
+  _ = unplug(edit session, [pad_1, pad_2, pad_3])
+  expect tap(edit session, board, left_key) == [:claim_needed(left_half, [1, 2])]
+  expect tap(edit session, board, right_key) == [:claim_needed(right_half, [1, 2])]
+  session.assign(1, left_half)
+  _ = session.take_events()
+
+  session.leave(2)
+  expect session.take_events() == [:left(2), :claim_needed(right_half, [1])]
+  expect tap(edit session, board, right_key) == [
+    :claim_input(right_half, :pressed(right_key)),
+    :claim_input(right_half, :released(right_key)),
+  ]
+
+  session.dismiss_claim(right_half)
+  expect session.take_events() == [:style_changed(1, :keyboard(:whole)), :claim_ended(right_half)]
+  expect tap(edit session, board, right_key)
+    == [:input(1, :pressed(right_key)), :input(1, :released(right_key))]
 }
