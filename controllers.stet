@@ -430,6 +430,19 @@ pub fn Session.report(edit self, id: DeviceId, input: Input) {
         or is_covered(@holds, id, recipient, input))
   }
 
+  // While a claim is open, its prompt hears each change on its controller, and no player hears any.
+  claim if (old @roster).controller_with(id, input.control()) is some(claimed)
+      and (old @roster).claims.has(claimed) {
+    is_repeat = input is :pressed(button) and (old @gestures.down).has((id, button))
+    identical(@roster, old @roster)
+      and @events[old @events.size..]
+        == if (old self).is_news(id, input) and not is_repeat {
+          [:claim_input(claimed, input)]
+        } else {
+          []
+        }
+  }
+
   // An extra never joins or switches anyone, or raises a claim.
   claim if (old @roster).extras.has(id) { identical(@roster, old @roster) }
 

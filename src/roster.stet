@@ -260,6 +260,11 @@ pub fn Roster.style(self, player: Player) -> Style? {
 }
 
 pub fn Roster.recipient(self, id: DeviceId, control: Control) -> Recipient? {
+  // While a claim is open, its controller's input goes to the prompt, and is no player's.
+  claim if @controller_with(id, control) is some(controller) and @claims.has(controller) {
+    result == :claim_prompt(controller) and @owner(id, control) is none
+  }
+
   if @owner(id, control) is some(player) {
     return if @menu_owner == player { :menu(player) } else { :game(player) }
   }
