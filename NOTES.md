@@ -21,6 +21,7 @@ None.
 11. A swap never gives a controller to anyone but its two players, or takes one from anyone else.
 12. Swapping the same two again gives each the controller that they had, or were waiting for.
 13. If just the lost pads come back, with unchanged hints, in any order, and claims are answered truly, each is its player's again, and nothing stays listed as lost.
+14. While a claim is open, its controller's input goes to the prompt, and to no player.
 
 ## Other rules that a user would notice
 - Players are numbered from 1, and passing a lower number is a panic, not a refusal. A newcomer gets the lowest free number, and a missing player counts toward `max_players`. A place is kept with no time limit.

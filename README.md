@@ -129,7 +129,7 @@ These rules hold for any calls, in any order. They share two limits:
 
 Say I'm still waiting for a pad that has a serial, or hold the only connected pad with that serial, even as an extra. A pad that connects with that serial is then given to nobody else unasked, either as it connects or when my first connection goes. The exception is a player who lost a pad with that serial too.
 
-**Claims.** A claim names only players who are missing or have a lost extra, and a claim on a spare names them all. A player who goes missing or loses an extra later is added to every open claim, and nobody is taken off one while they're missing or have a lost extra. A claim is never for anyone's main controller or extra, but it can be for a lone player's other keyboard half. Its prompt then gets no input, which is a known bug (see REVIEWS.md).
+**Claims.** A claim names only players who are missing or have a lost extra, and a claim on a spare names them all. A player who goes missing or loses an extra later is added to every open claim, and nobody is taken off one while they're missing or have a lost extra. A claim is never for anyone's main controller or extra. While it's open, each change on its controller comes as `claim_input`, apart from a press of a button that's already down, and none is a player's input.
 
 **Drift.** No stick or trigger joins anyone. One switches a player only by reaching your `push_threshold`, after it was reported under half of that on the same connection. An `other` axis never does. Nor does any axis switch a player who is holding something on their device or an extra. That means a button that's down, or a stick or a trigger at `push_threshold`, as last reported since any `release_all`. Holding an `other` axis doesn't count.
 
@@ -143,7 +143,7 @@ The proofs are about the session's state, and the events named above. These are 
 - That a press does join, switch a lone player or raise a claim on a spare, that a push does switch one who holds nothing, that an ignored push is spent, and when `assign` and `join` are accepted.
 - That a second connection is matched when its first goes, and when that's skipped.
 - Which lost extra a pad replaces, that a lost extra alone raises no claim on a spare, and that no call sends the same input twice for a player's several devices.
-- When a claim ends, the order of its players, that each is named once, and that a prompt gets its controller's input.
+- When a claim ends, the order of its players, and that each is named once.
 - Which keys are on the left, that a lone player does get both halves, button pictures, pause buttons, and who gets the menu when its owner goes.
 - The other events, the order of events, and the queries under "Ask".
 

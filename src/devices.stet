@@ -26,6 +26,14 @@ pub type Part = whole | left_half | right_half
 // What one player can hold: a device, or half of a keyboard.
 pub data Controller { id: DeviceId, part: Part = :whole }
 
+pub fn Controller.other_half(self) -> Controller? {
+  match @part {
+    :whole => none
+    :left_half => Controller { id: @id, part: :right_half }
+    :right_half => Controller { id: @id, part: :left_half }
+  }
+}
+
 // Face buttons are named by where they are, since their labels differ from one maker to the next.
 pub type Button =
   | south

@@ -220,13 +220,13 @@ fn Roster.lone_player(self) -> Player? {
   @seats.key_at(0)
 }
 
-// The player who gets a controller's input. A lone player on a keyboard gets both of its halves.
+// The player who gets a controller's input. A lone player on a keyboard gets its free half too,
+// unless that has a claim open.
 fn Roster.user(self, controller: Controller) -> Player? {
-  if @lone_player() is some(player) and @controller_of(player)?.id == controller.id {
-    return player
-  }
+  if @holder(controller) is some(player) { return player }
 
-  @holder(controller)
+  other = try controller.other_half()
+  if @lone_player() is none or @claims.has(controller) { none } else { @holder(other) }
 }
 
 // The player who gets a physical control's input.
@@ -255,8 +255,13 @@ pub fn Roster.style(self, player: Player) -> Style? {
 
   match kind {
     :gamepad(family) => :gamepad(family)
-    :keyboard => :keyboard(if @lone_player() == player { :whole } else { part })
+    :keyboard => :keyboard(if @sees_both_halves(player) { :whole } else { part })
   }
+}
+
+fn Roster.sees_both_halves(self, player: Player) -> Bool {
+  controller = @controller_of(player) else return @lone_player() == player
+  controller.other_half() is some(other) and @user(other) == player
 }
 
 pub fn Roster.recipient(self, id: DeviceId, control: Control) -> Recipient? {

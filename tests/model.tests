@@ -76,6 +76,7 @@ fn Model.controller_at(self, id: DeviceId, control: Control) -> Controller {
 
 pub fn Model.owner(self, id: DeviceId, control: Control) -> Player? {
   if not @plugged.has(id) { return none }
+  if @claims.has(@controller_at(id, control)) { return none }
   if @is_alone() and not @extras.has(id) {
     return @players().first_where(player => @controller_of(player)?.id == id)
   }
@@ -86,7 +87,9 @@ pub fn Model.owner(self, id: DeviceId, control: Control) -> Player? {
 pub fn Model.style(self, player: Player) -> Style? {
   place = try @places.get(player)
   if place.on.device.kind is :gamepad(family) { return :gamepad(family) }
-  :keyboard(if @is_alone() { :whole } else { place.controller.part })
+  is_claimed =
+    not place.is_missing and @claims.any((claimed, _) => claimed.id == place.controller.id)
+  :keyboard(if @is_alone() and not is_claimed { :whole } else { place.controller.part })
 }
 
 fn Model.listener(self, id: DeviceId, control: Control) -> Listener? {
