@@ -1,7 +1,9 @@
-import controllers { Controller, Player, Settings }
+import controllers { Controller, Player, Session, Settings }
 import ../keys
-import ./helpers { board, joins, keyboard, left_key, pad_1, pad_2, pad_3, right_key, sony_pad, tap }
-import ./helpers { two_players, unplug, with_players }
+import ./helpers {
+  board, heard, joins, keyboard, left_key, pad_1, pad_2, pad_3, right_key, sony_pad, tap,
+}
+import ./helpers { plug, two_players, unplug, with_players }
 
 const left_half = Controller { id: board, part: :left_half }
 const right_half = Controller { id: board, part: :right_half }
@@ -88,4 +90,51 @@ test "a claim on a lone player's other half keeps its keys until it ends" {
   expect session.take_events() == [:style_changed(1, :keyboard(:whole)), :claim_ended(right_half)]
   expect tap(edit session, board, right_key)
     == [:input(1, :pressed(right_key)), :input(1, :released(right_key))]
+}
+
+// Player 1 has joined by the space bar, and pad 1 is free.
+fn on_the_space_bar() -> Session {
+  var session = Session.new()
+  session.connect(board, keyboard)
+  session.connect(pad_1, sony_pad())
+  _ = tap(edit session, board, :key(keys.space))
+  session
+}
+
+test "a keyboard player keeps the arrows when a friend joins on a pad, until one joins on them" {
+  var session = on_the_space_bar()
+  session.set_joining(:only([:start, :key(keys.enter)]))
+  _ = session.take_events()
+  expect heard(edit session, board, :pressed(right_key)) == [:input(1, :pressed(right_key))]
+  expect tap(edit session, pad_1, :start) == joins(2, :gamepad(:playstation))
+  expect heard(edit session, board, :released(right_key)) == [:input(1, :released(right_key))]
+  expect heard(edit session, board, :pressed(right_key)) == [:input(1, :pressed(right_key))]
+
+  expect tap(edit session, board, :key(keys.enter)) == [
+    :input(1, :released(right_key)),
+    :style_changed(1, :keyboard(:left_half)),
+    :joined(3),
+    :style_changed(3, :keyboard(:right_half)),
+  ]
+}
+
+test "a keyboard player's free half is a spare while someone is missing" {
+  var session = on_the_space_bar()
+  _ = tap(edit session, pad_1)
+  session.set_joining(:closed)
+  expect session.take_events() == [:style_changed(1, :keyboard(:whole))]
+  expect heard(edit session, board, :pressed(right_key)) == [:input(1, :pressed(right_key))]
+
+  expect unplug(edit session, [pad_1]) == [
+    :input(1, :released(right_key)),
+    :style_changed(1, :keyboard(:left_half)),
+    :missing(2),
+    :pause_requested(2, :disconnected),
+  ]
+
+  session.report(board, :released(right_key))
+  expect tap(edit session, board, right_key) == [:claim_needed(right_half, [2])]
+  expect plug(edit session, pad_1, sony_pad())
+    == [:style_changed(1, :keyboard(:whole)), :returned(2), :claim_ended(right_half)]
+  expect heard(edit session, board, :pressed(right_key)) == [:input(1, :pressed(right_key))]
 }
