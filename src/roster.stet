@@ -238,9 +238,17 @@ pub fn Roster.owner(self, id: DeviceId, control: Control) -> Player? {
 
   claim if @extras.has(id) { result == @extras.get(id) }
 
-  // It only goes to anyone else if they're alone on that device.
-  claim if result is some(player) and not @extras.has(id) {
-    @controller_of(player)?.id == id and (@has_in_hand(player, id, control) or @seats.size == 1)
+  // It only goes to anyone else if they hold the other half of its keyboard.
+  claim if result is some(player) and not @extras.has(id) { @controller_of(player)?.id == id }
+
+  // They get it whenever it's in nobody's hands, unless someone else may be about to take it.
+  spec is_free = every holder, _ in @seats { not @has_in_hand(holder, id, control) }
+  spec is_wanted = (@joining is :any_button and @seats.size < @settings.max_players)
+    or (any _, seat in @seats { seat is :missing(_) })
+    or any claimed, _ in @claims { claimed.id == id }
+
+  claim every player, _ in @seats {
+    if is_free and @controller_of(player)?.id == id { (result == player) == not is_wanted }
   }
 
   @user(try @controller_with(id, control))
