@@ -22,6 +22,7 @@ None.
 12. Swapping the same two again gives each the controller that they had, or were waiting for.
 13. If just the lost pads come back, with unchanged hints, in any order, and claims are answered truly, each is its player's again, and nothing stays listed as lost.
 14. While a claim is open, its controller's input goes to the prompt, and to no player.
+15. A free keyboard half never plays for anyone but the other half's player.
 
 ## Other rules that a user would notice
 - Players are numbered from 1, and passing a lower number is a panic, not a refusal. A newcomer gets the lowest free number, and a missing player counts toward `max_players`. A place is kept with no time limit.
@@ -51,5 +52,5 @@ None.
 - Calling `connect` for a connected id with other hints, even just more of them, counts as a disconnect first.
 - A menu that has passed to another player stays with them when its first owner returns, even if a second connection brings them back in the same call.
 - A pause button's press is also passed on as input. From the menu's owner it asks for no pause. The package never resumes a game.
-- A missing player keeps the button pictures of the device that they're waiting for.
+- A missing player keeps the button pictures of the device that they're waiting for. For half of a keyboard, those are that half's, unless they're playing alone.
 - A keyboard's left half runs up to 5, T, G and B, and has the space bar. Anything that isn't a left key is on the right.

@@ -48,7 +48,9 @@ An axis runs from -32,768 to 32,767 and rests at 0, triggers included. Values ar
 ## How it decides
 **Joining.** A fresh press on a free controller joins. Each half of a keyboard is a controller. `set_joining` takes `:any_button` (the default), `:only([:start])` for drop-in play, or `:closed`.
 
-**Playing alone.** Unless any button would add a second player, a lone player moves to whichever device they press or push a stick on, and has both halves of a keyboard. **So call `set_joining` when your lobby ends,** or set `max_players` to 1.
+**Keyboards.** A half that nobody holds belongs to the other half's player, who is shown the whole keyboard's pictures, however many are playing. The exceptions are while any button would add a player, while someone is missing, and while that half has a claim open. It's still a free controller: you can give it out, and a press that may join does, so choose those keys with care. It changes hands as any control does.
+
+**Playing alone.** Unless any button would add a second player, a lone player moves to whichever device they press or push a stick on. **So call `set_joining` when your lobby ends,** or set `max_players` to 1.
 
 A push doesn't switch them while their own device or an extra has a button down, or a stick or a trigger at `push_threshold`, in play or in the menu. A press still does. While they hold nothing, a worn stick that drifts from under half of `push_threshold` to all of it counts as a push.
 
@@ -98,7 +100,7 @@ These rules hold for any calls, in any order. They share two limits:
 - They know a device only by its id. A pad that's connected twice counts as two devices, so two players can have it at once.
 - What a player "lost" is what they're still waiting for, whoever really owns it. After a swap, that's the controller that they were handed. Once a missing player takes another controller, their old one is nobody's.
 
-**Ownership.** No two players hold the same controller, and there are never more than `max_players`. Each button, key or stick belongs to the player who has its device, or its half of the keyboard. If nobody has that, it's nobody's, except that a lone player may get their keyboard's other half.
+**Ownership.** No two players hold the same controller, and there are never more than `max_players`. Each button, key or stick belongs to the player who has its device, or its half of the keyboard. If nobody has that, it's nobody's, except that a keyboard's free half is the other half's player's just when "How it decides" says so. It's never anyone else's.
 
 **Extras.** An extra is one player's connected gamepad. It's nobody's main controller, has no claim, and never joins or switches anyone. Only `detach`, its player's `leave` or its own disconnect takes it from them. `attach` is accepted just when "How it decides" says so. `disconnect` records an extra as lost and sends `extra_lost` and a pause request, and its player keeps their place and the menu.
 
@@ -144,7 +146,7 @@ The proofs are about the session's state, and the events named above. These are 
 - That a second connection is matched when its first goes, and when that's skipped.
 - Which lost extra a pad replaces, that a lost extra alone raises no claim on a spare, and that no call sends the same input twice for a player's several devices.
 - When a claim ends, the order of its players, and that each is named once.
-- Which keys are on the left, that a lone player does get both halves, button pictures, pause buttons, and who gets the menu when its owner goes.
+- Which keys are on the left, button pictures, pause buttons, and who gets the menu when its owner goes.
 - The other events, the order of events, and the queries under "Ask".
 
 Besides examples, two tests make long runs of random calls, swaps included, with and without extras. One checks the rules in NOTES.md with a game that knows only the events. The other compares the session's state, input and pause requests with a plain model, tests/model.tests, so change that too when a rule changes. Nothing has been tried with real controllers.

@@ -15,16 +15,19 @@ test "everyone gets their own controller back" {
       P3 joins
       P3 sees "Cross to confirm"
       P4 joins
-      P4 sees "Space to confirm"
+      P4 sees "Enter to confirm"
     The race starts, and P3's battery dies at full throttle.
       P3 plays: moved(right_trigger, 32767)
       P3 plays: moved(right_trigger, 0)
       P3, reconnect your controller
+      P4 sees "Space to confirm"
       P1 drives the pause menu
     P3 finds a cable.
       P3 is back
+      P4 sees "Enter to confirm"
     Meanwhile the two identical pads fall asleep.
       P1, reconnect your controller
+      P4 sees "Space to confirm"
       P2 drives the pause menu
       P2, reconnect your controller
       P3 drives the pause menu
@@ -34,6 +37,7 @@ test "everyone gets their own controller back" {
       P2 is back
     The other can only be P1's.
       P1 is back
+      P4 sees "Enter to confirm"
     P3 resumes the race.
       nobody drives the pause menu
     P1 plugs in pedals, and picks them in the game's options.

@@ -216,17 +216,18 @@ pub fn Roster.controller_with(self, id: DeviceId, control: Control) -> Controlle
 
 // The only player, unless any other controller is there for a second player to join on.
 fn Roster.lone_player(self) -> Player? {
-  if @seats.size != 1 or (@joining is :any_button and @has_room()) { return none }
+  if @seats.size != 1 or @admits_any_button() { return none }
   @seats.key_at(0)
 }
 
-// The player who gets a controller's input. A lone player on a keyboard gets its free half too,
-// unless that has a claim open.
+// The player who gets a controller's input. A keyboard's free half plays for the other half's
+// player, unless a newcomer, a missing player or a prompt may need it.
 fn Roster.user(self, controller: Controller) -> Player? {
   if @holder(controller) is some(player) { return player }
 
   other = try controller.other_half()
-  if @lone_player() is none or @claims.has(controller) { none } else { @holder(other) }
+  if @admits_any_button() or @is_anyone_missing() or @claims.has(controller) { return none }
+  @holder(other)
 }
 
 // The player who gets a physical control's input.
@@ -323,6 +324,10 @@ pub fn Roster.free_controllers(self) -> List<Controller> {
 
 fn Roster.has_room(self) -> Bool { @seats.size < @settings.max_players }
 
+fn Roster.is_anyone_missing(self) -> Bool { @seats.any((_, seat) => seat is :missing(_)) }
+
+fn Roster.admits_any_button(self) -> Bool { @joining is :any_button and @has_room() }
+
 fn Roster.admits(self, button: Button) -> Bool {
   @has_room() and match @joining {
     :any_button => true
@@ -349,7 +354,7 @@ pub fn Roster.meaning(self, controller: Controller, gesture: Gesture) -> Meaning
   if @holder(controller) is not none or @claims.has(controller) { return :plain_input }
 
   // While someone is missing it may be them, so a press never simply joins.
-  is_anyone_missing = @seats.any((_, seat) => seat is :missing(_))
+  is_anyone_missing = @is_anyone_missing()
   if gesture is :press(button) and @admits(button) {
     return if is_anyone_missing { :ask } else { :join }
   }

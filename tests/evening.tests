@@ -305,6 +305,15 @@ fn Room.check_rules(edit self, max_players: Int) {
     )
   }
 
+  // A keyboard only plays for those who hold a half of it, and a claimed half plays for nobody.
+  for id, _ in @plugged {
+    for (part, key) in [(Part.left_half, left_key), (Part.right_half, right_key)] {
+      player = @session.owner(id, :button(key)) else continue
+      expect @session.controller_of(player)?.id == id or @game.extras.get(id) == player
+      expect not @game.claims.has(Controller { id, part })
+    }
+  }
+
   for controller, candidates in @game.claims {
     expect @plugged.has(controller.id)
     for player in candidates {

@@ -27,7 +27,9 @@ test "nobody joins a full or closed session" {
 test "four may join, unless the game says otherwise" {
   var session = with_players(3)
   _ = tap(edit session, board, left_key)
-  expect tap(edit session, board, right_key) == [] and session.players() == [1, 2, 3, 4]
+  expect tap(edit session, board, right_key)
+    == [:input(4, :pressed(right_key)), :input(4, :released(right_key))]
+  expect session.players() == [1, 2, 3, 4]
 }
 
 test "joining can be kept to certain buttons" {

@@ -1,4 +1,4 @@
-import controllers { Controller, Player, Session, Settings }
+import controllers { Controller, Event, Player, Session, Settings }
 import ../keys
 import ./helpers {
   board, heard, joins, keyboard, left_key, pad_1, pad_2, pad_3, right_key, sony_pad, tap,
@@ -137,4 +137,54 @@ test "a keyboard player's free half is a spare while someone is missing" {
   expect plug(edit session, pad_1, sony_pad())
     == [:style_changed(1, :keyboard(:whole)), :returned(2), :claim_ended(right_half)]
   expect heard(edit session, board, :pressed(right_key)) == [:input(1, :pressed(right_key))]
+}
+
+// Player 2 is on pad 1, joining is closed, and player 1 is holding a key on their free half.
+fn steering() -> Session {
+  var session = on_the_space_bar()
+  _ = tap(edit session, pad_1)
+  session.set_joining(:closed)
+  _ = heard(edit session, board, :pressed(right_key))
+  session
+}
+
+const loses_the_arrows: List<Event> = [
+  :input(1, :released(right_key)),
+  :style_changed(1, :keyboard(:left_half)),
+]
+
+test "the game can give out a half that's playing for the other half's player" {
+  var session = steering()
+  expect session.free_controllers() == [right_half]
+  session.assign(2, right_half)
+  expect session.take_events()
+    == loses_the_arrows + [:switched(2), :style_changed(2, :keyboard(:right_half))]
+}
+
+test "a free half is nobody's while any button would add a player" {
+  var session = steering()
+  session.set_joining(:any_button)
+  expect session.take_events() == loses_the_arrows
+
+  for id in [pad_2, pad_3] {
+    session.connect(id, sony_pad())
+    _ = tap(edit session, id)
+  }
+
+  expect session.owner(board, :button(right_key)) == 1  // The session is full.
+}
+
+test "a free half goes along with the other in a swap" {
+  var session = steering()
+  session.swap(1, 2)
+  expect session.take_events()[0] == :input(1, :released(right_key))
+  expect session.owner(board, :button(right_key)) == 2 and session.style(2) == :keyboard(:whole)
+}
+
+test "a missing player is shown the whole keyboard only if they're alone" {
+  var session = steering()
+  session.disconnect(board)
+  expect session.style(1) == :keyboard(:left_half)
+  session.leave(2)
+  expect session.style(1) == :keyboard(:whole)
 }

@@ -74,10 +74,17 @@ fn Model.controller_at(self, id: DeviceId, control: Control) -> Controller {
   Controller { id, part: if is_left { :left_half } else { :right_half } }
 }
 
+// Whether a keyboard's one player has all of it.
+fn Model.is_undivided(self, id: DeviceId) -> Bool {
+  @players().count(player => @controller_of(player)?.id == id) == 1
+    and not (@joining == :any_button and @has_room())
+    and @missing().is_empty()
+    and @claims.all((claimed, _) => claimed.id != id)
+}
+
 pub fn Model.owner(self, id: DeviceId, control: Control) -> Player? {
   if not @plugged.has(id) { return none }
-  if @claims.has(@controller_at(id, control)) { return none }
-  if @is_alone() and not @extras.has(id) {
+  if @is_split(id) and @is_undivided(id) {
     return @players().first_where(player => @controller_of(player)?.id == id)
   }
 
@@ -87,9 +94,8 @@ pub fn Model.owner(self, id: DeviceId, control: Control) -> Player? {
 pub fn Model.style(self, player: Player) -> Style? {
   place = try @places.get(player)
   if place.on.device.kind is :gamepad(family) { return :gamepad(family) }
-  is_claimed =
-    not place.is_missing and @claims.any((claimed, _) => claimed.id == place.controller.id)
-  :keyboard(if @is_alone() and not is_claimed { :whole } else { place.controller.part })
+  is_whole = if place.is_missing { @is_alone() } else { @is_undivided(place.controller.id) }
+  :keyboard(if is_whole { :whole } else { place.controller.part })
 }
 
 fn Model.listener(self, id: DeviceId, control: Control) -> Listener? {

@@ -100,7 +100,7 @@ test "a lone player whose battery died just picks up something else" {
   expect tap(edit session, pad_b)[0] == :returned(1)
 }
 
-test "a lone player has the whole keyboard until a friend drops in" {
+test "a lone player has the whole keyboard and keeps it when a friend drops in" {
   var session = with_players(0)
   _ = tap(edit session, board, left_key)
   session.set_joining(:only([:start]))
@@ -110,14 +110,8 @@ test "a lone player has the whole keyboard until a friend drops in" {
   session.report(board, :pressed(right_key))
   expect session.take_events() == [:input(1, :pressed(left_key)), :input(1, :pressed(right_key))]
 
-  expect tap(edit session, pad_a, :start) == [
-    :input(1, :released(right_key)),
-    :style_changed(1, :keyboard(:left_half)),
-    :joined(2),
-    :style_changed(2, :gamepad(:xbox)),
-  ]
-
-  expect session.owner(board, :button(left_key)) == 1
+  expect tap(edit session, pad_a, :start) == joins(2)
+  expect session.owner(board, :button(each(left_key, right_key))) == 1
 }
 
 test "a game can choose how far a push has to go" {
