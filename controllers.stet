@@ -434,13 +434,10 @@ pub fn Session.report(edit self, id: DeviceId, input: Input) {
   claim if (old @roster).controller_with(id, input.control()) is some(claimed)
       and (old @roster).claims.has(claimed) {
     is_repeat = input is :pressed(button) and (old @gestures.down).has((id, button))
-    identical(@roster, old @roster)
-      and @events[old @events.size..]
-        == if (old self).is_news(id, input) and not is_repeat {
-          [:claim_input(claimed, input)]
-        } else {
-          []
-        }
+    (every event in @events[old @events.size..] { event == :claim_input(claimed, input) })
+      and if (old self).is_news(id, input) and not is_repeat {
+        @events[old @events.size..].has(:claim_input(claimed, input))
+      }
   }
 
   // An extra never joins or switches anyone, or raises a claim.
@@ -526,6 +523,10 @@ pub fn Session.report(edit self, id: DeviceId, input: Input) {
   if gesture is :repeat { return }
 
   prove @roster.is_connected(controller)
+  prove if @roster.claims.has(controller) {
+    @roster.recipient(id, input.control()) == :claim_prompt(controller)
+  }
+
   prove input is :pressed(_) or gesture is not :press(_)
   match @roster.meaning(controller, gesture) {
     :plain_input => @pass_on(id, input)
@@ -684,6 +685,14 @@ pub fn Session.swap(edit self, a: Player, b: Player) fails Refusal {
   }
 
   @change((edit next) => next.swap(a, b))
+
+  // What's still held has the owner that it had.
+  prove every key, hold in @holds { (old @holds).get(key) == hold }
+  prove every (id, control), _ in @holds {
+    @roster.recipient(id, control) == before.recipient(id, control)
+  }
+
+  prove every (id, control), _ in @holds { @roster.owner(id, control) == before.owner(id, control) }
 }
 
 // Adds a player on a free controller, even while joining is closed. This answers a claim with "I'm
@@ -864,6 +873,13 @@ fn Session.pass_on(edit self, id: DeviceId, input: Input) {
         and is_combined(@holds, to, heard)
         and not is_combined(old @holds, to, heard)
     }
+  }
+
+  claim if @roster.recipient(id, input.control()) is some(:claim_prompt(claimed)) {
+    (every event in @events[old @events.size..] { event == :claim_input(claimed, input) })
+      and if (old self).is_news(id, input) {
+        @events[old @events.size..].has(:claim_input(claimed, input))
+      }
   }
 
   claim tells_changes(@events[old @events.size..], old @holds, @holds)

@@ -129,6 +129,8 @@ pub type Roster {
   // No claim outlasts its device.
   claim every controller, _ in @claims { @is_connected(controller) }
 
+  claim every _, candidates in @claims { not candidates.is_empty() }
+
   // A prompt never names someone who has lost nothing, or offers a controller that's in use.
   claim every _, candidates in @claims {
     every player in candidates {
@@ -337,17 +339,18 @@ fn Roster.admits(self, button: Button) -> Bool {
 }
 
 pub fn Roster.meaning(self, controller: Controller, gesture: Gesture) -> Meaning {
+  proved require @is_connected(controller)
+
   claim result is :plain_input or every _, seat in @seats { seat != :present(controller) }
   claim result is :plain_input or not @extras.has(controller.id)
   claim result is :plain_input
     or gesture is :press(_)
     or (gesture is :push and result is :switch(_))
+  claim result is :plain_input or not @claims.has(controller)
+  claim if result is :ask { @is_anyone_missing() }
   claim if result is :join { @seats.size < @settings.max_players }
   claim if result is :switch(player) {
-    @seats.has(player)
-      and @seats.size == 1
-      and @controller_of(player)?.id != controller.id
-      and not @claims.has(controller)
+    @seats.has(player) and @seats.size == 1 and @controller_of(player)?.id != controller.id
   }
 
   if gesture is :repeat | :incidental { return :plain_input }
@@ -378,6 +381,10 @@ pub fn Roster.connect(edit self, id: DeviceId, device: Device) {
   }
 
   claim @keeps_other_extras(old self, id)
+  claim every player, _ in old @seats {
+    if @has_device(player, id) { @has_struck_off(old self, player, device) }
+  }
+
   claim every player, seat in old @seats {
     if (old self).knows_serial_of(device) and not (old self).lost_serial_of(player, device) {
       @seats.get(player) == seat and @extras.get(id) != player
@@ -467,6 +474,12 @@ pub fn Roster.match_returning(edit self, id: DeviceId) {
   (likeliest, its_loss) = owners.first() else return
   prove every (_, loss) in owners {
     @is_connected(Controller { id, part: loss?.part else :whole })
+  }
+
+  prove every (player, _) in owners {
+    if @has_lost_serial_of(device) and not @lost_serial_of(player, device) {
+      not is_only_match(@seats, @lost_extras, player, device)
+    }
   }
 
   is_extra = is_likeliest_an_extra(@seats, @lost_extras, likeliest, @devices[id])
@@ -660,6 +673,7 @@ pub fn Roster.after_handover(self, id: DeviceId) -> Roster {
 pub fn Roster.ask_about_spare(edit self, controller: Controller) {
   proved require @is_connected(controller) and not @extras.has(controller.id)
   proved require every _, seat in @seats { seat != :present(controller) }
+  proved require @is_anyone_missing()
 
   device = @devices[controller.id]
   @claims[controller] = likeliest_first(@seats.keys(), @seats, @lost_extras, device)
@@ -718,6 +732,8 @@ pub fn Roster.swap(edit self, a: Player, b: Player) fails Refusal {
     }
   }
 
+  claim if succeeds and a != b { @trades_controls(old self, a, b) }
+
   seat_of_a = @seats.get(a) else fail :no_such_player
   seat_of_b = @seats.get(b) else fail :no_such_player
   if a == b { return }
@@ -729,6 +745,7 @@ pub fn Roster.swap(edit self, a: Player, b: Player) fails Refusal {
   missing = [a, b].filter(player => @seats[player] is :missing(_))
   revise(edit @claims, @seats, @lost_extras, @devices, missing)
   if @is_menu_open { @menu_owner = stand_in(@seats, @menu_owner) }
+  proof swapping_trades_controls(old self, self, a, b)
 }
 
 pub fn Roster.attach(edit self, player: Player, id: DeviceId) fails Refusal {
@@ -832,6 +849,10 @@ fn ask(edit claims: Claims, id: DeviceId, owners: [(Player, Loss?)]) {
     }
   }
 
+  claim every controller, candidates in claims {
+    (old claims).get(controller) == candidates or not candidates.is_empty()
+  }
+
   for done, (player, loss) in owners {
     invariant every (named, lost) in owners[..done] {
       is_named(claims, Controller { id, part: lost?.part else :whole }, named)
@@ -854,6 +875,7 @@ fn revise(
   proved require every controller, _ in claims { devices.has(controller.id) }
 
   claim never panics
+  claim every _, candidates in claims { not candidates.is_empty() }
   claim every controller, candidates in claims {
     (old claims).get(controller) is some(earlier)
       and (every player in candidates {
@@ -865,6 +887,12 @@ fn revise(
       and every player in added {
         if is_waiting(seats, lost_extras, player) { candidates.has(player) }
       }
+  }
+
+  claim every controller, earlier in old claims {
+    every player in earlier {
+      if is_waiting(seats, lost_extras, player) { claims.has(controller) }
+    }
   }
 
   claim every controller, _ in old claims {
@@ -952,6 +980,49 @@ pub spec fn Roster.is_swap_of(self, before: Roster, a: Player, b: Player) -> Boo
     }
 }
 
+// Whether each of two players has the controls that the other had, apart from their extras', and
+// every other control's owner is as before.
+pub spec fn Roster.trades_controls(self, before: Roster, a: Player, b: Player) -> Bool {
+  every id: DeviceId {
+    every control: Control {
+      was = before.owner(id, control)
+      @owner(id, control) == if before.extras.has(id) { was } else { traded(was, a, b) }
+    }
+  }
+}
+
+spec fn traded(player: Player?, a: Player, b: Player) -> Player? {
+  if player == a { b } else if player == b { a } else { player }
+}
+
+// A free half goes along with the other, since a swap changes none of the exceptions.
+proof fn swapping_trades_controls(before: Roster, after: Roster, a: Player, b: Player) {
+  require after.is_swap_of(before, a, b), before.seats.has(a), before.seats.has(b)
+  require after.seats.size == before.seats.size, identical(after.extras, before.extras)
+  require identical(after.devices, before.devices), identical(after.settings, before.settings)
+  require after.joining == before.joining
+  require every claimed, _ in before.claims {
+    after.claims.has(claimed) or before.is_anyone_missing()
+  }
+
+  require every claimed, _ in after.claims { before.claims.has(claimed) }
+
+  claim after.trades_controls(before, a, b)
+
+  prove after.is_anyone_missing() == before.is_anyone_missing()
+  prove after.admits_any_button() == before.admits_any_button()
+  prove every controller: Controller {
+    was = before.holder(controller)
+    after.holder(controller)
+      == if before.extras.has(controller.id) { was } else { traded(was, a, b) }
+  }
+
+  prove every controller: Controller {
+    was = before.user(controller)
+    after.user(controller) == if before.extras.has(controller.id) { was } else { traded(was, a, b) }
+  }
+}
+
 // Whether every other device is the same player's extra as before, or nobody's, and every other
 // player has the same lost extras.
 pub spec fn Roster.keeps_other_extras(self, before: Roster, id: DeviceId) -> Bool {
@@ -1033,6 +1104,8 @@ pub spec fn Roster.awaited(self, player: Player, device: Device) -> Int {
 // Whether a player who was waiting for a device with these very hints now waits for one fewer of
 // those, and still for all of their others.
 pub spec fn Roster.has_struck_off(self, before: Roster, player: Player, device: Device) -> Bool {
+  opaque
+
   before.awaited(player, device) == 0 or every other: Device {
     @awaited(player, other)
       == before.awaited(player, other) - if are_twins(device, other) { 1 } else { 0 }
