@@ -229,8 +229,14 @@ pub fn Session.connect(edit self, id: DeviceId, device: Device) {
 
   claim if is_new { @roster.keeps_other_extras(before, id) }
 
-  // A device that comes back with unchanged hints takes its own place, and no other of its
-  // player's.
+  // A pad that comes back with unchanged hints is its player's again, or they're asked.
+  claim every player, _ in waiting {
+    if is_new and device.kind != :keyboard and before.awaited(player, device) > 0 {
+      @roster.has_or_is_asked(player, id)
+    }
+  }
+
+  // It takes its own place, and no other of its player's.
   claim every player, _ in waiting {
     if is_new and @roster.has_device(player, id) { @roster.has_struck_off(before, player, device) }
   }

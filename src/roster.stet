@@ -385,6 +385,12 @@ pub fn Roster.connect(edit self, id: DeviceId, device: Device) {
     if @has_device(player, id) { @has_struck_off(old self, player, device) }
   }
 
+  claim every player, _ in old @seats {
+    if device.kind != :keyboard and (old self).awaited(player, device) > 0 {
+      @has_or_is_asked(player, id)
+    }
+  }
+
   claim every player, seat in old @seats {
     if (old self).knows_serial_of(device) and not (old self).lost_serial_of(player, device) {
       @seats.get(player) == seat and @extras.get(id) != player
@@ -1099,6 +1105,11 @@ pub spec fn Roster.has_matched(self, waiting: Roster, id: DeviceId, device: Devi
 pub spec fn Roster.awaited(self, player: Player, device: Device) -> Int {
   is_main = @seats.get(player) is some(:missing(loss)) and are_twins(loss.device, device)
   lost_twins(@lost_extras, player, device) + if is_main { 1 } else { 0 }
+}
+
+// Whether a player has a pad, or is named in its claim.
+pub spec fn Roster.has_or_is_asked(self, player: Player, id: DeviceId) -> Bool {
+  @has_device(player, id) or is_named(@claims, Controller { id }, player)
 }
 
 // Whether a player who was waiting for a device with these very hints now waits for one fewer of
