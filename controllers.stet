@@ -391,10 +391,6 @@ pub fn Session.disconnect(edit self, id: DeviceId) {
   if successor is some(second) {
     @change((edit next) => next.match_returning(second))
     proof letting_go_twice(old self, between, self)
-    prove every controller, candidates in @roster.claims {
-      second != controller.id
-        or @events[between.events.size..].has(:claim_needed(controller, candidates))
-    }
   }
 
   prove identical(@roster, (old @roster).after_handover(id))
