@@ -60,7 +60,7 @@ You see one controller for each player. A button is down from the first press on
 
 When an extra disconnects, you get any change of input, `extra_lost` and a pause request. Its player isn't missing, and keeps the menu. It's their lost extra until they leave, you call `forget_lost_extras`, or a pad is attached in its place. Each pad that's attached replaces the likeliest, as below, unless its hints rule them all out.
 
-**Returning devices.** Give `connect` whichever of `serial`, `model` and `socket` you know. A pad is matched against missing players' devices and lost extras together. A different serial rules one out, and so does a different model or family unless the serials match. A generic pad fits any family, and a keyboard never fits a pad. If serial and model both fit, that beats any mere lookalike. If one lost device is left, its players get it back. If all that are left were one player's, they get it in the place of the likeliest, main controller or extra. If they were several players', you get `claim_needed`, which names each once, likeliest first.
+**Returning devices.** Give `connect` whichever of `serial`, `model` and `socket` you know. A pad is matched against missing players' devices and lost extras together. A different serial rules one out, and so does a different model or family unless the serials match. A generic pad fits any family, and a keyboard never fits a pad. If serial and model both fit, that beats any mere lookalike. If one lost device is left, its players get it back. If all that are left were one player's, they get it in the place of the likeliest, main controller or extra. If they were several players', you get `claim_needed`, which names each once, likeliest first. The socket never decides whose it is.
 
 Among the lost devices that a pad fits, the likeliest is one with:
 1. the very same family, model and serial, blanks included
@@ -114,7 +114,7 @@ These rules hold for any calls, in any order. They share two limits:
 
 **Nothing slips.** What a device is holding counts until that device reports otherwise, the control changes hands or you call `release_all`. Until then, nothing is sent that would release that control or bring it nearer to 0.
 
-**Places.** Only `leave` removes a player, and just the one that it names. `disconnect` makes just the players whose main controller it was go missing, and sends `missing` and a pause request for each, even if a second connection then brings them back. Among several players, input never moves one or gives away their place. `assign` and `join` touch no other player's place, and a refused request changes nothing.
+**Places.** Only `leave` removes a player, and just the one that it names. `disconnect` makes just the players whose main controller it was go missing, and sends `missing` and a pause request for each, even if a second connection then brings them back. Among several players, input never moves one or gives away their place. `answer_claim`, `assign` and `join` touch no other player's place, and a refused request changes nothing.
 
 **Swapping.**
 - `swap` is accepted just when both numbers are players'. Swapping a player with themselves changes nothing and sends nothing.
@@ -126,6 +126,10 @@ These rules hold for any calls, in any order. They share two limits:
 - If it could be only one player's, they get it, as their main controller or as an extra.
 - If it could be several players', extras included, nobody gets it, and each of them is named in a `claim_needed`. The one exception is a keyboard that went while both halves were held. If it could be nobody else's, each of its two players gets the half that they lost.
 - If it could be nobody's, nobody gets it.
+
+**Unchanged hints.** Say a pad connects with the very family, model and serial of one that I'm waiting for. Then I get it, or I'm named in its claim. When `connect` or `answer_claim` gives me a free pad like that, I wait for one fewer with those hints, and still for all of my others.
+
+**Answering.** `answer_claim` is accepted for any player if the controller has a claim open. When it's accepted, the controller is that player's and has no claim. A pad never replaces the main controller of a player who is present.
 
 **Cables.** `connect` takes a pad for a second connection just when "How it decides" says so, and then gives it to nobody and raises no claim. When `disconnect` matches one, it's by the rules for a returning device.
 
@@ -144,9 +148,11 @@ The proofs are about the session's state, and the events named above. These are 
 - That `connect` records a device with the hints that you gave. The rules on returning devices and cables go by that record.
 - That a press does join, switch a lone player or raise a claim on a spare, that a push does switch one who holds nothing, that an ignored push is spent, and when `assign` and `join` are accepted.
 - That a second connection is matched when its first goes, and when that's skipped.
-- Which lost extra a pad replaces, that a lost extra alone raises no claim on a spare, and that no call sends the same input twice for a player's several devices.
+- That every lost pad is back at the end of a whole run of returns and true answers. What's proved is each call's part in it.
+- Which lost device a pad replaces if its hints have changed or there's a tie, and the rest of when `answer_claim` attaches, assigns or refuses.
+- That a lost extra alone raises no claim on a spare, and that no call sends the same input twice for a player's several devices.
 - When a claim ends, the order of its players, and that each is named once.
 - Which keys are on the left, button pictures, pause buttons, and who gets the menu when its owner goes.
 - The other events, the order of events, and the queries under "Ask".
 
-Besides examples, two tests make long runs of random calls, swaps included, with and without extras. One checks the rules in NOTES.md with a game that knows only the events. The other compares the session's state, input and pause requests with a plain model, tests/model.tests, so change that too when a rule changes. Nothing has been tried with real controllers.
+Besides examples, two tests make long runs of random calls, swaps included, with and without extras. One checks the rules in NOTES.md with a game that knows only the events. The other compares the session's state, input and pause requests with a plain model, tests/model.tests, so change that too when a rule changes. A third test knows whose each pad really is, and brings lost ones back in any order. Nothing has been tried with real controllers.

@@ -1,4 +1,5 @@
 # Reviews
+Nothing below is still open. The three bugs are fixed, and so are gaps 1, 4 and 5 of the second review. The owner settled the other gaps as they stand.
 
 ## 2027-01-09, at b53aa65
 One small bug, and some gaps for the owner to decide.
