@@ -1,11 +1,12 @@
 // Answering a claim by naming just the controller and the player.
 import controllers { Controller, Device, DeviceId, Part, Session, Settings }
-import ./helpers { board, generic_pad, pad_1, pad_2, pad_3, pad_4, pad_5, plug, tap }
-import ./helpers { two_players, unplug, with_players }
+import ./helpers {
+  board, generic_pad, pad_1, pad_2, pad_3, pad_4, pad_5, pad_6, plug, tap, two_players, unplug,
+  with_players,
+}
 
 const wheel = generic_pad("wheel")
 const pedals = generic_pad("pedals")
-const pad_6 = DeviceId(6)
 
 fn on(id: DeviceId) -> Controller { Controller { id } }
 

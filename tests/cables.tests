@@ -1,34 +1,34 @@
 // A pad that's plugged in may be reported on its new connection before its old one's end.
 import controllers { Controller, Device, DeviceId, Family, Player, Session }
 import random { Rng }
-import ./helpers { board, keyboard, pad_a, pad_b, pad_c, pick, tap }
+import ./helpers { board, keyboard, pad_1, pad_2, pad_3, pad_4, pad_5, pad_6, pick, tap }
 
-const cable = Controller { id: pad_c }
+const cable = Controller { id: pad_3 }
 
 fn pad(serial: Str = "", model: Str = "M") -> Device {
   Device { kind: :gamepad(:playstation), serial, model }
 }
 
-// Player 1 has pad_a, and player 2 had pad_b, which has died.
+// Player 1 has pad_1, and player 2 had pad_2, which has died.
 fn after_a_loss(mine: Device, theirs: Device) -> Session {
   var session = Session.new()
-  for (id, device) in [(pad_a, mine), (pad_b, theirs)] {
+  for (id, device) in [(pad_1, mine), (pad_2, theirs)] {
     session.connect(id, device)
     _ = tap(edit session, id)
   }
 
   session.set_joining(:closed)
-  session.disconnect(pad_b)
+  session.disconnect(pad_2)
   _ = session.take_events()
   session
 }
 
 test "a pad that's plugged in stays with its player, though a lookalike is lost" {
   var session = after_a_loss(pad("A"), pad())
-  session.connect(pad_c, pad("A"))
+  session.connect(pad_3, pad("A"))
   expect session.take_events() == [] and session.free_controllers() == [cable]
 
-  session.disconnect(pad_a)
+  session.disconnect(pad_1)
   expect session.take_events() == [:missing(1), :pause_requested(1, :disconnected), :returned(1)]
   expect session.controller_of(1) == cable
   expect session.missing_players() == [2] and session.claims().is_empty()
@@ -36,10 +36,10 @@ test "a pad that's plugged in stays with its player, though a lookalike is lost"
 
 test "a pad that a cable turns into the model of another lost one needs a claim" {
   var session = after_a_loss(pad("A"), pad(model: "N"))
-  session.connect(pad_c, pad("A", "N"))
+  session.connect(pad_3, pad("A", "N"))
   expect session.take_events() == []
 
-  session.disconnect(pad_a)
+  session.disconnect(pad_1)
   expect session.take_events()
     == [:missing(1), :pause_requested(1, :disconnected), :claim_needed(cable, [1, 2])]
   expect session.missing_players() == [1, 2]
@@ -47,14 +47,14 @@ test "a pad that a cable turns into the model of another lost one needs a claim"
 
 test "a serial that a missing player lost too is a returning pad's" {
   var session = after_a_loss(pad("0"), pad("0"))
-  session.connect(pad_c, pad("0"))
+  session.connect(pad_3, pad("0"))
   expect session.take_events() == [:returned(2)]
 }
 
 test "a serial that two connected pads have, or only a free one, is a returning pad's" {
   var session = after_a_loss(pad(each("0", "A")), pad())
-  session.connect(DeviceId(1), pad("0", "N"))
-  session.connect(pad_c, pad("0"))
+  session.connect(pad_4, pad("0", "N"))
+  session.connect(pad_3, pad("0"))
   expect session.take_events() == [:returned(2)]
 }
 
@@ -62,63 +62,63 @@ test "a keyboard has no second connection" {
   var session = Session.new()
   session.connect(board, Device { kind: :keyboard, serial: "K" })
   _ = tap(edit session, board)
-  session.connect(pad_c, Device { kind: :keyboard, serial: "K" })
+  session.connect(pad_3, Device { kind: :keyboard, serial: "K" })
   session.disconnect(board)
   expect session.missing_players() == [1]
 }
 
 test "a second connection that someone has held isn't matched" {
   var session = Session.new()
-  session.connect(pad_a, pad("0"))
-  _ = tap(edit session, pad_a)
-  session.connect(pad_c, pad("0"))
-  expect tap(edit session, pad_c)[0] == :joined(2)
+  session.connect(pad_1, pad("0"))
+  _ = tap(edit session, pad_1)
+  session.connect(pad_3, pad("0"))
+  expect tap(edit session, pad_3)[0] == :joined(2)
   session.leave(2)
 
-  session.disconnect(pad_a)
+  session.disconnect(pad_1)
   expect session.missing_players() == [1] and session.free_controllers() == [cable]
   expect session.claims().is_empty()
 }
 
 test "a second connection isn't matched while its claim is open" {
   var session = after_a_loss(pad("A"), pad())
-  session.connect(pad_c, pad("A"))
-  expect tap(edit session, pad_c) == [:claim_needed(cable, [2])]
+  session.connect(pad_3, pad("A"))
+  expect tap(edit session, pad_3) == [:claim_needed(cable, [2])]
 
   is_dismissed = each(true, false)
   if is_dismissed { session.dismiss_claim(cable) }
-  session.disconnect(pad_a)
+  session.disconnect(pad_1)
   expect session.take_events().last()
     == if is_dismissed { :returned(1) } else { :claim_needed(cable, [1, 2]) }
 }
 
 test "a second connection stays free if nobody holds the first when it goes" {
   var session = after_a_loss(pad("A"), pad())
-  session.connect(pad_c, pad("A"))
+  session.connect(pad_3, pad("A"))
   session.leave(1)
-  session.disconnect(pad_a)
+  session.disconnect(pad_1)
   expect session.take_events() == [:left(1)] and session.free_controllers() == [cable]
 }
 
 test "a pad that takes a second connection's id isn't matched in its stead" {
   var session = after_a_loss(pad("A"), pad("B"))
-  session.connect(pad_c, pad("A"))
-  session.connect(pad_c, pad())
+  session.connect(pad_3, pad("A"))
+  session.connect(pad_3, pad())
   expect session.take_events() == [:returned(2)]
 
-  session.disconnect(pad_a)
+  session.disconnect(pad_1)
   expect session.missing_players() == [1] and session.controller_of(2) == cable
 }
 
 test "the first connection lets go, and passes the menu on, before the second takes over" {
   var session = after_a_loss(pad("A"), pad())
-  session.connect(pad_b, pad())
+  session.connect(pad_2, pad())
   session.open_menu(1)
-  session.report(pad_a, :pressed(:south))
-  session.connect(pad_c, pad("A"))
+  session.report(pad_1, :pressed(:south))
+  session.connect(pad_3, pad("A"))
   _ = session.take_events()
 
-  if each(true, false) { session.disconnect(pad_a) } else { session.connect(pad_a, keyboard) }
+  if each(true, false) { session.disconnect(pad_1) } else { session.connect(pad_1, keyboard) }
   expect session.take_events() == [
     :menu_input(1, :released(:south)),
     :missing(1),
@@ -155,11 +155,11 @@ test "plugging in a pad with its own serial never gives it another's place" (see
 
   // The platform reports the two connections in either order, and life goes on in between.
   if rng.below(4) == 0 { session.disconnect(DeviceId(me)) }
-  session.connect(cable.id, any_pad(edit rng, "mine"))
+  session.connect(pad_5, any_pad(edit rng, "mine"))
   match rng.below(8) {
     0 => session.disconnect(DeviceId(1 + rng.below(count)))
-    1 => session.connect(pad_a, any_pad(edit rng, ""))
-    2 => _ = tap(edit session, cable.id)
+    1 => session.connect(pad_6, any_pad(edit rng, ""))
+    2 => _ = tap(edit session, pad_5)
     3 => session.leave(me)
     4 => session.assign(me, Controller { id: board, part: :left_half })
     else => {}
@@ -172,7 +172,9 @@ test "plugging in a pad with its own serial never gives it another's place" (see
     session.connect(DeviceId(me), keyboard)
   }
 
-  owner = session.owner(cable.id, :button(:south))
+  owner = session.owner(pad_5, :button(:south))
   expect owner is none or owner == me
-  if had_first and owner is none { expect (session.claims().get(cable) else []).has(me) }
+  if had_first and owner is none {
+    expect (session.claims().get(Controller { id: pad_5 }) else []).has(me)
+  }
 }

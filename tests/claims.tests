@@ -1,22 +1,22 @@
 import controllers { Controller, DeviceId, Session, Settings }
-import ./helpers { board, joins, pad_a, pad_b, pad_c, tap, with_players }
+import ./helpers { board, joins, pad_1, pad_2, pad_3, tap, with_players }
 
-const spare = Controller { id: pad_c }
+const spare = Controller { id: pad_3 }
 
 // Player 2 is missing, and someone has pressed a button on the spare pad.
 fn asking(settings: Settings = Settings {}) -> Session {
   var session = with_players(2, settings)
-  session.disconnect(pad_b)
+  session.disconnect(pad_2)
   _ = session.take_events()
-  expect tap(edit session, pad_c) == [:claim_needed(spare, [2])]
+  expect tap(edit session, pad_3) == [:claim_needed(spare, [2])]
   session
 }
 
 test "a spare drives its own prompt, and the press that answers doesn't reach the game" {
   var session = asking()
-  session.report(pad_c, :pressed(:south))
+  session.report(pad_3, :pressed(:south))
   session.assign(2, spare)
-  session.report(pad_c, :released(:south))
+  session.report(pad_3, :released(:south))
   expect session.take_events() == [
     :claim_input(spare, :pressed(:south)),
     :claim_input(spare, :released(:south)),
@@ -29,17 +29,17 @@ test "a spare drives its own prompt, and the press that answers doesn't reach th
 
 test "a player who goes missing later may claim the spare too" {
   var session = asking()
-  session.disconnect(pad_a)
+  session.disconnect(pad_1)
   expect session.take_events()
     == [:missing(1), :pause_requested(1, :disconnected), :claim_needed(spare, [1, 2])]
 }
 
 test "a stick on a spare raises no claim" {
   var session = with_players(2)
-  session.disconnect(pad_b)
+  session.disconnect(pad_2)
   _ = session.take_events()
-  session.report(pad_c, :moved(:left_x, 0))
-  session.report(pad_c, :moved(:left_x, 32767))
+  session.report(pad_3, :moved(:left_x, 0))
+  session.report(pad_3, :moved(:left_x, 32767))
   expect session.take_events() == []
 }
 
@@ -53,12 +53,12 @@ test "whoever picked up the spare may be someone new" {
 test "a dismissed claim is asked again at the next press" {
   var session = asking()
   session.dismiss_claim(spare)
-  expect tap(edit session, pad_c) == [:claim_ended(spare), :claim_needed(spare, [2])]
+  expect tap(edit session, pad_3) == [:claim_ended(spare), :claim_needed(spare, [2])]
 }
 
 test "a claim ends when its controller or its last player goes" {
   var session = asking()
-  if each(true, false) { session.disconnect(pad_c) } else { session.leave(2) }
+  if each(true, false) { session.disconnect(pad_3) } else { session.leave(2) }
   expect session.take_events().last() == :claim_ended(spare)
   expect session.claims().is_empty()
 }
@@ -67,9 +67,9 @@ test "a refused answer changes nothing" {
   var session = asking(Settings { max_players: 2 })
   expect session.join(spare) fails :full
   expect session.assign(3, spare) fails :no_such_player
-  expect session.assign(2, Controller { id: pad_a }) fails :controller_taken
+  expect session.assign(2, Controller { id: pad_1 }) fails :controller_taken
   expect session.assign(2, Controller { id: DeviceId(99) }) fails :no_such_controller
-  expect session.assign(2, Controller { id: pad_c, part: :left_half }) fails :no_such_controller
+  expect session.assign(2, Controller { id: pad_3, part: :left_half }) fails :no_such_controller
   expect session.assign(2, Controller { id: board }) fails :no_such_controller
   expect session.take_events() == [] and session.claims() == Map.of_pairs([(spare, [2])])
 }
@@ -82,12 +82,12 @@ test "the game can move a player to a free controller" {
   expect session.free_controllers() == [
     Controller { id: board, part: :left_half },
     Controller { id: board, part: :right_half },
-    Controller { id: pad_a },
+    Controller { id: pad_1 },
   ]
 }
 
 test "events can be printed, for a game's log" {
   var session = asking()
   session.dismiss_claim(spare)
-  expect "{session.take_events()[0]}" == "device 30 (whole) no longer needs a claim"
+  expect "{session.take_events()[0]}" == "device 3 (whole) no longer needs a claim"
 }

@@ -2,16 +2,14 @@ import controllers { Button, Device, DeviceId, Event, Input, Player, Session, Se
 import random { Rng }
 import ../keys
 
-pub const pad_a = DeviceId(10)
-pub const pad_b = DeviceId(20)
-pub const pad_c = DeviceId(30)
-pub const board = DeviceId(40)
-
+// In the sessions below, each player starts on the pad that has their number.
 pub const pad_1 = DeviceId(1)
 pub const pad_2 = DeviceId(2)
 pub const pad_3 = DeviceId(3)
 pub const pad_4 = DeviceId(4)
 pub const pad_5 = DeviceId(5)
+pub const pad_6 = DeviceId(6)
+pub const board = DeviceId(40)
 
 pub const xbox_pad = Device { kind: :gamepad(:xbox) }
 pub const keyboard = Device { kind: :keyboard }
@@ -36,7 +34,7 @@ pub fn heard(edit session: Session, id: DeviceId, input: Input) -> List<Event> {
 pub fn with_players(count: Int, settings: Settings = Settings {}) -> Session {
   var session = Session.new(settings)
   session.connect(board, keyboard)
-  for index, id in [pad_a, pad_b, pad_c] {
+  for index, id in [pad_1, pad_2, pad_3] {
     session.connect(id, xbox_pad)
     if index < count { _ = tap(edit session, id) }
   }
@@ -60,17 +58,17 @@ pub fn sony_pad(serial: Str = "", model: Str = "M", socket: Str = "") -> Device 
   Device { kind: :gamepad(:playstation), serial, model, socket }
 }
 
-// Player 1 is on pad 1 with pad 2 as an extra, any player 2 is on pad 3, and joining is closed.
+// Player 1 has pad 3 as an extra, and joining is closed.
 pub fn with_an_extra(players: Int, extra: Device = sony_pad()) -> Session {
   var session = Session.new()
-  for id in [pad_1, pad_3][..players] {
+  for id in [pad_1, pad_2][..players] {
     session.connect(id, sony_pad())
     _ = tap(edit session, id)
   }
 
   session.set_joining(:closed)
-  session.connect(pad_2, extra)
-  session.attach(1, pad_2)
+  session.connect(pad_3, extra)
+  session.attach(1, pad_3)
   _ = session.take_events()
   session
 }

@@ -1,7 +1,7 @@
 // Which of its player's lost devices a returning pad is taken for.
-import controllers { Controller, Device, DeviceId, Session }
+import controllers { Controller, Device, Session }
 import ./helpers {
-  generic_pad, pad_1, pad_2, pad_3, pad_4, pad_5, plug, sony_pad, tap, two_players, unplug,
+  generic_pad, pad_1, pad_2, pad_3, pad_4, pad_5, pad_6, plug, sony_pad, tap, two_players, unplug,
 }
 
 const nameless = generic_pad()
@@ -26,7 +26,7 @@ test "a hub's extras all come back, though one has no model" {
 
 test "a hub's last extra needs a claim if another player has lost one like it" {
   var session = waiting_for_the_shifter()
-  _ = unplug(edit session, [DeviceId(6)])
+  _ = unplug(edit session, [pad_6])
   expect plug(edit session, pad_4, shifter) == [:claim_needed(Controller { id: pad_4 }, [1, 2])]
 }
 
@@ -56,7 +56,7 @@ test "a pad replaces the lost extra on the earlier step, whether it's attached o
   var session = two_players([(1, other), (1, likelier), (2, found)])
   session.detach(pad_5)
   _ = unplug(edit session, [pad_3, pad_4])
-  if each(true, false) { session.attach(1, pad_5) } else { session.connect(DeviceId(6), found) }
+  if each(true, false) { session.attach(1, pad_5) } else { session.connect(pad_6, found) }
   expect session.lost_extras_of(1) == [other]
 }
 

@@ -1,23 +1,23 @@
 // An extra that disconnects is remembered, so that it can go back to its player.
 import controllers { Controller, Device, DeviceId, Session }
-import ./helpers { heard, joins, pad_1, pad_2, pad_3, pad_4, pad_5, sony_pad, tap, with_an_extra }
+import ./helpers { heard, joins, pad_1, pad_3, pad_2, pad_4, pad_5, sony_pad, tap, with_an_extra }
 
 const fourth = Controller { id: pad_4 }
 const fifth = Controller { id: pad_5 }
 
 test "an extra that disconnects lets go of only its own share, and comes back unasked" {
   var session = with_an_extra(1)
-  for id in [pad_1, pad_2] { _ = heard(edit session, id, :pressed(:south)) }
+  for id in [pad_1, pad_3] { _ = heard(edit session, id, :pressed(:south)) }
   expect heard(edit session, pad_1, :moved(:left_x, 10_000)) == [:input(1, :moved(:left_x, 10_000))]
-  expect heard(edit session, pad_2, :moved(:left_x, -4000)) == []
-  expect heard(edit session, pad_2, :moved(:left_x, -10_000)) == []
-  expect heard(edit session, pad_2, :moved(:left_x, -30_000))
+  expect heard(edit session, pad_3, :moved(:left_x, -4000)) == []
+  expect heard(edit session, pad_3, :moved(:left_x, -10_000)) == []
+  expect heard(edit session, pad_3, :moved(:left_x, -30_000))
     == [:input(1, :moved(:left_x, -30_000))]
 
-  session.disconnect(pad_2)
+  session.disconnect(pad_3)
   expect session.take_events() == [
     :input(1, :moved(:left_x, 10_000)),
-    :extra_lost(1, pad_2),
+    :extra_lost(1, pad_3),
     :pause_requested(1, :disconnected),
   ]
 
@@ -31,23 +31,23 @@ test "an extra that disconnects lets go of only its own share, and comes back un
 test "losing an extra doesn't take the menu from its player" {
   var session = with_an_extra(2)
   session.open_menu(1)
-  session.disconnect(pad_2)
+  session.disconnect(pad_3)
   expect session.menu_owner() == 1
 }
 
 test "an extra stays with a player who switches, and its loss stops nobody joining" {
   var session = with_an_extra(1)
-  _ = heard(edit session, pad_2, :moved(:right_trigger, 20_000))
-  session.connect(pad_3, sony_pad())
+  _ = heard(edit session, pad_3, :moved(:right_trigger, 20_000))
+  session.connect(pad_2, sony_pad())
   for x in [0, 21_000] {
-    expect heard(edit session, pad_3, :moved(:left_x, i16(x))) == []
+    expect heard(edit session, pad_2, :moved(:left_x, i16(x))) == []
   }
 
-  expect heard(edit session, pad_3, :pressed(:south)) == [:switched(1), :input(1, :pressed(:south))]
-  expect session.extras_of(1) == [pad_2]
+  expect heard(edit session, pad_2, :pressed(:south)) == [:switched(1), :input(1, :pressed(:south))]
+  expect session.extras_of(1) == [pad_3]
 
   session.set_joining(:any_button)
-  session.disconnect(pad_2)
+  session.disconnect(pad_3)
   _ = session.take_events()
   expect tap(edit session, pad_1) == joins(2, :gamepad(:playstation))
 
@@ -59,12 +59,12 @@ test "an extra stays with a player who switches, and its loss stops nobody joini
 test "losing an extra adds its player to an open claim, and to a later spare's" {
   var session = with_an_extra(2)
   for id in [pad_4, pad_5] { session.connect(id, sony_pad()) }
-  session.disconnect(pad_3)
+  session.disconnect(pad_2)
   expect tap(edit session, pad_4).last() == :claim_needed(fourth, [2])
 
-  session.disconnect(pad_2)
+  session.disconnect(pad_3)
   expect session.take_events()
-    == [:extra_lost(1, pad_2), :pause_requested(1, :disconnected), :claim_needed(fourth, [1, 2])]
+    == [:extra_lost(1, pad_3), :pause_requested(1, :disconnected), :claim_needed(fourth, [1, 2])]
   expect tap(edit session, pad_5) == [:claim_needed(fifth, [1, 2])]
 
   session.assign(2, fifth)
@@ -76,7 +76,7 @@ test "losing an extra adds its player to an open claim, and to a later spare's" 
 test "a lost extra alone doesn't make a spare need a claim" {
   var session = with_an_extra(2)
   session.connect(pad_4, sony_pad())
-  session.disconnect(pad_2)
+  session.disconnect(pad_3)
   _ = session.take_events()
   expect tap(edit session, pad_4) == []
 }
@@ -84,7 +84,7 @@ test "a lost extra alone doesn't make a spare need a claim" {
 test "a player who returns stays on a claim for their lost extra, in its order" {
   var session = with_an_extra(2, sony_pad(model: "pedals"))
   for id in [pad_4, pad_5] { session.connect(id, sony_pad()) }
-  for id in [pad_1, pad_2, pad_3] { session.disconnect(id) }
+  for id in [pad_1, pad_3, pad_2] { session.disconnect(id) }
   expect tap(edit session, pad_4).last() == :claim_needed(fourth, [1, 2])
 
   session.assign(1, fifth)
@@ -109,21 +109,21 @@ test "an attached pad replaces the likeliest lost extra, the earliest on a tie, 
   }
 
   for index in 0..lost.size { session.disconnect(DeviceId(10 + index)) }
-  session.attach(1, pad_2)  // It's theirs already, so it replaces nothing.
+  session.attach(1, pad_3)  // It's theirs already, so it replaces nothing.
   session.attach(1, pad_4)
   expect session.lost_extras_of(1) == kept.map(index => lost[index])
 }
 
 test "a newcomer doesn't inherit the lost extras of whoever had their number" {
   var session = with_an_extra(2)
-  session.disconnect(pad_2)
+  session.disconnect(pad_3)
   session.leave(1)
   expect session.join(Controller { id: pad_1 }) == 1 and session.lost_extras_of(1) == []
 }
 
 test "a pad that could be my extra or their controller needs a claim" {
   var session = with_an_extra(2)
-  for id in [pad_2, pad_3] { session.disconnect(id) }
+  for id in [pad_3, pad_2] { session.disconnect(id) }
   _ = session.take_events()
   session.connect(pad_4, sony_pad())
   expect session.take_events() == [:claim_needed(fourth, [1, 2])]
@@ -140,7 +140,7 @@ test "a claim names each player once, by the likeliest device that they lost" {
   var session = with_an_extra(2)
   session.connect(pad_5, sony_pad(socket: "S"))
   session.attach(2, pad_5)
-  for id in [pad_1, pad_2, pad_3, pad_5] { session.disconnect(id) }
+  for id in [pad_1, pad_3, pad_2, pad_5] { session.disconnect(id) }
   _ = session.take_events()
   session.connect(pad_4, sony_pad(socket: "S"))
   expect session.take_events() == [:claim_needed(fourth, [2, 1])]
@@ -150,11 +150,11 @@ test "a missing player's extra still plays, and their main controller comes back
   var session = with_an_extra(2)
   session.disconnect(pad_1)
   expect session.take_events() == [:missing(1), :pause_requested(1, :disconnected)]
-  expect tap(edit session, pad_2) == [:input(1, :pressed(:south)), :input(1, :released(:south))]
+  expect tap(edit session, pad_3) == [:input(1, :pressed(:south)), :input(1, :released(:south))]
   session.open_menu(1)
   expect session.take_events() == [:menu_owner_changed(2)]
 
-  session.disconnect(pad_2)
+  session.disconnect(pad_3)
   _ = session.take_events()
   session.connect(pad_4, sony_pad())
   expect session.take_events() == [:returned(1)]
@@ -164,7 +164,7 @@ test "a missing player's extra still plays, and their main controller comes back
 
 test "an extra that's known by its serial beats every lookalike, even its own player's" {
   var session = with_an_extra(2, sony_pad("A"))
-  for id in [pad_1, pad_2, pad_3] { session.disconnect(id) }
+  for id in [pad_1, pad_3, pad_2] { session.disconnect(id) }
   _ = session.take_events()
   session.connect(pad_4, sony_pad("A"))
   expect session.take_events() == [:extra_attached(1, pad_4)]
@@ -172,14 +172,14 @@ test "an extra that's known by its serial beats every lookalike, even its own pl
 
 test "an extra that's plugged in stays with its player, though a lookalike is lost" {
   var session = with_an_extra(2, sony_pad("A"))
-  session.disconnect(pad_3)
+  session.disconnect(pad_2)
   _ = session.take_events()
   session.connect(pad_4, sony_pad("A"))
   expect session.take_events() == [] and session.free_controllers() == [fourth]
 
-  session.disconnect(pad_2)
+  session.disconnect(pad_3)
   expect session.take_events()
-    == [:extra_lost(1, pad_2), :pause_requested(1, :disconnected), :extra_attached(1, pad_4)]
+    == [:extra_lost(1, pad_3), :pause_requested(1, :disconnected), :extra_attached(1, pad_4)]
   expect session.missing_players() == [2] and session.claims().is_empty()
 }
 
@@ -187,9 +187,9 @@ test "pedals that share their wheel's serial aren't taken for its second connect
   var session = Session.new()
   session.connect(pad_1, sony_pad("A"))
   _ = tap(edit session, pad_1)
-  session.connect(pad_2, sony_pad("A"))
-  session.attach(1, pad_2)
-  session.disconnect(pad_2)
+  session.connect(pad_3, sony_pad("A"))
+  session.attach(1, pad_3)
+  session.disconnect(pad_3)
   session.connect(pad_4, sony_pad("A"))
   expect session.extras_of(1) == [pad_4]
 }
@@ -199,6 +199,6 @@ test "a second connection that has been an extra isn't matched" {
   session.connect(pad_4, sony_pad("A"))
   session.attach(1, pad_4)
   session.detach(pad_4)
-  session.disconnect(pad_2)
+  session.disconnect(pad_3)
   expect session.free_controllers() == [fourth]
 }

@@ -1,5 +1,5 @@
 import controllers { Controller, Device, DeviceId, Family, Player, Session }
-import ./helpers { board, keyboard, left_key, pad_a, pad_b, pad_c, right_key, tap, with_players }
+import ./helpers { board, keyboard, left_key, pad_1, pad_2, pad_3, right_key, tap, with_players }
 import ./helpers { xbox_pad }
 
 const back = DeviceId(50)
@@ -9,11 +9,11 @@ const returning = Controller { id: back }
 fn after_losing(devices: [Device]) -> Session {
   var session = Session.new()
   for index, device in devices {
-    session.connect(DeviceId(index), device)
-    _ = tap(edit session, DeviceId(index))
+    session.connect(DeviceId(1 + index), device)
+    _ = tap(edit session, DeviceId(1 + index))
   }
 
-  for index in 0..devices.size { session.disconnect(DeviceId(index)) }
+  for number in 1..=devices.size { session.disconnect(DeviceId(number)) }
   _ = session.take_events()
   session
 }
@@ -24,11 +24,11 @@ fn pad(serial: Str = "", model: Str = "", socket: Str = "") -> Device {
 
 test "the only missing pad goes back to its player, even with no hints" {
   var session = with_players(2)
-  session.report(pad_b, :pressed(:south))
-  session.disconnect(pad_b)
+  session.report(pad_2, :pressed(:south))
+  session.disconnect(pad_2)
   _ = session.take_events()
 
-  id = each(pad_b, back)
+  id = each(pad_2, back)
   session.connect(id, xbox_pad)
   expect tap(edit session, id)
     == [:returned(2), :input(2, :pressed(:south)), :input(2, :released(:south))]
@@ -110,25 +110,25 @@ test "a pad that comes back as generic could be any family's" {
 
 test "answering one claim narrows the other, and doesn't settle it" {
   var session = after_losing([pad(), pad()])
-  session.connect(pad_a, pad())
+  session.connect(pad_3, pad())
   session.connect(back, pad())
   _ = session.take_events()
 
-  session.assign(2, Controller { id: pad_a })
+  session.assign(2, Controller { id: pad_3 })
   expect session.take_events()
-    == [:returned(2), :claim_ended(Controller { id: pad_a }), :claim_needed(returning, [1])]
+    == [:returned(2), :claim_ended(Controller { id: pad_3 }), :claim_needed(returning, [1])]
 }
 
 test "a pad that's back before it's reported gone can be claimed by its player" {
   var session = with_players(2)
-  session.connect(pad_c, pad("3", "radio"))
-  _ = tap(edit session, pad_c)
-  session.disconnect(pad_a)
-  session.disconnect(pad_b)
+  session.connect(pad_3, pad("3", "radio"))
+  _ = tap(edit session, pad_3)
+  session.disconnect(pad_1)
+  session.disconnect(pad_2)
 
   session.connect(back, pad("3", "radio"))
   _ = tap(edit session, back)
-  session.disconnect(pad_c)
+  session.disconnect(pad_3)
   expect session.take_events().last() == :claim_needed(returning, [3, 1, 2])
 }
 

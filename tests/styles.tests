@@ -1,14 +1,14 @@
 import controllers { Controller, Device }
-import ./helpers { board, joins, left_key, pad_a, pad_c, tap, with_players }
+import ./helpers { board, joins, left_key, pad_1, pad_3, tap, with_players }
 
 const sony_pad = Device { kind: :gamepad(:playstation) }
 
 test "each player sees their own pad's pictures, even while it's gone" {
   var session = with_players(1)
-  session.connect(pad_c, sony_pad)
-  expect tap(edit session, pad_c) == joins(2, :gamepad(:playstation))
+  session.connect(pad_3, sony_pad)
+  expect tap(edit session, pad_3) == joins(2, :gamepad(:playstation))
 
-  session.disconnect(pad_c)
+  session.disconnect(pad_3)
   expect session.style(1) == :gamepad(:xbox) and session.style(2) == :gamepad(:playstation)
   expect session.style(3) is none
 }
@@ -23,9 +23,9 @@ test "the pictures follow a lone player, and change before the press arrives" {
 
 test "the pictures follow a player to a spare" {
   var session = with_players(2)
-  session.connect(pad_c, sony_pad)
-  session.disconnect(pad_a)
+  session.connect(pad_3, sony_pad)
+  session.disconnect(pad_1)
   _ = session.take_events()
-  session.assign(1, Controller { id: pad_c })
+  session.assign(1, Controller { id: pad_3 })
   expect session.take_events() == [:returned(1), :style_changed(1, :gamepad(:playstation))]
 }

@@ -1,5 +1,5 @@
 import controllers { Axis, Controller, Device, Input, Session, Settings }
-import ./helpers { board, joins, left_key, pad_a, pad_b, pad_c, right_key, tap, with_players }
+import ./helpers { board, joins, left_key, pad_1, pad_2, pad_3, right_key, tap, with_players }
 
 fn playing_alone() -> Session {
   var session = with_players(1)
@@ -8,7 +8,7 @@ fn playing_alone() -> Session {
 }
 
 fn sweep(edit session: Session, axis: Axis, values: [i16]) {
-  for value in values { session.report(pad_b, :moved(axis, value)) }
+  for value in values { session.report(pad_2, :moved(axis, value)) }
 }
 
 test "a lone player switches by a press, which counts, and the old pad lets go" {
@@ -18,14 +18,14 @@ test "a lone player switches by a press, which counts, and the old pad lets go" 
     with_players(1, Settings { max_players: 1 })
   }
 
-  session.report(pad_a, :pressed(:south))
+  session.report(pad_1, :pressed(:south))
   _ = session.take_events()
-  session.report(pad_b, :pressed(:south))
-  session.report(pad_a, :released(:south))
+  session.report(pad_2, :pressed(:south))
+  session.report(pad_1, :released(:south))
   expect session.take_events()
     == [:input(1, :released(:south)), :switched(1), :input(1, :pressed(:south))]
 
-  session.disconnect(pad_a)
+  session.disconnect(pad_1)
   expect session.take_events() == []
 }
 
@@ -59,10 +59,10 @@ test "a push has to start from under half of the threshold" {
 
 test "a new pad inherits nothing from the last one that had its id" {
   var session = with_players(1)
-  session.report(pad_b, :moved(:left_x, 0))
+  session.report(pad_2, :moved(:left_x, 0))
   session.set_joining(:closed)
-  if each(true, false) { session.disconnect(pad_b) }
-  session.connect(pad_b, Device { kind: :gamepad(:nintendo) })
+  if each(true, false) { session.disconnect(pad_2) }
+  session.connect(pad_2, Device { kind: :gamepad(:nintendo) })
 
   sweep(edit session, :left_x, [32767])  // It's stuck there.
   expect session.take_events() == []
@@ -71,23 +71,23 @@ test "a new pad inherits nothing from the last one that had its id" {
 test "a stick stays centered when some other pad goes" {
   var session = playing_alone()
   sweep(edit session, :left_x, [0])
-  session.disconnect(pad_c)
+  session.disconnect(pad_3)
   sweep(edit session, :left_x, [32767])
-  expect session.controller_of(1) == Controller { id: pad_b }
+  expect session.controller_of(1) == Controller { id: pad_2 }
 }
 
 test "a stick that's left pushed doesn't take the player back" {
   var session = playing_alone()
   sweep(edit session, :left_x, [0, 30_000])
-  _ = tap(edit session, pad_a)
+  _ = tap(edit session, pad_1)
   sweep(edit session, :left_x, [19_000, 31_000])
-  expect session.controller_of(1) == Controller { id: pad_a }
+  expect session.controller_of(1) == Controller { id: pad_1 }
 }
 
 test "nobody switches in a lobby that's waiting for more, or among several players" {
   var session = with_players(1)
   sweep(edit session, :left_x, [0, 32767])
-  expect tap(edit session, pad_b) == joins(2)
+  expect tap(edit session, pad_2) == joins(2)
 
   session.set_joining(:closed)
   expect tap(edit session, board, left_key) == []
@@ -95,9 +95,9 @@ test "nobody switches in a lobby that's waiting for more, or among several playe
 
 test "a lone player whose battery died just picks up something else" {
   var session = playing_alone()
-  session.disconnect(pad_a)
+  session.disconnect(pad_1)
   _ = session.take_events()
-  expect tap(edit session, pad_b)[0] == :returned(1)
+  expect tap(edit session, pad_2)[0] == :returned(1)
 }
 
 test "a lone player has the whole keyboard and keeps it when a friend drops in" {
@@ -110,7 +110,7 @@ test "a lone player has the whole keyboard and keeps it when a friend drops in" 
   session.report(board, :pressed(right_key))
   expect session.take_events() == [:input(1, :pressed(left_key)), :input(1, :pressed(right_key))]
 
-  expect tap(edit session, pad_a, :start) == joins(2)
+  expect tap(edit session, pad_1, :start) == joins(2)
   expect session.owner(board, :button(each(left_key, right_key))) == 1
 }
 
@@ -119,7 +119,7 @@ test "a game can choose how far a push has to go" {
   sweep(edit session, :left_x, [0, 29_999])
   expect session.take_events() == []
   sweep(edit session, :left_x, [30_000])
-  expect session.controller_of(1) == Controller { id: pad_b }
+  expect session.controller_of(1) == Controller { id: pad_2 }
 }
 
 test "a worn spare doesn't take a lone player who is holding a key, and its push is spent" {
@@ -143,19 +143,19 @@ test "a worn spare doesn't take a lone player who is holding a key, and its push
 
 test "a stick that's at the threshold keeps its player from a push, but not from a press" {
   var session = playing_alone()
-  session.report(pad_a, :moved(:left_x, 20_000))
+  session.report(pad_1, :moved(:left_x, 20_000))
   _ = session.take_events()
 
   sweep(edit session, :left_x, [0, 21_000])
   expect session.take_events() == []
-  expect tap(edit session, pad_b).has(:switched(1))
+  expect tap(edit session, pad_2).has(:switched(1))
 }
 
 test "what's held in the menu, or through its opening, keeps a player from a push" {
   var session = playing_alone()
   held: Input = each(:pressed(:south), :moved(:right_trigger, 32767), :moved(:left_y, -20_000))
   if each(true, false) { session.open_menu(1) }
-  session.report(pad_a, held)
+  session.report(pad_1, held)
   session.open_menu(1)
   _ = session.take_events()
 
@@ -166,16 +166,16 @@ test "what's held in the menu, or through its opening, keeps a player from a pus
 test "a slight tilt, a resting trigger or a motion sensor keeps nobody from a push" {
   var session = playing_alone()
   (axis, value): (Axis, i16) = each((:left_x, 19_999), (:left_trigger, -32768), (:other(0), 32767))
-  session.report(pad_a, :moved(axis, value))
+  session.report(pad_1, :moved(axis, value))
   sweep(edit session, :left_x, [0, 21_000])
-  expect session.controller_of(1) == Controller { id: pad_b }
+  expect session.controller_of(1) == Controller { id: pad_2 }
 }
 
 test "after release_all, a player holds nothing" {
   var session = playing_alone()
-  session.report(pad_a, :pressed(:south))
-  session.report(pad_a, :moved(:left_x, 32767))
+  session.report(pad_1, :pressed(:south))
+  session.report(pad_1, :moved(:left_x, 32767))
   session.release_all()
   sweep(edit session, :left_x, [0, 21_000])
-  expect session.controller_of(1) == Controller { id: pad_b }
+  expect session.controller_of(1) == Controller { id: pad_2 }
 }
