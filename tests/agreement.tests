@@ -1,29 +1,21 @@
 // Makes the same random calls on a session and on the plain model, and compares them after each.
 // Unlike an evening, this draws any hints and settings, and reuses ids that are still connected.
-import controllers { Axis, Button, Control, Controller, Device, DeviceId, Event, Joining, Kind }
-import controllers { Part, Player, Refusal, Session, Settings }
+import controllers {
+  Axis, Button, Controller, DeviceId, Event, Joining, Kind, Part, Player, Refusal, Session,
+  Settings,
+}
 import random { Rng }
 import ./game { Game }
-import ./helpers { left_key, pick, right_key }
+import ./helpers { any_device, left_key, pick, right_key }
 import ./model { Model }
 
 const kinds: List<Kind> = [:keyboard, :gamepad(:xbox), :gamepad(:nintendo), :gamepad(:generic)]
-const hints: List<Text> = ["", "", "a", "b"]
 const buttons: List<Button> = [:south, :start, left_key, right_key]
 const axes: List<Axis> = [:left_x, :left_x, :right_y, :right_trigger, :other(0)]
 const joinings: List<Joining> = [:any_button, :only([:start, right_key]), :closed]
 const id_count = 4
 
 type Pair { session: Session, model: Model, game: Game = Game {} }
-
-fn any_device(edit rng: Rng) -> Device {
-  Device {
-    kind: pick(edit rng, kinds),
-    serial: pick(edit rng, hints),
-    model: pick(edit rng, hints),
-    socket: pick(edit rng, hints),
-  }
-}
 
 // At rest, at either end, or next to one of the two limits.
 fn any_position(edit rng: Rng, threshold: Int) -> i16 {
@@ -40,7 +32,7 @@ fn Pair.platform_step(edit self, edit rng: Rng, id: DeviceId, threshold: Int) {
   button = pick(edit rng, buttons)
   match rng.below(14) {
     0..=2 => {
-      device = any_device(edit rng)
+      device = any_device(edit rng, kinds)
       @session.connect(id, device)
       @model.connect(id, device)
     }

@@ -1,14 +1,11 @@
 // Answering a claim by naming just the controller and the player.
-import controllers { Controller, Device, DeviceId, Part, Session, Settings }
+import controllers { Controller, Part, Session, Settings }
 import ./helpers {
-  board, generic_pad, pad_1, pad_2, pad_3, pad_4, pad_5, pad_6, plug, tap, two_players, unplug,
-  with_players,
+  board, generic_pad, on, pad_1, pad_2, pad_3, pad_4, pad_5, pad_6, pedals, plug, tap, two_players,
+  unplug, with_players, xbox_pad,
 }
 
 const wheel = generic_pad("wheel")
-const pedals = generic_pad("pedals")
-
-fn on(id: DeviceId) -> Controller { Controller { id } }
 
 fn racing() -> Session { two_players([(1, pedals), (2, pedals)], wheel, wheel) }
 
@@ -31,9 +28,7 @@ test "an answer makes pedals an extra, and a wheel the main controller" {
 
 test "a spare that fits nothing is a present player's extra, and a missing one's controller" {
   var session = racing()
-  for id in [pad_5, pad_6] {
-    session.connect(id, Device { kind: :gamepad(:xbox), model: "M" })
-  }
+  for id in [pad_5, pad_6] { session.connect(id, xbox_pad(model: "M")) }
 
   _ = unplug(edit session, [pad_1, pad_3, pad_4])
   for id in [pad_5, pad_6] {

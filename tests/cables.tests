@@ -1,31 +1,23 @@
 // A pad that's plugged in may be reported on its new connection before its old one's end.
-import controllers { Controller, Device, DeviceId, Family, Player, Session }
+import controllers { Controller, Device, DeviceId, Family, Kind, Player, Session }
 import random { Rng }
-import ./helpers { board, keyboard, pad_1, pad_2, pad_3, pad_4, pad_5, pad_6, pick, tap }
+import ./helpers {
+  any_device, board, keyboard, pad_1, pad_2, pad_3, pad_4, pad_5, pad_6, pick, playing_on, sony_pad,
+  tap, unplug,
+}
 
 const cable = Controller { id: pad_3 }
 
-fn pad(serial: Str = "", model: Str = "M") -> Device {
-  Device { kind: :gamepad(:playstation), serial, model }
-}
-
-// Player 1 has pad_1, and player 2 had pad_2, which has died.
+// Player 1 has pad 1, and player 2 had pad 2, which has died.
 fn after_a_loss(mine: Device, theirs: Device) -> Session {
-  var session = Session.new()
-  for (id, device) in [(pad_1, mine), (pad_2, theirs)] {
-    session.connect(id, device)
-    _ = tap(edit session, id)
-  }
-
-  session.set_joining(:closed)
-  session.disconnect(pad_2)
-  _ = session.take_events()
+  var session = playing_on([mine, theirs])
+  _ = unplug(edit session, [pad_2])
   session
 }
 
 test "a pad that's plugged in stays with its player, though a lookalike is lost" {
-  var session = after_a_loss(pad("A"), pad())
-  session.connect(pad_3, pad("A"))
+  var session = after_a_loss(sony_pad("A"), sony_pad())
+  session.connect(pad_3, sony_pad("A"))
   expect session.take_events() == [] and session.free_controllers() == [cable]
 
   session.disconnect(pad_1)
@@ -35,8 +27,8 @@ test "a pad that's plugged in stays with its player, though a lookalike is lost"
 }
 
 test "a pad that a cable turns into the model of another lost one needs a claim" {
-  var session = after_a_loss(pad("A"), pad(model: "N"))
-  session.connect(pad_3, pad("A", "N"))
+  var session = after_a_loss(sony_pad("A"), sony_pad(model: "N"))
+  session.connect(pad_3, sony_pad("A", "N"))
   expect session.take_events() == []
 
   session.disconnect(pad_1)
@@ -46,15 +38,15 @@ test "a pad that a cable turns into the model of another lost one needs a claim"
 }
 
 test "a serial that a missing player lost too is a returning pad's" {
-  var session = after_a_loss(pad("0"), pad("0"))
-  session.connect(pad_3, pad("0"))
+  var session = after_a_loss(sony_pad("0"), sony_pad("0"))
+  session.connect(pad_3, sony_pad("0"))
   expect session.take_events() == [:returned(2)]
 }
 
 test "a serial that two connected pads have, or only a free one, is a returning pad's" {
-  var session = after_a_loss(pad(each("0", "A")), pad())
-  session.connect(pad_4, pad("0", "N"))
-  session.connect(pad_3, pad("0"))
+  var session = after_a_loss(sony_pad(each("0", "A")), sony_pad())
+  session.connect(pad_4, sony_pad("0", "N"))
+  session.connect(pad_3, sony_pad("0"))
   expect session.take_events() == [:returned(2)]
 }
 
@@ -69,9 +61,9 @@ test "a keyboard has no second connection" {
 
 test "a second connection that someone has held isn't matched" {
   var session = Session.new()
-  session.connect(pad_1, pad("0"))
+  session.connect(pad_1, sony_pad("0"))
   _ = tap(edit session, pad_1)
-  session.connect(pad_3, pad("0"))
+  session.connect(pad_3, sony_pad("0"))
   expect tap(edit session, pad_3)[0] == :joined(2)
   session.leave(2)
 
@@ -81,8 +73,8 @@ test "a second connection that someone has held isn't matched" {
 }
 
 test "a second connection isn't matched while its claim is open" {
-  var session = after_a_loss(pad("A"), pad())
-  session.connect(pad_3, pad("A"))
+  var session = after_a_loss(sony_pad("A"), sony_pad())
+  session.connect(pad_3, sony_pad("A"))
   expect tap(edit session, pad_3) == [:claim_needed(cable, [2])]
 
   is_dismissed = each(true, false)
@@ -93,17 +85,17 @@ test "a second connection isn't matched while its claim is open" {
 }
 
 test "a second connection stays free if nobody holds the first when it goes" {
-  var session = after_a_loss(pad("A"), pad())
-  session.connect(pad_3, pad("A"))
+  var session = after_a_loss(sony_pad("A"), sony_pad())
+  session.connect(pad_3, sony_pad("A"))
   session.leave(1)
   session.disconnect(pad_1)
   expect session.take_events() == [:left(1)] and session.free_controllers() == [cable]
 }
 
 test "a pad that takes a second connection's id isn't matched in its stead" {
-  var session = after_a_loss(pad("A"), pad("B"))
-  session.connect(pad_3, pad("A"))
-  session.connect(pad_3, pad())
+  var session = after_a_loss(sony_pad("A"), sony_pad("B"))
+  session.connect(pad_3, sony_pad("A"))
+  session.connect(pad_3, sony_pad())
   expect session.take_events() == [:returned(2)]
 
   session.disconnect(pad_1)
@@ -111,11 +103,11 @@ test "a pad that takes a second connection's id isn't matched in its stead" {
 }
 
 test "the first connection lets go, and passes the menu on, before the second takes over" {
-  var session = after_a_loss(pad("A"), pad())
-  session.connect(pad_2, pad())
+  var session = after_a_loss(sony_pad("A"), sony_pad())
+  session.connect(pad_2, sony_pad())
   session.open_menu(1)
   session.report(pad_1, :pressed(:south))
-  session.connect(pad_3, pad("A"))
+  session.connect(pad_3, sony_pad("A"))
   _ = session.take_events()
 
   if each(true, false) { session.disconnect(pad_1) } else { session.connect(pad_1, keyboard) }
@@ -128,12 +120,8 @@ test "the first connection lets go, and passes the menu on, before the second ta
   ]
 }
 
-fn any_pad(edit rng: Rng, serial: Str) -> Device {
-  Device {
-    kind: :gamepad(pick(edit rng, Family.all)),
-    serial,
-    model: pick(edit rng, ["", "M", "N"]),
-  }
+fn pad_with_serial(edit rng: Rng, serial: Str) -> Device {
+  Device { ..any_device(edit rng, Family.all.map(family => Kind.gamepad(family))), serial }
 }
 
 test "plugging in a pad with its own serial never gives it another's place" (seed: Int) {
@@ -144,7 +132,7 @@ test "plugging in a pad with its own serial never gives it another's place" (see
   session.connect(board, keyboard)
   for player in 1..=count {
     serial = if player == me { "mine" } else { pick(edit rng, ["", "", "0", "1"]) }
-    session.connect(DeviceId(player), any_pad(edit rng, serial))
+    session.connect(DeviceId(player), pad_with_serial(edit rng, serial))
     _ = tap(edit session, DeviceId(player))
   }
 
@@ -155,10 +143,10 @@ test "plugging in a pad with its own serial never gives it another's place" (see
 
   // The platform reports the two connections in either order, and life goes on in between.
   if rng.below(4) == 0 { session.disconnect(DeviceId(me)) }
-  session.connect(pad_5, any_pad(edit rng, "mine"))
+  session.connect(pad_5, pad_with_serial(edit rng, "mine"))
   match rng.below(8) {
     0 => session.disconnect(DeviceId(1 + rng.below(count)))
-    1 => session.connect(pad_6, any_pad(edit rng, ""))
+    1 => session.connect(pad_6, pad_with_serial(edit rng, ""))
     2 => _ = tap(edit session, pad_5)
     3 => session.leave(me)
     4 => session.assign(me, Controller { id: board, part: :left_half })

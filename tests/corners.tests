@@ -1,17 +1,16 @@
 // Sessions in which several rules meet, and the answer may surprise a game.
-import controllers { Controller, Device, DeviceId, Input, Session }
-import ./helpers { board, generic_pad, heard, joins, keyboard, left_key, pad_1, pad_2, pad_3 }
-import ./helpers { pad_4, plug, sony_pad, tap, two_players, unplug }
+import controllers { Input }
+import ./helpers {
+  board, generic_pad, heard, joins, keyboard, left_half, left_key, on, pad_1, pad_2, pad_3, pad_4,
+  pedals, playing_on, plug, sony_pad, tap, two_players, unplug, xbox_pad,
+}
 
 const full_throttle: Input = :moved(:right_trigger, 32767)
 const no_throttle: Input = :moved(:right_trigger, 0)
-const pedals = generic_pad("pedals")
-const xbox = Device { kind: :gamepad(:xbox), model: "M" }
-
-fn on(id: DeviceId) -> Controller { Controller { id } }
+const xbox = xbox_pad(model: "M")
 
 test "another player's release comes during a pause, and isn't sent again afterward" {
-  var session = two_players([])
+  var session = two_players()
   session.report(pad_2, full_throttle)
   session.open_menu(1)
   _ = session.take_events()
@@ -22,7 +21,7 @@ test "another player's release comes during a pause, and isn't sent again afterw
 }
 
 test "after a swap in the menu, only its owner's throttle is sent again" {
-  var session = two_players([])
+  var session = two_players()
   for id in [pad_1, pad_2] { session.report(id, full_throttle) }
   session.open_menu(1)
   _ = session.take_events()
@@ -35,7 +34,7 @@ test "after a swap in the menu, only its owner's throttle is sent again" {
 }
 
 test "learning a connected pad's serial counts as a disconnect, and may need a claim" {
-  var session = two_players([])
+  var session = two_players()
   _ = unplug(edit session, [pad_2])
   expect plug(edit session, pad_1, sony_pad("A"))
     == [:missing(1), :pause_requested(1, :disconnected), :claim_needed(on(pad_1), [1, 2])]
@@ -58,7 +57,6 @@ test "a lost extra with no hints takes another player's spare, until it's detach
 }
 
 test "answering a keyboard's claim for a player who only lost an extra moves them to it" {
-  left_half = Controller { id: board, part: :left_half }
   var session = two_players([(1, pedals)])
   session.connect(board, keyboard)
   _ = unplug(edit session, [pad_3, pad_2])
@@ -85,7 +83,7 @@ test "a spare's claim that's left with just a lost extra stops it joining, until
 }
 
 test "a swap that corrects an answer leaves a player waiting for the other's pad" {
-  var session = two_players([], sony_pad("A"), sony_pad("B"))
+  var session = playing_on([sony_pad("A"), sony_pad("B")])
   _ = unplug(edit session, [pad_1, pad_2])
   expect plug(edit session, pad_3, sony_pad()) == [:claim_needed(on(pad_3), [1, 2])]
   session.answer_claim(on(pad_3), 2)
@@ -98,10 +96,7 @@ test "a swap that corrects an answer leaves a player waiting for the other's pad
 }
 
 test "a press on a lone player's second connection switches them to it, and so comes twice" {
-  var session = Session.new()
-  session.connect(pad_1, sony_pad("A"))
-  _ = tap(edit session, pad_1)
-  session.set_joining(:closed)
+  var session = playing_on([sony_pad("A")])
   expect plug(edit session, pad_2, sony_pad("A")) == []
 
   expect heard(edit session, pad_1, :pressed(:south)) == [:input(1, :pressed(:south))]

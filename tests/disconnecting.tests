@@ -56,7 +56,7 @@ test "a button that came up while the window had no focus works the next time" {
 
 test "a device that's reported twice stays with its player" {
   var session = with_players(2)
-  session.connect(pad_1, xbox_pad)
+  session.connect(pad_1, xbox_pad())
   expect session.take_events() == []
 }
 

@@ -8,8 +8,8 @@ import ./helpers { keyboard, left_key, pick, right_key, xbox_pad }
 
 // The real devices in the room. The first two pairs can't be told apart.
 const hardware: List<Device> = [
-  xbox_pad,
-  xbox_pad,
+  xbox_pad(),
+  xbox_pad(),
   keyboard,
   keyboard,
   Device { kind: :gamepad(:playstation), serial: "1", model: "sony" },

@@ -1,4 +1,6 @@
-import controllers { Button, Device, DeviceId, Event, Input, Player, Session, Settings, Style }
+// The devices, sessions and moves that the tests share.
+import controllers { Button, Controller, Device, DeviceId, Event, Input, Kind, Player, Session }
+import controllers { Settings, Style }
 import random { Rng }
 import ../keys
 
@@ -11,81 +13,62 @@ pub const pad_5 = DeviceId(5)
 pub const pad_6 = DeviceId(6)
 pub const board = DeviceId(40)
 
-pub const xbox_pad = Device { kind: :gamepad(:xbox) }
-pub const keyboard = Device { kind: :keyboard }
-
+pub const left_half = Controller { id: board, part: :left_half }
+pub const right_half = Controller { id: board, part: :right_half }
 pub const left_key: Button = :key(keys.letter('w'))
 pub const right_key: Button = :key(keys.up_arrow)
 
-// Presses and releases a button, and returns all the events that were waiting.
-pub fn tap(edit session: Session, id: DeviceId, button: Button = :south) -> List<Event> {
-  session.report(id, :pressed(button))
-  session.report(id, :released(button))
-  session.take_events()
+// The controller that's all of a pad.
+pub fn on(id: DeviceId) -> Controller { Controller { id } }
+
+pub const keyboard = Device { kind: :keyboard }
+pub const pedals = generic_pad("pedals")
+
+// An Xbox pad, with no hints unless they're given.
+pub fn xbox_pad(serial: Str = "", model: Str = "", socket: Str = "") -> Device {
+  Device { kind: :gamepad(:xbox), serial, model, socket }
 }
 
-// Reports input, and returns all the events that were waiting.
-pub fn heard(edit session: Session, id: DeviceId, input: Input) -> List<Event> {
-  session.report(id, input)
-  session.take_events()
+// A PlayStation pad, of model "M" unless another is given.
+pub fn sony_pad(serial: Str = "", model: Str = "M", socket: Str = "") -> Device {
+  Device { kind: :gamepad(:playstation), serial, model, socket }
 }
 
-// A session with a keyboard and three identical pads, of which the first few have joined.
+// A pad of no known family, such as a wheel, a shifter or pedals.
+pub fn generic_pad(model: Str = "") -> Device { Device { kind: :gamepad(:generic), model } }
+
+// A device of one of these kinds. Its hints are often blank, and often match another's.
+pub fn any_device(edit rng: Rng, kinds: [Kind]) -> Device {
+  hints = ["", "", "a", "b"]
+  Device {
+    kind: pick(edit rng, kinds),
+    serial: pick(edit rng, hints),
+    model: pick(edit rng, hints),
+    socket: pick(edit rng, hints),
+  }
+}
+
+pub fn pick<T: Copy>(edit rng: Rng, choices: [T]) -> T { choices[rng.below(choices.size)] }
+
+// A lobby with a keyboard and three identical Xbox pads, of which the first few have joined.
 pub fn with_players(count: Int, settings: Settings = Settings {}) -> Session {
   var session = Session.new(settings)
   session.connect(board, keyboard)
   for index, id in [pad_1, pad_2, pad_3] {
-    session.connect(id, xbox_pad)
+    session.connect(id, xbox_pad())
     if index < count { _ = tap(edit session, id) }
   }
 
   session
 }
 
-// The events of a player's joining.
-pub fn joins(player: Player, style: Style = :gamepad(:xbox)) -> List<Event> {
-  [:joined(player), :style_changed(player, style)]
-}
-
-pub fn pick<T: Copy>(edit rng: Rng, choices: [T]) -> T { choices[rng.below(choices.size)] }
-
-pub fn is_in_either_order(events: [Event], a: Event, b: Event) -> Bool {
-  events == [a, b] or events == [b, a]
-}
-
-// A PlayStation pad.
-pub fn sony_pad(serial: Str = "", model: Str = "M", socket: Str = "") -> Device {
-  Device { kind: :gamepad(:playstation), serial, model, socket }
-}
-
-// Player 1 has pad 3 as an extra, and joining is closed.
-pub fn with_an_extra(players: Int, extra: Device = sony_pad()) -> Session {
+// A player has joined on each of these devices, and joining is closed. The extras are pads 3 and
+// up, so there's only room for them with one or two players.
+pub fn playing_on(devices: [Device], extras: [(Player, Device)] = []) -> Session {
   var session = Session.new()
-  for id in [pad_1, pad_2][..players] {
-    session.connect(id, sony_pad())
-    _ = tap(edit session, id)
-  }
-
-  session.set_joining(:closed)
-  session.connect(pad_3, extra)
-  session.attach(1, pad_3)
-  _ = session.take_events()
-  session
-}
-
-// A pad of no known family, such as a wheel, a shifter or pedals.
-pub fn generic_pad(model: Str = "") -> Device { Device { kind: :gamepad(:generic), model } }
-
-// Players 1 and 2 are on pads 1 and 2, and joining is closed. The extras are pads 3 and up.
-pub fn two_players(
-  extras: [(Player, Device)],
-  first: Device = sony_pad(),
-  second: Device = sony_pad(),
-) -> Session {
-  var session = Session.new()
-  for (id, device) in [(pad_1, first), (pad_2, second)] {
-    session.connect(id, device)
-    _ = tap(edit session, id)
+  for index, device in devices {
+    session.connect(DeviceId(1 + index), device)
+    _ = tap(edit session, DeviceId(1 + index))
   }
 
   session.set_joining(:closed)
@@ -98,6 +81,20 @@ pub fn two_players(
   session
 }
 
+// The same with two players, who are on identical PlayStation pads unless others are given.
+pub fn two_players(
+  extras: [(Player, Device)] = [],
+  first: Device = sony_pad(),
+  second: Device = sony_pad(),
+) -> Session {
+  playing_on([first, second], extras)
+}
+
+// One or two players are on identical PlayStation pads, and pad 3 is player 1's extra.
+pub fn with_an_extra(players: Int, extra: Device = sony_pad()) -> Session {
+  playing_on(List.filled(players, sony_pad()), [(1, extra)])
+}
+
 // Connects a device, and returns all the events that were waiting.
 pub fn plug(edit session: Session, id: DeviceId, device: Device) -> List<Event> {
   session.connect(id, device)
@@ -108,4 +105,25 @@ pub fn plug(edit session: Session, id: DeviceId, device: Device) -> List<Event> 
 pub fn unplug(edit session: Session, ids: [DeviceId]) -> List<Event> {
   for id in ids { session.disconnect(id) }
   session.take_events()
+}
+
+// Reports input, and returns all the events that were waiting.
+pub fn heard(edit session: Session, id: DeviceId, input: Input) -> List<Event> {
+  session.report(id, input)
+  session.take_events()
+}
+
+// Presses and releases a button, and returns all the events that were waiting.
+pub fn tap(edit session: Session, id: DeviceId, button: Button = :south) -> List<Event> {
+  session.report(id, :pressed(button))
+  heard(edit session, id, :released(button))
+}
+
+// The events of a player's joining.
+pub fn joins(player: Player, style: Style = :gamepad(:xbox)) -> List<Event> {
+  [:joined(player), :style_changed(player, style)]
+}
+
+pub fn is_in_either_order(events: [Event], a: Event, b: Event) -> Bool {
+  events == [a, b] or events == [b, a]
 }

@@ -1,11 +1,15 @@
 // Pads come and go with unchanged hints, and every claim is answered truly. The test knows whose
 // each pad really is, so it needs none of the rules for matching one.
-import controllers { Controller, Device, DeviceId, Family, Player, Session }
+import controllers { Controller, Device, DeviceId, Kind, Player, Session }
 import random { Rng }
-import ./helpers { pick }
+import ./helpers { any_device }
 
-const families: List<Family> = [:generic, :generic, :xbox, :playstation]
-const hints: List<Text> = ["", "", "a", "b"]
+const kinds: List<Kind> = [
+  :gamepad(:generic),
+  :gamepad(:generic),
+  :gamepad(:xbox),
+  :gamepad(:playstation),
+]
 
 data Pad { id: DeviceId, device: Device, player: Player }
 
@@ -21,7 +25,8 @@ fn Room.new(edit rng: Rng) -> Room {
   var room = Room {}
   for number in 1..=1 + rng.below(4) {
     for index in 0..=rng.below(4) {
-      pad = Pad { id: DeviceId(room.pads.size), device: any_pad(edit rng), player: Player(number) }
+      device = any_device(edit rng, kinds)
+      pad = Pad { id: DeviceId(room.pads.size), device, player: Player(number) }
       room.session.connect(pad.id, pad.device)
       if index == 0 {
         expect room.session.join(Controller { id: pad.id }) == pad.player
@@ -35,15 +40,6 @@ fn Room.new(edit rng: Rng) -> Room {
   }
 
   room
-}
-
-fn any_pad(edit rng: Rng) -> Device {
-  Device {
-    kind: :gamepad(pick(edit rng, families)),
-    serial: pick(edit rng, hints),
-    model: pick(edit rng, hints),
-    socket: pick(edit rng, hints),
-  }
 }
 
 fn Room.holder(self, pad: Pad) -> Player? { @session.owner(pad.id, :button(:south)) }

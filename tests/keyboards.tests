@@ -1,12 +1,9 @@
 import controllers { Controller, Event, Player, Session, Settings }
 import ../keys
 import ./helpers {
-  board, heard, joins, keyboard, left_key, pad_1, pad_2, pad_3, right_key, sony_pad, tap,
+  board, heard, joins, keyboard, left_half, left_key, pad_1, pad_2, pad_3, plug, right_half,
+  right_key, sony_pad, tap, two_players, unplug, with_players,
 }
-import ./helpers { plug, two_players, unplug, with_players }
-
-const left_half = Controller { id: board, part: :left_half }
-const right_half = Controller { id: board, part: :right_half }
 
 test "two players share a keyboard" {
   var session = with_players(0)

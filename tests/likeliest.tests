@@ -1,12 +1,12 @@
 // Which of its player's lost devices a returning pad is taken for.
 import controllers { Controller, Device, Session }
 import ./helpers {
-  generic_pad, pad_1, pad_2, pad_3, pad_4, pad_5, pad_6, plug, sony_pad, tap, two_players, unplug,
+  generic_pad, pad_1, pad_2, pad_3, pad_4, pad_5, pad_6, pedals, plug, sony_pad, tap, two_players,
+  unplug,
 }
 
 const nameless = generic_pad()
 const shifter = generic_pad("shifter")
-const pedals = generic_pad("pedals")
 
 // Player 1 has lost three extras, and all but the shifter are back.
 fn waiting_for_the_shifter() -> Session {

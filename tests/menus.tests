@@ -45,7 +45,7 @@ test "the menu passes on when its owner goes, and isn't snatched back" {
   session.open_menu(1)
   session.disconnect(pad_1)
   expect session.menu_owner() == 2
-  session.connect(pad_1, xbox_pad)
+  session.connect(pad_1, xbox_pad())
   expect session.menu_owner() == 2
   session.leave(2)
   expect session.menu_owner() == 1
@@ -63,7 +63,7 @@ test "with nobody present, the menu waits for the first to return" {
   session.disconnect(pad_1)
   session.open_menu(1)
   expect session.is_menu_open() and session.menu_owner() is none
-  session.connect(pad_1, xbox_pad)
+  session.connect(pad_1, xbox_pad())
   expect session.take_events().last() == :menu_owner_changed(1)
 }
 
@@ -109,7 +109,7 @@ test "an axis isn't resumed after release_all, or from an earlier connection" {
     session.release_all()
   } else {
     session.disconnect(pad_1)
-    session.connect(pad_1, xbox_pad)
+    session.connect(pad_1, xbox_pad())
   }
 
   _ = session.take_events()

@@ -1,25 +1,18 @@
 import controllers { Controller, Device, DeviceId, Family, Player, Session }
-import ./helpers { board, keyboard, left_key, pad_1, pad_2, pad_3, right_key, tap, with_players }
-import ./helpers { xbox_pad }
+import ./helpers {
+  board, keyboard, left_key, pad_1, pad_2, pad_3, playing_on, right_key, tap, unplug, with_players,
+  xbox_pad,
+}
 
 const back = DeviceId(50)
 const returning = Controller { id: back }
 
 // Each of these devices has been a player's, in order, and has disconnected.
 fn after_losing(devices: [Device]) -> Session {
-  var session = Session.new()
-  for index, device in devices {
-    session.connect(DeviceId(1 + index), device)
-    _ = tap(edit session, DeviceId(1 + index))
-  }
-
-  for number in 1..=devices.size { session.disconnect(DeviceId(number)) }
-  _ = session.take_events()
+  var session = playing_on(devices)
+  session.set_joining(:any_button)
+  _ = unplug(edit session, List.filled_by(devices.size, index => DeviceId(1 + index)))
   session
-}
-
-fn pad(serial: Str = "", model: Str = "", socket: Str = "") -> Device {
-  Device { kind: :gamepad(:xbox), serial, model, socket }
 }
 
 test "the only missing pad goes back to its player, even with no hints" {
@@ -29,18 +22,18 @@ test "the only missing pad goes back to its player, even with no hints" {
   _ = session.take_events()
 
   id = each(pad_2, back)
-  session.connect(id, xbox_pad)
+  session.connect(id, xbox_pad())
   expect tap(edit session, id)
     == [:returned(2), :input(2, :pressed(:south)), :input(2, :released(:south))]
 }
 
 test "a serial or a model tells two missing pads apart" {
   (first, second) = each(
-    (pad(serial: "1"), pad(serial: "2")),
-    (pad(), pad(serial: "2")),
-    (pad(model: "old"), pad(model: "new")),
-    (pad("0", "old"), pad("0", "new")),
-    (Device { kind: :gamepad(:nintendo) }, pad()),
+    (xbox_pad(serial: "1"), xbox_pad(serial: "2")),
+    (xbox_pad(), xbox_pad(serial: "2")),
+    (xbox_pad(model: "old"), xbox_pad(model: "new")),
+    (xbox_pad("0", "old"), xbox_pad("0", "new")),
+    (Device { kind: :gamepad(:nintendo) }, xbox_pad()),
   )
 
   var session = after_losing([first, second])
@@ -50,11 +43,11 @@ test "a serial or a model tells two missing pads apart" {
 
 test "a pad that could be either player's needs a claim" {
   (first, second, found, named): (Device, Device, Device, List<Player>) = each(
-    (pad(), pad(), pad(), [1, 2]),
-    (pad("clone", "x"), pad("clone", "x"), pad("clone", "x"), [1, 2]),
-    (pad("1", "x"), pad("2", "x"), pad(model: "x"), [1, 2]),
-    (pad(), pad(model: "x"), pad(model: "x"), [2, 1]),
-    (Device { kind: :gamepad(:generic) }, pad(), pad(), [2, 1]),
+    (xbox_pad(), xbox_pad(), xbox_pad(), [1, 2]),
+    (xbox_pad("clone", "x"), xbox_pad("clone", "x"), xbox_pad("clone", "x"), [1, 2]),
+    (xbox_pad("1", "x"), xbox_pad("2", "x"), xbox_pad(model: "x"), [1, 2]),
+    (xbox_pad(), xbox_pad(model: "x"), xbox_pad(model: "x"), [2, 1]),
+    (Device { kind: :gamepad(:generic) }, xbox_pad(), xbox_pad(), [2, 1]),
   )
 
   var session = after_losing([first, second])
@@ -64,20 +57,21 @@ test "a pad that could be either player's needs a claim" {
 }
 
 test "a socket orders the candidates, and doesn't decide" {
-  var session = after_losing([pad(socket: "1"), pad(socket: "2"), pad(model: "other")])
-  session.connect(back, pad(model: "x", socket: "2"))
+  var session =
+    after_losing([xbox_pad(socket: "1"), xbox_pad(socket: "2"), xbox_pad(model: "other")])
+  session.connect(back, xbox_pad(model: "x", socket: "2"))
   expect session.take_events() == [:claim_needed(returning, [2, 1])]
 }
 
 test "a pad that comes back on a cable is known by its serial" {
-  var session = after_losing([pad("1", "radio"), pad("2", "radio")])
-  session.connect(back, pad("2", "cable"))
+  var session = after_losing([xbox_pad("1", "radio"), xbox_pad("2", "radio")])
+  session.connect(back, xbox_pad("2", "cable"))
   expect session.take_events() == [:returned(2)]
 }
 
 test "a stranger's device isn't given to a missing player" {
-  var session = after_losing([pad("1", "x")])
-  session.connect(back, each(pad("2", "x"), pad(model: "y"), keyboard))
+  var session = after_losing([xbox_pad("1", "x")])
+  session.connect(back, each(xbox_pad("2", "x"), xbox_pad(model: "y"), keyboard))
   expect session.take_events() == []
 }
 
@@ -103,15 +97,15 @@ test "another family rules a pad out, unless it was called generic either time" 
 }
 
 test "a pad that comes back as generic could be any family's" {
-  var session = after_losing([pad(), Device { kind: :gamepad(:nintendo) }])
+  var session = after_losing([xbox_pad(), Device { kind: :gamepad(:nintendo) }])
   session.connect(back, Device { kind: :gamepad(:generic) })
   expect session.take_events() == [:claim_needed(returning, [1, 2])]
 }
 
 test "answering one claim narrows the other, and doesn't settle it" {
-  var session = after_losing([pad(), pad()])
-  session.connect(pad_3, pad())
-  session.connect(back, pad())
+  var session = after_losing([xbox_pad(), xbox_pad()])
+  session.connect(pad_3, xbox_pad())
+  session.connect(back, xbox_pad())
   _ = session.take_events()
 
   session.assign(2, Controller { id: pad_3 })
@@ -121,12 +115,12 @@ test "answering one claim narrows the other, and doesn't settle it" {
 
 test "a pad that's back before it's reported gone can be claimed by its player" {
   var session = with_players(2)
-  session.connect(pad_3, pad("3", "radio"))
+  session.connect(pad_3, xbox_pad("3", "radio"))
   _ = tap(edit session, pad_3)
   session.disconnect(pad_1)
   session.disconnect(pad_2)
 
-  session.connect(back, pad("3", "radio"))
+  session.connect(back, xbox_pad("3", "radio"))
   _ = tap(edit session, back)
   session.disconnect(pad_3)
   expect session.take_events().last() == :claim_needed(returning, [3, 1, 2])

@@ -1,11 +1,9 @@
-import controllers { Controller, Device }
-import ./helpers { board, joins, left_key, pad_1, pad_3, tap, with_players }
-
-const sony_pad = Device { kind: :gamepad(:playstation) }
+import controllers { Controller }
+import ./helpers { board, joins, left_key, pad_1, pad_3, sony_pad, tap, with_players }
 
 test "each player sees their own pad's pictures, even while it's gone" {
   var session = with_players(1)
-  session.connect(pad_3, sony_pad)
+  session.connect(pad_3, sony_pad(model: ""))
   expect tap(edit session, pad_3) == joins(2, :gamepad(:playstation))
 
   session.disconnect(pad_3)
@@ -23,7 +21,7 @@ test "the pictures follow a lone player, and change before the press arrives" {
 
 test "the pictures follow a player to a spare" {
   var session = with_players(2)
-  session.connect(pad_3, sony_pad)
+  session.connect(pad_3, sony_pad(model: ""))
   session.disconnect(pad_1)
   _ = session.take_events()
   session.assign(1, Controller { id: pad_3 })

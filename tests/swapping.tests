@@ -1,24 +1,13 @@
 // Two players can trade their main controllers, whether they're present or missing.
-import controllers { Button, Controller, Device, Event, Session }
+import controllers { Button, Controller, Event, Session }
 import ../keys
-import ./helpers { board, heard, is_in_either_order, keyboard, left_key, pad_1, pad_2, pad_3 }
-import ./helpers { pad_4, pad_5, right_key, sony_pad, tap }
-
-const xbox = Device { kind: :gamepad(:xbox), model: "X" }
-const both_switched: List<Event> = [:switched(1), :switched(2)]
-
-// Player 1 is on pad 1, player 2 is on pad 2, and joining is closed.
-fn two_players(second: Device = sony_pad()) -> Session {
-  var session = Session.new()
-  for (id, device) in [(pad_1, sony_pad()), (pad_2, second)] {
-    session.connect(id, device)
-    _ = tap(edit session, id)
-  }
-
-  session.set_joining(:closed)
-  _ = session.take_events()
-  session
+import ./helpers {
+  board, heard, is_in_either_order, keyboard, left_key, pad_1, pad_2, pad_3, pad_4, pad_5,
+  right_key, sony_pad, tap, two_players, xbox_pad,
 }
+
+const xbox = xbox_pad(model: "X")
+const both_switched: List<Event> = [:switched(1), :switched(2)]
 
 // Swaps players 1 and 2, in either order, and returns just the events of that.
 fn swapped(edit session: Session) -> List<Event> {
@@ -43,7 +32,7 @@ test "a swap corrects a claim that was answered wrongly" {
 }
 
 test "both controllers let go first, and the pictures follow them" {
-  var session = two_players(xbox)
+  var session = two_players(second: xbox)
   session.report(pad_1, :pressed(:south))
   session.report(pad_2, :moved(:left_x, 15_000))
 
@@ -104,7 +93,7 @@ test "the menu's owner drives it from the controller that they get" {
 }
 
 test "a missing player hands over the controller that they were waiting for" {
-  var session = two_players(xbox)
+  var session = two_players(second: xbox)
   session.disconnect(pad_2)
 
   expect swapped(edit session) == [
@@ -121,7 +110,7 @@ test "a missing player hands over the controller that they were waiting for" {
 }
 
 test "two missing players swap what they're waiting for" {
-  var session = two_players(xbox)
+  var session = two_players(second: xbox)
   session.disconnect(pad_1)
   session.disconnect(pad_2)
 
@@ -190,7 +179,7 @@ test "a lost extra stays with its player, and keeps them on a claim" {
 }
 
 test "a missing player whom the hints left out of a claim is added by a swap with another" {
-  var session = two_players(xbox)
+  var session = two_players(second: xbox)
   session.connect(pad_3, sony_pad())
   expect session.join(Controller { id: pad_3 }) == 3
   for id in [pad_1, pad_2, pad_3] { session.disconnect(id) }
@@ -214,7 +203,7 @@ test "a shared keyboard that was lost comes back with its halves swapped" {
 }
 
 test "a pad's second connection goes to the player who has that pad now" {
-  var session = two_players(sony_pad("A"))
+  var session = two_players(second: sony_pad("A"))
   session.connect(pad_3, sony_pad("A"))
   expect swapped(edit session) == both_switched
 
