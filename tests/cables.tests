@@ -2,11 +2,11 @@
 import controllers { Controller, Device, DeviceId, Family, Kind, Player, Session }
 import random { Rng }
 import ./helpers {
-  any_device, board, keyboard, pad_1, pad_2, pad_3, pad_4, pad_5, pad_6, pick, playing_on, sony_pad,
-  tap, unplug,
+  any_device, board, keyboard, left_half, on, pad_1, pad_2, pad_3, pad_4, pad_5, pad_6, pick,
+  playing_on, plug, sony_pad, tap, unplug,
 }
 
-const cable = Controller { id: pad_3 }
+const cable = on(pad_3)
 
 // Player 1 has pad 1, and player 2 had pad 2, which has died.
 fn after_a_loss(mine: Device, theirs: Device) -> Session {
@@ -17,37 +17,32 @@ fn after_a_loss(mine: Device, theirs: Device) -> Session {
 
 test "a pad that's plugged in stays with its player, though a lookalike is lost" {
   var session = after_a_loss(sony_pad("A"), sony_pad())
-  session.connect(pad_3, sony_pad("A"))
-  expect session.take_events() == [] and session.free_controllers() == [cable]
+  expect plug(edit session, pad_3, sony_pad("A")) == [] and session.free_controllers() == [cable]
 
-  session.disconnect(pad_1)
-  expect session.take_events() == [:missing(1), :pause_requested(1, :disconnected), :returned(1)]
+  expect unplug(edit session, [pad_1])
+    == [:missing(1), :pause_requested(1, :disconnected), :returned(1)]
   expect session.controller_of(1) == cable
   expect session.missing_players() == [2] and session.claims().is_empty()
 }
 
 test "a pad that a cable turns into the model of another lost one needs a claim" {
   var session = after_a_loss(sony_pad("A"), sony_pad(model: "N"))
-  session.connect(pad_3, sony_pad("A", "N"))
-  expect session.take_events() == []
+  expect plug(edit session, pad_3, sony_pad("A", "N")) == []
 
-  session.disconnect(pad_1)
-  expect session.take_events()
+  expect unplug(edit session, [pad_1])
     == [:missing(1), :pause_requested(1, :disconnected), :claim_needed(cable, [1, 2])]
   expect session.missing_players() == [1, 2]
 }
 
 test "a serial that a missing player lost too is a returning pad's" {
   var session = after_a_loss(sony_pad("0"), sony_pad("0"))
-  session.connect(pad_3, sony_pad("0"))
-  expect session.take_events() == [:returned(2)]
+  expect plug(edit session, pad_3, sony_pad("0")) == [:returned(2)]
 }
 
 test "a serial that two connected pads have, or only a free one, is a returning pad's" {
   var session = after_a_loss(sony_pad(each("0", "A")), sony_pad())
   session.connect(pad_4, sony_pad("0", "N"))
-  session.connect(pad_3, sony_pad("0"))
-  expect session.take_events() == [:returned(2)]
+  expect plug(edit session, pad_3, sony_pad("0")) == [:returned(2)]
 }
 
 test "a keyboard has no second connection" {
@@ -79,8 +74,7 @@ test "a second connection isn't matched while its claim is open" {
 
   is_dismissed = each(true, false)
   if is_dismissed { session.dismiss_claim(cable) }
-  session.disconnect(pad_1)
-  expect session.take_events().last()
+  expect unplug(edit session, [pad_1]).last()
     == if is_dismissed { :returned(1) } else { :claim_needed(cable, [1, 2]) }
 }
 
@@ -88,15 +82,13 @@ test "a second connection stays free if nobody holds the first when it goes" {
   var session = after_a_loss(sony_pad("A"), sony_pad())
   session.connect(pad_3, sony_pad("A"))
   session.leave(1)
-  session.disconnect(pad_1)
-  expect session.take_events() == [:left(1)] and session.free_controllers() == [cable]
+  expect unplug(edit session, [pad_1]) == [:left(1)] and session.free_controllers() == [cable]
 }
 
 test "a pad that takes a second connection's id isn't matched in its stead" {
   var session = after_a_loss(sony_pad("A"), sony_pad("B"))
   session.connect(pad_3, sony_pad("A"))
-  session.connect(pad_3, sony_pad())
-  expect session.take_events() == [:returned(2)]
+  expect plug(edit session, pad_3, sony_pad()) == [:returned(2)]
 
   session.disconnect(pad_1)
   expect session.missing_players() == [1] and session.controller_of(2) == cable
@@ -107,8 +99,7 @@ test "the first connection lets go, and passes the menu on, before the second ta
   session.connect(pad_2, sony_pad())
   session.open_menu(1)
   session.report(pad_1, :pressed(:south))
-  session.connect(pad_3, sony_pad("A"))
-  _ = session.take_events()
+  _ = plug(edit session, pad_3, sony_pad("A"))
 
   if each(true, false) { session.disconnect(pad_1) } else { session.connect(pad_1, keyboard) }
   expect session.take_events() == [
@@ -149,7 +140,7 @@ test "plugging in a pad with its own serial never gives it another's place" (see
     1 => session.connect(pad_6, pad_with_serial(edit rng, ""))
     2 => _ = tap(edit session, pad_5)
     3 => session.leave(me)
-    4 => session.assign(me, Controller { id: board, part: :left_half })
+    4 => session.assign(me, left_half)
     else => {}
   }
 
@@ -162,7 +153,5 @@ test "plugging in a pad with its own serial never gives it another's place" (see
 
   owner = session.owner(pad_5, :button(:south))
   expect owner is none or owner == me
-  if had_first and owner is none {
-    expect (session.claims().get(Controller { id: pad_5 }) else []).has(me)
-  }
+  if had_first and owner is none { expect (session.claims().get(on(pad_5)) else []).has(me) }
 }

@@ -1,13 +1,14 @@
 import controllers { Controller, DeviceId, Session, Settings }
-import ./helpers { board, joins, pad_1, pad_2, pad_3, tap, with_players }
+import ./helpers {
+  board, joins, left_half, on, pad_1, pad_2, pad_3, right_half, tap, unplug, with_players,
+}
 
-const spare = Controller { id: pad_3 }
+const spare = on(pad_3)
 
 // Player 2 is missing, and someone has pressed a button on the spare pad.
 fn asking(settings: Settings = Settings {}) -> Session {
   var session = with_players(2, settings)
-  session.disconnect(pad_2)
-  _ = session.take_events()
+  _ = unplug(edit session, [pad_2])
   expect tap(edit session, pad_3) == [:claim_needed(spare, [2])]
   session
 }
@@ -29,15 +30,13 @@ test "a spare drives its own prompt, and the press that answers doesn't reach th
 
 test "a player who goes missing later may claim the spare too" {
   var session = asking()
-  session.disconnect(pad_1)
-  expect session.take_events()
+  expect unplug(edit session, [pad_1])
     == [:missing(1), :pause_requested(1, :disconnected), :claim_needed(spare, [1, 2])]
 }
 
 test "a stick on a spare raises no claim" {
   var session = with_players(2)
-  session.disconnect(pad_2)
-  _ = session.take_events()
+  _ = unplug(edit session, [pad_2])
   session.report(pad_3, :moved(:left_x, 0))
   session.report(pad_3, :moved(:left_x, 32767))
   expect session.take_events() == []
@@ -67,7 +66,7 @@ test "a refused answer changes nothing" {
   var session = asking(Settings { max_players: 2 })
   expect session.join(spare) fails :full
   expect session.assign(3, spare) fails :no_such_player
-  expect session.assign(2, Controller { id: pad_1 }) fails :controller_taken
+  expect session.assign(2, on(pad_1)) fails :controller_taken
   expect session.assign(2, Controller { id: DeviceId(99) }) fails :no_such_controller
   expect session.assign(2, Controller { id: pad_3, part: :left_half }) fails :no_such_controller
   expect session.assign(2, Controller { id: board }) fails :no_such_controller
@@ -79,11 +78,7 @@ test "the game can move a player to a free controller" {
   session.assign(1, spare)
   session.assign(1, spare)
   expect session.take_events() == [:switched(1)]
-  expect session.free_controllers() == [
-    Controller { id: board, part: :left_half },
-    Controller { id: board, part: :right_half },
-    Controller { id: pad_1 },
-  ]
+  expect session.free_controllers() == [left_half, right_half, on(pad_1)]
 }
 
 test "events can be printed, for a game's log" {

@@ -1,5 +1,5 @@
 import controllers { Settings }
-import ./helpers { keyboard, pad_1, pad_2, pad_3, tap, with_players, xbox_pad }
+import ./helpers { heard, keyboard, pad_1, pad_2, pad_3, plug, tap, unplug, with_players, xbox_pad }
 
 test "a disconnect releases what that device held, and then asks to pause" {
   var session = with_players(2)
@@ -9,8 +9,7 @@ test "a disconnect releases what that device held, and then asks to pause" {
   session.report(pad_2, :moved(:right_trigger, 32767))
   _ = session.take_events()
 
-  session.disconnect(pad_2)
-  expect session.take_events() == [
+  expect unplug(edit session, [pad_2]) == [
     :input(2, :released(:south)),
     :input(2, :moved(:left_x, 0)),
     :input(2, :moved(:right_trigger, 0)),
@@ -18,22 +17,19 @@ test "a disconnect releases what that device held, and then asks to pause" {
     :pause_requested(2, :disconnected),
   ]
 
-  session.report(pad_1, :released(:north))
-  expect session.take_events() == [:input(1, :released(:north))]
+  expect heard(edit session, pad_1, :released(:north)) == [:input(1, :released(:north))]
 }
 
 test "reports that arrive after a disconnect are ignored" {
   var session = with_players(1)
-  session.disconnect(pad_1)
-  _ = session.take_events()
+  _ = unplug(edit session, [pad_1])
   session.disconnect(pad_1)
   expect tap(edit session, pad_1) == []
 }
 
 test "a device that nobody holds goes without a pause" {
   var session = with_players(2)
-  session.disconnect(pad_3)
-  expect session.take_events() == []
+  expect unplug(edit session, [pad_3]) == []
 }
 
 test "a missing player keeps their place until the game removes them" {
@@ -56,15 +52,13 @@ test "a button that came up while the window had no focus works the next time" {
 
 test "a device that's reported twice stays with its player" {
   var session = with_players(2)
-  session.connect(pad_1, xbox_pad())
-  expect session.take_events() == []
+  expect plug(edit session, pad_1, xbox_pad()) == []
 }
 
 test "a different device under the same id means that the first has gone" {
   var session = with_players(2)
   session.report(pad_1, :pressed(:south))
   _ = session.take_events()
-  session.connect(pad_1, keyboard)
-  expect session.take_events()
+  expect plug(edit session, pad_1, keyboard)
     == [:input(1, :released(:south)), :missing(1), :pause_requested(1, :disconnected)]
 }

@@ -1,7 +1,9 @@
 // A player can have gamepads besides their main controller, and the game sees them all as one.
-import controllers { Controller, Device, Input, Session }
-import ./helpers { board, heard, is_in_either_order, keyboard, pad_1, pad_3, pad_2, pad_4 }
-import ./helpers { sony_pad, tap, with_an_extra }
+import controllers { Device, Input, Session }
+import ./helpers {
+  board, heard, is_in_either_order, keyboard, on, pad_1, pad_2, pad_3, pad_4, sony_pad, tap,
+  with_an_extra,
+}
 
 test "an extra is its player's, and nobody can have it until it's detached" {
   var session = Session.new()
@@ -17,8 +19,8 @@ test "an extra is its player's, and nobody can have it until it's detached" {
   }
 
   expect session.players() == [1] and session.style(1) == :gamepad(:playstation)
-  expect session.assign(1, Controller { id: pad_3 }) fails :controller_taken
-  expect session.join(Controller { id: pad_3 }) fails :controller_taken
+  expect session.assign(1, on(pad_3)) fails :controller_taken
+  expect session.join(on(pad_3)) fails :controller_taken
   expect session.attach(1, pad_1) fails :controller_taken
   session.connect(board, keyboard)
   expect session.attach(1, board) fails :no_such_controller
@@ -32,7 +34,7 @@ test "an extra is its player's, and nobody can have it until it's detached" {
   )
 
   expect events[2..] == [:extra_detached(1, pad_3)]
-  expect session.free_controllers().has(Controller { id: pad_3 })
+  expect session.free_controllers().has(on(pad_3))
 }
 
 test "a refused attachment, a repeated one and detaching a main controller change nothing" {
@@ -51,11 +53,10 @@ test "attaching a pad ends its claim, and leaves a missing player missing" {
   var session = with_an_extra(2)
   session.connect(pad_4, sony_pad())
   session.disconnect(pad_2)
-  expect tap(edit session, pad_4).last() == :claim_needed(Controller { id: pad_4 }, [2])
+  expect tap(edit session, pad_4).last() == :claim_needed(on(pad_4), [2])
 
   session.attach(2, pad_4)
-  expect session.take_events()
-    == [:extra_attached(2, pad_4), :claim_ended(Controller { id: pad_4 })]
+  expect session.take_events() == [:extra_attached(2, pad_4), :claim_ended(on(pad_4))]
   expect session.missing_players() == [2]
 }
 
@@ -64,7 +65,7 @@ test "leaving releases and frees a player's extras, with no event for each" {
   _ = heard(edit session, pad_3, :pressed(:south))
   session.leave(1)
   expect session.take_events() == [:input(1, :released(:south)), :left(1)]
-  expect session.join(Controller { id: pad_3 }) == 1 and session.extras_of(1) == []
+  expect session.join(on(pad_3)) == 1 and session.extras_of(1) == []
 }
 
 test "a button is down from the first press until the last release, and pauses once" {

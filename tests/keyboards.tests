@@ -1,4 +1,4 @@
-import controllers { Controller, Event, Player, Session, Settings }
+import controllers { Event, Player, Session, Settings }
 import ../keys
 import ./helpers {
   board, heard, joins, keyboard, left_half, left_key, pad_1, pad_2, pad_3, plug, right_half,
@@ -9,14 +9,13 @@ test "two players share a keyboard" {
   var session = with_players(0)
   expect tap(edit session, board, right_key) == joins(1, :keyboard(:right_half))
   expect tap(edit session, board, left_key) == joins(2, :keyboard(:left_half))
-  expect session.controller_of(2) == Controller { id: board, part: :left_half }
+  expect session.controller_of(2) == left_half
 
   session.report(board, :pressed(left_key))
   session.report(board, :pressed(right_key))
   expect session.take_events() == [:input(2, :pressed(left_key)), :input(1, :pressed(right_key))]
 
-  session.disconnect(board)
-  expect session.take_events()[..2]
+  expect unplug(edit session, [board])[..2]
     == [:input(2, :released(left_key)), :input(1, :released(right_key))]
   expect session.missing_players() == [1, 2]
 }

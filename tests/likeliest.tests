@@ -1,8 +1,8 @@
 // Which of its player's lost devices a returning pad is taken for.
-import controllers { Controller, Device, Session }
+import controllers { Device, Session }
 import ./helpers {
-  generic_pad, pad_1, pad_2, pad_3, pad_4, pad_5, pad_6, pedals, plug, sony_pad, tap, two_players,
-  unplug,
+  generic_pad, on, pad_1, pad_2, pad_3, pad_4, pad_5, pad_6, pedals, plug, sony_pad, tap,
+  two_players, unplug,
 }
 
 const nameless = generic_pad()
@@ -27,7 +27,7 @@ test "a hub's extras all come back, though one has no model" {
 test "a hub's last extra needs a claim if another player has lost one like it" {
   var session = waiting_for_the_shifter()
   _ = unplug(edit session, [pad_6])
-  expect plug(edit session, pad_4, shifter) == [:claim_needed(Controller { id: pad_4 }, [1, 2])]
+  expect plug(edit session, pad_4, shifter) == [:claim_needed(on(pad_4), [1, 2])]
 }
 
 test "an extra that's plugged in as another model is known by its serial" {
@@ -65,7 +65,7 @@ test "a claim names the player on the earlier step first, whatever the sockets a
   var session = two_players([(1, found)], other, likelier)
   session.detach(pad_3)
   _ = unplug(edit session, [pad_1, pad_2])
-  expect tap(edit session, pad_3) == [:claim_needed(Controller { id: pad_3 }, [2, 1])]
+  expect tap(edit session, pad_3) == [:claim_needed(on(pad_3), [2, 1])]
 }
 
 test "pedals that return first don't take the place of a wheel with no model" {

@@ -1,9 +1,11 @@
 // An extra that disconnects is remembered, so that it can go back to its player.
-import controllers { Controller, Device, DeviceId, Session }
-import ./helpers { heard, joins, pad_1, pad_3, pad_2, pad_4, pad_5, sony_pad, tap, with_an_extra }
+import controllers { Device, DeviceId, Session }
+import ./helpers {
+  heard, joins, on, pad_1, pad_2, pad_3, pad_4, pad_5, plug, sony_pad, tap, unplug, with_an_extra,
+}
 
-const fourth = Controller { id: pad_4 }
-const fifth = Controller { id: pad_5 }
+const fourth = on(pad_4)
+const fifth = on(pad_5)
 
 test "an extra that disconnects lets go of only its own share, and comes back unasked" {
   var session = with_an_extra(1)
@@ -14,8 +16,7 @@ test "an extra that disconnects lets go of only its own share, and comes back un
   expect heard(edit session, pad_3, :moved(:left_x, -30_000))
     == [:input(1, :moved(:left_x, -30_000))]
 
-  session.disconnect(pad_3)
-  expect session.take_events() == [
+  expect unplug(edit session, [pad_3]) == [
     :input(1, :moved(:left_x, 10_000)),
     :extra_lost(1, pad_3),
     :pause_requested(1, :disconnected),
@@ -24,8 +25,8 @@ test "an extra that disconnects lets go of only its own share, and comes back un
   expect session.missing_players() == [] and session.extras_of(1) == []
   expect session.lost_extras_of(1) == [sony_pad()]
 
-  session.connect(pad_4, sony_pad())
-  expect session.take_events() == [:extra_attached(1, pad_4)] and session.lost_extras_of(1) == []
+  expect plug(edit session, pad_4, sony_pad()) == [:extra_attached(1, pad_4)]
+    and session.lost_extras_of(1) == []
 }
 
 test "losing an extra doesn't take the menu from its player" {
@@ -47,13 +48,11 @@ test "an extra stays with a player who switches, and its loss stops nobody joini
   expect session.extras_of(1) == [pad_3]
 
   session.set_joining(:any_button)
-  session.disconnect(pad_3)
-  _ = session.take_events()
+  _ = unplug(edit session, [pad_3])
   expect tap(edit session, pad_1) == joins(2, :gamepad(:playstation))
 
   session.forget_lost_extras(1)
-  session.connect(pad_4, sony_pad())
-  expect session.take_events() == [] and session.free_controllers() == [fourth]
+  expect plug(edit session, pad_4, sony_pad()) == [] and session.free_controllers() == [fourth]
 }
 
 test "losing an extra adds its player to an open claim, and to a later spare's" {
@@ -62,8 +61,7 @@ test "losing an extra adds its player to an open claim, and to a later spare's" 
   session.disconnect(pad_2)
   expect tap(edit session, pad_4).last() == :claim_needed(fourth, [2])
 
-  session.disconnect(pad_3)
-  expect session.take_events()
+  expect unplug(edit session, [pad_3])
     == [:extra_lost(1, pad_3), :pause_requested(1, :disconnected), :claim_needed(fourth, [1, 2])]
   expect tap(edit session, pad_5) == [:claim_needed(fifth, [1, 2])]
 
@@ -76,8 +74,7 @@ test "losing an extra adds its player to an open claim, and to a later spare's" 
 test "a lost extra alone doesn't make a spare need a claim" {
   var session = with_an_extra(2)
   session.connect(pad_4, sony_pad())
-  session.disconnect(pad_3)
-  _ = session.take_events()
+  _ = unplug(edit session, [pad_3])
   expect tap(edit session, pad_4) == []
 }
 
@@ -118,67 +115,53 @@ test "a newcomer doesn't inherit the lost extras of whoever had their number" {
   var session = with_an_extra(2)
   session.disconnect(pad_3)
   session.leave(1)
-  expect session.join(Controller { id: pad_1 }) == 1 and session.lost_extras_of(1) == []
+  expect session.join(on(pad_1)) == 1 and session.lost_extras_of(1) == []
 }
 
 test "a pad that could be my extra or their controller needs a claim" {
   var session = with_an_extra(2)
-  for id in [pad_3, pad_2] { session.disconnect(id) }
-  _ = session.take_events()
-  session.connect(pad_4, sony_pad())
-  expect session.take_events() == [:claim_needed(fourth, [1, 2])]
+  _ = unplug(edit session, [pad_3, pad_2])
+  expect plug(edit session, pad_4, sony_pad()) == [:claim_needed(fourth, [1, 2])]
 
   session.attach(1, pad_4)
   expect session.take_events() == [:extra_attached(1, pad_4), :claim_ended(fourth)]
   expect session.lost_extras_of(1) == []
 
-  session.connect(pad_5, sony_pad())
-  expect session.take_events() == [:returned(2)]
+  expect plug(edit session, pad_5, sony_pad()) == [:returned(2)]
 }
 
 test "a claim names each player once, by the likeliest device that they lost" {
   var session = with_an_extra(2)
   session.connect(pad_5, sony_pad(socket: "S"))
   session.attach(2, pad_5)
-  for id in [pad_1, pad_3, pad_2, pad_5] { session.disconnect(id) }
-  _ = session.take_events()
-  session.connect(pad_4, sony_pad(socket: "S"))
-  expect session.take_events() == [:claim_needed(fourth, [2, 1])]
+  _ = unplug(edit session, [pad_1, pad_3, pad_2, pad_5])
+  expect plug(edit session, pad_4, sony_pad(socket: "S")) == [:claim_needed(fourth, [2, 1])]
 }
 
 test "a missing player's extra still plays, and their main controller comes back first" {
   var session = with_an_extra(2)
-  session.disconnect(pad_1)
-  expect session.take_events() == [:missing(1), :pause_requested(1, :disconnected)]
+  expect unplug(edit session, [pad_1]) == [:missing(1), :pause_requested(1, :disconnected)]
   expect tap(edit session, pad_3) == [:input(1, :pressed(:south)), :input(1, :released(:south))]
   session.open_menu(1)
   expect session.take_events() == [:menu_owner_changed(2)]
 
-  session.disconnect(pad_3)
-  _ = session.take_events()
-  session.connect(pad_4, sony_pad())
-  expect session.take_events() == [:returned(1)]
-  session.connect(pad_5, sony_pad())
-  expect session.take_events() == [:extra_attached(1, pad_5)]
+  _ = unplug(edit session, [pad_3])
+  expect plug(edit session, pad_4, sony_pad()) == [:returned(1)]
+  expect plug(edit session, pad_5, sony_pad()) == [:extra_attached(1, pad_5)]
 }
 
 test "an extra that's known by its serial beats every lookalike, even its own player's" {
   var session = with_an_extra(2, sony_pad("A"))
-  for id in [pad_1, pad_3, pad_2] { session.disconnect(id) }
-  _ = session.take_events()
-  session.connect(pad_4, sony_pad("A"))
-  expect session.take_events() == [:extra_attached(1, pad_4)]
+  _ = unplug(edit session, [pad_1, pad_3, pad_2])
+  expect plug(edit session, pad_4, sony_pad("A")) == [:extra_attached(1, pad_4)]
 }
 
 test "an extra that's plugged in stays with its player, though a lookalike is lost" {
   var session = with_an_extra(2, sony_pad("A"))
-  session.disconnect(pad_2)
-  _ = session.take_events()
-  session.connect(pad_4, sony_pad("A"))
-  expect session.take_events() == [] and session.free_controllers() == [fourth]
+  _ = unplug(edit session, [pad_2])
+  expect plug(edit session, pad_4, sony_pad("A")) == [] and session.free_controllers() == [fourth]
 
-  session.disconnect(pad_3)
-  expect session.take_events()
+  expect unplug(edit session, [pad_3])
     == [:extra_lost(1, pad_3), :pause_requested(1, :disconnected), :extra_attached(1, pad_4)]
   expect session.missing_players() == [2] and session.claims().is_empty()
 }

@@ -1,5 +1,7 @@
-import controllers { Controller, Session, Settings }
-import ./helpers { is_in_either_order, joins, pad_1, pad_2, pad_3, tap, with_players, xbox_pad }
+import controllers { Session, Settings }
+import ./helpers {
+  heard, is_in_either_order, joins, on, pad_1, pad_2, pad_3, plug, tap, with_players, xbox_pad,
+}
 
 test "a pause button asks to pause, and then belongs to the menu" {
   var session = with_players(2)
@@ -63,8 +65,7 @@ test "with nobody present, the menu waits for the first to return" {
   session.disconnect(pad_1)
   session.open_menu(1)
   expect session.is_menu_open() and session.menu_owner() is none
-  session.connect(pad_1, xbox_pad())
-  expect session.take_events().last() == :menu_owner_changed(1)
+  expect plug(edit session, pad_1, xbox_pad()).last() == :menu_owner_changed(1)
 }
 
 // Player 1 paused at full throttle with south down, and has moved the stick in the menu.
@@ -92,8 +93,7 @@ test "closing the menu resumes its owner's axes, and not their buttons" {
     :input(1, :moved(:left_y, -12_000)),
   )
 
-  session.report(pad_1, :moved(:right_trigger, 32767))
-  expect session.take_events() == []
+  expect heard(edit session, pad_1, :moved(:right_trigger, 32767)) == []
 
   session.disconnect(pad_1)
   expect is_in_either_order(
@@ -122,7 +122,7 @@ test "an axis is resumed whatever its kind, even if nobody heard it move" {
   session.report(pad_3, :moved(:other(3), -5))
   session.report(pad_2, :moved(:left_x, 100))
   session.open_menu(1)
-  session.assign(1, Controller { id: pad_3 })
+  session.assign(1, on(pad_3))
   _ = session.take_events()
 
   session.close_menu()
@@ -137,7 +137,7 @@ test "no other change of hands sends an axis again" {
   session.open_menu(1)
   _ = session.take_events()
 
-  session.assign(1, Controller { id: pad_3 })
+  session.assign(1, on(pad_3))
   session.leave(1)
   expect session.take_events()
     == [:switched(1), :input(2, :moved(:left_x, 0)), :left(1), :menu_owner_changed(2)]

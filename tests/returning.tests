@@ -1,7 +1,7 @@
 import controllers { Controller, Device, DeviceId, Family, Player, Session }
 import ./helpers {
-  board, keyboard, left_key, pad_1, pad_2, pad_3, playing_on, right_key, tap, unplug, with_players,
-  xbox_pad,
+  board, keyboard, left_key, on, pad_1, pad_2, pad_3, playing_on, plug, right_key, tap, unplug,
+  with_players, xbox_pad,
 }
 
 const back = DeviceId(50)
@@ -18,8 +18,7 @@ fn after_losing(devices: [Device]) -> Session {
 test "the only missing pad goes back to its player, even with no hints" {
   var session = with_players(2)
   session.report(pad_2, :pressed(:south))
-  session.disconnect(pad_2)
-  _ = session.take_events()
+  _ = unplug(edit session, [pad_2])
 
   id = each(pad_2, back)
   session.connect(id, xbox_pad())
@@ -37,8 +36,7 @@ test "a serial or a model tells two missing pads apart" {
   )
 
   var session = after_losing([first, second])
-  session.connect(back, second)
-  expect session.take_events() == [:returned(2)]
+  expect plug(edit session, back, second) == [:returned(2)]
 }
 
 test "a pad that could be either player's needs a claim" {
@@ -51,28 +49,25 @@ test "a pad that could be either player's needs a claim" {
   )
 
   var session = after_losing([first, second])
-  session.connect(back, found)
-  expect session.take_events() == [:claim_needed(returning, named)]
+  expect plug(edit session, back, found) == [:claim_needed(returning, named)]
   expect session.missing_players() == [1, 2]
 }
 
 test "a socket orders the candidates, and doesn't decide" {
   var session =
     after_losing([xbox_pad(socket: "1"), xbox_pad(socket: "2"), xbox_pad(model: "other")])
-  session.connect(back, xbox_pad(model: "x", socket: "2"))
-  expect session.take_events() == [:claim_needed(returning, [2, 1])]
+  expect plug(edit session, back, xbox_pad(model: "x", socket: "2"))
+    == [:claim_needed(returning, [2, 1])]
 }
 
 test "a pad that comes back on a cable is known by its serial" {
   var session = after_losing([xbox_pad("1", "radio"), xbox_pad("2", "radio")])
-  session.connect(back, xbox_pad("2", "cable"))
-  expect session.take_events() == [:returned(2)]
+  expect plug(edit session, back, xbox_pad("2", "cable")) == [:returned(2)]
 }
 
 test "a stranger's device isn't given to a missing player" {
   var session = after_losing([xbox_pad("1", "x")])
-  session.connect(back, each(xbox_pad("2", "x"), xbox_pad(model: "y"), keyboard))
-  expect session.take_events() == []
+  expect plug(edit session, back, each(xbox_pad("2", "x"), xbox_pad(model: "y"), keyboard)) == []
 }
 
 test "a keyboard is never taken for a pad, even a generic one with the same serial" {
@@ -82,8 +77,7 @@ test "a keyboard is never taken for a pad, even a generic one with the same seri
   (lost, found) = each((gamepad, keys), (keys, gamepad))
 
   var session = after_losing([lost])
-  session.connect(back, found)
-  expect session.take_events() == [] and session.missing_players() == [1]
+  expect plug(edit session, back, found) == [] and session.missing_players() == [1]
 }
 
 test "another family rules a pad out, unless it was called generic either time" {
@@ -98,19 +92,18 @@ test "another family rules a pad out, unless it was called generic either time" 
 
 test "a pad that comes back as generic could be any family's" {
   var session = after_losing([xbox_pad(), Device { kind: :gamepad(:nintendo) }])
-  session.connect(back, Device { kind: :gamepad(:generic) })
-  expect session.take_events() == [:claim_needed(returning, [1, 2])]
+  expect plug(edit session, back, Device { kind: :gamepad(:generic) })
+    == [:claim_needed(returning, [1, 2])]
 }
 
 test "answering one claim narrows the other, and doesn't settle it" {
   var session = after_losing([xbox_pad(), xbox_pad()])
   session.connect(pad_3, xbox_pad())
-  session.connect(back, xbox_pad())
-  _ = session.take_events()
+  _ = plug(edit session, back, xbox_pad())
 
-  session.assign(2, Controller { id: pad_3 })
+  session.assign(2, on(pad_3))
   expect session.take_events()
-    == [:returned(2), :claim_ended(Controller { id: pad_3 }), :claim_needed(returning, [1])]
+    == [:returned(2), :claim_ended(on(pad_3)), :claim_needed(returning, [1])]
 }
 
 test "a pad that's back before it's reported gone can be claimed by its player" {
@@ -122,19 +115,16 @@ test "a pad that's back before it's reported gone can be claimed by its player" 
 
   session.connect(back, xbox_pad("3", "radio"))
   _ = tap(edit session, back)
-  session.disconnect(pad_3)
-  expect session.take_events().last() == :claim_needed(returning, [3, 1, 2])
+  expect unplug(edit session, [pad_3]).last() == :claim_needed(returning, [3, 1, 2])
 }
 
 test "a shared keyboard goes back to both of its players" {
   var session = with_players(0)
   _ = tap(edit session, board, right_key)
   _ = tap(edit session, board, left_key)
-  session.disconnect(board)
-  _ = session.take_events()
+  _ = unplug(edit session, [board])
 
-  session.connect(back, keyboard)
-  expect session.take_events() == [:returned(1), :returned(2)]
+  expect plug(edit session, back, keyboard) == [:returned(1), :returned(2)]
   expect session.controller_of(1) == Controller { id: back, part: :right_half }
 }
 
@@ -143,12 +133,9 @@ test "players who had halves of two keyboards aren't put on one" {
   session.connect(back, keyboard)
   _ = tap(edit session, board, left_key)
   _ = tap(edit session, back, right_key)
-  session.disconnect(board)
-  session.disconnect(back)
-  _ = session.take_events()
+  _ = unplug(edit session, [board, back])
 
-  session.connect(back, keyboard)
-  expect session.take_events() == [
+  expect plug(edit session, back, keyboard) == [
     :claim_needed(Controller { id: back, part: :left_half }, [1]),
     :claim_needed(Controller { id: back, part: :right_half }, [2]),
   ]

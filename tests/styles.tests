@@ -1,5 +1,4 @@
-import controllers { Controller }
-import ./helpers { board, joins, left_key, pad_1, pad_3, sony_pad, tap, with_players }
+import ./helpers { board, joins, left_key, on, pad_1, pad_3, sony_pad, tap, unplug, with_players }
 
 test "each player sees their own pad's pictures, even while it's gone" {
   var session = with_players(1)
@@ -22,8 +21,7 @@ test "the pictures follow a lone player, and change before the press arrives" {
 test "the pictures follow a player to a spare" {
   var session = with_players(2)
   session.connect(pad_3, sony_pad(model: ""))
-  session.disconnect(pad_1)
-  _ = session.take_events()
-  session.assign(1, Controller { id: pad_3 })
+  _ = unplug(edit session, [pad_1])
+  session.assign(1, on(pad_3))
   expect session.take_events() == [:returned(1), :style_changed(1, :gamepad(:playstation))]
 }

@@ -1,9 +1,9 @@
 // Two players can trade their main controllers, whether they're present or missing.
-import controllers { Button, Controller, Event, Session }
+import controllers { Button, Event, Session }
 import ../keys
 import ./helpers {
-  board, heard, is_in_either_order, keyboard, left_key, pad_1, pad_2, pad_3, pad_4, pad_5,
-  right_key, sony_pad, tap, two_players, xbox_pad,
+  board, heard, is_in_either_order, keyboard, left_key, on, pad_1, pad_2, pad_3, pad_4, pad_5, plug,
+  right_key, sony_pad, tap, two_players, unplug, xbox_pad,
 }
 
 const xbox = xbox_pad(model: "X")
@@ -21,11 +21,11 @@ test "a swap corrects a claim that was answered wrongly" {
   session.disconnect(pad_1)
   session.disconnect(pad_2)
   session.connect(pad_3, sony_pad())
-  expect session.claims().has(Controller { id: pad_3 })
-  session.assign(2, Controller { id: pad_3 })
+  expect session.claims().has(on(pad_3))
+  session.assign(2, on(pad_3))
   session.connect(pad_4, sony_pad())
-  expect session.controller_of(1) == Controller { id: pad_4 }
-  expect session.assign(1, Controller { id: pad_3 }) fails :controller_taken
+  expect session.controller_of(1) == on(pad_4)
+  expect session.assign(1, on(pad_3)) fails :controller_taken
 
   expect swapped(edit session) == both_switched
   expect heard(edit session, pad_3, :pressed(:south)) == [:input(1, :pressed(:south))]
@@ -104,9 +104,8 @@ test "a missing player hands over the controller that they were waiting for" {
     :style_changed(2, :gamepad(:playstation)),
   ]
 
-  expect session.controller_of(2) == Controller { id: pad_1 }
-  session.connect(pad_3, xbox)
-  expect session.take_events() == [:returned(1)]
+  expect session.controller_of(2) == on(pad_1)
+  expect plug(edit session, pad_3, xbox) == [:returned(1)]
 }
 
 test "two missing players swap what they're waiting for" {
@@ -116,8 +115,7 @@ test "two missing players swap what they're waiting for" {
 
   expect swapped(edit session)
     == [:style_changed(1, :gamepad(:xbox)), :style_changed(2, :gamepad(:playstation))]
-  session.connect(pad_3, sony_pad())
-  expect session.take_events() == [:returned(2)]
+  expect plug(edit session, pad_3, sony_pad()) == [:returned(2)]
 }
 
 test "swapping a player with themselves, or with nobody, changes nothing" {
@@ -153,13 +151,13 @@ test "an open claim passes to the player who is now missing" {
   var session = two_players()
   session.connect(pad_3, sony_pad())
   session.disconnect(pad_2)
-  expect tap(edit session, pad_3).last() == :claim_needed(Controller { id: pad_3 }, [2])
+  expect tap(edit session, pad_3).last() == :claim_needed(on(pad_3), [2])
 
   expect swapped(edit session) == [
     :missing(1),
     :pause_requested(1, :disconnected),
     :returned(2),
-    :claim_needed(Controller { id: pad_3 }, [1]),
+    :claim_needed(on(pad_3), [1]),
   ]
 }
 
@@ -172,22 +170,21 @@ test "a lost extra stays with its player, and keeps them on a claim" {
   session.disconnect(pad_2)
   _ = tap(edit session, pad_4)
 
-  expect swapped(edit session).last() == :claim_needed(Controller { id: pad_4 }, [1, 2])
+  expect swapped(edit session).last() == :claim_needed(on(pad_4), [1, 2])
   expect session.lost_extras_of(1) == [] and session.lost_extras_of(2) == [xbox]
-  session.connect(pad_3, xbox)
-  expect session.take_events()[0] == :extra_attached(2, pad_3)
+  expect plug(edit session, pad_3, xbox)[0] == :extra_attached(2, pad_3)
 }
 
 test "a missing player whom the hints left out of a claim is added by a swap with another" {
   var session = two_players(second: xbox)
   session.connect(pad_3, sony_pad())
-  expect session.join(Controller { id: pad_3 }) == 3
+  expect session.join(on(pad_3)) == 3
   for id in [pad_1, pad_2, pad_3] { session.disconnect(id) }
   session.connect(pad_4, sony_pad())
   session.swap(2, 2)
-  expect session.take_events().last() == :claim_needed(Controller { id: pad_4 }, [1, 3])
+  expect session.take_events().last() == :claim_needed(on(pad_4), [1, 3])
 
-  expect swapped(edit session).last() == :claim_needed(Controller { id: pad_4 }, [2, 3, 1])
+  expect swapped(edit session).last() == :claim_needed(on(pad_4), [2, 3, 1])
 }
 
 test "a shared keyboard that was lost comes back with its halves swapped" {
@@ -197,8 +194,7 @@ test "a shared keyboard that was lost comes back with its halves swapped" {
   session.disconnect(board)
   _ = swapped(edit session)
 
-  session.connect(board, keyboard)
-  expect session.take_events() == [:returned(1), :returned(2)]
+  expect plug(edit session, board, keyboard) == [:returned(1), :returned(2)]
   expect session.controller_of(1)?.part == :right_half
 }
 
@@ -207,9 +203,9 @@ test "a pad's second connection goes to the player who has that pad now" {
   session.connect(pad_3, sony_pad("A"))
   expect swapped(edit session) == both_switched
 
-  session.disconnect(pad_2)
-  expect session.take_events() == [:missing(1), :pause_requested(1, :disconnected), :returned(1)]
-  expect session.controller_of(1) == Controller { id: pad_3 }
+  expect unplug(edit session, [pad_2])
+    == [:missing(1), :pause_requested(1, :disconnected), :returned(1)]
+  expect session.controller_of(1) == on(pad_3)
 }
 
 test "a swap adds nobody who is present to a claim, even with a lost extra" {
@@ -219,9 +215,9 @@ test "a swap adds nobody who is present to a claim, even with a lost extra" {
   session.connect(pad_4, sony_pad())
   session.attach(2, pad_4)
   session.connect(pad_5, sony_pad())
-  expect session.join(Controller { id: pad_5 }) == 3
+  expect session.join(on(pad_5)) == 3
   for id in [pad_3, pad_4, pad_5] { session.disconnect(id) }
   session.connect(pad_5, sony_pad())
-  expect session.claims().get(Controller { id: pad_5 }) == [2, 3]
+  expect session.claims().get(on(pad_5)) == [2, 3]
   expect swapped(edit session) == both_switched
 }

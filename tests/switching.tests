@@ -1,5 +1,7 @@
-import controllers { Axis, Controller, Device, Input, Session, Settings }
-import ./helpers { board, joins, left_key, pad_1, pad_2, pad_3, right_key, tap, with_players }
+import controllers { Axis, Device, Input, Session, Settings }
+import ./helpers {
+  board, heard, joins, left_key, on, pad_1, pad_2, pad_3, right_key, tap, unplug, with_players,
+}
 
 fn playing_alone() -> Session {
   var session = with_players(1)
@@ -18,15 +20,13 @@ test "a lone player switches by a press, which counts, and the old pad lets go" 
     with_players(1, Settings { max_players: 1 })
   }
 
-  session.report(pad_1, :pressed(:south))
-  _ = session.take_events()
+  _ = heard(edit session, pad_1, :pressed(:south))
   session.report(pad_2, :pressed(:south))
   session.report(pad_1, :released(:south))
   expect session.take_events()
     == [:input(1, :released(:south)), :switched(1), :input(1, :pressed(:south))]
 
-  session.disconnect(pad_1)
-  expect session.take_events() == []
+  expect unplug(edit session, [pad_1]) == []
 }
 
 test "a lone player switches by pushing a stick or a trigger" {
@@ -73,7 +73,7 @@ test "a stick stays centered when some other pad goes" {
   sweep(edit session, :left_x, [0])
   session.disconnect(pad_3)
   sweep(edit session, :left_x, [32767])
-  expect session.controller_of(1) == Controller { id: pad_2 }
+  expect session.controller_of(1) == on(pad_2)
 }
 
 test "a stick that's left pushed doesn't take the player back" {
@@ -81,7 +81,7 @@ test "a stick that's left pushed doesn't take the player back" {
   sweep(edit session, :left_x, [0, 30_000])
   _ = tap(edit session, pad_1)
   sweep(edit session, :left_x, [19_000, 31_000])
-  expect session.controller_of(1) == Controller { id: pad_1 }
+  expect session.controller_of(1) == on(pad_1)
 }
 
 test "nobody switches in a lobby that's waiting for more, or among several players" {
@@ -95,8 +95,7 @@ test "nobody switches in a lobby that's waiting for more, or among several playe
 
 test "a lone player whose battery died just picks up something else" {
   var session = playing_alone()
-  session.disconnect(pad_1)
-  _ = session.take_events()
+  _ = unplug(edit session, [pad_1])
   expect tap(edit session, pad_2)[0] == :returned(1)
 }
 
@@ -119,7 +118,7 @@ test "a game can choose how far a push has to go" {
   sweep(edit session, :left_x, [0, 29_999])
   expect session.take_events() == []
   sweep(edit session, :left_x, [30_000])
-  expect session.controller_of(1) == Controller { id: pad_2 }
+  expect session.controller_of(1) == on(pad_2)
 }
 
 test "a worn spare doesn't take a lone player who is holding a key, and its push is spent" {
@@ -168,7 +167,7 @@ test "a slight tilt, a resting trigger or a motion sensor keeps nobody from a pu
   (axis, value): (Axis, i16) = each((:left_x, 19_999), (:left_trigger, -32768), (:other(0), 32767))
   session.report(pad_1, :moved(axis, value))
   sweep(edit session, :left_x, [0, 21_000])
-  expect session.controller_of(1) == Controller { id: pad_2 }
+  expect session.controller_of(1) == on(pad_2)
 }
 
 test "after release_all, a player holds nothing" {
@@ -177,5 +176,5 @@ test "after release_all, a player holds nothing" {
   session.report(pad_1, :moved(:left_x, 32767))
   session.release_all()
   sweep(edit session, :left_x, [0, 21_000])
-  expect session.controller_of(1) == Controller { id: pad_2 }
+  expect session.controller_of(1) == on(pad_2)
 }
