@@ -10,9 +10,9 @@ import ./src/events {
   input_in, is_addressed_for, recipient_of, tells_of, tells_of_loss, tells_of_lost_extra,
 }
 import ./src/gestures { Gestures, is_near_center, is_pushed }
-import ./src/holds {
-  Hold, Holds, has_share, is_combined, is_covered, is_outweighed, is_owed, only_lets_go,
-  releases_the_rest, spares_what_is_held, tells_changes,
+import ./src/shares {
+  Share, Shares, has_share, is_combined, is_covered, is_outweighed, is_owed, only_lets_go,
+  releases_the_rest, spares_what_is_pressed, tells_changes,
 }
 import ./src/roster { Recipient, Roster }
 import ./src/seats { could_be, could_be_extra, could_own }
@@ -41,32 +41,34 @@ pub type Player = seats.Player
 pub type Refusal = roster.Refusal
 pub type Style = devices.Style
 
-pub type Session { roster: Roster, gestures: Gestures, holds: Holds, events: List<Event> }
-  // Nobody is left holding a control that's no longer theirs.
-  claim every (id, control), hold in @holds { @roster.recipient(id, control) == hold.recipient }
-  claim holds.is_well_formed(@holds)
+pub type Session { roster: Roster, gestures: Gestures, shares: Shares, events: List<Event> }
+  // Nobody is left with a share of a control that's no longer theirs.
+  claim every (id, control), share in @shares { @roster.recipient(id, control) == share.recipient }
+  claim shares.is_well_formed(@shares)
 
   // No event is lost before it's taken.
   claim every pub method except [take_events] { (old @events).is_prefix_of(@events) }
 
-  // Only `report` and `close_menu` add to the record of what's held. Any other call just lets go,
+  // Only `report` and `close_menu` add to the shares. Any other call just lets go,
   // and tells the game what that changes.
   claim every pub method except [take_events, report, close_menu] {
-    only_lets_go(@events[old @events.size..], old @holds, @holds)
+    only_lets_go(@events[old @events.size..], old @shares, @shares)
   }
 
   // Those two also tell of every change to a combined control. They never drop or hand over the
-  // last share of one without a release, or let go of what another device is holding.
+  // last share of one without a release, or let go of what another device is pressing.
   claim every pub method except [take_events] {
-    tells_changes(@events[old @events.size..], old @holds, @holds)
-      and releases_the_rest(@events[old @events.size..], old @holds, @holds)
-      and spares_what_is_held(@events[old @events.size..], old @holds, @holds)
+    tells_changes(@events[old @events.size..], old @shares, @shares)
+      and releases_the_rest(@events[old @events.size..], old @shares, @shares)
+      and spares_what_is_pressed(@events[old @events.size..], old @shares, @shares)
   }
 
   // A share is only dropped if its own control changes hands. The calls that are left out each say
   // when else.
   claim every pub method except [connect, disconnect, report, release_all] {
-    every key, hold in old @holds { @holds.get(key) == hold or changes_hands(key, hold, @roster) }
+    every key, share in old @shares {
+      @shares.get(key) == share or changes_hands(key, share, @roster)
+    }
   }
 
   // Only the game removes a player. The calls that may change a place each say how.
@@ -144,14 +146,14 @@ pub fn Session.new(settings: Settings = Settings {}) -> Session {
   Session {
     roster: Roster.new(settings),
     gestures: Gestures.new(settings.push_threshold),
-    holds: Map(),
+    shares: Map(),
     events: [],
   }
 }
 
 // Returns what has happened since the last call, oldest first.
 pub fn Session.take_events(edit self) -> List<Event> {
-  claim result == old @events and @events.is_empty() and identical(@holds, old @holds)
+  claim result == old @events and @events.is_empty() and identical(@shares, old @shares)
 
   replace(edit @events, [])
 }
@@ -208,11 +210,11 @@ pub fn Session.connect(edit self, id: DeviceId, device: Device) {
   claim if not is_new { identical(self, old self) }
 
   // A share is only dropped if its own control changes hands on the way.
-  claim every key, hold in old @holds {
-    @holds.get(key) == hold
-      or changes_hands(key, hold, (old @roster).without(id))
-      or changes_hands(key, hold, before)
-      or changes_hands(key, hold, @roster)
+  claim every key, share in old @shares {
+    @shares.get(key) == share
+      or changes_hands(key, share, (old @roster).without(id))
+      or changes_hands(key, share, before)
+      or changes_hands(key, share, @roster)
   }
 
   // A second connection goes to nobody and raises no claim. Any other device is matched.
@@ -312,20 +314,20 @@ pub fn Session.connect(edit self, id: DeviceId, device: Device) {
   proof letting_go_twice(old self, between, self)
 }
 
-// Reports that a device has gone. It lets go of all that it was holding, and its player's place is
-// kept, or it becomes their lost extra. If it has a second connection, that's then treated as a
+// Reports that a device has gone. It lets go of all that was pressed on it, and its player's place
+// is kept, or it becomes their lost extra. If it has a second connection, that's then treated as a
 // returning device.
 pub fn Session.disconnect(edit self, id: DeviceId) {
-  claim every (device, _), _ in @holds { device != id }
+  claim every (device, _), _ in @shares { device != id }
   claim @roster.device(id) is none and @gestures.has_forgotten_just(id, old @gestures)
 
   spec waiting = (old @roster).without(id)
 
   // It lets go of only its own share, unless another control changes hands on the way.
-  claim every key, hold in old @holds {
-    @holds.get(key) == hold
-      or changes_hands(key, hold, waiting)
-      or changes_hands(key, hold, @roster)
+  claim every key, share in old @shares {
+    @shares.get(key) == share
+      or changes_hands(key, share, waiting)
+      or changes_hands(key, share, @roster)
   }
 
   // Its players go missing, as `without` says, and any second connection is then matched.
@@ -408,15 +410,15 @@ pub fn Session.report(edit self, id: DeviceId, input: Input) {
     if input_in(event) is some(heard) and recipient_of(event) is some(recipient) {
       (heard.control() == input.control()
           and is_addressed_for(event, @roster, id, input.control())
-          and is_combined(@holds, recipient, heard))
-        or is_owed(old @holds, event)
+          and is_combined(@shares, recipient, heard))
+        or is_owed(old @shares, event)
     }
   }
 
   // Whatever the game is told is down is recorded, so that it will be released.
   claim every event in @events[old @events.size..] {
     if input_in(event) is some(heard) and recipient_of(event) is some(recipient) {
-      heard is :released(_) | :moved(_, 0) or has_share(@holds, recipient, heard)
+      heard is :released(_) | :moved(_, 0) or has_share(@shares, recipient, heard)
     }
   }
 
@@ -429,7 +431,7 @@ pub fn Session.report(edit self, id: DeviceId, input: Input) {
       and (old self).is_news(id, input) {
     not @is_news(id, input)
       and (@events[old @events.size..].has(events.delivery(recipient, input))
-        or is_covered(@holds, id, recipient, input))
+        or is_covered(@shares, id, recipient, input))
   }
 
   // While a claim is open, its prompt hears each change on its controller, and no player hears any.
@@ -449,18 +451,19 @@ pub fn Session.report(edit self, id: DeviceId, input: Input) {
   claim every event in @events[old @events.size..] {
     if input_in(event) is some(heard) and recipient_of(event) is some(recipient) {
       (old @roster).owner(id, input.control()) is none
-        or (is_combined(@holds, recipient, heard) and not is_combined(old @holds, recipient, heard))
+        or (is_combined(@shares, recipient, heard)
+          and not is_combined(old @shares, recipient, heard))
     }
   }
 
   // No other share is dropped, unless its control changes hands.
-  claim every key, hold in old @holds {
-    key == (id, input.control()) or @holds.get(key) == hold or changes_hands(key, hold, @roster)
+  claim every key, share in old @shares {
+    key == (id, input.control()) or @shares.get(key) == share or changes_hands(key, share, @roster)
   }
 
   // A control that has been let go is ready for its next use.
   claim if input is :released(button) { not @gestures.down.has((id, button)) }
-  claim if input is :released(_) | :moved(_, 0) { not @holds.has((id, input.control())) }
+  claim if input is :released(_) | :moved(_, 0) { not @shares.has((id, input.control())) }
 
   // Only its own press makes a button count as down, so no other is dropped as a repeat.
   claim every (device, button) in @gestures.down {
@@ -476,12 +479,12 @@ pub fn Session.report(edit self, id: DeviceId, input: Input) {
 
   // Nothing is recorded that the game wasn't told, unless another device covers it, so no later
   // change is mistaken for old news.
-  claim every key, hold in @holds {
-    (old @holds).get(key) == hold
+  claim every key, share in @shares {
+    (old @shares).get(key) == share
       or (key == (id, input.control())
-        and hold.input == input
-        and (@events[old @events.size..].has(events.delivery(hold.recipient, input))
-          or is_covered(@holds, id, hold.recipient, input)))
+        and share.input == input
+        and (@events[old @events.size..].has(events.delivery(share.recipient, input))
+          or is_covered(@shares, id, share.recipient, input)))
   }
 
   // Only a press adds anyone.
@@ -494,15 +497,17 @@ pub fn Session.report(edit self, id: DeviceId, input: Input) {
         and (old @gestures.centered).has((id, axis)))
   }
 
-  // However far it goes, it takes nobody from a device on which they're holding something.
+  // However far it goes, it takes nobody from a device on which they're pressing something.
   claim every _, seat in (old @roster).seats {
-    if input is :moved(_, _) and seat is :present(held) and (old @gestures).is_held(held.id) {
+    if input is :moved(_, _) and seat is :present(held) and (old @gestures).is_pressed(held.id) {
       identical(@roster, old @roster)
     }
   }
 
   claim every extra, _ in (old @roster).extras {
-    if input is :moved(_, _) and (old @gestures).is_held(extra) { identical(@roster, old @roster) }
+    if input is :moved(_, _) and (old @gestures).is_pressed(extra) {
+      identical(@roster, old @roster)
+    }
   }
 
   // A stick only counts as centered once it has been reported under half of the threshold.
@@ -533,7 +538,7 @@ pub fn Session.report(edit self, id: DeviceId, input: Input) {
   match @roster.meaning(controller, gesture) {
     :plain_input => @pass_on(id, input)
     // This is taken for drift. The push is spent, so its axis has to go under half again.
-    :switch(player) if gesture is :push and @is_holding_something(player) => {}
+    :switch(player) if gesture is :push and @is_pressing_something(player) => {}
     :switch(player) => {
       // An axis only gets this far by a push.
       prove if input is :moved(axis, value) {
@@ -541,29 +546,29 @@ pub fn Session.report(edit self, id: DeviceId, input: Input) {
           and (old @gestures.centered).has((id, axis))
       }
 
-      // The report is from another device, so theirs are holding what they were before it.
-      prove if @roster.controller_of(player) is some(held) and (old @gestures).is_held(held.id) {
-        @gestures.is_held(held.id)
+      // The report is from another device, so theirs are pressing what they were before it.
+      prove if @roster.controller_of(player) is some(held) and (old @gestures).is_pressed(held.id) {
+        @gestures.is_pressed(held.id)
       }
 
       prove every extra, holder in @roster.extras {
         holder == player
           and extra != id
-          and (old @gestures).is_held(extra) == @gestures.is_held(extra)
+          and (old @gestures).is_pressed(extra) == @gestures.is_pressed(extra)
       }
 
       @assign(player, controller) catch e { panic("a switch was allowed, but {e}") }
       spec switched = self
 
-      // Nothing was held on the new controller, so its input is as much news as it was before.
-      prove not (old @holds).has((id, input.control())) and not @holds.has((id, input.control()))
+      // Nothing was pressed on the new controller, so its input is as much news as it was before.
+      prove not (old @shares).has((id, input.control())) and not @shares.has((id, input.control()))
       @pass_on(id, input)
       prove @events[old @events.size..]
         == switched.events[old @events.size..] + @events[switched.events.size..]
-      prove every key, hold in switched.holds { @holds.get(key) == hold }
+      prove every key, share in switched.shares { @shares.get(key) == share }
       prove every event in switched.events[old @events.size..] {
         if input_in(event) is some(heard) and recipient_of(event) is some(recipient) {
-          heard is :released(_) | :moved(_, 0) or has_share(switched.holds, recipient, heard)
+          heard is :released(_) | :moved(_, 0) or has_share(switched.shares, recipient, heard)
         }
       }
     }
@@ -580,11 +585,11 @@ pub fn Session.report(edit self, id: DeviceId, input: Input) {
 // Releases everything on every device. Call it when the window loses focus, since the platform
 // won't report the buttons that come up after that.
 pub fn Session.release_all(edit self) {
-  claim @holds.is_empty() and @gestures.down.is_empty() and @gestures.positions.is_empty()
+  claim @shares.is_empty() and @gestures.down.is_empty() and @gestures.positions.is_empty()
 
-  @gestures.forget_held()
-  @events.append(holds.changes(@holds, Holds()))
-  @holds.clear()
+  @gestures.forget_pressed()
+  @events.append(shares.changes(@shares, Shares()))
+  @shares.clear()
 }
 
 // Says which presses on a free controller add a player. A lone player switches devices by any
@@ -663,8 +668,8 @@ pub fn Session.swap(edit self, a: Player, b: Player) fails Refusal {
     }
   }
 
-  // Neither controller is left holding anything.
-  claim every (id, control), _ in @holds {
+  // Neither controller is left with a share.
+  claim every (id, control), _ in @shares {
     if succeeds and a != b and not before.extras.has(id) {
       before.owner(id, control) != a and before.owner(id, control) != b
     }
@@ -688,13 +693,15 @@ pub fn Session.swap(edit self, a: Player, b: Player) fails Refusal {
 
   @change((edit next) => next.swap(a, b))
 
-  // What's still held has the owner that it had.
-  prove every key, hold in @holds { (old @holds).get(key) == hold }
-  prove every (id, control), _ in @holds {
+  // What's still pressed has the owner that it had.
+  prove every key, share in @shares { (old @shares).get(key) == share }
+  prove every (id, control), _ in @shares {
     @roster.recipient(id, control) == before.recipient(id, control)
   }
 
-  prove every (id, control), _ in @holds { @roster.owner(id, control) == before.owner(id, control) }
+  prove every (id, control), _ in @shares {
+    @roster.owner(id, control) == before.owner(id, control)
+  }
 }
 
 // Adds a player on a free controller, even while joining is closed. This answers a claim with "I'm
@@ -775,13 +782,13 @@ pub fn Session.close_menu(edit self) {
   // Apart from releases, it sends just the farthest last position of each of the owner's axes.
   claim every event in @events[old @events.size..] {
     input_in(event) is none
-      or is_owed(old @holds, event)
+      or is_owed(old @shares, event)
       or any (id, axis), value in @gestures.positions {
         event is :input(player, input)
           and input == :moved(axis, value)
           and (old @roster).menu_owner == player
           and @roster.owner(id, :axis(axis)) == player
-          and not is_outweighed(@holds, :game(player), input)
+          and not is_outweighed(@shares, :game(player), input)
       }
   }
 
@@ -789,64 +796,65 @@ pub fn Session.close_menu(edit self) {
   claim every (id, axis), value in @gestures.positions {
     if (old @roster).menu_owner is some(player) and @roster.owner(id, :axis(axis)) == player {
       (@events[old @events.size..].has(:input(player, :moved(axis, value)))
-          or is_outweighed(@holds, :game(player), :moved(axis, value)))
-        and @holds.get((id, :axis(axis)))?.input == :moved(axis, value)
+          or is_outweighed(@shares, :game(player), :moved(axis, value)))
+        and @shares.get((id, :axis(axis)))?.input == :moved(axis, value)
     }
   }
 
   // Nothing else is recorded that the game wasn't told.
-  claim every key, hold in @holds {
-    (old @holds).get(key) == hold
-      or @events[old @events.size..].has(events.delivery(hold.recipient, hold.input))
+  claim every key, share in @shares {
+    (old @shares).get(key) == share
+      or @events[old @events.size..].has(events.delivery(share.recipient, share.input))
       or (key.1 is :axis(axis)
         and @gestures.positions.get((key.0, axis)) is some(value)
-        and hold.input == :moved(axis, value)
-        and is_outweighed(@holds, hold.recipient, hold.input))
+        and share.input == :moved(axis, value)
+        and is_outweighed(@shares, share.recipient, share.input))
   }
 
   owner = @roster.menu_owner
   @change((edit next) => next.close_menu())
   player = owner else return
 
-  prove every _, hold in @holds { hold.recipient != :game(player) }
+  prove every _, share in @shares { share.recipient != :game(player) }
   resumed = @with_axes_of(player)
-  @events.append(holds.changes(@holds, resumed))
-  @holds = resumed
+  @events.append(shares.changes(@shares, resumed))
+  @shares = resumed
 }
 
-// What's held once each of a player's axes counts in play, where it was last reported.
-fn Session.with_axes_of(self, player: Player) -> Holds {
+// The shares once each of a player's axes counts in play, where it was last reported.
+fn Session.with_axes_of(self, player: Player) -> Shares {
   claim every (id, axis), value in @gestures.positions {
     if @roster.owner(id, :axis(axis)) == player {
-      result.get((id, :axis(axis))) == Hold { recipient: :game(player), input: :moved(axis, value) }
+      result.get((id, :axis(axis)))
+        == Share { recipient: :game(player), input: :moved(axis, value) }
     }
   }
 
-  claim every (id, control), hold in @holds {
-    @roster.owner(id, control) == player or result.get((id, control)) == hold
+  claim every (id, control), share in @shares {
+    @roster.owner(id, control) == player or result.get((id, control)) == share
   }
 
-  claim every (id, control), hold in result {
-    @holds.get((id, control)) == hold
+  claim every (id, control), share in result {
+    @shares.get((id, control)) == share
       or (control is :axis(axis)
         and @gestures.positions.get((id, axis)) is some(value)
         and @roster.owner(id, control) == player
-        and hold == Hold { recipient: :game(player), input: :moved(axis, value) })
+        and share == Share { recipient: :game(player), input: :moved(axis, value) })
   }
 
-  var resumed = copy @holds
+  var resumed = copy @shares
   for (id, axis), value in @gestures.positions {
     if @roster.owner(id, :axis(axis)) == player {
-      resumed[(id, :axis(axis))] = Hold { recipient: :game(player), input: :moved(axis, value) }
+      resumed[(id, :axis(axis))] = Share { recipient: :game(player), input: :moved(axis, value) }
     }
   }
 
   resumed
 }
 
-// This goes by what was reported, and not by `holds`. A trigger that's held through a pause has
-// been released to the game, but it's still in the player's hand.
-fn Session.is_holding_something(self, player: Player) -> Bool {
+// This goes by what was reported, and not by `shares`. A trigger that's down through a pause has
+// been released to the game, but it's still under the player's finger.
+fn Session.is_pressing_something(self, player: Player) -> Bool {
   (@roster.controller_of(player) is some(controller) and @gestures.is_in_use(controller.id))
     or @roster.extras.any((id, holder) => holder == player and @gestures.is_in_use(id))
 }
@@ -857,13 +865,13 @@ fn Session.pass_on(edit self, id: DeviceId, input: Input) {
   claim identical(@roster, old @roster) and identical(@gestures, old @gestures)
   claim (old @events).is_prefix_of(@events)
   claim every key: (DeviceId, Control) {
-    key == (id, input.control()) or @holds.get(key) == (old @holds).get(key)
+    key == (id, input.control()) or @shares.get(key) == (old @shares).get(key)
   }
 
   claim if @roster.recipient(id, input.control()) is some(to) {
-    @holds.get((id, input.control()))
-        == (if input.is_release() { none } else { Hold { recipient: to, input } })
-      and if (old self).is_news(id, input) and not is_covered(@holds, id, to, input) {
+    @shares.get((id, input.control()))
+        == (if input.is_release() { none } else { Share { recipient: to, input } })
+      and if (old self).is_news(id, input) and not is_covered(@shares, id, to, input) {
         @events.size > old @events.size and @events[old @events.size] == events.delivery(to, input)
       }
   }
@@ -872,8 +880,8 @@ fn Session.pass_on(edit self, id: DeviceId, input: Input) {
     if input_in(event) is some(heard) and recipient_of(event) is some(to) {
       heard.control() == input.control()
         and @roster.recipient(id, input.control()) == to
-        and is_combined(@holds, to, heard)
-        and not is_combined(old @holds, to, heard)
+        and is_combined(@shares, to, heard)
+        and not is_combined(old @shares, to, heard)
     }
   }
 
@@ -884,13 +892,13 @@ fn Session.pass_on(edit self, id: DeviceId, input: Input) {
       }
   }
 
-  claim tells_changes(@events[old @events.size..], old @holds, @holds)
-  claim releases_the_rest(@events[old @events.size..], old @holds, @holds)
-  claim spares_what_is_held(@events[old @events.size..], old @holds, @holds)
+  claim tells_changes(@events[old @events.size..], old @shares, @shares)
+  claim releases_the_rest(@events[old @events.size..], old @shares, @shares)
+  claim spares_what_is_pressed(@events[old @events.size..], old @shares, @shares)
 
   recipient = @roster.recipient(id, input.control()) else return
   partners = @roster.partners(id, recipient)
-  heard = holds.record(edit @holds, id, Hold { recipient, input }, partners) else return
+  heard = shares.record(edit @shares, id, Share { recipient, input }, partners) else return
   @events.push(events.delivery(recipient, heard))
   is_pause_button = heard is :pressed(button) and @roster.settings.pause_buttons.has(button)
   if is_pause_button and recipient is :game(player) {
@@ -918,26 +926,26 @@ fn Session.adopt(edit self, take next: Roster) {
   claim if identical(old next, old @roster) { identical(self, old self) }
   claim tells_of(@events[old @events.size..], old @roster, @roster)
   claim (old @events).is_prefix_of(@events)
-  claim only_lets_go(@events[old @events.size..], old @holds, @holds)
-  claim every key, hold in old @holds {
-    @holds.get(key) == hold or changes_hands(key, hold, @roster)
+  claim only_lets_go(@events[old @events.size..], old @shares, @shares)
+  claim every key, share in old @shares {
+    @shares.get(key) == share or changes_hands(key, share, @roster)
   }
 
   claim every event in @events[old @events.size..] {
     if input_in(event) is some(heard) and recipient_of(event) is some(to) {
-      is_combined(@holds, to, heard)
+      is_combined(@shares, to, heard)
     }
   }
 
-  if @holds.any(((id, control), hold) => next.recipient(id, control) != hold.recipient) {
-    kept = @holds.filter(((id, control), hold) => next.recipient(id, control) == hold.recipient)
-    @events.append(holds.changes(@holds, kept))
-    @holds = kept
+  if @shares.any(((id, control), share) => next.recipient(id, control) != share.recipient) {
+    kept = @shares.filter(((id, control), share) => next.recipient(id, control) == share.recipient)
+    @events.append(shares.changes(@shares, kept))
+    @shares = kept
   }
 
   @events.append(events.changes(@roster, next))
   @roster = next
-  proof holds.dropping_lets_go(@events[old @events.size..], old @holds, @holds)
+  proof shares.dropping_lets_go(@events[old @events.size..], old @shares, @shares)
 }
 
 // Swapping the same two again, in either order, gives each the controller that they had, or were
@@ -955,30 +963,30 @@ fn swapping_twice_restores(take session: Session, a: Player, b: Player, is_rever
 
 proof fn letting_go_twice(a: Session, b: Session, c: Session) {
   require a.events.is_prefix_of(b.events), b.events.is_prefix_of(c.events)
-  require only_lets_go(b.events[a.events.size..], a.holds, b.holds)
-  require only_lets_go(c.events[b.events.size..], b.holds, c.holds)
+  require only_lets_go(b.events[a.events.size..], a.shares, b.shares)
+  require only_lets_go(c.events[b.events.size..], b.shares, c.shares)
 
-  claim only_lets_go(c.events[a.events.size..], a.holds, c.holds)
+  claim only_lets_go(c.events[a.events.size..], a.shares, c.shares)
   claim every event in b.events[a.events.size..] { c.events[a.events.size..].has(event) }
   claim every event in c.events[b.events.size..] { c.events[a.events.size..].has(event) }
 
-  holds.letting_go_twice(
+  shares.letting_go_twice(
     b.events[a.events.size..],
     c.events[b.events.size..],
-    a.holds,
-    b.holds,
-    c.holds,
+    a.shares,
+    b.shares,
+    c.shares,
   )
 }
 
-// Whether a held control's input no longer goes to the same recipient.
-spec fn changes_hands(key: (DeviceId, Control), hold: Hold, after: Roster) -> Bool {
-  after.recipient(key.0, key.1) != hold.recipient
+// Whether a control's input no longer goes to the recipient of its share.
+spec fn changes_hands(key: (DeviceId, Control), share: Share, after: Roster) -> Bool {
+  after.recipient(key.0, key.1) != share.recipient
 }
 
 // Whether input differs from its device's share of that control.
 spec fn Session.is_news(self, id: DeviceId, input: Input) -> Bool {
-  input != (@holds.get((id, input.control()))?.input else input.control().release())
+  input != (@shares.get((id, input.control()))?.input else input.control().release())
 }
 
 // Whether all the other players' places and lost extras are as they were.

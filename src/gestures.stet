@@ -75,7 +75,7 @@ pub fn Gestures.observe(edit self, id: DeviceId, input: Input) -> Gesture {
 
 // Whether a device has a button down, or a stick or a trigger pushed to the threshold.
 pub fn Gestures.is_in_use(self, id: DeviceId) -> Bool {
-  claim result == @is_held(id)
+  claim result == @is_pressed(id)
 
   @down.any(((device, _)) => device == id)
     or @positions.any(((device, axis), value) => device == id and travel(axis, value) >= @threshold)
@@ -87,7 +87,7 @@ pub fn Gestures.forget(edit self, id: DeviceId) {
   @positions.retain(((device, _), _) => device != id)
 }
 
-pub fn Gestures.forget_held(edit self) {
+pub fn Gestures.forget_pressed(edit self) {
   @down.clear()
   @positions.clear()
 }
@@ -120,7 +120,7 @@ spec fn Gestures.last_report(self, id: DeviceId, control: Control) -> Input {
   }
 }
 
-pub spec fn Gestures.is_held(self, id: DeviceId) -> Bool {
+pub spec fn Gestures.is_pressed(self, id: DeviceId) -> Bool {
   (any (device, _) in @down { device == id }) or any (device, axis), value in @positions {
     device == id and is_pushed(axis, value, @threshold)
   }

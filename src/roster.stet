@@ -224,7 +224,7 @@ fn Roster.lone_player(self) -> Player? {
 
 // The player who gets a controller's input. A keyboard's free half plays for the other half's
 // player, unless a newcomer, a missing player or a prompt may need it.
-fn Roster.user(self, controller: Controller) -> Player? {
+fn Roster.owner_of(self, controller: Controller) -> Player? {
   if @holder(controller) is some(player) { return player }
 
   other = try controller.other_half()
@@ -254,7 +254,7 @@ pub fn Roster.owner(self, id: DeviceId, control: Control) -> Player? {
     if is_free and @controller_of(player)?.id == id { (result == player) == not is_wanted }
   }
 
-  @user(try @controller_with(id, control))
+  @owner_of(try @controller_with(id, control))
 }
 
 // A missing player has the pictures of what they're waiting for.
@@ -272,7 +272,7 @@ pub fn Roster.style(self, player: Player) -> Style? {
 
 fn Roster.sees_both_halves(self, player: Player) -> Bool {
   controller = @controller_of(player) else return @lone_player() == player
-  controller.other_half() is some(other) and @user(other) == player
+  controller.other_half() is some(other) and @owner_of(other) == player
 }
 
 pub fn Roster.recipient(self, id: DeviceId, control: Control) -> Recipient? {
@@ -362,7 +362,7 @@ pub fn Roster.meaning(self, controller: Controller, gesture: Gesture) -> Meaning
     return if is_anyone_missing { :ask } else { :join }
   }
 
-  if @lone_player() is some(player) and @user(controller) is none { return :switch(player) }
+  if @lone_player() is some(player) and @owner_of(controller) is none { return :switch(player) }
   if gesture is :press(_) and is_anyone_missing { :ask } else { :plain_input }
 }
 
@@ -1024,8 +1024,9 @@ proof fn swapping_trades_controls(before: Roster, after: Roster, a: Player, b: P
   }
 
   prove every controller: Controller {
-    was = before.user(controller)
-    after.user(controller) == if before.extras.has(controller.id) { was } else { traded(was, a, b) }
+    was = before.owner_of(controller)
+    after.owner_of(controller)
+      == if before.extras.has(controller.id) { was } else { traded(was, a, b) }
   }
 }
 

@@ -1,7 +1,7 @@
 import controllers { Settings }
 import ./helpers { heard, keyboard, pad_1, pad_2, pad_3, plug, tap, unplug, with_players, xbox_pad }
 
-test "a disconnect releases what that device held, and then asks to pause" {
+test "a disconnect releases what was pressed on that device, and then asks to pause" {
   var session = with_players(2)
   session.report(pad_1, :pressed(:north))
   session.report(pad_2, :pressed(:south))

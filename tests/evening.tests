@@ -82,7 +82,7 @@ fn Room.unplug(edit self, id: DeviceId) {
   for player in holders { expect events.has(:pause_requested(player, :disconnected)) }
 }
 
-fn Room.is_holding_something(self, player: Player) -> Bool {
+fn Room.is_pressing_something(self, player: Player) -> Bool {
   @down.any(((id, control), input) => {
     is_slight = input is :moved(_, value) and -20_000 < value < 20_000
     @session.owner(id, control) == player and not is_slight
@@ -101,7 +101,7 @@ fn Room.touch(edit self, id: DeviceId, control: Control, input: Input) {
 
   players_before = @session.players()
   owner_before = @session.owner(id, control)
-  in_use = @session.players().filter(player => @is_holding_something(player))
+  in_use = @session.players().filter(player => @is_pressing_something(player))
   @session.report(id, input)
   events = @hear()
 
@@ -115,10 +115,10 @@ fn Room.touch(edit self, id: DeviceId, control: Control, input: Input) {
   }
 
   // Fresh input on a player's control reaches that player once, and nobody else, unless they're
-  // holding it on another device too.
+  // pressing it on another device too.
   if is_fresh and owner_before is some(owner) and @session.players() == players_before {
     listener = @listener(id, control) else panic("the control has an owner")
-    is_shared = @in_hand.any(((_, held), to) => held == control and to == listener)
+    is_shared = @in_hand.any(((_, other), to) => other == control and to == listener)
     delivered = events.filter(event => event is :input(_, _) | :menu_input(_, _))
     expect delivered == [:input(owner, input)]
       or delivered == [:menu_input(owner, input)]
@@ -142,17 +142,17 @@ fn Room.close_menu(edit self) {
     return
   }
 
-  var really_held = List<i16>()
+  var really_pressed = List<i16>()
   for (id, control), input in @down {
     if input is :moved(_, value) and @session.owner(id, control) == player {
-      really_held.push(value)
+      really_pressed.push(value)
       @in_hand[(id, control)] = :game(player)
     }
   }
 
-  really_held.sort_by(value => -Int(value).abs())
+  really_pressed.sort_by(value => -Int(value).abs())
   expect resumed
-    == really_held.first_items(1).map(value => Event.input(player, :moved(:left_x, value)))
+    == really_pressed.first_items(1).map(value => Event.input(player, :moved(:left_x, value)))
 }
 
 // The game hears the releases, then of each of the two players, and then of claims and the menu.
@@ -289,14 +289,14 @@ fn Room.check_rules(edit self, max_players: Int) {
   @lost_extras =
     @lost_extras.filter(((player, _)) => not @session.lost_extras_of(player).is_empty())
 
-  // Whatever a player is holding is down, whatever their other devices have done.
+  // Whatever a player is pressing is down, whatever their other devices have done.
   @in_hand = @in_hand.filter(
     ((id, control), listener) => @down.has((id, control)) and @listener(id, control) == listener
   )
-  expect @in_hand.all(((_, control), listener) => @game.held.has((listener, control)))
+  expect @in_hand.all(((_, control), listener) => @game.pressed.has((listener, control)))
 
-  // Whatever the game thinks is held really is, on a device that's still that listener's.
-  for (listener, control), input in @game.held {
+  // Whatever the game thinks is pressed really is, on a device that's still that listener's.
+  for (listener, control), input in @game.pressed {
     expect @down.any(
       ((id, _), reported) => reported == input and match listener {
         :game(player) | :menu(player) => @session.owner(id, control) == player

@@ -99,7 +99,7 @@ test "the menu releases all of a player's devices, and resumes each axis once" {
     == [:input(1, :moved(:right_trigger, 5000))]
 }
 
-test "what a pad held before it was attached counts from a fresh press or its next report" {
+test "what was pressed on a pad before it was attached counts from a fresh press or its next report" {
   var session = with_an_extra(2)
   session.connect(pad_4, sony_pad())
   session.report(pad_4, :pressed(:south))
@@ -111,7 +111,7 @@ test "what a pad held before it was attached counts from a fresh press or its ne
   expect heard(edit session, pad_4, :moved(:left_x, 9000)) == [:input(1, :moved(:left_x, 9000))]
 }
 
-test "what's held on an extra keeps a lone player from a push, even while they're missing" {
+test "what's pressed on an extra keeps a lone player from a push, even while they're missing" {
   var session = with_an_extra(1)
   session.connect(pad_2, sony_pad())
   if each(true, false) { session.disconnect(pad_1) }

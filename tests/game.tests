@@ -12,7 +12,7 @@ pub data Game {
   styles: Map<Player, Style> = Map(),
   claims: Map<Controller, List<Player>> = Map(),
   menu_owner: Player? = none,
-  held: Map<(Listener, Control), Input> = Map(),
+  pressed: Map<(Listener, Control), Input> = Map(),
 }
 
 pub fn Game.hear(edit self, event: Event) {
@@ -31,14 +31,14 @@ pub fn Game.hear(edit self, event: Event) {
     }
     :joined(player) => expect @players.add(player)
     :left(player) => {
-      expect @players.swap_remove(player) and @holds_nothing(player)
+      expect @players.swap_remove(player) and @presses_nothing(player)
       @missing.swap_remove(player)
       @styles.swap_remove(player)
       @have_lost_extras.swap_remove(player)
       @extras.retain((_, holder) => holder != player)
     }
     :missing(player) =>
-      expect @missing.add(player) and (@holds_nothing(player) or @has_a_device(player))
+      expect @missing.add(player) and (@presses_nothing(player) or @has_a_device(player))
     :returned(player) => expect @missing.swap_remove(player)
     :switched(player) => expect @is_present(player)
     :style_changed(player, style) => expect @styles.put(player, style) != style
@@ -72,15 +72,15 @@ fn Game.has_a_device(self, player: Player) -> Bool {
   @is_present(player) or @extras.values().has(player)
 }
 
-fn Game.holds_nothing(self, player: Player) -> Bool {
-  @held.all(((listener, _), _) => listener != :game(player) and listener != :menu(player))
+fn Game.presses_nothing(self, player: Player) -> Bool {
+  @pressed.all(((listener, _), _) => listener != :game(player) and listener != :menu(player))
 }
 
 fn Game.hear_input(edit self, listener: Listener, input: Input) {
   match input {
-    :pressed(button) => expect @held.put((listener, :button(button)), input) is none
-    :released(button) => expect @held.swap_remove((listener, :button(button))) is not none
-    :moved(axis, 0) => expect @held.swap_remove((listener, :axis(axis))) is not none
-    :moved(axis, _) => expect @held.put((listener, :axis(axis)), input) != input
+    :pressed(button) => expect @pressed.put((listener, :button(button)), input) is none
+    :released(button) => expect @pressed.swap_remove((listener, :button(button))) is not none
+    :moved(axis, 0) => expect @pressed.swap_remove((listener, :axis(axis))) is not none
+    :moved(axis, _) => expect @pressed.put((listener, :axis(axis)), input) != input
   }
 }

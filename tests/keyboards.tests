@@ -135,7 +135,7 @@ test "a keyboard player's free half is a spare while someone is missing" {
   expect heard(edit session, board, :pressed(right_key)) == [:input(1, :pressed(right_key))]
 }
 
-// Player 2 is on pad 1, joining is closed, and player 1 is holding a key on their free half.
+// Player 2 is on pad 1, joining is closed, and player 1 is pressing a key on their free half.
 fn steering() -> Session {
   var session = on_the_space_bar()
   _ = tap(edit session, pad_1)

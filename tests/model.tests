@@ -122,7 +122,7 @@ fn at_rest(control: Control) -> Input {
   }
 }
 
-// Brings the claims, the menu and what's held into line with the places.
+// Brings the claims, the menu and what's pressed into line with the places.
 pub fn Model.settle(edit self) {
   for _, place in @places { @ever_held.add(place.on.connection) }
   for id, _ in @extras { @ever_held.add(@plugged[id].connection) }
@@ -333,7 +333,7 @@ pub fn Model.move(edit self, id: DeviceId, axis: Axis, value: i16) {
   reach = @reach(axis, value)
   if reach < 0.5 { @centered.add((id, axis)) }
   if reach >= 1.0 and @centered.swap_remove((id, axis)) and axis is not :other(_) {
-    if not @is_anyone_holding_something() { @pick_up(id, :axis(axis)) }
+    if not @is_anyone_pressing_something() { @pick_up(id, :axis(axis)) }
   }
 
   @pass_on(id, :axis(axis), :moved(axis, value))
@@ -344,7 +344,7 @@ fn Model.reach(self, axis: Axis, value: i16) -> F64 {
   F64(if is_trigger { Int(value) } else { Int(value).abs() }) / F64(@settings.push_threshold)
 }
 
-fn Model.is_anyone_holding_something(self) -> Bool {
+fn Model.is_anyone_pressing_something(self) -> Bool {
   if @down.any(((id, button)) => @owner(id, :button(button)) is not none) { return true }
 
   @positions.any(((connection, axis), value) => {

@@ -121,7 +121,7 @@ test "a game can choose how far a push has to go" {
   expect session.controller_of(1) == on(pad_2)
 }
 
-test "a worn spare doesn't take a lone player who is holding a key, and its push is spent" {
+test "a worn spare doesn't take a lone player who is pressing a key, and its push is spent" {
   var session = with_players(0)
   _ = tap(edit session, board, left_key)
   session.set_joining(:closed)
@@ -150,11 +150,11 @@ test "a stick that's at the threshold keeps its player from a push, but not from
   expect tap(edit session, pad_2).has(:switched(1))
 }
 
-test "what's held in the menu, or through its opening, keeps a player from a push" {
+test "what's pressed in the menu, or through its opening, keeps a player from a push" {
   var session = playing_alone()
-  held: Input = each(:pressed(:south), :moved(:right_trigger, 32767), :moved(:left_y, -20_000))
+  input: Input = each(:pressed(:south), :moved(:right_trigger, 32767), :moved(:left_y, -20_000))
   if each(true, false) { session.open_menu(1) }
-  session.report(pad_1, held)
+  session.report(pad_1, input)
   session.open_menu(1)
   _ = session.take_events()
 
@@ -170,7 +170,7 @@ test "a slight tilt, a resting trigger or a motion sensor keeps nobody from a pu
   expect session.controller_of(1) == on(pad_2)
 }
 
-test "after release_all, a player holds nothing" {
+test "after release_all, a player is pressing nothing" {
   var session = playing_alone()
   session.report(pad_1, :pressed(:south))
   session.report(pad_1, :moved(:left_x, 32767))
