@@ -108,10 +108,10 @@ pub type Session { roster: Roster, gestures: Gestures, shares: Shares, events: L
     }
   }
 
-  // No call leaves a player who is missing or has a lost extra out of an open claim, unless they
+  // No call leaves a player who is missing or has a lost extra out of an open question, unless they
   // were out of it already.
   claim every pub method except [connect, disconnect] {
-    every controller, _ in @roster.claims { @roster.overlooks_nobody(old @roster, controller) }
+    every controller, _ in @roster.questions { @roster.overlooks_nobody(old @roster, controller) }
   }
 
   // Sticks are judged by the game's own threshold, and its settings never change.
@@ -185,7 +185,7 @@ pub fn Session.owner(self, id: DeviceId, control: Control) -> Player? { @roster.
 pub fn Session.free_controllers(self) -> List<Controller> { @roster.free_controllers() }
 
 // The claims that are waiting for an answer, each with the players that it may be for.
-pub fn Session.claims(self) -> Map<Controller, List<Player>> { @roster.claims }
+pub fn Session.claims(self) -> Map<Controller, List<Player>> { @roster.questions }
 
 pub fn Session.is_menu_open(self) -> Bool { @roster.is_menu_open }
 
@@ -217,12 +217,12 @@ pub fn Session.connect(edit self, id: DeviceId, device: Device) {
       or changes_hands(key, share, @roster)
   }
 
-  // A second connection goes to nobody and raises no claim. Any other device is matched.
+  // A second connection goes to nobody and raises no question. Any other device is matched.
   claim if is_new {
     if before.first_connection(device) is some(first) {
       identical(@roster.seats, waiting)
         and identical(@roster.extras, before.extras)
-        and identical(@roster.claims, before.claims)
+        and identical(@roster.questions, before.questions)
         and @roster.second_connections.get(first) == id
     } else {
       @roster.has_matched(before, id, device)
@@ -267,15 +267,15 @@ pub fn Session.connect(edit self, id: DeviceId, device: Device) {
     }
   }
 
-  // Nobody is left out of another device's claim, even if it was their device that had this id.
-  claim every controller, _ in @roster.claims {
+  // Nobody is left out of another device's question, even if it was their device that had this id.
+  claim every controller, _ in @roster.questions {
     controller.id == id
       or (old @roster).successor(id) == controller.id
       or @roster.overlooks_nobody(old @roster, controller)
   }
 
-  // The game is told of this device's claims.
-  claim every controller, candidates in @roster.claims {
+  // The game is told of this device's questions.
+  claim every controller, candidates in @roster.questions {
     if is_new and controller.id == id {
       @events[old @events.size..].has(:claim_needed(controller, candidates))
     }
@@ -342,8 +342,9 @@ pub fn Session.disconnect(edit self, id: DeviceId) {
   // No other player is affected, unless they lost a pad with this one's serial.
   claim @roster.spares_the_others(old @roster, id)
 
-  // Nobody is left out of a claim, unless it's the second connection's and its hints rule them out.
-  claim every controller, candidates in @roster.claims {
+  // Nobody is left out of a question, unless it's the second connection's and its hints rule them
+  // out.
+  claim every controller, candidates in @roster.questions {
     if (old @roster).successor(id) == controller.id {
       @events[old @events.size..].has(:claim_needed(controller, candidates))
     } else {
@@ -377,7 +378,7 @@ pub fn Session.disconnect(edit self, id: DeviceId) {
 
   // The first change deals with the loss.
   prove identical(@roster, waiting)
-  prove successor is none or every controller, _ in @roster.claims { successor != controller.id }
+  prove successor is none or every controller, _ in @roster.questions { successor != controller.id }
 
   prove every player, _ in (old @roster).seats {
     if (old @roster).controller_of(player)?.id == id {
@@ -425,7 +426,7 @@ pub fn Session.report(edit self, id: DeviceId, input: Input) {
   // Each change counts, apart from a press that was already down or has just joined. The owner
   // hears of it, unless another of their devices covers it.
   claim if @roster.recipient(id, input.control()) is some(recipient)
-      and recipient is not :claim_prompt(_)
+      and recipient is not :prompt(_)
       and @roster.seats.size == (old @roster).seats.size
       and not (input is :pressed(button) and (old @gestures.down).has((id, button)))
       and (old self).is_news(id, input) {
@@ -434,17 +435,18 @@ pub fn Session.report(edit self, id: DeviceId, input: Input) {
         or is_covered(@shares, id, recipient, input))
   }
 
-  // While a claim is open, its prompt hears each change on its controller, and no player hears any.
-  claim if (old @roster).controller_with(id, input.control()) is some(claimed)
-      and (old @roster).claims.has(claimed) {
+  // While a question is open, its prompt hears each change on its controller, and no player hears
+  // any.
+  claim if (old @roster).controller_with(id, input.control()) is some(asked)
+      and (old @roster).questions.has(asked) {
     is_repeat = input is :pressed(button) and (old @gestures.down).has((id, button))
-    (every event in @events[old @events.size..] { event == :claim_input(claimed, input) })
+    (every event in @events[old @events.size..] { event == :claim_input(asked, input) })
       and if (old self).is_news(id, input) and not is_repeat {
-        @events[old @events.size..].has(:claim_input(claimed, input))
+        @events[old @events.size..].has(:claim_input(asked, input))
       }
   }
 
-  // An extra never joins or switches anyone, or raises a claim.
+  // An extra never joins or switches anyone, or raises a question.
   claim if (old @roster).extras.has(id) { identical(@roster, old @roster) }
 
   // A player's own controls only send changes.
@@ -530,8 +532,8 @@ pub fn Session.report(edit self, id: DeviceId, input: Input) {
   if gesture is :repeat { return }
 
   prove @roster.is_connected(controller)
-  prove if @roster.claims.has(controller) {
-    @roster.recipient(id, input.control()) == :claim_prompt(controller)
+  prove if @roster.questions.has(controller) {
+    @roster.recipient(id, input.control()) == :prompt(controller)
   }
 
   prove input is :pressed(_) or gesture is not :press(_)
@@ -604,10 +606,10 @@ pub fn Session.set_joining(edit self, joining: Joining) {
 pub fn Session.answer_claim(edit self, controller: Controller, player: Player) fails Refusal {
   spec before = old @roster
 
-  // Any player may answer an open claim, and the controller is then theirs.
-  claim if before.claims.has(controller) and before.seats.has(player) { succeeds }
+  // Any player may answer an open question, and the controller is then theirs.
+  claim if before.questions.has(controller) and before.seats.has(player) { succeeds }
   claim if succeeds {
-    @roster.holder(controller) == player and not @roster.claims.has(controller)
+    @roster.holder(controller) == player and not @roster.questions.has(controller)
   } else {
     identical(self, old self)
   }
@@ -683,10 +685,10 @@ pub fn Session.swap(edit self, a: Player, b: Player) fails Refusal {
   }
 
   // Whichever of them is missing can answer every prompt that was up.
-  claim every controller, _ in before.claims {
+  claim every controller, _ in before.questions {
     every player in [a, b] {
       if succeeds and a != b and @roster.is_missing(player) {
-        @roster.claims.get(controller) is some(candidates) and candidates.has(player)
+        @roster.questions.get(controller) is some(candidates) and candidates.has(player)
       }
     }
   }
@@ -746,7 +748,7 @@ pub fn Session.forget_lost_extras(edit self, player: Player) {
 
 // Ends a controller's claim, if it has one, and leaves it free. Its next press asks again.
 pub fn Session.dismiss_claim(edit self, controller: Controller) {
-  @change((edit next) => next.dismiss_claim(controller))
+  @change((edit next) => next.dismiss_question(controller))
 }
 
 // Removes a player, and frees their number, their controller and their extras.
@@ -885,10 +887,10 @@ fn Session.pass_on(edit self, id: DeviceId, input: Input) {
     }
   }
 
-  claim if @roster.recipient(id, input.control()) is some(:claim_prompt(claimed)) {
-    (every event in @events[old @events.size..] { event == :claim_input(claimed, input) })
+  claim if @roster.recipient(id, input.control()) is some(:prompt(asked)) {
+    (every event in @events[old @events.size..] { event == :claim_input(asked, input) })
       and if (old self).is_news(id, input) {
-        @events[old @events.size..].has(:claim_input(claimed, input))
+        @events[old @events.size..].has(:claim_input(asked, input))
       }
   }
 

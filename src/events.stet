@@ -58,7 +58,7 @@ pub fn delivery(recipient: Recipient, input: Input) -> Event {
   match recipient {
     :game(player) => :input(player, input)
     :menu(player) => :menu_input(player, input)
-    :claim_prompt(controller) => :claim_input(controller, input)
+    :prompt(controller) => :claim_input(controller, input)
   }
 }
 
@@ -70,7 +70,7 @@ pub fn changes(before: Roster, after: Roster) -> List<Event> {
   claim if identical(before, after) { result.is_empty() }
 
   var events =
-    seat_changes(before, after) + extra_changes(before, after) + claim_changes(before, after)
+    seat_changes(before, after) + extra_changes(before, after) + question_changes(before, after)
   if before.menu_owner != after.menu_owner { events.push(:menu_owner_changed(after.menu_owner)) }
   events
 }
@@ -139,19 +139,20 @@ fn extra_changes(before: Roster, after: Roster) -> List<Event> {
   events
 }
 
-fn claim_changes(before: Roster, after: Roster) -> List<Event> {
+fn question_changes(before: Roster, after: Roster) -> List<Event> {
   claim every event in result { input_in(event) is none }
-  claim every controller, candidates in after.claims {
-    before.claims.get(controller) == candidates or result.has(:claim_needed(controller, candidates))
+  claim every controller, candidates in after.questions {
+    before.questions.get(controller) == candidates
+      or result.has(:claim_needed(controller, candidates))
   }
 
   var events = List<Event>()
-  for controller, _ in before.claims {
-    if not after.claims.has(controller) { events.push(:claim_ended(controller)) }
+  for controller, _ in before.questions {
+    if not after.questions.has(controller) { events.push(:claim_ended(controller)) }
   }
 
-  for controller, candidates in after.claims {
-    if before.claims.get(controller) != candidates {
+  for controller, candidates in after.questions {
+    if before.questions.get(controller) != candidates {
       events.push(:claim_needed(controller, candidates))
     }
   }
@@ -170,13 +171,13 @@ pub spec fn recipient_of(event: Event) -> Recipient? {
   match event {
     :input(player, _) => :game(player)
     :menu_input(player, _) => :menu(player)
-    :claim_input(controller, _) => :claim_prompt(controller)
+    :claim_input(controller, _) => :prompt(controller)
     else => none
   }
 }
 
 // Whether an event is labeled as a physical control's input should be: with its owner, and for the
-// menu just if they drive it. A control that's nobody's can only drive its own claim's prompt.
+// menu just if they drive it. A control that's nobody's can only drive its own question's prompt.
 pub spec fn is_addressed_for(event: Event, roster: Roster, id: DeviceId, control: Control) -> Bool {
   owner = roster.owner(id, control)
   match event {
@@ -184,13 +185,13 @@ pub spec fn is_addressed_for(event: Event, roster: Roster, id: DeviceId, control
     :menu_input(player, _) => owner == player and roster.menu_owner == player
     :claim_input(controller, _) => owner is none
       and roster.controller_with(id, control) == controller
-      and roster.claims.has(controller)
+      and roster.questions.has(controller)
     else => false
   }
 }
 
-// Whether events tell of each player who has gone missing, each extra that's lost, and each claim
-// that's new or changed.
+// Whether events tell of each player who has gone missing, each extra that's lost, and each
+// question that's new or changed.
 pub spec fn tells_of(events: [Event], before: Roster, after: Roster) -> Bool {
   (every player, _ in after.seats {
     if before.is_present(player) and after.is_missing(player) { tells_of_loss(events, player) }
@@ -200,8 +201,8 @@ pub spec fn tells_of(events: [Event], before: Roster, after: Roster) -> Bool {
         tells_of_lost_extra(events, player, id)
       }
     })
-    and every controller, candidates in after.claims {
-      before.claims.get(controller) == candidates
+    and every controller, candidates in after.questions {
+      before.questions.get(controller) == candidates
         or events.has(:claim_needed(controller, candidates))
     }
 }

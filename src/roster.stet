@@ -43,10 +43,11 @@ Refusal is Shown {
 pub type Meaning = plain_input | join | ask | switch(Player)
 
 // Where a control's input goes.
-pub type Recipient = game(Player) | menu(Player) | claim_prompt(Controller)
+pub type Recipient = game(Player) | menu(Player) | prompt(Controller)
 
-// The free controllers that are waiting for an answer, and the players that each may be for.
-pub type Claims = Map<Controller, List<Player>>
+// The free controllers that are waiting for an answer to "Who are you?", and the players that each
+// may be for. Games know such a question as a claim. Here that word is left to what's proved.
+pub type Questions = Map<Controller, List<Player>>
 
 pub type Roster {
   pub readonly settings: Settings,
@@ -58,7 +59,7 @@ pub type Roster {
   // The pads that players have besides their main controllers, in the order they were attached.
   pub readonly extras: Map<DeviceId, Player> = Map(),
   pub readonly lost_extras: LostExtras = Map(),
-  pub readonly claims: Claims,
+  pub readonly questions: Questions,
   disconnects: Int = 0,
   pub readonly is_menu_open: Bool = false,
   pub readonly menu_owner: Player? = none,
@@ -79,12 +80,12 @@ pub type Roster {
     }
   }
 
-  // An extra is a player's connected gamepad. It has no claim, and is nobody's main controller.
+  // An extra is a player's connected gamepad. It has no question, and is nobody's main controller.
   claim every id, player in @extras {
     @seats.has(player)
       and @devices.get(id) is some(device)
       and device.kind != :keyboard
-      and not @claims.has(Controller { id })
+      and not @questions.has(Controller { id })
   }
 
   claim every _, seat in @seats {
@@ -126,20 +127,20 @@ pub type Roster {
     }
   }
 
-  // No claim outlasts its device.
-  claim every controller, _ in @claims { @is_connected(controller) }
+  // No question outlasts its device.
+  claim every controller, _ in @questions { @is_connected(controller) }
 
-  claim every _, candidates in @claims { not candidates.is_empty() }
+  claim every _, candidates in @questions { not candidates.is_empty() }
 
   // A prompt never names someone who has lost nothing, or offers a controller that's in use.
-  claim every _, candidates in @claims {
+  claim every _, candidates in @questions {
     every player in candidates {
       @seats.get(player) is some(:missing(_)) or @lost_extras.has(player)
     }
   }
 
   claim every _, seat in @seats {
-    if seat is :present(controller) { not @claims.has(controller) }
+    if seat is :present(controller) { not @questions.has(controller) }
   }
 
   // The menu's owner is present, and an open menu has an owner if anyone is.
@@ -150,7 +151,7 @@ pub type Roster {
   }
 
 pub fn Roster.new(take settings: Settings) -> Roster {
-  Roster { settings, joining: :any_button, devices: Map(), seats: Map(), claims: Map() }
+  Roster { settings, joining: :any_button, devices: Map(), seats: Map(), questions: Map() }
 }
 
 pub fn Roster.players(self) -> List<Player> { @seats.keys().sorted() }
@@ -228,7 +229,7 @@ fn Roster.owner_of(self, controller: Controller) -> Player? {
   if @holder(controller) is some(player) { return player }
 
   other = try controller.other_half()
-  if @admits_any_button() or @is_anyone_missing() or @claims.has(controller) { return none }
+  if @admits_any_button() or @is_anyone_missing() or @questions.has(controller) { return none }
   @holder(other)
 }
 
@@ -248,7 +249,7 @@ pub fn Roster.owner(self, id: DeviceId, control: Control) -> Player? {
   spec is_free = every holder, _ in @seats { not @has_in_hand(holder, id, control) }
   spec is_wanted = (@joining is :any_button and @seats.size < @settings.max_players)
     or (any _, seat in @seats { seat is :missing(_) })
-    or any claimed, _ in @claims { claimed.id == id }
+    or any asked, _ in @questions { asked.id == id }
 
   claim every player, _ in @seats {
     if is_free and @controller_of(player)?.id == id { (result == player) == not is_wanted }
@@ -276,9 +277,9 @@ fn Roster.sees_both_halves(self, player: Player) -> Bool {
 }
 
 pub fn Roster.recipient(self, id: DeviceId, control: Control) -> Recipient? {
-  // While a claim is open, its controller's input goes to the prompt, and is no player's.
-  claim if @controller_with(id, control) is some(controller) and @claims.has(controller) {
-    result == :claim_prompt(controller) and @owner(id, control) is none
+  // While a question is open, its controller's input goes to the prompt, and is no player's.
+  claim if @controller_with(id, control) is some(controller) and @questions.has(controller) {
+    result == :prompt(controller) and @owner(id, control) is none
   }
 
   if @owner(id, control) is some(player) {
@@ -286,7 +287,7 @@ pub fn Roster.recipient(self, id: DeviceId, control: Control) -> Recipient? {
   }
 
   controller = try @controller_with(id, control)
-  if @claims.has(controller) { :claim_prompt(controller) } else { none }
+  if @questions.has(controller) { :prompt(controller) } else { none }
 }
 
 // The player who has a controller, as their main one or as an extra.
@@ -346,7 +347,7 @@ pub fn Roster.meaning(self, controller: Controller, gesture: Gesture) -> Meaning
   claim result is :plain_input
     or gesture is :press(_)
     or (gesture is :push and result is :switch(_))
-  claim result is :plain_input or not @claims.has(controller)
+  claim result is :plain_input or not @questions.has(controller)
   claim if result is :ask { @is_anyone_missing() }
   claim if result is :join { @seats.size < @settings.max_players }
   claim if result is :switch(player) {
@@ -354,7 +355,7 @@ pub fn Roster.meaning(self, controller: Controller, gesture: Gesture) -> Meaning
   }
 
   if gesture is :repeat | :incidental { return :plain_input }
-  if @holder(controller) is not none or @claims.has(controller) { return :plain_input }
+  if @holder(controller) is not none or @questions.has(controller) { return :plain_input }
 
   // While someone is missing it may be them, so a press never simply joins.
   is_anyone_missing = @is_anyone_missing()
@@ -376,7 +377,7 @@ pub fn Roster.connect(edit self, id: DeviceId, device: Device) {
   claim never panics
   claim old @menu_owner is none or @menu_owner == old @menu_owner
   claim every player: Player { @seats.has(player) == (old @seats).has(player) }
-  claim every controller, _ in @claims {
+  claim every controller, _ in @questions {
     controller.id == id or @overlooks_nobody(old self, controller)
   }
 
@@ -400,7 +401,7 @@ pub fn Roster.connect(edit self, id: DeviceId, device: Device) {
   claim if (old self).first_connection(device) is some(first) {
     identical(@seats, old @seats)
       and identical(@extras, old @extras)
-      and identical(@claims, old @claims)
+      and identical(@questions, old @questions)
       and @second_connections.get(first) == id
   } else {
     @has_matched(old self, id, device)
@@ -434,13 +435,13 @@ pub fn Roster.first_connection(self, device: Device) -> DeviceId? {
 // nobody holds this one, since the pad could then only be given someone else's place.
 pub fn Roster.successor(self, id: DeviceId) -> DeviceId? {
   // A prompt that's up is never overruled.
-  claim every controller, _ in @claims { result != controller.id }
+  claim every controller, _ in @questions { result != controller.id }
   claim if result is some(second) {
     @second_connections.get(id) == second and any player, _ in @seats { @has_device(player, id) }
   }
 
   second = try @second_connections.get(id)
-  if @holder(Controller { id }) is none or @claims.has(Controller { id: second }) { return none }
+  if @holder(Controller { id }) is none or @questions.has(Controller { id: second }) { return none }
   second
 }
 
@@ -472,7 +473,7 @@ pub fn Roster.match_returning(edit self, id: DeviceId) {
     }
   }
 
-  claim every controller, _ in @claims {
+  claim every controller, _ in @questions {
     controller.id == id or @overlooks_nobody(old self, controller)
   }
 
@@ -494,7 +495,7 @@ pub fn Roster.match_returning(edit self, id: DeviceId) {
   } else if its_loss is some(lost) and owners.all(((_, loss)) => loss?.number == lost.number) {
     @give_back(id, owners.filter_map(((player, loss)) => (player, try loss)))
   } else {
-    ask(edit @claims, id, owners)
+    ask(edit @questions, id, owners)
   }
 }
 
@@ -516,10 +517,10 @@ fn Roster.give_back(edit self, id: DeviceId, owners: [(Player, Loss)]) {
     @seats.get(other) == (old @seats).get(other) or owners.any(((player, _)) => player == other)
   }
 
-  claim every controller, _ in @claims { @overlooks_nobody(old self, controller) }
+  claim every controller, _ in @questions { @overlooks_nobody(old self, controller) }
 
   for done, (player, loss) in owners {
-    invariant every controller, _ in @claims { @overlooks_nobody(old self, controller) }
+    invariant every controller, _ in @questions { @overlooks_nobody(old self, controller) }
     invariant every (owner, lost) in owners {
       @seats.has(owner) and @is_open_to(owner, Controller { id, part: lost.part })
     }
@@ -540,7 +541,7 @@ fn Roster.give_back(edit self, id: DeviceId, owners: [(Player, Loss)]) {
 }
 
 pub fn Roster.disconnect(edit self, id: DeviceId) {
-  claim every controller, _ in @claims { @overlooks_nobody(old self, controller) }
+  claim every controller, _ in @questions { @overlooks_nobody(old self, controller) }
   claim not @extras.has(id) and @keeps_other_extras(old self, id)
   claim every player, seat in old @seats {
     if seat is :present(controller) and controller.id == id {
@@ -564,7 +565,7 @@ pub fn Roster.disconnect(edit self, id: DeviceId) {
   device = @devices.swap_remove(id) else return
   if @extras.get(id) is some(player) { @lost_extras.get_or_insert(player, []).push(device) }
   @extras.retain((extra, _) => extra != id)
-  @claims.retain((controller, _) => controller.id != id)
+  @questions.retain((controller, _) => controller.id != id)
   @second_connections.retain((first, second) => first != id and second != id)
   @disconnects += 1
   for _, edit seat in @seats {
@@ -573,8 +574,8 @@ pub fn Roster.disconnect(edit self, id: DeviceId) {
     }
   }
 
-  // They may have an open claim's controller, or pick it up.
-  revise(edit @claims, @seats, @lost_extras, @devices, holders)
+  // They may have an open question's controller, or pick it up.
+  revise(edit @questions, @seats, @lost_extras, @devices, holders)
   if @is_menu_open { @menu_owner = stand_in(@seats, @menu_owner) }
 }
 
@@ -599,10 +600,10 @@ pub fn Roster.without(self, id: DeviceId) -> Roster {
       and extras[..extras.size - 1] == (@lost_extras.get(player) else [])
   }
 
-  // Its players are on every open claim.
-  claim every controller, _ in result.claims {
+  // Its players are on every open question.
+  claim every controller, _ in result.questions {
     every player, _ in @seats {
-      if @has_device(player, id) { is_named(result.claims, controller, player) }
+      if @has_device(player, id) { is_named(result.questions, controller, player) }
     }
   }
 
@@ -623,7 +624,7 @@ pub fn Roster.without(self, id: DeviceId) -> Roster {
 // The same, once any second connection has been matched too.
 pub fn Roster.after_handover(self, id: DeviceId) -> Roster {
   claim result.spares_the_others(self, id)
-  claim every controller, _ in result.claims {
+  claim every controller, _ in result.questions {
     @successor(id) == controller.id or result.overlooks_nobody(self, controller)
   }
 
@@ -648,8 +649,8 @@ pub fn Roster.after_handover(self, id: DeviceId) -> Roster {
   spec waiting = next
   next.match_returning(second)
 
-  // Neither the loss nor the match leaves anyone out of another device's claim.
-  prove every controller, _ in next.claims {
+  // Neither the loss nor the match leaves anyone out of another device's question.
+  prove every controller, _ in next.questions {
     if controller.id != second { next.overlooks_nobody(self, controller) }
   } by {
     overlooks_nobody_twice(self, waiting, next, controller)
@@ -682,7 +683,7 @@ pub fn Roster.ask_about_spare(edit self, controller: Controller) {
   proved require @is_anyone_missing()
 
   device = @devices[controller.id]
-  @claims[controller] = likeliest_first(@seats.keys(), @seats, @lost_extras, device)
+  @questions[controller] = likeliest_first(@seats.keys(), @seats, @lost_extras, device)
 }
 
 // Whether a controller that's said to be a player's is their extra, and not their main one.
@@ -692,7 +693,9 @@ pub fn Roster.would_be_extra(self, controller: Controller, player: Player) -> Bo
   @is_present(player) or is_likeliest_an_extra(@seats, @lost_extras, player, device)
 }
 
-pub fn Roster.dismiss_claim(edit self, controller: Controller) { @claims.swap_remove(controller) }
+pub fn Roster.dismiss_question(edit self, controller: Controller) {
+  @questions.swap_remove(controller)
+}
 
 // Seats a new player under the lowest number that's free.
 pub fn Roster.join(edit self, controller: Controller) -> Player fails Refusal {
@@ -731,10 +734,10 @@ pub fn Roster.swap(edit self, a: Player, b: Player) fails Refusal {
   claim if fails or a == b { identical(self, old self) }
   claim if succeeds { @is_swap_of(old self, a, b) }
   claim if old @menu_owner is some(owner) and @is_present(owner) { @menu_owner == owner }
-  claim every claimed, _ in @claims { @overlooks_nobody(old self, claimed) }
-  claim every claimed, _ in old @claims {
+  claim every asked, _ in @questions { @overlooks_nobody(old self, asked) }
+  claim every asked, _ in old @questions {
     every player in [a, b] {
-      if succeeds and a != b and @is_missing(player) { is_named(@claims, claimed, player) }
+      if succeeds and a != b and @is_missing(player) { is_named(@questions, asked, player) }
     }
   }
 
@@ -747,9 +750,9 @@ pub fn Roster.swap(edit self, a: Player, b: Player) fails Refusal {
   @seats[a] = seat_of_b
   @seats[b] = seat_of_a
 
-  // As after a disconnect, they may have an open claim's controller, or pick it up.
+  // As after a disconnect, they may have an open question's controller, or pick it up.
   missing = [a, b].filter(player => @seats[player] is :missing(_))
-  revise(edit @claims, @seats, @lost_extras, @devices, missing)
+  revise(edit @questions, @seats, @lost_extras, @devices, missing)
   if @is_menu_open { @menu_owner = stand_in(@seats, @menu_owner) }
   proof swapping_trades_controls(old self, self, a, b)
 }
@@ -760,32 +763,32 @@ pub fn Roster.attach(edit self, player: Player, id: DeviceId) fails Refusal {
   claim if fails or (old @extras).has(id) { identical(self, old self) }
   claim identical(@seats, old @seats) and @menu_owner == old @menu_owner
   claim @keeps_other_extras(old self, id)
-  claim every claimed, _ in @claims { @overlooks_nobody(old self, claimed) }
+  claim every asked, _ in @questions { @overlooks_nobody(old self, asked) }
 
   if not @seats.has(player) { fail :no_such_player }
   if @devices.get(id)?.kind is not some(:gamepad(_)) { fail :no_such_controller }
   if @extras.get(id) == player { return }
   if @holder(Controller { id }) is not none { fail :controller_taken }
 
-  @claims.swap_remove(Controller { id })
+  @questions.swap_remove(Controller { id })
   @second_connections.retain((_, second) => second != id)
   @extras[id] = player
   replace_lost_extra(edit @lost_extras, player, @devices[id])
-  revise(edit @claims, @seats, @lost_extras, @devices)
+  revise(edit @questions, @seats, @lost_extras, @devices)
 }
 
 pub fn Roster.detach(edit self, id: DeviceId) { @extras.retain((extra, _) => extra != id) }
 
 pub fn Roster.forget_lost_extras(edit self, player: Player) {
   @lost_extras.swap_remove(player)
-  revise(edit @claims, @seats, @lost_extras, @devices)
+  revise(edit @questions, @seats, @lost_extras, @devices)
 }
 
 pub fn Roster.leave(edit self, player: Player) fails Refusal {
   if @seats.swap_remove(player) is none { fail :no_such_player }
   @extras.retain((_, holder) => holder != player)
   @lost_extras.swap_remove(player)
-  revise(edit @claims, @seats, @lost_extras, @devices)
+  revise(edit @questions, @seats, @lost_extras, @devices)
   if @is_menu_open { @menu_owner = stand_in(@seats, @menu_owner) }
 }
 
@@ -820,70 +823,70 @@ fn Roster.seat(edit self, player: Player, controller: Controller) fails Refusal 
   claim identical(@devices, old @devices) and identical(@settings, old @settings)
   claim identical(@extras, old @extras) and identical(@lost_extras, old @lost_extras)
   claim old @menu_owner is none or @menu_owner == old @menu_owner
-  claim every claimed, _ in @claims { @overlooks_nobody(old self, claimed) }
+  claim every asked, _ in @questions { @overlooks_nobody(old self, asked) }
 
   if not @has_controller(controller) { fail :no_such_controller }
   if @holder(controller) is some(holder) and holder != player { fail :controller_taken }
   if @extras.has(controller.id) { fail :controller_taken }
 
-  @claims.swap_remove(controller)
+  @questions.swap_remove(controller)
   @second_connections.retain((_, second) => second != controller.id)
   @seats[player] = :present(controller)
-  revise(edit @claims, @seats, @lost_extras, @devices)
+  revise(edit @questions, @seats, @lost_extras, @devices)
   if @is_menu_open { @menu_owner = stand_in(@seats, @menu_owner) }
 }
 
-// Opens a claim on each part of a device, among the players who lost such a part.
-fn ask(edit claims: Claims, id: DeviceId, owners: [(Player, Loss?)]) {
+// Opens a question on each part of a device, among the players who lost such a part.
+fn ask(edit questions: Questions, id: DeviceId, owners: [(Player, Loss?)]) {
   claim every (player, loss) in owners {
-    is_named(claims, Controller { id, part: loss?.part else :whole }, player)
+    is_named(questions, Controller { id, part: loss?.part else :whole }, player)
   }
 
-  claim every controller, candidates in claims {
-    controller.id == id or (old claims).get(controller) == candidates
+  claim every controller, candidates in questions {
+    controller.id == id or (old questions).get(controller) == candidates
   }
 
-  claim every controller, _ in claims {
-    (old claims).has(controller) or any (_, loss) in owners {
+  claim every controller, _ in questions {
+    (old questions).has(controller) or any (_, loss) in owners {
       controller == Controller { id, part: loss?.part else :whole }
     }
   }
 
-  claim every controller, candidates in claims {
+  claim every controller, candidates in questions {
     every named in candidates {
-      is_named(old claims, controller, named) or owners.any(((player, _)) => player == named)
+      is_named(old questions, controller, named) or owners.any(((player, _)) => player == named)
     }
   }
 
-  claim every controller, candidates in claims {
-    (old claims).get(controller) == candidates or not candidates.is_empty()
+  claim every controller, candidates in questions {
+    (old questions).get(controller) == candidates or not candidates.is_empty()
   }
 
   for done, (player, loss) in owners {
     invariant every (named, lost) in owners[..done] {
-      is_named(claims, Controller { id, part: lost?.part else :whole }, named)
+      is_named(questions, Controller { id, part: lost?.part else :whole }, named)
     }
 
-    claims.get_or_insert(Controller { id, part: loss?.part else :whole }, []).push(player)
+    questions.get_or_insert(Controller { id, part: loss?.part else :whole }, []).push(player)
   }
 }
 
-// Adds players to each open claim, takes off those who are no longer waiting, and keeps the
-// likeliest first. A claim that's left with one player stays open, since the controller may well
+// Adds players to each open question, takes off those who are no longer waiting, and keeps the
+// likeliest first. A question that's left with one player stays open, since the controller may well
 // have belonged to one who was taken off.
 fn revise(
-  edit claims: Claims,
+  edit questions: Questions,
   seats: Seats,
   lost_extras: LostExtras,
   devices: Map<DeviceId, Device>,
   added: [Player] = [],
 ) {
-  proved require every controller, _ in claims { devices.has(controller.id) }
+  proved require every controller, _ in questions { devices.has(controller.id) }
 
   claim never panics
-  claim every _, candidates in claims { not candidates.is_empty() }
-  claim every controller, candidates in claims {
-    (old claims).get(controller) is some(earlier)
+  claim every _, candidates in questions { not candidates.is_empty() }
+  claim every controller, candidates in questions {
+    (old questions).get(controller) is some(earlier)
       and (every player in candidates {
         is_waiting(seats, lost_extras, player) and (earlier.has(player) or added.has(player))
       })
@@ -895,23 +898,23 @@ fn revise(
       }
   }
 
-  claim every controller, earlier in old claims {
+  claim every controller, earlier in old questions {
     every player in earlier {
-      if is_waiting(seats, lost_extras, player) { claims.has(controller) }
+      if is_waiting(seats, lost_extras, player) { questions.has(controller) }
     }
   }
 
-  claim every controller, _ in old claims {
+  claim every controller, _ in old questions {
     every player in added {
-      if is_waiting(seats, lost_extras, player) { claims.has(controller) }
+      if is_waiting(seats, lost_extras, player) { questions.has(controller) }
     }
   }
 
-  for controller, edit candidates in claims {
+  for controller, edit candidates in questions {
     candidates = revised(candidates, added, seats, lost_extras, devices[controller.id])
   }
 
-  claims.retain((_, candidates) => not candidates.is_empty())
+  questions.retain((_, candidates) => not candidates.is_empty())
 }
 
 fn revised(
@@ -1007,11 +1010,11 @@ proof fn swapping_trades_controls(before: Roster, after: Roster, a: Player, b: P
   require after.seats.size == before.seats.size, identical(after.extras, before.extras)
   require identical(after.devices, before.devices), identical(after.settings, before.settings)
   require after.joining == before.joining
-  require every claimed, _ in before.claims {
-    after.claims.has(claimed) or before.is_anyone_missing()
+  require every asked, _ in before.questions {
+    after.questions.has(asked) or before.is_anyone_missing()
   }
 
-  require every claimed, _ in after.claims { before.claims.has(claimed) }
+  require every asked, _ in after.questions { before.questions.has(asked) }
 
   claim after.trades_controls(before, a, b)
 
@@ -1080,7 +1083,7 @@ pub spec fn Roster.knows_serial_of(self, device: Device) -> Bool {
 
 // Whether a returning device has been dealt with, given the roster that was waiting for it. A
 // player whose device it could be has it back if it could be nobody else's, in the place of
-// their likeliest lost device, or else is named in a claim. Nobody else is affected.
+// their likeliest lost device, or else is named in a question. Nobody else is affected.
 pub spec fn Roster.has_matched(self, waiting: Roster, id: DeviceId, device: Device) -> Bool {
   opaque
 
@@ -1091,7 +1094,7 @@ pub spec fn Roster.has_matched(self, waiting: Roster, id: DeviceId, device: Devi
       @seats.get(player) == seat
         and @extras.get(id) != player
         and if could_own(waiting.seats, waiting.lost_extras, player, device) {
-          is_named(@claims, controller, player)
+          is_named(@questions, controller, player)
         }
     } else if loss is none
         or is_likeliest_an_extra(waiting.seats, waiting.lost_extras, player, device) {
@@ -1108,9 +1111,9 @@ pub spec fn Roster.awaited(self, player: Player, device: Device) -> Int {
   lost_twins(@lost_extras, player, device) + if is_main { 1 } else { 0 }
 }
 
-// Whether a player has a pad, or is named in its claim.
+// Whether a player has a pad, or is named in its question.
 pub spec fn Roster.has_or_is_asked(self, player: Player, id: DeviceId) -> Bool {
-  @has_device(player, id) or is_named(@claims, Controller { id }, player)
+  @has_device(player, id) or is_named(@questions, Controller { id }, player)
 }
 
 // Whether a player who was waiting for a device with these very hints now waits for one fewer of
@@ -1124,28 +1127,28 @@ pub spec fn Roster.has_struck_off(self, before: Roster, player: Player, device: 
   }
 }
 
-// Whether a claim names every player who is missing or has a lost extra, apart from any whom it had
-// already left out while they did.
+// Whether a question names every player who is missing or has a lost extra, apart from any whom it
+// had already left out while they did.
 pub spec fn Roster.overlooks_nobody(self, before: Roster, controller: Controller) -> Bool {
   every player, seat in @seats {
-    is_named(@claims, controller, player)
+    is_named(@questions, controller, player)
       or (seat is :present(_) and not @lost_extras.has(player))
       or ((seat is :present(_) or before.is_missing(player))
         and (not @lost_extras.has(player) or before.lost_extras.has(player))
-        and before.claims.has(controller)
-        and not is_named(before.claims, controller, player))
+        and before.questions.has(controller)
+        and not is_named(before.questions, controller, player))
   }
 }
 
 proof fn overlooks_nobody_twice(a: Roster, b: Roster, c: Roster, controller: Controller) {
-  require not b.claims.has(controller) or b.overlooks_nobody(a, controller)
+  require not b.questions.has(controller) or b.overlooks_nobody(a, controller)
   require c.overlooks_nobody(b, controller)
 
   claim c.overlooks_nobody(a, controller)
 }
 
-spec fn is_named(claims: Claims, controller: Controller, player: Player) -> Bool {
-  claims.get(controller) is some(candidates) and candidates.has(player)
+spec fn is_named(questions: Questions, controller: Controller, player: Player) -> Bool {
+  questions.get(controller) is some(candidates) and candidates.has(player)
 }
 
 // A split keyboard has two halves, and any other device is whole.

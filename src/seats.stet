@@ -28,7 +28,7 @@ pub fn stand_in(seats: Seats, preferred: Player?) -> Player? {
   seats.keys().filter(each_player => seats[each_player] is :present(_)).min()
 }
 
-// Whether a player is missing or has a lost extra, which is what keeps them on a claim.
+// Whether a player is missing or has a lost extra, which is what keeps them on a question.
 pub fn is_waiting(seats: Seats, lost_extras: LostExtras, player: Player) -> Bool {
   seats.get(player) is some(:missing(_)) or lost_extras.has(player)
 }
