@@ -16,6 +16,7 @@ import ./src/shares {
 }
 import ./src/roster { Recipient, Roster }
 import ./src/seats { could_be, could_be_extra, could_own }
+import ./src/settings
 
 // What the platform reports.
 pub type Axis = devices.Axis
@@ -29,7 +30,7 @@ pub type Kind = devices.Kind
 
 // What the game chooses.
 pub type Joining = roster.Joining
-pub type Settings = roster.Settings
+pub type Settings = settings.Settings
 pub type Threshold = gestures.Threshold
 
 // What the game is told.

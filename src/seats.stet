@@ -15,19 +15,6 @@ pub type Seats = Map<Player, Seat>
 // The extras that have disconnected, earliest first. A player who has lost none has no entry.
 pub type LostExtras = Map<Player, List<Device>>
 
-// The preferred player if they're present, or else the first who is.
-pub fn stand_in(seats: Seats, preferred: Player?) -> Player? {
-  claim if preferred is some(player) and seats.get(player) is some(:present(_)) { result == player }
-  claim if result is some(player) {
-    seats.get(player) is some(:present(_))
-  } else {
-    every _, seat in seats { seat is :missing(_) }
-  }
-
-  if preferred is some(player) and seats.get(player) is some(:present(_)) { return player }
-  seats.keys().filter(each_player => seats[each_player] is :present(_)).min()
-}
-
 // Whether a player is missing or has a lost extra, which is what keeps them on a question.
 pub fn is_waiting(seats: Seats, lost_extras: LostExtras, player: Player) -> Bool {
   seats.get(player) is some(:missing(_)) or lost_extras.has(player)

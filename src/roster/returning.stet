@@ -1,0 +1,150 @@
+// Gives a device that has come back to its player, or asks whose it is.
+part of roster
+
+// Gives a device back if it can only be one player's, or one shared keyboard, and otherwise asks.
+pub fn Roster.match_returning(edit self, id: DeviceId) {
+  proved require @devices.has(id) and not @extras.has(id)
+  proved require every _, seat in @seats {
+    if seat is :present(controller) { controller.id != id }
+  }
+
+  spec device = old @devices[id]
+
+  // A returning device always finds its controllers free.
+  claim never panics
+
+  claim old @menu_owner is none or @menu_owner == old @menu_owner
+  claim every player: Player { @seats.has(player) == (old @seats).has(player) }
+
+  claim @has_matched(old self, id, device)
+  claim @keeps_other_extras(old self, id)
+  claim every player, _ in old @seats {
+    if @has_device(player, id) { @has_struck_off(old self, player, device) }
+  }
+
+  // If anyone lost a pad with this serial, it's given to nobody who didn't.
+  claim every player, seat in old @seats {
+    if (old self).has_lost_serial_of(device) and not (old self).lost_serial_of(player, device) {
+      @seats.get(player) == seat and @extras.get(id) != player
+    }
+  }
+
+  claim every controller, _ in @questions {
+    controller.id == id or @overlooks_nobody(old self, controller)
+  }
+
+  owners = possible_owners(@seats, @lost_extras, @devices[id])
+  (likeliest, its_loss) = owners.first() else return
+  prove every (_, loss) in owners {
+    @is_connected(Controller { id, part: loss?.part else :whole })
+  }
+
+  prove every (player, _) in owners {
+    if @has_lost_serial_of(device) and not @lost_serial_of(player, device) {
+      not is_only_match(@seats, @lost_extras, player, device)
+    }
+  }
+
+  is_extra = is_likeliest_an_extra(@seats, @lost_extras, likeliest, @devices[id])
+  if is_extra and owners.all(((player, _)) => player == likeliest) {
+    @attach(likeliest, id) catch e { panic("a returning extra is free, but {e}") }
+  } else if its_loss is some(lost) and owners.all(((_, loss)) => loss?.number == lost.number) {
+    @give_back(id, owners.filter_map(((player, loss)) => (player, try loss)))
+  } else {
+    ask(edit @questions, id, owners)
+  }
+}
+
+fn Roster.give_back(edit self, id: DeviceId, owners: [(Player, Loss)]) {
+  proved require every (player, loss) in owners {
+    @seats.has(player)
+      and @is_open_to(player, Controller { id, part: loss.part })
+      and every (other, lost) in owners { (other == player) == (lost.part == loss.part) }
+  }
+
+  claim never panics
+  claim old @menu_owner is none or @menu_owner == old @menu_owner
+  claim identical(@extras, old @extras) and identical(@lost_extras, old @lost_extras)
+  claim every (player, loss) in owners {
+    @controller_of(player) == Controller { id, part: loss.part }
+  }
+
+  claim every other: Player {
+    @seats.get(other) == (old @seats).get(other) or owners.any(((player, _)) => player == other)
+  }
+
+  claim every controller, _ in @questions { @overlooks_nobody(old self, controller) }
+
+  for done, (player, loss) in owners {
+    invariant every controller, _ in @questions { @overlooks_nobody(old self, controller) }
+    invariant every (owner, lost) in owners {
+      @seats.has(owner) and @is_open_to(owner, Controller { id, part: lost.part })
+    }
+
+    invariant old @menu_owner is none or @menu_owner == old @menu_owner
+    invariant every (seated, lost) in owners[..done] {
+      @controller_of(seated) == Controller { id, part: lost.part }
+    }
+
+    invariant every other: Player {
+      @seats.get(other) == (old @seats).get(other) or owners.any(((owner, _)) => owner == other)
+    }
+
+    @seat(player, Controller { id, part: loss.part }) catch e {
+      panic("a returning device is free, but {e}")
+    }
+  }
+}
+
+// Whether a controller that's said to be a player's is their extra, and not their main one.
+pub fn Roster.would_be_extra(self, controller: Controller, player: Player) -> Bool {
+  device = @devices.get(controller.id) else return false
+  if device.kind == :keyboard or controller.part != :whole { return false }
+  @is_present(player) or is_likeliest_an_extra(@seats, @lost_extras, player, device)
+}
+
+// Whether a returning device has been dealt with, given the roster that was waiting for it. A
+// player whose device it could be has it back if it could be nobody else's, in the place of
+// their likeliest lost device, or else is named in a question. Nobody else is affected.
+pub spec fn Roster.has_matched(self, waiting: Roster, id: DeviceId, device: Device) -> Bool {
+  opaque
+
+  every player, seat in waiting.seats {
+    loss = fitting_loss(waiting.seats, waiting.lost_extras, player, device)
+    controller = Controller { id, part: loss?.part else :whole }
+    if not is_only_match(waiting.seats, waiting.lost_extras, player, device) {
+      @seats.get(player) == seat
+        and @extras.get(id) != player
+        and if could_own(waiting.seats, waiting.lost_extras, player, device) {
+          is_named(@questions, controller, player)
+        }
+    } else if loss is none
+        or is_likeliest_an_extra(waiting.seats, waiting.lost_extras, player, device) {
+      @seats.get(player) == seat and @extras.get(id) == player
+    } else {
+      @controller_of(player) == controller
+    }
+  }
+}
+
+// How many of the devices that a player is waiting for have a device's very hints.
+pub spec fn Roster.awaited(self, player: Player, device: Device) -> Int {
+  is_main = @seats.get(player) is some(:missing(loss)) and are_twins(loss.device, device)
+  lost_twins(@lost_extras, player, device) + if is_main { 1 } else { 0 }
+}
+
+// Whether a player has a pad, or is named in its question.
+pub spec fn Roster.has_or_is_asked(self, player: Player, id: DeviceId) -> Bool {
+  @has_device(player, id) or is_named(@questions, Controller { id }, player)
+}
+
+// Whether a player who was waiting for a device with these very hints now waits for one fewer of
+// those, and still for all of their others.
+pub spec fn Roster.has_struck_off(self, before: Roster, player: Player, device: Device) -> Bool {
+  opaque
+
+  before.awaited(player, device) == 0 or every other: Device {
+    @awaited(player, other)
+      == before.awaited(player, other) - if are_twins(device, other) { 1 } else { 0 }
+  }
+}
