@@ -1,6 +1,6 @@
 // Each player's place, and the questions that need only those places.
 import ./devices { Controller, Device, Part }
-import ./identity { Fit, Likeness, are_twins, fit, likeness, rank, worst_rank }
+import ./identity { Fit, Rank, are_twins, fit, is_certain, rank, worst_rank }
 
 // Players are numbered from 1, and keep their number until they leave.
 pub type Player = Int where it >= 1
@@ -40,7 +40,7 @@ pub fn likeliest_first(
     .sorted_by(player => (best_rank(seats, lost_extras, player, device), player))
 }
 
-fn best_rank(seats: Seats, lost_extras: LostExtras, player: Player, device: Device) -> (Int, Bool) {
+fn best_rank(seats: Seats, lost_extras: LostExtras, player: Player, device: Device) -> Rank {
   var best = worst_rank
   if seats.get(player) is some(:missing(loss)) { best = rank(loss.device, device) }
   if lost_extras.get(player) is some(extras) {
@@ -65,7 +65,7 @@ pub fn is_likeliest_an_extra(
     Fit.ruled_out
   }
 
-  extras.any(lost => Int(fit(lost, device)) < Int(main))
+  extras.any(lost => fit(lost, device).step < main.step)
 }
 
 // Forgets the lost extra that a newly attached pad is likeliest to be, unless it can be none.
@@ -81,7 +81,7 @@ pub fn replace_lost_extra(edit lost_extras: LostExtras, player: Player, device: 
   }
 
   claim if (old lost_extras).get(player) is some(earlier) {
-    is_replaced = any lost in earlier { likeness(lost, device) != :different }
+    is_replaced = any lost in earlier { fit(lost, device) != :ruled_out }
     (lost_extras.get(player)?.size else 0) == earlier.size - if is_replaced { 1 } else { 0 }
   }
 
@@ -95,7 +95,7 @@ pub fn replace_lost_extra(edit lost_extras: LostExtras, player: Player, device: 
 
   edit extras = lost_extras.get(player) else return
   likeliest = extras.find_min_by(lost => rank(lost, device)) else return
-  if likeness(extras[likeliest], device) == :different { return }
+  if fit(extras[likeliest], device) == :ruled_out { return }
 
   extras.remove(likeliest)
   if extras.is_empty() { lost_extras.swap_remove(player) }
@@ -121,7 +121,7 @@ pub fn possible_owners(
     }
   }
 
-  wanted = required_likeness(seats, lost_extras, device)
+  is_known = is_known_by_serial(seats, lost_extras, device)
   var owners = List<(Player, Loss?)>()
   waiting = likeliest_first(seats.keys(), seats, lost_extras, device)
   for done, player in waiting {
@@ -131,9 +131,10 @@ pub fn possible_owners(
       }
     }
 
-    if seats[player] is :missing(loss) and likeness(loss.device, device) == wanted {
+    if seats[player] is :missing(loss) and counts(loss.device, device, is_known) {
       owners.push((player, loss))
-    } else if lost_extras.get(player) is some(extras) and has_one_like(extras, device, wanted) {
+    } else if lost_extras.get(player) is some(extras)
+        and extras.any(lost => counts(lost, device, is_known)) {
       owners.push((player, none))
     }
   }
@@ -141,18 +142,16 @@ pub fn possible_owners(
   owners
 }
 
-// A matching serial rules out mere lookalikes.
-fn required_likeness(seats: Seats, lost_extras: LostExtras, device: Device) -> Likeness {
-  claim result == if has_only_lookalikes(seats, lost_extras, device) { :possible } else { :same }
+fn is_known_by_serial(seats: Seats, lost_extras: LostExtras, device: Device) -> Bool {
+  claim result == not has_only_lookalikes(seats, lost_extras, device)
 
-  is_known = seats.any(
-    (_, seat) => seat is :missing(loss) and likeness(loss.device, device) == :same
-  ) or lost_extras.any((_, extras) => has_one_like(extras, device, :same))
-  if is_known { :same } else { :possible }
+  seats.any((_, seat) => seat is :missing(loss) and is_certain(loss.device, device))
+    or lost_extras.any((_, extras) => extras.any(lost => is_certain(lost, device)))
 }
 
-fn has_one_like(extras: [Device], device: Device, wanted: Likeness) -> Bool {
-  extras.any(lost => likeness(lost, device) == wanted)
+// A matching serial rules out mere lookalikes.
+fn counts(lost: Device, device: Device, is_known: Bool) -> Bool {
+  if is_known { is_certain(lost, device) } else { fit(lost, device) != :ruled_out }
 }
 
 // How many of a player's lost extras have a device's very hints.
@@ -164,20 +163,17 @@ pub spec fn lost_twins(lost_extras: LostExtras, player: Player, device: Device) 
 // Whether nothing that was lost is known by its serial to be this very device.
 pub spec fn has_only_lookalikes(seats: Seats, lost_extras: LostExtras, device: Device) -> Bool {
   (every _, seat in seats {
-    if seat is :missing(loss) { likeness(loss.device, device) != :same }
+    if seat is :missing(loss) { not is_certain(loss.device, device) }
   })
     and every _, extras in lost_extras {
-      every lost in extras { likeness(lost, device) != :same }
+      every lost in extras { not is_certain(lost, device) }
     }
 }
 
 // Whether a device could be one that was lost, given all the others that are.
 pub spec fn could_be(seats: Seats, lost_extras: LostExtras, lost: Device, device: Device) -> Bool {
-  match likeness(lost, device) {
-    :same => true
-    :possible => has_only_lookalikes(seats, lost_extras, device)
-    :different => false
-  }
+  is_certain(lost, device)
+    or (fit(lost, device) != :ruled_out and has_only_lookalikes(seats, lost_extras, device))
 }
 
 // The main controller that a player lost, if a device could be it.
