@@ -14,8 +14,9 @@ import ./src/shares {
   Share, Shares, has_share, is_combined, is_covered, is_outweighed, is_owed, only_lets_go,
   releases_the_rest, spares_what_is_pressed, tells_changes,
 }
+import ./src/matching { could_be, could_be_extra, could_own }
 import ./src/roster { Recipient, Roster }
-import ./src/seats { could_be, could_be_extra, could_own }
+import ./src/seats
 import ./src/settings
 
 // What the platform reports.
@@ -86,7 +87,7 @@ pub type Session { roster: Roster, gestures: Gestures, shares: Shares, events: L
     swap,
     join,
     leave,
-  ] { identical(@roster.seats, old @roster.seats) }
+  ] { @roster.keeps_mains(old @roster) }
 
   // Extras come and go by these calls alone, which each say how.
   claim every pub method except [connect, disconnect, answer_claim, attach, detach, leave] {
@@ -100,7 +101,7 @@ pub type Session { roster: Roster, gestures: Gestures, shares: Shares, events: L
     attach,
     forget_lost_extras,
     leave,
-  ] { identical(@roster.lost_extras, old @roster.lost_extras) }
+  ] { @roster.keeps_lost_extras(old @roster) }
 
   // Nobody takes the menu from an owner who is present, unless the game closes it.
   claim every pub method except [close_menu, connect, disconnect] {
@@ -173,7 +174,7 @@ pub fn Session.extras_of(self, player: Player) -> List<DeviceId> { @roster.extra
 
 // A player's extras that have disconnected and haven't been replaced, earliest first.
 pub fn Session.lost_extras_of(self, player: Player) -> List<Device> {
-  @roster.lost_extras.get(player) else []
+  @roster.lost_extras(player).map(loss => loss.device)
 }
 
 // Which button pictures to show a player, or none if there's no such player.
@@ -261,8 +262,8 @@ pub fn Session.connect(edit self, id: DeviceId, device: Device) {
     every other, _ in waiting {
       if is_new
           and player != other
-          and could_be_extra(waiting, before.lost_extras, player, device)
-          and could_own(waiting, before.lost_extras, other, device) {
+          and could_be_extra(waiting, player, device)
+          and could_own(waiting, other, device) {
         not @roster.has_device(player, id) and not @roster.has_device(other, id)
       }
     }
@@ -286,9 +287,12 @@ pub fn Session.connect(edit self, id: DeviceId, device: Device) {
   // of a keyboard.
   claim every player, seat in waiting {
     every other, other_seat in waiting {
-      if is_new and player != other and seat is :missing(a) and other_seat is :missing(b) {
+      if is_new
+          and player != other
+          and seat.lost_main() is some(a)
+          and other_seat.lost_main() is some(b) {
         @roster.is_missing(player)
-          or not could_be(waiting, before.lost_extras, b.device, device)
+          or not could_be(waiting, b, device)
           or (a.device == b.device and a.part != b.part)
       }
     }
@@ -502,7 +506,9 @@ pub fn Session.report(edit self, id: DeviceId, input: Input) {
 
   // However far it goes, it takes nobody from a device on which they're pressing something.
   claim every _, seat in (old @roster).seats {
-    if input is :moved(_, _) and seat is :present(held) and (old @gestures).is_pressed(held.id) {
+    if input is :moved(_, _)
+        and seat.controller is some(held)
+        and (old @gestures).is_pressed(held.id) {
       identical(@roster, old @roster)
     }
   }
@@ -620,7 +626,7 @@ pub fn Session.answer_claim(edit self, controller: Controller, player: Player) f
 
   // A pad never takes the place of a main controller that's still there.
   claim if before.is_present(player) and before.device(controller.id)?.kind != :keyboard {
-    identical(@roster.seats, before.seats)
+    @roster.keeps_mains(before)
   }
 
   // A device that comes back with unchanged hints takes its own place, and no other of its
@@ -742,7 +748,7 @@ pub fn Session.detach(edit self, id: DeviceId) {
 
 // Stops waiting for a player's lost extras to come back.
 pub fn Session.forget_lost_extras(edit self, player: Player) {
-  claim not @roster.lost_extras.has(player) and @keeps_others(old self, player)
+  claim @roster.lost_extras(player).is_empty() and @keeps_others(old self, player)
 
   @change((edit next) => next.forget_lost_extras(player))
 }
@@ -995,8 +1001,6 @@ spec fn Session.is_news(self, id: DeviceId, input: Input) -> Bool {
 // Whether all the other players' places and lost extras are as they were.
 spec fn Session.keeps_others(self, before: Session, player: Player) -> Bool {
   every other: Player {
-    other == player
-      or (@roster.seats.get(other) == before.roster.seats.get(other)
-        and @roster.lost_extras.get(other) == before.roster.lost_extras.get(other))
+    other == player or @roster.seats.get(other) == before.roster.seats.get(other)
   }
 }

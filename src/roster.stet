@@ -8,11 +8,11 @@ part roster/menu
 
 import ./devices { Button, Control, Controller, Device, DeviceId, Part, Style }
 import ./gestures { Gesture }
-import ./identity { are_twins, share_a_serial }
-import ./seats {
-  Loss, LostExtras, Player, Seats, could_own, fitting_loss, is_likeliest_an_extra, is_one_loss,
-  is_only_match, is_waiting, likeliest_first, lost_twins, possible_owners, replace_lost_extra,
+import ./identity { share_a_serial }
+import ./matching {
+  candidates_for, could_own, is_one_loss, is_only_match, is_waiting, likeliest_first,
 }
+import ./seats { Loss, Player, Seat, Seats }
 import ./settings { Settings }
 
 pub type Roster {
@@ -24,7 +24,6 @@ pub type Roster {
   pub readonly seats: Seats,
   // The pads that players have besides their main controllers, in the order they were attached.
   pub readonly extras: Map<DeviceId, Player> = Map(),
-  pub readonly lost_extras: LostExtras = Map(),
   pub readonly questions: Questions,
   disconnects: Int = 0,
   pub readonly is_menu_open: Bool = false,
@@ -35,13 +34,13 @@ pub type Roster {
   // No two players hold the same controller.
   claim every player, seat in @seats {
     every other, other_seat in @seats {
-      seat is :missing(_) or seat != other_seat or player == other
+      seat.is_missing() or seat.controller != other_seat.controller or player == other
     }
   }
 
   // Every controller that's held is connected, and a keyboard is held whole or in halves, not both.
   claim every _, seat in @seats {
-    if seat is :present(controller) {
+    if seat.controller is some(controller) {
       @devices.get(controller.id) is some(device) and has_part(@settings, device, controller.part)
     }
   }
@@ -55,25 +54,23 @@ pub type Roster {
   }
 
   claim every _, seat in @seats {
-    if seat is :present(controller) { not @extras.has(controller.id) }
-  }
-
-  // Lost extras are gamepads, and don't outlast their player.
-  claim every player, extras in @lost_extras {
-    @seats.has(player) and not extras.is_empty() and every lost in extras { lost.kind != :keyboard }
+    if seat.controller is some(controller) { not @extras.has(controller.id) }
   }
 
   // What a player lost is a part that its device has, and no later disconnect will use its number.
+  // A lost extra is a gamepad.
   claim every _, seat in @seats {
-    if seat is :missing(loss) {
-      loss.number <= @disconnects and has_part(@settings, loss.device, loss.part)
+    every loss in seat.losses {
+      loss.number <= @disconnects
+        and has_part(@settings, loss.device, loss.part)
+        and (loss.role == :main or loss.device.kind != :keyboard)
     }
   }
 
   // Players who share a loss had the two halves of a keyboard.
   claim every player, seat in @seats {
     every other, other_seat in @seats {
-      if player != other and seat is :missing(a) and other_seat is :missing(b) {
+      if player != other and seat.lost_main() is some(a) and other_seat.lost_main() is some(b) {
         a.number != b.number or (a.device == b.device and a.part != b.part)
       }
     }
@@ -89,7 +86,7 @@ pub type Roster {
 
   claim every _, second in @second_connections {
     not @extras.has(second) and every _, seat in @seats {
-      if seat is :present(controller) { controller.id != second }
+      if seat.controller is some(controller) { controller.id != second }
     }
   }
 
@@ -100,20 +97,18 @@ pub type Roster {
 
   // A prompt never names someone who has lost nothing, or offers a controller that's in use.
   claim every _, candidates in @questions {
-    every player in candidates {
-      @seats.get(player) is some(:missing(_)) or @lost_extras.has(player)
-    }
+    every player in candidates { is_waiting(@seats, player) }
   }
 
   claim every _, seat in @seats {
-    if seat is :present(controller) { not @questions.has(controller) }
+    if seat.controller is some(controller) { not @questions.has(controller) }
   }
 
   // The menu's owner is present, and an open menu has an owner if anyone is.
   claim if @menu_owner is some(owner) {
-    @is_menu_open and @seats.get(owner) is some(:present(_))
+    @is_menu_open and @seats.get(owner)?.controller is not none
   } else {
-    not @is_menu_open or every _, seat in @seats { seat is :missing(_) }
+    not @is_menu_open or every _, seat in @seats { seat.is_missing() }
   }
 
 pub fn Roster.new(take settings: Settings) -> Roster {
@@ -122,21 +117,21 @@ pub fn Roster.new(take settings: Settings) -> Roster {
 
 pub fn Roster.players(self) -> List<Player> { @seats.keys().sorted() }
 
-pub fn Roster.is_present(self, player: Player) -> Bool { @seats.get(player) is some(:present(_)) }
+pub fn Roster.is_present(self, player: Player) -> Bool { @controller_of(player) is not none }
 
-pub fn Roster.is_missing(self, player: Player) -> Bool { @seats.get(player) is some(:missing(_)) }
+pub fn Roster.is_missing(self, player: Player) -> Bool {
+  @seats.get(player) is some(seat) and seat.is_missing()
+}
 
 pub fn Roster.missing_players(self) -> List<Player> {
   @players().filter(player => @is_missing(player))
 }
 
-fn Roster.is_anyone_missing(self) -> Bool { @seats.any((_, seat) => seat is :missing(_)) }
+fn Roster.is_anyone_missing(self) -> Bool { @seats.any((_, seat) => seat.is_missing()) }
 
 fn Roster.has_room(self) -> Bool { @seats.size < @settings.max_players }
 
-pub fn Roster.controller_of(self, player: Player) -> Controller? {
-  if @seats.get(player) is some(:present(controller)) { controller } else { none }
-}
+pub fn Roster.controller_of(self, player: Player) -> Controller? { @seats.get(player)?.controller }
 
 // Whether a player's main controller is on a device, or it's their extra.
 pub fn Roster.has_device(self, player: Player, id: DeviceId) -> Bool {
@@ -165,6 +160,19 @@ pub fn Roster.controller_with(self, id: DeviceId, control: Control) -> Controlle
 
 pub spec fn Roster.is_connected(self, controller: Controller) -> Bool {
   @devices.get(controller.id) is some(device) and has_part(@settings, device, controller.part)
+}
+
+// Whether a player holds the main controller that they did, or is still waiting for the same one.
+pub spec fn Roster.keeps_main(self, before: Roster, player: Player) -> Bool {
+  @seats.get(player) is some(seat)
+    and before.seats.get(player) is some(earlier)
+    and seat.has_main_of(earlier)
+}
+
+// Whether that's so of every player, and none has joined.
+pub spec fn Roster.keeps_mains(self, before: Roster) -> Bool {
+  (every player, _ in before.seats { @keeps_main(before, player) })
+    and every player, _ in @seats { before.seats.has(player) }
 }
 
 // A split keyboard has two halves, and any other device is whole.

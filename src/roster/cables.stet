@@ -8,11 +8,7 @@ pub fn Roster.first_connection(self, device: Device) -> DeviceId? {
     if @is_second_of(id, device) { result == id }
   }
 
-  if @seats.any((_, seat) => seat is :missing(loss) and share_a_serial(loss.device, device)) {
-    return none
-  }
-
-  if @lost_extras.any((_, extras) => extras.any(lost => share_a_serial(lost, device))) {
+  if @seats.any((_, seat) => seat.losses.any(loss => share_a_serial(loss.device, device))) {
     return none
   }
 
@@ -38,15 +34,15 @@ pub fn Roster.successor(self, id: DeviceId) -> DeviceId? {
 spec fn Roster.is_second_of(self, first: DeviceId, device: Device) -> Bool {
   @devices.has(first)
     and (every id, other in @devices { share_a_serial(other, device) == (id == first) })
-    and (@extras.has(first) or any _, seat in @seats { seat == :present(Controller { id: first }) })
+    and (@extras.has(first)
+      or any _, seat in @seats { seat.controller == Controller { id: first } })
     and not @has_lost_serial_of(device)
 }
 
 // Whether a player lost a pad with a device's serial, as their main controller or as an extra.
 pub spec fn Roster.lost_serial_of(self, player: Player, device: Device) -> Bool {
-  (@seats.get(player) is some(:missing(loss)) and share_a_serial(loss.device, device))
-    or (@lost_extras.get(player) is some(extras)
-      and any lost in extras { share_a_serial(lost, device) })
+  @seats.get(player) is some(seat)
+    and any loss in seat.losses { share_a_serial(loss.device, device) }
 }
 
 pub spec fn Roster.has_lost_serial_of(self, device: Device) -> Bool {
@@ -56,8 +52,8 @@ pub spec fn Roster.has_lost_serial_of(self, device: Device) -> Bool {
 // Whether a player lost a pad with a device's serial, or holds the only connected one that has it.
 pub spec fn Roster.knows_serial_of(self, device: Device) -> Bool {
   @has_lost_serial_of(device) or any held, _ in @devices {
-    (@extras.has(held)
-        or any _, seat in @seats { seat is :present(controller) and controller.id == held })
-      and every id, other in @devices { share_a_serial(other, device) == (id == held) }
+    (@extras.has(held) or any _, seat in @seats {
+      seat.controller is some(controller) and controller.id == held
+    }) and every id, other in @devices { share_a_serial(other, device) == (id == held) }
   }
 }

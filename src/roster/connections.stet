@@ -47,37 +47,31 @@ pub fn Roster.disconnect(edit self, id: DeviceId) {
   claim every controller, _ in @questions { @overlooks_nobody(old self, controller) }
   claim not @extras.has(id) and @keeps_other_extras(old self, id)
   claim every player, seat in old @seats {
-    if seat is :present(controller) and controller.id == id {
-      @seats.get(player) is some(:missing(loss))
+    if seat.controller is some(controller) and controller.id == id {
+      @seats.get(player)?.lost_main() is some(loss)
         and loss.device == (old self).device(id)
         and loss.part == controller.part
     } else {
-      @seats.get(player) == seat
+      @keeps_main(old self, player)
     }
   }
 
   // Whoever had it has now lost a pad with its serial.
   claim every player, _ in old @seats {
     if (old self).has_device(player, id) and (old self).device(id) is some(gone) {
-      (@seats.get(player) is some(:missing(loss)) and loss.device == gone)
-        or (@lost_extras.get(player) is some(extras) and extras.has(gone))
+      any loss in @seats[player].losses { loss.device == gone }
     }
   }
 
   holders = @seats.keys().filter(player => @has_device(player, id))
   device = @devices.swap_remove(id) else return
-  if @extras.get(id) is some(player) { @lost_extras.get_or_insert(player, []).push(device) }
   @extras.retain((extra, _) => extra != id)
   @questions.retain((controller, _) => controller.id != id)
   @second_connections.retain((first, second) => first != id and second != id)
   @disconnects += 1
-  for _, edit seat in @seats {
-    if seat is :present(controller) and controller.id == id {
-      seat = :missing(Loss { number: @disconnects, device, part: controller.part })
-    }
-  }
+  for player in holders { @seats[player].lose(id, device, @disconnects) }
 
   // They may have an open question's controller, or pick it up.
-  revise(edit @questions, @seats, @lost_extras, @devices, holders)
+  revise(edit @questions, @seats, @devices, holders)
   if @is_menu_open { @menu_owner = stand_in(@seats, @menu_owner) }
 }

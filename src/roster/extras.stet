@@ -7,12 +7,21 @@ pub fn Roster.extras_of(self, player: Player) -> List<DeviceId> {
   @extras.filter_map((id, holder) => if holder == player { id } else { none })
 }
 
+pub fn Roster.lost_extras(self, player: Player) -> [Loss] {
+  seat = @seats.get(player) else return []
+  seat.lost_extras()
+}
+
 pub fn Roster.attach(edit self, player: Player, id: DeviceId) fails Refusal {
   claim succeeds == (old self).can_attach(player, id)
   claim if succeeds { @extras.get(id) == player }
   claim if fails or (old @extras).has(id) { identical(self, old self) }
-  claim identical(@seats, old @seats) and @menu_owner == old @menu_owner
+  claim @keeps_mains(old self) and @menu_owner == old @menu_owner
   claim @keeps_other_extras(old self, id)
+  claim every other: Player {
+    other == player or @seats.get(other) == (old @seats).get(other)
+  }
+
   claim every asked, _ in @questions { @overlooks_nobody(old self, asked) }
 
   if not @seats.has(player) { fail :no_such_player }
@@ -23,15 +32,17 @@ pub fn Roster.attach(edit self, player: Player, id: DeviceId) fails Refusal {
   @questions.swap_remove(Controller { id })
   @second_connections.retain((_, second) => second != id)
   @extras[id] = player
-  replace_lost_extra(edit @lost_extras, player, @devices[id])
-  revise(edit @questions, @seats, @lost_extras, @devices)
+  @seats[player].replace_lost_extra(@devices[id])
+  revise(edit @questions, @seats, @devices)
 }
 
 pub fn Roster.detach(edit self, id: DeviceId) { @extras.retain((extra, _) => extra != id) }
 
 pub fn Roster.forget_lost_extras(edit self, player: Player) {
-  @lost_extras.swap_remove(player)
-  revise(edit @questions, @seats, @lost_extras, @devices)
+  if not @seats.has(player) { return }
+
+  @seats[player].forget_lost_extras()
+  revise(edit @questions, @seats, @devices)
 }
 
 // Whether a gamepad is connected, and either free or already this player's extra.
@@ -40,7 +51,11 @@ pub spec fn Roster.can_attach(self, player: Player, id: DeviceId) -> Bool {
     and @devices.get(id) is some(device)
     and device.kind is :gamepad(_)
     and (@extras.get(id) else player) == player
-    and every _, seat in @seats { seat != :present(Controller { id }) }
+    and every _, seat in @seats { seat.controller != Controller { id } }
+}
+
+pub spec fn Roster.keeps_lost_extras(self, before: Roster) -> Bool {
+  every player: Player { @lost_extras(player) == before.lost_extras(player) }
 }
 
 // Whether every other device is the same player's extra as before, or nobody's, and every other
@@ -52,6 +67,6 @@ pub spec fn Roster.keeps_other_extras(self, before: Roster, id: DeviceId) -> Boo
     and every player: Player {
       @extras.get(id) == player
         or before.extras.get(id) == player
-        or @lost_extras.get(player) == before.lost_extras.get(player)
+        or @lost_extras(player) == before.lost_extras(player)
     }
 }

@@ -5,21 +5,22 @@ part of roster
 pub fn Roster.without(self, id: DeviceId) -> Roster {
   // Its players go missing, with a note of what they held, and nobody else is affected.
   claim every player, seat in @seats {
-    if seat is :present(controller) and controller.id == id {
-      result.seats.get(player) is some(:missing(loss))
+    if seat.controller is some(controller) and controller.id == id {
+      result.seats.get(player)?.lost_main() is some(loss)
         and loss.device == @device(id)
         and loss.part == controller.part
     } else {
-      result.seats.get(player) == seat
+      result.keeps_main(self, player)
     }
   }
 
   // If it was an extra, it's now the last of its player's lost extras.
   claim not result.extras.has(id) and result.keeps_other_extras(self, id)
   claim if @extras.get(id) is some(player) {
-    result.lost_extras.get(player) is some(extras)
-      and extras.last() == @device(id)
-      and extras[..extras.size - 1] == (@lost_extras.get(player) else [])
+    extras = result.lost_extras(player)
+    extras.last() is some(last)
+      and last.device == @device(id)
+      and extras[..extras.size - 1] == @lost_extras(player)
   }
 
   // Its players are on every open question.

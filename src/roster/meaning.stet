@@ -12,7 +12,7 @@ pub fn Roster.set_joining(edit self, take joining: Joining) { @joining = joining
 pub fn Roster.meaning(self, controller: Controller, gesture: Gesture) -> Meaning {
   proved require @is_connected(controller)
 
-  claim result is :plain_input or every _, seat in @seats { seat != :present(controller) }
+  claim result is :plain_input or every _, seat in @seats { seat.controller != controller }
   claim result is :plain_input or not @extras.has(controller.id)
   claim result is :plain_input
     or gesture is :press(_)

@@ -15,13 +15,16 @@ pub fn Roster.close_menu(edit self) {
 
 // The preferred player if they're present, or else the first who is.
 fn stand_in(seats: Seats, preferred: Player?) -> Player? {
-  claim if preferred is some(player) and seats.get(player) is some(:present(_)) { result == player }
-  claim if result is some(player) {
-    seats.get(player) is some(:present(_))
-  } else {
-    every _, seat in seats { seat is :missing(_) }
+  claim if preferred is some(player) and seats.get(player)?.controller is not none {
+    result == player
   }
 
-  if preferred is some(player) and seats.get(player) is some(:present(_)) { return player }
-  seats.keys().filter(each_player => seats[each_player] is :present(_)).min()
+  claim if result is some(player) {
+    seats.get(player)?.controller is not none
+  } else {
+    every _, seat in seats { seat.is_missing() }
+  }
+
+  if preferred is some(player) and seats.get(player)?.controller is not none { return player }
+  seats.keys().filter(each_player => not seats[each_player].is_missing()).min()
 }

@@ -12,16 +12,16 @@ pub type Recipient = game(Player) | menu(Player) | prompt(Controller)
 // The player who has a controller, as their main one or as an extra.
 pub fn Roster.holder(self, controller: Controller) -> Player? {
   claim if result is some(player) {
-    @seats.get(player) == :present(controller) or @extras.get(controller.id) == player
+    @controller_of(player) == controller or @extras.get(controller.id) == player
   }
 
   claim if @extras.has(controller.id) { result == @extras.get(controller.id) }
   claim every player, seat in @seats {
-    if seat == :present(controller) { result == player }
+    if seat.controller == controller { result == player }
   }
 
   for player, seat in @seats {
-    if seat == :present(controller) { return player }
+    if seat.controller == controller { return player }
   }
 
   @extras.get(controller.id)
@@ -52,7 +52,7 @@ pub fn Roster.owner(self, id: DeviceId, control: Control) -> Player? {
   // They get it whenever it's in nobody's hands, unless someone else may be about to take it.
   spec is_free = every holder, _ in @seats { not @has_in_hand(holder, id, control) }
   spec is_wanted = (@joining is :any_button and @seats.size < @settings.max_players)
-    or (any _, seat in @seats { seat is :missing(_) })
+    or (any _, seat in @seats { seat.is_missing() })
     or any asked, _ in @questions { asked.id == id }
 
   claim every player, _ in @seats {
@@ -113,9 +113,12 @@ pub fn Roster.free_controllers(self) -> List<Controller> {
 
 // A missing player has the pictures of what they're waiting for.
 pub fn Roster.style(self, player: Player) -> Style? {
-  (kind, part) = match try @seats.get(player) {
-    :present(controller) => (@devices[controller.id].kind, controller.part)
-    :missing(loss) => (loss.device.kind, loss.part)
+  seat = try @seats.get(player)
+  (kind, part) = if seat.controller is some(controller) {
+    (@devices[controller.id].kind, controller.part)
+  } else {
+    loss = seat.lost_main() else panic("a missing player has lost their main controller")
+    (loss.device.kind, loss.part)
   }
 
   match kind {
@@ -132,11 +135,9 @@ fn Roster.sees_both_halves(self, player: Player) -> Bool {
 // Whether a physical control is on the device, or the half, that a player holds.
 spec fn Roster.has_in_hand(self, player: Player, id: DeviceId, control: Control) -> Bool {
   is_left = control is :button(:key(key)) and @settings.left_keys.has(key)
-  @seats.get(player) is some(:present(controller))
-    and controller.id == id
-    and match controller.part {
-      :whole => true
-      :left_half => is_left
-      :right_half => not is_left
-    }
+  @controller_of(player) is some(controller) and controller.id == id and match controller.part {
+    :whole => true
+    :left_half => is_left
+    :right_half => not is_left
+  }
 }

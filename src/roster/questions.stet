@@ -8,11 +8,11 @@ pub type Questions = Map<Controller, List<Player>>
 // Asks which of the players who have lost a device, if any, has picked up a spare controller.
 pub fn Roster.ask_about_spare(edit self, controller: Controller) {
   proved require @is_connected(controller) and not @extras.has(controller.id)
-  proved require every _, seat in @seats { seat != :present(controller) }
+  proved require every _, seat in @seats { seat.controller != controller }
   proved require @is_anyone_missing()
 
   device = @devices[controller.id]
-  @questions[controller] = likeliest_first(@seats.keys(), @seats, @lost_extras, device)
+  @questions[controller] = likeliest_first(@seats.keys(), @seats, device)
 }
 
 pub fn Roster.dismiss_question(edit self, controller: Controller) {
@@ -20,9 +20,9 @@ pub fn Roster.dismiss_question(edit self, controller: Controller) {
 }
 
 // Opens a question on each part of a device, among the players who lost such a part.
-fn ask(edit questions: Questions, id: DeviceId, owners: [(Player, Loss?)]) {
-  claim every (player, loss) in owners {
-    is_named(questions, Controller { id, part: loss?.part else :whole }, player)
+fn ask(edit questions: Questions, id: DeviceId, players: [(Player, Loss)]) {
+  claim every (player, loss) in players {
+    is_named(questions, Controller { id, part: loss.part }, player)
   }
 
   claim every controller, candidates in questions {
@@ -30,14 +30,13 @@ fn ask(edit questions: Questions, id: DeviceId, owners: [(Player, Loss?)]) {
   }
 
   claim every controller, _ in questions {
-    (old questions).has(controller) or any (_, loss) in owners {
-      controller == Controller { id, part: loss?.part else :whole }
-    }
+    (old questions).has(controller)
+      or any (_, loss) in players { controller == Controller { id, part: loss.part } }
   }
 
   claim every controller, candidates in questions {
     every named in candidates {
-      is_named(old questions, controller, named) or owners.any(((player, _)) => player == named)
+      is_named(old questions, controller, named) or players.any(((player, _)) => player == named)
     }
   }
 
@@ -45,12 +44,12 @@ fn ask(edit questions: Questions, id: DeviceId, owners: [(Player, Loss?)]) {
     (old questions).get(controller) == candidates or not candidates.is_empty()
   }
 
-  for done, (player, loss) in owners {
-    invariant every (named, lost) in owners[..done] {
-      is_named(questions, Controller { id, part: lost?.part else :whole }, named)
+  for done, (player, loss) in players {
+    invariant every (named, lost) in players[..done] {
+      is_named(questions, Controller { id, part: lost.part }, named)
     }
 
-    questions.get_or_insert(Controller { id, part: loss?.part else :whole }, []).push(player)
+    questions.get_or_insert(Controller { id, part: loss.part }, []).push(player)
   }
 }
 
@@ -60,7 +59,6 @@ fn ask(edit questions: Questions, id: DeviceId, owners: [(Player, Loss?)]) {
 fn revise(
   edit questions: Questions,
   seats: Seats,
-  lost_extras: LostExtras,
   devices: Map<DeviceId, Device>,
   added: [Player] = [],
 ) {
@@ -71,56 +69,50 @@ fn revise(
   claim every controller, candidates in questions {
     (old questions).get(controller) is some(earlier)
       and (every player in candidates {
-        is_waiting(seats, lost_extras, player) and (earlier.has(player) or added.has(player))
+        is_waiting(seats, player) and (earlier.has(player) or added.has(player))
       })
       and (every player in earlier {
-        if is_waiting(seats, lost_extras, player) { candidates.has(player) }
+        if is_waiting(seats, player) { candidates.has(player) }
       })
       and every player in added {
-        if is_waiting(seats, lost_extras, player) { candidates.has(player) }
+        if is_waiting(seats, player) { candidates.has(player) }
       }
   }
 
   claim every controller, earlier in old questions {
     every player in earlier {
-      if is_waiting(seats, lost_extras, player) { questions.has(controller) }
+      if is_waiting(seats, player) { questions.has(controller) }
     }
   }
 
   claim every controller, _ in old questions {
     every player in added {
-      if is_waiting(seats, lost_extras, player) { questions.has(controller) }
+      if is_waiting(seats, player) { questions.has(controller) }
     }
   }
 
   for controller, edit candidates in questions {
-    candidates = revised(candidates, added, seats, lost_extras, devices[controller.id])
+    candidates = revised(candidates, added, seats, devices[controller.id])
   }
 
   questions.retain((_, candidates) => not candidates.is_empty())
 }
 
-fn revised(
-  candidates: [Player],
-  added: [Player],
-  seats: Seats,
-  lost_extras: LostExtras,
-  device: Device,
-) -> List<Player> {
+fn revised(candidates: [Player], added: [Player], seats: Seats, device: Device) -> List<Player> {
   claim every player in result {
-    is_waiting(seats, lost_extras, player) and (candidates.has(player) or added.has(player))
+    is_waiting(seats, player) and (candidates.has(player) or added.has(player))
   }
 
   claim every player in candidates {
-    if is_waiting(seats, lost_extras, player) { result.has(player) }
+    if is_waiting(seats, player) { result.has(player) }
   }
 
   claim every player in added {
-    if is_waiting(seats, lost_extras, player) { result.has(player) }
+    if is_waiting(seats, player) { result.has(player) }
   }
 
   newcomers = added.filter(player => not candidates.has(player))
-  likeliest_first(candidates + newcomers, seats, lost_extras, device)
+  likeliest_first(candidates + newcomers, seats, device)
 }
 
 spec fn is_named(questions: Questions, controller: Controller, player: Player) -> Bool {
@@ -132,9 +124,9 @@ spec fn is_named(questions: Questions, controller: Controller, player: Player) -
 pub spec fn Roster.overlooks_nobody(self, before: Roster, controller: Controller) -> Bool {
   every player, seat in @seats {
     is_named(@questions, controller, player)
-      or (seat is :present(_) and not @lost_extras.has(player))
-      or ((seat is :present(_) or before.is_missing(player))
-        and (not @lost_extras.has(player) or before.lost_extras.has(player))
+      or not seat.is_waiting()
+      or ((not seat.is_missing() or before.is_missing(player))
+        and (seat.lost_extras().is_empty() or not before.lost_extras(player).is_empty())
         and before.questions.has(controller)
         and not is_named(before.questions, controller, player))
   }

@@ -5,7 +5,7 @@ part of roster
 pub fn Roster.match_returning(edit self, id: DeviceId) {
   proved require @devices.has(id) and not @extras.has(id)
   proved require every _, seat in @seats {
-    if seat is :present(controller) { controller.id != id }
+    if seat.controller is some(controller) { controller.id != id }
   }
 
   spec device = old @devices[id]
@@ -33,61 +33,50 @@ pub fn Roster.match_returning(edit self, id: DeviceId) {
     controller.id == id or @overlooks_nobody(old self, controller)
   }
 
-  owners = possible_owners(@seats, @lost_extras, @devices[id])
-  (likeliest, its_loss) = owners.first() else return
-  prove every (_, loss) in owners {
-    @is_connected(Controller { id, part: loss?.part else :whole })
-  }
-
-  prove every (player, _) in owners {
-    if @has_lost_serial_of(device) and not @lost_serial_of(player, device) {
-      not is_only_match(@seats, @lost_extras, player, device)
-    }
-  }
-
-  is_extra = is_likeliest_an_extra(@seats, @lost_extras, likeliest, @devices[id])
-  if is_extra and owners.all(((player, _)) => player == likeliest) {
-    @attach(likeliest, id) catch e { panic("a returning extra is free, but {e}") }
-  } else if its_loss is some(lost) and owners.all(((_, loss)) => loss?.number == lost.number) {
-    @give_back(id, owners.filter_map(((player, loss)) => (player, try loss)))
+  candidates = candidates_for(@seats, @devices[id])
+  (player, loss) = candidates.first() else return
+  if not candidates.all(((rival, lost)) => rival == player or lost.is_other_half_of(loss)) {
+    ask(edit @questions, id, candidates)
+  } else if loss.role == :extra {
+    @attach(player, id) catch e { panic("a returning extra is free, but {e}") }
   } else {
-    ask(edit @questions, id, owners)
+    @give_back(id, candidates)
   }
 }
 
-fn Roster.give_back(edit self, id: DeviceId, owners: [(Player, Loss)]) {
-  proved require every (player, loss) in owners {
+fn Roster.give_back(edit self, id: DeviceId, players: [(Player, Loss)]) {
+  proved require every (player, loss) in players {
     @seats.has(player)
       and @is_open_to(player, Controller { id, part: loss.part })
-      and every (other, lost) in owners { (other == player) == (lost.part == loss.part) }
+      and every (other, lost) in players { (other == player) == (lost.part == loss.part) }
   }
 
   claim never panics
   claim old @menu_owner is none or @menu_owner == old @menu_owner
-  claim identical(@extras, old @extras) and identical(@lost_extras, old @lost_extras)
-  claim every (player, loss) in owners {
+  claim identical(@extras, old @extras) and @keeps_lost_extras(old self)
+  claim every (player, loss) in players {
     @controller_of(player) == Controller { id, part: loss.part }
   }
 
   claim every other: Player {
-    @seats.get(other) == (old @seats).get(other) or owners.any(((player, _)) => player == other)
+    @seats.get(other) == (old @seats).get(other) or players.any(((player, _)) => player == other)
   }
 
   claim every controller, _ in @questions { @overlooks_nobody(old self, controller) }
 
-  for done, (player, loss) in owners {
+  for done, (player, loss) in players {
     invariant every controller, _ in @questions { @overlooks_nobody(old self, controller) }
-    invariant every (owner, lost) in owners {
-      @seats.has(owner) and @is_open_to(owner, Controller { id, part: lost.part })
+    invariant every (other, lost) in players {
+      @seats.has(other) and @is_open_to(other, Controller { id, part: lost.part })
     }
 
     invariant old @menu_owner is none or @menu_owner == old @menu_owner
-    invariant every (seated, lost) in owners[..done] {
+    invariant every (seated, lost) in players[..done] {
       @controller_of(seated) == Controller { id, part: lost.part }
     }
 
     invariant every other: Player {
-      @seats.get(other) == (old @seats).get(other) or owners.any(((owner, _)) => owner == other)
+      @seats.get(other) == (old @seats).get(other) or players.any(((player, _)) => player == other)
     }
 
     @seat(player, Controller { id, part: loss.part }) catch e {
@@ -100,7 +89,8 @@ fn Roster.give_back(edit self, id: DeviceId, owners: [(Player, Loss)]) {
 pub fn Roster.would_be_extra(self, controller: Controller, player: Player) -> Bool {
   device = @devices.get(controller.id) else return false
   if device.kind == :keyboard or controller.part != :whole { return false }
-  @is_present(player) or is_likeliest_an_extra(@seats, @lost_extras, player, device)
+  seat = @seats.get(player) else return false
+  not seat.is_missing() or seat.likeliest_loss(device)?.role == :extra
 }
 
 // Whether a returning device has been dealt with, given the roster that was waiting for it. A
@@ -110,27 +100,28 @@ pub spec fn Roster.has_matched(self, waiting: Roster, id: DeviceId, device: Devi
   opaque
 
   every player, seat in waiting.seats {
-    loss = fitting_loss(waiting.seats, waiting.lost_extras, player, device)
-    controller = Controller { id, part: loss?.part else :whole }
-    if not is_only_match(waiting.seats, waiting.lost_extras, player, device) {
-      @seats.get(player) == seat
-        and @extras.get(id) != player
-        and if could_own(waiting.seats, waiting.lost_extras, player, device) {
-          is_named(@questions, controller, player)
-        }
-    } else if loss is none
-        or is_likeliest_an_extra(waiting.seats, waiting.lost_extras, player, device) {
-      @seats.get(player) == seat and @extras.get(id) == player
+    is_unaffected = @seats.get(player) == seat and @extras.get(id) != player
+    if not could_own(waiting.seats, player, device) {
+      is_unaffected
+    } else if seat.likeliest_loss(device) is some(loss) {
+      controller = Controller { id, part: loss.part }
+      if not is_only_match(waiting.seats, player, device) {
+        is_unaffected and is_named(@questions, controller, player)
+      } else if loss.role == :extra {
+        @keeps_main(waiting, player) and @extras.get(id) == player
+      } else {
+        @controller_of(player) == controller
+      }
     } else {
-      @controller_of(player) == controller
+      false
     }
   }
 }
 
 // How many of the devices that a player is waiting for have a device's very hints.
 pub spec fn Roster.awaited(self, player: Player, device: Device) -> Int {
-  is_main = @seats.get(player) is some(:missing(loss)) and are_twins(loss.device, device)
-  lost_twins(@lost_extras, player, device) + if is_main { 1 } else { 0 }
+  seat = @seats.get(player) else return 0
+  seat.awaited(device)
 }
 
 // Whether a player has a pad, or is named in its question.
@@ -143,8 +134,6 @@ pub spec fn Roster.has_or_is_asked(self, player: Player, id: DeviceId) -> Bool {
 pub spec fn Roster.has_struck_off(self, before: Roster, player: Player, device: Device) -> Bool {
   opaque
 
-  before.awaited(player, device) == 0 or every other: Device {
-    @awaited(player, other)
-      == before.awaited(player, other) - if are_twins(device, other) { 1 } else { 0 }
-  }
+  before.awaited(player, device) == 0
+    or (@seats.get(player) is some(seat) and seat.has_struck_off(before.seats[player], device))
 }

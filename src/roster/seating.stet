@@ -23,7 +23,7 @@ pub fn Roster.join(edit self, controller: Controller) -> Player fails Refusal {
   claim if (old self).has_room()
       and (old self).is_connected(controller)
       and not (old @extras).has(controller.id)
-      and (every _, seat in old @seats { seat != :present(controller) }) {
+      and (every _, seat in old @seats { seat.controller != controller }) {
     succeeds
   }
 
@@ -49,8 +49,7 @@ pub fn Roster.assign(edit self, player: Player, controller: Controller) fails Re
 pub fn Roster.leave(edit self, player: Player) fails Refusal {
   if @seats.swap_remove(player) is none { fail :no_such_player }
   @extras.retain((_, holder) => holder != player)
-  @lost_extras.swap_remove(player)
-  revise(edit @questions, @seats, @lost_extras, @devices)
+  revise(edit @questions, @seats, @devices)
   if @is_menu_open { @menu_owner = stand_in(@seats, @menu_owner) }
 }
 
@@ -59,11 +58,7 @@ fn Roster.seat(edit self, player: Player, controller: Controller) fails Refusal 
   proved require @seats.has(player) or @has_room()
 
   claim succeeds == (old self).is_open_to(player, controller)
-  claim if succeeds {
-    @seats.get(player) == :present(controller)
-  } else {
-    identical(self, old self)
-  }
+  claim if succeeds { @controller_of(player) == controller } else { identical(self, old self) }
 
   claim every other: Player {
     other == player or @seats.get(other) == (old @seats).get(other)
@@ -71,7 +66,7 @@ fn Roster.seat(edit self, player: Player, controller: Controller) fails Refusal 
 
   claim if succeeds and not (old @seats).has(player) { @seats.size == old @seats.size + 1 }
   claim identical(@devices, old @devices) and identical(@settings, old @settings)
-  claim identical(@extras, old @extras) and identical(@lost_extras, old @lost_extras)
+  claim identical(@extras, old @extras) and @keeps_lost_extras(old self)
   claim old @menu_owner is none or @menu_owner == old @menu_owner
   claim every asked, _ in @questions { @overlooks_nobody(old self, asked) }
 
@@ -81,8 +76,8 @@ fn Roster.seat(edit self, player: Player, controller: Controller) fails Refusal 
 
   @questions.swap_remove(controller)
   @second_connections.retain((_, second) => second != controller.id)
-  @seats[player] = :present(controller)
-  revise(edit @questions, @seats, @lost_extras, @devices)
+  @seats.get_or_insert(player, Seat.new(controller)).give(controller)
+  revise(edit @questions, @seats, @devices)
   if @is_menu_open { @menu_owner = stand_in(@seats, @menu_owner) }
 }
 
@@ -90,5 +85,5 @@ fn Roster.seat(edit self, player: Player, controller: Controller) fails Refusal 
 spec fn Roster.is_open_to(self, player: Player, controller: Controller) -> Bool {
   @is_connected(controller)
     and not @extras.has(controller.id)
-    and every other, seat in @seats { other == player or seat != :present(controller) }
+    and every other, seat in @seats { other == player or seat.controller != controller }
 }

@@ -20,23 +20,28 @@ pub fn Roster.swap(edit self, a: Player, b: Player) fails Refusal {
   seat_of_b = @seats.get(b) else fail :no_such_player
   if a == b { return }
 
-  @seats[a] = seat_of_b
-  @seats[b] = seat_of_a
+  (new_a, new_b) = (seat_of_a.with_main_of(seat_of_b), seat_of_b.with_main_of(seat_of_a))
+  @seats[a] = new_a
+  @seats[b] = new_b
 
   // As after a disconnect, they may have an open question's controller, or pick it up.
-  missing = [a, b].filter(player => @seats[player] is :missing(_))
-  revise(edit @questions, @seats, @lost_extras, @devices, missing)
+  missing = [a, b].filter(player => @seats[player].is_missing())
+  revise(edit @questions, @seats, @devices, missing)
   if @is_menu_open { @menu_owner = stand_in(@seats, @menu_owner) }
   proof swapping_trades_controls(old self, self, a, b)
 }
 
-// Whether two players each have the other's place, and everyone else has their own.
+// Whether two players each have the other's main controller, and nobody else is affected.
 pub spec fn Roster.is_swap_of(self, before: Roster, a: Player, b: Player) -> Bool {
-  @seats.get(a) == before.seats.get(b)
-    and @seats.get(b) == before.seats.get(a)
-    and every other: Player {
-      other == a or other == b or @seats.get(other) == before.seats.get(other)
-    }
+  @has_main_of(a, before, b) and @has_main_of(b, before, a) and every other: Player {
+    other == a or other == b or @seats.get(other) == before.seats.get(other)
+  }
+}
+
+spec fn Roster.has_main_of(self, player: Player, before: Roster, giver: Player) -> Bool {
+  @seats.get(player) is some(seat)
+    and before.seats.get(giver) is some(given)
+    and seat.has_main_of(given)
 }
 
 // Whether each of two players has the controls that the other had, apart from their extras', and

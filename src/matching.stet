@@ -1,0 +1,89 @@
+// Works out whose a device could be, from all that the players have lost.
+import ./devices { Device }
+import ./identity { Rank, fit, is_certain, rank, worst_rank }
+import ./seats { Loss, Player, Seat, Seats }
+
+// The players whose device this could be, likeliest first, each with the loss of theirs that it
+// fits best. A certain match rules out mere lookalikes.
+pub fn candidates_for(seats: Seats, device: Device) -> List<(Player, Loss)> {
+  claim every (player, loss) in result {
+    could_own(seats, player, device) and seats[player].likeliest_loss(device) == loss
+  }
+
+  claim every player, seat in seats {
+    if could_own(seats, player, device) {
+      seat.likeliest_loss(device) is some(loss) and result.has((player, loss))
+    }
+  }
+
+  is_known = seats.any((_, seat) => seat.losses.any(loss => is_certain(loss.device, device)))
+  var candidates = List<(Player, Loss)>()
+  for player in likeliest_first(seats.keys(), seats, device) {
+    loss = seats[player].likeliest_loss(device) else continue
+    if not is_known or is_certain(loss.device, device) { candidates.push((player, loss)) }
+  }
+
+  candidates
+}
+
+// Those of the players who are waiting, starting with the one who lost what's most like a device.
+pub fn likeliest_first(players: [Player], seats: Seats, device: Device) -> List<Player> {
+  claim every player in result { players.has(player) and is_waiting(seats, player) }
+  claim every player in players {
+    if is_waiting(seats, player) { result.has(player) }
+  }
+
+  players
+    .filter(player => is_waiting(seats, player))
+    .sorted_by(player => (best_rank(seats[player], device), player))
+}
+
+pub fn is_waiting(seats: Seats, player: Player) -> Bool {
+  seats.get(player) is some(seat) and seat.is_waiting()
+}
+
+fn best_rank(seat: Seat, device: Device) -> Rank {
+  var best = worst_rank
+  for loss in seat.losses { best = min(best, rank(loss.device, device)) }
+  best
+}
+
+// Whether nothing that was lost is known by its serial to be this very device.
+spec fn has_only_lookalikes(seats: Seats, device: Device) -> Bool {
+  every _, seat in seats {
+    every loss in seat.losses { not is_certain(loss.device, device) }
+  }
+}
+
+// Whether a device could be one that was lost, given all the others that are.
+pub spec fn could_be(seats: Seats, loss: Loss, device: Device) -> Bool {
+  is_certain(loss.device, device)
+    or (fit(loss.device, device) != :ruled_out and has_only_lookalikes(seats, device))
+}
+
+// Whether a device could be a player's, as their main controller or as an extra.
+pub spec fn could_own(seats: Seats, player: Player, device: Device) -> Bool {
+  seats.get(player) is some(seat) and any loss in seat.losses { could_be(seats, loss, device) }
+}
+
+pub spec fn could_be_extra(seats: Seats, player: Player, device: Device) -> Bool {
+  seats.get(player) is some(seat)
+    and any loss in seat.losses { loss.role == :extra and could_be(seats, loss, device) }
+}
+
+// Whether a device could be this player's, and nobody else's unless it's a keyboard that they lost
+// together.
+pub spec fn is_only_match(seats: Seats, player: Player, device: Device) -> Bool {
+  could_own(seats, player, device) and every rival, _ in seats {
+    if rival != player and could_own(seats, rival, device) {
+      device.kind == :keyboard and is_one_loss(seats, player, rival)
+    }
+  }
+}
+
+// Whether two players are waiting for the same main device, which went in one disconnect.
+pub spec fn is_one_loss(seats: Seats, a: Player, b: Player) -> Bool {
+  seats.get(a)?.lost_main() is some(first)
+    and seats.get(b)?.lost_main() is some(second)
+    and first.number == second.number
+}
