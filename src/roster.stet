@@ -115,6 +115,15 @@ pub fn Roster.new(take settings: Settings) -> Roster {
   Roster { settings, joining: :any_button, devices: Map(), seats: Map(), questions: Map() }
 }
 
+// Every change to the seats goes through here, so that the open questions and the menu follow it.
+// `losers` are the players whom it leaves waiting for another device. They're added to each
+// question, since they may have its controller, or pick it up.
+inline fn Roster.change_seats(edit self, apply: fn(edit Seats), losers: [Player] = []) {
+  apply(edit @seats)
+  revise(edit @questions, @seats, @devices, losers)
+  if @is_menu_open { @menu_owner = stand_in(@seats, @menu_owner) }
+}
+
 pub fn Roster.players(self) -> List<Player> { @seats.keys().sorted() }
 
 pub fn Roster.is_present(self, player: Player) -> Bool { @controller_of(player) is not none }

@@ -63,15 +63,16 @@ pub fn Roster.disconnect(edit self, id: DeviceId) {
     }
   }
 
+  device = @devices.get(id) else return
   holders = @seats.keys().filter(player => @has_device(player, id))
-  device = @devices.swap_remove(id) else return
   @extras.retain((extra, _) => extra != id)
   @questions.retain((controller, _) => controller.id != id)
   @second_connections.retain((first, second) => first != id and second != id)
   @disconnects += 1
-  for player in holders { @seats[player].lose(id, device, @disconnects) }
+  number = @disconnects
+  @change_seats((edit seats) => {
+    for player in holders { seats[player].lose(id, device, number) }
+  }, holders)
 
-  // They may have an open question's controller, or pick it up.
-  revise(edit @questions, @seats, @devices, holders)
-  if @is_menu_open { @menu_owner = stand_in(@seats, @menu_owner) }
+  @devices.swap_remove(id)
 }

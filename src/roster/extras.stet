@@ -32,17 +32,16 @@ pub fn Roster.attach(edit self, player: Player, id: DeviceId) fails Refusal {
   @questions.swap_remove(Controller { id })
   @second_connections.retain((_, second) => second != id)
   @extras[id] = player
-  @seats[player].replace_lost_extra(@devices[id])
-  revise(edit @questions, @seats, @devices)
+  device = @devices[id]
+  @change_seats((edit seats) => seats[player].replace_lost_extra(device))
 }
 
 pub fn Roster.detach(edit self, id: DeviceId) { @extras.retain((extra, _) => extra != id) }
 
 pub fn Roster.forget_lost_extras(edit self, player: Player) {
-  if not @seats.has(player) { return }
-
-  @seats[player].forget_lost_extras()
-  revise(edit @questions, @seats, @devices)
+  if @seats.has(player) {
+    @change_seats((edit seats) => seats[player].forget_lost_extras())
+  }
 }
 
 // Whether a gamepad is connected, and either free or already this player's extra.

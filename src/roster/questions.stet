@@ -60,7 +60,7 @@ fn revise(
   edit questions: Questions,
   seats: Seats,
   devices: Map<DeviceId, Device>,
-  added: [Player] = [],
+  added: [Player],
 ) {
   proved require every controller, _ in questions { devices.has(controller.id) }
 

@@ -47,10 +47,10 @@ pub fn Roster.assign(edit self, player: Player, controller: Controller) fails Re
 }
 
 pub fn Roster.leave(edit self, player: Player) fails Refusal {
-  if @seats.swap_remove(player) is none { fail :no_such_player }
+  if not @seats.has(player) { fail :no_such_player }
+
   @extras.retain((_, holder) => holder != player)
-  revise(edit @questions, @seats, @devices)
-  if @is_menu_open { @menu_owner = stand_in(@seats, @menu_owner) }
+  @change_seats((edit seats) => { seats.swap_remove(player) })
 }
 
 // This is the only way that a player gets a free controller.
@@ -76,9 +76,7 @@ fn Roster.seat(edit self, player: Player, controller: Controller) fails Refusal 
 
   @questions.swap_remove(controller)
   @second_connections.retain((_, second) => second != controller.id)
-  @seats.get_or_insert(player, Seat.new(controller)).give(controller)
-  revise(edit @questions, @seats, @devices)
-  if @is_menu_open { @menu_owner = stand_in(@seats, @menu_owner) }
+  @change_seats((edit seats) => seats.get_or_insert(player, Seat.new(controller)).give(controller))
 }
 
 // Whether a controller is connected, isn't an extra, and no other player holds it.

@@ -16,19 +16,16 @@ pub fn Roster.swap(edit self, a: Player, b: Player) fails Refusal {
 
   claim if succeeds and a != b { @trades_controls(old self, a, b) }
 
-  seat_of_a = @seats.get(a) else fail :no_such_player
-  seat_of_b = @seats.get(b) else fail :no_such_player
+  if not @seats.has(a) or not @seats.has(b) { fail :no_such_player }
   if a == b { return }
 
-  (new_a, new_b) = (seat_of_a.with_main_of(seat_of_b), seat_of_b.with_main_of(seat_of_a))
-  @seats[a] = new_a
-  @seats[b] = new_b
-
-  // As after a disconnect, they may have an open question's controller, or pick it up.
-  missing = [a, b].filter(player => @seats[player].is_missing())
-  revise(edit @questions, @seats, @devices, missing)
-  if @is_menu_open { @menu_owner = stand_in(@seats, @menu_owner) }
+  losers = [a, b].filter(player => @is_missing(if player == a { b } else { a }))
+  @change_seats((edit seats) => trade_mains(edit seats, a, b), losers)
   proof swapping_trades_controls(old self, self, a, b)
+}
+
+fn trade_mains(edit seats: Seats, a: Player, b: Player) {
+  (seats[a], seats[b]) = (seats[a].with_main_of(seats[b]), seats[b].with_main_of(seats[a]))
 }
 
 // Whether two players each have the other's main controller, and nobody else is affected.
