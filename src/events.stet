@@ -92,15 +92,17 @@ fn seat_changes(before: Roster, after: Roster) -> List<Event> {
       if before.is_present(earlier) and after.is_missing(earlier) { tells_of_loss(events, earlier) }
     }
 
-    if not before.seats.has(player) {
+    if before.seats.get(player) is some(was) {
+      match (was.controller, after.controller_of(player)) {
+        (some(_), none) => {
+          events.push(:missing(player))
+          events.push(:pause_requested(player, :disconnected))
+        }
+        (none, some(_)) => events.push(:returned(player))
+        (earlier, now) => if earlier != now { events.push(:switched(player)) }
+      }
+    } else {
       events.push(:joined(player))
-    } else if before.is_present(player) and after.is_missing(player) {
-      events.push(:missing(player))
-      events.push(:pause_requested(player, :disconnected))
-    } else if before.is_missing(player) and after.is_present(player) {
-      events.push(:returned(player))
-    } else if before.controller_of(player) != after.controller_of(player) {
-      events.push(:switched(player))
     }
 
     if after.style(player) is some(style) and before.style(player) != style {

@@ -16,14 +16,13 @@ pub fn candidates_for(seats: Seats, device: Device) -> List<(Player, Loss)> {
     }
   }
 
-  is_known = seats.any((_, seat) => seat.losses.any(loss => is_certain(loss.device, device)))
-  var candidates = List<(Player, Loss)>()
-  for player in likeliest_first(seats.keys(), seats, device) {
-    loss = seats[player].likeliest_loss(device) else continue
-    if not is_known or is_certain(loss.device, device) { candidates.push((player, loss)) }
+  var candidates =
+    seats.filter_map((player, seat) => (player, copy try seat.likeliest_loss(device)))
+  if candidates.any(((_, loss)) => is_certain(loss.device, device)) {
+    candidates.retain(((_, loss)) => is_certain(loss.device, device))
   }
 
-  candidates
+  candidates.sorted_by(((player, _)) => (best_rank(seats[player], device), player))
 }
 
 // Those of the players who are waiting, starting with the one who lost what's most like a device.
@@ -33,9 +32,10 @@ pub fn likeliest_first(players: [Player], seats: Seats, device: Device) -> List<
     if is_waiting(seats, player) { result.has(player) }
   }
 
-  players
+  ranked = players
     .filter(player => is_waiting(seats, player))
-    .sorted_by(player => (best_rank(seats[player], device), player))
+    .map(player => (best_rank(seats[player], device), player))
+  ranked.sorted().map(((_, player)) => player)
 }
 
 pub fn is_waiting(seats: Seats, player: Player) -> Bool {

@@ -133,7 +133,7 @@ pub fn Roster.is_missing(self, player: Player) -> Bool {
 }
 
 pub fn Roster.missing_players(self) -> List<Player> {
-  @players().filter(player => @is_missing(player))
+  @seats.filter_map((player, seat) => if seat.is_missing() { player } else { none }).sorted()
 }
 
 fn Roster.is_anyone_missing(self) -> Bool { @seats.any((_, seat) => seat.is_missing()) }
