@@ -5,6 +5,8 @@
 
 pub module
 
+part src/session/state, src/session/workings, proofs/session
+
 import ./src/devices
 import ./src/events {
   input_in, is_addressed_for, recipient_of, tells_of, tells_of_loss, tells_of_lost_extra,
@@ -43,104 +45,6 @@ pub type Player = seats.Player
 pub type Refusal = roster.Refusal
 pub type Style = devices.Style
 
-pub type Session { roster: Roster, gestures: Gestures, shares: Shares, events: List<Event> }
-  // Nobody is left with a share of a control that's no longer theirs.
-  claim every (id, control), share in @shares { @roster.recipient(id, control) == share.recipient }
-  claim shares.is_well_formed(@shares)
-
-  // No event is lost before it's taken.
-  claim every pub method except [take_events] { (old @events).is_prefix_of(@events) }
-
-  // Only `report` and `close_menu` add to the shares. Any other call just lets go,
-  // and tells the game what that changes.
-  claim every pub method except [take_events, report, close_menu] {
-    only_lets_go(@events[old @events.size..], old @shares, @shares)
-  }
-
-  // Those two also tell of every change to a combined control. They never drop or hand over the
-  // last share of one without a release, or let go of what another device is pressing.
-  claim every pub method except [take_events] {
-    tells_changes(@events[old @events.size..], old @shares, @shares)
-      and releases_the_rest(@events[old @events.size..], old @shares, @shares)
-      and spares_what_is_pressed(@events[old @events.size..], old @shares, @shares)
-  }
-
-  // A share is only dropped if its own control changes hands. The calls that are left out each say
-  // when else.
-  claim every pub method except [connect, disconnect, report, release_all] {
-    every key, share in old @shares {
-      @shares.get(key) == share or changes_hands(key, share, @roster)
-    }
-  }
-
-  // Only the game removes a player. The calls that may change a place each say how.
-  claim every pub method except [leave] {
-    every player, _ in (old @roster).seats { @roster.seats.has(player) }
-  }
-
-  claim every pub method except [
-    connect,
-    disconnect,
-    report,
-    answer_claim,
-    assign,
-    swap,
-    join,
-    leave,
-  ] { @roster.keeps_mains(old @roster) }
-
-  // Extras come and go by these calls alone, which each say how.
-  claim every pub method except [connect, disconnect, answer_claim, attach, detach, leave] {
-    identical(@roster.extras, old @roster.extras)
-  }
-
-  claim every pub method except [
-    connect,
-    disconnect,
-    answer_claim,
-    attach,
-    forget_lost_extras,
-    leave,
-  ] { @roster.keeps_lost_extras(old @roster) }
-
-  // Nobody takes the menu from an owner who is present, unless the game closes it.
-  claim every pub method except [close_menu, connect, disconnect] {
-    if (old @roster).menu_owner is some(owner) and @roster.is_present(owner) {
-      @roster.menu_owner == owner
-    }
-  }
-
-  // No call leaves a player who is missing or has a lost extra out of an open question, unless they
-  // were out of it already.
-  claim every pub method except [connect, disconnect] {
-    every controller, _ in @roster.questions { @roster.overlooks_nobody(old @roster, controller) }
-  }
-
-  // Sticks are judged by the game's own threshold, and its settings never change.
-  claim @gestures.threshold == @roster.settings.push_threshold
-  claim every pub method { identical(@roster.settings, old @roster.settings) }
-
-  // Only a report can show that an axis is centered.
-  claim every pub method except [report] {
-    every key in @gestures.centered { (old @gestures.centered).has(key) }
-  }
-
-  // Only a report can show that a button is down.
-  claim every pub method except [report] {
-    every key in @gestures.down { (old @gestures.down).has(key) }
-  }
-
-  // What was last reported of a control is kept until its device goes or all is released.
-  claim every _, value in @gestures.positions { value != 0 }
-  claim every pub method except [report, connect, disconnect, release_all] {
-    identical(@gestures, old @gestures)
-  }
-
-  // Nothing is remembered of a device that has gone, so the next one with its id starts afresh.
-  claim every (id, _) in @gestures.centered { @roster.device(id) is not none }
-  claim every (id, _) in @gestures.down { @roster.device(id) is not none }
-  claim every (id, _), _ in @gestures.positions { @roster.device(id) is not none }
-
 // Starts with no devices and no players, and lets any button join.
 pub fn Session.new(settings: Settings = Settings {}) -> Session {
   claim identical(result.roster.settings, settings)
@@ -152,47 +56,6 @@ pub fn Session.new(settings: Settings = Settings {}) -> Session {
     events: [],
   }
 }
-
-// Returns what has happened since the last call, oldest first.
-pub fn Session.take_events(edit self) -> List<Event> {
-  claim result == old @events and @events.is_empty() and identical(@shares, old @shares)
-
-  replace(edit @events, [])
-}
-
-// The players, in order.
-pub fn Session.players(self) -> List<Player> { @roster.players() }
-
-// The players whose device has gone, in order. Most games stay paused until there are none.
-pub fn Session.missing_players(self) -> List<Player> { @roster.missing_players() }
-
-// A player's main controller, or none if they're missing or there's no such player.
-pub fn Session.controller_of(self, player: Player) -> Controller? { @roster.controller_of(player) }
-
-// A player's extras, in the order they were attached.
-pub fn Session.extras_of(self, player: Player) -> List<DeviceId> { @roster.extras_of(player) }
-
-// A player's extras that have disconnected and haven't been replaced, earliest first.
-pub fn Session.lost_extras_of(self, player: Player) -> List<Device> {
-  @roster.lost_extras(player).map(loss => loss.device)
-}
-
-// Which button pictures to show a player, or none if there's no such player.
-pub fn Session.style(self, player: Player) -> Style? { @roster.style(player) }
-
-// The player that a physical control belongs to.
-pub fn Session.owner(self, id: DeviceId, control: Control) -> Player? { @roster.owner(id, control) }
-
-// The connected controllers that nobody holds.
-pub fn Session.free_controllers(self) -> List<Controller> { @roster.free_controllers() }
-
-// The claims that are waiting for an answer, each with the players that it may be for.
-pub fn Session.claims(self) -> Map<Controller, List<Player>> { @roster.questions }
-
-pub fn Session.is_menu_open(self) -> Bool { @roster.is_menu_open }
-
-// The player who drives the shared menu. It's none if the menu is closed or nobody is present.
-pub fn Session.menu_owner(self) -> Player? { @roster.menu_owner }
 
 // Reports a device, including one that was there when the game started. If it can only be one
 // player's lost controller or extra, they get it back. If it could be several players', a claim is
@@ -601,10 +464,69 @@ pub fn Session.release_all(edit self) {
   @shares.clear()
 }
 
+// Returns what has happened since the last call, oldest first.
+pub fn Session.take_events(edit self) -> List<Event> {
+  claim result == old @events and @events.is_empty() and identical(@shares, old @shares)
+
+  replace(edit @events, [])
+}
+
 // Says which presses on a free controller add a player. A lone player switches devices by any
 // other press, so close joining, or keep it to a few buttons, when the lobby is over.
 pub fn Session.set_joining(edit self, joining: Joining) {
   @change((edit next) => next.set_joining(joining))
+}
+
+// Gives a free controller to a player, in place of any that they have. This suits a screen where
+// players choose their controllers. For one that's held, see `swap`.
+pub fn Session.assign(edit self, player: Player, controller: Controller) fails Refusal {
+  claim if succeeds {
+    @roster.controller_of(player) == controller
+  } else {
+    identical(self, old self)
+  }
+
+  claim @keeps_others(old self, player)
+
+  @change((edit next) => next.assign(player, controller))
+}
+
+// Removes a player, and frees their number, their controller and their extras.
+pub fn Session.leave(edit self, player: Player) fails Refusal {
+  claim succeeds == (old @roster).seats.has(player)
+  claim if succeeds { not @roster.seats.has(player) } else { identical(self, old self) }
+  claim @keeps_others(old self, player)
+  claim every id: DeviceId {
+    holder = (old @roster).extras.get(id)
+    @roster.extras.get(id) == if holder == player { none } else { holder }
+  }
+
+  @change((edit next) => next.leave(player))
+}
+
+// Gives a free gamepad to a player, present or missing, besides their main controller. Its input is
+// then combined with that of their other devices. It replaces the lost extra of theirs that it's
+// likeliest to be, if any.
+pub fn Session.attach(edit self, player: Player, id: DeviceId) fails Refusal {
+  claim succeeds == (old @roster).can_attach(player, id)
+  claim if succeeds { @roster.extras.get(id) == player } else { identical(self, old self) }
+  claim @roster.keeps_other_extras(old @roster, id)
+
+  @change((edit next) => next.attach(player, id))
+}
+
+// Frees a device, if it's an extra.
+pub fn Session.detach(edit self, id: DeviceId) {
+  claim not @roster.extras.has(id) and @roster.keeps_other_extras(old @roster, id)
+
+  @change((edit next) => next.detach(id))
+}
+
+// Stops waiting for a player's lost extras to come back.
+pub fn Session.forget_lost_extras(edit self, player: Player) {
+  claim @roster.lost_extras(player).is_empty() and @keeps_others(old self, player)
+
+  @change((edit next) => next.forget_lost_extras(player))
 }
 
 // Says whose a controller is, though it needn't have a claim open. A pad is attached if that player
@@ -644,18 +566,24 @@ pub fn Session.answer_claim(edit self, controller: Controller, player: Player) f
   }
 }
 
-// Gives a free controller to a player, in place of any that they have. This suits a screen where
-// players choose their controllers. For one that's held, see `swap`.
-pub fn Session.assign(edit self, player: Player, controller: Controller) fails Refusal {
+// Adds a player on a free controller, even while joining is closed. This answers a claim with "I'm
+// someone new".
+pub fn Session.join(edit self, controller: Controller) -> Player fails Refusal {
   claim if succeeds {
-    @roster.controller_of(player) == controller
+    @roster.controller_of(result) == controller
+      and not (old @roster).seats.has(result)
+      and @roster.seats.size == (old @roster).seats.size + 1
+      and @keeps_others(old self, result)
   } else {
     identical(self, old self)
   }
 
-  claim @keeps_others(old self, player)
+  @change((edit next) => next.join(controller))
+}
 
-  @change((edit next) => next.assign(player, controller))
+// Ends a controller's claim, if it has one, and leaves it free. Its next press asks again.
+pub fn Session.dismiss_claim(edit self, controller: Controller) {
+  @change((edit next) => next.dismiss_question(controller))
 }
 
 // Gives each of two players the other's main controller, which corrects a wrong guess or a wrong
@@ -711,64 +639,6 @@ pub fn Session.swap(edit self, a: Player, b: Player) fails Refusal {
   prove every (id, control), _ in @shares {
     @roster.owner(id, control) == before.owner(id, control)
   }
-}
-
-// Adds a player on a free controller, even while joining is closed. This answers a claim with "I'm
-// someone new".
-pub fn Session.join(edit self, controller: Controller) -> Player fails Refusal {
-  claim if succeeds {
-    @roster.controller_of(result) == controller
-      and not (old @roster).seats.has(result)
-      and @roster.seats.size == (old @roster).seats.size + 1
-      and @keeps_others(old self, result)
-  } else {
-    identical(self, old self)
-  }
-
-  @change((edit next) => next.join(controller))
-}
-
-// Gives a free gamepad to a player, present or missing, besides their main controller. Its input is
-// then combined with that of their other devices. It replaces the lost extra of theirs that it's
-// likeliest to be, if any.
-pub fn Session.attach(edit self, player: Player, id: DeviceId) fails Refusal {
-  claim succeeds == (old @roster).can_attach(player, id)
-  claim if succeeds { @roster.extras.get(id) == player } else { identical(self, old self) }
-  claim @roster.keeps_other_extras(old @roster, id)
-
-  @change((edit next) => next.attach(player, id))
-}
-
-// Frees a device, if it's an extra.
-pub fn Session.detach(edit self, id: DeviceId) {
-  claim not @roster.extras.has(id) and @roster.keeps_other_extras(old @roster, id)
-
-  @change((edit next) => next.detach(id))
-}
-
-// Stops waiting for a player's lost extras to come back.
-pub fn Session.forget_lost_extras(edit self, player: Player) {
-  claim @roster.lost_extras(player).is_empty() and @keeps_others(old self, player)
-
-  @change((edit next) => next.forget_lost_extras(player))
-}
-
-// Ends a controller's claim, if it has one, and leaves it free. Its next press asks again.
-pub fn Session.dismiss_claim(edit self, controller: Controller) {
-  @change((edit next) => next.dismiss_question(controller))
-}
-
-// Removes a player, and frees their number, their controller and their extras.
-pub fn Session.leave(edit self, player: Player) fails Refusal {
-  claim succeeds == (old @roster).seats.has(player)
-  claim if succeeds { not @roster.seats.has(player) } else { identical(self, old self) }
-  claim @keeps_others(old self, player)
-  claim every id: DeviceId {
-    holder = (old @roster).extras.get(id)
-    @roster.extras.get(id) == if holder == player { none } else { holder }
-  }
-
-  @change((edit next) => next.leave(player))
 }
 
 // Opens the shared menu for a player, whose input then comes as `menu_input`. If they're missing
@@ -830,177 +700,36 @@ pub fn Session.close_menu(edit self) {
   @shares = resumed
 }
 
-// The shares once each of a player's axes counts in play, where it was last reported.
-fn Session.with_axes_of(self, player: Player) -> Shares {
-  claim every (id, axis), value in @gestures.positions {
-    if @roster.owner(id, :axis(axis)) == player {
-      result.get((id, :axis(axis)))
-        == Share { recipient: :game(player), input: :moved(axis, value) }
-    }
-  }
+// The players, in order.
+pub fn Session.players(self) -> List<Player> { @roster.players() }
 
-  claim every (id, control), share in @shares {
-    @roster.owner(id, control) == player or result.get((id, control)) == share
-  }
+// The players whose device has gone, in order. Most games stay paused until there are none.
+pub fn Session.missing_players(self) -> List<Player> { @roster.missing_players() }
 
-  claim every (id, control), share in result {
-    @shares.get((id, control)) == share
-      or (control is :axis(axis)
-        and @gestures.positions.get((id, axis)) is some(value)
-        and @roster.owner(id, control) == player
-        and share == Share { recipient: :game(player), input: :moved(axis, value) })
-  }
+// A player's main controller, or none if they're missing or there's no such player.
+pub fn Session.controller_of(self, player: Player) -> Controller? { @roster.controller_of(player) }
 
-  var resumed = copy @shares
-  for (id, axis), value in @gestures.positions {
-    if @roster.owner(id, :axis(axis)) == player {
-      resumed[(id, :axis(axis))] = Share { recipient: :game(player), input: :moved(axis, value) }
-    }
-  }
+// A player's extras, in the order they were attached.
+pub fn Session.extras_of(self, player: Player) -> List<DeviceId> { @roster.extras_of(player) }
 
-  resumed
+// A player's extras that have disconnected and haven't been replaced, earliest first.
+pub fn Session.lost_extras_of(self, player: Player) -> List<Device> {
+  @roster.lost_extras(player).map(loss => loss.device)
 }
 
-// This goes by what was reported, and not by `shares`. A trigger that's down through a pause has
-// been released to the game, but it's still under the player's finger.
-fn Session.is_pressing_something(self, player: Player) -> Bool {
-  (@roster.controller_of(player) is some(controller) and @gestures.is_in_use(controller.id))
-    or @roster.extras.any((id, holder) => holder == player and @gestures.is_in_use(id))
-}
+// Which button pictures to show a player, or none if there's no such player.
+pub fn Session.style(self, player: Player) -> Style? { @roster.style(player) }
 
-// Sends input to whoever has its control, combined with their other devices', unless it tells them
-// nothing new.
-fn Session.pass_on(edit self, id: DeviceId, input: Input) {
-  claim identical(@roster, old @roster) and identical(@gestures, old @gestures)
-  claim (old @events).is_prefix_of(@events)
-  claim every key: (DeviceId, Control) {
-    key == (id, input.control()) or @shares.get(key) == (old @shares).get(key)
-  }
+// The player that a physical control belongs to.
+pub fn Session.owner(self, id: DeviceId, control: Control) -> Player? { @roster.owner(id, control) }
 
-  claim if @roster.recipient(id, input.control()) is some(to) {
-    @shares.get((id, input.control()))
-        == (if input.is_release() { none } else { Share { recipient: to, input } })
-      and if (old self).is_news(id, input) and not is_covered(@shares, id, to, input) {
-        @events.size > old @events.size and @events[old @events.size] == events.delivery(to, input)
-      }
-  }
+// The connected controllers that nobody holds.
+pub fn Session.free_controllers(self) -> List<Controller> { @roster.free_controllers() }
 
-  claim every event in @events[old @events.size..] {
-    if input_in(event) is some(heard) and recipient_of(event) is some(to) {
-      heard.control() == input.control()
-        and @roster.recipient(id, input.control()) == to
-        and is_combined(@shares, to, heard)
-        and not is_combined(old @shares, to, heard)
-    }
-  }
+// The claims that are waiting for an answer, each with the players that it may be for.
+pub fn Session.claims(self) -> Map<Controller, List<Player>> { @roster.questions }
 
-  claim if @roster.recipient(id, input.control()) is some(:prompt(asked)) {
-    (every event in @events[old @events.size..] { event == :claim_input(asked, input) })
-      and if (old self).is_news(id, input) {
-        @events[old @events.size..].has(:claim_input(asked, input))
-      }
-  }
+pub fn Session.is_menu_open(self) -> Bool { @roster.is_menu_open }
 
-  claim tells_changes(@events[old @events.size..], old @shares, @shares)
-  claim releases_the_rest(@events[old @events.size..], old @shares, @shares)
-  claim spares_what_is_pressed(@events[old @events.size..], old @shares, @shares)
-
-  recipient = @roster.recipient(id, input.control()) else return
-  partners = @roster.partners(id, recipient)
-  heard = shares.record(edit @shares, id, Share { recipient, input }, partners) else return
-  @events.push(events.delivery(recipient, heard))
-  is_pause_button = heard is :pressed(button) and @roster.settings.pause_buttons.has(button)
-  if is_pause_button and recipient is :game(player) {
-    @events.push(:pause_requested(player, :pause_button))
-  }
-}
-
-// Every change to the roster goes through here. It's made to a copy, so one that fails has no
-// effect.
-inline fn Session.change<T, E>(edit self, apply: fn(edit Roster) -> T fails E) -> T fails E {
-  var next = copy @roster
-  answer = apply(edit next)
-  @adopt(next)
-  answer
-}
-
-// The releases come before the news, so that a game never gets input for a player who has left.
-fn Session.adopt(edit self, take next: Roster) {
-  proved require identical(next.settings, @roster.settings)
-  proved require every (id, _) in @gestures.centered { next.device(id) is not none }
-  proved require every (id, _) in @gestures.down { next.device(id) is not none }
-  proved require every (id, _), _ in @gestures.positions { next.device(id) is not none }
-
-  claim identical(@roster, old next) and identical(@gestures, old @gestures)
-  claim if identical(old next, old @roster) { identical(self, old self) }
-  claim tells_of(@events[old @events.size..], old @roster, @roster)
-  claim (old @events).is_prefix_of(@events)
-  claim only_lets_go(@events[old @events.size..], old @shares, @shares)
-  claim every key, share in old @shares {
-    @shares.get(key) == share or changes_hands(key, share, @roster)
-  }
-
-  claim every event in @events[old @events.size..] {
-    if input_in(event) is some(heard) and recipient_of(event) is some(to) {
-      is_combined(@shares, to, heard)
-    }
-  }
-
-  if @shares.any(((id, control), share) => next.recipient(id, control) != share.recipient) {
-    kept = @shares.filter(((id, control), share) => next.recipient(id, control) == share.recipient)
-    @events.append(shares.changes(@shares, kept))
-    @shares = kept
-  }
-
-  @events.append(events.changes(@roster, next))
-  @roster = next
-  proof shares.dropping_lets_go(@events[old @events.size..], old @shares, @shares)
-}
-
-// Swapping the same two again, in either order, gives each the controller that they had, or were
-// waiting for.
-fn swapping_twice_restores(take session: Session, a: Player, b: Player, is_reversed: Bool) -> Bool {
-  claim if (old session).roster.seats.has(a) and (old session).roster.seats.has(b) {
-    succeeds and result
-  }
-
-  seats = copy session.roster.seats
-  session.swap(a, b)
-  if is_reversed { session.swap(b, a) } else { session.swap(a, b) }
-  session.roster.seats == seats
-}
-
-proof fn letting_go_twice(a: Session, b: Session, c: Session) {
-  require a.events.is_prefix_of(b.events), b.events.is_prefix_of(c.events)
-  require only_lets_go(b.events[a.events.size..], a.shares, b.shares)
-  require only_lets_go(c.events[b.events.size..], b.shares, c.shares)
-
-  claim only_lets_go(c.events[a.events.size..], a.shares, c.shares)
-  claim every event in b.events[a.events.size..] { c.events[a.events.size..].has(event) }
-  claim every event in c.events[b.events.size..] { c.events[a.events.size..].has(event) }
-
-  shares.letting_go_twice(
-    b.events[a.events.size..],
-    c.events[b.events.size..],
-    a.shares,
-    b.shares,
-    c.shares,
-  )
-}
-
-// Whether a control's input no longer goes to the recipient of its share.
-spec fn changes_hands(key: (DeviceId, Control), share: Share, after: Roster) -> Bool {
-  after.recipient(key.0, key.1) != share.recipient
-}
-
-// Whether input differs from its device's share of that control.
-spec fn Session.is_news(self, id: DeviceId, input: Input) -> Bool {
-  input != (@shares.get((id, input.control()))?.input else input.control().release())
-}
-
-// Whether all the other players' places and lost extras are as they were.
-spec fn Session.keeps_others(self, before: Session, player: Player) -> Bool {
-  every other: Player {
-    other == player or @roster.seats.get(other) == before.roster.seats.get(other)
-  }
-}
+// The player who drives the shared menu. It's none if the menu is closed or nobody is present.
+pub fn Session.menu_owner(self) -> Player? { @roster.menu_owner }

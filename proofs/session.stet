@@ -1,0 +1,34 @@
+// Lemmas for Session's proofs, and a rule about two calls. No build has any of this.
+part of controllers
+
+// Swapping the same two again, in either order, gives each the controller that they had, or were
+// waiting for. This is here to be proved, and nothing calls it. A claim can't make calls that edit
+// a session, so a rule about two of those has to be a function that makes them.
+fn swapping_twice_restores(take session: Session, a: Player, b: Player, is_reversed: Bool) -> Bool {
+  claim if (old session).roster.seats.has(a) and (old session).roster.seats.has(b) {
+    succeeds and result
+  }
+
+  seats = copy session.roster.seats
+  session.swap(a, b)
+  if is_reversed { session.swap(b, a) } else { session.swap(a, b) }
+  session.roster.seats == seats
+}
+
+proof fn letting_go_twice(a: Session, b: Session, c: Session) {
+  require a.events.is_prefix_of(b.events), b.events.is_prefix_of(c.events)
+  require only_lets_go(b.events[a.events.size..], a.shares, b.shares)
+  require only_lets_go(c.events[b.events.size..], b.shares, c.shares)
+
+  claim only_lets_go(c.events[a.events.size..], a.shares, c.shares)
+  claim every event in b.events[a.events.size..] { c.events[a.events.size..].has(event) }
+  claim every event in c.events[b.events.size..] { c.events[a.events.size..].has(event) }
+
+  shares.letting_go_twice(
+    b.events[a.events.size..],
+    c.events[b.events.size..],
+    a.shares,
+    b.shares,
+    c.shares,
+  )
+}
