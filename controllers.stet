@@ -5,7 +5,7 @@
 
 pub module
 
-part src/session/state, src/session/workings, proofs/session
+part src/session/state, src/session/workings, src/session/connection_rules, proofs/session
 
 import ./src/devices
 import ./src/events {
@@ -16,7 +16,6 @@ import ./src/shares {
   Share, Shares, has_share, is_combined, is_covered, is_outweighed, is_owed, only_lets_go,
   releases_the_rest, spares_what_is_pressed, tells_changes,
 }
-import ./src/matching { could_be, could_be_extra, could_own }
 import ./src/roster { Recipient, Roster }
 import ./src/seats
 import ./src/settings
@@ -49,8 +48,11 @@ pub type Style = devices.Style
 pub fn Session.new(settings: Settings = Settings {}) -> Session {
   claim identical(result.roster.settings, settings)
 
+  roster = Roster.new(settings)
   Session {
-    roster: Roster.new(settings),
+    after_loss: proof_only(roster),
+    after_handover: proof_only(roster),
+    roster,
     gestures: Gestures.new(settings.push_threshold),
     shares: Map(),
     events: [],
@@ -65,114 +67,20 @@ pub fn Session.new(settings: Settings = Settings {}) -> Session {
 // Reporting it again changes nothing, and a different device under the same id means that the first
 // has disconnected.
 pub fn Session.connect(edit self, id: DeviceId, device: Device) {
-  claim every player: Player { @roster.seats.has(player) == (old @roster).seats.has(player) }
+  spec is_repeat = (old @roster).device(id) == device
 
-  // The roster once any earlier device with this id has gone.
-  spec before = (old @roster).after_handover(id)
-  spec waiting = before.seats
-  spec is_new = (old @roster).device(id) != device
-
-  claim if not is_new { identical(self, old self) }
-
-  // A share is only dropped if its own control changes hands on the way.
-  claim every key, share in old @shares {
-    @shares.get(key) == share
-      or changes_hands(key, share, (old @roster).without(id))
-      or changes_hands(key, share, before)
-      or changes_hands(key, share, @roster)
-  }
-
-  // A second connection goes to nobody and raises no question. Any other device is matched.
-  claim if is_new {
-    if before.first_connection(device) is some(first) {
-      identical(@roster.seats, waiting)
-        and identical(@roster.extras, before.extras)
-        and identical(@roster.questions, before.questions)
-        and @roster.second_connections.get(first) == id
-    } else {
-      @roster.has_matched(before, id, device)
-    }
-  }
-
-  claim if is_new { @roster.keeps_other_extras(before, id) }
-
-  // A pad that comes back with unchanged hints is its player's again, or they're asked.
-  claim every player, _ in waiting {
-    if is_new and device.kind != :keyboard and before.awaited(player, device) > 0 {
-      @roster.has_or_is_asked(player, id)
-    }
-  }
-
-  // It takes its own place, and no other of its player's.
-  claim every player, _ in waiting {
-    if is_new and @roster.has_device(player, id) { @roster.has_struck_off(before, player, device) }
-  }
-
-  // Nobody loses an extra, unless it was their device that had this id.
-  claim every extra, player in (old @roster).extras {
-    extra == id or @roster.extras.get(extra) == player
-  }
-
-  // A pad with one player's serial never goes to a player who didn't lose that serial.
-  claim every player, seat in waiting {
-    if is_new and before.knows_serial_of(device) and not before.lost_serial_of(player, device) {
-      @roster.seats.get(player) == seat and @roster.extras.get(id) != player
-    }
-  }
-
-  // If it could be one player's extra or another's device, nobody is given it.
-  claim every player, _ in waiting {
-    every other, _ in waiting {
-      if is_new
-          and player != other
-          and could_be_extra(waiting, player, device)
-          and could_own(waiting, other, device) {
-        not @roster.has_device(player, id) and not @roster.has_device(other, id)
-      }
-    }
-  }
-
-  // Nobody is left out of another device's question, even if it was their device that had this id.
-  claim every controller, _ in @roster.questions {
-    controller.id == id
-      or (old @roster).successor(id) == controller.id
-      or @roster.overlooks_nobody(old @roster, controller)
-  }
-
-  // The game is told of this device's questions.
-  claim every controller, candidates in @roster.questions {
-    if is_new and controller.id == id {
-      @events[old @events.size..].has(:claim_needed(controller, candidates))
-    }
-  }
-
-  // However losses are counted, it never picks between two players, unless they had the two halves
-  // of a keyboard.
-  claim every player, seat in waiting {
-    every other, other_seat in waiting {
-      if is_new
-          and player != other
-          and seat.lost_main() is some(a)
-          and other_seat.lost_main() is some(b) {
-        @roster.is_missing(player)
-          or not could_be(waiting, b, device)
-          or (a.device == b.device and a.part != b.part)
-      }
-    }
-  }
-
-  // The menu stays with its owner, unless it was their device that had this id.
-  claim if (old @roster).menu_owner is some(owner)
-      and (old @roster).controller_of(owner)?.id != id {
-    @roster.menu_owner == owner
-  }
-
-  // A new device's sticks have to be seen near their center before they can be pushed.
-  claim if is_new {
-    every (other, _) in @gestures.centered { other != id }
-  }
-
-  claim if is_new { @gestures.has_forgotten_just(id, old @gestures) }
+  claim if is_repeat { identical(self, old self) }                       // Places
+  claim is_repeat or @has_disconnected(old self, id)                     // Places
+  claim @roster.has_players_of(old @roster)                              // Places
+  claim @drops_no_other_share(old self)                                  // Nothing slips
+  claim is_repeat or @has_forgotten(old self, id)                        // Drift
+  claim is_repeat or @roster.has_placed(@after_handover, id, device)     // Returning devices
+  claim is_repeat or @roster.never_guesses(@after_handover, id, device)  // Returning devices
+  claim is_repeat or @roster.honors_hints(@after_handover, id, device)   // Unchanged hints
+  claim is_repeat or @roster.honors_serial(@after_handover, id, device)  // Cables
+  claim is_repeat or @asks_about(old self, id)                           // Asking
+  claim is_repeat or @takes_no_extra(old self, id)                       // Extras
+  claim @roster.keeps_menu_owner(old @roster, id)                        // Menus
 
   if @roster.device(id) == device { return }
 
@@ -186,77 +94,21 @@ pub fn Session.connect(edit self, id: DeviceId, device: Device) {
 // is kept, or it becomes their lost extra. If it has a second connection, that's then treated as a
 // returning device.
 pub fn Session.disconnect(edit self, id: DeviceId) {
-  claim every (device, _), _ in @shares { device != id }
-  claim @roster.device(id) is none and @gestures.has_forgotten_just(id, old @gestures)
-
-  spec waiting = (old @roster).without(id)
-
-  // It lets go of only its own share, unless another control changes hands on the way.
-  claim every key, share in old @shares {
-    @shares.get(key) == share
-      or changes_hands(key, share, waiting)
-      or changes_hands(key, share, @roster)
-  }
-
-  // Its players go missing, as `without` says, and any second connection is then matched.
-  claim if (old @roster).successor(id) is some(second) {
-    (old @roster).device(second) is some(device) and @roster.has_matched(waiting, second, device)
-  } else {
-    identical(@roster.seats, waiting.seats)
-  }
-
-  claim identical(@roster, (old @roster).after_handover(id))
-
-  // No other player is affected, unless they lost a pad with this one's serial.
-  claim @roster.spares_the_others(old @roster, id)
-
-  // Nobody is left out of a question, unless it's the second connection's and its hints rule them
-  // out.
-  claim every controller, candidates in @roster.questions {
-    if (old @roster).successor(id) == controller.id {
-      @events[old @events.size..].has(:claim_needed(controller, candidates))
-    } else {
-      @roster.overlooks_nobody(old @roster, controller)
-    }
-  }
-
-  // The menu stays with its owner, unless this was their device.
-  claim if (old @roster).menu_owner is some(owner)
-      and (old @roster).controller_of(owner)?.id != id {
-    @roster.menu_owner == owner
-  }
-
-  // The game is told, and asked to pause.
-  claim every player, _ in (old @roster).seats {
-    if (old @roster).controller_of(player)?.id == id {
-      tells_of_loss(@events[old @events.size..], player)
-    }
-  }
-
-  claim if (old @roster).extras.get(id) is some(player) {
-    tells_of_lost_extra(@events[old @events.size..], player, id)
-  }
-
-  claim every player: Player { @roster.seats.has(player) == (old @roster).seats.has(player) }
+  claim @has_disconnected(old self, id)            // Places, Cables, Extras
+  claim identical(@roster, @after_handover)        // Places, Cables, Extras
+  claim @roster.has_players_of(old @roster)        // Places
+  claim @tells_of_losses(old self, id)             // Places, Extras
+  claim @has_let_go_of(id)                         // Nothing sticks
+  claim @drops_no_other_share(old self)            // Nothing slips
+  claim @has_forgotten(old self, id)               // Drift
+  claim @asks_after_handover(old self, id)         // Asking
+  claim @roster.keeps_menu_owner(old @roster, id)  // Menus
 
   successor = @roster.successor(id)
   @gestures.forget(id)
   @change((edit next) => next.disconnect(id))
+  @after_loss = proof_only(@roster)
   spec between = self
-
-  // The first change deals with the loss.
-  prove identical(@roster, waiting)
-  prove successor is none or every controller, _ in @roster.questions { successor != controller.id }
-
-  prove every player, _ in (old @roster).seats {
-    if (old @roster).controller_of(player)?.id == id {
-      tells_of_loss(@events[old @events.size..], player)
-    }
-  }
-
-  prove if (old @roster).extras.get(id) is some(player) {
-    tells_of_lost_extra(@events[old @events.size..], player, id)
-  }
 
   // This is a change of its own, so that the game hears of the loss first.
   if successor is some(second) {
@@ -264,7 +116,8 @@ pub fn Session.disconnect(edit self, id: DeviceId) {
     proof letting_go_twice(old self, between, self)
   }
 
-  prove identical(@roster, (old @roster).after_handover(id))
+  @after_handover = proof_only(@roster)
+  proof roster.handover_overlooks_nobody(old @roster, @after_loss, @roster, id)
 }
 
 // Reports raw input. It may be only the changes, or every control on every frame. Input from a
@@ -563,6 +416,9 @@ pub fn Session.answer_claim(edit self, controller: Controller, player: Player) f
     @attach(player, controller.id)
   } else {
     @assign(player, controller)
+    proof if before.device(controller.id) is some(device) {
+      seats.regaining_the_main_strikes_it_off(before.seats[player], @roster.seats[player], device)
+    }
   }
 }
 

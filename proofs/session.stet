@@ -9,10 +9,10 @@ fn swapping_twice_restores(take session: Session, a: Player, b: Player, is_rever
     succeeds and result
   }
 
-  seats = copy session.roster.seats
+  places = copy session.roster.seats
   session.swap(a, b)
   if is_reversed { session.swap(b, a) } else { session.swap(a, b) }
-  session.roster.seats == seats
+  session.roster.seats == places
 }
 
 proof fn letting_go_twice(a: Session, b: Session, c: Session) {

@@ -16,13 +16,30 @@ pub fn candidates_for(seats: Seats, device: Device) -> List<(Player, Loss)> {
     }
   }
 
-  var candidates =
-    seats.filter_map((player, seat) => (player, copy try seat.likeliest_loss(device)))
-  if candidates.any(((_, loss)) => is_certain(loss.device, device)) {
+  var candidates = best_fits(seats, device)
+  is_known = candidates.any(((_, loss)) => is_certain(loss.device, device))
+  prove is_known == not has_only_lookalikes(seats, device)
+  if is_known {
     candidates.retain(((_, loss)) => is_certain(loss.device, device))
   }
 
-  candidates.sorted_by(((player, _)) => (best_rank(seats[player], device), player))
+  prove every player, seat in seats {
+    if could_own(seats, player, device) {
+      seat.likeliest_loss(device) is some(loss) and candidates.has((player, loss))
+    }
+  }
+
+  candidates.sorted_by(((player, _)) => (best_rank(seats, player, device), player))
+}
+
+// Each player who has a loss that a device fits, with the one that it fits best.
+fn best_fits(seats: Seats, device: Device) -> List<(Player, Loss)> {
+  claim every (player, loss) in result { seats.get(player)?.likeliest_loss(device) == loss }
+  claim every player, seat in seats {
+    if seat.likeliest_loss(device) is some(loss) { result.has((player, loss)) }
+  }
+
+  seats.filter_map((player, seat) => (player, copy try seat.likeliest_loss(device)))
 }
 
 // Those of the players who are waiting, starting with the one who lost what's most like a device.
@@ -34,7 +51,7 @@ pub fn likeliest_first(players: [Player], seats: Seats, device: Device) -> List<
 
   ranked = players
     .filter(player => is_waiting(seats, player))
-    .map(player => (best_rank(seats[player], device), player))
+    .map(player => (best_rank(seats, player, device), player))
   ranked.sorted().map(((_, player)) => player)
 }
 
@@ -42,7 +59,8 @@ pub fn is_waiting(seats: Seats, player: Player) -> Bool {
   seats.get(player) is some(seat) and seat.is_waiting()
 }
 
-fn best_rank(seat: Seat, device: Device) -> Rank {
+fn best_rank(seats: Seats, player: Player, device: Device) -> Rank {
+  seat = seats.get(player) else return worst_rank
   var best = worst_rank
   for loss in seat.losses { best = min(best, rank(loss.device, device)) }
   best

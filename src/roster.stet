@@ -3,16 +3,17 @@
 // This file has its state, and what's always true of that. Each part has one topic's code, and then
 // the terms that claims use for it.
 part roster/ownership, roster/meaning, roster/seating, roster/swapping, roster/extras
-part roster/connections, roster/handover, roster/cables, roster/returning, roster/questions
-part roster/menu
+part roster/connecting, roster/disconnecting, roster/cables, roster/returning
+part roster/questions, roster/menu
 
 import ./devices { Button, Control, Controller, Device, DeviceId, Part, Style }
 import ./gestures { Gesture }
 import ./identity { share_a_serial }
 import ./matching {
-  candidates_for, could_own, is_one_loss, is_only_match, is_waiting, likeliest_first,
+  candidates_for, could_be, could_be_extra, could_own, is_one_loss, is_only_match, is_waiting,
+  likeliest_first,
 }
-import ./seats { Loss, Player, Seat, Seats }
+import ./seats { Loss, Player, Seat, Seats, regaining_the_main_strikes_it_off }
 import ./settings { Settings }
 
 pub type Roster {
@@ -171,6 +172,10 @@ pub spec fn Roster.is_connected(self, controller: Controller) -> Bool {
   @devices.get(controller.id) is some(device) and has_part(@settings, device, controller.part)
 }
 
+pub spec fn Roster.has_players_of(self, before: Roster) -> Bool {
+  every player: Player { @seats.has(player) == before.seats.has(player) }
+}
+
 // Whether a player holds the main controller that they did, or is still waiting for the same one.
 pub spec fn Roster.keeps_main(self, before: Roster, player: Player) -> Bool {
   @seats.get(player) is some(seat)
@@ -178,7 +183,7 @@ pub spec fn Roster.keeps_main(self, before: Roster, player: Player) -> Bool {
     and seat.has_main_of(earlier)
 }
 
-// Whether that's so of every player, and none has joined.
+// Whether that's so of every player, and nobody has joined.
 pub spec fn Roster.keeps_mains(self, before: Roster) -> Bool {
   (every player, _ in before.seats { @keeps_main(before, player) })
     and every player, _ in @seats { before.seats.has(player) }

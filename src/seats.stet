@@ -1,6 +1,6 @@
 // Each player's place: the main controller that they hold, and the devices that they've lost.
 import ./devices { Controller, Device, DeviceId, Part }
-import ./identity { are_twins, fit, rank }
+import ./identity { are_twins, fit, is_certain, rank }
 
 // Players are numbered from 1, and keep their number until they leave.
 pub type Player = Int where it >= 1
@@ -45,18 +45,42 @@ fn Seat.first_extra(self) -> Int {
 // The loss that a device fits best, unless it fits none. A tie goes to the main controller,
 // whatever the sockets.
 pub fn Seat.likeliest_loss(self, device: Device) -> read Loss? {
-  likeliest = try @losses.min_by(loss => fit(loss.device, device).step)
-  if fit(likeliest.device, device) == :ruled_out { none } else { likeliest }
+  claim if result is some(likeliest) {
+    @losses.has(likeliest) and fit(likeliest.device, device) != :ruled_out
+  }
+
+  claim every loss in @losses {
+    if fit(loss.device, device) != :ruled_out {
+      result is some(likeliest)
+        and fit(likeliest.device, device).step <= fit(loss.device, device).step
+    }
+  }
+
+  claim if any loss in @losses { is_certain(loss.device, device) } {
+    result is some(likeliest) and is_certain(likeliest.device, device)
+  }
+
+  // A device with unchanged hints is taken for itself or its twin.
+  claim if @awaited(device) > 0 {
+    result is some(likeliest) and are_twins(likeliest.device, device)
+  }
+
+  at = try @losses.find_min_by(loss => fit(loss.device, device).step)
+  if fit(@losses[at].device, device) == :ruled_out { none } else { @losses[at] }
 }
 
 // Its player stops waiting for any other main controller.
 pub fn Seat.give(edit self, controller: Controller) {
+  claim @controller == controller and @losses == (old self).lost_extras()
+
   if @is_missing() { @losses.remove(0) }
   @controller = controller
 }
 
 // Records that its player's main controller has gone, if it's on this device, or else an extra.
 pub fn Seat.lose(edit self, id: DeviceId, device: Device, number: Int) {
+  claim @has_lost(old self, id, device, number)
+
   if @controller is some(controller) and controller.id == id {
     @losses.insert(0, Loss { number, device, part: controller.part, role: :main })
     @controller = none
@@ -99,6 +123,18 @@ pub spec fn Seat.has_main_of(self, other: Seat) -> Bool {
   @controller == other.controller and @lost_main() == other.lost_main()
 }
 
+// Whether a device has been added to the losses, as the main controller if it was that, and
+// otherwise as the last extra.
+pub spec fn Seat.has_lost(self, before: Seat, id: DeviceId, device: Device, number: Int) -> Bool {
+  if before.controller is some(controller) and controller.id == id {
+    @controller is none
+      and @losses == [Loss { number, device, part: controller.part, role: :main }] + before.losses
+  } else {
+    @controller == before.controller
+      and @losses == before.losses + [Loss { number, device, part: :whole, role: :extra }]
+  }
+}
+
 // How many of the devices that its player is waiting for have a device's very hints.
 pub spec fn Seat.awaited(self, device: Device) -> Int {
   @losses.count(loss => are_twins(loss.device, device))
@@ -108,5 +144,14 @@ pub spec fn Seat.awaited(self, device: Device) -> Int {
 pub spec fn Seat.has_struck_off(self, before: Seat, device: Device) -> Bool {
   every other: Device {
     @awaited(other) == before.awaited(other) - if are_twins(device, other) { 1 } else { 0 }
+  }
+}
+
+pub proof fn regaining_the_main_strikes_it_off(before: Seat, after: Seat, device: Device) {
+  claim if before.awaited(device) > 0
+      and before.likeliest_loss(device)?.role != :extra
+      and not after.is_missing()
+      and after.lost_extras() == before.lost_extras() {
+    after.has_struck_off(before, device)
   }
 }

@@ -28,3 +28,10 @@ fn stand_in(seats: Seats, preferred: Player?) -> Player? {
   if preferred is some(player) and seats.get(player)?.controller is not none { return player }
   seats.keys().filter(each_player => not seats[each_player].is_missing()).min()
 }
+
+// Whether the menu is still its owner's, unless their main controller was on this device.
+pub spec fn Roster.keeps_menu_owner(self, before: Roster, id: DeviceId) -> Bool {
+  if before.menu_owner is some(owner) and before.controller_of(owner)?.id != id {
+    @menu_owner == owner
+  }
+}

@@ -14,7 +14,7 @@ pub fn Roster.match_returning(edit self, id: DeviceId) {
   claim never panics
 
   claim old @menu_owner is none or @menu_owner == old @menu_owner
-  claim every player: Player { @seats.has(player) == (old @seats).has(player) }
+  claim @has_players_of(old self) and identical(@devices, old @devices)
 
   claim @has_matched(old self, id, device)
   claim @keeps_other_extras(old self, id)
@@ -35,12 +35,44 @@ pub fn Roster.match_returning(edit self, id: DeviceId) {
 
   candidates = candidates_for(@seats, @devices[id])
   (player, loss) = candidates.first() else return
+  prove every (_, lost) in candidates { @is_connected(Controller { id, part: lost.part }) }
+  prove every (rival, lost) in candidates {
+    (lost.part == :whole) or (device.kind == :keyboard and @seats[rival].lost_main() == lost)
+  }
+
+  prove every (rival, lost) in candidates {
+    if device.kind == :keyboard { @seats[rival].lost_main() == lost }
+  }
+
+  prove every (a, first) in candidates {
+    every (b, second) in candidates {
+      a == b
+        or first.is_other_half_of(second)
+          == (device.kind == :keyboard and is_one_loss(@seats, a, b))
+    }
+  }
+
+  prove every (rival, _) in candidates {
+    is_only_match(@seats, rival, device)
+      == candidates.all(((other, lost)) => other == player or lost.is_other_half_of(loss))
+  }
+
+  prove every (rival, _) in candidates {
+    if @has_lost_serial_of(device) and not @lost_serial_of(rival, device) {
+      not is_only_match(@seats, rival, device)
+    }
+  }
+
   if not candidates.all(((rival, lost)) => rival == player or lost.is_other_half_of(loss)) {
     ask(edit @questions, id, candidates)
   } else if loss.role == :extra {
     @attach(player, id) catch e { panic("a returning extra is free, but {e}") }
   } else {
+    spec waiting = self
     @give_back(id, candidates)
+    prove every (back, _) in candidates { @has_struck_off(waiting, back, device) } by {
+      regaining_the_main_strikes_it_off(waiting.seats[back], @seats[back], device)
+    }
   }
 }
 
@@ -118,22 +150,12 @@ pub spec fn Roster.has_matched(self, waiting: Roster, id: DeviceId, device: Devi
   }
 }
 
-// How many of the devices that a player is waiting for have a device's very hints.
-pub spec fn Roster.awaited(self, player: Player, device: Device) -> Int {
-  seat = @seats.get(player) else return 0
-  seat.awaited(device)
-}
-
-// Whether a player has a pad, or is named in its question.
-pub spec fn Roster.has_or_is_asked(self, player: Player, id: DeviceId) -> Bool {
-  @has_device(player, id) or is_named(@questions, Controller { id }, player)
-}
-
 // Whether a player who was waiting for a device with these very hints now waits for one fewer of
 // those, and still for all of their others.
 pub spec fn Roster.has_struck_off(self, before: Roster, player: Player, device: Device) -> Bool {
   opaque
 
-  before.awaited(player, device) == 0
-    or (@seats.get(player) is some(seat) and seat.has_struck_off(before.seats[player], device))
+  if before.seats.get(player) is some(earlier) and earlier.awaited(device) > 0 {
+    @seats.get(player) is some(seat) and seat.has_struck_off(earlier, device)
+  }
 }

@@ -1,7 +1,16 @@
 // A Session's state, and the claims that hold for all of its calls.
 part of controllers
 
-pub type Session { roster: Roster, gestures: Gestures, shares: Shares, events: List<Event> }
+pub type Session {
+  roster: Roster,
+  gestures: Gestures,
+  shares: Shares,
+  events: List<Event>,
+  // The rosters that the last disconnect passed through, for claims to compare with. No build keeps
+  // them.
+  after_loss: ProofOnly<Roster>,
+  after_handover: ProofOnly<Roster>,
+}
   // Nobody is left with a share of a control that's no longer theirs.
   claim every (id, control), share in @shares { @roster.recipient(id, control) == share.recipient }
   claim shares.is_well_formed(@shares)
@@ -115,3 +124,6 @@ spec fn Session.keeps_others(self, before: Session, player: Player) -> Bool {
     other == player or @roster.seats.get(other) == before.roster.seats.get(other)
   }
 }
+
+// The events since an earlier state of this session.
+spec fn Session.sent(self, before: Session) -> [Event] { @events[before.events.size..] }
