@@ -5,7 +5,8 @@
 
 pub module
 
-part src/session/state, src/session/workings, src/session/connection_rules, proofs/session
+part src/session/state, src/session/workings, proofs/session
+part src/session/connection_rules, src/session/report_rules
 
 import ./src/devices
 import ./src/events {
@@ -123,187 +124,38 @@ pub fn Session.disconnect(edit self, id: DeviceId) {
 // Reports raw input. It may be only the changes, or every control on every frame. Input from a
 // device that isn't connected is ignored, since platforms deliver some after a disconnect.
 pub fn Session.report(edit self, id: DeviceId, input: Input) {
-  // A join or a switch always finds its controller free.
-  claim never panics
-
-  // Input goes to its control's owner and nobody else, as what their devices now add up to. Any
-  // other that's sent was owed by a device that let go.
-  claim every event in @events[old @events.size..] {
-    if input_in(event) is some(heard) and recipient_of(event) is some(recipient) {
-      (heard.control() == input.control()
-          and is_addressed_for(event, @roster, id, input.control())
-          and is_combined(@shares, recipient, heard))
-        or is_owed(old @shares, event)
-    }
-  }
-
-  // Whatever the game is told is down is recorded, so that it will be released.
-  claim every event in @events[old @events.size..] {
-    if input_in(event) is some(heard) and recipient_of(event) is some(recipient) {
-      heard is :released(_) | :moved(_, 0) or has_share(@shares, recipient, heard)
-    }
-  }
-
-  // Each change counts, apart from a press that was already down or has just joined. The owner
-  // hears of it, unless another of their devices covers it.
-  claim if @roster.recipient(id, input.control()) is some(recipient)
-      and recipient is not :prompt(_)
-      and @roster.seats.size == (old @roster).seats.size
-      and not (input is :pressed(button) and (old @gestures.down).has((id, button)))
-      and (old self).is_news(id, input) {
-    not @is_news(id, input)
-      and (@events[old @events.size..].has(events.delivery(recipient, input))
-        or is_covered(@shares, id, recipient, input))
-  }
-
-  // While a question is open, its prompt hears each change on its controller, and no player hears
-  // any.
-  claim if (old @roster).controller_with(id, input.control()) is some(asked)
-      and (old @roster).questions.has(asked) {
-    is_repeat = input is :pressed(button) and (old @gestures.down).has((id, button))
-    (every event in @events[old @events.size..] { event == :claim_input(asked, input) })
-      and if (old self).is_news(id, input) and not is_repeat {
-        @events[old @events.size..].has(:claim_input(asked, input))
-      }
-  }
-
-  // An extra never joins or switches anyone, or raises a question.
-  claim if (old @roster).extras.has(id) { identical(@roster, old @roster) }
-
-  // A player's own controls only send changes.
-  claim every event in @events[old @events.size..] {
-    if input_in(event) is some(heard) and recipient_of(event) is some(recipient) {
-      (old @roster).owner(id, input.control()) is none
-        or (is_combined(@shares, recipient, heard)
-          and not is_combined(old @shares, recipient, heard))
-    }
-  }
-
-  // No other share is dropped, unless its control changes hands.
-  claim every key, share in old @shares {
-    key == (id, input.control()) or @shares.get(key) == share or changes_hands(key, share, @roster)
-  }
-
-  // A control that has been let go is ready for its next use.
-  claim if input is :released(button) { not @gestures.down.has((id, button)) }
-  claim if input is :released(_) | :moved(_, 0) { not @shares.has((id, input.control())) }
-
-  // Only its own press makes a button count as down, so no other is dropped as a repeat.
-  claim every (device, button) in @gestures.down {
-    (old @gestures.down).has((device, button)) or (device == id and input == :pressed(button))
-  }
-
-  // Each control is remembered as it was last reported, whoever heard of it.
-  claim if (old @roster).device(id) is none {
-    identical(@gestures, old @gestures)
-  } else {
-    @gestures.has_recorded(id, input, old @gestures)
-  }
-
-  // Nothing is recorded that the game wasn't told, unless another device covers it, so no later
-  // change is mistaken for old news.
-  claim every key, share in @shares {
-    (old @shares).get(key) == share
-      or (key == (id, input.control())
-        and share.input == input
-        and (@events[old @events.size..].has(events.delivery(share.recipient, input))
-          or is_covered(@shares, id, share.recipient, input)))
-  }
-
-  // Only a press adds anyone.
-  claim every player, _ in @roster.seats { input is :pressed(_) or (old @roster).seats.has(player) }
-
-  // Drift changes nothing about who holds what, and nor does a stick that's stuck far out.
-  claim if input is :moved(axis, value) {
-    identical(@roster, old @roster)
-      or (is_pushed(axis, value, @roster.settings.push_threshold)
-        and (old @gestures.centered).has((id, axis)))
-  }
-
-  // However far it goes, it takes nobody from a device on which they're pressing something.
-  claim every _, seat in (old @roster).seats {
-    if input is :moved(_, _)
-        and seat.controller is some(held)
-        and (old @gestures).is_pressed(held.id) {
-      identical(@roster, old @roster)
-    }
-  }
-
-  claim every extra, _ in (old @roster).extras {
-    if input is :moved(_, _) and (old @gestures).is_pressed(extra) {
-      identical(@roster, old @roster)
-    }
-  }
-
-  // A stick only counts as centered once it has been reported under half of the threshold.
-  claim every (device, axis) in @gestures.centered {
-    (old @gestures.centered).has((device, axis))
-      or (device == id
-        and input is :moved(moved, value)
-        and moved == axis
-        and (axis is :other(_) or is_near_center(axis, value, @roster.settings.push_threshold)))
-  }
-
-  // Among several players, input never gives away a place, or moves anyone.
-  claim if (old @roster).seats.size > 1 {
-    every player, seat in (old @roster).seats { @roster.seats.get(player) == seat }
-  }
+  claim @moves_nobody_among_several(old self)            // Places
+  claim @labels_input(old self, id, input)               // Input
+  claim @passes_on_each_change(old self, id, input)      // Input
+  claim @sends_only_changes(old self, id, input)         // Input
+  claim @records_only_what_is_sent(old self, id, input)  // Input
+  claim @remembers_the_report(old self, id, input)       // Input, Drift
+  claim @will_release(old self, id, input)               // Nothing sticks
+  claim @keeps_other_shares(old self, id, input)         // Nothing slips
+  claim @ignores_drift(old self, id, input)              // Drift
+  claim @spares_a_busy_player(old self, input)           // Drift
+  claim @centers_only_near_0(old self, id, input)        // Drift
+  claim @feeds_an_open_prompt(old self, id, input)       // Asking
+  claim @only_plays_on_an_extra(old self, id)            // Extras
+  claim never panics                                     // No clashes
 
   controller = @roster.controller_with(id, input.control()) else return
-
   gesture = @gestures.observe(id, input)
   if gesture is :repeat { return }
 
-  prove @roster.is_connected(controller)
-  prove if @roster.questions.has(controller) {
-    @roster.recipient(id, input.control()) == :prompt(controller)
-  }
-
-  prove input is :pressed(_) or gesture is not :press(_)
   match @roster.meaning(controller, gesture) {
     :plain_input => @pass_on(id, input)
     // This is taken for drift. The push is spent, so its axis has to go under half again.
     :switch(player) if gesture is :push and @is_pressing_something(player) => {}
     :switch(player) => {
-      // An axis only gets this far by a push.
-      prove if input is :moved(axis, value) {
-        is_pushed(axis, value, @roster.settings.push_threshold)
-          and (old @gestures.centered).has((id, axis))
-      }
-
-      // The report is from another device, so theirs are pressing what they were before it.
-      prove if @roster.controller_of(player) is some(held) and (old @gestures).is_pressed(held.id) {
-        @gestures.is_pressed(held.id)
-      }
-
-      prove every extra, holder in @roster.extras {
-        holder == player
-          and extra != id
-          and (old @gestures).is_pressed(extra) == @gestures.is_pressed(extra)
-      }
-
       @assign(player, controller) catch e { panic("a switch was allowed, but {e}") }
       spec switched = self
-
-      // Nothing was pressed on the new controller, so its input is as much news as it was before.
-      prove not (old @shares).has((id, input.control())) and not @shares.has((id, input.control()))
       @pass_on(id, input)
-      prove @events[old @events.size..]
-        == switched.events[old @events.size..] + @events[switched.events.size..]
-      prove every key, share in switched.shares { @shares.get(key) == share }
-      prove every event in switched.events[old @events.size..] {
-        if input_in(event) is some(heard) and recipient_of(event) is some(recipient) {
-          heard is :released(_) | :moved(_, 0) or has_share(switched.shares, recipient, heard)
-        }
-      }
+      proof passing_on_after_a_switch(old self, switched, self, (id, input.control()))
     }
     // These presses aren't passed on, or they would also pick the next screen's first item.
     :join => _ = @join(controller) catch e { panic("a press was admitted, but {e}") }
-    :ask => {
-      // No player is owed this press.
-      prove @roster.owner(id, input.control()) is none
-      @change((edit next) => next.ask_about_spare(controller))
-    }
+    :ask => @change((edit next) => next.ask_about_spare(controller))
   }
 }
 

@@ -32,3 +32,25 @@ proof fn letting_go_twice(a: Session, b: Session, c: Session) {
     c.shares,
   )
 }
+
+// Nothing was pressed on the new controller, so passing its input on undoes none of the switch.
+proof fn passing_on_after_a_switch(a: Session, b: Session, c: Session, own: (DeviceId, Control)) {
+  require a.events.is_prefix_of(b.events), b.events.is_prefix_of(c.events)
+  require only_lets_go(b.sent(a), a.shares, b.shares), not a.shares.has(own)
+  require every key: (DeviceId, Control) { key == own or c.shares.get(key) == b.shares.get(key) }
+  require every event in b.sent(a) {
+    if input_in(event) is some(heard) and recipient_of(event) is some(recipient) {
+      is_combined(b.shares, recipient, heard)
+    }
+  }
+
+  claim not b.shares.has(own) and c.sent(a) == b.sent(a) + c.sent(b)
+  claim every key, share in b.shares { c.shares.get(key) == share }
+  claim every event in b.sent(a) {
+    if input_in(event) is some(heard) and recipient_of(event) is some(recipient) {
+      heard is :released(_) | :moved(_, 0) or has_share(c.shares, recipient, heard)
+    }
+  }
+
+  claim releases_the_rest(c.sent(a), a.shares, c.shares)
+}

@@ -55,7 +55,11 @@ pub fn Gestures.observe(edit self, id: DeviceId, input: Input) -> Gesture {
     }
   }
 
+  claim if result is :press(button) { input == :pressed(button) }
   claim @has_recorded(id, input, old self)
+  claim every other: DeviceId {
+    other == id or @is_pressed(other) == (old self).is_pressed(other)
+  }
 
   match input {
     :pressed(button) => if @down.add((id, button)) { :press(button) } else { :repeat }
