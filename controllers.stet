@@ -6,7 +6,7 @@
 pub module
 
 part src/session/state, src/session/workings, proofs/session
-part src/session/connection_rules, src/session/report_rules
+part src/session/connection_rules, src/session/report_rules, src/session/request_rules
 
 import ./src/devices
 import ./src/events {
@@ -47,7 +47,7 @@ pub type Style = devices.Style
 
 // Starts with no devices and no players, and lets any button join.
 pub fn Session.new(settings: Settings = Settings {}) -> Session {
-  claim identical(result.roster.settings, settings)
+  claim identical(result.roster.settings, settings)  // Ownership, Drift
 
   roster = Roster.new(settings)
   Session {
@@ -162,7 +162,8 @@ pub fn Session.report(edit self, id: DeviceId, input: Input) {
 // Releases everything on every device. Call it when the window loses focus, since the platform
 // won't report the buttons that come up after that.
 pub fn Session.release_all(edit self) {
-  claim @shares.is_empty() and @gestures.down.is_empty() and @gestures.positions.is_empty()
+  claim @shares.is_empty()                                            // Nothing sticks
+  claim @gestures.down.is_empty() and @gestures.positions.is_empty()  // Nothing sticks
 
   @gestures.forget_pressed()
   @events.append(shares.changes(@shares, Shares()))
@@ -171,7 +172,8 @@ pub fn Session.release_all(edit self) {
 
 // Returns what has happened since the last call, oldest first.
 pub fn Session.take_events(edit self) -> List<Event> {
-  claim result == old @events and @events.is_empty() and identical(@shares, old @shares)
+  claim result == old @events and @events.is_empty()  // Input
+  claim identical(@shares, old @shares)               // Nothing slips
 
   replace(edit @events, [])
 }
@@ -185,26 +187,20 @@ pub fn Session.set_joining(edit self, joining: Joining) {
 // Gives a free controller to a player, in place of any that they have. This suits a screen where
 // players choose their controllers. For one that's held, see `swap`.
 pub fn Session.assign(edit self, player: Player, controller: Controller) fails Refusal {
-  claim if succeeds {
-    @roster.controller_of(player) == controller
-  } else {
-    identical(self, old self)
-  }
-
-  claim @keeps_others(old self, player)
+  claim if succeeds { @roster.controller_of(player) == controller }  // Places
+  claim if fails { identical(self, old self) }                       // Places
+  claim @keeps_others(old self, player)                              // Places
 
   @change((edit next) => next.assign(player, controller))
 }
 
 // Removes a player, and frees their number, their controller and their extras.
 pub fn Session.leave(edit self, player: Player) fails Refusal {
-  claim succeeds == (old @roster).seats.has(player)
-  claim if succeeds { not @roster.seats.has(player) } else { identical(self, old self) }
-  claim @keeps_others(old self, player)
-  claim every id: DeviceId {
-    holder = (old @roster).extras.get(id)
-    @roster.extras.get(id) == if holder == player { none } else { holder }
-  }
+  claim succeeds == (old @roster).seats.has(player)    // Places
+  claim if succeeds { not @roster.seats.has(player) }  // Places
+  claim if fails { identical(self, old self) }         // Places
+  claim @keeps_others(old self, player)                // Places
+  claim @frees_just_extras_of(old self, player)        // Extras
 
   @change((edit next) => next.leave(player))
 }
@@ -213,23 +209,24 @@ pub fn Session.leave(edit self, player: Player) fails Refusal {
 // then combined with that of their other devices. It replaces the lost extra of theirs that it's
 // likeliest to be, if any.
 pub fn Session.attach(edit self, player: Player, id: DeviceId) fails Refusal {
-  claim succeeds == (old @roster).can_attach(player, id)
-  claim if succeeds { @roster.extras.get(id) == player } else { identical(self, old self) }
-  claim @roster.keeps_other_extras(old @roster, id)
+  claim if fails { identical(self, old self) }            // Places
+  claim succeeds == (old @roster).can_attach(player, id)  // Extras
+  claim if succeeds { @roster.extras.get(id) == player }  // Extras
+  claim @roster.keeps_other_extras(old @roster, id)       // Extras
 
   @change((edit next) => next.attach(player, id))
 }
 
 // Frees a device, if it's an extra.
 pub fn Session.detach(edit self, id: DeviceId) {
-  claim not @roster.extras.has(id) and @roster.keeps_other_extras(old @roster, id)
+  claim not @roster.extras.has(id) and @roster.keeps_other_extras(old @roster, id)  // Extras
 
   @change((edit next) => next.detach(id))
 }
 
 // Stops waiting for a player's lost extras to come back.
 pub fn Session.forget_lost_extras(edit self, player: Player) {
-  claim @roster.lost_extras(player).is_empty() and @keeps_others(old self, player)
+  claim @roster.lost_extras(player).is_empty() and @keeps_others(old self, player)  // Extras
 
   @change((edit next) => next.forget_lost_extras(player))
 }
@@ -238,53 +235,27 @@ pub fn Session.forget_lost_extras(edit self, player: Player) {
 // is present, or if their likeliest lost device that it fits is an extra. Anything else is
 // assigned.
 pub fn Session.answer_claim(edit self, controller: Controller, player: Player) fails Refusal {
-  spec before = old @roster
-
-  // Any player may answer an open question, and the controller is then theirs.
-  claim if before.questions.has(controller) and before.seats.has(player) { succeeds }
-  claim if succeeds {
-    @roster.holder(controller) == player and not @roster.questions.has(controller)
-  } else {
-    identical(self, old self)
-  }
-
-  claim @keeps_others(old self, player) and @roster.keeps_other_extras(before, controller.id)
-  claim every id, holder in before.extras { @roster.extras.get(id) == holder }
-
-  // A pad never takes the place of a main controller that's still there.
-  claim if before.is_present(player) and before.device(controller.id)?.kind != :keyboard {
-    @roster.keeps_mains(before)
-  }
-
-  // A device that comes back with unchanged hints takes its own place, and no other of its
-  // player's.
-  claim if succeeds
-      and before.holder(controller) is none
-      and before.device(controller.id) is some(device) {
-    @roster.has_struck_off(before, player, device)
-  }
+  claim if fails { identical(self, old self) }                      // Places
+  claim @keeps_others(old self, player)                             // Places
+  claim if succeeds { @strikes_off(old self, controller, player) }  // Unchanged hints
+  claim if (old self).is_answer(controller, player) { succeeds }    // Answering
+  claim if succeeds { @has_answered(controller, player) }           // Answering
+  claim @keeps_a_present_main(old self, controller, player)         // Answering
+  claim @adds_just_this_extra(old self, controller.id)              // Extras
 
   if @roster.would_be_extra(controller, player) {
     @attach(player, controller.id)
   } else {
     @assign(player, controller)
-    proof if before.device(controller.id) is some(device) {
-      seats.regaining_the_main_strikes_it_off(before.seats[player], @roster.seats[player], device)
-    }
+    proof assigning_strikes_off(old self, self, controller, player)
   }
 }
 
 // Adds a player on a free controller, even while joining is closed. This answers a claim with "I'm
 // someone new".
 pub fn Session.join(edit self, controller: Controller) -> Player fails Refusal {
-  claim if succeeds {
-    @roster.controller_of(result) == controller
-      and not (old @roster).seats.has(result)
-      and @roster.seats.size == (old @roster).seats.size + 1
-      and @keeps_others(old self, result)
-  } else {
-    identical(self, old self)
-  }
+  claim if succeeds { @has_added(old self, result, controller) }  // Places
+  claim if fails { identical(self, old self) }                    // Places
 
   @change((edit next) => next.join(controller))
 }
@@ -298,65 +269,28 @@ pub fn Session.dismiss_claim(edit self, controller: Controller) {
 // answer to a claim. A missing player hands over the one that they were waiting for, and the other
 // then waits for it. Each keeps their number, their extras and their lost extras.
 pub fn Session.swap(edit self, a: Player, b: Player) fails Refusal {
-  spec before = old @roster
+  spec are_players = (old @roster).seats.has(a) and (old @roster).seats.has(b)
 
-  claim if before.seats.has(a) and before.seats.has(b) { succeeds } else { fails :no_such_player }
-  claim if fails or a == b { identical(self, old self) }
-  claim if succeeds { @roster.is_swap_of(before, a, b) }
-
-  // No control comes to anyone else, or is taken from them, and none of the two players' goes free.
-  claim every id: DeviceId {
-    every control: Control {
-      was = before.owner(id, control)
-      now = @roster.owner(id, control)
-      now == was or (was == a and now == b) or (was == b and now == a)
-    }
-  }
-
-  // Neither controller is left with a share.
-  claim every (id, control), _ in @shares {
-    if succeeds and a != b and not before.extras.has(id) {
-      before.owner(id, control) != a and before.owner(id, control) != b
-    }
-  }
-
-  // The game is told if either goes missing, and asked to pause.
-  claim every player, _ in before.seats {
-    if before.is_present(player) and @roster.is_missing(player) {
-      tells_of_loss(@events[old @events.size..], player)
-    }
-  }
-
-  // Whichever of them is missing can answer every prompt that was up.
-  claim every controller, _ in before.questions {
-    every player in [a, b] {
-      if succeeds and a != b and @roster.is_missing(player) {
-        @roster.questions.get(controller) is some(candidates) and candidates.has(player)
-      }
-    }
-  }
+  claim if are_players { succeeds } else { fails :no_such_player }    // Swapping
+  claim if fails or a == b { identical(self, old self) }              // Swapping
+  claim if succeeds { @roster.is_swap_of(old @roster, a, b) }         // Swapping
+  claim @trades_only_between(old self, a, b)                          // Swapping
+  claim @tells_who_went_missing(old self)                             // Swapping
+  claim if succeeds and a != b { @lets_both_go(old self, a, b) }      // Swapping
+  claim if succeeds and a != b { @asks_the_missing(old self, a, b) }  // Swapping
 
   @change((edit next) => next.swap(a, b))
-
-  // What's still pressed has the owner that it had.
-  prove every key, share in @shares { (old @shares).get(key) == share }
-  prove every (id, control), _ in @shares {
-    @roster.recipient(id, control) == before.recipient(id, control)
-  }
-
-  prove every (id, control), _ in @shares {
-    @roster.owner(id, control) == before.owner(id, control)
-  }
+  proof kept_shares_keep_their_owners(old self, self)
 }
 
 // Opens the shared menu for a player, whose input then comes as `menu_input`. If they're missing
 // or have left, now or later, it passes to the first player who is present. A menu that's already
 // open keeps its owner, so the first of two requests in one frame wins.
 pub fn Session.open_menu(edit self, player: Player) {
-  claim @roster.is_menu_open
-  claim if not (old @roster).is_menu_open and @roster.is_present(player) {
-    @roster.menu_owner == player
-  }
+  spec can_take_it = not (old @roster).is_menu_open and (old @roster).is_present(player)
+
+  claim @roster.is_menu_open                             // Menus
+  claim if can_take_it { @roster.menu_owner == player }  // Menus
 
   @change((edit next) => next.open_menu(player))
 }
@@ -364,39 +298,10 @@ pub fn Session.open_menu(edit self, player: Player) {
 // Closes the shared menu. Its owner's axes are then sent again as `input`, where they were last
 // reported, since the platform may not report them until they move. Buttons need a fresh press.
 pub fn Session.close_menu(edit self) {
-  claim not @roster.is_menu_open
-
-  // Apart from releases, it sends just the farthest last position of each of the owner's axes.
-  claim every event in @events[old @events.size..] {
-    input_in(event) is none
-      or is_owed(old @shares, event)
-      or any (id, axis), value in @gestures.positions {
-        event is :input(player, input)
-          and input == :moved(axis, value)
-          and (old @roster).menu_owner == player
-          and @roster.owner(id, :axis(axis)) == player
-          and not is_outweighed(@shares, :game(player), input)
-      }
-  }
-
-  // Each position is recorded, so that it will be released, and sent unless another is farther.
-  claim every (id, axis), value in @gestures.positions {
-    if (old @roster).menu_owner is some(player) and @roster.owner(id, :axis(axis)) == player {
-      (@events[old @events.size..].has(:input(player, :moved(axis, value)))
-          or is_outweighed(@shares, :game(player), :moved(axis, value)))
-        and @shares.get((id, :axis(axis)))?.input == :moved(axis, value)
-    }
-  }
-
-  // Nothing else is recorded that the game wasn't told.
-  claim every key, share in @shares {
-    (old @shares).get(key) == share
-      or @events[old @events.size..].has(events.delivery(share.recipient, share.input))
-      or (key.1 is :axis(axis)
-        and @gestures.positions.get((key.0, axis)) is some(value)
-        and share.input == :moved(axis, value)
-        and is_outweighed(@shares, share.recipient, share.input))
-  }
+  claim @sends_only_last_positions(old self)     // Input
+  claim @resumes_each_axis(old self)             // Input, Nothing sticks
+  claim @records_only_what_is_resumed(old self)  // Input
+  claim not @roster.is_menu_open                 // Menus
 
   owner = @roster.menu_owner
   @change((edit next) => next.close_menu())

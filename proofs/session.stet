@@ -54,3 +54,31 @@ proof fn passing_on_after_a_switch(a: Session, b: Session, c: Session, own: (Dev
 
   claim releases_the_rest(c.sent(a), a.shares, c.shares)
 }
+
+proof fn assigning_strikes_off(before: Session, after: Session, given: Controller, player: Player) {
+  require not before.roster.would_be_extra(given, player), before.roster.is_connected(given)
+  require before.roster.seats.has(player), after.roster.is_present(player)
+  require after.roster.keeps_lost_extras(before.roster)
+
+  claim after.strikes_off(before, given, player)
+
+  if before.roster.device(given.id) is some(device) {
+    seats.regaining_the_main_strikes_it_off(
+      before.roster.seats[player],
+      after.roster.seats[player],
+      device,
+    )
+  }
+}
+
+proof fn kept_shares_keep_their_owners(before: Session, after: Session) {
+  require every key, share in after.shares { before.shares.get(key) == share }
+
+  claim every (id, control), _ in after.shares {
+    after.roster.owner(id, control) == before.roster.owner(id, control)
+  }
+
+  prove every (id, control), _ in after.shares {
+    after.roster.recipient(id, control) == before.roster.recipient(id, control)
+  }
+}

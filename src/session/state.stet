@@ -118,12 +118,5 @@ spec fn Session.is_news(self, id: DeviceId, input: Input) -> Bool {
   input != (@shares.get((id, input.control()))?.input else input.control().release())
 }
 
-// Whether all the other players' places and lost extras are as they were.
-spec fn Session.keeps_others(self, before: Session, player: Player) -> Bool {
-  every other: Player {
-    other == player or @roster.seats.get(other) == before.roster.seats.get(other)
-  }
-}
-
 // The events since an earlier state of this session.
 spec fn Session.sent(self, before: Session) -> [Event] { @events[before.events.size..] }
