@@ -2,6 +2,14 @@
 //
 // Tell a Session what the platform reports, and read its events once a frame. It uses no clock and
 // no port, so the same calls always give the same events.
+//
+// This file has every public call, in the order of README.md's table. A game can skip the lines
+// that begin with `claim`, `spec`, `proof` or `prove`, which never run. Each `claim` is a proved
+// statement, and names the rule in README.md's "What's proved" that it backs. Their terms are in
+// src/session/*_rules.stet, and the claims that cover all the calls are in src/session/state.stet.
+//
+// The claim in `answer_claim` and other names is something else: the question "Who are you?", which
+// a game asks of whoever has a controller. Comments call it a question.
 
 pub module
 
@@ -13,13 +21,13 @@ import ./src/events {
   input_in, is_addressed_for, recipient_of, tells_of, tells_of_loss, tells_of_lost_extra,
 }
 import ./src/gestures { Gestures, is_near_center, is_pushed }
+import ./src/roster { Recipient, Roster }
+import ./src/seats
+import ./src/settings
 import ./src/shares {
   Share, Shares, has_share, is_combined, is_covered, is_outweighed, is_owed, only_lets_go,
   releases_the_rest, spares_what_is_pressed, tells_changes,
 }
-import ./src/roster { Recipient, Roster }
-import ./src/seats
-import ./src/settings
 
 // What the platform reports.
 pub type Axis = devices.Axis
@@ -61,9 +69,9 @@ pub fn Session.new(settings: Settings = Settings {}) -> Session {
 }
 
 // Reports a device, including one that was there when the game started. If it can only be one
-// player's lost controller or extra, they get it back. If it could be several players', a claim is
-// needed. Hints that have changed since it was lost can mislead. A second connection of a pad that
-// a player holds stays free until the first one goes.
+// player's lost controller or extra, they get it back. If it could be several players', a question
+// is asked. Hints that have changed since it was lost can mislead. A second connection of a pad
+// that a player holds stays free until the first one goes.
 //
 // Reporting it again changes nothing, and a different device under the same id means that the first
 // has disconnected.
@@ -231,8 +239,8 @@ pub fn Session.forget_lost_extras(edit self, player: Player) {
   @change((edit next) => next.forget_lost_extras(player))
 }
 
-// Says whose a controller is, though it needn't have a claim open. A pad is attached if that player
-// is present, or if their likeliest lost device that it fits is an extra. Anything else is
+// Says whose a controller is, though it needn't have a question open. A pad is attached if that
+// player is present, or if their likeliest lost device that it fits is an extra. Anything else is
 // assigned.
 pub fn Session.answer_claim(edit self, controller: Controller, player: Player) fails Refusal {
   claim if fails { identical(self, old self) }                      // Places
@@ -251,8 +259,8 @@ pub fn Session.answer_claim(edit self, controller: Controller, player: Player) f
   }
 }
 
-// Adds a player on a free controller, even while joining is closed. This answers a claim with "I'm
-// someone new".
+// Adds a player on a free controller, even while joining is closed. This answers a question with
+// "I'm someone new".
 pub fn Session.join(edit self, controller: Controller) -> Player fails Refusal {
   claim if succeeds { @has_added(old self, result, controller) }  // Places
   claim if fails { identical(self, old self) }                    // Places
@@ -260,14 +268,14 @@ pub fn Session.join(edit self, controller: Controller) -> Player fails Refusal {
   @change((edit next) => next.join(controller))
 }
 
-// Ends a controller's claim, if it has one, and leaves it free. Its next press asks again.
+// Ends a controller's question, if it has one, and leaves it free. Its next press asks again.
 pub fn Session.dismiss_claim(edit self, controller: Controller) {
   @change((edit next) => next.dismiss_question(controller))
 }
 
 // Gives each of two players the other's main controller, which corrects a wrong guess or a wrong
-// answer to a claim. A missing player hands over the one that they were waiting for, and the other
-// then waits for it. Each keeps their number, their extras and their lost extras.
+// answer to a question. A missing player hands over the one that they were waiting for, and the
+// other then waits for it. Each keeps their number, their extras and their lost extras.
 pub fn Session.swap(edit self, a: Player, b: Player) fails Refusal {
   spec are_players = (old @roster).seats.has(a) and (old @roster).seats.has(b)
 
@@ -339,7 +347,7 @@ pub fn Session.owner(self, id: DeviceId, control: Control) -> Player? { @roster.
 // The connected controllers that nobody holds.
 pub fn Session.free_controllers(self) -> List<Controller> { @roster.free_controllers() }
 
-// The claims that are waiting for an answer, each with the players that it may be for.
+// The questions that are waiting for an answer, each with the players that it may be for.
 pub fn Session.claims(self) -> Map<Controller, List<Player>> { @roster.questions }
 
 pub fn Session.is_menu_open(self) -> Bool { @roster.is_menu_open }

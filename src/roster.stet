@@ -1,7 +1,7 @@
 // Who is playing, and on what. A Roster knows nothing of events or of which buttons are down.
 //
-// This file has its state, and what's always true of that. Each part has one topic's code, and then
-// the terms that claims use for it.
+// This file has its state, and what's always true of that, under the names of README.md's rules.
+// Each part has one topic's code, and then the terms that claims use for it.
 part roster/ownership, roster/meaning, roster/seating, roster/swapping, roster/extras
 part roster/connecting, roster/disconnecting, roster/cables, roster/returning
 part roster/questions, roster/menu
@@ -30,23 +30,22 @@ pub type Roster {
   pub readonly is_menu_open: Bool = false,
   pub readonly menu_owner: Player? = none,
 }
+  // Ownership: There are never too many players, and no two hold the same controller.
   claim @seats.size <= @settings.max_players
-
-  // No two players hold the same controller.
   claim every player, seat in @seats {
     every other, other_seat in @seats {
       seat.is_missing() or seat.controller != other_seat.controller or player == other
     }
   }
 
-  // Every controller that's held is connected, and a keyboard is held whole or in halves, not both.
+  // Ownership: A controller that's held is connected, and a keyboard is held whole or in halves.
   claim every _, seat in @seats {
     if seat.controller is some(controller) {
       @devices.get(controller.id) is some(device) and has_part(@settings, device, controller.part)
     }
   }
 
-  // An extra is a player's connected gamepad. It has no question, and is nobody's main controller.
+  // Extras: Each is a player's connected gamepad, with no question, and nobody's main controller.
   claim every id, player in @extras {
     @seats.has(player)
       and @devices.get(id) is some(device)
@@ -58,8 +57,8 @@ pub type Roster {
     if seat.controller is some(controller) { not @extras.has(controller.id) }
   }
 
-  // What a player lost is a part that its device has, and no later disconnect will use its number.
-  // A lost extra is a gamepad.
+  // Returning devices: What a player lost is a part that its device has, and no later disconnect
+  // will use its number. A lost extra is a gamepad.
   claim every _, seat in @seats {
     every loss in seat.losses {
       loss.number <= @disconnects
@@ -68,7 +67,7 @@ pub type Roster {
     }
   }
 
-  // Players who share a loss had the two halves of a keyboard.
+  // Returning devices: Players who share a loss had the two halves of a keyboard.
   claim every player, seat in @seats {
     every other, other_seat in @seats {
       if player != other and seat.lost_main() is some(a) and other_seat.lost_main() is some(b) {
@@ -77,7 +76,7 @@ pub type Roster {
     }
   }
 
-  // A second connection has the serial of its first, and nobody holds it.
+  // Cables: A second connection has the serial of its first, and nobody holds it.
   claim every first, second in @second_connections {
     first != second
       and @devices.get(first) is some(a)
@@ -91,12 +90,12 @@ pub type Roster {
     }
   }
 
-  // No question outlasts its device.
+  // Asking: No question outlasts its device or its players.
   claim every controller, _ in @questions { @is_connected(controller) }
-
   claim every _, candidates in @questions { not candidates.is_empty() }
 
-  // A prompt never names someone who has lost nothing, or offers a controller that's in use.
+  // Asking: A prompt never names someone who has lost nothing, or offers a controller that's in
+  // use.
   claim every _, candidates in @questions {
     every player in candidates { is_waiting(@seats, player) }
   }
@@ -105,7 +104,7 @@ pub type Roster {
     if seat.controller is some(controller) { not @questions.has(controller) }
   }
 
-  // The menu's owner is present, and an open menu has an owner if anyone is.
+  // Menus: The menu's owner is present, and an open menu has an owner if anyone is.
   claim if @menu_owner is some(owner) {
     @is_menu_open and @seats.get(owner)?.controller is not none
   } else {

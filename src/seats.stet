@@ -147,6 +147,7 @@ pub spec fn Seat.has_struck_off(self, before: Seat, device: Device) -> Bool {
   }
 }
 
+// A device that's likeliest to be the main controller, and becomes it, has taken its own place.
 pub proof fn regaining_the_main_strikes_it_off(before: Seat, after: Seat, device: Device) {
   claim if before.awaited(device) > 0
       and before.likeliest_loss(device)?.role != :extra

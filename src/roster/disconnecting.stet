@@ -107,6 +107,8 @@ pub spec fn Roster.has_handed_over(self, before: Roster, waiting: Roster, id: De
       and @has_players_of(waiting)
       and @keeps_other_extras(waiting, second)
       and identical(@devices, waiting.devices)
+      and @joining == waiting.joining
+      and (waiting.menu_owner is none or @menu_owner == waiting.menu_owner)
       and every controller, _ in @questions {
         controller.id == second or @overlooks_nobody(waiting, controller)
       }
