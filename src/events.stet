@@ -81,6 +81,8 @@ fn seat_changes(before: Roster, after: Roster) -> List<Event> {
     if before.is_present(player) and after.is_missing(player) { tells_of_loss(result, player) }
   }
 
+  claim if identical(before, after) { result.is_empty() }
+
   var events = List<Event>()
   for player in before.players() {
     if not after.seats.has(player) { events.push(:left(player)) }
@@ -88,6 +90,7 @@ fn seat_changes(before: Roster, after: Roster) -> List<Event> {
 
   players = after.players()
   for done, player in players {
+    invariant not identical(before, after) or events.is_empty()
     invariant every earlier in players[..done] {
       if before.is_present(earlier) and after.is_missing(earlier) { tells_of_loss(events, earlier) }
     }

@@ -6,15 +6,7 @@ import ./seats { Loss, Player, Seat, Seats }
 // The players whose device this could be, likeliest first, each with the loss of theirs that it
 // fits best. A certain match rules out mere lookalikes.
 pub fn candidates_for(seats: Seats, device: Device) -> List<(Player, Loss)> {
-  claim every (player, loss) in result {
-    could_own(seats, player, device) and seats[player].likeliest_loss(device) == loss
-  }
-
-  claim every player, seat in seats {
-    if could_own(seats, player, device) {
-      seat.likeliest_loss(device) is some(loss) and result.has((player, loss))
-    }
-  }
+  claim are_candidates_for(result, seats, device)
 
   var candidates = best_fits(seats, device)
   is_known = candidates.any(((_, loss)) => is_certain(loss.device, device))
@@ -23,12 +15,7 @@ pub fn candidates_for(seats: Seats, device: Device) -> List<(Player, Loss)> {
     candidates.retain(((_, loss)) => is_certain(loss.device, device))
   }
 
-  prove every player, seat in seats {
-    if could_own(seats, player, device) {
-      seat.likeliest_loss(device) is some(loss) and candidates.has((player, loss))
-    }
-  }
-
+  prove are_candidates_for(candidates, seats, device)
   candidates.sorted_by(((player, _)) => (best_rank(seats, player, device), player))
 }
 
@@ -87,6 +74,18 @@ pub spec fn could_own(seats: Seats, player: Player, device: Device) -> Bool {
 pub spec fn could_be_extra(seats: Seats, player: Player, device: Device) -> Bool {
   seats.get(player) is some(seat)
     and any loss in seat.losses { loss.role == :extra and could_be(seats, loss, device) }
+}
+
+// Whether a list has just the players whose device this could be, each with their likeliest loss.
+pub spec fn are_candidates_for(candidates: [(Player, Loss)], seats: Seats, device: Device) -> Bool {
+  (every (player, loss) in candidates {
+    could_own(seats, player, device) and seats[player].likeliest_loss(device) == loss
+  })
+    and every player, seat in seats {
+      if could_own(seats, player, device) {
+        seat.likeliest_loss(device) is some(loss) and candidates.has((player, loss))
+      }
+    }
 }
 
 // Whether a device could be this player's, and nobody else's unless it's a keyboard that they lost

@@ -10,8 +10,8 @@ import ./devices { Button, Control, Controller, Device, DeviceId, Part, Style }
 import ./gestures { Gesture }
 import ./identity { share_a_serial }
 import ./matching {
-  candidates_for, could_be, could_be_extra, could_own, is_one_loss, is_only_match, is_waiting,
-  likeliest_first,
+  are_candidates_for, candidates_for, could_be, could_be_extra, could_own, is_one_loss,
+  is_only_match, is_waiting, likeliest_first,
 }
 import ./seats { Loss, Player, Seat, Seats, regaining_the_main_strikes_it_off }
 import ./settings { Settings }

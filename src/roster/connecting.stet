@@ -17,6 +17,12 @@ pub fn Roster.connect(edit self, id: DeviceId, device: Device) {
   }
 
   first = @first_connection(device)
+
+  // A pad that someone is waiting for could be theirs, and is no second connection.
+  prove every player, seat in @seats {
+    if seat.awaited(device) > 0 { could_own(@seats, player, device) and first is none }
+  }
+
   @devices[id] = device
   if first is some(held) { @second_connections[held] = id } else { @match_returning(id) }
 }

@@ -35,35 +35,8 @@ pub fn Roster.match_returning(edit self, id: DeviceId) {
 
   candidates = candidates_for(@seats, @devices[id])
   (player, loss) = candidates.first() else return
-  prove every (_, lost) in candidates { @is_connected(Controller { id, part: lost.part }) }
-  prove every (rival, lost) in candidates {
-    (lost.part == :whole) or (device.kind == :keyboard and @seats[rival].lost_main() == lost)
-  }
-
-  prove every (rival, lost) in candidates {
-    if device.kind == :keyboard { @seats[rival].lost_main() == lost }
-  }
-
-  prove every (a, first) in candidates {
-    every (b, second) in candidates {
-      a == b
-        or first.is_other_half_of(second)
-          == (device.kind == :keyboard and is_one_loss(@seats, a, b))
-    }
-  }
-
-  prove every (rival, _) in candidates {
-    is_only_match(@seats, rival, device)
-      == candidates.all(((other, lost)) => other == player or lost.is_other_half_of(loss))
-  }
-
-  prove every (rival, _) in candidates {
-    if @has_lost_serial_of(device) and not @lost_serial_of(rival, device) {
-      not is_only_match(@seats, rival, device)
-    }
-  }
-
-  if not candidates.all(((rival, lost)) => rival == player or lost.is_other_half_of(loss)) {
+  proof one_device_is_the_only_match(self, id, candidates, player, loss)
+  if not is_one_device(candidates, player, loss) {
     ask(edit @questions, id, candidates)
   } else if loss.role == :extra {
     @attach(player, id) catch e { panic("a returning extra is free, but {e}") }
@@ -74,6 +47,11 @@ pub fn Roster.match_returning(edit self, id: DeviceId) {
       regaining_the_main_strikes_it_off(waiting.seats[back], @seats[back], device)
     }
   }
+}
+
+// Whether the only candidates are one player, and whoever had the other half of their keyboard.
+fn is_one_device(candidates: [(Player, Loss)], player: Player, loss: Loss) -> Bool {
+  candidates.all(((rival, lost)) => rival == player or lost.is_other_half_of(loss))
 }
 
 fn Roster.give_back(edit self, id: DeviceId, players: [(Player, Loss)]) {
@@ -157,5 +135,42 @@ pub spec fn Roster.has_struck_off(self, before: Roster, player: Player, device: 
 
   if before.seats.get(player) is some(earlier) and earlier.awaited(device) > 0 {
     @seats.get(player) is some(seat) and seat.has_struck_off(earlier, device)
+  }
+}
+
+proof fn one_device_is_the_only_match(
+  roster: Roster,
+  id: DeviceId,
+  candidates: [(Player, Loss)],
+  player: Player,
+  loss: Loss,
+) {
+  require roster.devices.has(id), candidates.has((player, loss))
+
+  spec device = roster.devices[id]
+
+  require are_candidates_for(candidates, roster.seats, device)
+
+  claim every (rival, lost) in candidates {
+    roster.is_connected(Controller { id, part: lost.part })
+      and if device.kind == :keyboard { roster.seats[rival].lost_main() == lost }
+  }
+
+  claim every (a, first) in candidates {
+    every (b, second) in candidates {
+      a == b
+        or first.is_other_half_of(second)
+          == (device.kind == :keyboard and is_one_loss(roster.seats, a, b))
+    }
+  }
+
+  claim every (rival, _) in candidates {
+    is_only_match(roster.seats, rival, device) == is_one_device(candidates, player, loss)
+  }
+
+  claim every (rival, _) in candidates {
+    if roster.has_lost_serial_of(device) and not roster.lost_serial_of(rival, device) {
+      not is_only_match(roster.seats, rival, device)
+    }
   }
 }
