@@ -5,7 +5,7 @@ None.
 
 ## Rules that must always hold
 1. No button, key or stick belongs to two players. A free keyboard half never plays for anyone but the other half's player, and a controller with an open claim plays for nobody, since its input goes to the prompt.
-2. A control is released once all of my devices have let go of it, and never while I'm still pressing it on one. A device lets go of everything when it disconnects or changes hands.
+2. A control is released once all of my devices have let go of it, and letting go on one never lets go of what I'm pressing on another. A device lets go of everything when it disconnects or changes hands.
 3. Apart from releases, the only input that the package makes is an axis's true last position, for its owner. That's released like any other.
 4. Only the game can take away my place, even while my controller is gone, or an extra of mine that's still connected.
 5. If a returning device could be mine or another player's, as a main controller or as an extra, we're asked, and nobody guesses.
