@@ -97,6 +97,7 @@ pub fn Session.connect(edit self, id: DeviceId, device: Device) {
   spec between = self
   @change((edit next) => next.connect(id, device))
   proof letting_go_twice(old self, between, self)
+  proof asking_twice(old @roster, between.roster, @roster, id)
 }
 
 // Reports that a device has gone. It lets go of all that was pressed on it, and its player's place
@@ -126,7 +127,7 @@ pub fn Session.disconnect(edit self, id: DeviceId) {
   }
 
   @after_handover = proof_only(@roster)
-  proof roster.handover_overlooks_nobody(old @roster, @after_loss, @roster, id)
+  proof roster.handover_harms_nobody(old @roster, @after_loss, @roster, id)
 }
 
 // Reports raw input. It may be only the changes, or every control on every frame. Input from a

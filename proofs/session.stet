@@ -12,6 +12,12 @@ fn swapping_twice_restores(take session: Session, a: Player, b: Player, is_rever
   places = copy session.roster.seats
   session.swap(a, b)
   if is_reversed { session.swap(b, a) } else { session.swap(a, b) }
+  prove every player, seat in session.roster.seats {
+    places.get(player) is some(was)
+      and seat.has_main_of(was)
+      and seat.lost_extras() == was.lost_extras()
+  }
+
   session.roster.seats == places
 }
 
@@ -80,5 +86,20 @@ proof fn kept_shares_keep_their_owners(before: Session, after: Session) {
 
   prove every (id, control), _ in after.shares {
     after.roster.recipient(id, control) == before.roster.recipient(id, control)
+  }
+}
+
+// A connect that follows a disconnect leaves nobody out of another device's question.
+proof fn asking_twice(a: Roster, b: Roster, c: Roster, id: DeviceId) {
+  require every asked, _ in b.questions {
+    a.successor(id) == asked.id or b.overlooks_nobody(a, asked)
+  }
+
+  require every asked, _ in c.questions { asked.id == id or c.overlooks_nobody(b, asked) }
+
+  claim every asked, _ in c.questions {
+    asked.id == id or a.successor(id) == asked.id or c.overlooks_nobody(a, asked)
+  } by {
+    roster.overlooks_nobody_twice(a, b, c, asked)
   }
 }

@@ -33,10 +33,16 @@ pub fn Seat.is_missing(self) -> Bool { @controller is none }
 pub fn Seat.is_waiting(self) -> Bool { not @losses.is_empty() }
 
 pub fn Seat.lost_main(self) -> read Loss? {
+  claim every loss in @losses { (result == loss) == (loss.role == :main) }
+
   if @is_missing() { @losses[0] } else { none }
 }
 
-pub fn Seat.lost_extras(self) -> [Loss] { @losses[@first_extra()..] }
+pub fn Seat.lost_extras(self) -> [Loss] {
+  claim every loss in @losses { result.has(loss) == (loss.role == :extra) }
+
+  @losses[@first_extra()..]
+}
 
 fn Seat.first_extra(self) -> Int {
   if @is_missing() { 1 } else { 0 }

@@ -25,6 +25,13 @@ pub fn Roster.connect(edit self, id: DeviceId, device: Device) {
 
   @devices[id] = device
   if first is some(held) { @second_connections[held] = id } else { @match_returning(id) }
+
+  // So its player has it now, or is asked.
+  prove every player, seat in old @seats {
+    if device.kind != :keyboard and seat.awaited(device) > 0 {
+      @has_device(player, id) or is_named(@questions, Controller { id }, player)
+    }
+  }
 }
 
 // Whether a second connection has gone to nobody and raised no question, and any other device has

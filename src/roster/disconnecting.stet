@@ -104,6 +104,7 @@ pub spec fn Roster.has_handed_over(self, before: Roster, waiting: Roster, id: De
   if before.successor(id) is some(second) {
     before.devices.get(second) is some(device)
       and @has_matched(waiting, second, device)
+      and @honors_lost_serial(waiting, second, device)
       and @has_players_of(waiting)
       and @keeps_other_extras(waiting, second)
       and identical(@devices, waiting.devices)
@@ -132,13 +133,9 @@ pub spec fn Roster.spares_the_others(self, before: Roster, id: DeviceId) -> Bool
     }
 }
 
-// Neither the loss nor the handover leaves anyone out of another device's question.
-pub proof fn handover_overlooks_nobody(
-  before: Roster,
-  waiting: Roster,
-  after: Roster,
-  id: DeviceId,
-) {
+// Neither the loss nor the handover leaves anyone out of another device's question, or affects a
+// player who had nothing to do with this pad.
+pub proof fn handover_harms_nobody(before: Roster, waiting: Roster, after: Roster, id: DeviceId) {
   require waiting.has_lost(before, id), after.has_handed_over(before, waiting, id)
 
   claim every controller, _ in after.questions {
@@ -147,5 +144,24 @@ pub proof fn handover_overlooks_nobody(
     if before.successor(id) is not none {
       overlooks_nobody_twice(before, waiting, after, controller)
     }
+  }
+
+  claim after.spares_the_others(before, id)
+
+  if before.successor(id) is some(second) {
+    spec device = before.devices[second]
+    spec gone = before.devices[id]
+
+    // The pad that was just lost has its second connection's serial.
+    prove share_a_serial(gone, device)
+    prove every player, _ in before.seats {
+      if before.has_device(player, id) {
+        waiting.lost_serial_of(player, device)
+      } else {
+        not waiting.lost_serial_of(player, device) or before.lost_serial_of(player, gone)
+      }
+    }
+
+    prove waiting.has_lost_serial_of(device)
   }
 }

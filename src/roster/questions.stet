@@ -132,7 +132,7 @@ pub spec fn Roster.overlooks_nobody(self, before: Roster, controller: Controller
   }
 }
 
-proof fn overlooks_nobody_twice(a: Roster, b: Roster, c: Roster, controller: Controller) {
+pub proof fn overlooks_nobody_twice(a: Roster, b: Roster, c: Roster, controller: Controller) {
   require not b.questions.has(controller) or b.overlooks_nobody(a, controller)
   require c.overlooks_nobody(b, controller)
 

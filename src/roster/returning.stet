@@ -22,13 +22,7 @@ pub fn Roster.match_returning(edit self, id: DeviceId) {
     if @has_device(player, id) { @has_struck_off(old self, player, device) }
   }
 
-  // If anyone lost a pad with this serial, it's given to nobody who didn't.
-  claim every player, seat in old @seats {
-    if (old self).has_lost_serial_of(device) and not (old self).lost_serial_of(player, device) {
-      @seats.get(player) == seat and @extras.get(id) != player
-    }
-  }
-
+  claim @honors_lost_serial(old self, id, device)
   claim every controller, _ in @questions {
     controller.id == id or @overlooks_nobody(old self, controller)
   }
@@ -135,6 +129,15 @@ pub spec fn Roster.has_struck_off(self, before: Roster, player: Player, device: 
 
   if before.seats.get(player) is some(earlier) and earlier.awaited(device) > 0 {
     @seats.get(player) is some(seat) and seat.has_struck_off(earlier, device)
+  }
+}
+
+// Whether a pad with a serial that anyone lost has been given to nobody who didn't.
+spec fn Roster.honors_lost_serial(self, before: Roster, id: DeviceId, device: Device) -> Bool {
+  every player, seat in before.seats {
+    if before.has_lost_serial_of(device) and not before.lost_serial_of(player, device) {
+      @seats.get(player) == seat and @extras.get(id) != player
+    }
   }
 }
 
