@@ -124,10 +124,13 @@ fn extra_changes(before: Roster, after: Roster) -> List<Event> {
     }
   }
 
-  var events = List<Event>()
+  var events = List<Event>(), gone = 0
   for id, player in before.extras {
+    if after.extras.has(id) { continue }
+
     // A player who leaves gives up their extras without an event for each.
-    if after.extras.has(id) or not after.seats.has(player) { continue }
+    gone += 1
+    if not after.seats.has(player) { continue }
 
     if after.device(id) is none {
       events.push(:extra_lost(player, id))
@@ -136,6 +139,9 @@ fn extra_changes(before: Roster, after: Roster) -> List<Event> {
       events.push(:extra_detached(player, id))
     }
   }
+
+  // If none is new, this saves looking each one up again.
+  if after.extras.size == before.extras.size - gone { return events }
 
   for id, player in after.extras {
     if not before.extras.has(id) { events.push(:extra_attached(player, id)) }

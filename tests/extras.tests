@@ -99,7 +99,7 @@ test "the menu releases all of a player's devices, and resumes each axis once" {
     == [:input(1, :moved(:right_trigger, 5000))]
 }
 
-test "what was pressed on a pad before it was attached counts from a fresh press or its next report" {
+test "what a pad had down before it was attached counts from a fresh press or its next report" {
   var session = with_an_extra(2)
   session.connect(pad_4, sony_pad())
   session.report(pad_4, :pressed(:south))
